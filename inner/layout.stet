@@ -1,0 +1,64 @@
+// Turns a choice of lines into the rows of an excerpt, with an ellipsis in each gap.
+
+pub data Line { text: Text }
+
+// Why a row is in an excerpt.
+pub type Role =
+  | requested
+  | between  // It's shown because it would have been a gap of one line.
+  | omitted  // The row is an ellipsis.
+
+// One line of an excerpt. It stands for first_line to last_line of the original, which are the same
+// line unless the row is an ellipsis.
+pub data Row { role: Role, first_line: Int, last_line: Int, text: Text }
+
+pub fn rows(lines: [Line], requested: [Bool]) -> List<Row> {
+  require requested.size == lines.size
+
+  var rows = List<Row>(), gap = List<Size>()
+  for index, line in lines {
+    if not requested[index] {
+      gap.push(index)
+      continue
+    }
+
+    if not gap.is_empty() { rows.push(gap_row(lines, gap)) }
+    gap.clear()
+    rows.push(line_row(:requested, index, line))
+  }
+
+  if not gap.is_empty() { rows.push(gap_row(lines, gap)) }
+  rows
+}
+
+fn line_row(role: Role, index: Size, line: Line) -> Row {
+  Row { role, first_line: index + 1, last_line: index + 1, text: line.text }
+}
+
+// The gap lists the indexes of its lines.
+fn gap_row(lines: [Line], gap: [Size]) -> Row {
+  first = gap[0]
+  last = gap[gap.size - 1]
+  if gap.size == 1 { return line_row(:between, first, lines[first]) }
+
+  text = "{gap_margin(lines, first, last)}..."
+  Row { role: :omitted, first_line: first + 1, last_line: last + 1, text }
+}
+
+// An ellipsis is indented like the first line that it stands for. If they're all blank, it lines up
+// with the deeper of its neighbors.
+fn gap_margin(lines: [Line], first: Size, last: Size) -> Str {
+  if lines[first..last + 1].first_where(line => not line.text.is_blank()) is some(line) {
+    return margin(line.text)
+  }
+
+  above = neighbor_margin(lines, first - 1)
+  below = neighbor_margin(lines, last + 1)
+  if above.size > below.size { above } else { below }
+}
+
+fn neighbor_margin(lines: [Line], index: Int) -> Str {
+  if lines.get(index) is some(line) and not line.text.is_blank() { margin(line.text) } else { "" }
+}
+
+fn margin(text: Str) -> Str { text[..text.size - text.trim_start().size] }
