@@ -4,6 +4,7 @@
 pub module
 
 import ./inner/layout
+import ./inner/outline
 
 pub type Row = layout.Row
 pub type Role = layout.Role
@@ -48,7 +49,8 @@ pub fn Excerpt.numbered(self) -> Text {
 pub fn cut(text: Str, parts: [Part]) -> Excerpt fails Problem {
   lines = text.lines().map(line => layout.Line { text: line })
   requested = lines_in(parts, lines.size)
-  Excerpt { rows: layout.rows(lines, requested) }
+  kept = outline.needs_of(lines).kept(requested)
+  Excerpt { rows: layout.rows(lines, requested, kept) }
 }
 
 // Says, for each line, whether it's in one of the parts.

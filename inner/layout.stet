@@ -5,26 +5,27 @@ pub data Line { text: Text }
 // Why a row is in an excerpt.
 pub type Role =
   | requested
-  | between  // It's shown because it would have been a gap of one line.
-  | omitted  // The row is an ellipsis.
+  | enclosing  // It's a header or a closing line that a requested line needs.
+  | between    // It's shown because it would have been a gap of one line.
+  | omitted    // The row is an ellipsis.
 
 // One line of an excerpt. It stands for first_line to last_line of the original, which are the same
 // line unless the row is an ellipsis.
 pub data Row { role: Role, first_line: Int, last_line: Int, text: Text }
 
-pub fn rows(lines: [Line], requested: [Bool]) -> List<Row> {
-  require requested.size == lines.size
+pub fn rows(lines: [Line], requested: [Bool], kept: [Bool]) -> List<Row> {
+  require requested.size == lines.size and kept.size == lines.size
 
   var rows = List<Row>(), gap = List<Size>()
   for index, line in lines {
-    if not requested[index] {
+    if not kept[index] {
       gap.push(index)
       continue
     }
 
     if not gap.is_empty() { rows.push(gap_row(lines, gap)) }
     gap.clear()
-    rows.push(line_row(:requested, index, line))
+    rows.push(line_row(if requested[index] { :requested } else { :enclosing }, index, line))
   }
 
   if not gap.is_empty() { rows.push(gap_row(lines, gap)) }
