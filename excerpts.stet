@@ -4,17 +4,23 @@
 pub module
 
 import ./inner/layout
+import ./inner/needs { Needs }
 import ./inner/outline
+import ./inner/scan
+import ./inner/syntax as notation
 
+pub type Syntax = notation.Syntax
+pub type Pair = notation.Pair
+pub type SyntaxError = notation.SyntaxError
 pub type Row = layout.Row
 pub type Role = layout.Role
 
 // Some lines of a text. Lines are numbered from 1, and a range includes both of its ends.
 pub type Part = lines(Int, Int)
 
-pub type Problem = no_such_lines(first: Int, last: Int, line_count: Int)
+pub type PartError = no_such_lines(first: Int, last: Int, line_count: Int)
 
-Problem is Shown {
+PartError is Shown {
   fn text(self) -> Text {
     match self {
       :no_such_lines(first, last, line_count) =>
@@ -46,11 +52,32 @@ pub fn Excerpt.numbered(self) -> Text {
 }
 
 // Cuts the parts out of a text. They may overlap, and their order doesn't matter.
-pub fn cut(text: Str, parts: [Part]) -> Excerpt fails Problem {
-  lines = text.lines().map(line => layout.Line { text: line })
-  requested = lines_in(parts, lines.size)
-  kept = outline.needs_of(lines).kept(requested)
-  Excerpt { rows: layout.rows(lines, requested, kept) }
+pub fn cut(text: Str, syntax: Syntax, parts: [Part]) -> Excerpt fails SyntaxError | PartError {
+  Source.new(text, syntax).cut(parts)
+}
+
+// A text that's been read once, so that any number of excerpts can be cut from it.
+pub type Source {
+  lines: List<layout.Line>,
+  needs: Needs,
+
+  // The first line with a delimiter that has no partner. Excerpts can still be cut from such a
+  // text, but what encloses their lines is a guess.
+  pub readonly unbalanced_line: Int?,
+}
+
+pub fn Source.new(text: Str, syntax: Syntax) -> Source fails SyntaxError {
+  scanned = scan.scan(text, syntax)
+  Source {
+    lines: scanned.lines.map(line => layout.Line { text: line.text }),
+    needs: outline.needs_of(scanned.lines),
+    unbalanced_line: scanned.unbalanced.map(index => index + 1),
+  }
+}
+
+pub fn Source.cut(self, parts: [Part]) -> Excerpt fails PartError {
+  requested = lines_in(parts, @lines.size)
+  Excerpt { rows: layout.rows(@lines, requested, @needs.kept(requested)) }
 }
 
 // Says, for each line, whether it's in one of the parts.
@@ -58,7 +85,10 @@ fn lines_in(parts: [Part], line_count: Size) -> List<Bool> {
   var chosen = List.filled(line_count, false)
   for part in parts {
     :lines(first, last) = part
-    if not 1 <= first <= last <= line_count { fail Problem.no_such_lines(first, last, line_count) }
+    if not 1 <= first <= last <= line_count {
+      fail PartError.no_such_lines(first, last, line_count)
+    }
+
     chosen[first - 1..last].fill(true)
   }
 

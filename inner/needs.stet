@@ -13,6 +13,11 @@ pub fn Needs.add(edit self, line: Size, needed: Size) {
   @by_line[line].push(needed)
 }
 
+pub fn Needs.add_both(edit self, a: Size, b: Size) {
+  @add(a, b)
+  @add(b, a)
+}
+
 // Says, for each line, whether it's requested or is needed by a line that's kept.
 pub fn Needs.kept(self, requested: [Bool]) -> List<Bool> {
   require requested.size == @by_line.size

@@ -1,6 +1,8 @@
 import excerpts
 import ./helpers { around_here }
 
+const plain = excerpts.Syntax {}
+
 test "each header above a line is kept, and its siblings aren't" {
   text = """
     import a
@@ -28,7 +30,7 @@ test "each header above a line is kept, and its siblings aren't" {
 }
 
 test "a header has its own role" {
-  excerpt = excerpts.cut("a\n  b\n", [:lines(2, 2)])
+  excerpt = excerpts.cut("a\n  b\n", plain, [:lines(2, 2)])
   expect excerpt.rows.map(row => row.role) == [:enclosing, :requested]
 }
 
@@ -38,8 +40,8 @@ test "a header doesn't bring its body" {
 
 test "a blank line is in the block that goes on after it" {
   text = "a\n  b\n  c\n\n  d\n  e\n\nf\ng"
-  expect excerpts.cut(text, [:lines(4, 4)]).text() == "a\n  ...\n\n  ...\n"
-  expect excerpts.cut(text, [:lines(7, 7)]).text() == "...\n\n...\n"
+  expect excerpts.cut(text, plain, [:lines(4, 4)]).text() == "a\n  ...\n\n  ...\n"
+  expect excerpts.cut(text, plain, [:lines(7, 7)]).text() == "...\n\n...\n"
 }
 
 test "a tab goes to the next multiple of eight columns" {

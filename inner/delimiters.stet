@@ -1,0 +1,74 @@
+// Checks a syntax's delimiters, and finds them in a line.
+
+import ./syntax { Syntax, SyntaxError }
+
+// A bracket is known by the number of its closer.
+pub type Meaning = opens_bracket(Size) | closes_bracket(Size)
+
+pub data Delimiter { text: Text, meaning: Meaning }
+
+// The delimiters that count in code.
+pub type Delimiters {
+  pub readonly closers: List<Text>,
+  by_first_byte: [List<Delimiter>; 256],  // Each list has its longest delimiter first.
+}
+
+pub fn Delimiters.new(syntax: Syntax) -> Delimiters fails SyntaxError {
+  var delimiters = Delimiters { closers: [], by_first_byte: [List<Delimiter>(); 256] }
+  for bracket in syntax.brackets {
+    closer = delimiters.closers.find(bracket.close) else { delimiters.add_closer(bracket.close) }
+    delimiters.add(bracket.open, :opens_bracket(closer))
+  }
+
+  delimiters
+}
+
+fn Delimiters.add_closer(edit self, text: Str) -> Size {
+  number = @closers.size
+  @add(text, :closes_bracket(number))
+  @closers.push(text)
+  number
+}
+
+fn Delimiters.add(edit self, text: Str, meaning: Meaning) {
+  check_form(text)
+  edit rivals = @by_first_byte[text[0]]
+  if rivals.any(rival => rival.text == text) { fail SyntaxError.ambiguous(text) }
+  rivals.push(Delimiter { text, meaning })
+  rivals.sort_by(rival => -rival.text.size)
+}
+
+// Text is read a line at a time, and a delimiter of dots or spaces could be found in an ellipsis or
+// its margin.
+fn check_form(text: Str) {
+  claim if succeeds { text.size > 0 }
+
+  if text.is_empty() or text.has('\n') or text.trim() != text or text.bytes.all(b => b == '.') {
+    fail SyntaxError.malformed(text)
+  }
+}
+
+// Returns the longest delimiter that starts at this offset.
+pub fn Delimiters.find(self, line: Str, at: Size) -> read Delimiter? {
+  from self
+  require at < line.size
+
+  @by_first_byte[line[at]].first_where(delimiter => is_at(line, at, delimiter.text))
+}
+
+// Says whether a delimiter starts at this offset, and isn't just part of a longer word.
+pub fn is_at(line: Str, at: Size, delimiter: Str) -> Bool {
+  claim if result { delimiter.size > 0 and at + delimiter.size <= line.size }
+
+  if delimiter.is_empty() or at > line.size { return false }
+  if not line.bytes[at..].starts_with(delimiter) { return false }
+  not joins(delimiter[0], line.get(at - 1))
+    and not joins(delimiter[delimiter.size - 1], line.get(at + delimiter.size))
+}
+
+// A neighbor outside ASCII is taken for a letter.
+fn joins(edge: u8, neighbor: u8?) -> Bool {
+  is_word_byte(edge) and neighbor is some(byte) and (is_word_byte(byte) or byte >= 128)
+}
+
+pub fn is_word_byte(byte: u8) -> Bool { byte.is_letter() or byte.is_digit() or byte == '_' }

@@ -1,0 +1,64 @@
+import excerpts { Pair, Source, Syntax }
+import ./helpers { around_here }
+
+const braces = Syntax { brackets: [Pair("(", ")"), Pair("[", "]"), Pair(`{`, `}`)] }
+
+test "each enclosing bracket is kept with its closing line, however it's indented" {
+  expect around_here("a\nb\nf(\nc\nd\n[\nHERE\n]\ne\nf\n)\ng\nh", braces)
+    == "...\nf(\n...\n[\nHERE\n]\n...\n)\n..."
+}
+
+test "a line that opens or closes a bracket brings its partner" {
+  expect around_here("HERE(\n  a\n  b\n)", braces) == "HERE(\n  ...\n)"
+  expect around_here("f(\n  a\n  b\n) HERE", braces) == "f(\n  ...\n) HERE"
+}
+
+test "a line that closes one bracket and opens another brings both partners" {
+  expect around_here("if [\n  a\n  b\n] elif [\n  c\n  d\n] else [\n  HERE\n]", braces)
+    == "if [\n  ...\n] elif [\n  ...\n] else [\n  HERE\n]"
+}
+
+test "a header that spans lines keeps its first and last" {
+  expect around_here("def f(\n  a,\n  b,\n):\n  HERE", braces) == "def f(\n  ...\n):\n  HERE"
+}
+
+test "indentation counts inside brackets too" {
+  expect around_here("switch [\ncase 1:\n  a\ncase 2:\n  HERE\ncase 3:\n  b\n]", braces)
+    == "switch [\n...\ncase 2:\n  HERE\n...\n]"
+}
+
+test "a line inside brackets doesn't end a block outside them" {
+  expect around_here("def f():\n  x = [\n1,\n]\n  HERE", braces) == "def f():\n  ...\n  HERE"
+}
+
+test "a closing line isn't under the last header inside its brackets" {
+  expect around_here("f(\na\nb\n  ) HERE", braces) == "f(\n...\n  ) HERE"
+}
+
+test "words can be brackets, and can share a closer" {
+  syntax = Syntax { brackets: [Pair("do", "end"), Pair("if", "end")] }
+  expect around_here("do\nsend\ndone\nif\nHERE\nend\néend\nend_\nend", syntax)
+    == "do\n...\nif\nHERE\nend\n...\nend"
+}
+
+test "the longest delimiter wins, and needn't be ASCII" {
+  syntax = Syntax { brackets: [Pair("«", "»"), Pair("««", "!")] }
+  expect Source.new("««a«b»!", syntax).unbalanced_line is none
+}
+
+test "unbalanced text is still cut, and its first flaw is reported" {
+  expect around_here("f(\na]\nb\nHERE\n)", braces) == "f(\n...\nHERE\n)"
+  expect around_here("f(\ng[\na\nb\n)\nHERE", braces) == "...\nHERE"
+  expect around_here("f(\na\nb\nHERE", braces) == "f(\n...\nHERE"
+
+  expect Source.new("(\n)", braces).unbalanced_line is none
+  expect Source.new("(\n]\n)", braces).unbalanced_line == 2
+  expect Source.new("(\n[\n)", braces).unbalanced_line == 2
+  expect Source.new("(\n]", braces).unbalanced_line == 1
+}
+
+test "a delimiter that can't work is refused" {
+  open = each("", " (", "a\nb", "..")
+  expect Source.new("", Syntax { brackets: [Pair(open, ")")] }) fails :malformed(_)
+  expect Source.new("", Syntax { brackets: [Pair("|", "|")] }) fails :ambiguous("|")
+}
