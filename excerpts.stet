@@ -11,6 +11,9 @@ import ./inner/syntax as notation
 
 pub type Syntax = notation.Syntax
 pub type Pair = notation.Pair
+pub type BlockComment = notation.BlockComment
+pub type Quote = notation.Quote
+pub type Reach = notation.Reach
 pub type SyntaxError = notation.SyntaxError
 pub type Row = layout.Row
 pub type Role = layout.Role
@@ -60,6 +63,7 @@ pub fn cut(text: Str, syntax: Syntax, parts: [Part]) -> Excerpt fails SyntaxErro
 pub type Source {
   lines: List<layout.Line>,
   needs: Needs,
+  ellipsis: Text,
 
   // The first line with a delimiter that has no partner. Excerpts can still be cut from such a
   // text, but what encloses their lines is a guess.
@@ -67,17 +71,23 @@ pub type Source {
 }
 
 pub fn Source.new(text: Str, syntax: Syntax) -> Source fails SyntaxError {
+  scan.check_ellipsis(syntax)
   scanned = scan.scan(text, syntax)
   Source {
-    lines: scanned.lines.map(line => layout.Line { text: line.text }),
+    lines: scanned.lines.map(line => layout.Line {
+      text: line.text,
+      has_code: line.has_code,
+      starts_in_text: line.starts_in_text,
+    }),
     needs: outline.needs_of(scanned.lines),
+    ellipsis: syntax.ellipsis,
     unbalanced_line: scanned.unbalanced.map(index => index + 1),
   }
 }
 
 pub fn Source.cut(self, parts: [Part]) -> Excerpt fails PartError {
   requested = lines_in(parts, @lines.size)
-  Excerpt { rows: layout.rows(@lines, requested, @needs.kept(requested)) }
+  Excerpt { rows: layout.rows(@lines, requested, @needs.kept(requested), @ellipsis) }
 }
 
 // Says, for each line, whether it's in one of the parts.

@@ -2,8 +2,13 @@
 
 import ./syntax { Syntax, SyntaxError }
 
-// A bracket is known by the number of its closer.
-pub type Meaning = opens_bracket(Size) | closes_bracket(Size)
+// A bracket is known by the number of its closer, and the others by their positions in the syntax.
+pub type Meaning =
+  | opens_bracket(Size)
+  | closes_bracket(Size)
+  | line_comment
+  | block_comment(Size)
+  | quote(Size)
 
 pub data Delimiter { text: Text, meaning: Meaning }
 
@@ -18,6 +23,18 @@ pub fn Delimiters.new(syntax: Syntax) -> Delimiters fails SyntaxError {
   for bracket in syntax.brackets {
     closer = delimiters.closers.find(bracket.close) else { delimiters.add_closer(bracket.close) }
     delimiters.add(bracket.open, :opens_bracket(closer))
+  }
+
+  for open in syntax.line_comments { delimiters.add(open, :line_comment) }
+  for number, comment in syntax.block_comments {
+    delimiters.add(comment.open, :block_comment(number))
+    check_form(comment.close)
+  }
+
+  for number, quote in syntax.quotes {
+    delimiters.add(quote.open, :quote(number))
+    check_form(quote.close)
+    if quote.escape is some(escape) { check_form(escape) }
   }
 
   delimiters

@@ -1,6 +1,10 @@
 // Turns a choice of lines into the rows of an excerpt, with an ellipsis in each gap.
 
-pub data Line { text: Text }
+pub data Line {
+  text: Text,
+  has_code: Bool,
+  starts_in_text: Bool,  // It starts inside a string or a comment.
+}
 
 // Why a row is in an excerpt.
 pub type Role =
@@ -13,7 +17,7 @@ pub type Role =
 // line unless the row is an ellipsis.
 pub data Row { role: Role, first_line: Int, last_line: Int, text: Text }
 
-pub fn rows(lines: [Line], requested: [Bool], kept: [Bool]) -> List<Row> {
+pub fn rows(lines: [Line], requested: [Bool], kept: [Bool], ellipsis: Str) -> List<Row> {
   require requested.size == lines.size and kept.size == lines.size
 
   var rows = List<Row>(), gap = List<Size>()
@@ -23,12 +27,12 @@ pub fn rows(lines: [Line], requested: [Bool], kept: [Bool]) -> List<Row> {
       continue
     }
 
-    if not gap.is_empty() { rows.push(gap_row(lines, gap)) }
+    if not gap.is_empty() { rows.push(gap_row(lines, gap, ellipsis)) }
     gap.clear()
     rows.push(line_row(if requested[index] { :requested } else { :enclosing }, index, line))
   }
 
-  if not gap.is_empty() { rows.push(gap_row(lines, gap)) }
+  if not gap.is_empty() { rows.push(gap_row(lines, gap, ellipsis)) }
   rows
 }
 
@@ -37,21 +41,23 @@ fn line_row(role: Role, index: Size, line: Line) -> Row {
 }
 
 // The gap lists the indexes of its lines.
-fn gap_row(lines: [Line], gap: [Size]) -> Row {
+fn gap_row(lines: [Line], gap: [Size], ellipsis: Str) -> Row {
   first = gap[0]
   last = gap[gap.size - 1]
   if gap.size == 1 { return line_row(:between, first, lines[first]) }
 
-  text = "{gap_margin(lines, first, last)}..."
+  // The language's own ellipsis could end a string or a comment.
+  mark = if lines[first].starts_in_text { "..." } else { ellipsis }
+  text = "{gap_margin(lines, first, last)}{mark}"
   Row { role: :omitted, first_line: first + 1, last_line: last + 1, text }
 }
 
-// An ellipsis is indented like the first line that it stands for. If they're all blank, it lines up
-// with the deeper of its neighbors.
+// An ellipsis is indented like the first code that it stands for, or else the first comment. If the
+// gap is all blank, it lines up with the deeper of its neighbors.
 fn gap_margin(lines: [Line], first: Size, last: Size) -> Str {
-  if lines[first..last + 1].first_where(line => not line.text.is_blank()) is some(line) {
-    return margin(line.text)
-  }
+  gap = lines[first..last + 1]
+  if gap.first_where(line => line.has_code) is some(line) { return margin(line.text) }
+  if gap.first_where(line => not line.text.is_blank()) is some(line) { return margin(line.text) }
 
   above = neighbor_margin(lines, first - 1)
   below = neighbor_margin(lines, last + 1)

@@ -1,30 +1,42 @@
 // Reads a text, and reports what each line opens and closes.
 //
-// A *span* is what lies between a pair of delimiters. Lines are counted from 0 here.
+// A *span* is a pair of brackets, a string or a block comment. Lines are counted from 0 here.
+//
+// How a line is read may only depend on the spans that are open where it starts. That's what makes
+// a line mean the same in an excerpt, where the lines before it are gone.
 
-import ./delimiters { Delimiters }
-import ./syntax { Syntax, SyntaxError }
+import ./delimiters { Delimiters, is_at }
+import ./syntax { BlockComment, Quote, Syntax, SyntaxError }
 
 pub data Line {
   text: Str,
   depth: Size,              // How many spans are open where the line starts.
   lowest_depth: Size,       // How many of those are still open where it ends.
   inside: Size?,            // The line that opened the innermost of them.
+  starts_in_text: Bool,     // The innermost is a string or a comment.
   closes: List<Size> = [],  // The earlier lines whose spans end on this one.
   starts_with_closer: Bool = false,
   has_code: Bool = false,
+  runs_on: Bool = false,  // Its line break is escaped, so no gap can follow it.
 }
 
 // unbalanced is the first line with a delimiter that has no partner.
 pub data Scan { lines: List<Line>, unbalanced: Size? }
 
-type Span { closer: Size, line: Size }
+// Each holds a position in a list: of closers, of block comments or of quotes.
+type Kind = bracket(Size) | comment(Size) | string(Size)
+
+type Span { kind: Kind, line: Size }
 
 type Scanner {
   spans: List<Span> = [],  // Those that are open, with the innermost last.
   awaited: List<Size>,     // For each closer, how many of the open spans it would close.
   index: Size = 0,         // The line that's being read.
   unbalanced: Size? = none,
+
+  // The quotes that were found to have no end on this line. Looking again for each would take
+  // quadratic time.
+  endless_quotes: List<Size> = [],
 }
 
 pub fn scan(text: Str, syntax: Syntax) -> Scan fails SyntaxError {
@@ -34,31 +46,76 @@ pub fn scan(text: Str, syntax: Syntax) -> Scan fails SyntaxError {
   var scanner = Scanner { awaited: List.filled(delimiters.closers.size, 0) }, lines = List<Line>()
   for index, line in text.lines() {
     scanner.index = index
-    lines.push(scanner.read_line(line, delimiters))
+    lines.push(scanner.read_line(line, syntax, delimiters))
   }
 
   if scanner.spans.first() is some(span) { scanner.note_unbalanced(span.line) }
   Scan { lines, unbalanced: scanner.unbalanced }
 }
 
-fn Scanner.read_line(edit self, text: Str, delimiters: Delimiters) -> Line {
+// An ellipsis that opened or closed anything would change what the lines after it mean.
+pub fn check_ellipsis(syntax: Syntax) fails SyntaxError {
+  scanned = scan(syntax.ellipsis, syntax)
+  is_one_line = scanned.lines.size == 1 and not syntax.ellipsis.has('\n')
+  if not is_one_line or scanned.unbalanced is not none or scanned.lines.any(line => line.runs_on) {
+    fail SyntaxError.bad_ellipsis(syntax.ellipsis)
+  }
+}
+
+fn Scanner.read_line(edit self, text: Str, syntax: Syntax, delimiters: Delimiters) -> Line {
   from text
 
-  depth = @spans.size
-  var line = Line { text, depth, lowest_depth: depth, inside: @spans.last()?.line }, at: Size = 0
-  while at < text.size { at = @read_code(edit line, at, delimiters) }
+  var line = Line {
+    text,
+    depth: @spans.size,
+    lowest_depth: @spans.size,
+    inside: @spans.last()?.line,
+    starts_in_text: @innermost() is some(:comment(_) | :string(_)),
+  }
+
+  @endless_quotes.clear()
+  var at: Size = 0
+  while at < text.size {
+    at = match @innermost() {
+      some(:comment(number)) => @read_comment(edit line, at, number, syntax.block_comments[number])
+      some(:string(number)) => @read_string(edit line, at, syntax.quotes[number])
+      some(:bracket(_)) | none => @read_code(edit line, at, syntax, delimiters)
+    }
+  }
+
+  if @innermost() is some(:string(number))
+      and syntax.quotes[number].reach is not :many_lines
+      and not line.runs_on {
+    @note_unbalanced(@close_innermost(edit line).line)
+  }
+
   line
 }
 
-// Reads a delimiter or a single byte, and returns the offset after it.
-fn Scanner.read_code(edit self, edit line: Line, at: Size, delimiters: Delimiters) -> Size {
+// This and the next two read a delimiter or a single byte, and return the offset after it.
+fn Scanner.read_code(
+  edit self,
+  edit line: Line,
+  at: Size,
+  syntax: Syntax,
+  delimiters: Delimiters,
+) -> Size {
   delimiter = delimiters.find(line.text, at) else {
     if not line.text[at].is_space() { line.has_code = true }
     return at + 1
   }
 
+  after = at + delimiter.text.size
   match delimiter.meaning {
-    :opens_bracket(closer) => @open(closer)
+    :line_comment => return line.text.size
+    :block_comment(number) => {
+      @open(:comment(number))
+      return after
+    }
+    :quote(number) => if @starts_string(line.text, after, number, syntax.quotes[number]) {
+      @open(:string(number))
+    }
+    :opens_bracket(closer) => @open(:bracket(closer))
     :closes_bracket(closer) => {
       if not line.has_code { line.starts_with_closer = @awaited[closer] > 0 }
       @close_bracket(edit line, closer)
@@ -66,12 +123,80 @@ fn Scanner.read_code(edit self, edit line: Line, at: Size, delimiters: Delimiter
   }
 
   line.has_code = true
-  at + delimiter.text.size
+  after
 }
 
-fn Scanner.open(edit self, closer: Size) {
-  @awaited[closer] += 1
-  @spans.push(Span { closer, line: @index })
+fn Scanner.read_comment(
+  edit self,
+  edit line: Line,
+  at: Size,
+  number: Size,
+  comment: BlockComment,
+) -> Size {
+  if is_at(line.text, at, comment.close) {
+    _ = @close_innermost(edit line)
+    at + comment.close.size
+  } else if comment.nests and is_at(line.text, at, comment.open) {
+    @open(:comment(number))
+    at + comment.open.size
+  } else {
+    at + 1
+  }
+}
+
+fn Scanner.read_string(edit self, edit line: Line, at: Size, quote: Quote) -> Size {
+  if is_at(line.text, at, quote.close) {
+    _ = @close_innermost(edit line)
+    return at + quote.close.size
+  }
+
+  escaped = escaped_offset(line.text, at, quote) else return at + 1
+  if escaped < line.text.size { return escaped + 1 }
+  line.runs_on = quote.reach is not :many_lines
+  escaped
+}
+
+// If an escape starts at this offset, returns the offset of what it escapes.
+fn escaped_offset(text: Str, at: Size, quote: Quote) -> Size? {
+  escape = try quote.escape
+  if text.bytes[at..].starts_with(escape) { at + escape.size } else { none }
+}
+
+// A quote that doesn't end within its reach is ordinary code, like the apostrophe in "don't". The
+// string's contents would begin at `start`.
+fn Scanner.starts_string(edit self, text: Str, start: Size, number: Size, quote: Quote) -> Bool {
+  if quote.reach is :many_lines { return true }
+  if quote.reach is :one_character and escaped_offset(text, start, quote) is none {
+    (_, size) = text.bytes.decode_char(start) else return false
+    return is_at(text, start + size, quote.close)
+  }
+
+  if @endless_quotes.has(number) { return false }
+  if ends_or_runs_on(text, start, quote) { return true }
+  @endless_quotes.push(number)
+  false
+}
+
+fn ends_or_runs_on(text: Str, start: Size, quote: Quote) -> Bool {
+  var at = start
+  while at < text.size {
+    if is_at(text, at, quote.close) { return true }
+    if escaped_offset(text, at, quote) is some(escaped) {
+      if escaped == text.size { return true }
+      at = escaped
+    }
+
+    at += 1
+  }
+
+  false
+}
+
+fn Scanner.innermost(self) -> Kind? { @spans.last()?.kind }
+
+fn Scanner.open(edit self, kind: Kind) {
+  if kind is :bracket(closer) { @awaited[closer] += 1 }
+  @spans.push(Span { kind, line: @index })
 }
 
 // Code that's being reviewed may be broken. So a closer that nothing awaits is passed over, and any
@@ -84,14 +209,14 @@ fn Scanner.close_bracket(edit self, edit line: Line, closer: Size) {
 
   loop {
     span = @close_innermost(edit line)
-    if span.closer == closer { return }
+    if span.kind == :bracket(closer) { return }
     @note_unbalanced(span.line)
   }
 }
 
 fn Scanner.close_innermost(edit self, edit line: Line) -> Span {
   span = @spans.pop() else panic("only a span that's open is closed")
-  @awaited[span.closer] -= 1
+  if span.kind is :bracket(closer) { @awaited[closer] -= 1 }
   if span.line < @index {
     line.closes.push(span.line)
     line.lowest_depth = @spans.size

@@ -5,21 +5,40 @@
 pub data Syntax {
   // Several brackets may have the same closer, as "do" and "if" share "end" in Lua.
   brackets: List<Pair> = [],
+  line_comments: List<Text> = [],
+  block_comments: List<BlockComment> = [],
+  quotes: List<Quote> = [],
+
+  // What stands in a gap, such as "// ...". Inside a string or a comment, it's always "...".
+  ellipsis: Text = "...",
 }
 
 pub data Pair { open: Text, close: Text }
 
 pub fn Pair.new(open: Str, close: Str) -> Pair { Pair { open, close } }
 
+pub data BlockComment { open: Text, close: Text, nests: Bool = false }
+
+// One way to write a string.
+pub data Quote { open: Text, close: Text, escape: Text? = `\`, reach: Reach = :one_line }
+
+// A quote that isn't closed within its reach doesn't start a string.
+pub type Reach =
+  | one_character  // Or an escape sequence. This tells Rust's 'a' from its lifetimes.
+  | one_line       // An escape at the end of the line carries the string on to the next.
+  | many_lines
+
 pub type SyntaxError =
   | malformed(Text)  // It's empty or only dots, has a line break, or starts or ends with a space.
   | ambiguous(Text)  // It has two meanings.
+  | bad_ellipsis(Text)
 
 SyntaxError is Shown {
   fn text(self) -> Text {
     match self {
       :malformed(delimiter) => "\"{delimiter}\" can't be a delimiter"
       :ambiguous(delimiter) => "the delimiter \"{delimiter}\" has two meanings"
+      :bad_ellipsis(ellipsis) => "the ellipsis \"{ellipsis}\" isn't one balanced line"
     }
   }
 }
