@@ -4,8 +4,10 @@
 pub module
 
 import ./inner/layout
+import ./inner/markers
 import ./inner/needs { Needs }
 import ./inner/outline
+import ./inner/regions { Pairing, Region, Stretch }
 import ./inner/scan
 import ./inner/syntax as notation
 
@@ -14,20 +16,26 @@ pub type Pair = notation.Pair
 pub type BlockComment = notation.BlockComment
 pub type Quote = notation.Quote
 pub type Reach = notation.Reach
+pub type Markers = notation.Markers
 pub type SyntaxError = notation.SyntaxError
 pub type Row = layout.Row
 pub type Role = layout.Role
 
 // Some lines of a text. Lines are numbered from 1, and a range includes both of its ends.
-pub type Part = lines(Int, Int)
+pub type Part = lines(Int, Int) | region(Text)
 
-pub type PartError = no_such_lines(first: Int, last: Int, line_count: Int)
+pub type PartError =
+  | no_such_lines(first: Int, last: Int, line_count: Int)
+  | no_such_region(Text)
+  | unmatched_marker(region: Text, line: Int)
 
 PartError is Shown {
   fn text(self) -> Text {
     match self {
       :no_such_lines(first, last, line_count) =>
         "can't take lines {first} to {last} from a text of {line_count.with_noun("line", "lines")}"
+      :no_such_region(name) => "there's no region named \"{name}\""
+      :unmatched_marker(region, line) => "the marker of \"{region}\" on line {line} has no partner"
     }
   }
 }
@@ -63,6 +71,7 @@ pub fn cut(text: Str, syntax: Syntax, parts: [Part]) -> Excerpt fails SyntaxErro
 pub type Source {
   lines: List<layout.Line>,
   needs: Needs,
+  regions: Map<Text, Region>,
   ellipsis: Text,
 
   // The first line with a delimiter that has no partner. Excerpts can still be cut from such a
@@ -73,34 +82,68 @@ pub type Source {
 pub fn Source.new(text: Str, syntax: Syntax) -> Source fails SyntaxError {
   scan.check_ellipsis(syntax)
   scanned = scan.scan(text, syntax)
-  Source {
-    lines: scanned.lines.map(line => layout.Line {
-      text: line.text,
+  var lines = List<layout.Line>(), pairing = Pairing.new()
+  for index, line in scanned.lines {
+    (unmarked, found) = markers.split(line, syntax.markers)
+    for marker in found {
+      match marker {
+        :start(name) => pairing.start(name, index)
+        :end(name) => pairing.end(name, index)
+      }
+    }
+
+    lines.push(layout.Line {
+      is_marker: unmarked.is_empty() and not found.is_empty(),
+      text: unmarked,
       has_code: line.has_code,
       starts_in_text: line.starts_in_text,
-    }),
+    })
+  }
+
+  Source {
+    lines,
     needs: outline.needs_of(scanned.lines),
+    regions: pairing.finish(),
     ellipsis: syntax.ellipsis,
     unbalanced_line: scanned.unbalanced.map(index => index + 1),
   }
 }
 
+pub fn Source.line_count(self) -> Size { @lines.size }
+
+// Returns each name that a marker gives, in the order of the text.
+pub fn Source.region_names(self) -> List<Text> {
+  @regions.keys().filter(name => not name.is_empty())
+}
+
 pub fn Source.cut(self, parts: [Part]) -> Excerpt fails PartError {
-  requested = lines_in(parts, @lines.size)
+  requested = @lines_in(parts)
   Excerpt { rows: layout.rows(@lines, requested, @needs.kept(requested), @ellipsis) }
 }
 
-// Says, for each line, whether it's in one of the parts.
-fn lines_in(parts: [Part], line_count: Size) -> List<Bool> {
-  var chosen = List.filled(line_count, false)
+// Says, for each line, whether it's in one of the parts and is more than a marker.
+fn Source.lines_in(self, parts: [Part]) -> List<Bool> {
+  var chosen = List.filled(@lines.size, false)
   for part in parts {
-    :lines(first, last) = part
-    if not 1 <= first <= last <= line_count {
-      fail PartError.no_such_lines(first, last, line_count)
-    }
-
-    chosen[first - 1..last].fill(true)
+    for stretch in @stretches_of(part) { chosen[stretch.first..stretch.last + 1].fill(true) }
   }
 
-  chosen
+  List.filled_by(@lines.size, index => chosen[index] and not @lines[index].is_marker)
+}
+
+fn Source.stretches_of(self, part: Part) -> List<Stretch> {
+  match part {
+    :lines(first, last) => {
+      if not 1 <= first <= last <= @lines.size {
+        fail PartError.no_such_lines(first, last, @lines.size)
+      }
+
+      [Stretch { first: first - 1, last: last - 1 }]
+    }
+    :region(name) => {
+      region = @regions.get(name) else fail PartError.no_such_region(name)
+      if region.unmatched is some(index) { fail PartError.unmatched_marker(name, index + 1) }
+      region.stretches
+    }
+  }
 }

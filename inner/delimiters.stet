@@ -1,6 +1,6 @@
 // Checks a syntax's delimiters, and finds them in a line.
 
-import ./syntax { Syntax, SyntaxError }
+import ./syntax { Markers, Syntax, SyntaxError }
 
 // A bracket is known by the number of its closer, and the others by their positions in the syntax.
 pub type Meaning =
@@ -37,6 +37,7 @@ pub fn Delimiters.new(syntax: Syntax) -> Delimiters fails SyntaxError {
     if quote.escape is some(escape) { check_form(escape) }
   }
 
+  check_markers(syntax.markers)
   delimiters
 }
 
@@ -53,6 +54,12 @@ fn Delimiters.add(edit self, text: Str, meaning: Meaning) {
   if rivals.any(rival => rival.text == text) { fail SyntaxError.ambiguous(text) }
   rivals.push(Delimiter { text, meaning })
   rivals.sort_by(rival => -rival.text.size)
+}
+
+fn check_markers(markers: Markers) {
+  check_form(markers.start)
+  check_form(markers.end)
+  if markers.start == markers.end { fail SyntaxError.ambiguous(markers.end) }
 }
 
 // Text is read a line at a time, and a delimiter of dots or spaces could be found in an ellipsis or

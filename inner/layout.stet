@@ -1,7 +1,8 @@
 // Turns a choice of lines into the rows of an excerpt, with an ellipsis in each gap.
 
 pub data Line {
-  text: Text,
+  text: Text,       // Without its markers.
+  is_marker: Bool,  // It had markers and nothing else, so it's neither shown nor part of a gap.
   has_code: Bool,
   starts_in_text: Bool,  // It starts inside a string or a comment.
 }
@@ -22,6 +23,7 @@ pub fn rows(lines: [Line], requested: [Bool], kept: [Bool], ellipsis: Str) -> Li
 
   var rows = List<Row>(), gap = List<Size>()
   for index, line in lines {
+    if line.is_marker { continue }
     if not kept[index] {
       gap.push(index)
       continue

@@ -15,10 +15,14 @@ pub data Line {
   inside: Size?,            // The line that opened the innermost of them.
   starts_in_text: Bool,     // The innermost is a string or a comment.
   closes: List<Size> = [],  // The earlier lines whose spans end on this one.
+  comments: List<Comment> = [],
   starts_with_closer: Bool = false,
   has_code: Bool = false,
   runs_on: Bool = false,  // Its line break is escaped, so no gap can follow it.
 }
+
+// The offsets of a comment that's all on one line, and isn't inside another.
+pub data Comment { start: Size, body_start: Size, body_end: Size, end: Size }
 
 // unbalanced is the first line with a delimiter that has no partner.
 pub data Scan { lines: List<Line>, unbalanced: Size? }
@@ -26,7 +30,7 @@ pub data Scan { lines: List<Line>, unbalanced: Size? }
 // Each holds a position in a list: of closers, of block comments or of quotes.
 type Kind = bracket(Size) | comment(Size) | string(Size)
 
-type Span { kind: Kind, line: Size }
+type Span { kind: Kind, line: Size, offset: Size }
 
 type Scanner {
   spans: List<Span> = [],  // Those that are open, with the innermost last.
@@ -107,15 +111,19 @@ fn Scanner.read_code(
 
   after = at + delimiter.text.size
   match delimiter.meaning {
-    :line_comment => return line.text.size
+    :line_comment => {
+      end = line.text.size
+      line.comments.push(Comment { start: at, body_start: after, body_end: end, end })
+      return end
+    }
     :block_comment(number) => {
-      @open(:comment(number))
+      @open(:comment(number), at)
       return after
     }
     :quote(number) => if @starts_string(line.text, after, number, syntax.quotes[number]) {
-      @open(:string(number))
+      @open(:string(number), at)
     }
-    :opens_bracket(closer) => @open(:bracket(closer))
+    :opens_bracket(closer) => @open(:bracket(closer), at)
     :closes_bracket(closer) => {
       if not line.has_code { line.starts_with_closer = @awaited[closer] > 0 }
       @close_bracket(edit line, closer)
@@ -134,10 +142,16 @@ fn Scanner.read_comment(
   comment: BlockComment,
 ) -> Size {
   if is_at(line.text, at, comment.close) {
-    _ = @close_innermost(edit line)
-    at + comment.close.size
+    span = @close_innermost(edit line)
+    end = at + comment.close.size
+    if span.line == @index and @innermost() is not some(:comment(_)) {
+      body_start = span.offset + comment.open.size
+      line.comments.push(Comment { start: span.offset, body_start, body_end: at, end })
+    }
+
+    end
   } else if comment.nests and is_at(line.text, at, comment.open) {
-    @open(:comment(number))
+    @open(:comment(number), at)
     at + comment.open.size
   } else {
     at + 1
@@ -194,9 +208,9 @@ fn ends_or_runs_on(text: Str, start: Size, quote: Quote) -> Bool {
 
 fn Scanner.innermost(self) -> Kind? { @spans.last()?.kind }
 
-fn Scanner.open(edit self, kind: Kind) {
+fn Scanner.open(edit self, kind: Kind, offset: Size) {
   if kind is :bracket(closer) { @awaited[closer] += 1 }
-  @spans.push(Span { kind, line: @index })
+  @spans.push(Span { kind, line: @index, offset })
 }
 
 // Code that's being reviewed may be broken. So a closer that nothing awaits is passed over, and any

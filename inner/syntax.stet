@@ -11,6 +11,7 @@ pub data Syntax {
 
   // What stands in a gap, such as "// ...". Inside a string or a comment, it's always "...".
   ellipsis: Text = "...",
+  markers: Markers = Markers {},
 }
 
 pub data Pair { open: Text, close: Text }
@@ -27,6 +28,13 @@ pub type Reach =
   | one_character  // Or an escape sequence. This tells Rust's 'a' from its lifetimes.
   | one_line       // An escape at the end of the line carries the string on to the next.
   | many_lines
+
+// What a comment says to be a marker. It has to open and close on one line, and end that line.
+pub data Markers {
+  start: Text = "#region",   // A name follows.
+  end: Text = "#endregion",  // A name may follow. With none, it ends the latest region.
+  after_name: Text = "",     // For styles such as "[START name]".
+}
 
 pub type SyntaxError =
   | malformed(Text)  // It's empty or only dots, has a line break, or starts or ends with a space.

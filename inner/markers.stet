@@ -1,0 +1,45 @@
+// Finds the markers in a line's comments.
+
+import ./delimiters { is_at }
+import ./scan { Comment, Line }
+import ./syntax { Markers }
+
+pub type Marker = start(Text) | end(Text)
+
+// Returns a line without its markers, and the markers from left to right. Only comments at the end
+// of a line count, since taking one out of the middle could join the code on either side.
+pub fn split(line: Line, markers: Markers) -> (Text, List<Marker>) {
+  var text = line.text, found = List<Marker>()
+  for comment in reverse line.comments {
+    if comment.end < text.trim_end().size { break }
+    found.push(marker_in(line.text, comment, markers) else break)
+    text = line.text.first_bytes(comment.start).trim_end()
+  }
+
+  found.reverse()
+  (text, found)
+}
+
+// The comment's opener may be the marker's first character, as in Python's "#region".
+fn marker_in(text: Str, comment: Comment, markers: Markers) -> Marker? {
+  parse(text[comment.body_start..comment.body_end].trim(), markers)
+    else parse(text[comment.start..comment.body_end].trim(), markers)
+}
+
+fn parse(text: Str, markers: Markers) -> Marker? {
+  // If one word begins the other, the longer is meant.
+  start = name_after(markers.start, text, markers)
+  end = name_after(markers.end, text, markers)
+  if end is some(name) and (start is none or markers.end.size > markers.start.size) {
+    return :end(name)
+  }
+
+  :start(try start)
+}
+
+fn name_after(word: Str, text: Str, markers: Markers) -> Str? {
+  from text
+
+  if not is_at(text, 0, word) { return none }
+  (try text.trim_prefix(word).strip_suffix(markers.after_name)).trim()
+}

@@ -1,0 +1,89 @@
+import excerpts { BlockComment, Markers, Pair, Quote, Source, Syntax }
+
+const language = Syntax {
+  brackets: [Pair("(", ")")],
+  line_comments: ["//", "#"],
+  block_comments: [BlockComment { open: "/*", close: "*/", nests: true }],
+  quotes: [Quote { open: `"`, close: `"`, reach: :many_lines }],
+}
+
+fn region(name: Str, text: Str) -> Text { excerpts.cut(text, language, [:region(name)]).text() }
+
+test "a region is cut without its markers, and keeps its line numbers" {
+  text = "f(\n  a\n  b\n  // #region one\n  c\n  // #endregion one\n  d\n  e\n)"
+  expect excerpts.cut(text, language, [:region("one")]).numbered()
+    == "1 | f(\n  |   ...\n5 |   c\n  |   ...\n9 | )\n"
+}
+
+test "a marker can be in any kind of comment, and its name can have spaces" {
+  start = each("//#region a b", "/* #region a b */ ", "# #region  a b", "#region a b")
+  expect region("a b", "{start}\nx\n#endregion\n") == "x\n"
+}
+
+test "a marker after code is taken off, and that line is in the region" {
+  expect region("a", "1\n2\nx  // #region a\ny /* why */ /* #endregion */ // #region b\n3\n4")
+    == "...\nx\ny /* why */\n...\n"
+}
+
+test "what only looks like a marker is left alone" {
+  line = each(
+    `"// #region a"`,
+    "\"\n// #region a\n\"",
+    "/*\n/* #region a */\n*/",
+    "/* #region a */ x",
+    "// #regions",
+    "// see #region a",
+  )
+
+  source = Source.new(line, language)
+  expect source.region_names().is_empty()
+  expect source.cut([:lines(1, source.line_count())]).text() == "{line}\n"
+}
+
+test "regions can nest and overlap, and an end with no name ends the latest" {
+  text = "#region a\n1\n#region b\n2\n#region c\n3\n#endregion b\n4\n#endregion\n5\n#endregion"
+  expect region("a", text) == "1\n2\n3\n4\n5\n"
+  expect region("c", text) == "...\n3\n4\n5\n"
+  expect excerpts.cut(text, language, [:region("b")]).rows.map(row => row.role)
+    == [:between, :requested, :requested, :omitted]
+
+  expect Source.new(text, language).region_names() == ["a", "b", "c"]
+}
+
+test "a name can be used again, even inside itself" {
+  text = "#region a\n1\n#region a\n#endregion\n2\n#endregion\nx\ny\n#region a\n3\n#endregion"
+  expect region("a", text) == "1\n2\n...\n3\n"
+}
+
+test "a marker isn't shown even if it's requested, and doesn't count toward a gap" {
+  text = "a\n#region r\nb\n#endregion\nc"
+  expect excerpts.cut(text, language, [:lines(1, 5)]).text() == "a\nb\nc\n"
+  expect excerpts.cut(text, language, [:lines(1, 1), :lines(5, 5)]).text() == "a\nb\nc\n"
+  expect excerpts.cut("a\nf(\n#region\n)", language, [:lines(3, 3)]).text() == "...\n"
+}
+
+test "a region that's missing or broken is refused, and the rest of the text can still be cut" {
+  text = "#endregion\n#region a\n#region b\nx\n#endregion b\n#endregion c"
+  expect region("d", text) fails :no_such_region("d")
+  expect region("a", text) fails :unmatched_marker("a", 2)
+  expect region("c", text) fails :unmatched_marker("c", 6)
+  expect region("b", text) == "x\n"
+}
+
+test "markers can be written in other styles" {
+  (markers, start, end) = each(
+    (Markers { start: "[START", end: "[END", after_name: "]" }, "[START a]", "[END a]"),
+    (Markers { start: "ANCHOR:", end: "ANCHOR_END:" }, "ANCHOR: a", "ANCHOR_END: a"),
+    (Markers { start: "@", end: "@/" }, "@a", "@/a"),
+    (Markers { start: "@@", end: "@" }, "@@a", "@"),
+  )
+
+  expect excerpts.cut("// {start}\nx\n// {end}", Syntax { ..language, markers }, [:region("a")])
+      .text()
+    == "x\n"
+}
+
+test "markers that can't be told apart are refused" {
+  expect Source.new("", Syntax { markers: Markers { end: "#region" } }) fails :ambiguous("#region")
+  expect Source.new("", Syntax { markers: Markers { start: "" } }) fails :malformed("")
+}
