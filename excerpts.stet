@@ -63,8 +63,12 @@ pub fn Excerpt.numbered(self) -> Text {
 }
 
 // Cuts the parts out of a text. They may overlap, and their order doesn't matter.
-pub fn cut(text: Str, syntax: Syntax, parts: [Part]) -> Excerpt fails SyntaxError | PartError {
-  Source.new(text, syntax).cut(parts)
+//
+// A gap of one line is shown in full, unless that line is in `hidden` or has a marker that hides
+// it. Hiding a line has no other effect.
+pub fn cut(text: Str, syntax: Syntax, parts: [Part], hidden: [Part] = []) -> Excerpt
+    fails SyntaxError | PartError {
+  Source.new(text, syntax).cut(parts, hidden)
 }
 
 // A text that's been read once, so that any number of excerpts can be cut from it.
@@ -82,22 +86,28 @@ pub type Source {
 pub fn Source.new(text: Str, syntax: Syntax) -> Source fails SyntaxError {
   scan.check_ellipsis(syntax)
   scanned = scan.scan(text, syntax)
-  var lines = List<layout.Line>(), pairing = Pairing.new()
+  var lines = List<layout.Line>(), pairing = Pairing.new(), is_hidden = false
   for index, line in scanned.lines {
     (unmarked, found) = markers.split(line, syntax.markers)
     for marker in found {
       match marker {
         :start(name) => pairing.start(name, index)
         :end(name) => pairing.end(name, index)
+        :hide => is_hidden = true
       }
     }
 
+    is_marker = unmarked.is_empty() and not found.is_empty()
     lines.push(layout.Line {
-      is_marker: unmarked.is_empty() and not found.is_empty(),
       text: unmarked,
+      is_marker,
+      is_hidden,
       has_code: line.has_code,
       starts_in_text: line.starts_in_text,
     })
+
+    // A marker that's alone on its line hides the next one.
+    if not is_marker { is_hidden = false }
   }
 
   Source {
@@ -116,9 +126,28 @@ pub fn Source.region_names(self) -> List<Text> {
   @regions.keys().filter(name => not name.is_empty())
 }
 
-pub fn Source.cut(self, parts: [Part]) -> Excerpt fails PartError {
-  requested = @lines_in(parts)
-  Excerpt { rows: layout.rows(@lines, requested, @needs.kept(requested), @ellipsis) }
+// Does the same as `cut`, without reading the text again.
+pub fn Source.cut(self, parts: [Part], hidden: [Part] = []) -> Excerpt fails PartError {
+  is_requested = @lines_in(parts)
+  is_hidden = @lines_in(hidden)
+  is_kept = @needs.kept(is_requested)
+  choices = List.filled_by(
+    @lines.size,
+    index => choice(
+      is_requested[index],
+      is_kept[index],
+      is_hidden[index] or @lines[index].is_hidden,
+    ),
+  )
+
+  Excerpt { rows: layout.rows(@lines, choices, @ellipsis) }
+}
+
+table choice(is_requested: Bool, is_kept: Bool, is_hidden: Bool) -> layout.Choice {
+  true  | _     | _     => :requested
+  false | true  | _     => :enclosing
+  false | false | true  => :hidden
+  false | false | false => :spare
 }
 
 // Says, for each line, whether it's in one of the parts and is more than a marker.

@@ -57,9 +57,11 @@ fn Delimiters.add(edit self, text: Str, meaning: Meaning) {
 }
 
 fn check_markers(markers: Markers) {
-  check_form(markers.start)
-  check_form(markers.end)
-  if markers.start == markers.end { fail SyntaxError.ambiguous(markers.end) }
+  words = [markers.start, markers.end, markers.hide]
+  for word in words {
+    check_form(word)
+    if words.count(other => other == word) > 1 { fail SyntaxError.ambiguous(word) }
+  }
 }
 
 // Text is read a line at a time, and a delimiter of dots or spaces could be found in an ellipsis or

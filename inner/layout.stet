@@ -3,6 +3,7 @@
 pub data Line {
   text: Text,       // Without its markers.
   is_marker: Bool,  // It had markers and nothing else, so it's neither shown nor part of a gap.
+  is_hidden: Bool,  // A marker says so.
   has_code: Bool,
   starts_in_text: Bool,  // It starts inside a string or a comment.
 }
@@ -18,23 +19,31 @@ pub type Role =
 // line unless the row is an ellipsis.
 pub data Row { role: Role, first_line: Int, last_line: Int, text: Text }
 
-pub fn rows(lines: [Line], requested: [Bool], kept: [Bool], ellipsis: Str) -> List<Row> {
-  require requested.size == lines.size and kept.size == lines.size
+// What's been decided about a line.
+pub type Choice =
+  | requested
+  | enclosing
+  | spare   // It's only shown if it's a gap by itself.
+  | hidden  // It's never shown.
+
+pub fn rows(lines: [Line], choices: [Choice], ellipsis: Str) -> List<Row> {
+  require choices.size == lines.size
 
   var rows = List<Row>(), gap = List<Size>()
   for index, line in lines {
     if line.is_marker { continue }
-    if not kept[index] {
+    if choices[index] is :spare | :hidden {
       gap.push(index)
       continue
     }
 
-    if not gap.is_empty() { rows.push(gap_row(lines, gap, ellipsis)) }
+    if not gap.is_empty() { rows.push(gap_row(lines, choices, gap, ellipsis)) }
     gap.clear()
-    rows.push(line_row(if requested[index] { :requested } else { :enclosing }, index, line))
+    role: Role = if choices[index] is :requested { :requested } else { :enclosing }
+    rows.push(line_row(role, index, line))
   }
 
-  if not gap.is_empty() { rows.push(gap_row(lines, gap, ellipsis)) }
+  if not gap.is_empty() { rows.push(gap_row(lines, choices, gap, ellipsis)) }
   rows
 }
 
@@ -43,10 +52,10 @@ fn line_row(role: Role, index: Size, line: Line) -> Row {
 }
 
 // The gap lists the indexes of its lines.
-fn gap_row(lines: [Line], gap: [Size], ellipsis: Str) -> Row {
+fn gap_row(lines: [Line], choices: [Choice], gap: [Size], ellipsis: Str) -> Row {
   first = gap[0]
   last = gap[gap.size - 1]
-  if gap.size == 1 { return line_row(:between, first, lines[first]) }
+  if gap.size == 1 and choices[first] is :spare { return line_row(:between, first, lines[first]) }
 
   // The language's own ellipsis could end a string or a comment.
   mark = if lines[first].starts_in_text { "..." } else { ellipsis }

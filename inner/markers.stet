@@ -4,7 +4,7 @@ import ./delimiters { is_at }
 import ./scan { Comment, Line }
 import ./syntax { Markers }
 
-pub type Marker = start(Text) | end(Text)
+pub type Marker = start(Text) | end(Text) | hide
 
 // Returns a line without its markers, and the markers from left to right. Only comments at the end
 // of a line count, since taking one out of the middle could join the code on either side.
@@ -27,6 +27,8 @@ fn marker_in(text: Str, comment: Comment, markers: Markers) -> Marker? {
 }
 
 fn parse(text: Str, markers: Markers) -> Marker? {
+  if text == markers.hide { return :hide }
+
   // If one word begins the other, the longer is meant.
   start = name_after(markers.start, text, markers)
   end = name_after(markers.end, text, markers)

@@ -34,6 +34,7 @@ pub data Markers {
   start: Text = "#region",   // A name follows.
   end: Text = "#endregion",  // A name may follow. With none, it ends the latest region.
   after_name: Text = "",     // For styles such as "[START name]".
+  hide: Text = "#hide",      // Marks its own line as hidden, or the next if it's alone on its line.
 }
 
 pub type SyntaxError =
