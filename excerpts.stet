@@ -102,7 +102,7 @@ pub fn Source.new(text: Str, syntax: Syntax) -> Source fails SyntaxError {
       text: unmarked,
       is_marker,
       is_hidden,
-      has_code: line.has_code,
+      has_code: line.has_code(),
       starts_in_text: line.starts_in_text,
     })
 
@@ -112,7 +112,7 @@ pub fn Source.new(text: Str, syntax: Syntax) -> Source fails SyntaxError {
 
   Source {
     lines,
-    needs: outline.needs_of(scanned.lines),
+    needs: outline.needs_of(scanned.lines, syntax),
     regions: pairing.finish(),
     ellipsis: syntax.ellipsis,
     unbalanced_line: scanned.unbalanced.map(index => index + 1),

@@ -37,6 +37,8 @@ pub fn Delimiters.new(syntax: Syntax) -> Delimiters fails SyntaxError {
     if quote.escape is some(escape) { check_form(escape) }
   }
 
+  for word in syntax.clauses + syntax.endings { check_form(word) }
+  if syntax.block_opener is some(open) { check_form(open) }
   check_markers(syntax.markers)
   delimiters
 }

@@ -17,9 +17,12 @@ pub data Line {
   closes: List<Size> = [],  // The earlier lines whose spans end on this one.
   comments: List<Comment> = [],
   starts_with_closer: Bool = false,
-  has_code: Bool = false,
+  // The last byte of code, not counting spaces, comments or strings' contents.
+  last_code: u8? = none,
   runs_on: Bool = false,  // Its line break is escaped, so no gap can follow it.
 }
+
+pub fn Line.has_code(self) -> Bool { @last_code is not none }
 
 // The offsets of a comment that's all on one line, and isn't inside another.
 pub data Comment { start: Size, body_start: Size, body_end: Size, end: Size }
@@ -105,7 +108,7 @@ fn Scanner.read_code(
   delimiters: Delimiters,
 ) -> Size {
   delimiter = delimiters.find(line.text, at) else {
-    if not line.text[at].is_space() { line.has_code = true }
+    if not line.text[at].is_space() { line.last_code = line.text[at] }
     return at + 1
   }
 
@@ -125,12 +128,12 @@ fn Scanner.read_code(
     }
     :opens_bracket(closer) => @open(:bracket(closer), at)
     :closes_bracket(closer) => {
-      if not line.has_code { line.starts_with_closer = @awaited[closer] > 0 }
+      if not line.has_code() { line.starts_with_closer = @awaited[closer] > 0 }
       @close_bracket(edit line, closer)
     }
   }
 
-  line.has_code = true
+  line.last_code = line.text[after - 1]
   after
 }
 

@@ -9,6 +9,14 @@ pub data Syntax {
   block_comments: List<BlockComment> = [],
   quotes: List<Quote> = [],
 
+  // The rest are looked for at the start of a line. A clause, such as "else", carries on the last
+  // statement at its indentation, and an ending, such as "fi", is that statement's closing line.
+  clauses: List<Text> = [],
+  endings: List<Text> = [],
+
+  // A bracket that may be on the line after its header, as "{" is in some styles of C.
+  block_opener: Text? = none,
+
   // What stands in a gap, such as "// ...". Inside a string or a comment, it's always "...".
   ellipsis: Text = "...",
   markers: Markers = Markers {},
