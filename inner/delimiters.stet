@@ -9,6 +9,7 @@ pub type Meaning =
   | line_comment
   | block_comment(Size)
   | quote(Size)
+  | escape
 
 pub data Delimiter { text: Text, meaning: Meaning }
 
@@ -37,8 +38,12 @@ pub fn Delimiters.new(syntax: Syntax) -> Delimiters fails SyntaxError {
     if quote.escape is some(escape) { check_form(escape) }
   }
 
+  if syntax.escape is some(escape) { delimiters.add(escape, :escape) }
   for word in syntax.clauses + syntax.endings { check_form(word) }
-  if syntax.block_opener is some(open) { check_form(open) }
+  for option in [syntax.block_opener, syntax.directive, syntax.bullet] {
+    if option is some(word) { check_form(word) }
+  }
+
   check_markers(syntax.markers)
   delimiters
 }

@@ -1,11 +1,8 @@
 // Works out which lines enclose each line, by brackets and by indentation.
 
-import ./delimiters { is_at }
 import ./needs { Needs }
 import ./scan { Line }
 import ./syntax { Syntax }
-
-const tab_width = 8
 
 // A statement that's a header for the lines after it, as long as they're in the same brackets and
 // are indented further.
@@ -64,19 +61,13 @@ fn Outline.add_statement(edit self, index: Size, line: Line, syntax: Syntax) {
   }
 
   @headers.truncate(@count_above(line))
-  @headers.push(Header {
-    line: index,
-    depth: line.depth,
-    indent: indent_of(line.text),
-    first_clause,
-  })
+  @headers.push(Header { line: index, depth: line.depth, indent: line.indent, first_clause })
 }
 
 // Says whether a line is more of the statement before it.
 fn Outline.carries_on(self, line: Line, sibling: Header, syntax: Syntax) -> Bool {
   if starts_with_any(line, syntax.clauses) or starts_with_any(line, syntax.endings) { return true }
-  opener = syntax.block_opener else return false
-  if not is_at(line.text.trim_start(), 0, opener) { return false }
+  if not line.starts_with(syntax.block_opener) { return false }
 
   // After a finished statement or an item of a list, a block stands alone. But a header may have
   // indented lines that end in the same way, such as Rust's bounds and C++'s initializers.
@@ -87,10 +78,7 @@ fn Outline.carries_on(self, line: Line, sibling: Header, syntax: Syntax) -> Bool
   }
 }
 
-fn starts_with_any(line: Line, words: [Text]) -> Bool {
-  code = line.text.trim_start()
-  words.any(word => is_at(code, 0, word))
-}
+fn starts_with_any(line: Line, words: [Text]) -> Bool { words.any(word => line.starts_with(word)) }
 
 // A blank line or a comment doesn't end a block, however it's indented. It's in the same block as
 // the statement after it, and a comment is also in any that its own indentation puts it in.
@@ -108,24 +96,10 @@ fn Outline.header_of(self, line: Line) -> Size? {
 // Returns the last statement, if it's in the same brackets as the line and is indented the same.
 fn Outline.sibling_of(self, line: Line) -> Header? {
   header = try @headers.get(@count_above(line))
-  if header.depth == line.depth and header.indent == indent_of(line.text) { header } else { none }
+  if header.depth == line.depth and header.indent == line.indent { header } else { none }
 }
 
 // Counts the headers that are in fewer brackets than the line, or are indented less.
 fn Outline.count_above(self, line: Line) -> Size {
-  indent = indent_of(line.text)
-  @headers.partition_point(header => header.depth < line.depth or header.indent < indent)
-}
-
-fn indent_of(text: Str) -> Int {
-  var column = 0
-  for byte in text.bytes {
-    match byte {
-      ' ' => column += 1
-      '\t' => column += tab_width - column % tab_width
-      else => break
-    }
-  }
-
-  column
+  @headers.partition_point(header => header.depth < line.depth or header.indent < line.indent)
 }

@@ -8,8 +8,11 @@
 import ./delimiters { Delimiters, is_at }
 import ./syntax { BlockComment, Quote, Syntax, SyntaxError }
 
+const tab_width = 8
+
 pub data Line {
   text: Str,
+  indent: Int,
   depth: Size,              // How many spans are open where the line starts.
   lowest_depth: Size,       // How many of those are still open where it ends.
   inside: Size?,            // The line that opened the innermost of them.
@@ -17,12 +20,16 @@ pub data Line {
   closes: List<Size> = [],  // The earlier lines whose spans end on this one.
   comments: List<Comment> = [],
   starts_with_closer: Bool = false,
-  // The last byte of code, not counting spaces, comments or strings' contents.
+  // The last byte of code, not counting spaces, comments, directives or strings' contents.
   last_code: u8? = none,
   runs_on: Bool = false,  // Its line break is escaped, so no gap can follow it.
 }
 
 pub fn Line.has_code(self) -> Bool { @last_code is not none }
+
+pub fn Line.starts_with(self, word: Str?) -> Bool {
+  word is some(text) and is_at(@text.trim_start(), 0, text)
+}
 
 // The offsets of a comment that's all on one line, and isn't inside another.
 pub data Comment { start: Size, body_start: Size, body_end: Size, end: Size }
@@ -74,6 +81,7 @@ fn Scanner.read_line(edit self, text: Str, syntax: Syntax, delimiters: Delimiter
 
   var line = Line {
     text,
+    indent: indent_of(text, syntax),
     depth: @spans.size,
     lowest_depth: @spans.size,
     inside: @spans.last()?.line,
@@ -96,7 +104,22 @@ fn Scanner.read_line(edit self, text: Str, syntax: Syntax, delimiters: Delimiter
     @note_unbalanced(@close_innermost(edit line).line)
   }
 
+  if not line.starts_in_text and line.starts_with(syntax.directive) { line.last_code = none }
   line
+}
+
+fn indent_of(text: Str, syntax: Syntax) -> Int {
+  var column = 0
+  for byte in text.bytes {
+    match byte {
+      ' ' => column += 1
+      '\t' => column += tab_width - column % tab_width
+      else => break
+    }
+  }
+
+  has_bullet = syntax.bullet is some(bullet) and text.words().first() == bullet
+  if has_bullet { column + 1 } else { column }
 }
 
 // This and the next two read a delimiter or a single byte, and return the offset after it.
@@ -125,6 +148,11 @@ fn Scanner.read_code(
     }
     :quote(number) => if @starts_string(line.text, after, number, syntax.quotes[number]) {
       @open(:string(number), at)
+    }
+    :escape => {
+      line.last_code = line.text[at]
+      line.runs_on = after == line.text.size
+      return min(after + 1, line.text.size)
     }
     :opens_bracket(closer) => @open(:bracket(closer), at)
     :closes_bracket(closer) => {

@@ -9,13 +9,23 @@ pub data Syntax {
   block_comments: List<BlockComment> = [],
   quotes: List<Quote> = [],
 
-  // The rest are looked for at the start of a line. A clause, such as "else", carries on the last
-  // statement at its indentation, and an ending, such as "fi", is that statement's closing line.
+  // In code, this makes the next character an ordinary one, or joins the next line to its own.
+  escape: Text? = none,
+
+  // The next five are looked for at the start of a line. A clause, such as "else", carries on the
+  // last statement at its indentation, and an ending, such as "fi", is that statement's closing
+  // line.
   clauses: List<Text> = [],
   endings: List<Text> = [],
 
   // A bracket that may be on the line after its header, as "{" is in some styles of C.
   block_opener: Text? = none,
+
+  // A line that starts with this, like C's "#if", is indented as freely as a comment.
+  directive: Text? = none,
+
+  // An item that starts with this and a space may be level with its header, as in YAML.
+  bullet: Text? = none,
 
   // What stands in a gap, such as "// ...". Inside a string or a comment, it's always "...".
   ellipsis: Text = "...",

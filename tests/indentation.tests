@@ -51,3 +51,27 @@ test "a tab goes to the next multiple of eight columns" {
 test "a line may go back to an indentation that wasn't used before" {
   expect around_here("a\n    b\n    c\n  HERE") == "a\n    ...\n  HERE"
 }
+
+test "lines that are joined by escapes are kept whole, and are one statement" {
+  syntax = excerpts.Syntax { escape: `\` }
+  expect around_here("if a \\\nb \\\nc \\\nd:\n  HERE", syntax) == "if a \\\nb \\\nc \\\nd:\n  HERE"
+  expect around_here("a\nb \\\\\nHERE", syntax) == "...\nHERE"
+}
+
+test "an escaped bracket isn't one" {
+  syntax = excerpts.Syntax { brackets: [excerpts.Pair("(", ")")], escape: `\` }
+  expect excerpts.Source.new(`(\) \é)`, syntax).unbalanced_line is none
+}
+
+test "a directive doesn't end a block, or start one" {
+  syntax = excerpts.Syntax { directive: "#" }
+  expect around_here("f:\n#if\n  a\n#endif\n  HERE", syntax) == "f:\n  ...\n  HERE"
+}
+
+test "an item with a bullet is under a header that it's level with" {
+  syntax = excerpts.Syntax { bullet: "-" }
+  expect around_here("steps:\n- a\n-\n- name: b\n  run: HERE\n-1", syntax)
+    == "steps:\n...\n- name: b\n  run: HERE\n-1"
+
+  expect around_here("a\nb\n-HERE", syntax) == "...\n-HERE"
+}
