@@ -10,6 +10,7 @@ pub type Meaning =
   | block_comment(Size)
   | quote(Size)
   | escape
+  | slash  // It may start a regex literal.
 
 pub data Delimiter { text: Text, meaning: Meaning }
 
@@ -36,9 +37,14 @@ pub fn Delimiters.new(syntax: Syntax) -> Delimiters fails SyntaxError {
     delimiters.add(quote.open, :quote(number))
     check_form(quote.close)
     if quote.escape is some(escape) { check_form(escape) }
+    if quote.interpolation is some(pair) {
+      check_form(pair.open)
+      if not delimiters.closers.has(pair.close) { fail SyntaxError.unknown_closer(pair.close) }
+    }
   }
 
   if syntax.escape is some(escape) { delimiters.add(escape, :escape) }
+  if syntax.has_regex_literals { delimiters.add("/", :slash) }
   for word in syntax.clauses + syntax.endings { check_form(word) }
   for option in [syntax.block_opener, syntax.directive, syntax.bullet] {
     if option is some(word) { check_form(word) }

@@ -6,6 +6,7 @@
 // a line mean the same in an excerpt, where the lines before it are gone.
 
 import ./delimiters { Delimiters, is_at }
+import ./regex_literal
 import ./syntax { BlockComment, Quote, Syntax, SyntaxError }
 
 const tab_width = 8
@@ -51,6 +52,7 @@ type Scanner {
   // The quotes that were found to have no end on this line. Looking again for each would take
   // quadratic time.
   endless_quotes: List<Size> = [],
+  has_endless_regex: Bool = false,
 }
 
 pub fn scan(text: Str, syntax: Syntax) -> Scan fails SyntaxError {
@@ -89,11 +91,12 @@ fn Scanner.read_line(edit self, text: Str, syntax: Syntax, delimiters: Delimiter
   }
 
   @endless_quotes.clear()
+  @has_endless_regex = false
   var at: Size = 0
   while at < text.size {
     at = match @innermost() {
       some(:comment(number)) => @read_comment(edit line, at, number, syntax.block_comments[number])
-      some(:string(number)) => @read_string(edit line, at, syntax.quotes[number])
+      some(:string(number)) => @read_string(edit line, at, syntax.quotes[number], delimiters)
       some(:bracket(_)) | none => @read_code(edit line, at, syntax, delimiters)
     }
   }
@@ -154,6 +157,14 @@ fn Scanner.read_code(
       line.runs_on = after == line.text.size
       return min(after + 1, line.text.size)
     }
+    :slash => if not @has_endless_regex and regex_literal.may_start(line.text, at) {
+      if regex_literal.end(line.text, after) is some(end) {
+        line.last_code = '/'
+        return end
+      }
+
+      @has_endless_regex = true
+    }
     :opens_bracket(closer) => @open(:bracket(closer), at)
     :closes_bracket(closer) => {
       if not line.has_code() { line.starts_with_closer = @awaited[closer] > 0 }
@@ -189,10 +200,22 @@ fn Scanner.read_comment(
   }
 }
 
-fn Scanner.read_string(edit self, edit line: Line, at: Size, quote: Quote) -> Size {
+fn Scanner.read_string(
+  edit self,
+  edit line: Line,
+  at: Size,
+  quote: Quote,
+  delimiters: Delimiters,
+) -> Size {
   if is_at(line.text, at, quote.close) {
     _ = @close_innermost(edit line)
     return at + quote.close.size
+  }
+
+  if quote.interpolation is some(pair) and is_at(line.text, at, pair.open) {
+    closer = delimiters.closers.find(pair.close) else panic("the syntax has been checked")
+    @open(:bracket(closer), at)
+    return at + pair.open.size
   }
 
   escaped = escaped_offset(line.text, at, quote) else return at + 1
@@ -226,6 +249,7 @@ fn ends_or_runs_on(text: Str, start: Size, quote: Quote) -> Bool {
   var at = start
   while at < text.size {
     if is_at(text, at, quote.close) { return true }
+    if quote.interpolation is some(pair) and is_at(text, at, pair.open) { return true }
     if escaped_offset(text, at, quote) is some(escaped) {
       if escaped == text.size { return true }
       at = escaped

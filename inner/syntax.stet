@@ -9,6 +9,9 @@ pub data Syntax {
   block_comments: List<BlockComment> = [],
   quotes: List<Quote> = [],
 
+  // Whether a slash can start a pattern such as /[(]/, where a value is expected.
+  has_regex_literals: Bool = false,
+
   // In code, this makes the next character an ordinary one, or joins the next line to its own.
   escape: Text? = none,
 
@@ -39,7 +42,15 @@ pub fn Pair.new(open: Str, close: Str) -> Pair { Pair { open, close } }
 pub data BlockComment { open: Text, close: Text, nests: Bool = false }
 
 // One way to write a string.
-pub data Quote { open: Text, close: Text, escape: Text? = `\`, reach: Reach = :one_line }
+pub data Quote {
+  open: Text,
+  close: Text,
+  escape: Text? = `\`,
+  reach: Reach = :one_line,
+
+  // What goes around code inside the string. Its closer has to be one of the brackets' closers.
+  interpolation: Pair? = none,
+}
 
 // A quote that isn't closed within its reach doesn't start a string.
 pub type Reach =
@@ -58,6 +69,7 @@ pub data Markers {
 pub type SyntaxError =
   | malformed(Text)  // It's empty or only dots, has a line break, or starts or ends with a space.
   | ambiguous(Text)  // It has two meanings.
+  | unknown_closer(Text)  // It ends an interpolation, but no bracket.
   | bad_ellipsis(Text)
 
 SyntaxError is Shown {
@@ -65,6 +77,8 @@ SyntaxError is Shown {
     match self {
       :malformed(delimiter) => "\"{delimiter}\" can't be a delimiter"
       :ambiguous(delimiter) => "the delimiter \"{delimiter}\" has two meanings"
+      :unknown_closer(closer) =>
+        "\"{closer}\" ends an interpolation, so it has to end a bracket too"
       :bad_ellipsis(ellipsis) => "the ellipsis \"{ellipsis}\" isn't one balanced line"
     }
   }

@@ -1,0 +1,49 @@
+// Tells a regex literal from a division. Only a parser can be sure, so this goes by what's just
+// before the slash on its line.
+
+import ./delimiters { is_word_byte }
+
+// "<" is left out for the sake of "</a>".
+const before_a_value = ascii_set("([,;:=!&|?*%^~>\{")
+const keywords: List<Text> = ["return", "typeof", "case", "in", "of", "else", "yield", "await"]
+
+pub fn may_start(text: Str, slash: Size) -> Bool {
+  require slash < text.size
+
+  before = text.bytes[..slash].trim_end()
+
+  // At the start of a line, "/ 2" carries on a division.
+  last = before.last() else return text.get(slash + 1) != ' '
+
+  // TypeScript's "x! / 2" is a division too.
+  if last == '!' {
+    return not (before.get(before.size - 2) is some(b) and ends_a_value(b))
+  }
+
+  if before_a_value.has(last) { return true }
+
+  word_start = (before.find_last_where(b => not is_word_byte(b) and b != '.') else -1) + 1
+  keywords.any(keyword => keyword.bytes == before[word_start..])
+}
+
+fn ends_a_value(byte: u8) -> Bool { is_word_byte(byte) or byte is ')' | ']' }
+
+// Returns the offset after the closing slash of a pattern that begins at `start`.
+pub fn end(text: Str, start: Size) -> Size? {
+  claim if result is some(offset) { start < offset <= text.size }
+
+  var at = start, is_in_class = false
+  while at < text.size {
+    match text[at] {
+      '/' if not is_in_class => return at + 1
+      '[' => is_in_class = true
+      ']' => is_in_class = false
+      '\\' if at + 1 < text.size => at += 1
+      else => {}
+    }
+
+    at += 1
+  }
+
+  none
+}
