@@ -48,6 +48,7 @@ type Scanner {
   awaited: List<Size>,     // For each closer, how many of the open spans it would close.
   index: Size = 0,         // The line that's being read.
   unbalanced: Size? = none,
+  is_in_directive: Bool = false,  // The last line was part of a directive, and ran on.
 
   // The quotes that were found to have no end on this line. Looking again for each would take
   // quadratic time.
@@ -107,7 +108,10 @@ fn Scanner.read_line(edit self, text: Str, syntax: Syntax, delimiters: Delimiter
     @note_unbalanced(@close_innermost(edit line).line)
   }
 
-  if not line.starts_in_text and line.starts_with(syntax.directive) { line.last_code = none }
+  is_directive =
+    @is_in_directive or (not line.starts_in_text and line.starts_with(syntax.directive))
+  if is_directive { line.last_code = none }
+  @is_in_directive = is_directive and line.runs_on
   line
 }
 

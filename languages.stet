@@ -1,0 +1,88 @@
+// The syntaxes of some common languages. For another, copy the nearest and change it.
+
+pub module
+
+import ./excerpts { BlockComment, Pair, Quote, Syntax }
+
+const brackets: List<Pair> = [Pair("(", ")"), Pair("[", "]"), Pair(`{`, `}`)]
+const double_quote = Quote { open: `"`, close: `"` }
+const single_quote = Quote { open: "'", close: "'" }
+const character = Quote { ..single_quote, reach: :one_character }
+
+const like_c = Syntax {
+  brackets,
+  line_comments: ["//"],
+  block_comments: [BlockComment { open: "/*", close: "*/" }],
+  ellipsis: "// ...",
+}
+
+// C and C++. A raw string is only known if it has no delimiter of its own, as in R"(text)".
+pub const c: Syntax = Syntax {
+  ..like_c,
+  quotes: [double_quote, character, raw(`R"(`, `)"`)],
+  escape: `\`,
+  clauses: ["else", "catch"],
+  block_opener: `{`,
+  directive: "#",
+}
+
+pub const go: Syntax = Syntax { ..like_c, quotes: [double_quote, character, raw("`", "`")] }
+
+// JavaScript and TypeScript.
+pub const javascript: Syntax = Syntax {
+  ..like_c,
+  quotes: [
+    double_quote,
+    single_quote,
+    Quote { open: "`", close: "`", reach: :many_lines, interpolation: Pair(`${`, `}`) },
+  ],
+  has_regex_literals: true,
+  clauses: ["else", "catch", "finally"],
+  endings: ["</"],
+}
+
+// JSON, with or without comments.
+pub const json: Syntax = Syntax { ..like_c, quotes: [double_quote], ellipsis: "..." }
+
+pub const python: Syntax = Syntax {
+  brackets,
+  line_comments: ["#"],
+  quotes: [
+    double_quote,
+    single_quote,
+    Quote { open: `"""`, close: `"""`, reach: :many_lines },
+    Quote { open: "'''", close: "'''", reach: :many_lines },
+  ],
+  escape: `\`,
+  clauses: ["elif", "else", "except", "finally"],
+}
+
+// A raw string is known if it has up to eight hashes.
+pub const rust: Syntax = Syntax {
+  ..like_c,
+  block_comments: [BlockComment { open: "/*", close: "*/", nests: true }],
+  quotes: rust_quotes(),
+  clauses: ["else", "where"],
+  block_opener: `{`,
+}
+
+// It has no brackets, since plain text may hold any, and YAML's own are indented too.
+pub const yaml: Syntax = Syntax {
+  line_comments: ["#"],
+  quotes: [double_quote, Quote { ..single_quote, escape: none }],
+  endings: ["]", `}`],
+  bullet: "-",
+  ellipsis: "# ...",
+}
+
+fn raw(open: Str, close: Str) -> Quote { Quote { open, close, escape: none, reach: :many_lines } }
+
+fn rust_quotes() -> List<Quote> {
+  var quotes: List<Quote> = [Quote { ..double_quote, reach: :many_lines }, character]
+  for count in 0..=8 {
+    hashes = "#".repeat(count)
+    for prefix in ["r", "br", "cr"] { quotes.push(raw("{prefix}{hashes}\"", "\"{hashes}")) }
+  }
+
+  quotes
+}
