@@ -88,7 +88,7 @@ pub fn Source.new(text: Str, syntax: Syntax) -> Source fails SyntaxError {
   scanned = scan.scan(text, syntax)
   var lines = List<layout.Line>(), pairing = Pairing.new(), is_hidden = false
   for index, line in scanned.lines {
-    (unmarked, found) = markers.split(line, syntax.markers)
+    (unmarked, found) = markers.split(line, syntax)
     for marker in found {
       match marker {
         :start(name) => pairing.start(name, index)

@@ -2,22 +2,30 @@
 
 import ./delimiters { is_at }
 import ./scan { Comment, Line }
-import ./syntax { Markers }
+import ./syntax { Markers, Syntax }
 
 pub type Marker = start(Text) | end(Text) | hide
 
 // Returns a line without its markers, and the markers from left to right. Only comments at the end
 // of a line count, since taking one out of the middle could join the code on either side.
-pub fn split(line: Line, markers: Markers) -> (Text, List<Marker>) {
+pub fn split(line: Line, syntax: Syntax) -> (Text, List<Marker>) {
   var text = line.text, found = List<Marker>()
   for comment in reverse line.comments {
     if comment.end < text.trim_end().size { break }
-    found.push(marker_in(line.text, comment, markers) else break)
+    found.push(marker_in(line.text, comment, syntax.markers) else break)
     text = line.text.first_bytes(comment.start).trim_end()
   }
 
   found.reverse()
-  (text, found)
+
+  // An escape that was left at the end would join the next line to this one.
+  padding = if not found.is_empty() and ends_with_escape(text, syntax) { " " } else { "" }
+  (text + padding, found)
+}
+
+fn ends_with_escape(text: Str, syntax: Syntax) -> Bool {
+  (syntax.escape is some(escape) and text.ends_with(escape))
+    or syntax.quotes.any(quote => quote.escape is some(escape) and text.ends_with(escape))
 }
 
 // The comment's opener may be the marker's first character, as in Python's "#region".

@@ -25,6 +25,10 @@ test "a marker after code is taken off, and that line is in the region" {
     == "...\nx\ny /* why */\n...\n"
 }
 
+test "taking a marker off doesn't leave an escape at the end of the line" {
+  expect region("a", "x \\ // #region a\n#endregion") == "x \\ \n"
+}
+
 test "what only looks like a marker is left alone" {
   line = each(
     `"// #region a"`,
