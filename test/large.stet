@@ -1,0 +1,31 @@
+// Cuts texts that are large enough to show a step that takes quadratic time, or that recurses.
+import ../excerpts { Part, Source }
+import ../languages
+
+data WrongRowCount { shape: Text, found: Int, expected: Int }
+
+fn check(shape: Str, text: Str, parts: [Part], expected: Int) {
+  started = Clock.monotonic()
+  found = Source.new(text, languages.javascript).cut(parts).numbered().count("\n")
+  if found != expected { fail WrongRowCount { shape, found, expected } }
+  Console.print(
+    "{shape}: {text.size.with_commas()} bytes in {(Clock.monotonic() - started).ms()} ms"
+  )
+}
+
+fn main() {
+  functions = "function f(a) \{\n  g(a, '\}') // why\n  return `$\{a\}`\n\}\n".repeat(250_000)
+  check("three of a million lines", functions, [:lines(500_001, 500_003)], 6)
+  check("all of a million lines", functions, [:lines(1, 1_000_000)], 1_000_000)
+
+  n = 200_000
+  check("deep brackets", "(\n".repeat(n) + ")\n".repeat(n), [:lines(n, n)], 2 * n)
+  check("stray closers", "(\n".repeat(n) + "]\n".repeat(n), [:lines(1, 1)], 2)
+  check("a chain of clauses", "else\n".repeat(n), [:lines(n, n)], n)
+  check("quotes with no end", `\'`.repeat(5 * n), [:lines(1, 1)], 1)
+  check("patterns with no end", "=/[".repeat(5 * n), [:lines(1, 1)], 1)
+  check("markers on one line", "a" + " /* #hide */".repeat(n), [:lines(1, 1)], 1)
+
+  regions = "// #region a\nx\n".repeat(n) + "// #endregion\n".repeat(n)
+  check("deep regions", regions, [:region("a")], n)
+}
