@@ -128,6 +128,40 @@ pub fn Source.region_names(self) -> List<Text> {
 
 // Does the same as `cut`, without reading the text again.
 pub fn Source.cut(self, parts: [Part], hidden: [Part] = []) -> Excerpt fails PartError {
+  claim fails == not (parts.all(part => @has(part)) and hidden.all(part => @has(part)))
+
+  // Every requested line appears with its own text, no other is called requested, and no two rows
+  // overlap or are out of order.
+  claim if succeeds {
+    every at, line in @lines {
+      (@is_in(parts, at) and not line.is_marker)
+        == any row in result.rows { row.role is :requested and row.first_line == at + 1 }
+    }
+  }
+
+  claim if succeeds {
+    layout.are_in_order(result.rows) and layout.gaps_are_apart(result.rows)
+  }
+
+  claim if succeeds {
+    every row in result.rows { @is_faithful(row, hidden) }
+  }
+
+  // Nothing is left out silently, and nothing that a kept line needs is left out at all.
+  claim if succeeds {
+    every at, line in @lines { line.is_marker or layout.covers(result.rows, at + 1) }
+  }
+
+  claim if succeeds {
+    every row in result.rows {
+      if layout.is_kept(row) {
+        every needed in @needs.of(row.first_line - 1) {
+          needed < @lines.size and (@lines[needed].is_marker or keeps(result.rows, needed + 1))
+        }
+      }
+    }
+  }
+
   is_requested = @lines_in(parts)
   is_hidden = @lines_in(hidden)
   is_kept = @needs.kept(is_requested)
@@ -152,15 +186,35 @@ table choice(is_requested: Bool, is_kept: Bool, is_hidden: Bool) -> layout.Choic
 
 // Says, for each line, whether it's in one of the parts and is more than a marker.
 fn Source.lines_in(self, parts: [Part]) -> List<Bool> {
+  claim fails == not parts.all(part => @has(part))
+  claim if succeeds {
+    result.size == @lines.size
+      and every at, line in @lines { result[at] == (@is_in(parts, at) and not line.is_marker) }
+  }
+
   var chosen = List.filled(@lines.size, false)
-  for part in parts {
-    for stretch in @stretches_of(part) { chosen[stretch.first..stretch.last + 1].fill(true) }
+  for done, part in parts {
+    invariant every at in 0..@lines.size { chosen[at] == @is_in(parts[..done], at) }
+
+    stretches = @stretches_of(part)
+    for filled, stretch in stretches {
+      invariant every at in 0..@lines.size {
+        chosen[at] == (@is_in(parts[..done], at) or is_in_any(stretches[..filled], at))
+      }
+
+      chosen[stretch.first..stretch.last + 1].fill(true)
+    }
   }
 
   List.filled_by(@lines.size, index => chosen[index] and not @lines[index].is_marker)
 }
 
 fn Source.stretches_of(self, part: Part) -> List<Stretch> {
+  claim succeeds == @has(part)
+  claim if succeeds {
+    every at in 0..@lines.size { is_in_any(result, at) == @is_in_part(part, at) }
+  }
+
   match part {
     :lines(first, last) => {
       if not 1 <= first <= last <= @lines.size {
@@ -175,4 +229,48 @@ fn Source.stretches_of(self, part: Part) -> List<Stretch> {
       region.stretches
     }
   }
+}
+
+// The claims are written in terms of these definitions, in which `at` counts lines from 0.
+
+spec fn Source.has(self, part: Part) -> Bool {
+  match part {
+    :lines(first, last) => 1 <= first <= last <= @lines.size
+    :region(name) => @regions.get(name) is some(region) and region.unmatched is none
+  }
+}
+
+spec fn Source.is_in(self, parts: [Part], at: Int) -> Bool {
+  any part in parts { @is_in_part(part, at) }
+}
+
+spec fn Source.is_in_part(self, part: Part, at: Int) -> Bool {
+  match part {
+    :lines(first, last) => first <= at + 1 <= last
+    :region(name) => @regions.get(name) is some(region) and is_in_any(region.stretches, at)
+  }
+}
+
+spec fn is_in_any(stretches: [Stretch], at: Int) -> Bool {
+  any stretch in stretches { stretch.first <= at <= stretch.last }
+}
+
+// A row that isn't an ellipsis is one line with its own text, and is never a marker. A gap of one
+// line is an ellipsis exactly when that line is hidden.
+spec fn Source.is_faithful(self, row: Row, hidden: [Part]) -> Bool {
+  if not 1 <= row.first_line <= row.last_line <= @lines.size { return false }
+  line = @lines[row.first_line - 1]
+  if line.is_marker or @lines[row.last_line - 1].is_marker { return false }
+
+  is_one_line = row.first_line == row.last_line
+  is_hidden = line.is_hidden or @is_in(hidden, row.first_line - 1)
+  match row.role {
+    :requested | :enclosing => is_one_line and row.text == line.text
+    :between => is_one_line and row.text == line.text and not is_hidden
+    :omitted => is_hidden or not is_one_line
+  }
+}
+
+spec fn keeps(rows: [Row], number: Int) -> Bool {
+  any row in rows { layout.is_kept(row) and row.first_line == number }
 }

@@ -28,9 +28,20 @@ pub type Choice =
 
 pub fn rows(lines: [Line], choices: [Choice], ellipsis: Str) -> List<Row> {
   require choices.size == lines.size
+  claim every row in result { is_faithful(row, lines, choices) }
+  claim are_in_order(result) and gaps_are_apart(result)
+  claim every at in 0..lines.size { lines[at].is_marker or covers(result, at + 1) }
 
   var rows = List<Row>(), gap = List<Size>()
   for index, line in lines {
+    // The rows account for the lines before the gap, and the gap for the rest.
+    invariant is_gap(gap, index, lines, choices)
+    invariant every row in rows { is_faithful(row, lines, choices) }
+    invariant every row in rows { row.last_line <= start_of(gap, index) }
+    invariant are_in_order(rows) and gaps_are_apart(rows)
+    invariant rows.size == 0 or is_kept(rows[rows.size - 1])
+    invariant every at in 0..start_of(gap, index) { lines[at].is_marker or covers(rows, at + 1) }
+
     if line.is_marker { continue }
     if choices[index] is :spare | :hidden {
       gap.push(index)
@@ -80,3 +91,57 @@ fn neighbor_margin(lines: [Line], index: Int) -> Str {
 }
 
 fn margin(text: Str) -> Str { text[..text.size - text.trim_start().size] }
+
+// The claims are written in terms of these definitions.
+
+// A row is either a line with its own text and the role that was chosen for it, or an ellipsis that
+// stands for several lines, or one hidden line, of which none was to be kept.
+pub spec fn is_faithful(row: Row, lines: [Line], choices: [Choice]) -> Bool {
+  first = row.first_line - 1
+  last = row.last_line - 1
+  if not (0 <= first <= last < lines.size and choices.size == lines.size) { return false }
+  if lines[first].is_marker or lines[last].is_marker { return false }
+
+  is_verbatim = first == last and row.text == lines[first].text
+  match row.role {
+    :requested => is_verbatim and choices[first] is :requested
+    :enclosing => is_verbatim and choices[first] is :enclosing
+    :between => is_verbatim and choices[first] is :spare
+    :omitted => (first < last or choices[first] is :hidden)
+      and every at in first..last + 1 { lines[at].is_marker or choices[at] is :spare | :hidden }
+  }
+}
+
+pub spec fn are_in_order(rows: [Row]) -> Bool {
+  every j in 0..rows.size {
+    every i in 0..j { rows[i].last_line < rows[j].first_line }
+  }
+}
+
+pub spec fn gaps_are_apart(rows: [Row]) -> Bool {
+  every i in 1..rows.size { is_kept(rows[i - 1]) or is_kept(rows[i]) }
+}
+
+pub spec fn is_kept(row: Row) -> Bool { row.role is :requested | :enclosing }
+
+pub spec fn covers(rows: [Row], number: Int) -> Bool {
+  any row in rows { row.first_line <= number <= row.last_line }
+}
+
+spec fn start_of(gap: [Size], end: Int) -> Int {
+  if gap.size == 0 { end } else { gap[0] }
+}
+
+// Whether the gap has the lines from its first to `end`, apart from markers, and none is to be
+// kept.
+spec fn is_gap(gap: [Size], end: Int, lines: [Line], choices: [Choice]) -> Bool {
+  if gap.size == 0 { return true }
+  first = gap[0]
+  last = gap[gap.size - 1]
+  first <= last < end <= lines.size == choices.size
+    and (gap.size == 1) == (first == last)
+    and not lines[first].is_marker
+    and not lines[last].is_marker
+    and (every at in first..last + 1 { lines[at].is_marker or choices[at] is :spare | :hidden })
+    and every at in last + 1..end { lines[at].is_marker }
+}

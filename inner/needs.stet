@@ -21,14 +21,36 @@ pub fn Needs.add_both(edit self, a: Size, b: Size) {
 // Says, for each line, whether it's requested or is needed by a line that's kept.
 pub fn Needs.kept(self, requested: [Bool]) -> List<Bool> {
   require requested.size == @by_line.size
+  claim result.size == requested.size
+  claim every line in 0..requested.size {
+    if requested[line] { result[line] }
+  }
+
+  claim every line in 0..requested.size {
+    if result[line] { @are_met(line, result) }
+  }
 
   var kept = copy requested, unvisited = List<Size>()
   for line, is_requested in requested {
+    invariant every at in 0..line {
+      if requested[at] { unvisited.has(at) }
+    }
+
     if is_requested { unvisited.push(line) }
   }
 
   while unvisited.pop() is some(line) {
-    for needed in @by_line[line] {
+    invariant every at in 0..kept.size {
+      if kept[at] { unvisited.has(at) or @are_met(at, kept) }
+    }
+
+    for done, needed in @by_line[line] {
+      invariant every at in 0..kept.size {
+        if kept[at] { at == line or unvisited.has(at) or @are_met(at, kept) }
+      }
+
+      invariant every earlier in @by_line[line][..done] { earlier < kept.size and kept[earlier] }
+
       if not kept[needed] {
         kept[needed] = true
         unvisited.push(needed)
@@ -37,4 +59,12 @@ pub fn Needs.kept(self, requested: [Bool]) -> List<Bool> {
   }
 
   kept
+}
+
+pub spec fn Needs.of(self, line: Int) -> [Size] {
+  if 0 <= line < @by_line.size { @by_line[line] } else { [] }
+}
+
+pub spec fn Needs.are_met(self, line: Int, kept: [Bool]) -> Bool {
+  every needed in @of(line) { needed < kept.size and kept[needed] }
 }
