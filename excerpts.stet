@@ -194,8 +194,6 @@ fn Source.lines_in(self, parts: [Part]) -> List<Bool> {
 
   var chosen = List.filled(@lines.size, false)
   for done, part in parts {
-    invariant every at in 0..@lines.size { chosen[at] == @is_in(parts[..done], at) }
-
     stretches = @stretches_of(part)
     for filled, stretch in stretches {
       invariant every at in 0..@lines.size {

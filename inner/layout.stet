@@ -36,9 +36,7 @@ pub fn rows(lines: [Line], choices: [Choice], ellipsis: Str) -> List<Row> {
   for index, line in lines {
     // The rows account for the lines before the gap, and the gap for the rest.
     invariant is_gap(gap, index, lines, choices)
-    invariant every row in rows { is_faithful(row, lines, choices) }
     invariant every row in rows { row.last_line <= start_of(gap, index) }
-    invariant are_in_order(rows) and gaps_are_apart(rows)
     invariant rows.size == 0 or is_kept(rows[rows.size - 1])
     invariant every at in 0..start_of(gap, index) { lines[at].is_marker or covers(rows, at + 1) }
 

@@ -40,6 +40,7 @@ pub fn Needs.kept(self, requested: [Bool]) -> List<Bool> {
   }
 
   while unvisited.pop() is some(line) {
+    // A kept line is either waiting its turn, or has had all that it needs kept.
     invariant every at in 0..kept.size {
       if kept[at] { unvisited.has(at) or @are_met(at, kept) }
     }
