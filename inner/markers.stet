@@ -28,10 +28,15 @@ fn ends_with_escape(text: Str, syntax: Syntax) -> Bool {
     or syntax.quotes.any(quote => quote.escape is some(escape) and text.ends_with(escape))
 }
 
-// The comment's opener may be the marker's first character, as in Python's "#region".
 fn marker_in(text: Str, comment: Comment, markers: Markers) -> Marker? {
-  parse(text[comment.body_start..comment.body_end].trim(), markers)
-    else parse(text[comment.start..comment.body_end].trim(), markers)
+  if parse(text[comment.body_start..comment.body_end].trim(), markers) is some(marker) {
+    return marker
+  }
+
+  // The comment's opener may begin the marker, as in Python's "#region". But that mustn't cut the
+  // end off an address such as "docs#region".
+  if text.get(comment.start - 1) is some(byte) and not byte.is_space() { return none }
+  parse(text[comment.start..comment.body_end].trim(), markers)
 }
 
 fn parse(text: Str, markers: Markers) -> Marker? {

@@ -36,6 +36,7 @@ test "what only looks like a marker is left alone" {
     "/*\n/* #region a */\n*/",
     "/* #region a */ x",
     "// #regions",
+    "link: docs#region",
     "// see #region a",
   )
 
