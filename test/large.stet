@@ -2,15 +2,20 @@
 import ../excerpts { Part, Source }
 import ../languages
 
+// Each shape takes about a fiftieth of this, or less.
+const time_limit = 10s
+
+data TooSlow { shape: Text }
 data WrongRowCount { shape: Text, found: Int, expected: Int }
 
 fn check(shape: Str, text: Str, parts: [Part], expected: Int) {
   started = Clock.monotonic()
   found = Source.new(text, languages.javascript).cut(parts).numbered().count("\n")
   if found != expected { fail WrongRowCount { shape, found, expected } }
-  Console.print(
-    "{shape}: {text.size.with_commas()} bytes in {(Clock.monotonic() - started).ms()} ms"
-  )
+
+  took = Clock.monotonic() - started
+  Console.print("{shape}: {text.size.with_commas()} bytes in {took.ms()} ms")
+  if took > time_limit { fail TooSlow { shape } }
 }
 
 fn main() {
