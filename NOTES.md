@@ -11,3 +11,19 @@
 4. Nothing is left out silently. Each gap has one ellipsis, but a gap of a single line is shown in full, unless it's marked hidden.
 5. Region markers never appear.
 6. If I ask for lines or a region that the text doesn't have, I'm told so, and don't get some other excerpt.
+
+## Other rules
+- The lines before an excerpt's first line and after its last are gaps too. So are several blank lines. Asking for no lines gives one gap.
+- A line that's only a marker doesn't count toward a gap's size.
+- A requested header brings its closing line, but not its body.
+- A header that spans lines in brackets keeps its first and last lines. Decorators, attributes and comments above a header aren't part of it.
+- A clause such as `else` brings the clauses before it. If the statement has a closing line, all of its clauses are kept.
+- Lines that are joined by an escape, such as a C macro's, are kept together.
+- Indentation makes headers inside brackets too, so a `case` is kept. A tab goes to the next multiple of 8 columns.
+- A blank line, a comment or a directive never ends a block. It belongs to the block of the statement after it.
+- An ellipsis is indented like the first code that it stands for. Inside a string or a comment it's `...`, whatever the syntax says.
+- A quote that isn't closed within its reach, like the one in "don't", is ordinary code.
+- In unbalanced text, a stray closer is passed over, and a bracket that's never closed lasts until an outer one closes, or the text ends.
+- A line with code and a region's marker is in that region. If taking the marker off would leave an escape at the end of the line, a space is left after it.
+- A region with an unmatched marker is only an error if it's asked for.
+- Lines end with LF or CR LF, and an excerpt's always end with LF. A byte order mark is dropped.
