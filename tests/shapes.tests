@@ -1,0 +1,155 @@
+// Nests headers as formatters write them, among lines that only look like part of one, and asks for
+// each line in turn. What has to be kept is marked by hand in each shape.
+
+import excerpts { Source, Syntax }
+import random
+import ../languages
+
+// In a shape, a line that starts with "*" is kept whenever any of the shape's lines is, and no
+// other is kept unless it's asked for. A line such as "$items" stands for a few shapes of that
+// place.
+type Place = code | items
+data Shape { place: Place, lines: Text }
+
+// Each text has its shapes one after another, with a line of dashes between them.
+fn shapes(place: Place, text: Str) -> List<Shape> {
+  text.split_text("\n---\n").map(lines => Shape { place, lines })
+}
+
+const common = shapes(:code, `
+  * one();
+  ---
+  * total = a
+      + b
+      > c;
+  ---
+  * {
+      $code
+  * }
+  ---
+  * if (a < b) {
+      $code
+  * }
+  ---
+  * call(
+      $items
+  * );
+  `)
+  + shapes(:items, `
+    * first,
+    ---
+    * second
+        .third(),
+    ---
+    * {
+        $code
+    * },
+    `)
+
+const c = common + shapes(:code, `
+  * void sell(int item)
+  * {
+      $code
+  * }
+  ---
+  * Shop::Shop()
+      : till(1),
+        door{2}
+    // Why.
+
+  * {
+      $code
+  * }
+  ---
+  * class Shop
+      : public Till,
+  *     public Door {
+      $code
+  * };
+  `)
+
+const rust = common + shapes(:code, `
+  * fn sell<A>(
+      a: A,
+  * ) -> Sale
+  * where
+      A: Copy,
+  * {
+      $code
+  * }
+  ---
+  * impl<A> Shop<A>
+  * where A: Copy,
+  * {
+      $code
+  * }
+  ---
+  * impl<A> Shop<A>
+  * where A: Copy {
+      $code
+  * }
+  ---
+  * impl<A> Shop<A>
+      where A: Copy,
+  * {
+      $code
+  * }
+  ---
+  * if a
+      && b
+  *   && c {
+      $code
+  * }
+  `)
+
+// `around` has the number of each shape that the line is in.
+data Line { text: Text, around: List<Size> }
+
+// `frames` has the starred lines of each shape that's been written.
+type Writer { rng: random.Rng, lines: List<Line> = [], frames: List<List<Size>> = [] }
+
+fn Writer.fill(edit self, choices: [Shape], place: Place, margin: Str, outer: [Size]) {
+  fitting = choices.filter(shape => shape.place == place)
+  for _ in 0..@rng.below(4 - outer.size) {
+    shape = fitting[@rng.below(fitting.size)]
+    number = @frames.size
+    around = outer + [number]
+    @frames.push([])
+    for line in shape.lines.lines() {
+      (indent, slot) = line.cut('$')
+      if slot is some(name) {
+        inner = Place.from_name(name) else panic("no such place")
+        @fill(choices, inner, margin + indent[2..], around)
+        continue
+      }
+
+      if line.starts_with("*") { @frames[number].push(@lines.size) }
+      @lines.push(Line { text: margin + line[min(2, line.size)..], around })
+    }
+  }
+}
+
+fn check_each_line(choices: [Shape], syntax: Syntax, seed: u32) {
+  var writer = Writer { rng: random.new(seed) }
+  writer.fill(choices, :code, "", [])
+  text = writer.lines.map(line => "{line.text}\n").join("")
+  source = Source.new(text, syntax)
+  expect source.unbalanced_line is none
+
+  for index, line in writer.lines {
+    rows = source.cut([:lines(index + 1, index + 1)]).rows
+    kept = rows.filter(row => row.role is :requested | :enclosing)
+    var expected = (line.around.flat_map(shape => writer.frames[shape]) + [index]).sorted()
+    expected.dedup()
+    expect kept.map(row => "{row.first_line} {row.text}")
+      == expected.map(at => "{at + 1} {writer.lines[at].text}")
+  }
+}
+
+test "a line of C brings the ends of each header around it, and nothing else" (seed: u32) {
+  check_each_line(c, languages.c, seed)
+}
+
+test "a line of Rust brings the ends of each header around it, and nothing else" (seed: u32) {
+  check_each_line(rust, languages.rust, seed)
+}
