@@ -62,7 +62,8 @@ pub const rust: Syntax = Syntax {
   ..like_c,
   block_comments: [BlockComment { open: "/*", close: "*/", nests: true }],
   quotes: rust_quotes(),
-  clauses: ["else", "where"],
+  clauses: ["else"],
+  continuations: ["where"],
   block_opener: `{`,
 }
 

@@ -45,7 +45,7 @@ pub fn Delimiters.new(syntax: Syntax) -> Delimiters fails SyntaxError {
 
   if syntax.escape is some(escape) { delimiters.add(escape, :escape) }
   if syntax.has_regex_literals { delimiters.add("/", :slash) }
-  for word in syntax.clauses + syntax.endings { check_form(word) }
+  for word in syntax.clauses + syntax.endings + syntax.continuations { check_form(word) }
   for option in [syntax.block_opener, syntax.directive, syntax.bullet] {
     if option is some(word) { check_form(word) }
   }

@@ -10,8 +10,16 @@ type Header {
   line: Size,
   depth: Size,
   indent: Int,
-  first_clause: Size,  // The line of the "if" for an "else", and otherwise its own.
+  first_clause: Size,       // The line of the "if" for an "else", and otherwise its own.
+  first_line: Size,         // The line of the "fn" for a "where", and otherwise its own.
+  is_item: Bool,            // It's in a list, so a comma ends it.
+  has_ended: Bool = false,  // A block that opened on one of its later lines has closed.
 }
+
+fn Header.is_continuation(self) -> Bool { @first_line != @line }
+
+// How a line carries on the statement before it.
+type Link = clause | ending | continuation | block
 
 type Outline {
   needs: Needs,
@@ -25,6 +33,10 @@ pub fn needs_of(lines: [Line], syntax: Syntax) -> Needs {
   for index, line in lines {
     is_continuation = lines.get(index - 1) is some(previous) and previous.runs_on
     if is_continuation { outline.needs.add_both(index, index - 1) }
+    if opening_of_block(line, lines, syntax) is some(opening) {
+      outline.end_block(index, line, opening)
+    }
+
     outline.add_line(index, line, is_continuation, syntax)
   }
 
@@ -48,11 +60,26 @@ fn Outline.add_line(edit self, index: Size, line: Line, is_continuation: Bool, s
 }
 
 fn Outline.add_statement(edit self, index: Size, line: Line, syntax: Syntax) {
-  var header = @header_of(line), first_clause = index
-  if @sibling_of(line) is some(sibling) and @carries_on(line, sibling, syntax) {
+  var header = @header_of(line)
+  var statement = Header {
+    line: index,
+    depth: line.depth,
+    indent: line.indent,
+    first_clause: index,
+    first_line: index,
+    is_item: @last_code is some('(' | '[' | ','),
+  }
+
+  if @sibling_of(line) is some(sibling) and @link(line, sibling, syntax) is some(link) {
     header = sibling.line
-    first_clause = sibling.first_clause
-    if starts_with_any(line, syntax.endings) { @needs.add(first_clause, index) }
+    statement.first_clause = sibling.first_clause
+    statement.is_item = sibling.is_item
+    match link {
+      :clause => {}
+      :ending => @needs.add(sibling.first_clause, index)
+      :continuation => statement.first_line = sibling.first_line
+      :block => @needs.add(sibling.first_line, index)
+    }
   }
 
   if header is some(needed) {
@@ -61,20 +88,49 @@ fn Outline.add_statement(edit self, index: Size, line: Line, syntax: Syntax) {
   }
 
   @headers.truncate(@count_above(line))
-  @headers.push(Header { line: index, depth: line.depth, indent: line.indent, first_clause })
+  @headers.push(statement)
 }
 
-// Says whether a line is more of the statement before it.
-fn Outline.carries_on(self, line: Line, sibling: Header, syntax: Syntax) -> Bool {
-  if starts_with_any(line, syntax.clauses) or starts_with_any(line, syntax.endings) { return true }
-  if not line.starts_with(syntax.block_opener) { return false }
+fn Outline.link(self, line: Line, sibling: Header, syntax: Syntax) -> Link? {
+  if starts_with_any(line, syntax.endings) { return :ending }
+  if starts_with_any(line, syntax.clauses) { return :clause }
+  if starts_with_any(line, syntax.continuations) { return :continuation }
+  if line.starts_with(syntax.block_opener) and @awaits_block(sibling) { return :block }
+  none
+}
 
-  // After a finished statement or an item of a list, a block stands alone. But a header may have
-  // indented lines that end in the same way, such as Rust's bounds and C++'s initializers.
+// After a finished statement or an item of a list, a block stands alone. But a header's later lines
+// may end in the same way, as Rust's bounds and C++'s initializers do.
+fn Outline.awaits_block(self, sibling: Header) -> Bool {
+  has_indented_lines = @headers.last()?.line != sibling.line
   match @last_code {
     some(';') => false
-    some(',' | '}') => @headers.last()?.line != sibling.line
+    some(',') => sibling.is_continuation() or (has_indented_lines and not sibling.is_item)
+    some('}') => has_indented_lines and not sibling.has_ended
     else => true
+  }
+}
+
+// If a line starts by closing a block that was opened after other code, returns the opening line.
+fn opening_of_block(line: Line, lines: [Line], syntax: Syntax) -> read Line? {
+  from lines
+
+  if not line.starts_with_closer { return none }
+  block = try syntax.brackets.first_where(bracket => bracket.open == syntax.block_opener)
+  opening = lines[try line.inside]
+  is_after_code =
+    opening.has_code() and not (opening.starts_in_text or opening.starts_with(block.open))
+  if is_after_code and line.starts_with(block.close) { opening } else { none }
+}
+
+// A block that opens at the end of a wrapped header is closed level with the header's first line.
+// That tells it from a block in the header's body, which is indented in the same way.
+fn Outline.end_block(edit self, index: Size, line: Line, opening: Line) {
+  outside = Line { ..line, depth: line.depth - 1 }
+  header = @sibling_of(outside) else return
+  if opening.indent > line.indent or header.is_continuation() {
+    @needs.add(header.first_line, index)
+    @headers[@count_above(outside)].has_ended = true
   }
 }
 

@@ -15,11 +15,14 @@ pub data Syntax {
   // In code, this makes the next character an ordinary one, or joins the next line to its own.
   escape: Text? = none,
 
-  // The next five are looked for at the start of a line. A clause, such as "else", carries on the
+  // The next six are looked for at the start of a line. A clause, such as "else", carries on the
   // last statement at its indentation, and an ending, such as "fi", is that statement's closing
   // line.
   clauses: List<Text> = [],
   endings: List<Text> = [],
+
+  // A word that carries on the header itself, as Rust's "where" does, and has no body of its own.
+  continuations: List<Text> = [],
 
   // A bracket that may be on the line after its header, as "{" is in some styles of C.
   block_opener: Text? = none,

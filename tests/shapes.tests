@@ -52,18 +52,18 @@ const c = common + shapes(:code, `
       $code
   * }
   ---
-  * Shop::Shop()
-      : till(1),
-        door{2}
+  * Shop::Shop() :
+      till(1),
+      door{2}
     // Why.
 
   * {
       $code
   * }
   ---
-  * class Shop
-      : public Till,
-  *     public Door {
+  * class Shop :
+      public Till,
+  *   public Door {
       $code
   * };
   `)
