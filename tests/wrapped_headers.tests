@@ -1,4 +1,4 @@
-import ../languages { c, rust }
+import ../languages { c, javascript, rust }
 import ./helpers { rows_for }
 
 test "a header brings the block on the line after it" {
@@ -54,4 +54,62 @@ test "a header doesn't bring a block in its body, or one that no header opens" {
 test "a header doesn't bring the block of a later clause" {
   expect rows_for(1, "if (a)\n  b();\nelse\n\{\n  c();\n\}", c) == "1, (2-6)"
   expect rows_for(1, "if (a)\n\{\n  b();\n\}\nelse\n\{\n\}", c) == "1, 2, 3, 4, (5-7)"
+}
+
+test "a wrapped tag keeps its first, last and closing lines" {
+  text = `
+    function App() {
+      return (
+        <Dialog
+          open={isOpen}
+          onClose={close}
+        >
+          <Title />
+          <Body />
+          <Actions />
+        </Dialog>
+      );
+    }
+    `
+
+  expect rows_for(9, text, javascript) == "1, 2, 3, (4-5), 6, (7-8), 9, 10, 11, 12"
+  expect rows_for(4, text, javascript) == "1, 2, 3, 4, 5, 6, (7-9), 10, 11, 12"
+}
+
+test "a tag that closes itself keeps its last line" {
+  text = `
+    const field = (
+      <Input
+        name="a"
+        value={v}
+        size="b"
+        disabled
+      />
+    );
+    `
+
+  expect rows_for(3, text, javascript) == "1, 2, 3, (4-6), 7, 8"
+}
+
+test "a header with wrapped angle brackets keeps its first, last and closing lines" {
+  text = `
+    pub fn load() -> Result<
+        Vec<Order>,
+        LoadError,
+    > {
+        one();
+        two();
+        three()
+    }
+    `
+
+  expect rows_for(7, text, rust) == "1, (2-3), 4, (5-6), 7, 8"
+  expect rows_for(1, text, rust) == "1, (2-3), 4, (5-7), 8"
+}
+
+test "a header may go on after its angle brackets" {
+  (first, last) = each(("class Shop<", `> extends Base {`), ("function sell<", `>(a: A) {`))
+  text = "{first}\n  A,\n  B,\n{last}\n  one();\n  two();\n  three();\n\}"
+  expect rows_for(7, text, javascript) == "1, (2-3), 4, (5-6), 7, 8"
+  expect rows_for(1, text, javascript) == "1, (2-3), 4, (5-7), 8"
 }
