@@ -8,7 +8,7 @@ import ../languages
 // In a shape, a line that starts with "*" is kept whenever any of the shape's lines is, and no
 // other is kept unless it's asked for. A line such as "$items" stands for a few shapes of that
 // place.
-type Place = code | items
+type Place = code | items | attributes | children
 data Shape { place: Place, lines: Text }
 
 // Each text has its shapes one after another, with a line of dashes between them.
@@ -22,6 +22,12 @@ const common = shapes(:code, `
   * total = a
       + b
       > c;
+  ---
+  * is_less = a<b;
+  ---
+  * input
+      >> a
+      >> b;
   ---
   * {
       $code
@@ -66,6 +72,16 @@ const c = common + shapes(:code, `
   *   public Door {
       $code
   * };
+  ---
+  * struct Shop<
+      Till<A>,
+    #if SIZE > 1
+      1 << 3
+    #endif
+  * >
+  * {
+      $code
+  * };
   `)
 
 const rust = common + shapes(:code, `
@@ -100,6 +116,150 @@ const rust = common + shapes(:code, `
   *   && c {
       $code
   * }
+  ---
+  * fn load(
+      a: A,
+  * ) -> Result<
+      Vec<<A as Shop>::Order>,
+
+    // Why.
+      fn(A) -> [B; 2],
+  * > {
+      $code
+  * }
+  ---
+  * fn load<
+      A,
+  * >() -> Result<
+      A,
+  * >
+  * where
+      A: Copy,
+  * {
+      $code
+  * }
+  ---
+  * impl<
+          A,
+  *   > Till for Shop<A>
+  * {
+      $code
+  * }
+  `)
+
+const javascript = common + typescript + tags + attributes + children
+
+const typescript = shapes(:code, `
+  * class Shop<
+      A extends () => void,
+      B,
+  * > extends Base {
+      $code
+  * }
+  ---
+  * const sell = <
+      A,
+  * >(
+      a: A,
+  * ) => {
+      $code
+  * };
+  `)
+
+const tags = shapes(:code, `
+  * return (
+      $children
+  * );
+  ---
+  * return <Dialog
+      $attributes
+  * >
+      $children
+  * </Dialog>;
+  ---
+  * render(<Dialog
+      $attributes
+  * >
+      $children
+  * </Dialog>);
+  `)
+
+const attributes = shapes(:attributes, `
+  * disabled
+  ---
+  * title="a > b"
+  ---
+  * {...props}
+  ---
+  * onClose={() => {
+      $code
+  * }}
+  ---
+  * icon={
+      $children
+  * }
+  `)
+
+const children = shapes(:children, `
+  * <Rule />
+  ---
+  * Some text
+  ---
+  * {count}
+  ---
+  * {
+      a > b
+  * }
+  ---
+  * {items.map(item => (
+      $children
+  * ))}
+  ---
+  * <>
+      $children
+  * </>
+  ---
+  * <p>Hello
+      $children
+  * </p>
+  ---
+  * <Dialog
+      $attributes
+  * >
+      $children
+  * </Dialog>
+  ---
+  * <Dialog
+      $attributes
+  *   open>
+      $children
+  * </Dialog>
+  ---
+  * <Input
+      $attributes
+  * />
+  ---
+  * <Input
+      $attributes
+  *   disabled />
+  ---
+  * <Input
+      $attributes
+  *   />
+  ---
+  * <b><Input
+      $attributes
+  * /></b>
+  ---
+  * <div
+      $attributes
+  * ></div>
+  ---
+  * {isOpen && <Dialog
+      $attributes
+  * >
+      $children
+  * </Dialog>}
   `)
 
 // `around` has the number of each shape that the line is in.
@@ -152,4 +312,8 @@ test "a line of C brings the ends of each header around it, and nothing else" (s
 
 test "a line of Rust brings the ends of each header around it, and nothing else" (seed: u32) {
   check_each_line(rust, languages.rust, seed)
+}
+
+test "a line of JavaScript brings the ends of each header around it, and nothing else" (seed: u32) {
+  check_each_line(javascript, languages.javascript, seed)
 }
