@@ -16,7 +16,7 @@
 - The lines before an excerpt's first line and after its last are gaps too. So are several blank lines. Asking for no lines gives one gap.
 - A line that's only a marker doesn't count toward a gap's size.
 - A requested header brings its closing line, but not its body.
-- A wrapped header keeps its first and last lines and its closing line, whenever one of its lines or its body's is kept. That also holds if its `{` is on a later line. Decorators, attributes and comments above a header aren't part of it.
+- A wrapped header keeps its first and last lines and its closing line, whenever one of its lines or its body's is kept. That holds whether it's wrapped in brackets or angle brackets, or its `{` is on a later line. A wrapped type or tag that has no body keeps its first and last lines too. Decorators, attributes and comments above a header aren't part of it.
 - A clause such as `else` brings the clauses before it. If the statement has a closing line, all of its clauses are kept.
 - Lines that are joined by an escape, such as a C macro's, are kept together.
 - Indentation makes headers inside brackets too, so a `case` is kept. A tab goes to the next multiple of 8 columns.

@@ -20,6 +20,7 @@ const like_c = Syntax {
 pub const c: Syntax = Syntax {
   ..like_c,
   quotes: [double_quote, character, raw(`R"(`, `)"`)],
+  has_type_parameters: true,
   escape: `\`,
   clauses: ["else", "catch"],
   block_opener: `{`,
@@ -37,6 +38,8 @@ pub const javascript: Syntax = Syntax {
     Quote { open: "`", close: "`", reach: :many_lines, interpolation: Pair(`${`, `}`) },
   ],
   has_regex_literals: true,
+  has_type_parameters: true,
+  has_tags: true,
   clauses: ["else", "catch", "finally"],
   endings: ["</"],
 }
@@ -62,6 +65,7 @@ pub const rust: Syntax = Syntax {
   ..like_c,
   block_comments: [BlockComment { open: "/*", close: "*/", nests: true }],
   quotes: rust_quotes(),
+  has_type_parameters: true,
   clauses: ["else"],
   continuations: ["where"],
   block_opener: `{`,

@@ -19,7 +19,7 @@ type Header {
 fn Header.is_continuation(self) -> Bool { @first_line != @line }
 
 // How a line carries on the statement before it.
-type Link = clause | ending | continuation | block
+type Link = clause | ending | continuation | angle | block
 
 type Outline {
   needs: Needs,
@@ -46,6 +46,7 @@ pub fn needs_of(lines: [Line], syntax: Syntax) -> Needs {
 fn Outline.add_line(edit self, index: Size, line: Line, is_continuation: Bool, syntax: Syntax) {
   if line.inside is some(opening) { @needs.add(index, opening) }
   for opening in line.closes { @needs.add_both(index, opening) }
+  if line.finishes is some(opening) { @needs.add_both(index, opening) }
 
   if not (is_continuation or line.starts_in_text or line.starts_with_closer) {
     if line.has_code() { @add_statement(index, line, syntax) } else { @add_aside(index, line) }
@@ -78,7 +79,7 @@ fn Outline.add_statement(edit self, index: Size, line: Line, syntax: Syntax) {
       :clause => {}
       :ending => @needs.add(sibling.first_clause, index)
       :continuation => statement.first_line = sibling.first_line
-      :block => @needs.add(sibling.first_line, index)
+      :angle | :block => @needs.add(sibling.first_line, index)
     }
   }
 
@@ -95,6 +96,7 @@ fn Outline.link(self, line: Line, sibling: Header, syntax: Syntax) -> Link? {
   if starts_with_any(line, syntax.endings) { return :ending }
   if starts_with_any(line, syntax.clauses) { return :clause }
   if starts_with_any(line, syntax.continuations) { return :continuation }
+  if line.finishes is some(opening) and sibling.line <= opening { return :angle }
   if line.starts_with(syntax.block_opener) and @awaits_block(sibling) { return :block }
   none
 }

@@ -3,8 +3,10 @@
 // A *span* is a pair of brackets, a string or a block comment. Lines are counted from 0 here.
 //
 // How a line is read may only depend on the spans that are open where it starts. That's what makes
-// a line mean the same in an excerpt, where the lines before it are gone.
+// a line mean the same in an excerpt, where the lines before it are gone. Only
+// `finishes` depends on more, and it has no say in what's balanced.
 
+import ./angles { Angle, Angles }
 import ./delimiters { Delimiters, is_at }
 import ./regex_literal
 import ./syntax { BlockComment, Quote, Syntax, SyntaxError }
@@ -19,6 +21,7 @@ pub data Line {
   inside: Size?,            // The line that opened the innermost of them.
   starts_in_text: Bool,     // The innermost is a string or a comment.
   closes: List<Size> = [],  // The earlier lines whose spans end on this one.
+  finishes: Size? = none,   // The earlier line with the "<" of a header that this one carries on.
   comments: List<Comment> = [],
   starts_with_closer: Bool = false,
   // The last byte of code, not counting spaces, comments, directives or strings' contents.
@@ -48,7 +51,8 @@ type Scanner {
   awaited: List<Size>,     // For each closer, how many of the open spans it would close.
   index: Size = 0,         // The line that's being read.
   unbalanced: Size? = none,
-  is_in_directive: Bool = false,  // The last line was part of a directive, and ran on.
+  is_in_directive: Bool = false,  // It stays set for the next line if this one runs on.
+  angles: Angles = Angles.new(),
 
   // The quotes that were found to have no end on this line. Looking again for each would take
   // quadratic time.
@@ -93,6 +97,7 @@ fn Scanner.read_line(edit self, text: Str, syntax: Syntax, delimiters: Delimiter
 
   @endless_quotes.clear()
   @has_endless_regex = false
+  if not line.starts_in_text and line.starts_with(syntax.directive) { @is_in_directive = true }
   var at: Size = 0
   while at < text.size {
     at = match @innermost() {
@@ -108,10 +113,8 @@ fn Scanner.read_line(edit self, text: Str, syntax: Syntax, delimiters: Delimiter
     @note_unbalanced(@close_innermost(edit line).line)
   }
 
-  is_directive =
-    @is_in_directive or (not line.starts_in_text and line.starts_with(syntax.directive))
-  if is_directive { line.last_code = none }
-  @is_in_directive = is_directive and line.runs_on
+  if @is_in_directive { line.last_code = none }
+  if not line.runs_on { @is_in_directive = false }
   line
 }
 
@@ -137,6 +140,7 @@ fn Scanner.read_code(
   syntax: Syntax,
   delimiters: Delimiters,
 ) -> Size {
+  if line.text[at] is '<' | '>' | '/' | ';' { @note_angle(edit line, at, syntax) }
   delimiter = delimiters.find(line.text, at) else {
     if not line.text[at].is_space() { line.last_code = line.text[at] }
     return at + 1
@@ -178,6 +182,25 @@ fn Scanner.read_code(
 
   line.last_code = line.text[after - 1]
   after
+}
+
+fn Scanner.note_angle(edit self, edit line: Line, at: Size, syntax: Syntax) {
+  if @is_in_directive { return }
+  depth = @spans.size
+  match line.text[at] {
+    ';' => @angles.forget(depth)
+    '<' => if angles.opens(line.text, at) {
+      is_tag = syntax.has_tags and angles.opens_tag(line.text, at)
+      if is_tag or syntax.has_type_parameters {
+        @angles.push(Angle { line: @index, depth, is_tag })
+      }
+    }
+    else => if angles.closes(line.text, at) and @angles.pop(depth) is some(angle) {
+      // In the middle of a line, the ">" of "a<b &&\n c>d" is as likely as that of a type.
+      is_sure = angle.is_tag or not line.has_code() or line.finishes is not none
+      if is_sure and angle.line < @index { line.finishes = angle.line }
+    }
+  }
 }
 
 fn Scanner.read_comment(
@@ -290,6 +313,7 @@ fn Scanner.close_bracket(edit self, edit line: Line, closer: Size) {
 fn Scanner.close_innermost(edit self, edit line: Line) -> Span {
   span = @spans.pop() else panic("only a span that's open is closed")
   if span.kind is :bracket(closer) { @awaited[closer] -= 1 }
+  @angles.forget(@spans.size + 1)
   if span.line < @index {
     line.closes.push(span.line)
     line.lowest_depth = @spans.size

@@ -12,6 +12,11 @@ pub data Syntax {
   // Whether a slash can start a pattern such as /[(]/, where a value is expected.
   has_regex_literals: Bool = false,
 
+  // Whether a header may be wrapped in "<" and ">", as type parameters or as a tag's attributes.
+  // Unlike brackets, these needn't balance, so they can be operators too.
+  has_type_parameters: Bool = false,
+  has_tags: Bool = false,
+
   // In code, this makes the next character an ordinary one, or joins the next line to its own.
   escape: Text? = none,
 

@@ -27,6 +27,8 @@ fn main() {
   check("deep brackets", "(\n".repeat(n) + ")\n".repeat(n), [:lines(n, n)], 2 * n)
   check("stray closers", "(\n".repeat(n) + "]\n".repeat(n), [:lines(1, 1)], 2)
   check("a chain of clauses", "else\n".repeat(n), [:lines(n, n)], n)
+  check("deep angle brackets", "a<\n".repeat(n) + ">\n".repeat(n), [:lines(1, 1)], 3)
+  check("angle brackets with no end", "<".repeat(5 * n) + "()".repeat(n), [:lines(1, 1)], 1)
   check("quotes with no end", `\'`.repeat(5 * n), [:lines(1, 1)], 1)
   check("patterns with no end", "=/[".repeat(5 * n), [:lines(1, 1)], 1)
   check("markers on one line", "a" + " /* #hide */".repeat(n), [:lines(1, 1)], 1)

@@ -25,6 +25,8 @@ const pairs: List<(Text, Text)> = [
   (`r#"`, `"#`),
   ("'", "'"),
   ("/", "/"),
+  ("<a", ">"),
+  ("a<", "/>"),
 ]
 
 const scraps: List<Text> = [

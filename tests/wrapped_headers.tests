@@ -1,3 +1,4 @@
+import excerpts { Source, Syntax }
 import ../languages { c, javascript, rust }
 import ./helpers { rows_for }
 
@@ -112,4 +113,21 @@ test "a header may go on after its angle brackets" {
   text = "{first}\n  A,\n  B,\n{last}\n  one();\n  two();\n  three();\n\}"
   expect rows_for(7, text, javascript) == "1, (2-3), 4, (5-6), 7, 8"
   expect rows_for(1, text, javascript) == "1, (2-3), 4, (5-7), 8"
+}
+
+test "a syntax of the caller's can have tags or type parameters, and has neither unless it says so" {
+  tag = "<a\n  b\n  c\n>\n  d\n  e\n</a>"
+  expect rows_for(1, tag, Syntax { has_tags: true, endings: ["</"] }) == "1, (2-3), 4, (5-6), 7"
+  expect rows_for(1, tag, Syntax { endings: ["</"] }) == "1, (2-7)"
+
+  class = "class A<\n  B,\n  C\n>:\n  d"
+  expect rows_for(5, class, Syntax { has_type_parameters: true }) == "1, (2-3), 4, 5"
+  expect rows_for(5, class, Syntax { has_tags: true }) == "(1-3), 4, 5"
+}
+
+test "comparisons aren't paired, and angle brackets needn't balance" {
+  text = each("x = a<b &&\n  c &&\n  d>e;", "x = a < b\n  && c\n  > e;", "x = a<b\n  && c\n  >= e;")
+  syntax = each(c, javascript, rust)
+  expect rows_for(1, text, syntax) == "1, (2-3)"
+  expect Source.new(text, syntax).unbalanced_line is none
 }
