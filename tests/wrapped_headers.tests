@@ -131,3 +131,47 @@ test "comparisons aren't paired, and angle brackets needn't balance" {
   expect rows_for(1, text, syntax) == "1, (2-3)"
   expect Source.new(text, syntax).unbalanced_line is none
 }
+
+test "a class keeps its name when its brace is on a line of its own" {
+  text = `
+    export class OrderList
+      extends Component
+      implements OnInit
+    {
+      a = 1;
+      b = 2;
+      c = 3;
+    }
+    `
+
+  expect rows_for(7, text, javascript) == "1, (2-3), 4, (5-6), 7, 8"
+  expect rows_for(1, text, javascript) == "1, (2-3), 4, (5-7), 8"
+}
+
+test "braces among a tag's children don't bring the line before them" {
+  text = `
+    <ul>
+      <Head />
+      <Rule />
+      {items.map(item => (
+        <Row item={item} />
+      ))}
+    </ul>
+    `
+
+  expect rows_for(5, text, javascript) == "1, (2-3), 4, 5, 6, 7"
+}
+
+test "an item of a list doesn't bring the line before it" {
+  text = `
+    const rows = [
+      first,
+      second,
+      {
+        id: 3,
+      },
+    ];
+    `
+
+  expect rows_for(5, text, javascript) == "1, (2-3), 4, 5, 6, 7"
+}
