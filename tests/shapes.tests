@@ -150,6 +150,38 @@ const rust = common + shapes(:code, `
 const javascript = common + typescript + tags + attributes + children
 
 const typescript = shapes(:code, `
+  * class Shop
+      extends Till<A>
+      implements Door<A>
+  * {
+      $code
+  * }
+  ---
+  * sell = function <A>(a: A): Sale<A>
+  * { // Why.
+      $code
+  * };
+  ---
+  * const mix = <A extends Till>(Base: A) =>
+  *   class
+        extends Base
+  *   {
+        $code
+  *   };
+  ---
+  * for (const shop of open(<Shop />))
+  * {
+      $code
+  * }
+  ---
+  * interface Shop
+  *   extends Omit<
+        Till,
+        "a"
+  *   > {
+      $code
+  * }
+  ---
   * class Shop<
       A extends () => void,
       B,
@@ -254,6 +286,16 @@ const children = shapes(:children, `
   * <div
       $attributes
   * ></div>
+  ---
+  * {isOpen && <p>Hello
+      $children
+  * </p>}
+  ---
+  * <div style={{
+      color,
+  * }}>
+      $children
+  * </div>
   ---
   * {isOpen && <Dialog
       $attributes
