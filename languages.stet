@@ -42,6 +42,8 @@ pub const javascript: Syntax = Syntax {
   has_tags: true,
   clauses: ["else", "catch", "finally"],
   endings: ["</"],
+  block_opener: `{`,
+  operators: "|&?",
 }
 
 // JSON, with or without comments.

@@ -1,28 +1,47 @@
 // Pairs the angle brackets of type parameters and tags.
 //
 // They aren't spans, since "<" and ">" are operators too and only a parser can be sure which is
-// meant. So a wrong guess here can keep a line more or less, but can't unbalance anything.
+// meant. So a wrong guess here may keep too much or too little, but can't unbalance anything.
 
 import ./delimiters { is_word_byte }
 
 // depth is how many spans are open around it.
 pub data Angle { line: Size, depth: Size, is_tag: Bool }
 
-// Those that are open, with the innermost last.
-pub type Angles { open: List<Angle> }
+pub type Angles {
+  open: List<Angle> = [],       // The innermost is last.
+  tag_depths: List<Size> = [],  // Where tags have ended on this line, in spans that are still open.
+}
 
-pub fn Angles.new() -> Angles { Angles { open: [] } }
+pub fn Angles.new() -> Angles { Angles {} }
 
 pub fn Angles.push(edit self, angle: Angle) { @open.push(angle) }
 
-// Closes the innermost, if it's in the same spans.
-pub fn Angles.pop(edit self, depth: Size) -> Angle? {
-  if @open.last()?.depth == depth { @open.pop() } else { none }
+// Closes the innermost, if it's in the same spans. `next` is the byte after the closer's first.
+pub fn Angles.pop(edit self, depth: Size, next: u8?) -> Angle? {
+  if @open.last()?.depth != depth { return none }
+  angle = try @open.pop()
+
+  // The "<T>" of "<T>(a: T) => a" only looked like a tag.
+  if angle.is_tag and next != '(' { @tag_depths.push(depth) }
+  angle
 }
 
 // A "<" that's still open when its statement or its brackets end was a comparison after all.
-pub fn Angles.forget(edit self, depth: Size) {
-  while @open.last() is some(angle) and angle.depth >= depth { _ = @open.pop() }
+pub fn Angles.end_statement(edit self, depth: Size) {
+  while @open.last() is some(angle) and angle.depth == depth { _ = @open.pop() }
+}
+
+pub fn Angles.end_span(edit self, depth: Size) {
+  @end_statement(depth)
+  while @tag_depths.last() == depth { _ = @tag_depths.pop() }
+}
+
+// Says whether the line ends in a tag or after one, with no bracket opened since.
+pub fn Angles.end_line(edit self, depth: Size) -> Bool {
+  is_after_tag = @tag_depths.last() == depth
+  @tag_depths.clear()
+  is_after_tag or (@open.last() is some(angle) and angle.is_tag and angle.depth == depth)
 }
 
 // Says whether the "<" at this offset may be a bracket. It isn't in "a <= b", "a < b" or "a << b".

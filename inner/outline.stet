@@ -13,6 +13,7 @@ type Header {
   first_clause: Size,       // The line of the "if" for an "else", and otherwise its own.
   first_line: Size,         // The line of the "fn" for a "where", and otherwise its own.
   is_item: Bool,            // It's in a list, so a comma ends it.
+  is_markup: Bool,          // It's a tag, an attribute or a tag's child, so no block is its body.
   has_ended: Bool = false,  // A block that opened on one of its later lines has closed.
 }
 
@@ -26,35 +27,37 @@ type Outline {
   headers: List<Header> = [],  // Each is in more brackets than the last, or is indented further.
   asides: List<Size> = [],     // The blank lines and comments since the last line with code.
   last_code: u8? = none,       // How that line ended.
+  is_after_markup: Bool = false,
 }
 
 pub fn needs_of(lines: [Line], syntax: Syntax) -> Needs {
   var outline = Outline { needs: Needs.new(lines.size) }
   for index, line in lines {
-    is_continuation = lines.get(index - 1) is some(previous) and previous.runs_on
-    if is_continuation { outline.needs.add_both(index, index - 1) }
+    is_joined = lines.get(index - 1) is some(previous) and previous.runs_on
+    if is_joined { outline.needs.add_both(index, index - 1) }
     if opening_of_block(line, lines, syntax) is some(opening) {
       outline.end_block(index, line, opening)
     }
 
-    outline.add_line(index, line, is_continuation, syntax)
+    outline.add_line(index, line, is_joined, syntax)
   }
 
   outline.needs
 }
 
-fn Outline.add_line(edit self, index: Size, line: Line, is_continuation: Bool, syntax: Syntax) {
+fn Outline.add_line(edit self, index: Size, line: Line, is_joined: Bool, syntax: Syntax) {
   if line.inside is some(opening) { @needs.add(index, opening) }
   for opening in line.closes { @needs.add_both(index, opening) }
   if line.finishes is some(opening) { @needs.add_both(index, opening) }
 
-  if not (is_continuation or line.starts_in_text or line.starts_with_closer) {
+  if not (is_joined or line.starts_in_text or line.starts_with_closer) {
     if line.has_code() { @add_statement(index, line, syntax) } else { @add_aside(index, line) }
   }
 
   if line.has_code() {
     @asides.clear()
     @last_code = line.last_code
+    @is_after_markup = line.ends_in_markup
   }
 
   @headers.truncate(@headers.partition_point(header => header.depth <= line.lowest_depth))
@@ -68,7 +71,8 @@ fn Outline.add_statement(edit self, index: Size, line: Line, syntax: Syntax) {
     indent: line.indent,
     first_clause: index,
     first_line: index,
-    is_item: @last_code is some('(' | '[' | ','),
+    is_item: @last_code is some('(' | '[' | '<' | ','),
+    is_markup: @is_markup(line),
   }
 
   if @sibling_of(line) is some(sibling) and @link(line, sibling, syntax) is some(link) {
@@ -92,24 +96,33 @@ fn Outline.add_statement(edit self, index: Size, line: Line, syntax: Syntax) {
   @headers.push(statement)
 }
 
+// Text among a tag's children can look like any code. So a line is markup if it's a tag, is level
+// with markup before it, or is the first that's indented after a tag.
+fn Outline.is_markup(self, line: Line) -> Bool {
+  is_tag = line.ends_in_markup and line.starts_with("<") and line.last_code is not some(';' | ',')
+  is_tag or (@sibling_of(line)?.is_markup else @is_after_markup)
+}
+
 fn Outline.link(self, line: Line, sibling: Header, syntax: Syntax) -> Link? {
   if starts_with_any(line, syntax.endings) { return :ending }
   if starts_with_any(line, syntax.clauses) { return :clause }
   if starts_with_any(line, syntax.continuations) { return :continuation }
   if line.finishes is some(opening) and sibling.line <= opening { return :angle }
-  if line.starts_with(syntax.block_opener) and @awaits_block(sibling) { return :block }
+  if line.starts_with(syntax.block_opener) and @awaits_block(sibling, syntax) { return :block }
   none
 }
 
 // After a finished statement or an item of a list, a block stands alone. But a header's later lines
 // may end in the same way, as Rust's bounds and C++'s initializers do.
-fn Outline.awaits_block(self, sibling: Header) -> Bool {
+fn Outline.awaits_block(self, sibling: Header, syntax: Syntax) -> Bool {
+  if sibling.is_markup { return false }
   has_indented_lines = @headers.last()?.line != sibling.line
   match @last_code {
     some(';') => false
     some(',') => sibling.is_continuation() or (has_indented_lines and not sibling.is_item)
     some('}') => has_indented_lines and not sibling.has_ended
-    else => true
+    some(byte) => not syntax.operators.bytes.has(byte)
+    none => true
   }
 }
 

@@ -4,7 +4,7 @@
 //
 // How a line is read may only depend on the spans that are open where it starts. That's what makes
 // a line mean the same in an excerpt, where the lines before it are gone. Only
-// `finishes` depends on more, and it has no say in what's balanced.
+// the pairing of angle brackets depends on more, and it has no say in what's balanced.
 
 import ./angles { Angle, Angles }
 import ./delimiters { Delimiters, is_at }
@@ -24,6 +24,7 @@ pub data Line {
   finishes: Size? = none,   // The earlier line with the "<" of a header that this one carries on.
   comments: List<Comment> = [],
   starts_with_closer: Bool = false,
+  ends_in_markup: Bool = false,  // It ends in a tag or after one, with no bracket opened since.
   // The last byte of code, not counting spaces, comments, directives or strings' contents.
   last_code: u8? = none,
   runs_on: Bool = false,  // Its line break is escaped, so no gap can follow it.
@@ -113,6 +114,7 @@ fn Scanner.read_line(edit self, text: Str, syntax: Syntax, delimiters: Delimiter
     @note_unbalanced(@close_innermost(edit line).line)
   }
 
+  line.ends_in_markup = @angles.end_line(@spans.size)
   if @is_in_directive { line.last_code = none }
   if not line.runs_on { @is_in_directive = false }
   line
@@ -188,14 +190,15 @@ fn Scanner.note_angle(edit self, edit line: Line, at: Size, syntax: Syntax) {
   if @is_in_directive { return }
   depth = @spans.size
   match line.text[at] {
-    ';' => @angles.forget(depth)
+    ';' => @angles.end_statement(depth)
     '<' => if angles.opens(line.text, at) {
       is_tag = syntax.has_tags and angles.opens_tag(line.text, at)
       if is_tag or syntax.has_type_parameters {
         @angles.push(Angle { line: @index, depth, is_tag })
       }
     }
-    else => if angles.closes(line.text, at) and @angles.pop(depth) is some(angle) {
+    else => if angles.closes(line.text, at)
+        and @angles.pop(depth, line.text.get(at + 1)) is some(angle) {
       // In the middle of a line, the ">" of "a<b &&\n c>d" is as likely as that of a type.
       is_sure = angle.is_tag or not line.has_code() or line.finishes is not none
       if is_sure and angle.line < @index { line.finishes = angle.line }
@@ -313,7 +316,7 @@ fn Scanner.close_bracket(edit self, edit line: Line, closer: Size) {
 fn Scanner.close_innermost(edit self, edit line: Line) -> Span {
   span = @spans.pop() else panic("only a span that's open is closed")
   if span.kind is :bracket(closer) { @awaited[closer] -= 1 }
-  @angles.forget(@spans.size + 1)
+  @angles.end_span(@spans.size + 1)
   if span.line < @index {
     line.closes.push(span.line)
     line.lowest_depth = @spans.size

@@ -38,6 +38,9 @@ pub data Syntax {
   // An item that starts with this and a space may be level with its header, as in YAML.
   bullet: Text? = none,
 
+  // After a line that ends in one of these characters, a block opener starts a value, not a body.
+  operators: Text = "",
+
   // What stands in a gap, such as "// ...". Inside a string or a comment, it's always "...".
   ellipsis: Text = "...",
   markers: Markers = Markers {},

@@ -8,7 +8,7 @@ import ../languages
 // In a shape, a line that starts with "*" is kept whenever any of the shape's lines is, and no
 // other is kept unless it's asked for. A line such as "$items" stands for a few shapes of that
 // place.
-type Place = code | items | attributes | children
+type Place = code | values | items | attributes | children
 data Shape { place: Place, lines: Text }
 
 // Each text has its shapes one after another, with a line of dashes between them.
@@ -147,7 +147,7 @@ const rust = common + shapes(:code, `
   * }
   `)
 
-const javascript = common + typescript + tags + attributes + children
+const javascript = common + typescript + values + tags + attributes + children
 
 const typescript = shapes(:code, `
   * class Shop
@@ -163,11 +163,11 @@ const typescript = shapes(:code, `
   * };
   ---
   * const mix = <A extends Till>(Base: A) =>
-  *   class
-        extends Base
-  *   {
-        $code
-  *   };
+      $values
+  ---
+  * options =
+      a ||
+      {};
   ---
   * for (const shop of open(<Shop />))
   * {
@@ -194,6 +194,14 @@ const typescript = shapes(:code, `
   * >(
       a: A,
   * ) => {
+      $code
+  * };
+  `)
+
+const values = shapes(:values, `
+  * class
+      extends Base
+  * {
       $code
   * };
   `)
@@ -251,7 +259,7 @@ const children = shapes(:children, `
       $children
   * </>
   ---
-  * <p>Hello
+  * <p>Hello&nbsp;{name && <b />}
       $children
   * </p>
   ---

@@ -1,6 +1,6 @@
 import excerpts { Source, Syntax }
 import ../languages { c, javascript, rust }
-import ./helpers { rows_for }
+import ./helpers { around_here, rows_for }
 
 test "a header brings the block on the line after it" {
   text = `
@@ -174,4 +174,26 @@ test "an item of a list doesn't bring the line before it" {
     `
 
   expect rows_for(5, text, javascript) == "1, (2-3), 4, 5, 6, 7"
+}
+
+test "braces among children that aren't indented don't bring the line before them" {
+  before = each("<Rule />", "<Rule />\ntext", "<Input\n  a\n/>")
+  expect around_here("<ul>\n{before}\n\{HERE\}", javascript) == "// ...\n\{HERE\}"
+}
+
+test "a tag in an earlier statement doesn't part a class from its brace" {
+  before = each("a = <b />", "a = <b\n/>", "<any>a.b();", "a = <T>(b: T) => b")
+  expect around_here("\n{before}\nclass A <T>\n\{ HERE \}", javascript)
+    == "// ...\nclass A <T>\n\{ HERE \}"
+}
+
+test "a block that's an item of a list or of type parameters doesn't bring a wrapped item" {
+  (open, close) = each(("f(", ")"), ("a = [", "]"), ("a: B<", ">"))
+  text = "{open}\n  c\n    | d,\n  \{\n  \}\n{close}"
+  expect rows_for(4, text, each(c, javascript, rust)) == "1, (2-3), 4, 5, 6"
+}
+
+test "with no semicolon before it, a block is taken for a body" {
+  expect rows_for(4, "a()\nb()\nc()\n\{\n\}", javascript) == "(1-2), 3, 4, 5"
+  expect rows_for(4, "a();\nb();\nc();\n\{\n\}", javascript) == "(1-3), 4, 5"
 }
