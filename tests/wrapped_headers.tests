@@ -197,3 +197,20 @@ test "with no semicolon before it, a block is taken for a body" {
   expect rows_for(4, "a()\nb()\nc()\n\{\n\}", javascript) == "(1-2), 3, 4, 5"
   expect rows_for(4, "a();\nb();\nc();\n\{\n\}", javascript) == "(1-3), 4, 5"
 }
+
+test "a header is followed through nested angle brackets, comments and bounds" {
+  expect rows_for(1, "struct A<\n  B<\n    C\n>>\n\{\n\};", c) == "1, (2-3), 4, 5, 6"
+  expect rows_for(1, "fn f<\n  A,\n  B,\n>()\n  where A: C,\n\{\n\}", rust)
+    == "1, (2-3), 4, 5, 6, 7"
+  expect rows_for(1, "fn f<\n  A: B<C /* why */>,\n> \{\n\}", rust) == "1, 2, 3, 4"
+}
+
+test "an angle bracket or a tag counts only until the brackets around it close" {
+  expect rows_for(1, "f(a<b)\ng(c\n  && d\n  > e)", javascript) == "1, (2-4)"
+  expect rows_for(2, "if (<any>a) \{\n  class B\n  \{\n  \}\n\}", javascript) == "1, 2, 3, 4, 5"
+}
+
+test "a statement doesn't bring a stray block whose closing line is level with it" {
+  expect rows_for(1, "a();\n  \{\n\}", c) == "1, (2-3)"
+  expect rows_for(1, "a();\n/*\n */ void f(\n) \{\n\}", c) == "1, (2-5)"
+}
