@@ -1,12 +1,11 @@
 # Notes
 
 ## Open questions
-- **Does "hidden" beat a request?** The spec says that every requested line appears, and mentions hidden lines only for gaps. So a hidden line is still shown if it's requested, or if it encloses a line that is. Hiding is no way to keep a secret.
-- **May a gap fall inside a long string or comment?** The spec only says that an excerpt never starts in one. So one is treated like a pair of brackets: its first and last lines are kept, and the rest may be left out.
+- **Should a wrapped Go header, such as `if a &&` with `b {` under it, bring its closing line when only its first line is asked for?** C, Rust and JavaScript do, since they have a `block_opener`. Go has none, and no change was asked for, so it doesn't.
 
 ## Rules that must always hold
 1. Every line that I ask for appears once, in order, with its own text and its original number. Only markers are taken out.
-2. I can see where a line lives: each header that encloses it is shown, and so is that header's closing line.
+2. I can see where a line lives: the first line of each header that encloses it is shown, wrapped or not, and so is that header's closing line.
 3. If my text has balanced brackets, so does the excerpt, and it never starts or ends inside a string or a comment.
 4. Nothing is left out silently. Each gap has one ellipsis, but a gap of a single line is shown in full, unless it's marked hidden.
 5. Region markers never appear.
@@ -15,8 +14,11 @@
 ## Other rules
 - The lines before an excerpt's first line and after its last are gaps too. So are several blank lines. Asking for no lines gives one gap.
 - A line that's only a marker doesn't count toward a gap's size.
+- A hidden line is still shown if it's requested, or encloses a line that is.
+- A long string or comment is like a pair of brackets: its first and last lines are kept, and a gap may fall between them.
 - A requested header brings its closing line, but not its body.
-- A wrapped header keeps its first and last lines and its closing line, whenever one of its lines or its body's is kept. That holds whether it's wrapped in brackets or angle brackets, or its `{` is on a later line. A wrapped type or tag that has no body keeps its first and last lines too. Decorators, attributes and comments above a header aren't part of it.
+- A wrapped type or tag that has no body keeps its first and last lines too.
+- Decorators, attributes, comments and C++'s `template` line above a header aren't part of it.
 - A clause such as `else` brings the clauses before it. If the statement has a closing line, all of its clauses are kept.
 - Lines that are joined by an escape, such as a C macro's, are kept together.
 - Indentation makes headers inside brackets too, so a `case` is kept. A tab goes to the next multiple of 8 columns.

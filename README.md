@@ -62,6 +62,22 @@ A marker is a comment at the end of a line. It's removed, and so is its line if 
 
 For another style, set a syntax's `markers`, as in `Markers { start: "[START", end: "[END", after_name: "]" }`.
 
+## Wrapped headers
+A header's first and last lines are kept, with its closing line, whenever one of its lines, a line of its body or its closing line is. The lines between are a gap like any other, apart from those that its last line depends on, such as a `) -> Result<` or a `where`. A syntax of your own gets the same from these fields:
+
+| How it's wrapped | Field | Set in |
+|-|-|-|
+| In brackets | `brackets` | all but `yaml` |
+| In angle brackets, as in `Result<` … `> {` | `has_type_parameters` | `c`, `javascript`, `rust` |
+| As a tag, from `<Dialog` to `>` or `/>` | `has_tags`, and `endings: ["</"]` for its closing line | `javascript` |
+| With its `{` on a later line | `block_opener` | `c`, `javascript`, `rust` |
+| With a word such as `where` level with it | `continuations` | `rust` |
+
+The text can't always settle whether a line goes on with a header, so these rules do:
+- **A `{` that starts a line belongs to the statement that's level with it, unless that one has ended.** A statement ends at `;`, and at `,` or `}` too unless it's a header with more lines, such as bounds or initializers. So without semicolons, a block that stands alone brings the statement before it, as does a `{…}` after a `:` that ends a line. And a one-line header that ends in `}` isn't found. A `{` always stands alone among a tag's attributes or children, and after one of the syntax's `operators`, such as the `|` of JavaScript's `||`.
+- **A `{` at the end of an indented line belongs to the statement that's level with its `}`.** If the `{` is alone and indented, as in the GNU style, its body brings the header, but the header doesn't bring it.
+- **A `>` that starts a line or ends a tag closes the last open `<` in the same brackets.** A `<` with a space on each side is a comparison, and one that's still open at a `;` is forgotten. So `a<b` is taken for a bracket if a later line of its statement starts with `>`. Angle brackets never make a text unbalanced.
+
 ## Syntaxes
 `languages` has `c` (and C++), `go`, `javascript` (and TypeScript), `json`, `python`, `rust` and `yaml`. `Syntax {}` goes by indentation alone. Or write your own, with the fields in inner/syntax.stet:
 
@@ -86,6 +102,6 @@ These hold for every cut from a `Source`, in terms of the lines, markers and reg
 - A header or closing line that was found for a requested line is kept, and so on for those lines in turn.
 - A cut fails exactly when a range isn't in the text, or a region is missing or has an unmatched marker.
 
-Reading the text is only tested. That means finding its lines, strings, comments, brackets, headers and markers, and so also that **balanced text gives a balanced excerpt that never starts inside a string or a comment**. The tests compare excerpts with a model on generated texts, and cut jumbled ones too. It's also only tested that no more is kept than is needed, how an ellipsis is indented, and what `text()` and `numbered()` print. Some indexes are checked at run time.
+Reading the text is only tested. That means finding its lines, strings, comments, brackets, headers and markers, and so also that **balanced text gives a balanced excerpt that never starts inside a string or a comment**. So is finding the first, last and closing lines of a wrapped header. The tests compare excerpts with models on generated texts, wrapped headers among them, and cut jumbled ones too. It's also only tested that no more is kept than is needed, how an ellipsis is indented, and what `text()` and `numbered()` print. Some indexes are checked at run time.
 
-Reading a text takes time in proportion to its size, and each cut in proportion to its lines and those of the parts. A million lines (13 MB) take about 0.2 s and 250 MB.
+Reading a text takes time in proportion to its size, and each cut in proportion to its lines and those of the parts. A million lines (13 MB) take about 0.2 s and 260 MB.
