@@ -1,0 +1,242 @@
+// A slow, plain reader of delimiters and markers, for other tests to judge excerpts by. It follows
+// README.md and the comments on a Syntax's fields, and calls none of the package's code. Keep it
+// that way, or one slip would fool both.
+
+import excerpts { BlockComment, Quote, Syntax }
+
+pub type Kind = bracket(Text) | comment(BlockComment) | string(Quote)
+
+// A bracket, a comment or a string that's open. A bracket is known by its closer.
+pub data Open { kind: Kind, line: Int }
+
+// `open` is what's open where the line starts, and `unmarked` is none if it has only markers.
+pub data Line { open: List<Open>, unmarked: Text?, marker_count: Size }
+
+// flaws has each line with a delimiter that has no partner.
+pub data Reading { lines: List<Line>, flaws: List<Int> }
+
+type Token = opener(Kind) | closer | line_comment | escape | slash
+
+data Comment { start: Int, opener: Text, body: Text, end: Int }
+
+type Reader {
+  syntax: Syntax,
+  tokens: List<(Text, Token)>,
+  open: List<Open> = [],
+  flaws: List<Int> = [],
+
+  // The rest are about the line that's being read.
+  number: Int = 0,
+  comments: List<Comment> = [],
+  comment_start: Int? = none,
+  runs_on: Bool = false,
+  has_endless_regex: Bool = false,
+}
+
+// Each line comes with its number, so that an excerpt can be read under its original ones.
+pub fn read(numbered: [(Int, Text)], syntax: Syntax) -> Reading {
+  var reader = Reader { syntax, tokens: tokens_of(syntax) }, lines = List<Line>()
+  for (number, text) in numbered { lines.push(reader.read_line(number, text)) }
+  Reading { lines, flaws: reader.flaws + reader.open.map(open => open.line) }
+}
+
+pub fn read_text(text: Str, syntax: Syntax) -> Reading {
+  var numbered = List<(Int, Text)>()
+  for index, line in text.lines() { numbered.push((index + 1, line)) }
+  read(numbered, syntax)
+}
+
+fn tokens_of(syntax: Syntax) -> List<(Text, Token)> {
+  var tokens = List<(Text, Token)>()
+  for pair in syntax.brackets {
+    tokens.push((pair.open, :opener(:bracket(pair.close))))
+    tokens.push((pair.close, :closer))
+  }
+
+  for comment in syntax.block_comments { tokens.push((comment.open, :opener(:comment(comment)))) }
+  for quote in syntax.quotes { tokens.push((quote.open, :opener(:string(quote)))) }
+  for open in syntax.line_comments { tokens.push((open, :line_comment)) }
+  if syntax.escape is some(escape) { tokens.push((escape, :escape)) }
+  if syntax.has_regex_literals { tokens.push(("/", :slash)) }
+  tokens.sorted_by(((text, _)) => -text.size)
+}
+
+fn Reader.read_line(edit self, number: Int, text: Str) -> Line {
+  open = copy @open
+  self = Reader { syntax: @syntax, tokens: @tokens, open, flaws: @flaws, number }
+  var at = 0
+  while at < text.size {
+    at = match @innermost() {
+      some(:comment(comment)) => @read_comment(text, at, comment)
+      some(:string(quote)) => @read_string(text, at, quote)
+      else => @read_code(text, at)
+    }
+  }
+
+  if @innermost() is some(:string(quote)) and quote.reach != :many_lines and not @runs_on {
+    @abandon_innermost()
+  }
+
+  (unmarked, marker_count) = @without_markers(text)
+  Line { open, unmarked, marker_count }
+}
+
+fn Reader.innermost(self) -> Kind? { @open.last()?.kind }
+
+fn Reader.abandon_innermost(edit self) {
+  if @open.pop() is some(open) { @flaws.push(open.line) }
+}
+
+fn Reader.read_code(edit self, text: Str, at: Int) -> Int {
+  (word, token) = copy @tokens.first_where(((each, _)) => has(text, at, each)) else return at + 1
+  after = at + word.size
+  match token {
+    :opener(:string(quote)) if not is_in_reach(text, after, quote) => {}
+    :opener(kind) => {
+      if kind is :comment(_) { @comment_start = at }
+      @open.push(Open { kind, line: @number })
+    }
+    :closer => if @open.any(open => open.kind == :bracket(word)) {
+      while @innermost() != Kind.bracket(word) { @abandon_innermost() }
+      _ = @open.pop()
+    } else {
+      @flaws.push(@number)
+    }
+    :line_comment => {
+      @comments.push(Comment { start: at, opener: word, body: text[after..], end: text.size })
+      return text.size
+    }
+    :escape => return after + 1
+    :slash => if expects_value(text, at) and not @has_endless_regex {
+      if end_of_regex(text, after) is some(end) { return end }
+      @has_endless_regex = true
+    }
+  }
+
+  after
+}
+
+fn Reader.read_comment(edit self, text: Str, at: Int, comment: BlockComment) -> Int {
+  if has(text, at, comment.close) {
+    _ = @open.pop()
+    end = at + comment.close.size
+    if @innermost() is not some(:comment(_)) and @comment_start is some(start) {
+      body = text[start + comment.open.size..at]
+      @comments.push(Comment { start, opener: comment.open, body, end })
+    }
+
+    return end
+  }
+
+  if not (comment.nests and has(text, at, comment.open)) { return at + 1 }
+  @open.push(Open { kind: :comment(comment), line: @number })
+  at + comment.open.size
+}
+
+fn Reader.read_string(edit self, text: Str, at: Int, quote: Quote) -> Int {
+  if has(text, at, quote.close) {
+    _ = @open.pop()
+    return at + quote.close.size
+  }
+
+  if quote.interpolation is some(pair) and has(text, at, pair.open) {
+    @open.push(Open { kind: :bracket(pair.close), line: @number })
+    return at + pair.open.size
+  }
+
+  next = step_in_string(text, at, quote)
+  if next > text.size { @runs_on = true }
+  next
+}
+
+// An escape takes the next byte with it, which may be the line break.
+fn step_in_string(text: Str, at: Int, quote: Quote) -> Int {
+  if quote.escape is some(escape) and text.bytes[at..].starts_with(escape) {
+    return at + escape.size + 1
+  }
+
+  at + 1
+}
+
+fn is_in_reach(text: Str, start: Int, quote: Quote) -> Bool {
+  if quote.reach == :many_lines { return true }
+  if quote.reach == :one_character and step_in_string(text, start, quote) == start + 1 {
+    return text[start..].char_list().first() is some(first)
+      and has(text, start + first.utf8_size(), quote.close)
+  }
+
+  var at = start
+  while at < text.size {
+    if has(text, at, quote.close) { return true }
+    if quote.interpolation is some(pair) and has(text, at, pair.open) { return true }
+    at = step_in_string(text, at, quote)
+  }
+
+  at > text.size
+}
+
+fn expects_value(text: Str, slash: Int) -> Bool {
+  before = text[..slash].trim_end()
+  last = before.bytes.last() else return not text[slash..].starts_with("/ ")
+  if last == '!' {
+    return not (before.get(before.size - 2) is some(byte) and (is_word(byte) or ")]".has(byte)))
+  }
+
+  last_word = before.bytes.split_where(byte => not is_word(byte) and byte != '.').last() else []
+  `([{,;:=&|?*%^~>`.has(last)
+    or "return typeof case in of else yield await".words().any(word => word.bytes == last_word)
+}
+
+fn end_of_regex(text: Str, start: Int) -> Int? {
+  var at = start, is_in_class = false
+  while text.get(at) is some(byte) {
+    if byte == '/' and not is_in_class { return at + 1 }
+    if byte is '[' | ']' { is_in_class = byte == '[' }
+    at += if byte == '\\' { 2 } else { 1 }
+  }
+
+  none
+}
+
+fn has(text: Str, at: Int, word: Str) -> Bool {
+  text.bytes[at..].starts_with(word)
+    and not (is_word(word[0]) and is_letter_at(text, at - 1))
+    and not (is_word(word[word.size - 1]) and is_letter_at(text, at + word.size))
+}
+
+fn is_word(byte: u8) -> Bool { byte is 'a'..='z' | 'A'..='Z' | '0'..='9' | '_' }
+
+fn is_letter_at(text: Str, at: Int) -> Bool {
+  text.get(at) is some(byte) and (is_word(byte) or byte > 127)
+}
+
+fn Reader.without_markers(self, text: Str) -> (Text?, Size) {
+  var rest = text, count: Size = 0
+  for comment in reverse @comments {
+    is_last = rest.trim_end().size <= comment.end
+    if not (is_last and @is_marker(text, comment)) { break }
+    rest = text[..comment.start].trim_end()
+    count += 1
+  }
+
+  if count == 0 { return (text, 0) }
+  if rest.is_empty() { return (none, count) }
+  escapes = @syntax.quotes.map(quote => quote.escape) + [@syntax.escape]
+  is_escaped = escapes.any(escape => escape is some(word) and rest.ends_with(word))
+  (if is_escaped { "{rest} " } else { "{rest}" }, count)
+}
+
+// A comment's opener counts as part of what it says, if there's a space or nothing before it.
+fn Reader.is_marker(self, text: Str, comment: Comment) -> Bool {
+  stands_apart = comment.start == 0 or text[comment.start - 1].is_space()
+  @says_marker(comment.body.trim())
+    or (stands_apart and @says_marker("{comment.opener}{comment.body}".trim()))
+}
+
+fn Reader.says_marker(self, said: Str) -> Bool {
+  markers = @syntax.markers
+  said == markers.hide
+    or [markers.start, markers.end].any(
+      word => has(said, 0, word) and said[word.size..].ends_with(markers.after_name)
+    )
+}
