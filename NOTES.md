@@ -28,4 +28,4 @@
 - In unbalanced text, a stray closer is passed over, and a bracket that's never closed lasts until an outer one closes, or the text ends.
 - A line with code and a region's marker is in that region. If taking the marker off would leave an escape at the end of the line, a space is left after it.
 - A region with an unmatched marker is only an error if it's asked for.
-- Lines end with LF or CR LF, and an excerpt's always end with LF. A byte order mark is dropped.
+- Lines end with LF or CR LF, and an excerpt's always end with LF. Any other CR stays in its line's text, but one at the end is read as part of the line break. A byte order mark is dropped.

@@ -68,7 +68,10 @@ pub fn scan(text: Str, syntax: Syntax) -> Scan fails SyntaxError {
   var scanner = Scanner { awaited: List.filled(delimiters.closers.size, 0) }, lines = List<Line>()
   for index, line in text.lines() {
     scanner.index = index
-    lines.push(scanner.read_line(line, syntax, delimiters))
+
+    // In an excerpt, a CR that ends a line becomes part of its line break, so it's read as one.
+    scanned = scanner.read_line(line.trim_end_chars("\r"), syntax, delimiters)
+    lines.push(Line { ..scanned, text: line })
   }
 
   if scanner.spans.first() is some(span) { scanner.note_unbalanced(span.line) }

@@ -61,7 +61,8 @@ fn tokens_of(syntax: Syntax) -> List<(Text, Token)> {
   tokens.sorted_by(((text, _)) => -text.size)
 }
 
-fn Reader.read_line(edit self, number: Int, text: Str) -> Line {
+fn Reader.read_line(edit self, number: Int, whole: Str) -> Line {
+  text = whole.trim_end_chars("\r")
   open = copy @open
   self = Reader { syntax: @syntax, tokens: @tokens, open, flaws: @flaws, number }
   var at = 0
@@ -77,7 +78,7 @@ fn Reader.read_line(edit self, number: Int, text: Str) -> Line {
     @abandon_innermost()
   }
 
-  (unmarked, marker_count) = @without_markers(text)
+  (unmarked, marker_count) = @without_markers(whole)
   Line { open, unmarked, marker_count }
 }
 

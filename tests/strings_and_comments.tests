@@ -49,6 +49,12 @@ test "a string that's carried on by escapes is kept whole, since a gap would end
   expect around_here(text, language) == text
 }
 
+test "an escape before a stray CR carries a string on, as it will once an LF follows the CR" {
+  expect not is_balanced("\"a\\\r\r\nb")
+  expect not is_balanced("\"a\\\r")
+  expect around_here("HERE \"a\\\r\r\nb\\\nc\"", language) == "HERE \"a\\\r\nb\\\nc\""
+}
+
 test "the indentation in a string doesn't end a block, or start one" {
   expect around_here("def f:\n  <<\na\n>>\n  HERE", language) == "def f:\n  /* ... */\n  HERE"
   expect around_here("<<\na\nb\n  HERE\n>>", language) == "<<\n...\n  HERE\n>>"

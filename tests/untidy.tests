@@ -58,6 +58,7 @@ const scraps: List<Text> = [
   "\n  ",
   "\n\t",
   "\r\n",
+  "\r",
   "\\\n",
   `\`,
   " ",
