@@ -170,7 +170,7 @@ fn Outline.sibling_of(self, line: Line) -> Header? {
   if header.depth == line.depth and header.indent == line.indent { header } else { none }
 }
 
-// Counts the headers that are in fewer brackets than the line, or are indented less.
+// Counts the headers that are in fewer brackets than the line, or are in as many and indented less.
 fn Outline.count_above(self, line: Line) -> Size {
-  @headers.partition_point(header => header.depth < line.depth or header.indent < line.indent)
+  @headers.partition_point(header => (header.depth, header.indent) < (line.depth, line.indent))
 }

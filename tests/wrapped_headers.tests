@@ -214,3 +214,9 @@ test "a statement doesn't bring a stray block whose closing line is level with i
   expect rows_for(1, "a();\n  \{\n\}", c) == "1, (2-3)"
   expect rows_for(1, "a();\n/*\n */ void f(\n) \{\n\}", c) == "1, (2-5)"
 }
+
+test "a header brings its block even if a label in it is indented less than the closing line" {
+  label = each("public:", " public:", "  public:", "    public:")
+  text = "  class Shop :\n    public Door \{\n{label}\n      int a;\n      int b;\n  \};"
+  expect rows_for(1, text, c) == "1, 2, (3-5), 6"
+}
