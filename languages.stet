@@ -19,7 +19,7 @@ const like_c = Syntax {
 // C and C++. A raw string is only known if it has no delimiter of its own, as in R"(text)".
 pub const c: Syntax = Syntax {
   ..like_c,
-  quotes: [double_quote, character, raw(`R"(`, `)"`)],
+  quotes: c_quotes(),
   has_type_parameters: true,
   escape: `\`,
   clauses: ["else", "catch"],
@@ -83,6 +83,12 @@ pub const yaml: Syntax = Syntax {
 }
 
 fn raw(open: Str, close: Str) -> Quote { Quote { open, close, escape: none, reach: :many_lines } }
+
+fn c_quotes() -> List<Quote> {
+  var quotes: List<Quote> = [double_quote, character]
+  for prefix in ["", "L", "u", "U", "u8"] { quotes.push(raw("{prefix}R\"(", `)"`)) }
+  quotes
+}
 
 fn rust_quotes() -> List<Quote> {
   var quotes: List<Quote> = [Quote { ..double_quote, reach: :many_lines }, character]

@@ -189,3 +189,9 @@ test "YAML" {
         ]
     `
 }
+
+test "a raw string of C++ may have an encoding's prefix" {
+  prefix = each("", "L", "u", "U", "u8")
+  expect around_here("s = {prefix}R\"(\na)\nb\nHERE\n)\";", c)
+    == "s = {prefix}R\"(\n...\nHERE\n)\";"
+}
