@@ -1,60 +1,167 @@
 // Builds texts whose structure is known without reading them, and compares each excerpt with what
 // the spec's words give for that structure.
 
-import excerpts { Part, Role, Source }
+import excerpts { Part, Role, Source, Syntax }
 import ../languages
 
-table Block | open: Str     | close: Str | margin: Str | is_text: Bool {
-  braces    | `if (a[0]) {` | `}`        | "  "        | false
-  flat_call | "f(["         | "])"       | ""          | false
-  indented  | "case '(':"   | ""         | "\t"        | false
-  comment   | `/* {{`       | "*/"       | " "         | true
-  string    | "s = `)"      | "`"        | ""          | true
+// A block with no `close` ends by indentation. `otherwise` ends it and starts its next clause.
+data Block {
+  open: Text,
+  close: Text? = none,
+  otherwise: Text? = none,
+  margin: Text = "  ",
+  content: Content = :code,
 }
 
-type Step = open(Block) | close | otherwise | plain | hidden | marker
+type Content = code | string | comment
 
-// `around` has the first line of each block that the line opens, closes or is in.
-data Line { written: Text, shown: Text?, around: List<Size>, is_hidden: Bool = false }
+// `plain` is a balanced line, with brackets that don't count in its literals and its comment.
+data Language { syntax: Syntax, blocks: List<Block>, plain: Text, line_comment: Text = "//" }
+
+const braces = Block { open: `if (a[0]) {`, close: `}`, otherwise: `} else {` }
+const flat_call = Block { open: "f([", close: "])", margin: "" }
+const label = Block { open: "case '(':", margin: "\t" }
+const comment = Block { open: `/* {{`, close: "*/", margin: " ", content: :comment }
+const like_c: List<Block> = [braces, flat_call, label, comment]
+
+fn string(open: Str, close: Str) -> Block { Block { open, close, margin: "", content: :string } }
+
+const javascript = Language {
+  syntax: languages.javascript,
+  blocks: like_c + [string("s = `)", "`")],
+  plain: `g("\")", /[{]/) // }`,
+}
+
+const others: List<Language> = [
+  Language {
+    syntax: languages.c,
+    blocks: like_c + [string(`s = R"(]`, `\)";`)],
+    plain: `g("\")", '{', '\'', 1'000); // }`,
+  },
+  Language {
+    syntax: languages.go,
+    blocks: like_c + [string("s = `)", "\\`")],
+    plain: `g("\")", '{', '"') // }`,
+  },
+  Language {
+    syntax: languages.json,
+    blocks: [Block { open: `"a]": {`, close: `},` }, flat_call, comment],
+    plain: `"it's": "\")", // }`,
+  },
+  Language {
+    syntax: languages.python,
+    blocks: [
+      Block { open: "if a[0] // 2:", otherwise: "elif b:" },
+      Block { open: `d = {`, close: `}` },
+      flat_call,
+      string(`s = """)`, `"""`),
+      string(`s = '''"""`, "'''"),
+    ],
+    plain: `g("\")", '{#') # }`,
+    line_comment: "#",
+  },
+  Language {
+    syntax: languages.rust,
+    blocks: like_c + [
+      Block { ..comment, open: `/* /* */ {{` },
+      string(`s = r#"")`, `\"#;`),
+      string(`s = br##""#)`, `"##;`),
+    ],
+    plain: `g::<'a>("\")", '{', &'b c); // }`,
+  },
+  Language {
+    syntax: languages.yaml,
+    blocks: [
+      Block { open: "it's (a:" },
+      Block { open: "list: [", close: "]" },
+      Block { open: `map: {`, close: `}` },
+    ],
+    plain: `a: ['\', "\" # #hide"] # }`,
+    line_comment: "#",
+  },
+]
+
+type Step = open(u8) | close | otherwise | plain | remark | blank | hidden | marker
+
+data Line {
+  written: Text,
+  shown: Text?,
+  around: List<Size>,  // The first line of each block that it opens, closes or is in.
+  has_code: Bool = false,
+  is_hidden: Bool = false,
+}
 
 type Builder {
+  language: Language,
   lines: List<Line> = [],
   open: List<(Block, Size)> = [],
   closing_lines: Map<Size, Size> = Map(),
+  blanks: List<Size> = [],  // Those since the last line with code, whose blocks they'll be in.
 }
 
-fn Builder.add(edit self, code: Str, is_hidden: Bool = false) {
+fn Builder.is_in_text(self) -> Bool {
+  @open.last() is some((block, _)) and block.content is not :code
+}
+
+// `ended` is the first line of the block that this line closes or carries on.
+fn Builder.add(edit self, code: Str, has_code: Bool, ended: Size? = none) {
   shown = "{@open.map(((block, _)) => "{block.margin}").join("")}{code}"
-  written = if is_hidden { "{shown} // #hide" } else { shown }
-  @lines.push(Line { written, shown, around: @open.map(((_, line)) => line), is_hidden })
+  var around = @open.map(((_, line)) => line)
+  if ended is some(first) { around.push(first) }
+  if has_code {
+    for blank in @blanks { @lines[blank].around = around }
+    @blanks.clear()
+  }
+
+  @lines.push(Line { written: shown, shown, around, has_code })
 }
 
-fn Builder.start(edit self, block: Block, code: Str) {
-  @add(code)
+fn Builder.start(edit self, block: Block, code: Str, ended: Size? = none) {
+  @add(code, has_code: block.content is not :comment, ended: ended)
   @open.push((block, @lines.size - 1))
   @lines[@lines.size - 1].around.push(@lines.size - 1)
 }
 
 fn Builder.finish(edit self, then_else: Bool = false) {
   (block, first) = @open.pop() else return
-  if block is :indented { return }
-  if then_else and block is :braces { @start(block, `} else {`) } else { @add(block.close) }
-  @lines[@lines.size - 1].around.push(first)
-  @closing_lines[first] = @lines.size - 1
+  if then_else and block.otherwise is some(clause) {
+    @start(block, clause, first)
+  } else if block.close is some(close) {
+    @add(close, has_code: block.content is :code or close.ends_with(";"), ended: first)
+  }
+
+  if block.close is not none { @closing_lines[first] = @lines.size - 1 }
 }
 
-fn build(steps: [Step]) -> Builder {
-  var builder = Builder {}
+fn build(language: Language, steps: [Step]) -> Builder {
+  var builder = Builder { language }
   for step in steps {
-    in_text = builder.open.last() is some((block, _)) and block.is_text
     match step {
       :close => builder.finish()
       :otherwise => builder.finish(then_else: true)
-      :open(_) | :plain | :hidden | :marker if in_text => builder.add(`} " ( // #region x`)
-      :open(block) => builder.start(block, block.open)
-      :plain => builder.add(`g("\")", /[{]/) // }`)
-      :hidden => builder.add("h()", is_hidden: true)
-      :marker => builder.lines.push(Line { written: "/* #region */", shown: none, around: [] })
+      _ if builder.is_in_text() =>
+        builder.add(`} " ( ` + language.line_comment + " #region x", has_code: false)
+      :open(choice) => {
+        block = language.blocks[choice % language.blocks.size]
+        builder.start(block, block.open)
+      }
+      :plain => builder.add(language.plain, has_code: true)
+      :remark => builder.add("{language.line_comment} ) '", has_code: false)
+      :blank => {
+        builder.blanks.push(builder.lines.size)
+        builder.lines.push(Line { written: "", shown: "", around: [] })
+      }
+      :hidden => {
+        builder.add("h()", has_code: true)
+        edit line = builder.lines[builder.lines.size - 1]
+        line.written.add(" {language.line_comment} #hide")
+        line.is_hidden = true
+      }
+      :marker => builder.lines.push(Line {
+        written: "{language.line_comment} #region",
+        shown: none,
+        around: [],
+      })
     }
   }
 
@@ -94,7 +201,7 @@ fn expected_rows(built: Builder, requested: Set<Size>) -> List<(Role, Int, Int)>
   rows
 }
 
-// A reader for just the delimiters that these texts use, which shares nothing with the package.
+// A reader for just the delimiters that the JavaScript uses, which doesn't even share its syntax.
 fn is_balanced(text: Str) -> Bool {
   var awaited = List<u8>(), rest = text.bytes
   while rest.first() is some(byte) {
@@ -122,18 +229,15 @@ const skips: List<(Text, Text)> = [
 
 fn skipped(rest: [u8]) -> (Text, Text)? { skips.first_where(((open, _)) => rest.starts_with(open)) }
 
-test "an excerpt has just the rows that the text's structure calls for" (
-  steps: List<Step>,
-  picks: List<u8>,
-) {
-  built = build(steps)
-  source = Source.new(built.lines.map(line => "{line.written}\n").join(""), languages.javascript)
+fn check(language: Language, steps: [Step], picks: [u8]) {
+  built = build(language, steps)
+  source = Source.new(built.lines.map(line => "{line.written}\n").join(""), language.syntax)
   expect source.unbalanced_line is none
 
   // Each line is tried alone, and then with the picked ones.
   for line in 0..built.lines.size {
-    for others in [picks[..0], picks.first_items(3)] {
-      lines = others.map(pick => Size(pick % built.lines.size)) + [line]
+    for more in [picks[..0], picks.first_items(3)] {
+      lines = more.map(pick => Size(pick % built.lines.size)) + [line]
       excerpt = source.cut(lines.map(index => Part.lines(index + 1, index + 1)))
       expect excerpt.rows.map(row => (row.role, row.first_line, row.last_line))
         == expected_rows(built, Set.of(lines))
@@ -142,9 +246,16 @@ test "an excerpt has just the rows that the text's structure calls for" (
         if row.role is not :omitted { expect row.text == built.lines[row.first_line - 1].shown }
       }
 
-      expect is_balanced(excerpt.text())
+      if language == javascript { expect is_balanced(excerpt.text()) }
     }
   }
+}
+
+test "an excerpt has just the rows that the text's structure calls for" (
+  steps: List<Step>,
+  picks: List<u8>,
+) {
+  for language in [javascript] + others { check(language, steps, picks) }
 }
 
 test is_balanced {
