@@ -1,7 +1,7 @@
 // Builds texts whose structure is known without reading them, and compares each excerpt with what
 // the spec's words give for that structure.
 
-import excerpts { Part, Role, Source, Syntax }
+import excerpts { Part, PartError, Role, Source, Syntax }
 import ../languages
 
 // A block with no `close` ends by indentation. `otherwise` ends it and starts its next clause.
@@ -15,7 +15,7 @@ data Block {
 
 type Content = code | string | comment
 
-// `plain` is a balanced line, with brackets that don't count in its literals and its comment.
+// `plain` is a balanced line, with brackets that don't count in its literals.
 data Language { syntax: Syntax, blocks: List<Block>, plain: Text, line_comment: Text = "//" }
 
 const braces = Block { open: `if (a[0]) {`, close: `}`, otherwise: `} else {` }
@@ -29,24 +29,24 @@ fn string(open: Str, close: Str) -> Block { Block { open, close, margin: "", con
 const javascript = Language {
   syntax: languages.javascript,
   blocks: like_c + [string("s = `)", "`")],
-  plain: `g("\")", /[{]/) // }`,
+  plain: `g("\")", /[{]/)`,
 }
 
 const others: List<Language> = [
   Language {
     syntax: languages.c,
     blocks: like_c + [string(`s = R"(]`, `\)";`)],
-    plain: `g("\")", '{', '\'', 1'000); // }`,
+    plain: `g("\")", '{', '\'', 1'000);`,
   },
   Language {
     syntax: languages.go,
     blocks: like_c + [string("s = `)", "\\`")],
-    plain: `g("\")", '{', '"') // }`,
+    plain: `g("\")", '{', '"')`,
   },
   Language {
     syntax: languages.json,
     blocks: [Block { open: `"a]": {`, close: `},` }, flat_call, comment],
-    plain: `"it's": "\")", // }`,
+    plain: `"it's": "\")",`,
   },
   Language {
     syntax: languages.python,
@@ -57,7 +57,7 @@ const others: List<Language> = [
       string(`s = """)`, `"""`),
       string(`s = '''"""`, "'''"),
     ],
-    plain: `g("\")", '{#') # }`,
+    plain: `g("\")", '{#')`,
     line_comment: "#",
   },
   Language {
@@ -67,7 +67,7 @@ const others: List<Language> = [
       string(`s = r#"")`, `\"#;`),
       string(`s = br##""#)`, `"##;`),
     ],
-    plain: `g::<'a>("\")", '{', &'b c); // }`,
+    plain: `g::<'a>("\")", '{', &'b c);`,
   },
   Language {
     syntax: languages.yaml,
@@ -76,19 +76,33 @@ const others: List<Language> = [
       Block { open: "list: [", close: "]" },
       Block { open: `map: {`, close: `}` },
     ],
-    plain: `a: ['\', "\" # #hide"] # }`,
+    plain: `a: ['\', "\" # #hide"]`,
     line_comment: "#",
   },
 ]
 
-type Step = open(u8) | close | otherwise | plain | remark | blank | hidden | marker
+// With so few names, regions often overlap, and a name is often used again.
+type Name = a | b
+type Marker = start(Name?) | end(Name?) | hide
+
+// A marker is written after the last line if it's `trailing` and there's room, and otherwise alone.
+type Step =
+  | open(u8)
+  | close
+  | otherwise
+  | plain(has_comment: Bool)
+  | remark
+  | blank
+  | marker(marker: Marker, trailing: Bool, style: u8)
+  | region(Name?, u8)  // It has both of its markers, around this many of the steps that follow.
 
 data Line {
   written: Text,
   shown: Text?,
   around: List<Size>,  // The first line of each block that it opens, closes or is in.
   has_code: Bool = false,
-  is_hidden: Bool = false,
+  has_room: Bool = false,  // A comment could follow it.
+  markers: List<Marker> = [],
 }
 
 type Builder {
@@ -113,7 +127,8 @@ fn Builder.add(edit self, code: Str, has_code: Bool, ended: Size? = none) {
     @blanks.clear()
   }
 
-  @lines.push(Line { written: shown, shown, around, has_code })
+  has_room = not code.contains("{@language.line_comment} ")
+  @lines.push(Line { written: shown, shown, around, has_code, has_room })
 }
 
 fn Builder.start(edit self, block: Block, code: Str, ended: Size? = none) {
@@ -133,44 +148,116 @@ fn Builder.finish(edit self, then_else: Bool = false) {
   if block.close is not none { @closing_lines[first] = @lines.size - 1 }
 }
 
-fn build(language: Language, steps: [Step]) -> Builder {
-  var builder = Builder { language }
-  for step in steps {
-    match step {
-      :close => builder.finish()
-      :otherwise => builder.finish(then_else: true)
-      _ if builder.is_in_text() =>
-        builder.add(`} " ( ` + language.line_comment + " #region x", has_code: false)
-      :open(choice) => {
-        block = language.blocks[choice % language.blocks.size]
-        builder.start(block, block.open)
-      }
-      :plain => builder.add(language.plain, has_code: true)
-      :remark => builder.add("{language.line_comment} ) '", has_code: false)
-      :blank => {
-        builder.blanks.push(builder.lines.size)
-        builder.lines.push(Line { written: "", shown: "", around: [] })
-      }
-      :hidden => {
-        builder.add("h()", has_code: true)
-        edit line = builder.lines[builder.lines.size - 1]
-        line.written.add(" {language.line_comment} #hide")
-        line.is_hidden = true
-      }
-      :marker => builder.lines.push(Line {
-        written: "{language.line_comment} #region",
-        shown: none,
-        around: [],
-      })
+fn Builder.mark(edit self, marker: Marker, trailing: Bool, style: u8) {
+  word = match marker {
+    :start(name) => "#region {name?.name else ""}"
+    :end(name) => "#endregion {name?.name else ""}"
+    :hide => "#hide"
+  }
+
+  opener = @language.line_comment
+  is_block = opener == "//" and style % 3 == 0
+  written = if is_block {
+    "/* {word} */"
+  } else if style % 3 == 1 {
+    "{opener} {word}"
+  } else {
+    opener.trim_prefix("#") + word
+  }
+
+  if not (trailing and @lines.last()?.has_room == true) {
+    @lines.push(Line { written: "", shown: none, around: [] })
+  }
+
+  edit line = @lines[@lines.size - 1]
+  line.written.add(
+    ["", " ", "\t  "][if line.written.is_empty() { style / 3 % 3 } else { 1 }] + written
+  )
+  line.markers.push(marker)
+  line.has_room = is_block
+}
+
+fn Builder.take_step(edit self, step: Step) {
+  match step {
+    :close => @finish()
+    :otherwise => @finish(then_else: true)
+    _ if @is_in_text() => @add(`} " ( ` + @language.line_comment + " #region a", has_code: false)
+    :open(choice) => {
+      block = copy @language.blocks[choice % @language.blocks.size]
+      @start(block, block.open)
     }
+    :plain(has_comment) => {
+      after = if has_comment { " {@language.line_comment} \}" } else { "" }
+      @add(@language.plain + after, has_code: true)
+    }
+    :remark => @add("{@language.line_comment} ) '", has_code: false)
+    :blank => {
+      @blanks.push(@lines.size)
+      @lines.push(Line { written: "", shown: "", around: [] })
+    }
+    :marker(marker, trailing, style) => @mark(marker, trailing, style)
+    :region(name, size) => @mark(:start(name), size % 2 == 0, size)
+  }
+}
+
+fn build(language: Language, steps: [Step]) -> Builder {
+  var builder = Builder { language }, ends = List<(Int, Step)>()
+  for index, step in steps {
+    if step is :region(name, size) and not builder.is_in_text() {
+      ends.push((index + size % 8, :marker(:end(name), size % 4 < 2, size)))
+    }
+
+    builder.take_step(step)
+    if builder.is_in_text() { continue }
+    for (due, end) in ends {
+      if due <= index { builder.take_step(end) }
+    }
+
+    ends.retain(((due, _)) => due > index)
   }
 
   while not builder.open.is_empty() { builder.finish() }
+  for (_, end) in ends { builder.take_step(end) }
   builder
 }
 
+// A part, with its lines or else the reason that it's refused.
+data Request { part: Part, lines: List<Size>, error: PartError? = none }
+
+fn Builder.region(self, wanted: Name) -> Request {
+  var open = List<(Name?, Size)>(), lines = List<Size>(), unmatched = List<Size>()
+  for index, line in @lines {
+    for marker in line.markers {
+      if marker is :start(name) { open.push((name, index)) }
+      :end(name) = marker else continue
+      if open.find_last_where(((other, _)) => name is none or other == name) is some(position) {
+        (ended, first) = open[position]
+        open.remove(position)
+        if ended == wanted {
+          lines.extend(List.filled_by(index + 1 - first, n => Size(first + n)))
+        }
+      } else if name == wanted {
+        unmatched.push(index)
+      }
+    }
+  }
+
+  unmatched.extend(open.filter(((name, _)) => name == wanted).map(((_, first)) => first))
+  var request = Request { part: :region(wanted.name), lines }
+  if lines.is_empty() { request.error = :no_such_region(wanted.name) }
+  if unmatched.first() is some(line) { request.error = :unmatched_marker(wanted.name, line + 1) }
+  request
+}
+
+// A line is hidden by its own marker, or by one among the lines of markers just above it.
+fn Builder.is_marked_hidden(self, index: Size) -> Bool {
+  first = (@lines[..index].find_last_where(line => line.shown is not none) else -1) + 1
+  @lines[first..index + 1].any(line => line.markers.has(:hide))
+}
+
 // Returns each row's role and its first and last lines.
-fn expected_rows(built: Builder, requested: Set<Size>) -> List<(Role, Int, Int)> {
+fn expected_rows(built: Builder, asked: [Size], hidden: [Size]) -> List<(Role, Int, Int)> {
+  requested = Set.of(asked.filter(line => built.lines[line].shown is not none))
   var kept = copy requested, size = -1
   while kept.size > size {
     size = kept.size
@@ -193,7 +280,7 @@ fn expected_rows(built: Builder, requested: Set<Size>) -> List<(Role, Int, Int)>
         rows.push((if requested.has(line) { :requested } else { :enclosing }, line + 1, line + 1))
       }
     } else {
-      is_shown = run.size == 1 and not built.lines[run[0]].is_hidden
+      is_shown = run.size == 1 and not built.is_marked_hidden(run[0]) and not hidden.has(run[0])
       rows.push((if is_shown { :between } else { :omitted }, run[0] + 1, run[run.size - 1] + 1))
     }
   }
@@ -229,26 +316,46 @@ const skips: List<(Text, Text)> = [
 
 fn skipped(rest: [u8]) -> (Text, Text)? { skips.first_where(((open, _)) => rest.starts_with(open)) }
 
+fn Builder.range(self, first: Size, size: Size) -> Request {
+  lines = List.filled_by(min(size, @lines.size - first), n => Size(first + n))
+  Request { part: :lines(first + 1, first + lines.size), lines }
+}
+
 fn check(language: Language, steps: [Step], picks: [u8]) {
   built = build(language, steps)
   source = Source.new(built.lines.map(line => "{line.written}\n").join(""), language.syntax)
   expect source.unbalanced_line is none
+  if built.lines.is_empty() { return }
 
-  // Each line is tried alone, and then with the picked ones.
-  for line in 0..built.lines.size {
-    for more in [picks[..0], picks.first_items(3)] {
-      lines = more.map(pick => Size(pick % built.lines.size)) + [line]
-      excerpt = source.cut(lines.map(index => Part.lines(index + 1, index + 1)))
-      expect excerpt.rows.map(row => (row.role, row.first_line, row.last_line))
-        == expected_rows(built, Set.of(lines))
-
-      for row in excerpt.rows {
-        if row.role is not :omitted { expect row.text == built.lines[row.first_line - 1].shown }
-      }
-
-      if language == javascript { expect is_balanced(excerpt.text()) }
-    }
+  // Each line and each region is tried alone, and then with other parts, and with some hidden.
+  regions = Name.all.map(name => built.region(name))
+  ranges = picks.map(pick => built.range(pick % built.lines.size, pick % 3 + 1))
+  hidden = ranges.last_items(2) + regions.filter(region => region.error is none).last_items(1)
+  for request in List.filled_by(built.lines.size, line => built.range(line, 1)) + regions {
+    check_cut(built, source, [request], [])
+    check_cut(built, source, ranges.first_items(3) + [request], [])
+    check_cut(built, source, [request], hidden)
   }
+
+  for region in regions { check_cut(built, source, ranges, [region]) }
+}
+
+fn check_cut(built: Builder, source: Source, asked: [Request], hidden: [Request]) {
+  error = (asked + hidden).filter_map(request => request.error).first()
+  excerpt = source.cut(asked.map(each => each.part), hidden.map(each => each.part)) catch e {
+    expect e == error
+    return
+  }
+
+  expect error is none
+  expect excerpt.rows.map(row => (row.role, row.first_line, row.last_line))
+    == expected_rows(built, asked.flat_map(each => each.lines), hidden.flat_map(each => each.lines))
+
+  for row in excerpt.rows {
+    if row.role is not :omitted { expect row.text == built.lines[row.first_line - 1].shown }
+  }
+
+  if built.language == javascript { expect is_balanced(excerpt.text()) }
 }
 
 test "an excerpt has just the rows that the text's structure calls for" (
