@@ -16,7 +16,13 @@ data Block {
 type Content = code | string | comment
 
 // `plain` is a balanced line, with brackets that don't count in its literals.
-data Language { syntax: Syntax, blocks: List<Block>, plain: Text, line_comment: Text = "//" }
+data Language {
+  syntax: Syntax,
+  blocks: List<Block>,
+  plain: Text,
+  line_comment: Text = "//",
+  ellipsis: Text = "// ...",
+}
 
 const braces = Block { open: `if (a[0]) {`, close: `}`, otherwise: `} else {` }
 const flat_call = Block { open: "f([", close: "])", margin: "" }
@@ -47,6 +53,7 @@ const others: List<Language> = [
     syntax: languages.json,
     blocks: [Block { open: `"a]": {`, close: `},` }, flat_call, comment],
     plain: `"it's": "\")",`,
+    ellipsis: "...",
   },
   Language {
     syntax: languages.python,
@@ -59,6 +66,7 @@ const others: List<Language> = [
     ],
     plain: `g("\")", '{#')`,
     line_comment: "#",
+    ellipsis: "...",
   },
   Language {
     syntax: languages.rust,
@@ -78,6 +86,7 @@ const others: List<Language> = [
     ],
     plain: `a: ['\', "\" # #hide"]`,
     line_comment: "#",
+    ellipsis: "# ...",
   },
 ]
 
@@ -101,6 +110,7 @@ data Line {
   shown: Text?,
   around: List<Size>,  // The first line of each block that it opens, closes or is in.
   has_code: Bool = false,
+  starts_in_text: Bool = false,
   has_room: Bool = false,  // A comment could follow it.
   markers: List<Marker> = [],
 }
@@ -128,7 +138,14 @@ fn Builder.add(edit self, code: Str, has_code: Bool, ended: Size? = none) {
   }
 
   has_room = not code.contains("{@language.line_comment} ")
-  @lines.push(Line { written: shown, shown, around, has_code, has_room })
+  @lines.push(Line {
+    written: shown,
+    shown,
+    around,
+    has_code,
+    has_room,
+    starts_in_text: @is_in_text(),
+  })
 }
 
 fn Builder.start(edit self, block: Block, code: Str, ended: Size? = none) {
@@ -143,6 +160,7 @@ fn Builder.finish(edit self, then_else: Bool = false) {
     @start(block, clause, first)
   } else if block.close is some(close) {
     @add(close, has_code: block.content is :code or close.ends_with(";"), ended: first)
+    @lines[@lines.size - 1].starts_in_text = block.content is not :code
   }
 
   if block.close is not none { @closing_lines[first] = @lines.size - 1 }
@@ -288,6 +306,22 @@ fn expected_rows(built: Builder, asked: [Size], hidden: [Size]) -> List<(Role, I
   rows
 }
 
+fn Builder.ellipsis_for(self, first: Int, last: Int) -> Text {
+  gap = @lines[first..last + 1]
+  like =
+    gap.first_where(line => line.has_code) else gap.first_where(line => margin(line) is not none)
+  neighbors = [first - 1, last + 1].filter_map(index => margin(try @lines.get(index)))
+  indent =
+    like.map(line => margin(line) else "") else neighbors.reversed().max_by(each => each.size)
+  (indent else "") + if gap[0].starts_in_text { "..." } else { @language.ellipsis }
+}
+
+// A blank line or a marker has none.
+fn margin(line: Line) -> Text? {
+  shown = try line.shown
+  shown[..try shown.bytes.find_where(byte => byte is not ' ' | '\t')]
+}
+
 // A reader for just the delimiters that the JavaScript uses, which doesn't even share its syntax.
 fn is_balanced(text: Str) -> Bool {
   var awaited = List<u8>(), rest = text.bytes
@@ -352,7 +386,11 @@ fn check_cut(built: Builder, source: Source, asked: [Request], hidden: [Request]
     == expected_rows(built, asked.flat_map(each => each.lines), hidden.flat_map(each => each.lines))
 
   for row in excerpt.rows {
-    if row.role is not :omitted { expect row.text == built.lines[row.first_line - 1].shown }
+    if row.role is :omitted {
+      expect row.text == built.ellipsis_for(row.first_line - 1, row.last_line - 1)
+    } else {
+      expect row.text == built.lines[row.first_line - 1].shown
+    }
   }
 
   if built.language == javascript { expect is_balanced(excerpt.text()) }
