@@ -195,3 +195,10 @@ test "a raw string of C++ may have an encoding's prefix" {
   expect around_here("s = {prefix}R\"(\na)\nb\nHERE\n)\";", c)
     == "s = {prefix}R\"(\n...\nHERE\n)\";"
 }
+
+test "a comment after the end of a wrapped tag is still a comment" {
+  (open, close) = each(("", ""), ("", ","), ("", ";"), ("(", ")"), (`{`, `}`))
+  text = "{open}<Input\n  HERE\n/>{close}"
+  expect around_here("{text} // #hide", javascript) == text
+  expect Source.new("{text} // (", javascript).unbalanced_line is none
+}

@@ -13,7 +13,7 @@ pub fn may_start(text: Str, slash: Size) -> Bool {
   before = text.bytes[..slash].trim_end()
 
   // At the start of a line, "/ 2" carries on a division.
-  last = before.last() else return text.get(slash + 1) != ' '
+  last = before.last() else return text.get(slash + 1) != ' ' and not ends_tag(text, slash)
 
   // TypeScript's "x! / 2" is a division too.
   if last == '!' {
@@ -24,6 +24,11 @@ pub fn may_start(text: Str, slash: Size) -> Bool {
 
   word_start = (before.find_last_where(b => not is_word_byte(b) and b != '.') else -1) + 1
   keywords.any(keyword => keyword.bytes == before[word_start..])
+}
+
+// Taken for a pattern, "/>" would hide what's between it and a comment or a closing tag.
+fn ends_tag(text: Str, slash: Size) -> Bool {
+  text.get(slash + 1) == '>' and text.get(slash + 2) is some(' ' | '\t' | ')' | '}' | ',' | ';')
 }
 
 fn ends_a_value(byte: u8) -> Bool { is_word_byte(byte) or byte is ')' | ']' }

@@ -14,20 +14,23 @@ const language = Syntax {
 fn is_balanced(text: Str) -> Bool { Source.new(text, language).unbalanced_line is none }
 
 test is_balanced {
-  `"a $(f("(")) ["` => true
-  `"a \$( b"`       => true
-  `"a $([) b"`      => false
-  "'a $(\nb\n) c'"  => true
-  `x = /[/(]\/'/`   => true
-  `return /(/`      => true
-  `/(/.test(x)`     => true
-  `f(!/(/)`         => true
-  `(a / b) / c`     => true
-  `(a.in / b) / c`  => true
-  `(a! / b) / c`    => true
-  "(a\n/ b) / c"    => true
-  `(</a>)</b>`      => true
-  `x = /(`          => false
+  `"a $(f("(")) ["`      => true
+  `"a \$( b"`            => true
+  `"a $([) b"`           => false
+  "'a $(\nb\n) c'"       => true
+  `x = /[/(]\/'/`        => true
+  `return /(/`           => true
+  `/(/.test(x)`          => true
+  `f(!/(/)`              => true
+  `(a / b) / c`          => true
+  `(a.in / b) / c`       => true
+  `(a! / b) / c`         => true
+  "(a\n/ b) / c"         => true
+  `(</a>)</b>`           => true
+  "(<a\n/>)</b>"         => true
+  "(<a\n/> // )\n)"      => true
+  "(\n/>[(]/g,\n/>\\(/)" => true
+  `x = /(`               => false
 }
 
 test "code in a string has its own ellipsis" {

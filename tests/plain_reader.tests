@@ -176,9 +176,13 @@ fn is_in_reach(text: Str, start: Int, quote: Quote) -> Bool {
   at > text.size
 }
 
+// A line that starts with one of these carries on a division or ends a tag.
+const no_patterns: List<Text> = ["/ ", "/> ", "/>\t", "/>)", `/>}`, "/>,", "/>;"]
+
 fn expects_value(text: Str, slash: Int) -> Bool {
   before = text[..slash].trim_end()
-  last = before.bytes.last() else return not text[slash..].starts_with("/ ")
+  last =
+    before.bytes.last() else return not no_patterns.any(start => text[slash..].starts_with(start))
   if last == '!' {
     return not (before.get(before.size - 2) is some(byte) and (is_word(byte) or ")]".has(byte)))
   }
