@@ -8,7 +8,7 @@ import ../languages
 // In a shape, a line that starts with "*" is kept whenever any of the shape's lines is, and no
 // other is kept unless it's asked for. A line such as "$items" stands for a few shapes of that
 // place.
-type Place = code | values | items | attributes | children
+type Place = code | values | items | attributes | children | elements
 data Shape { place: Place, lines: Text }
 
 // Each text has its shapes one after another, with a line of dashes between them.
@@ -147,7 +147,7 @@ const rust = common + shapes(:code, `
   * }
   `)
 
-const javascript = common + typescript + values + tags + attributes + children
+const javascript = common + typescript + values + tags + attributes + children + elements
 
 const typescript = shapes(:code, `
   * class Shop
@@ -208,7 +208,7 @@ const values = shapes(:values, `
 
 const tags = shapes(:code, `
   * return (
-      $children
+      $elements
   * );
   ---
   * return <Dialog
@@ -236,7 +236,7 @@ const attributes = shapes(:attributes, `
   * }}
   ---
   * icon={
-      $children
+      $elements
   * }
   `)
 
@@ -252,7 +252,7 @@ const children = shapes(:children, `
   * }
   ---
   * {items.map(item => (
-      $children
+      $elements
   * ))}
   ---
   * <>
@@ -312,6 +312,11 @@ const children = shapes(:children, `
   * </Dialog>}
   `)
 
+// Bare text can only be a tag's child. Straight inside brackets, it's code.
+const elements = children
+  .filter(shape => shape.lines != "* Some text")
+  .map(shape => Shape { ..shape, place: :elements })
+
 // `around` has the number of each shape that the line is in.
 data Line { text: Text, around: List<Size> }
 
@@ -320,7 +325,10 @@ type Writer { rng: random.Rng, lines: List<Line> = [], frames: List<List<Size>> 
 
 fn Writer.fill(edit self, choices: [Shape], place: Place, margin: Str, outer: [Size]) {
   fitting = choices.filter(shape => shape.place == place)
-  for _ in 0..@rng.below(4 - outer.size) {
+
+  // An arrow with no value after it would take the next statement for its body.
+  least = if place is :values { 1 } else { 0 }
+  for _ in 0..max(@rng.below(max(4 - outer.size, 1)), least) {
     shape = fitting[@rng.below(fitting.size)]
     number = @frames.size
     around = outer + [number]

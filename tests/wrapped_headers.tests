@@ -52,6 +52,15 @@ test "a header doesn't bring a block in its body, or one that no header opens" {
   expect rows_for(1, "a();\n#define A \\\n  do \{ \\\n\}", c) == "1, (2-4)"
 }
 
+test "words straight inside brackets are a header for a block, but among a tag's children they aren't" {
+  expect rows_for(2, "return (\n  async open\n  \{a\}\n  b\n);", javascript) == "1, 2, 3, 4, 5"
+  expect rows_for(2, "<p>\n  async open\n  \{a\}\n  b\n</p>", javascript) == "1, 2, (3-4), 5"
+}
+
+test "an arrow brings a block on the line after it" {
+  expect rows_for(1, "mix = <A>(a: A) =>\n\{\n  b();\n  c();\n\}", javascript) == "1, 2, (3-4), 5"
+}
+
 test "a header doesn't bring the block of a later clause" {
   expect rows_for(1, "if (a)\n  b();\nelse\n\{\n  c();\n\}", c) == "1, (2-6)"
   expect rows_for(1, "if (a)\n\{\n  b();\n\}\nelse\n\{\n\}", c) == "1, 2, 3, 4, (5-7)"
