@@ -199,6 +199,6 @@ test "a raw string of C++ may have an encoding's prefix" {
 test "a comment after the end of a wrapped tag is still a comment" {
   (open, close) = each(("", ""), ("", ","), ("", ";"), ("(", ")"), (`{`, `}`))
   text = "{open}<Input\n  HERE\n/>{close}"
-  expect around_here("{text} // #hide", javascript) == text
+  expect around_here(text + each(" // #hide", "// #hide", "/* #hide */"), javascript) == text
   expect Source.new("{text} // (", javascript).unbalanced_line is none
 }

@@ -3,7 +3,7 @@
 // They aren't spans, since "<" and ">" are operators too and only a parser can be sure which is
 // meant. So a wrong guess here may keep too much or too little, but can't unbalance anything.
 
-import ./delimiters { is_word_byte }
+import ./delimiters { Delimiters, is_word_byte }
 
 // depth is how many spans are open around it.
 pub data Angle { line: Size, depth: Size, is_tag: Bool }
@@ -45,21 +45,29 @@ pub fn Angles.end_line(edit self, depth: Size) -> Bool {
 }
 
 // Says whether the "<" at this offset may be a bracket. It isn't in "a <= b", "a < b" or "a << b".
-pub fn opens(text: Str, at: Size) -> Bool {
+pub fn opens(text: Str, at: Size, delimiters: Delimiters) -> Bool {
   before = text.get(if text.get(at - 1) == '<' { at - 2 } else { at - 1 }) else ' '
-  after = text.bytes[if text.get(at + 1) == '<' { at + 2 } else { at + 1 }..]
-  match after.first() {
+  after = if text.get(at + 1) == '<' { at + 2 } else { at + 1 }
+  match text.get(after) {
     some('=') => false
-    some(' ' | '\t') => not before.is_space() or after.trim_start().is_empty()
+    some(' ' | '\t') => not before.is_space() or ends_code(text, after, delimiters)
     else => true
   }
 }
 
+// Says whether the line ends at this offset, apart from spaces, or goes on with a comment.
+fn ends_code(text: Str, at: Size, delimiters: Delimiters) -> Bool {
+  next = text.size - text.bytes[at..].trim_start().size
+  next == text.size
+    or delimiters.find(text, next)?.meaning is some(:line_comment | :block_comment(_))
+}
+
 // Type parameters follow a name, and a tag only does if it's a closing one.
-pub fn opens_tag(text: Str, at: Size) -> Bool {
+pub fn opens_tag(text: Str, at: Size, delimiters: Delimiters) -> Bool {
   next = text.get(at + 1) else return false
   follows_name = text.get(at - 1) is some(byte) and is_word_byte(byte)
-  next == '/' or (not follows_name and (next.is_letter() or next == '>'))
+  if next == '/' { return not ends_code(text, at + 1, delimiters) }
+  not follows_name and (next.is_letter() or next == '>')
 }
 
 // Says whether a ">" or a "/>" starts at this offset, and isn't part of "->", "=>" or ">=".

@@ -28,7 +28,10 @@ pub fn may_start(text: Str, slash: Size) -> Bool {
 
 // Taken for a pattern, "/>" would hide what's between it and a comment or a closing tag.
 fn ends_tag(text: Str, slash: Size) -> Bool {
-  text.get(slash + 1) == '>' and text.get(slash + 2) is some(' ' | '\t' | ')' | '}' | ',' | ';')
+  rest = text.bytes[slash..].strip_prefix("/>") else return false
+  rest.first() is some(' ' | '\t' | ')' | '}' | ',' | ';')
+    or rest.starts_with("//")
+    or rest.starts_with("/*")
 }
 
 fn ends_a_value(byte: u8) -> Bool { is_word_byte(byte) or byte is ')' | ']' }

@@ -145,7 +145,7 @@ fn Scanner.read_code(
   syntax: Syntax,
   delimiters: Delimiters,
 ) -> Size {
-  if line.text[at] is '<' | '>' | '/' | ';' { @note_angle(edit line, at, syntax) }
+  if line.text[at] is '<' | '>' | '/' | ';' { @note_angle(edit line, at, syntax, delimiters) }
   delimiter = delimiters.find(line.text, at) else {
     if not line.text[at].is_space() { line.last_code = line.text[at] }
     return at + 1
@@ -189,13 +189,19 @@ fn Scanner.read_code(
   after
 }
 
-fn Scanner.note_angle(edit self, edit line: Line, at: Size, syntax: Syntax) {
+fn Scanner.note_angle(
+  edit self,
+  edit line: Line,
+  at: Size,
+  syntax: Syntax,
+  delimiters: Delimiters,
+) {
   if @is_in_directive { return }
   depth = @spans.size
   match line.text[at] {
     ';' => @angles.end_statement(depth)
-    '<' => if angles.opens(line.text, at) {
-      is_tag = syntax.has_tags and angles.opens_tag(line.text, at)
+    '<' => if angles.opens(line.text, at, delimiters) {
+      is_tag = syntax.has_tags and angles.opens_tag(line.text, at, delimiters)
       if is_tag or syntax.has_type_parameters {
         @angles.push(Angle { line: @index, depth, is_tag })
       }

@@ -177,7 +177,7 @@ fn is_in_reach(text: Str, start: Int, quote: Quote) -> Bool {
 }
 
 // A line that starts with one of these carries on a division or ends a tag.
-const no_patterns: List<Text> = ["/ ", "/> ", "/>\t", "/>)", `/>}`, "/>,", "/>;"]
+const no_patterns: List<Text> = ["/ ", "/> ", "/>\t", "/>)", `/>}`, "/>,", "/>;", "/>//", "/>/*"]
 
 fn expects_value(text: Str, slash: Int) -> Bool {
   before = text[..slash].trim_end()

@@ -1,5 +1,6 @@
 // Nests headers as formatters write them, among lines that only look like part of one, and asks for
-// each line in turn. What has to be kept is marked by hand in each shape.
+// each line in turn. What has to be kept is marked by hand in each shape, and markers mustn't
+// change it.
 
 import excerpts { Source, Syntax }
 import random
@@ -317,11 +318,16 @@ const elements = children
   .filter(shape => shape.lines != "* Some text")
   .map(shape => Shape { ..shape, place: :elements })
 
-// `around` has the number of each shape that the line is in.
-data Line { text: Text, around: List<Size> }
+// `around` has the number of each shape that the line is in. `marker` is written after its text.
+data Line { text: Text, around: List<Size>, marker: Text = "" }
 
 // `frames` has the starred lines of each shape that's been written.
-type Writer { rng: random.Rng, lines: List<Line> = [], frames: List<List<Size>> = [] }
+type Writer {
+  rng: random.Rng,
+  has_markers: Bool,
+  lines: List<Line> = [],
+  frames: List<List<Size>> = [],
+}
 
 fn Writer.fill(edit self, choices: [Shape], place: Place, margin: Str, outer: [Size]) {
   fitting = choices.filter(shape => shape.place == place)
@@ -341,16 +347,35 @@ fn Writer.fill(edit self, choices: [Shape], place: Place, margin: Str, outer: [S
         continue
       }
 
+      if @has_markers and @rng.below(4) == 0 {
+        @lines.push(Line { text: "", around, marker: @any_marker() })
+      }
+
       if line.starts_with("*") { @frames[number].push(@lines.size) }
-      @lines.push(Line { text: margin + line[min(2, line.size)..], around })
+      has_marker =
+        @has_markers and not line.is_empty() and not line.contains("//") and @rng.below(2) == 0
+      marker = if has_marker { @any_marker() } else { "" }
+      @lines.push(Line { text: margin + line[min(2, line.size)..], around, marker })
     }
   }
 }
 
+// Their names would change the shapes if they were taken for code.
+const markers: List<Text> = [
+  "// #hide",
+  `// #region <a {`,
+  "/* #endregion >; */",
+  "/*#hide*/ // #region",
+]
+
+fn Writer.any_marker(edit self) -> Text {
+  " ".repeat(@rng.below(6)) + markers[@rng.below(markers.size)]
+}
+
 fn check_each_line(choices: [Shape], syntax: Syntax, seed: u32) {
-  var writer = Writer { rng: random.new(seed) }
+  var writer = Writer { rng: random.new(seed), has_markers: each(false, true) }
   writer.fill(choices, :code, "", [])
-  text = writer.lines.map(line => "{line.text}\n").join("")
+  text = writer.lines.map(line => "{line.text}{line.marker}\n").join("")
   source = Source.new(text, syntax)
   expect source.unbalanced_line is none
 
@@ -359,6 +384,7 @@ fn check_each_line(choices: [Shape], syntax: Syntax, seed: u32) {
     kept = rows.filter(row => row.role is :requested | :enclosing)
     var expected = (line.around.flat_map(shape => writer.frames[shape]) + [index]).sorted()
     expected.dedup()
+    if line.text.is_empty() and not line.marker.is_empty() { expected.clear() }
     expect kept.map(row => "{row.first_line} {row.text}")
       == expected.map(at => "{at + 1} {writer.lines[at].text}")
   }

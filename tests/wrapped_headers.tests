@@ -229,3 +229,12 @@ test "a header brings its block even if a label in it is indented less than the 
   text = "  class Shop :\n    public Door \{\n{label}\n      int a;\n      int b;\n  \};"
   expect rows_for(1, text, c) == "1, 2, (3-5), 6"
 }
+
+test "a comment after a header's last angle bracket doesn't make it a comparison or a tag" {
+  comment = each(" // #hide", " /* Why. */", "// Why.")
+  expect rows_for(1, "const sell = <{comment}\n  A,\n  B,\n>(a: A) => a;", javascript)
+    == "1, (2-3), 4"
+
+  expect rows_for(1, "class Shop<{comment}\n  A,\n  B,\n>\n\{\n\}", javascript)
+    == "1, (2-3), 4, 5, 6"
+}
