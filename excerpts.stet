@@ -162,6 +162,17 @@ pub fn Source.cut(self, parts: [Part], hidden: [Part] = []) -> Excerpt fails Par
     }
   }
 
+  // No more is kept than is needed: any choice of lines that would do has every line that's kept.
+  claim if succeeds {
+    every chosen: List<Bool> {
+      if @would_do(chosen, parts) {
+        every row in result.rows {
+          if layout.is_kept(row) { chosen[row.first_line - 1] }
+        }
+      }
+    }
+  }
+
   is_requested = @lines_in(parts)
   is_hidden = @lines_in(hidden)
   is_kept = @needs.kept(is_requested)
@@ -271,4 +282,11 @@ spec fn Source.is_faithful(self, row: Row, hidden: [Part]) -> Bool {
 
 spec fn keeps(rows: [Row], number: Int) -> Bool {
   any row in rows { layout.is_kept(row) and row.first_line == number }
+}
+
+// Whether the chosen lines have each requested one, and all that any of them needs.
+spec fn Source.would_do(self, chosen: [Bool], parts: [Part]) -> Bool {
+  chosen.size == @lines.size and @needs.are_all_met(chosen) and every at, line in @lines {
+    if @is_in(parts, at) and not line.is_marker { chosen[at] }
+  }
 }

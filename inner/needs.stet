@@ -30,6 +30,11 @@ pub fn Needs.kept(self, requested: [Bool]) -> List<Bool> {
     if result[line] { @are_met(line, result) }
   }
 
+  // No line is kept that any other such choice of lines could do without.
+  claim every other: List<Bool> {
+    if @are_all_met(other) and includes(other, requested) { includes(other, result) }
+  }
+
   var kept = copy requested, unvisited = List<Size>()
   for line, is_requested in requested {
     invariant every at in 0..line {
@@ -45,7 +50,17 @@ pub fn Needs.kept(self, requested: [Bool]) -> List<Bool> {
       if kept[at] { unvisited.has(at) or @are_met(at, kept) }
     }
 
+    invariant every at in unvisited { at < kept.size and kept[at] }
+    invariant every other: List<Bool> {
+      if @are_all_met(other) and includes(other, requested) { includes(other, kept) }
+    }
+
     for done, needed in @by_line[line] {
+      invariant kept[line] and every at in unvisited { at < kept.size and kept[at] }
+      invariant every other: List<Bool> {
+        if @are_all_met(other) and includes(other, requested) { includes(other, kept) }
+      }
+
       invariant every at in 0..kept.size {
         if kept[at] { at == line or unvisited.has(at) or @are_met(at, kept) }
       }
@@ -68,4 +83,16 @@ pub spec fn Needs.of(self, line: Int) -> [Size] {
 
 pub spec fn Needs.are_met(self, line: Int, kept: [Bool]) -> Bool {
   every needed in @of(line) { needed < kept.size and kept[needed] }
+}
+
+pub spec fn Needs.are_all_met(self, kept: [Bool]) -> Bool {
+  every line in 0..kept.size {
+    if kept[line] { @are_met(line, kept) }
+  }
+}
+
+pub spec fn includes(more: [Bool], fewer: [Bool]) -> Bool {
+  more.size == fewer.size and every line in 0..fewer.size {
+    if fewer[line] { more[line] }
+  }
 }
