@@ -68,6 +68,24 @@ pub fn Excerpt.numbered(self) -> Text {
 // it. Hiding a line has no other effect.
 pub fn cut(text: Str, syntax: Syntax, parts: [Part], hidden: [Part] = []) -> Excerpt
     fails SyntaxError | PartError {
+  // A row that isn't an ellipsis has the text of the line with its number.
+  claim if succeeds {
+    every row in result.rows {
+      1 <= row.first_line <= text.lines().size
+        and (row.role is :omitted
+          or is_own_text(row.text, text.lines()[row.first_line - 1], syntax))
+    }
+  }
+
+  // Each line in a range is there, unless it has a marker's word, and so may be only a marker.
+  claim if succeeds {
+    every at, line in text.lines() {
+      if is_in_range(parts, at) and not markers.has_marker_word(line, syntax.markers) {
+        any row in result.rows { row.role is :requested and row.first_line == at + 1 }
+      }
+    }
+  }
+
   Source.new(text, syntax).cut(parts, hidden)
 }
 
@@ -84,10 +102,26 @@ pub type Source {
 }
 
 pub fn Source.new(text: Str, syntax: Syntax) -> Source fails SyntaxError {
+  // The lines are the text's own, in order, and one with no marker's word in it is left alone.
+  claim if succeeds {
+    result.lines.size == text.lines().size
+      and every at, line in result.lines { is_own_line(line, text.lines()[at], syntax) }
+  }
+
+  // Each has lost just the markers among the comments that were found at its end.
+  claim if succeeds {
+    scan.scan(text, syntax) returns scanned
+      and every at, line in result.lines { is_unmarked(line, scanned.lines[at], syntax) }
+  }
+
   scan.check_ellipsis(syntax)
   scanned = scan.scan(text, syntax)
   var lines = List<layout.Line>(), pairing = Pairing.new(), is_hidden = false
   for index, line in scanned.lines {
+    invariant lines.size == index
+    invariant every at, done in lines { is_own_line(done, scanned.lines[at].text, syntax) }
+    invariant every at, done in lines { is_unmarked(done, scanned.lines[at], syntax) }
+
     (unmarked, found) = markers.split(line, syntax)
     for marker in found {
       match marker {
@@ -241,6 +275,27 @@ fn Source.stretches_of(self, part: Part) -> List<Stretch> {
 }
 
 // The claims are written in terms of these definitions, in which `at` counts lines from 0.
+
+spec fn is_own_text(shown: [u8], original: [u8], syntax: Syntax) -> Bool {
+  shown == original
+    or (markers.has_marker_word(original, syntax.markers) and markers.is_start_of(shown, original))
+}
+
+spec fn is_own_line(line: layout.Line, original: [u8], syntax: Syntax) -> Bool {
+  is_own_text(line.text, original, syntax)
+    and (not line.is_marker or markers.has_marker_word(original, syntax.markers))
+}
+
+spec fn is_unmarked(line: layout.Line, scanned: scan.Line, syntax: Syntax) -> Bool {
+  any count in 0..=scanned.comments.size {
+    markers.is_unmarked(line.text, count, scanned, syntax.markers)
+      and line.is_marker == (count > 0 and line.text.is_empty())
+  }
+}
+
+spec fn is_in_range(parts: [Part], at: Int) -> Bool {
+  any part in parts { part is :lines(first, last) and first <= at + 1 <= last }
+}
 
 spec fn Source.has(self, part: Part) -> Bool {
   match part {

@@ -98,6 +98,7 @@ pub fn Delimiters.find(self, line: Str, at: Size) -> read Delimiter? {
 // Says whether a delimiter starts at this offset, and isn't just part of a longer word.
 pub fn is_at(line: Str, at: Size, delimiter: Str) -> Bool {
   claim if result { delimiter.size > 0 and at + delimiter.size <= line.size }
+  claim result == stands_at(line, at, delimiter)
 
   if delimiter.is_empty() or at > line.size { return false }
   if not line.bytes[at..].starts_with(delimiter) { return false }
@@ -111,3 +112,17 @@ fn joins(edge: u8, neighbor: u8?) -> Bool {
 }
 
 pub fn is_word_byte(byte: u8) -> Bool { byte.is_letter() or byte.is_digit() or byte == '_' }
+
+// The delimiter is at this offset, and neither of its ends is in the middle of a word.
+pub spec fn stands_at(line: [u8], at: Int, delimiter: [u8]) -> Bool {
+  end = at + delimiter.size
+  0 <= at < end <= line.size
+    and line[at..end] == delimiter
+    and not (at > 0 and is_in_word(line[at], line[at - 1]))
+    and not (end < line.size and is_in_word(line[end - 1], line[end]))
+}
+
+spec fn is_in_word(edge: u8, neighbor: u8) -> Bool {
+  edge is 'a'..='z' | 'A'..='Z' | '0'..='9' | '_'
+    and neighbor is 'a'..='z' | 'A'..='Z' | '0'..='9' | '_' | 128..=255
+}

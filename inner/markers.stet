@@ -1,6 +1,6 @@
 // Finds the markers in a line's comments.
 
-import ./delimiters { is_at }
+import ./delimiters { is_at, stands_at }
 import ./scan { Comment, Line }
 import ./syntax { Markers, Syntax }
 
@@ -9,8 +9,22 @@ pub type Marker = start(Text) | end(Text) | hide
 // Returns a line without its markers, and the markers from left to right. Only comments at the end
 // of a line count, since taking one out of the middle could join the code on either side.
 pub fn split(line: Line, syntax: Syntax) -> (Text, List<Marker>) {
+  claim is_unmarked(result.0, result.1.size, line, syntax.markers)
+
+  // However the comments were found, a line can only lose its end, and only if it has a marker's
+  // word.
+  claim if result.1.is_empty() {
+    result.0 == line.text
+  } else {
+    has_marker_word(line.text, syntax.markers) and is_start_of(result.0, line.text)
+  }
+
   var text = line.text, found = List<Marker>()
-  for comment in reverse line.comments {
+  for at, comment in reverse line.comments {
+    invariant found.size == line.comments.size - at
+    invariant text == before_comments(line, at)
+    invariant every taken in at..line.comments.size { is_last_marker(line, taken, syntax.markers) }
+
     if comment.end < text.trim_end().size { break }
     found.push(marker_in(line.text, comment, syntax.markers) else break)
     text = line.text.first_bytes(comment.start).trim_end()
@@ -29,6 +43,12 @@ fn ends_with_escape(text: Str, syntax: Syntax) -> Bool {
 }
 
 fn marker_in(text: Str, comment: Comment, markers: Markers) -> Marker? {
+  claim (result is not none) == is_marker(text, comment, markers)
+  claim if result is not none { has_marker_word(text, markers) } by {
+    has_what_it_says(text, comment.body_start, comment.body_end, markers)
+    has_what_it_says(text, comment.start, comment.body_end, markers)
+  }
+
   if parse(text[comment.body_start..comment.body_end].trim(), markers) is some(marker) {
     return marker
   }
@@ -40,6 +60,8 @@ fn marker_in(text: Str, comment: Comment, markers: Markers) -> Marker? {
 }
 
 fn parse(text: Str, markers: Markers) -> Marker? {
+  claim (result is not none) == says_marker(text, markers)
+
   if text == markers.hide { return :hide }
 
   // If one word begins the other, the longer is meant.
@@ -54,7 +76,80 @@ fn parse(text: Str, markers: Markers) -> Marker? {
 
 fn name_after(word: Str, text: Str, markers: Markers) -> Str? {
   from text
+  claim (result is not none) == says_name(text, word, markers)
 
   if not is_at(text, 0, word) { return none }
+  spec rest = text.trim_prefix(word)
+  proof utf8_match(rest, markers.after_name, rest.size - markers.after_name.size)
   (try text.trim_prefix(word).strip_suffix(markers.after_name)).trim()
+}
+
+// The claims are written in terms of these definitions.
+
+// Whether `text` is the line less its last `count` comments, each of which is a marker that ends
+// what's left of the line, and whether no such marker is left. A space may be left in their place.
+pub spec fn is_unmarked(text: [u8], count: Int, line: Line, markers: Markers) -> Bool {
+  first = line.comments.size - count
+  rest = before_comments(line, first)
+  0 <= first <= line.comments.size
+    and (text == rest or (count > 0 and text == rest + " "))
+    and (every taken in first..line.comments.size { is_last_marker(line, taken, markers) })
+    and not is_last_marker(line, first - 1, markers)
+}
+
+// What's left of a line without its comments from this one on, and the spaces before them.
+spec fn before_comments(line: Line, first: Int) -> [u8] {
+  if line.comments.get(first) is some(comment) {
+    line.text.first_bytes(comment.start).trim_end()
+  } else {
+    line.text
+  }
+}
+
+// Whether this comment is a marker, with nothing but spaces between it and the next or the end.
+spec fn is_last_marker(line: Line, number: Int, markers: Markers) -> Bool {
+  line.comments.get(number) is some(comment)
+    and is_marker(line.text, comment, markers)
+    and before_comments(line, number + 1).trim_end().size <= comment.end
+}
+
+// The comment's opener counts as part of what it says, if there's a space or nothing before it.
+spec fn is_marker(text: [u8], comment: Comment, markers: Markers) -> Bool {
+  says_between(text, comment.body_start, comment.body_end, markers)
+    or (text.get(comment.start - 1) else ' ').is_space()
+      and says_between(text, comment.start, comment.body_end, markers)
+}
+
+spec fn says_between(text: [u8], start: Int, end: Int, markers: Markers) -> Bool {
+  0 <= start <= end <= text.size and says_marker(text[start..end].trim(), markers)
+}
+
+spec fn says_marker(said: [u8], markers: Markers) -> Bool {
+  said == markers.hide
+    or says_name(said, markers.start, markers)
+    or says_name(said, markers.end, markers)
+}
+
+spec fn says_name(said: [u8], word: [u8], markers: Markers) -> Bool {
+  stands_at(said, 0, word) and said[word.size..].ends_with(markers.after_name)
+}
+
+pub spec fn has_marker_word(text: [u8], markers: Markers) -> Bool {
+  text.contains(markers.start) or text.contains(markers.end) or text.contains(markers.hide)
+}
+
+// Whether `whole` starts with `text`, apart from a space that may have been added to it.
+pub spec fn is_start_of(text: [u8], whole: [u8]) -> Bool {
+  whole.starts_with(text) or (text.ends_with(" ") and whole.starts_with(text[..text.size - 1]))
+}
+
+proof fn has_what_it_says(text: [u8], start: Int, end: Int, markers: Markers) {
+  claim if says_between(text, start, end, markers) { has_marker_word(text, markers) }
+
+  if not 0 <= start <= end <= text.size { return }
+  said = text[start..end].trim()
+  at = start + spaces_from(text[start..end], 0)
+  prove appears_at(text, said, at)
+  prove if stands_at(said, 0, markers.start) { appears_at(text, markers.start, at) }
+  prove if stands_at(said, 0, markers.end) { appears_at(text, markers.end, at) }
 }

@@ -63,6 +63,10 @@ type Scanner {
 
 pub fn scan(text: Str, syntax: Syntax) -> Scan fails SyntaxError {
   from text
+  claim if succeeds {
+    result.lines.size == text.lines().size
+      and every at, line in result.lines { line.text == text.lines()[at] }
+  }
 
   delimiters = Delimiters.new(syntax)
   var scanner = Scanner { awaited: List.filled(delimiters.closers.size, 0) }, lines = List<Line>()
