@@ -39,18 +39,24 @@ pub fn Line.starts_with(self, word: Str?) -> Bool {
 // The offsets of a comment that's all on one line, and isn't inside another.
 pub data Comment { start: Size, body_start: Size, body_end: Size, end: Size }
 
-// unbalanced is the first line with a delimiter that has no partner.
-pub data Scan { lines: List<Line>, unbalanced: Size? }
+pub data Scan {
+  lines: List<Line>,
+  unbalanced: Size?,  // The first line with a delimiter that has no partner.
+
+  // The spans that are open where each line starts, and then those at the end of the text.
+  nesting: ProofOnly<List<List<Span>>>,
+}
 
 // Each holds a position in a list: of closers, of block comments or of quotes.
-type Kind = bracket(Size) | comment(Size) | string(Size)
+pub type Kind = bracket(Size) | comment(Size) | string(Size)
 
-type Span { kind: Kind, line: Size, offset: Size }
+pub data Span { kind: Kind, line: Size, offset: Size }
 
 type Scanner {
   spans: List<Span> = [],  // Those that are open, with the innermost last.
-  awaited: List<Size>,     // For each closer, how many of the open spans it would close.
-  index: Size = 0,         // The line that's being read.
+  spans_before: ProofOnly<List<Span>> = proof_only([]),  // Those that were as the line began.
+  awaited: List<Size>,  // For each closer, how many of the open spans it would close.
+  index: Size = 0,  // The line that's being read.
   unbalanced: Size? = none,
   is_in_directive: Bool = false,  // It stays set for the next line if this one runs on.
   angles: Angles = Angles.new(),
@@ -68,18 +74,27 @@ pub fn scan(text: Str, syntax: Syntax) -> Scan fails SyntaxError {
       and every at, line in result.lines { line.text == text.lines()[at] }
   }
 
+  // What each line reports is what happened to the open spans, and a balanced text leaves none.
+  claim if succeeds { tells_of(result.lines, result.nesting) }
+  claim if succeeds and result.unbalanced is none { result.nesting[result.lines.size].is_empty() }
+
   delimiters = Delimiters.new(syntax)
   var scanner = Scanner { awaited: List.filled(delimiters.closers.size, 0) }, lines = List<Line>()
+  spec var nesting: List<List<Span>> = [[]]
   for index, line in text.lines() {
+    invariant lines.size == index and tells_of(lines, nesting) and nesting[index] == scanner.spans
+    invariant every span in scanner.spans { span.line < index }
+
     scanner.index = index
 
     // In an excerpt, a CR that ends a line becomes part of its line break, so it's read as one.
     scanned = scanner.read_line(line.trim_end_chars("\r"), syntax, delimiters)
     lines.push(Line { ..scanned, text: line })
+    spec nesting = nesting + [scanner.spans]
   }
 
   if scanner.spans.first() is some(span) { scanner.note_unbalanced(span.line) }
-  Scan { lines, unbalanced: scanner.unbalanced }
+  Scan { lines, unbalanced: scanner.unbalanced, nesting: proof_only(nesting) }
 }
 
 // An ellipsis that opened or closed anything would change what the lines after it mean.
@@ -93,7 +108,12 @@ pub fn check_ellipsis(syntax: Syntax) fails SyntaxError {
 
 fn Scanner.read_line(edit self, text: Str, syntax: Syntax, delimiters: Delimiters) -> Line {
   from text
+  proved require every span in @spans { span.line < @index }
+  claim @index == old @index
+    and result.starts_in(old @spans)
+    and result.leads(@index, old @spans, @spans)
 
+  @spans_before = proof_only(@spans)
   var line = Line {
     text,
     indent: indent_of(text, syntax),
@@ -108,6 +128,9 @@ fn Scanner.read_line(edit self, text: Str, syntax: Syntax, delimiters: Delimiter
   if not line.starts_in_text and line.starts_with(syntax.directive) { @is_in_directive = true }
   var at: Size = 0
   while at < text.size {
+    invariant @index == old @index and @spans_before == old @spans and line.starts_in(old @spans)
+    invariant line.leads(@index, @spans_before, @spans)
+
     at = match @innermost() {
       some(:comment(number)) => @read_comment(edit line, at, number, syntax.block_comments[number])
       some(:string(number)) => @read_string(edit line, at, syntax.quotes[number], delimiters)
@@ -320,6 +343,10 @@ fn Scanner.close_bracket(edit self, edit line: Line, closer: Size) {
   }
 
   loop {
+    invariant if (old line).leads(@index, @spans_before, old @spans) {
+      line.leads(@index, @spans_before, @spans)
+    }
+
     span = @close_innermost(edit line)
     if span.kind == :bracket(closer) { return }
     @note_unbalanced(span.line)
@@ -339,3 +366,26 @@ fn Scanner.close_innermost(edit self, edit line: Line) -> Span {
 }
 
 fn Scanner.note_unbalanced(edit self, line: Size) { @unbalanced = min(@unbalanced else line, line) }
+
+// The claims are written in terms of these definitions.
+
+pub spec fn tells_of(lines: [Line], nesting: [List<Span>]) -> Bool {
+  nesting.size == lines.size + 1 and nesting[0].is_empty() and every at, line in lines {
+    line.starts_in(nesting[at]) and line.leads(at, nesting[at], nesting[at + 1])
+  }
+}
+
+pub spec fn Line.starts_in(self, open: [Span]) -> Bool {
+  @depth == open.size and @inside == open.last()?.line and @starts_in_text == is_text(open)
+}
+
+pub spec fn is_text(open: [Span]) -> Bool { open.last()?.kind is some(:comment(_) | :string(_)) }
+
+// The line at `at` leaves the outer spans alone, lists each other one as closed, and opens any new.
+pub spec fn Line.leads(self, at: Int, before: [Span], after: [Span]) -> Bool {
+  @lowest_depth <= min(before.size, after.size)
+    and (every span in before { span.line < at })
+    and (every depth in 0..@lowest_depth { after[depth] == before[depth] })
+    and (every depth in @lowest_depth..before.size { @closes.has(before[depth].line) })
+    and every depth in @lowest_depth..after.size { after[depth].line == at }
+}
