@@ -3,6 +3,7 @@
 
 pub module
 
+import ./inner/balance
 import ./inner/layout
 import ./inner/markers
 import ./inner/needs { Needs }
@@ -96,10 +97,16 @@ pub type Source {
   regions: Map<Text, Region>,
   ellipsis: Text,
 
+  // The brackets, strings and comments that are open where each line starts, and at the text's end.
+  nesting: ProofOnly<List<List<scan.Span>>>,
+
   // The first line with a delimiter that has no partner. Excerpts can still be cut from such a
   // text, but what encloses their lines is a guess.
   pub readonly unbalanced_line: Int?,
 }
+  claim @nesting.size == @lines.size + 1 and balance.is_tied(@needs, @nesting)
+  claim if @unbalanced_line is none { @nesting[@lines.size].is_empty() }
+  claim every at, line in @lines { fits(line, @nesting[at], @nesting[at + 1]) }
 
 pub fn Source.new(text: Str, syntax: Syntax) -> Source fails SyntaxError {
   // The lines are the text's own, in order, and one with no marker's word in it is left alone.
@@ -114,11 +121,19 @@ pub fn Source.new(text: Str, syntax: Syntax) -> Source fails SyntaxError {
       and every at, line in result.lines { is_unmarked(line, scanned.lines[at], syntax) }
   }
 
+  // What a cut keeps balanced is what was found in the text.
+  claim if succeeds {
+    scan.scan(text, syntax) returns scanned
+      and result.nesting == scanned.nesting
+      and (result.unbalanced_line is none) == (scanned.unbalanced is none)
+  }
+
   scan.check_ellipsis(syntax)
   scanned = scan.scan(text, syntax)
   var lines = List<layout.Line>(), pairing = Pairing.new(), is_hidden = false
   for index, line in scanned.lines {
     invariant lines.size == index
+    invariant every at, done in lines { fits(done, scanned.nesting[at], scanned.nesting[at + 1]) }
     invariant every at, done in lines { is_own_line(done, scanned.lines[at].text, syntax) }
     invariant every at, done in lines { is_unmarked(done, scanned.lines[at], syntax) }
 
@@ -132,6 +147,7 @@ pub fn Source.new(text: Str, syntax: Syntax) -> Source fails SyntaxError {
     }
 
     is_marker = unmarked.is_empty() and not found.is_empty()
+    if is_marker and not line.is_neutral { panic("a line of comments opens and closes nothing") }
     lines.push(layout.Line {
       text: unmarked,
       is_marker,
@@ -144,11 +160,14 @@ pub fn Source.new(text: Str, syntax: Syntax) -> Source fails SyntaxError {
     if not is_marker { is_hidden = false }
   }
 
+  needs = outline.needs_of(scanned.lines, syntax)
+  proof balance.needs_are_tied(needs, scanned.lines, scanned.nesting)
   Source {
     lines,
-    needs: outline.needs_of(scanned.lines, syntax),
+    needs,
     regions: pairing.finish(),
     ellipsis: syntax.ellipsis,
+    nesting: scanned.nesting,
     unbalanced_line: scanned.unbalanced.map(index => index + 1),
   }
 }
@@ -196,6 +215,9 @@ pub fn Source.cut(self, parts: [Part], hidden: [Part] = []) -> Excerpt fails Par
     }
   }
 
+  // A balanced text gives a balanced excerpt, which starts and ends outside any string or comment.
+  claim if succeeds and @unbalanced_line is none { balance.is_balanced(result.rows, @nesting) }
+
   // No more is kept than is needed: any choice of lines that would do has every line that's kept.
   claim if succeeds {
     every chosen: List<Bool> {
@@ -219,7 +241,12 @@ pub fn Source.cut(self, parts: [Part], hidden: [Part] = []) -> Excerpt fails Par
     ),
   )
 
-  Excerpt { rows: layout.rows(@lines, choices, @ellipsis) }
+  rows = layout.rows(@lines, choices, @ellipsis)
+  prove if @unbalanced_line is none { balance.is_balanced(rows, @nesting) } by {
+    balance.rows_are_balanced(rows, @needs, @nesting, is_kept)
+  }
+
+  Excerpt { rows }
 }
 
 table choice(is_requested: Bool, is_kept: Bool, is_hidden: Bool) -> layout.Choice {
@@ -291,6 +318,11 @@ spec fn is_unmarked(line: layout.Line, scanned: scan.Line, syntax: Syntax) -> Bo
     markers.is_unmarked(line.text, count, scanned, syntax.markers)
       and line.is_marker == (count > 0 and line.text.is_empty())
   }
+}
+
+// The spans are those that are open before the line and after it.
+spec fn fits(line: layout.Line, before: [scan.Span], after: [scan.Span]) -> Bool {
+  line.starts_in_text == scan.is_text(before) and (not line.is_marker or before == after)
 }
 
 spec fn is_in_range(parts: [Part], at: Int) -> Bool {

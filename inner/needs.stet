@@ -9,6 +9,9 @@ pub fn Needs.new(line_count: Size) -> Needs {
 // Says that whenever `line` is kept, `needed` has to be kept too.
 pub fn Needs.add(edit self, line: Size, needed: Size) {
   require line < @by_line.size and needed < @by_line.size
+  claim every a: Int, b: Int {
+    @has(a, b) == ((old self).has(a, b) or (a == line and b == needed))
+  }
 
   @by_line[line].push(needed)
 }
@@ -79,6 +82,16 @@ pub fn Needs.kept(self, requested: [Bool]) -> List<Bool> {
 
 pub spec fn Needs.of(self, line: Int) -> [Size] {
   if 0 <= line < @by_line.size { @by_line[line] } else { [] }
+}
+
+pub spec fn Needs.has(self, line: Int, needed: Int) -> Bool {
+  any each in @of(line) { each == needed }
+}
+
+pub spec fn Needs.has_all(self, fewer: Needs) -> Bool {
+  every line: Int, needed: Int {
+    if fewer.has(line, needed) { @has(line, needed) }
+  }
 }
 
 pub spec fn Needs.are_met(self, line: Int, kept: [Bool]) -> Bool {

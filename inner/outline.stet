@@ -31,8 +31,12 @@ type Outline {
 }
 
 pub fn needs_of(lines: [Line], syntax: Syntax) -> Needs {
+  claim every at, line in lines { ties(result, at, line) }
+
   var outline = Outline { needs: Needs.new(lines.size) }
   for index, line in lines {
+    invariant every at in 0..index { ties(outline.needs, at, lines[at]) }
+
     is_joined = lines.get(index - 1) is some(previous) and previous.runs_on
     if is_joined { outline.needs.add_both(index, index - 1) }
     if opening_of_block(line, lines, syntax) is some(opening) {
@@ -46,8 +50,17 @@ pub fn needs_of(lines: [Line], syntax: Syntax) -> Needs {
 }
 
 fn Outline.add_line(edit self, index: Size, line: Line, is_joined: Bool, syntax: Syntax) {
+  claim ties(@needs, index, line) and @needs.has_all(old @needs)
+
   if line.inside is some(opening) { @needs.add(index, opening) }
-  for opening in line.closes { @needs.add_both(index, opening) }
+  for done, opening in line.closes {
+    invariant @needs.has_all(old @needs)
+    invariant if line.inside is some(first) { @needs.has(index, first) }
+    invariant every first in line.closes[..done] { @needs.has(first, index) }
+
+    @needs.add_both(index, opening)
+  }
+
   if line.finishes is some(opening) { @needs.add_both(index, opening) }
 
   if not (is_joined or line.starts_in_text or line.starts_with_closer) {
@@ -64,6 +77,8 @@ fn Outline.add_line(edit self, index: Size, line: Line, is_joined: Bool, syntax:
 }
 
 fn Outline.add_statement(edit self, index: Size, line: Line, syntax: Syntax) {
+  claim @needs.has_all(old @needs)
+
   var header = @header_of(line)
   var statement = Header {
     line: index,
@@ -173,4 +188,12 @@ fn Outline.sibling_of(self, line: Line) -> Header? {
 // Counts the headers that are in fewer brackets than the line, or are in as many and indented less.
 fn Outline.count_above(self, line: Line) -> Size {
   @headers.partition_point(header => (header.depth, header.indent) < (line.depth, line.indent))
+}
+
+// The claims are written in terms of these definitions.
+
+// The line at `at` needs the opening of the span that it's in, and each that it closes needs it.
+pub spec fn ties(needs: Needs, at: Int, line: Line) -> Bool {
+  (if line.inside is some(opening) { needs.has(at, opening) } else { true })
+    and every opening in line.closes { needs.has(opening, at) }
 }

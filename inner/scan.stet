@@ -16,12 +16,13 @@ const tab_width = 8
 pub data Line {
   text: Str,
   indent: Int,
-  depth: Size,              // How many spans are open where the line starts.
-  lowest_depth: Size,       // How many of those are still open where it ends.
-  inside: Size?,            // The line that opened the innermost of them.
-  starts_in_text: Bool,     // The innermost is a string or a comment.
-  closes: List<Size> = [],  // The earlier lines whose spans end on this one.
-  finishes: Size? = none,   // The earlier line with the "<" of a header that this one carries on.
+  depth: Size,               // How many spans are open where the line starts.
+  lowest_depth: Size,        // How many of those are still open where it ends.
+  inside: Size?,             // The line that opened the innermost of them.
+  starts_in_text: Bool,      // The innermost is a string or a comment.
+  is_neutral: Bool = false,  // It ends with just the spans open that it started with.
+  closes: List<Size> = [],   // The earlier lines whose spans end on this one.
+  finishes: Size? = none,    // The earlier line with the "<" of a header that this one carries on.
   comments: List<Comment> = [],
   starts_with_closer: Bool = false,
   ends_in_markup: Bool = false,  // It ends in a tag or after one, with no bracket opened since.
@@ -113,6 +114,8 @@ fn Scanner.read_line(edit self, text: Str, syntax: Syntax, delimiters: Delimiter
     and result.starts_in(old @spans)
     and result.leads(@index, old @spans, @spans)
 
+  claim result.is_neutral == (@spans == old @spans)
+
   @spans_before = proof_only(@spans)
   var line = Line {
     text,
@@ -144,6 +147,7 @@ fn Scanner.read_line(edit self, text: Str, syntax: Syntax, delimiters: Delimiter
     @note_unbalanced(@close_innermost(edit line).line)
   }
 
+  line.is_neutral = line.lowest_depth == line.depth == @spans.size
   line.ends_in_markup = @angles.end_line(@spans.size)
   if @is_in_directive { line.last_code = none }
   if not line.runs_on { @is_in_directive = false }
@@ -371,7 +375,9 @@ fn Scanner.note_unbalanced(edit self, line: Size) { @unbalanced = min(@unbalance
 
 pub spec fn tells_of(lines: [Line], nesting: [List<Span>]) -> Bool {
   nesting.size == lines.size + 1 and nesting[0].is_empty() and every at, line in lines {
-    line.starts_in(nesting[at]) and line.leads(at, nesting[at], nesting[at + 1])
+    line.starts_in(nesting[at])
+      and line.leads(at, nesting[at], nesting[at + 1])
+      and line.is_neutral == (nesting[at] == nesting[at + 1])
   }
 }
 
