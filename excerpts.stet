@@ -45,6 +45,8 @@ pub data Excerpt { rows: List<Row> }
 
 // Returns the excerpt as plain text, with a line feed after each row.
 pub fn Excerpt.text(self) -> Text {
+  claim result == @rows.flat_map(row => row.text.bytes + "\n")
+
   var text = ""
   for row in @rows { text.add("{row.text}\n") }
   text
@@ -126,6 +128,10 @@ pub fn Source.new(text: Str, syntax: Syntax) -> Source fails SyntaxError {
     scan.scan(text, syntax) returns scanned
       and result.nesting == scanned.nesting
       and (result.unbalanced_line is none) == (scanned.unbalanced is none)
+  }
+
+  claim if succeeds {
+    result.ellipsis == syntax.ellipsis and scan.has_neutral_ellipsis(syntax)
   }
 
   scan.check_ellipsis(syntax)
@@ -363,7 +369,7 @@ spec fn Source.is_faithful(self, row: Row, hidden: [Part]) -> Bool {
   match row.role {
     :requested | :enclosing => is_one_line and row.text == line.text
     :between => is_one_line and row.text == line.text and not is_hidden
-    :omitted => is_hidden or not is_one_line
+    :omitted => (is_hidden or not is_one_line) and layout.is_ellipsis(row.text, line, @ellipsis)
   }
 }
 

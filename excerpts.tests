@@ -34,6 +34,20 @@ test "the numbers in the margin are aligned" {
   expect cut("a\n\nb", plain, [:lines(1, 3)]).numbered() == "1 | a\n2 |\n3 | b\n"
 }
 
+test "each row is printed on a line of its own, after its number" (size: u8, picks: List<u8>) {
+  text = "a\n  b\n\n".repeat(Int(size) + 1)
+  lines = picks.map(pick => Int(pick) * 3 % text.lines().size + pick % 3 + 1)
+  excerpt = cut(text, plain, lines.map(line => Part.lines(line, line)))
+  printed = excerpt.numbered().lines()
+  expect printed.size == excerpt.rows.size
+  for index, row in excerpt.rows {
+    (label, rest) = printed[index].cut('|')
+    expect label.size == printed[0].cut('|').0.size
+    expect label.trim_start() == if row.role is :omitted { "" } else { "{row.first_line} " }
+    expect rest == " {row.text}".trim_end()
+  }
+}
+
 test "CR LF and a byte order mark aren't part of any line" {
   expect cut("\u{feff}a\r\nb\r\n", plain, [:lines(1, 2)]).text() == "a\nb\n"
 }

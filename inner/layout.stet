@@ -29,6 +29,10 @@ pub type Choice =
 pub fn rows(lines: [Line], choices: [Choice], ellipsis: Str) -> List<Row> {
   require choices.size == lines.size
   claim every row in result { is_faithful(row, lines, choices) }
+  claim every row in result {
+    if row.role is :omitted { is_ellipsis(row.text, lines[row.first_line - 1], ellipsis) }
+  }
+
   claim are_in_order(result) and gaps_are_apart(result)
   claim every at in 0..lines.size { lines[at].is_marker or covers(result, at + 1) }
 
@@ -75,6 +79,8 @@ fn gap_row(lines: [Line], choices: [Choice], gap: [Size], ellipsis: Str) -> Row 
 // An ellipsis is indented like the first code that it stands for, or else the first comment. If the
 // gap is all blank, it lines up with the deeper of its neighbors.
 fn gap_margin(lines: [Line], first: Size, last: Size) -> Str {
+  claim every byte in result.bytes { byte.is_space() }
+
   gap = lines[first..last + 1]
   if gap.first_where(line => line.has_code) is some(line) { return margin(line.text) }
   if gap.first_where(line => not line.text.is_blank()) is some(line) { return margin(line.text) }
@@ -108,6 +114,12 @@ pub spec fn is_faithful(row: Row, lines: [Line], choices: [Choice]) -> Bool {
     :omitted => (first < last or choices[first] is :hidden)
       and every at in first..last + 1 { lines[at].is_marker or choices[at] is :spare | :hidden }
   }
+}
+
+// Whether the text is a margin and the mark that suits a gap which starts with this line.
+pub spec fn is_ellipsis(text: [u8], first: Line, ellipsis: [u8]) -> Bool {
+  mark: [u8] = if first.starts_in_text { "..." } else { ellipsis }
+  text.ends_with(mark) and every at in 0..text.size - mark.size { text[at].is_space() }
 }
 
 pub spec fn are_in_order(rows: [Row]) -> Bool {

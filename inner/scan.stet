@@ -100,6 +100,8 @@ pub fn scan(text: Str, syntax: Syntax) -> Scan fails SyntaxError {
 
 // An ellipsis that opened or closed anything would change what the lines after it mean.
 pub fn check_ellipsis(syntax: Syntax) fails SyntaxError {
+  claim if succeeds { has_neutral_ellipsis(syntax) }
+
   scanned = scan(syntax.ellipsis, syntax)
   is_one_line = scanned.lines.size == 1 and not syntax.ellipsis.has('\n')
   if not is_one_line or scanned.unbalanced is not none or scanned.lines.any(line => line.runs_on) {
@@ -372,6 +374,13 @@ fn Scanner.close_innermost(edit self, edit line: Line) -> Span {
 fn Scanner.note_unbalanced(edit self, line: Size) { @unbalanced = min(@unbalanced else line, line) }
 
 // The claims are written in terms of these definitions.
+
+pub spec fn has_neutral_ellipsis(syntax: Syntax) -> Bool {
+  scan(syntax.ellipsis, syntax) returns scanned
+    and scanned.unbalanced is none
+    and scanned.lines.size == 1
+    and scanned.lines[0].is_neutral
+}
 
 pub spec fn tells_of(lines: [Line], nesting: [List<Span>]) -> Bool {
   nesting.size == lines.size + 1 and nesting[0].is_empty() and every at, line in lines {
