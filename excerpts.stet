@@ -4,6 +4,7 @@
 pub module
 
 import ./inner/balance
+import ./inner/headers
 import ./inner/layout
 import ./inner/markers
 import ./inner/needs { Needs }
@@ -101,6 +102,7 @@ pub type Source {
 
   // The brackets, strings and comments that are open where each line starts, and at the text's end.
   nesting: ProofOnly<List<List<scan.Span>>>,
+  scanned: ProofOnly<List<scan.Line>>,
 
   // The first line with a delimiter that has no partner. Excerpts can still be cut from such a
   // text, but what encloses their lines is a guess.
@@ -109,6 +111,9 @@ pub type Source {
   claim @nesting.size == @lines.size + 1 and balance.is_tied(@needs, @nesting)
   claim if @unbalanced_line is none { @nesting[@lines.size].is_empty() }
   claim every at, line in @lines { fits(line, @nesting[at], @nesting[at + 1]) }
+  claim @scanned.size == @lines.size
+  claim every at, line in @lines { not (line.is_marker and @scanned[at].has_code()) }
+  claim every at in 0..@lines.size { headers.leads_to_headers(@needs, @scanned, at) }
 
 pub fn Source.new(text: Str, syntax: Syntax) -> Source fails SyntaxError {
   // The lines are the text's own, in order, and one with no marker's word in it is left alone.
@@ -123,10 +128,11 @@ pub fn Source.new(text: Str, syntax: Syntax) -> Source fails SyntaxError {
       and every at, line in result.lines { is_unmarked(line, scanned.lines[at], syntax) }
   }
 
-  // What a cut keeps balanced is what was found in the text.
+  // The spans and statements that a cut's claims speak of are those that were found in the text.
   claim if succeeds {
     scan.scan(text, syntax) returns scanned
       and result.nesting == scanned.nesting
+      and identical(result.scanned, scanned.lines)
       and (result.unbalanced_line is none) == (scanned.unbalanced is none)
   }
 
@@ -139,6 +145,7 @@ pub fn Source.new(text: Str, syntax: Syntax) -> Source fails SyntaxError {
   var lines = List<layout.Line>(), pairing = Pairing.new(), is_hidden = false
   for index, line in scanned.lines {
     invariant lines.size == index
+    invariant every at, done in lines { not (done.is_marker and scanned.lines[at].has_code()) }
     invariant every at, done in lines { fits(done, scanned.nesting[at], scanned.nesting[at + 1]) }
     invariant every at, done in lines { is_own_line(done, scanned.lines[at].text, syntax) }
     invariant every at, done in lines { is_unmarked(done, scanned.lines[at], syntax) }
@@ -153,7 +160,10 @@ pub fn Source.new(text: Str, syntax: Syntax) -> Source fails SyntaxError {
     }
 
     is_marker = unmarked.is_empty() and not found.is_empty()
-    if is_marker and not line.is_neutral { panic("a line of comments opens and closes nothing") }
+    if is_marker and (line.has_code() or not line.is_neutral) {
+      panic("a line of comments has no code, and opens and closes nothing")
+    }
+
     lines.push(layout.Line {
       text: unmarked,
       is_marker,
@@ -174,6 +184,7 @@ pub fn Source.new(text: Str, syntax: Syntax) -> Source fails SyntaxError {
     regions: pairing.finish(),
     ellipsis: syntax.ellipsis,
     nesting: scanned.nesting,
+    scanned: proof_only(scanned.lines),
     unbalanced_line: scanned.unbalanced.map(index => index + 1),
   }
 }
@@ -221,6 +232,17 @@ pub fn Source.cut(self, parts: [Part], hidden: [Part] = []) -> Excerpt fails Par
     }
   }
 
+  // A statement that's kept comes with every statement that it's indented under.
+  claim if succeeds {
+    every at in 0..@lines.size {
+      every header in 0..at {
+        if keeps(result.rows, at + 1) and headers.is_under(@scanned, at, header) {
+          keeps(result.rows, header + 1)
+        }
+      }
+    }
+  }
+
   // A balanced text gives a balanced excerpt, which starts and ends outside any string or comment.
   claim if succeeds and @unbalanced_line is none { balance.is_balanced(result.rows, @nesting) }
 
@@ -247,6 +269,7 @@ pub fn Source.cut(self, parts: [Part], hidden: [Part] = []) -> Excerpt fails Par
     ),
   )
 
+  proof headers.headers_are_kept(@needs, @scanned, is_kept)
   rows = layout.rows(@lines, choices, @ellipsis)
   prove if @unbalanced_line is none { balance.is_balanced(rows, @nesting) } by {
     balance.rows_are_balanced(rows, @needs, @nesting, is_kept)

@@ -1,5 +1,6 @@
 // Works out which lines enclose each line, by brackets and by indentation.
 
+import ./headers { is_statement, lasts_until, leads_to_headers }
 import ./needs { Needs }
 import ./scan { Line }
 import ./syntax { Syntax }
@@ -28,14 +29,18 @@ type Outline {
   asides: List<Size> = [],     // The blank lines and comments since the last line with code.
   last_code: u8? = none,       // How that line ended.
   is_after_markup: Bool = false,
+  lines: ProofOnly<List<Line>>,
 }
 
 pub fn needs_of(lines: [Line], syntax: Syntax) -> Needs {
   claim every at, line in lines { ties(result, at, line) }
+  claim every at in 0..lines.size { leads_to_headers(result, lines, at) }
 
-  var outline = Outline { needs: Needs.new(lines.size) }
+  var outline = Outline { needs: Needs.new(lines.size), lines: proof_only(lines) }
   for index, line in lines {
     invariant every at in 0..index { ties(outline.needs, at, lines[at]) }
+    invariant every at in 0..index { leads_to_headers(outline.needs, lines, at) }
+    invariant identical(outline.lines, lines) and are_headers_at(outline.headers, lines, index)
 
     is_joined = lines.get(index - 1) is some(previous) and previous.runs_on
     if is_joined { outline.needs.add_both(index, index - 1) }
@@ -50,7 +55,12 @@ pub fn needs_of(lines: [Line], syntax: Syntax) -> Needs {
 }
 
 fn Outline.add_line(edit self, index: Size, line: Line, is_joined: Bool, syntax: Syntax) {
+  proved require index < @lines.size and identical(line, @lines[index])
+  proved require is_joined == (index > 0 and @lines[index - 1].runs_on)
+  proved require are_headers_at(@headers, @lines, index)
   claim ties(@needs, index, line) and @needs.has_all(old @needs)
+  claim leads_to_headers(@needs, @lines, index)
+  claim are_headers_at(@headers, @lines, index + 1)
 
   if line.inside is some(opening) { @needs.add(index, opening) }
   for done, opening in line.closes {
@@ -77,7 +87,10 @@ fn Outline.add_line(edit self, index: Size, line: Line, is_joined: Bool, syntax:
 }
 
 fn Outline.add_statement(edit self, index: Size, line: Line, syntax: Syntax) {
+  proved require is_statement(@lines, index) and identical(line, @lines[index])
+  proved require are_headers_at(@headers, @lines, index)
   claim @needs.has_all(old @needs)
+  claim leads_to_headers(@needs, @lines, index)
 
   var header = @header_of(line)
   var statement = Header {
@@ -156,6 +169,9 @@ fn opening_of_block(line: Line, lines: [Line], syntax: Syntax) -> read Line? {
 // A block that opens at the end of a wrapped header is closed level with the header's first line.
 // That tells it from a block in the header's body, which is indented in the same way.
 fn Outline.end_block(edit self, index: Size, line: Line, opening: Line) {
+  proved require are_headers_at(@headers, @lines, index)
+  claim are_headers_at(@headers, @lines, index) and @needs.has_all(old @needs)
+
   outside = Line { ..line, depth: line.depth - 1 }
   header = @sibling_of(outside) else return
   if opening.indent > line.indent or header.is_continuation() {
@@ -187,6 +203,11 @@ fn Outline.sibling_of(self, line: Line) -> Header? {
 
 // Counts the headers that are in fewer brackets than the line, or are in as many and indented less.
 fn Outline.count_above(self, line: Line) -> Size {
+  claim result <= @headers.size
+  claim if are_sorted(@headers) {
+    every i, header in @headers { (i < result) == is_above(header, line.depth, line.indent) }
+  }
+
   @headers.partition_point(header => (header.depth, header.indent) < (line.depth, line.indent))
 }
 
@@ -196,4 +217,29 @@ fn Outline.count_above(self, line: Line) -> Size {
 pub spec fn ties(needs: Needs, at: Int, line: Line) -> Bool {
   (if line.inside is some(opening) { needs.has(at, opening) } else { true })
     and every opening in line.closes { needs.has(opening, at) }
+}
+
+// The headers are just the statements that are still going on where this line starts.
+spec fn are_headers_at(headers: [Header], lines: [Line], index: Int) -> Bool {
+  are_sorted(headers)
+    and (every header in headers {
+      lasts_until(lines, header.line, index)
+        and header.depth == lines[header.line].depth
+        and header.indent == lines[header.line].indent
+    })
+    and every at in 0..index {
+      not lasts_until(lines, at, index) or any header in headers { header.line == at }
+    }
+}
+
+spec fn are_sorted(headers: [Header]) -> Bool {
+  every j, inner in headers {
+    every i in 0..j {
+      headers[i].line < inner.line and is_above(headers[i], inner.depth, inner.indent)
+    }
+  }
+}
+
+spec fn is_above(header: Header, depth: Int, indent: Int) -> Bool {
+  header.depth < depth or (header.depth == depth and header.indent < indent)
 }

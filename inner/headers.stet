@@ -1,0 +1,81 @@
+// Says what encloses a line, by looking at the lines alone, for the outline's claims to use.
+// Nothing here is built. Lines are counted from 0.
+
+import ./needs { Needs }
+import ./scan { Line }
+
+// A statement has code, and isn't the rest of a joined line, a string, a comment or a bracket.
+pub spec fn is_statement(lines: [Line], at: Int) -> Bool {
+  0 <= at < lines.size
+    and lines[at].has_code()
+    and not (lines[at].starts_in_text or lines[at].starts_with_closer)
+    and not (at > 0 and lines[at - 1].runs_on)
+}
+
+// Whether the statement at `first` is still going on where line `end` starts. The brackets around
+// it haven't closed, and each statement since is in more brackets or is indented further.
+pub spec fn lasts_until(lines: [Line], first: Int, end: Int) -> Bool {
+  is_statement(lines, first)
+    and first < end <= lines.size
+    and (every at in first..end { lines[first].depth <= lines[at].lowest_depth })
+    and every at in first + 1..end {
+      not is_statement(lines, at) or is_deeper(lines[at], lines[first])
+    }
+}
+
+pub spec fn is_deeper(line: Line, than: Line) -> Bool {
+  line.depth > than.depth or (line.depth == than.depth and line.indent > than.indent)
+}
+
+pub spec fn is_indented_under(lines: [Line], at: Int, header: Int) -> Bool {
+  at < lines.size
+    and lasts_until(lines, header, at)
+    and lines[header].depth == lines[at].depth
+    and lines[header].indent < lines[at].indent
+}
+
+pub spec fn is_under(lines: [Line], at: Int, header: Int) -> Bool {
+  is_statement(lines, at) and is_indented_under(lines, at, header)
+}
+
+// The statement needs each header that it's indented under, or else a statement in between.
+pub spec fn leads_to_headers(needs: Needs, lines: [Line], at: Int) -> Bool {
+  every header in 0..at {
+    if is_under(lines, at, header) {
+      any next in header..at { is_step(needs, lines, at, next) }
+    }
+  }
+}
+
+pub spec fn is_step(needs: Needs, lines: [Line], at: Int, next: Int) -> Bool {
+  is_statement(lines, at)
+    and is_statement(lines, next)
+    and lines[next].depth == lines[at].depth
+    and needs.has(at, next)
+}
+
+pub proof fn headers_are_kept(needs: Needs, lines: [Line], kept: [Bool]) {
+  require every at in 0..lines.size { leads_to_headers(needs, lines, at) }
+  require needs.are_all_met(kept), kept.size == lines.size
+  claim every at in 0..lines.size {
+    every header in 0..at {
+      if kept[at] and is_under(lines, at, header) { kept[header] }
+    }
+  } by {
+    header_is_kept(needs, lines, kept, at, header)
+  }
+}
+
+proof fn header_is_kept(needs: Needs, lines: [Line], kept: [Bool], at: Int, header: Int) {
+  require every each in 0..lines.size { leads_to_headers(needs, lines, each) }
+  require needs.are_all_met(kept), kept.size == lines.size
+  require is_under(lines, at, header), kept[at]
+  decreases at
+  claim kept[header]
+
+  prove every next in header..at {
+    if is_step(needs, lines, at, next) { kept[header] }
+  } by {
+    if next > header { header_is_kept(needs, lines, kept, next, header) }
+  }
+}
