@@ -136,6 +136,9 @@ pub fn Source.new(text: Str, syntax: Syntax) -> Source fails SyntaxError {
       and (result.unbalanced_line is none) == (scanned.unbalanced is none)
   }
 
+  // A line only needs another that encloses it, is its partner or is part of the same statement.
+  claim if succeeds { headers.have_reasons(result.needs, result.scanned, syntax) }
+
   claim if succeeds {
     result.ellipsis == syntax.ellipsis and scan.has_neutral_ellipsis(syntax)
   }

@@ -3,6 +3,7 @@
 
 import ./needs { Needs }
 import ./scan { Line }
+import ./syntax { Syntax }
 
 // A statement has code, and isn't the rest of a joined line, a string, a comment or a bracket.
 pub spec fn is_statement(lines: [Line], at: Int) -> Bool {
@@ -36,6 +37,70 @@ pub spec fn is_indented_under(lines: [Line], at: Int, header: Int) -> Bool {
 
 pub spec fn is_under(lines: [Line], at: Int, header: Int) -> Bool {
   is_statement(lines, at) and is_indented_under(lines, at, header)
+}
+
+// No line needs another without one of these reasons.
+pub spec fn have_reasons(needs: Needs, lines: [Line], syntax: Syntax) -> Bool {
+  every at: Int, needed: Int {
+    if needs.has(at, needed) { has_reason(lines, at, needed, syntax) }
+  }
+}
+
+pub spec fn has_reason(lines: [Line], at: Int, needed: Int, syntax: Syntax) -> Bool {
+  (0 <= at < lines.size and lines[at].inside == needed)
+    or are_partners(lines, at, needed)
+    or are_partners(lines, needed, at)
+    or is_later_part(lines, at, needed, syntax)
+    // A blank line or a comment also goes with the code after it.
+    or any next in at..lines.size {
+      has_no_code(lines, at, next) and belongs_to(lines, next, needed, syntax)
+    }
+}
+
+// The later line closes what the first opened, or is joined to it by an escape.
+spec fn are_partners(lines: [Line], first: Int, later: Int) -> Bool {
+  0 <= first
+    and 0 <= later < lines.size
+    and (lines[later].closes.any(opening => opening == first)
+      or lines[later].finishes == first
+      or (later == first + 1 and lines[first].runs_on))
+}
+
+pub spec fn belongs_to(lines: [Line], at: Int, header: Int, syntax: Syntax) -> Bool {
+  is_indented_under(lines, at, header)
+    or (lasts_until(lines, header, at) and carries_on(lines, header, at, syntax))
+}
+
+// The later line may be the first one's clause or block, or the end of its block.
+spec fn is_later_part(lines: [Line], first: Int, later: Int, syntax: Syntax) -> Bool {
+  is_statement(lines, first)
+    and first < later < lines.size
+    and (carries_on(lines, first, later, syntax)
+      or (lines[later].starts_with_closer
+        and lines[later].depth == lines[first].depth + 1
+        and lines[later].indent == lines[first].indent))
+}
+
+spec fn carries_on(lines: [Line], first: Int, later: Int, syntax: Syntax) -> Bool {
+  if not are_level(lines, first, later) { return false }
+  line = lines[later]
+  line.finishes is not none
+    or line.starts_with(syntax.block_opener)
+    or syntax.clauses.any(word => line.starts_with(word))
+    or syntax.endings.any(word => line.starts_with(word))
+    or syntax.continuations.any(word => line.starts_with(word))
+}
+
+pub spec fn are_level(lines: [Line], first: Int, later: Int) -> Bool {
+  is_statement(lines, first)
+    and is_statement(lines, later)
+    and first <= later
+    and lines[first].depth == lines[later].depth
+    and lines[first].indent == lines[later].indent
+}
+
+pub spec fn has_no_code(lines: [Line], start: Int, end: Int) -> Bool {
+  0 <= start <= end <= lines.size and every at in start..end { not lines[at].has_code() }
 }
 
 // The statement needs each header that it's indented under, or else a statement in between.

@@ -1,6 +1,8 @@
 // Works out which lines enclose each line, by brackets and by indentation.
 
-import ./headers { is_statement, lasts_until, leads_to_headers }
+import ./headers {
+  are_level, belongs_to, has_no_code, have_reasons, is_statement, lasts_until, leads_to_headers,
+}
 import ./needs { Needs }
 import ./scan { Line }
 import ./syntax { Syntax }
@@ -35,12 +37,13 @@ type Outline {
 pub fn needs_of(lines: [Line], syntax: Syntax) -> Needs {
   claim every at, line in lines { ties(result, at, line) }
   claim every at in 0..lines.size { leads_to_headers(result, lines, at) }
+  claim have_reasons(result, lines, syntax)
 
   var outline = Outline { needs: Needs.new(lines.size), lines: proof_only(lines) }
   for index, line in lines {
     invariant every at in 0..index { ties(outline.needs, at, lines[at]) }
     invariant every at in 0..index { leads_to_headers(outline.needs, lines, at) }
-    invariant identical(outline.lines, lines) and are_headers_at(outline.headers, lines, index)
+    invariant identical(outline.lines, lines) and outline.has_reached(index, syntax)
 
     is_joined = lines.get(index - 1) is some(previous) and previous.runs_on
     if is_joined { outline.needs.add_both(index, index - 1) }
@@ -57,14 +60,13 @@ pub fn needs_of(lines: [Line], syntax: Syntax) -> Needs {
 fn Outline.add_line(edit self, index: Size, line: Line, is_joined: Bool, syntax: Syntax) {
   proved require index < @lines.size and identical(line, @lines[index])
   proved require is_joined == (index > 0 and @lines[index - 1].runs_on)
-  proved require are_headers_at(@headers, @lines, index)
-  claim ties(@needs, index, line) and @needs.has_all(old @needs)
-  claim leads_to_headers(@needs, @lines, index)
-  claim are_headers_at(@headers, @lines, index + 1)
+  proved require @has_reached(index, syntax)
+  claim @has_reached(index + 1, syntax) and @needs.has_all(old @needs)
+  claim ties(@needs, index, line) and leads_to_headers(@needs, @lines, index)
 
   if line.inside is some(opening) { @needs.add(index, opening) }
   for done, opening in line.closes {
-    invariant @needs.has_all(old @needs)
+    invariant @needs.has_all(old @needs) and have_reasons(@needs, @lines, syntax)
     invariant if line.inside is some(first) { @needs.has(index, first) }
     invariant every first in line.closes[..done] { @needs.has(first, index) }
 
@@ -73,10 +75,12 @@ fn Outline.add_line(edit self, index: Size, line: Line, is_joined: Bool, syntax:
 
   if line.finishes is some(opening) { @needs.add_both(index, opening) }
 
+  prove have_reasons(@needs, @lines, syntax) and has_no_code(@lines, index, index)
   if not (is_joined or line.starts_in_text or line.starts_with_closer) {
     if line.has_code() { @add_statement(index, line, syntax) } else { @add_aside(index, line) }
   }
 
+  prove have_reasons(@needs, @lines, syntax)
   if line.has_code() {
     @asides.clear()
     @last_code = line.last_code
@@ -84,13 +88,19 @@ fn Outline.add_line(edit self, index: Size, line: Line, is_joined: Bool, syntax:
   }
 
   @headers.truncate(@headers.partition_point(header => header.depth <= line.lowest_depth))
+  prove are_sorted(@headers) and every header in @headers { describes(header, @lines) }
+  prove every header in @headers { lasts_until(@lines, header.line, index + 1) }
+  prove are_headers_at(@headers, @lines, index + 1)
 }
 
 fn Outline.add_statement(edit self, index: Size, line: Line, syntax: Syntax) {
   proved require is_statement(@lines, index) and identical(line, @lines[index])
-  proved require are_headers_at(@headers, @lines, index)
-  claim @needs.has_all(old @needs)
+  proved require @has_reached(index, syntax)
+  claim have_reasons(@needs, @lines, syntax) and @needs.has_all(old @needs)
   claim leads_to_headers(@needs, @lines, index)
+  spec above = (old self).count_above(line)
+  claim @headers.size == above + 1 and @headers[..above] == (old @headers)[..above]
+  claim @headers[above].line == index and describes(@headers[above], @lines)
 
   var header = @header_of(line)
   var statement = Header {
@@ -116,6 +126,7 @@ fn Outline.add_statement(edit self, index: Size, line: Line, syntax: Syntax) {
   }
 
   if header is some(needed) {
+    prove belongs_to(@lines, index, needed, syntax) and has_no_code(@lines, index, index)
     @needs.add(index, needed)
     for aside in @asides { @needs.add(aside, needed) }
   }
@@ -219,17 +230,29 @@ pub spec fn ties(needs: Needs, at: Int, line: Line) -> Bool {
     and every opening in line.closes { needs.has(opening, at) }
 }
 
+// What holds once the lines before this one have been added.
+spec fn Outline.has_reached(self, index: Int, syntax: Syntax) -> Bool {
+  are_headers_at(@headers, @lines, index)
+    and have_reasons(@needs, @lines, syntax)
+    and every aside in @asides { has_no_code(@lines, aside, index) }
+}
+
 // The headers are just the statements that are still going on where this line starts.
 spec fn are_headers_at(headers: [Header], lines: [Line], index: Int) -> Bool {
   are_sorted(headers)
     and (every header in headers {
-      lasts_until(lines, header.line, index)
-        and header.depth == lines[header.line].depth
-        and header.indent == lines[header.line].indent
+      describes(header, lines) and lasts_until(lines, header.line, index)
     })
     and every at in 0..index {
       not lasts_until(lines, at, index) or any header in headers { header.line == at }
     }
+}
+
+spec fn describes(header: Header, lines: [Line]) -> Bool {
+  are_level(lines, header.first_clause, header.line)
+    and are_level(lines, header.first_line, header.line)
+    and header.depth == lines[header.line].depth
+    and header.indent == lines[header.line].indent
 }
 
 spec fn are_sorted(headers: [Header]) -> Bool {
