@@ -148,10 +148,6 @@ pub fn Source.new(text: Str, syntax: Syntax) -> Source fails SyntaxError {
   var lines = List<layout.Line>(), pairing = Pairing.new(), is_hidden = false
   for index, line in scanned.lines {
     invariant lines.size == index
-    invariant every at, done in lines { not (done.is_marker and scanned.lines[at].has_code()) }
-    invariant every at, done in lines { fits(done, scanned.nesting[at], scanned.nesting[at + 1]) }
-    invariant every at, done in lines { is_own_line(done, scanned.lines[at].text, syntax) }
-    invariant every at, done in lines { is_unmarked(done, scanned.lines[at], syntax) }
 
     (unmarked, found) = markers.split(line, syntax)
     for marker in found {

@@ -104,18 +104,10 @@ proof fn gap_is_balanced(needs: Needs, nesting: [List<Span>], kept: [Bool], star
   require every at in start..end { not kept[at] or nesting[at] == nesting[at + 1] }
   claim nesting[start] == nesting[end]
 
+  // Kept lines opened all that's open at either end, so the gap closed none of it, and opened none.
   if start > 0 { spans_of_kept_line(needs, nesting, kept, start - 1) }
   if end < kept.size { spans_of_kept_line(needs, nesting, kept, end) }
   gap_only_opens(needs, nesting, kept, start, end)
-}
-
-proof fn nothing_changes(nesting: [List<Span>], start: Int, end: Int) {
-  require 0 <= start <= end < nesting.size
-  require every at in start..end { nesting[at] == nesting[at + 1] }
-  decreases end
-  claim nesting[start] == nesting[end]
-
-  if start < end { nothing_changes(nesting, start, end - 1) }
 }
 
 // The rows are in order, and every line that they pass over leaves the nesting as it is.
@@ -154,9 +146,6 @@ proof fn rows_meet(rows: [Row], nesting: [List<Span>], kept: [Bool], i: Int) {
   claim 0 <= start <= end <= kept.size
   claim every at in start..end { nesting[at] == nesting[at + 1] }
   claim nesting[start] == nesting[end]
-
-  prove every at in start..end { not layout.covers(rows, at + 1) }
-  nothing_changes(nesting, start, end)
 }
 
 pub proof fn rows_are_balanced(rows: [Row], needs: Needs, nesting: [List<Span>], kept: [Bool]) {

@@ -126,21 +126,5 @@ pub proof fn headers_are_kept(needs: Needs, lines: [Line], kept: [Bool]) {
     every header in 0..at {
       if kept[at] and is_under(lines, at, header) { kept[header] }
     }
-  } by {
-    header_is_kept(needs, lines, kept, at, header)
-  }
-}
-
-proof fn header_is_kept(needs: Needs, lines: [Line], kept: [Bool], at: Int, header: Int) {
-  require every each in 0..lines.size { leads_to_headers(needs, lines, each) }
-  require needs.are_all_met(kept), kept.size == lines.size
-  require is_under(lines, at, header), kept[at]
-  decreases at
-  claim kept[header]
-
-  prove every next in header..at {
-    if is_step(needs, lines, at, next) { kept[header] }
-  } by {
-    if next > header { header_is_kept(needs, lines, kept, next, header) }
   }
 }

@@ -21,7 +21,6 @@ pub fn split(line: Line, syntax: Syntax) -> (Text, List<Marker>) {
 
   var text = line.text, found = List<Marker>()
   for at, comment in reverse line.comments {
-    invariant found.size == line.comments.size - at
     invariant text == before_comments(line, at)
     invariant every taken in at..line.comments.size { is_last_marker(line, taken, syntax.markers) }
 
@@ -45,6 +44,7 @@ fn ends_with_escape(text: Str, syntax: Syntax) -> Bool {
 fn marker_in(text: Str, comment: Comment, markers: Markers) -> Marker? {
   claim (result is not none) == is_marker(text, comment, markers)
   claim if result is not none { has_marker_word(text, markers) } by {
+    // What it says is its body, or its opener and its body.
     has_what_it_says(text, comment.body_start, comment.body_end, markers)
     has_what_it_says(text, comment.start, comment.body_end, markers)
   }
@@ -150,6 +150,4 @@ proof fn has_what_it_says(text: [u8], start: Int, end: Int, markers: Markers) {
   said = text[start..end].trim()
   at = start + spaces_from(text[start..end], 0)
   prove appears_at(text, said, at)
-  prove if stands_at(said, 0, markers.start) { appears_at(text, markers.start, at) }
-  prove if stands_at(said, 0, markers.end) { appears_at(text, markers.end, at) }
 }

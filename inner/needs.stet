@@ -53,16 +53,8 @@ pub fn Needs.kept(self, requested: [Bool]) -> List<Bool> {
       if kept[at] { unvisited.has(at) or @are_met(at, kept) }
     }
 
-    invariant every at in unvisited { at < kept.size and kept[at] }
-    invariant every other: List<Bool> {
-      if @are_all_met(other) and includes(other, requested) { includes(other, kept) }
-    }
-
     for done, needed in @by_line[line] {
       invariant kept[line] and every at in unvisited { at < kept.size and kept[at] }
-      invariant every other: List<Bool> {
-        if @are_all_met(other) and includes(other, requested) { includes(other, kept) }
-      }
 
       invariant every at in 0..kept.size {
         if kept[at] { at == line or unvisited.has(at) or @are_met(at, kept) }

@@ -80,7 +80,6 @@ fn Outline.add_line(edit self, index: Size, line: Line, is_joined: Bool, syntax:
     if line.has_code() { @add_statement(index, line, syntax) } else { @add_aside(index, line) }
   }
 
-  prove have_reasons(@needs, @lines, syntax)
   if line.has_code() {
     @asides.clear()
     @last_code = line.last_code
@@ -88,7 +87,6 @@ fn Outline.add_line(edit self, index: Size, line: Line, is_joined: Bool, syntax:
   }
 
   @headers.truncate(@headers.partition_point(header => header.depth <= line.lowest_depth))
-  prove are_sorted(@headers) and every header in @headers { describes(header, @lines) }
   prove every header in @headers { lasts_until(@lines, header.line, index + 1) }
   prove are_headers_at(@headers, @lines, index + 1)
 }

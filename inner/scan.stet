@@ -55,9 +55,8 @@ pub data Span { kind: Kind, line: Size, offset: Size }
 
 type Scanner {
   spans: List<Span> = [],  // Those that are open, with the innermost last.
-  spans_before: ProofOnly<List<Span>> = proof_only([]),  // Those that were as the line began.
-  awaited: List<Size>,  // For each closer, how many of the open spans it would close.
-  index: Size = 0,  // The line that's being read.
+  awaited: List<Size>,     // For each closer, how many of the open spans it would close.
+  index: Size = 0,         // The line that's being read.
   unbalanced: Size? = none,
   is_in_directive: Bool = false,  // It stays set for the next line if this one runs on.
   angles: Angles = Angles.new(),
@@ -84,7 +83,6 @@ pub fn scan(text: Str, syntax: Syntax) -> Scan fails SyntaxError {
   spec var nesting: List<List<Span>> = [[]]
   for index, line in text.lines() {
     invariant lines.size == index and tells_of(lines, nesting) and nesting[index] == scanner.spans
-    invariant every span in scanner.spans { span.line < index }
 
     scanner.index = index
 
@@ -118,7 +116,6 @@ fn Scanner.read_line(edit self, text: Str, syntax: Syntax, delimiters: Delimiter
 
   claim result.is_neutral == (@spans == old @spans)
 
-  @spans_before = proof_only(@spans)
   var line = Line {
     text,
     indent: indent_of(text, syntax),
@@ -133,8 +130,8 @@ fn Scanner.read_line(edit self, text: Str, syntax: Syntax, delimiters: Delimiter
   if not line.starts_in_text and line.starts_with(syntax.directive) { @is_in_directive = true }
   var at: Size = 0
   while at < text.size {
-    invariant @index == old @index and @spans_before == old @spans and line.starts_in(old @spans)
-    invariant line.leads(@index, @spans_before, @spans)
+    invariant @index == old @index and line.starts_in(old @spans)
+    invariant line.leads(@index, old @spans, @spans)
 
     at = match @innermost() {
       some(:comment(number)) => @read_comment(edit line, at, number, syntax.block_comments[number])
@@ -349,10 +346,6 @@ fn Scanner.close_bracket(edit self, edit line: Line, closer: Size) {
   }
 
   loop {
-    invariant if (old line).leads(@index, @spans_before, old @spans) {
-      line.leads(@index, @spans_before, @spans)
-    }
-
     span = @close_innermost(edit line)
     if span.kind == :bracket(closer) { return }
     @note_unbalanced(span.line)
