@@ -159,7 +159,7 @@ pub fn Source.new(text: Str, syntax: Syntax) -> Source fails SyntaxError {
     }
 
     is_marker = unmarked.is_empty() and not found.is_empty()
-    if is_marker and (line.has_code() or not line.is_neutral) {
+    if is_marker and (line.has_code() or not scanned.is_neutral(index)) {
       panic("a line of comments has no code, and opens and closes nothing")
     }
 

@@ -87,8 +87,8 @@ fn check_form(text: Str) {
   }
 }
 
-// Returns the longest delimiter that starts at this offset.
-pub fn Delimiters.find(self, line: Str, at: Size) -> read Delimiter? {
+// Returns the longest delimiter that starts at this offset. It runs for nearly every byte of code.
+pub inline fn Delimiters.find(self, line: Str, at: Size) -> read Delimiter? {
   from self
   require at < line.size
 

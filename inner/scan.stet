@@ -16,13 +16,12 @@ const tab_width = 8
 pub data Line {
   text: Str,
   indent: Int,
-  depth: Size,               // How many spans are open where the line starts.
-  lowest_depth: Size,        // How many of those are still open where it ends.
-  inside: Size?,             // The line that opened the innermost of them.
-  starts_in_text: Bool,      // The innermost is a string or a comment.
-  is_neutral: Bool = false,  // It ends with just the spans open that it started with.
-  closes: List<Size> = [],   // The earlier lines whose spans end on this one.
-  finishes: Size? = none,    // The earlier line with the "<" of a header that this one carries on.
+  depth: Size,              // How many spans are open where the line starts.
+  lowest_depth: Size,       // How many of those are still open where it ends.
+  inside: Size?,            // The line that opened the innermost of them.
+  starts_in_text: Bool,     // The innermost is a string or a comment.
+  closes: List<Size> = [],  // The earlier lines whose spans end on this one.
+  finishes: Size? = none,   // The earlier line with the "<" of a header that this one carries on.
   comments: List<Comment> = [],
   starts_with_closer: Bool = false,
   ends_in_markup: Bool = false,  // It ends in a tag or after one, with no bracket opened since.
@@ -43,9 +42,16 @@ pub data Comment { start: Size, body_start: Size, body_end: Size, end: Size }
 pub data Scan {
   lines: List<Line>,
   unbalanced: Size?,  // The first line with a delimiter that has no partner.
+  end_depth: Size,    // How many spans are still open at the end.
 
   // The spans that are open where each line starts, and then those at the end of the text.
   nesting: ProofOnly<List<List<Span>>>,
+}
+
+// Says whether a line ends with just the spans open that it started with.
+pub fn Scan.is_neutral(self, index: Size) -> Bool {
+  line = @lines[index]
+  line.lowest_depth == line.depth == (@lines.get(index + 1)?.depth else @end_depth)
 }
 
 // Each holds a position in a list: of closers, of block comments or of quotes.
@@ -75,7 +81,11 @@ pub fn scan(text: Str, syntax: Syntax) -> Scan fails SyntaxError {
   }
 
   // What each line reports is what happened to the open spans, and a balanced text leaves none.
-  claim if succeeds { tells_of(result.lines, result.nesting) }
+  claim if succeeds {
+    tells_of(result.lines, result.nesting)
+      and result.end_depth == result.nesting[result.lines.size].size
+  }
+
   claim if succeeds and result.unbalanced is none { result.nesting[result.lines.size].is_empty() }
 
   delimiters = Delimiters.new(syntax)
@@ -87,13 +97,19 @@ pub fn scan(text: Str, syntax: Syntax) -> Scan fails SyntaxError {
     scanner.index = index
 
     // In an excerpt, a CR that ends a line becomes part of its line break, so it's read as one.
-    scanned = scanner.read_line(line.trim_end_chars("\r"), syntax, delimiters)
-    lines.push(Line { ..scanned, text: line })
+    content = if line.ends_with("\r") { line.trim_end_chars("\r") } else { line }
+    lines.push(scanner.read_line(content, syntax, delimiters))
+    lines[index].text = line
     spec nesting = nesting + [scanner.spans]
   }
 
   if scanner.spans.first() is some(span) { scanner.note_unbalanced(span.line) }
-  Scan { lines, unbalanced: scanner.unbalanced, nesting: proof_only(nesting) }
+  Scan {
+    lines,
+    unbalanced: scanner.unbalanced,
+    end_depth: scanner.spans.size,
+    nesting: proof_only(nesting),
+  }
 }
 
 // An ellipsis that opened or closed anything would change what the lines after it mean.
@@ -113,8 +129,6 @@ fn Scanner.read_line(edit self, text: Str, syntax: Syntax, delimiters: Delimiter
   claim @index == old @index
     and result.starts_in(old @spans)
     and result.leads(@index, old @spans, @spans)
-
-  claim result.is_neutral == (@spans == old @spans)
 
   var line = Line {
     text,
@@ -146,7 +160,6 @@ fn Scanner.read_line(edit self, text: Str, syntax: Syntax, delimiters: Delimiter
     @note_unbalanced(@close_innermost(edit line).line)
   }
 
-  line.is_neutral = line.lowest_depth == line.depth == @spans.size
   line.ends_in_markup = @angles.end_line(@spans.size)
   if @is_in_directive { line.last_code = none }
   if not line.runs_on { @is_in_directive = false }
@@ -372,14 +385,12 @@ pub spec fn has_neutral_ellipsis(syntax: Syntax) -> Bool {
   scan(syntax.ellipsis, syntax) returns scanned
     and scanned.unbalanced is none
     and scanned.lines.size == 1
-    and scanned.lines[0].is_neutral
+    and scanned.nesting[1].is_empty()
 }
 
 pub spec fn tells_of(lines: [Line], nesting: [List<Span>]) -> Bool {
   nesting.size == lines.size + 1 and nesting[0].is_empty() and every at, line in lines {
-    line.starts_in(nesting[at])
-      and line.leads(at, nesting[at], nesting[at + 1])
-      and line.is_neutral == (nesting[at] == nesting[at + 1])
+    line.starts_in(nesting[at]) and line.leads(at, nesting[at], nesting[at + 1])
   }
 }
 
