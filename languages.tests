@@ -202,3 +202,27 @@ test "a comment after the end of a wrapped tag is still a comment" {
   expect around_here(text + each(" // #hide", "// #hide", "/* #hide */"), javascript) == text
   expect Source.new("{text} // (", javascript).unbalanced_line is none
 }
+
+test "each language's clauses bring the statement that they carry on" {
+  (syntax, word) = each(
+    (c, "else"),
+    (c, "catch"),
+    (javascript, "else"),
+    (javascript, "catch"),
+    (javascript, "finally"),
+    (python, "else"),
+    (python, "finally"),
+    (rust, "else"),
+  )
+
+  expect around_here("try\n  a\n  b\n{word} HERE", syntax).starts_with("try\n")
+}
+
+test "Python's lines can be joined" {
+  expect around_here("a\nb\nc = d + \\\nHERE", python) == "...\nc = d + \\\nHERE"
+}
+
+test "a marker in one of YAML's strings is left alone" {
+  line = each(`HERE: "a # #region b"`, `HERE: ['\', ' # #region b']`)
+  expect around_here(line, yaml) == line
+}

@@ -1,4 +1,4 @@
-import excerpts { Pair, Source, Syntax }
+import excerpts { BlockComment, Pair, Quote, Source, Syntax }
 import ./helpers { around_here }
 
 const braces = Syntax { brackets: [Pair("(", ")"), Pair("[", "]"), Pair(`{`, `}`)] }
@@ -50,6 +50,7 @@ test "unbalanced text is still cut, and its first flaw is reported" {
   expect around_here("f(\na]\nb\nHERE\n)", braces) == "f(\n...\nHERE\n)"
   expect around_here("f(\ng[\na\nb\n)\nHERE", braces) == "...\nHERE"
   expect around_here("f(\na\nb\nHERE", braces) == "f(\n...\nHERE"
+  expect around_here("a\nb\n) c\n  HERE", braces) == "...\n) c\n  HERE"
 
   expect Source.new("(\n)", braces).unbalanced_line is none
   expect Source.new("(\n]\n)", braces).unbalanced_line == 2
@@ -61,4 +62,20 @@ test "a delimiter that can't work is refused" {
   open = each("", " (", "a\nb", "..")
   expect Source.new("", Syntax { brackets: [Pair(open, ")")] }) fails :malformed(_)
   expect Source.new("", Syntax { brackets: [Pair("|", "|")] }) fails :ambiguous("|")
+}
+
+test "each of a syntax's other delimiters is checked too" {
+  quote = Quote { open: "'", close: "'" }
+  syntax = each(
+    Syntax { line_comments: ["."] },
+    Syntax { block_comments: [BlockComment { open: "/*", close: "." }] },
+    Syntax { quotes: [Quote { ..quote, close: "." }] },
+    Syntax { quotes: [Quote { ..quote, escape: "." }] },
+    Syntax { ..braces, quotes: [Quote { ..quote, interpolation: Pair(".", ")") }] },
+    Syntax { escape: "." },
+    Syntax { endings: ["."] },
+    Syntax { directive: "." },
+  )
+
+  expect Source.new("", syntax) fails :malformed(".")
 }

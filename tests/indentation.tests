@@ -55,6 +55,7 @@ test "a line may go back to an indentation that wasn't used before" {
 test "lines that are joined by escapes are kept whole, and are one statement" {
   syntax = excerpts.Syntax { escape: `\` }
   expect around_here("if a \\\nb \\\nc \\\nd:\n  HERE", syntax) == "if a \\\nb \\\nc \\\nd:\n  HERE"
+  expect around_here("f:\n  a \\\nb\n  HERE", syntax) == "f:\n  ...\n  HERE"
   expect around_here("a\nb \\\\\nHERE", syntax) == "...\nHERE"
 }
 

@@ -30,6 +30,9 @@ test is_balanced {
   "(<a\n/>)</b>"         => true
   "(<a\n/> // )\n)"      => true
   "(\n/>[(]/g,\n/>\\(/)" => true
+  "'[ $(\nb\n) c'"       => true
+  `/a*/.test(b / c)`     => true
+  "x = /\ny = /(/"       => true
   `x = /(`               => false
 }
 
@@ -40,4 +43,8 @@ test "code in a string has its own ellipsis" {
 
 test "an interpolation has to end with a bracket's closer" {
   expect Source.new("", Syntax { quotes: [template] }) fails :unknown_closer(")")
+}
+
+test "a line with only a pattern has code, so it can be a header" {
+  expect around_here("a\nb\n/c/\n  HERE", language) == "// ...\n/c/\n  HERE"
 }

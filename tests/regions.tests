@@ -29,6 +29,26 @@ test "taking a marker off doesn't leave an escape at the end of the line" {
   expect region("a", "x \\ // #region a\n#endregion") == "x \\ \n"
 }
 
+test "a marker is taken off any kind of line that ends in code" {
+  (before, line, after) = each(
+    ("", "f(", "\n)"),
+    ("f(\n", ")", ""),
+    ("", `x = "// #region b"`, ""),
+    ("\"a\n", `b"`, ""),
+    ("/* a\n", "b */", ""),
+    ("", "/* /* a */ */", ""),
+    ("", "\té", ""),
+  )
+
+  marker = each("// #region a", " #region a", "\t/* #region a */ ", "/*#hide*//*#region a*/\r")
+  expect region("a", "{before}{line}{marker}{after}\n#endregion") == "{before}{line}{after}\n"
+}
+
+test "a line with only a marker is dropped, even if an escape joins it to the line before" {
+  syntax = Syntax { ..language, escape: `\` }
+  expect excerpts.cut("a \\\n// #hide\nb", syntax, [:lines(1, 3)]).text() == "a \\\nb\n"
+}
+
 test "what only looks like a marker is left alone" {
   line = each(
     `"// #region a"`,

@@ -59,6 +59,8 @@ const scraps: List<Text> = [
   "\n\t",
   "\r\n",
   "\r",
+  "\u{c}",
+  "\u{b}",
   "\\\n",
   `\`,
   " ",

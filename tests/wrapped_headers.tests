@@ -238,3 +238,16 @@ test "a comment after a header's last angle bracket doesn't make it a comparison
   expect rows_for(1, "class Shop<{comment}\n  A,\n  B,\n>\n\{\n\}", javascript)
     == "1, (2-3), 4, 5, 6"
 }
+
+test "a comparison in other brackets doesn't close a header's angle bracket" {
+  expect rows_for(1, "type A = B<\n  [u8; (\n    c\n    > d\n  )],\n>;", rust) == "1, (2-5), 6"
+}
+
+test "words after any kind of tag aren't a header for a block" {
+  tag = each("<Dialog", "<>", "Hello</b>")
+  expect rows_for(2, "{tag}\n  words\n  \{a\}\n  b", javascript) == "1, 2, (3-4)"
+}
+
+test "a block stands alone after the block of a wrapped header" {
+  expect rows_for(1, "if (a)\n  try \{\n\}\n\{\n\}", c) == "1, 2, 3, (4-5)"
+}
