@@ -1,6 +1,6 @@
 // Finds the markers in a line's comments.
 
-import ./delimiters { is_at, stands_at }
+import ./delimiters { is_at, is_word_byte, stands_at }
 import ./scan { Comment, Line }
 import ./syntax { Markers, Syntax }
 
@@ -49,6 +49,7 @@ fn marker_in(text: Str, comment: Comment, markers: Markers) -> Marker? {
     has_what_it_says(text, comment.start, comment.body_end, markers)
   }
 
+  if lengthens_word(text, comment.start) { return none }
   if parse(text[comment.body_start..comment.body_end].trim(), markers) is some(marker) {
     return marker
   }
@@ -57,6 +58,12 @@ fn marker_in(text: Str, comment: Comment, markers: Markers) -> Marker? {
   // end off an address such as "docs#region".
   if text.get(comment.start - 1) is some(byte) and not byte.is_space() { return none }
   parse(text[comment.start..comment.body_end].trim(), markers)
+}
+
+// An opener outside ASCII is taken for a letter of the word before it. Without the comment, that
+// word could turn into a delimiter.
+fn lengthens_word(text: [u8], start: Size) -> Bool {
+  text.get(start) is some(128..=255) and text.get(start - 1) is some(byte) and is_word_byte(byte)
 }
 
 fn parse(text: Str, markers: Markers) -> Marker? {
@@ -114,7 +121,13 @@ spec fn is_last_marker(line: Line, number: Int, markers: Markers) -> Bool {
 }
 
 // The comment's opener counts as part of what it says, if there's a space or nothing before it.
+// One that's outside ASCII mustn't follow a word directly.
 spec fn is_marker(text: [u8], comment: Comment, markers: Markers) -> Bool {
+  if text.get(comment.start) is some(128..=255)
+      and text.get(comment.start - 1) is some('a'..='z' | 'A'..='Z' | '0'..='9' | '_') {
+    return false
+  }
+
   says_between(text, comment.body_start, comment.body_end, markers)
     or (text.get(comment.start - 1) else ' ').is_space()
       and says_between(text, comment.start, comment.body_end, markers)

@@ -318,7 +318,7 @@ fn Scanner.starts_string(edit self, text: Str, start: Size, number: Size, quote:
   if quote.reach is :many_lines { return true }
   if quote.reach is :one_character and escaped_offset(text, start, quote) is none {
     (_, size) = text.bytes.decode_char(start) else return false
-    return is_at(text, start + size, quote.close)
+    return is_at(text, start + size, quote.close) and not is_at(text, start, quote.close)
   }
 
   if @endless_quotes.has(number) { return false }

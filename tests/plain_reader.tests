@@ -31,6 +31,7 @@ type Reader {
   comment_start: Int? = none,
   runs_on: Bool = false,
   has_endless_regex: Bool = false,
+  endless_quotes: List<Quote> = [],
 }
 
 // Each line comes with its number, so that an excerpt can be read under its original ones.
@@ -92,7 +93,9 @@ fn Reader.read_code(edit self, text: Str, at: Int) -> Int {
   (word, token) = copy @tokens.first_where(((each, _)) => has(text, at, each)) else return at + 1
   after = at + word.size
   match token {
-    :opener(:string(quote)) if not is_in_reach(text, after, quote) => {}
+    :opener(:string(quote)) => if @starts_string(text, after, quote) {
+      @open.push(Open { kind: :string(quote), line: @number })
+    }
     :opener(kind) => {
       if kind is :comment(_) { @comment_start = at }
       @open.push(Open { kind, line: @number })
@@ -159,12 +162,18 @@ fn step_in_string(text: Str, at: Int, quote: Quote) -> Int {
   at + 1
 }
 
-fn is_in_reach(text: Str, start: Int, quote: Quote) -> Bool {
+fn Reader.starts_string(edit self, text: Str, start: Int, quote: Quote) -> Bool {
   if quote.reach == :many_lines { return true }
   if quote.reach == :one_character and step_in_string(text, start, quote) == start + 1 {
     return text[start..].char_list().first() is some(first)
+      and not has(text, start, quote.close)
       and has(text, start + first.utf8_size(), quote.close)
   }
+
+  // The package doesn't try a quote again on a line where it had no end. That must make no
+  // difference, unless the quote's own opener can be taken for an escape.
+  overlaps = quote.escape is some(escape) and escape.bytes.any(byte => quote.open.bytes.has(byte))
+  if overlaps and @endless_quotes.has(quote) { return false }
 
   var at = start
   while at < text.size {
@@ -173,6 +182,7 @@ fn is_in_reach(text: Str, start: Int, quote: Quote) -> Bool {
     at = step_in_string(text, at, quote)
   }
 
+  if at == text.size { @endless_quotes.push(quote) }
   at > text.size
 }
 
@@ -233,6 +243,10 @@ fn Reader.without_markers(self, text: Str) -> (Text?, Size) {
 
 // A comment's opener counts as part of what it says, if there's a space or nothing before it.
 fn Reader.is_marker(self, text: Str, comment: Comment) -> Bool {
+  if comment.opener[0] > 127 and comment.start > 0 and is_word(text[comment.start - 1]) {
+    return false
+  }
+
   stands_apart = comment.start == 0 or text[comment.start - 1].is_space()
   @says_marker(comment.body.trim())
     or (stands_apart and @says_marker("{comment.opener}{comment.body}".trim()))

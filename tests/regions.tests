@@ -49,6 +49,16 @@ test "a line with only a marker is dropped, even if an escape joins it to the li
   expect excerpts.cut("a \\\n// #hide\nb", syntax, [:lines(1, 3)]).text() == "a \\\nb\n"
 }
 
+test "taking a marker off doesn't make a delimiter of a word, or unmake a string" {
+  words = Syntax { brackets: [Pair("do", "end")], line_comments: ["⍝"] }
+  expect excerpts.cut("do⍝ #hide\nx ⍝ #hide", words, [:lines(1, 2)]).text() == "do⍝ #hide\nx\n"
+
+  // Without what follows it, the "<" starts no string, and the "(" would start a comment.
+  quote = Quote { open: "<", close: "(", reach: :one_character }
+  odd = Syntax { block_comments: [BlockComment { open: "(", close: ")" }], quotes: [quote] }
+  expect excerpts.cut("<(( #hide )", odd, [:lines(1, 1)]).text() == "<(( #hide )\n"
+}
+
 test "what only looks like a marker is left alone" {
   line = each(
     `"// #region a"`,

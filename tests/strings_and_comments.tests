@@ -34,6 +34,12 @@ test is_balanced {
   "\"a\\\nb\n\""        => false
 }
 
+test "once a quote has no end, the same quote is ordinary code for the rest of its line" {
+  syntax = Syntax { ..language, quotes: [Quote { open: "#", close: ")", escape: "#" }] }
+  expect Source.new("#)", syntax).unbalanced_line is none
+  expect Source.new("##)", syntax).unbalanced_line == 1
+}
+
 test "an excerpt never starts inside a comment or a string, and a gap in one has plain dots" {
   (open, close) = each(("/*", "*/"), ("(*", "*)"), ("<<", ">>"))
   expect around_here("a\nb\nc {open}\n 1\n 2\n HERE\n 3\n 4\n{close}\nd\ne", language)

@@ -1,6 +1,6 @@
 // Cuts texts that nobody would write, with delimiters, markers and indentation thrown together.
 
-import excerpts { BlockComment, Markers, Pair, Quote, Source, Syntax }
+import excerpts { BlockComment, Markers, Pair, Quote, Reach, Source, Syntax }
 import random
 import ../languages
 import ./plain_reader
@@ -190,4 +190,53 @@ test "many jumbled texts are balanced and nested, and many have markers" {
   balanced = readings.filter(reading => reading.flaws.is_empty())
   expect balanced.count(reading => reading.lines.any(line => not line.open.is_empty())) >= 50
   expect readings.count(reading => reading.lines.any(line => line.marker_count > 0)) >= 50
+}
+
+// With so few characters, one delimiter is often part of another.
+const characters: List<Text> = ["(", ")", "a", "b", "é", "⍝", "/", "*", `\`, "'", "#", ".", "<"]
+
+fn any_of(edit rng: random.Rng, choices: [Text]) -> Text { choices[rng.below(choices.size)] }
+
+test "the same holds for any syntax that's accepted" (seed: u32) {
+  var rng = random.new(seed), words = Set<Text>()
+  while words.size < 10 {
+    first = any_of(edit rng, characters)
+    words.add(if rng.below(3) == 0 { first + any_of(edit rng, characters) } else { first })
+  }
+
+  // Only the first six have to differ, so the closers and the escape are drawn from all ten.
+  all = words.keys()
+  (bracket, line_comment) = (Pair(all[0], all[1]), all[2])
+  block = BlockComment { open: all[3], close: any_of(edit rng, all), nests: rng.below(2) == 0 }
+  quote = Quote {
+    open: all[4],
+    close: any_of(edit rng, all),
+    escape: any_of(edit rng, all),
+    reach: Reach.all[rng.below(3)],
+    interpolation: Pair(any_of(edit rng, all), bracket.close),
+  }
+
+  syntax = Syntax {
+    brackets: [bracket],
+    line_comments: [line_comment],
+    block_comments: [block],
+    quotes: [quote],
+    escape: all[5],
+    markers: Markers { hide: "H" },
+  }
+
+  _ = Source.new("", syntax) catch _ { return }
+  pieces = all + [
+    " ",
+    "\n",
+    "\n",
+    "{line_comment} H\n",
+    "{block.open} H {block.close}",
+    quote.open,
+    quote.close,
+  ]
+  for _ in 0..20 {
+    text = List.filled_by(rng.below(10), _ => any_of(edit rng, pieces)).join("")
+    check_each_line(text, syntax, edit rng)
+  }
 }
