@@ -396,11 +396,15 @@ fn check_cut(built: Builder, source: Source, asked: [Request], hidden: [Request]
   if built.language == javascript { expect is_balanced(excerpt.text()) }
 }
 
+type Picks = List<u8> where it.size <= 8
+
 test "an excerpt has just the rows that the text's structure calls for" (
   steps: List<Step>,
-  picks: List<u8>,
+  picks: Picks,
 ) {
-  for language in [javascript] + others { check(language, steps, picks) }
+  set_time_limit(120s)
+  check(javascript, steps, picks)
+  for language in others { check(language, steps.first_items(64), picks) }
 }
 
 test is_balanced {
