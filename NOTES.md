@@ -2,6 +2,7 @@
 
 ## Open questions
 - **Should a wrapped Go header, such as `if a &&` with `b {` under it, bring its closing line when only its first line is asked for?** C, Rust and JavaScript do, since they have a `block_opener`. Go has none, and no change was asked for, so it doesn't.
+- **Should a line of only markers leave an empty line, if an escape joins it to the line before?** It's dropped like any other, so after a C macro's last `\`, the excerpt's next row looks joined to the macro. Brackets still balance.
 
 ## Rules that must always hold
 1. Every line that I ask for appears once, in order, with its own text and its original number. Only markers are taken out.
@@ -24,8 +25,10 @@
 - Indentation makes headers inside brackets too, so a `case` is kept. A tab goes to the next multiple of 8 columns.
 - A blank line, a comment or a directive never ends a block. It belongs to the block of the statement after it.
 - An ellipsis is indented like the first code that it stands for. Inside a string or a comment it's `...`, whatever the syntax says.
-- A quote that isn't closed within its reach, like the one in "don't", is ordinary code.
+- A quote that isn't closed within its reach, like the one in "don't", is ordinary code. So is the same quote for the rest of that line, and likewise a slash once a regex has had no end.
+- A line that starts with `/>` ends a tag and isn't a regex, if a space, a comment or one of `)`, `}`, `,` and `;` follows.
 - In unbalanced text, a stray closer is passed over, and a bracket that's never closed lasts until an outer one closes, or the text ends.
 - A line with code and a region's marker is in that region. If taking the marker off would leave an escape at the end of the line, a space is left after it.
+- A comment whose opener is outside ASCII isn't a marker if it follows a word with no space.
 - A region with an unmatched marker is only an error if it's asked for.
 - Lines end with LF or CR LF, and an excerpt's always end with LF. Any other CR stays in its line's text, but one at the end is read as part of the line break. A byte order mark is dropped.

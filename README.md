@@ -52,7 +52,7 @@ demo/main.stet does the same for a file. Build it with `stet build demo/main.ste
 | `excerpt.rows` | Each has a `text`, a `first_line`, a `last_line` and a `role`: `:requested`, `:enclosing`, `:between` for a gap of one line, or `:omitted` for an ellipsis. |
 
 ## Markers
-A marker is a comment at the end of a line. It's removed, and so is its line if that has nothing else.
+A marker is a comment that's all on one line and ends it, or is followed only by other markers. It's removed, and so is its line if that has nothing else.
 
 | Marker | What it means |
 |-|-|
@@ -76,7 +76,7 @@ A header's first and last lines are kept, with its closing line, whenever one of
 The text can't always settle whether a line goes on with a header, so these rules do:
 - **A `{` that starts a line belongs to the statement that's level with it, unless that one has ended.** A statement ends at `;`, and at `,` or `}` too unless it's a header with more lines, such as bounds or initializers. So without semicolons, a block that stands alone brings the statement before it, as does a `{…}` after a `:` that ends a line. And a one-line header that ends in `}` isn't found. A `{` always stands alone among a tag's attributes or children, and after one of the syntax's `operators`, such as the `|` of JavaScript's `||`.
 - **A `{` at the end of an indented line belongs to the statement that's level with its `}`.** If the `{` is alone and indented, as in the GNU style, its body brings the header, but the header doesn't bring it.
-- **A `>` that starts a line or ends a tag closes the last open `<` in the same brackets.** A `<` with a space on each side is a comparison, and one that's still open at a `;` is forgotten. So `a<b` is taken for a bracket if a later line of its statement starts with `>`. Angle brackets never make a text unbalanced.
+- **A `>` that starts a line or ends a tag closes the last open `<` in the same brackets.** A `<` with a space on each side is a comparison unless a comment follows it, and one that's still open at a `;` is forgotten. So `a<b` is taken for a bracket if a later line of its statement starts with `>`. Angle brackets never make a text unbalanced.
 
 ## Syntaxes
 `languages` has `c` (and C++), `go`, `javascript` (and TypeScript), `json`, `python`, `rust` and `yaml`. `Syntax {}` goes by indentation alone. Or write your own, with the fields in inner/syntax.stet:
@@ -95,13 +95,26 @@ const lua = Syntax {
 The package reads delimiters, and doesn't parse. So it doesn't know here-documents, tells a regex from a division by what's before the slash, and counts the brackets in every branch of C's `#if`. Text that doesn't balance is still cut, with every requested line, and `unbalanced_line` says where it first goes wrong.
 
 ## What's proved
-These hold for every cut from a `Source`, in terms of the lines, markers and regions that it found in the text:
-- Every requested line that's more than a marker has exactly one row, with its own number and its text without markers. Rows are in order.
-- A line that has only markers is never shown. Every other line is shown or lies in an ellipsis's range, and two gaps are never next to each other.
-- A gap of one line is an ellipsis exactly when that line is hidden.
-- A header or closing line that was found for a requested line is kept, and so on for those lines in turn.
-- A cut fails exactly when a range isn't in the text, or a region is missing or has an unmatched marker.
+These hold for every text and syntax, however the text is read:
+- A row that isn't an ellipsis has the text of the line with its number. That line can only have lost its end, and only if it has one of the markers' words, such as `#region`. A space may be left there.
+- Every line in a requested range that has none of those words is shown.
+- Rows are in order, and two gaps are never next to each other.
+- `text()` is the rows' texts, each with a line feed.
 
-Reading the text is only tested. That means finding its lines, strings, comments, brackets, headers and markers, and so also that **balanced text gives a balanced excerpt that never starts inside a string or a comment**. So is finding the first, last and closing lines of a wrapped header. The tests compare excerpts with models on generated texts, wrapped headers among them, and cut jumbled ones too. It's also only tested that no more is kept than is needed, how an ellipsis is indented, and what `text()` and `numbered()` print. Some indexes are checked at run time.
+These hold in terms of the comments, strings, brackets, statements and regions that the package found in the text:
+- **Markers.** A line loses just the markers among the comments at its end, with the spaces around them, and no such marker is left. A line that has only markers is never shown.
+- **Requests.** Every requested line that's more than markers has exactly one row. A cut from a `Source` fails exactly when a range isn't in the text, or a region is missing or has an unmatched marker.
+- **Balance.** If `unbalanced_line` is none, each row starts inside the very brackets, strings and comments that the row before it ended in, and none is open before the first row or after the last. The lines that an ellipsis stands for leave the same ones open as they found. So the excerpt is balanced, and never starts or ends inside a string or a comment.
+- **Headers.** A statement that's requested or enclosing comes with every statement that it's indented under in the same brackets. Any other header or closing line that was found for a line is kept too, and so on for those lines in turn.
+- **No more than that.** A line is only kept as enclosing if a requested line needs it, directly or through others. One line only needs another that opens a bracket, string or comment around it, has the other end of one, is joined to it, is a header above it, or is level with it as a clause, block or closing line is. A blank line or a comment can also need the header of the code after it.
+- **Gaps.** Every line that's more than markers is shown or lies in an ellipsis's range. A gap of one line is an ellipsis exactly when that line is hidden. An ellipsis is a margin and then `...` inside a string or a comment, or else the syntax's own, which balances by itself.
+
+Checked at run time: that a line of only markers has no code and opens and closes nothing, which the proofs of balance and headers rely on, and some indexes.
+
+Only tested:
+- **Finding comments, strings, brackets and indentation,** and so whether the text is balanced. The proof of balance says nothing of a bracket that was missed, or of reading the excerpt afresh: that a line reads the same without its markers and the lines before it. Excerpts of jumbled texts, in the seven languages and in generated syntaxes, are judged by a second reader that shares no code with the package.
+- **Which clause, wrapped header or closing line belongs to a statement,** that joined lines stay together, and that a blank line or a comment brings its headers. Generated headers are compared with shapes that were marked by hand, with and without markers.
+- **What a marker means:** its name, which lines a region has, and which line it hides. These, the whole choice of rows and an ellipsis's indentation are compared with a model, in all seven languages.
+- Which syntaxes are refused, what an error says, and what `numbered()` prints.
 
 Reading a text takes time in proportion to its size, and each cut in proportion to its lines and those of the parts. A million lines (13 MB) take about 0.2 s and 260 MB.
