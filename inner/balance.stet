@@ -104,8 +104,10 @@ proof fn gap_is_balanced(needs: Needs, nesting: [List<Span>], kept: [Bool], star
   require every at in start..end { not kept[at] or nesting[at] == nesting[at + 1] }
   claim nesting[start] == nesting[end]
 
-  // Kept lines opened all that's open at either end, so the gap closed none of it, and opened none.
+  // Kept lines opened all that's open at its start, so the gap closed none of that.
   if start > 0 { spans_of_kept_line(needs, nesting, kept, start - 1) }
+
+  // They also opened all that's open at its end, so the gap left nothing open.
   if end < kept.size { spans_of_kept_line(needs, nesting, kept, end) }
   gap_only_opens(needs, nesting, kept, start, end)
 }
@@ -164,6 +166,7 @@ pub proof fn rows_are_balanced(rows: [Row], needs: Needs, nesting: [List<Span>],
   prove every i, row in rows {
     if not layout.is_kept(row) { nesting[row.first_line - 1] == nesting[row.last_line] }
   } by {
+    // Only neutral lines lie between this row and the kept one before it.
     rows_meet(rows, nesting, kept, i)
     rows_meet(rows, nesting, kept, i + 1)
     gap_is_balanced(needs, nesting, kept, end_before(rows, i), start_of(rows, i + 1, kept.size))

@@ -87,7 +87,6 @@ fn Outline.add_line(edit self, index: Size, line: Line, is_joined: Bool, syntax:
   }
 
   @headers.truncate(@headers.partition_point(header => header.depth <= line.lowest_depth))
-  prove every header in @headers { lasts_until(@lines, header.line, index + 1) }
   prove are_headers_at(@headers, @lines, index + 1)
 }
 
