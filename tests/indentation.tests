@@ -64,6 +64,10 @@ test "an escaped bracket isn't one" {
   expect excerpts.Source.new(`(\) \é)`, syntax).unbalanced_line is none
 }
 
+test "an escaped character is code, so its line can be a header" {
+  expect around_here("a\nb\n\\c\n  HERE", excerpts.Syntax { escape: `\` }) == "...\n\\c\n  HERE"
+}
+
 test "a directive doesn't end a block, or start one" {
   syntax = excerpts.Syntax { directive: "#" }
   expect around_here("f:\n#if\n  a\n#endif\n  HERE", syntax) == "f:\n  ...\n  HERE"

@@ -232,6 +232,8 @@ test "a header brings its block even if a label in it is indented less than the 
 
 test "a comment after a header's last angle bracket doesn't make it a comparison or a tag" {
   comment = each(" // #hide", " /* Why. */", "// Why.")
+  expect rows_for(2, "type A = B<{comment}\n  C extends\n  \{\}\n  D\n>;", javascript)
+    == "1, 2, 3, 4, 5"
   expect rows_for(1, "const sell = <{comment}\n  A,\n  B,\n>(a: A) => a;", javascript)
     == "1, (2-3), 4"
 
