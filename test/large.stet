@@ -25,6 +25,7 @@ fn main() {
 
   n = 200_000
   check("deep brackets", "(\n".repeat(n) + ")\n".repeat(n), [:lines(n, n)], 2 * n)
+  check("a wide margin", " ".repeat(n) + `{`.repeat(n) + "\n\}".repeat(n), [:lines(1, 1)], n + 1)
   check("stray closers", "(\n".repeat(n) + "]\n".repeat(n), [:lines(1, 1)], 2)
   check("a chain of clauses", "else\n".repeat(n), [:lines(n, n)], n)
   check("deep angle brackets", "a<\n".repeat(n) + ">\n".repeat(n), [:lines(1, 1)], 3)
