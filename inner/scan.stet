@@ -15,6 +15,7 @@ const tab_width = 8
 
 pub data Line {
   text: Str,
+  start: Size,  // The offset after its margin.
   indent: Int,
   depth: Size,              // How many spans are open where the line starts.
   lowest_depth: Size,       // How many of those are still open where it ends.
@@ -33,7 +34,7 @@ pub data Line {
 pub fn Line.has_code(self) -> Bool { @last_code is not none }
 
 pub fn Line.starts_with(self, word: Str?) -> Bool {
-  word is some(text) and is_at(@text.trim_start(), 0, text)
+  word is some(text) and is_at(@text, @start, text)
 }
 
 // The offsets of a comment that's all on one line, and isn't inside another.
@@ -132,6 +133,7 @@ fn Scanner.read_line(edit self, text: Str, syntax: Syntax, delimiters: Delimiter
 
   var line = Line {
     text,
+    start: text.size - text.trim_start().size,
     indent: indent_of(text, syntax),
     depth: @spans.size,
     lowest_depth: @spans.size,
