@@ -1,4 +1,4 @@
-import ./excerpts { Source }
+import ./excerpts { Source, cut }
 import ./tests/helpers { around_here }
 
 test "C" {
@@ -225,4 +225,11 @@ test "Python's lines can be joined" {
 test "a marker in one of YAML's strings is left alone" {
   line = each(`HERE: "a # #region b"`, `HERE: ['\', ' # #region b']`)
   expect around_here(line, yaml) == line
+}
+
+test "a setting named region that's commented out isn't a marker" {
+  (syntax, line) = each((yaml, "#region: us-east-1"), (python, `#region = "us-east-1"`))
+  text = "#region setup\na\n{line}\nb\n#endregion"
+  expect cut(text, syntax, [:lines(2, 4)]).text() == "a\n{line}\nb\n"
+  expect cut(text, syntax, [:region("setup")]).text() == "a\n{line}\nb\n"
 }
