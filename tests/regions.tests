@@ -75,6 +75,16 @@ test "what only looks like a marker is left alone" {
   expect source.cut([:lines(1, source.line_count())]).text() == "{line}\n"
 }
 
+type Symbol = u8 where '!' <= it <= '~'
+
+// It's written from the side of someone whose variable happens to have a marker's name.
+test "commenting code out never makes a marker of it" (symbol: Symbol) {
+  name = each("region", "endregion", "hide")
+  rest = each("{Char(symbol)}", "{Char(symbol)} a", " = {Char(symbol)}", "\t=a{Char(symbol)}")
+  line = each("", "  ", "x ") + "#{name}{rest}"
+  expect excerpts.cut(line, language, [:lines(1, 1)]).text() == "{line}\n"
+}
+
 test "regions can nest and overlap, and an end with no name ends the latest" {
   text = "#region a\n1\n#region b\n2\n#region c\n3\n#endregion b\n4\n#endregion\n5\n#endregion"
   expect region("a", text) == "1\n2\n3\n4\n5\n"
