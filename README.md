@@ -60,6 +60,8 @@ A marker is a comment that's all on one line and ends it, or is followed only by
 | `#endregion NAME` | Ends it. With no name, it ends the latest that's still open. |
 | `#hide` | Marks its line as hidden, or the next line if it's alone on its own. The caller can hide parts too. A hidden line is still shown if it's requested or encloses one that is. |
 
+Where the `#` also opens the comment, a setting that's commented out, such as `#region: eu` or `#region = "eu"`, isn't a marker.
+
 For another style, set a syntax's `markers`, as in `Markers { start: "[START", end: "[END", after_name: "]" }`.
 
 ## Wrapped headers
@@ -115,6 +117,6 @@ Only tested:
 - **Finding comments, strings, brackets and indentation,** and so whether the text is balanced. The proof of balance says nothing of a bracket that was missed, or of reading the excerpt afresh: that a line reads the same without its markers and the lines before it. Excerpts of jumbled texts, in the seven languages and in generated syntaxes, are judged by a second reader that shares no code with the package.
 - **Which clause, wrapped header or closing line belongs to a statement,** that joined lines stay together, and that a blank line or a comment brings its headers. Generated headers are compared with shapes that were marked by hand, with and without markers.
 - **What a marker means:** its name, which lines a region has, and which line it hides. These, the whole choice of rows and an ellipsis's indentation are compared with a model, in all seven languages.
-- Which syntaxes are refused, what an error says, and what `numbered()` prints.
+- Telling a marker from a setting that's commented out, which syntaxes are refused, what an error says, and what `numbered()` prints.
 
 Reading a text takes time in proportion to its size, and each cut in proportion to its lines and those of the parts. A million lines (13 MB) take about 0.2 s and 260 MB.

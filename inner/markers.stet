@@ -50,14 +50,13 @@ fn marker_in(text: Str, comment: Comment, markers: Markers) -> Marker? {
   }
 
   if lengthens_word(text, comment.start) { return none }
-  if parse(text[comment.body_start..comment.body_end].trim(), markers) is some(marker) {
-    return marker
-  }
+  body = text[comment.body_start..comment.body_end].trim()
+  if parse(body, markers, may_be_code: false) is some(marker) { return marker }
 
   // The comment's opener may begin the marker, as in Python's "#region". But that mustn't cut the
   // end off an address such as "docs#region".
   if text.get(comment.start - 1) is some(byte) and not byte.is_space() { return none }
-  parse(text[comment.start..comment.body_end].trim(), markers)
+  parse(text[comment.start..comment.body_end].trim(), markers, may_be_code: true)
 }
 
 // An opener outside ASCII is taken for a letter of the word before it. Without the comment, that
@@ -66,14 +65,14 @@ fn lengthens_word(text: [u8], start: Size) -> Bool {
   text.get(start) is some(128..=255) and text.get(start - 1) is some(byte) and is_word_byte(byte)
 }
 
-fn parse(text: Str, markers: Markers) -> Marker? {
-  claim (result is not none) == says_marker(text, markers)
+fn parse(text: Str, markers: Markers, may_be_code: Bool) -> Marker? {
+  claim (result is not none) == says_marker(text, markers, may_be_code)
 
   if text == markers.hide { return :hide }
 
   // If one word begins the other, the longer is meant.
-  start = name_after(markers.start, text, markers)
-  end = name_after(markers.end, text, markers)
+  start = name_after(markers.start, text, markers, may_be_code)
+  end = name_after(markers.end, text, markers, may_be_code)
   if end is some(name) and (start is none or markers.end.size > markers.start.size) {
     return :end(name)
   }
@@ -81,14 +80,24 @@ fn parse(text: Str, markers: Markers) -> Marker? {
   :start(try start)
 }
 
-fn name_after(word: Str, text: Str, markers: Markers) -> Str? {
+fn name_after(word: Str, text: Str, markers: Markers, may_be_code: Bool) -> Str? {
   from text
-  claim (result is not none) == says_name(text, word, markers)
+  claim (result is not none) == says_name(text, word, markers, may_be_code)
 
   if not is_at(text, 0, word) { return none }
   spec rest = text.trim_prefix(word)
   proof utf8_match(rest, markers.after_name, rest.size - markers.after_name.size)
-  (try text.trim_prefix(word).strip_suffix(markers.after_name)).trim()
+  name = try text.trim_prefix(word).strip_suffix(markers.after_name)
+  if may_be_code and goes_on_as_code(word, name) { none } else { name.trim() }
+}
+
+// "#region: eu" and "#region = eu" are settings that have been commented out. A banner such as
+// "#region == Setup ==" isn't.
+fn goes_on_as_code(word: [u8], rest: [u8]) -> Bool {
+  next = rest.first() else return false
+  if not next.is_space() and word.last() is some(last) and is_word_byte(last) { return true }
+  name = rest.trim_start()
+  name.starts_with("=") and not name.starts_with("==")
 }
 
 // The claims are written in terms of these definitions.
@@ -128,23 +137,31 @@ spec fn is_marker(text: [u8], comment: Comment, markers: Markers) -> Bool {
     return false
   }
 
-  says_between(text, comment.body_start, comment.body_end, markers)
+  says_between(text, comment.body_start, comment.body_end, markers, may_be_code: false)
     or (text.get(comment.start - 1) else ' ').is_space()
-      and says_between(text, comment.start, comment.body_end, markers)
+      and says_between(text, comment.start, comment.body_end, markers, may_be_code: true)
 }
 
-spec fn says_between(text: [u8], start: Int, end: Int, markers: Markers) -> Bool {
-  0 <= start <= end <= text.size and says_marker(text[start..end].trim(), markers)
+spec fn says_between(
+  text: [u8],
+  start: Int,
+  end: Int,
+  markers: Markers,
+  may_be_code: Bool,
+) -> Bool {
+  0 <= start <= end <= text.size and says_marker(text[start..end].trim(), markers, may_be_code)
 }
 
-spec fn says_marker(said: [u8], markers: Markers) -> Bool {
+spec fn says_marker(said: [u8], markers: Markers, may_be_code: Bool) -> Bool {
   said == markers.hide
-    or says_name(said, markers.start, markers)
-    or says_name(said, markers.end, markers)
+    or says_name(said, markers.start, markers, may_be_code)
+    or says_name(said, markers.end, markers, may_be_code)
 }
 
-spec fn says_name(said: [u8], word: [u8], markers: Markers) -> Bool {
-  stands_at(said, 0, word) and said[word.size..].ends_with(markers.after_name)
+spec fn says_name(said: [u8], word: [u8], markers: Markers, may_be_code: Bool) -> Bool {
+  stands_at(said, 0, word)
+    and said[word.size..].strip_suffix(markers.after_name) is some(name)
+    and not (may_be_code and goes_on_as_code(word, name))
 }
 
 pub spec fn has_marker_word(text: [u8], markers: Markers) -> Bool {
@@ -157,7 +174,9 @@ pub spec fn is_start_of(text: [u8], whole: [u8]) -> Bool {
 }
 
 proof fn has_what_it_says(text: [u8], start: Int, end: Int, markers: Markers) {
-  claim if says_between(text, start, end, markers) { has_marker_word(text, markers) }
+  claim every may_be_code: Bool {
+    if says_between(text, start, end, markers, may_be_code) { has_marker_word(text, markers) }
+  }
 
   if not 0 <= start <= end <= text.size { return }
   said = text[start..end].trim()

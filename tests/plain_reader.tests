@@ -248,8 +248,16 @@ fn Reader.is_marker(self, text: Str, comment: Comment) -> Bool {
   }
 
   stands_apart = comment.start == 0 or text[comment.start - 1].is_space()
+  whole = "{comment.opener}{comment.body}"
   @says_marker(comment.body.trim())
-    or (stands_apart and @says_marker("{comment.opener}{comment.body}".trim()))
+    or (stands_apart and @says_marker(whole.trim()) and not is_setting(whole.trim()))
+}
+
+// Only the usual markers start with a comment's opener in these tests.
+fn is_setting(said: Str) -> Bool {
+  rest = said.trim_prefix("#region").trim_prefix("#endregion")
+  first = rest.words().first() else return false
+  rest != said and (rest.starts_with(first) or (first.starts_with("=") and first.get(1) != '='))
 }
 
 fn Reader.says_marker(self, said: Str) -> Bool {

@@ -20,6 +20,11 @@ test "a marker can be in any kind of comment, and its name can have spaces" {
   expect region("a b", "{start}\nx\n#endregion\n") == "x\n"
 }
 
+test "a name may start with a symbol, unless the comment could be code" {
+  (start, name) = each(("#region == a ==", "== a =="), ("#region -a", "-a"), ("// #region:a", ":a"))
+  expect region(name, "{start}\nx\n#endregion\n") == "x\n"
+}
+
 test "a marker after code is taken off, and that line is in the region" {
   expect region("a", "1\n2\nx  // #region a\ny /* why */ /* #endregion */ // #region b\n3\n4")
     == "...\nx\ny /* why */\n...\n"

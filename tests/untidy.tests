@@ -90,6 +90,9 @@ const remarks: List<Text> = [
   "hide",
   " #hide it",
   "region a",
+  "region: a",
+  "endregion = a",
+  "region == a",
   " #region a ",
   "\t#endregion",
   " #regions",
