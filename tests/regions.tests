@@ -49,9 +49,10 @@ test "a marker is taken off any kind of line that ends in code" {
   expect region("a", "{before}{line}{marker}{after}\n#endregion") == "{before}{line}{after}\n"
 }
 
-test "a line with only a marker is dropped, even if an escape joins it to the line before" {
+test "a line with only a marker is left empty, if an escape joins it to the line before" {
   syntax = Syntax { ..language, escape: `\` }
-  expect excerpts.cut("a \\\n// #hide\nb", syntax, [:lines(1, 3)]).text() == "a \\\nb\n"
+  expect excerpts.cut("a \\\n// #hide\nb", syntax, [:lines(1, 3)]).text() == "a \\\n\nb\n"
+  expect excerpts.cut("a \\\n// #hide\nb", syntax, [:lines(1, 1)]).text() == "a \\\n\n...\n"
 }
 
 test "taking a marker off doesn't make a delimiter of a word, or unmake a string" {
