@@ -114,6 +114,9 @@ pub type Source {
   claim @scanned.size == @lines.size
   claim every at, line in @lines { not (line.is_marker and @scanned[at].has_code()) }
   claim every at in 0..@lines.size { headers.leads_to_headers(@needs, @scanned, at) }
+  claim every at in 1..@lines.size {
+    if @scanned[at - 1].runs_on { @needs.has(at - 1, at) and not @lines[at].is_marker }
+  }
 
 pub fn Source.new(text: Str, syntax: Syntax) -> Source fails SyntaxError {
   // The lines are the text's own, in order, and one with no marker's word in it is left alone.
@@ -239,6 +242,13 @@ pub fn Source.cut(self, parts: [Part], hidden: [Part] = []) -> Excerpt fails Par
           keeps(result.rows, header + 1)
         }
       }
+    }
+  }
+
+  // A kept line whose break is escaped is never joined to any line but its own next one.
+  claim if succeeds {
+    every at in 1..@lines.size {
+      if keeps(result.rows, at) and @scanned[at - 1].runs_on { keeps(result.rows, at + 1) }
     }
   }
 

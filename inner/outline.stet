@@ -37,12 +37,14 @@ type Outline {
 pub fn needs_of(lines: [Line], syntax: Syntax) -> Needs {
   claim every at, line in lines { ties(result, at, line) }
   claim every at in 0..lines.size { leads_to_headers(result, lines, at) }
+  claim every at in 1..lines.size { not lines[at - 1].runs_on or result.has(at - 1, at) }
   claim have_reasons(result, lines, syntax)
 
   var outline = Outline { needs: Needs.new(lines.size), lines: proof_only(lines) }
   for index, line in lines {
     invariant every at in 0..index { ties(outline.needs, at, lines[at]) }
     invariant every at in 0..index { leads_to_headers(outline.needs, lines, at) }
+    invariant every at in 1..index { not lines[at - 1].runs_on or outline.needs.has(at - 1, at) }
     invariant identical(outline.lines, lines) and outline.has_reached(index, syntax)
 
     is_joined = lines.get(index - 1) is some(previous) and previous.runs_on
