@@ -2,7 +2,6 @@
 
 ## Open questions
 - **Should a wrapped Go header, such as `if a &&` with `b {` under it, bring its closing line when only its first line is asked for?** C, Rust and JavaScript do, since they have a `block_opener`. Go has none, and no change was asked for, so it doesn't.
-- **Should a line of only markers leave an empty line, if an escape joins it to the line before?** It's dropped like any other, so after a C macro's last `\`, the excerpt's next row looks joined to the macro. Brackets still balance.
 
 ## Rules that must always hold
 1. Every line that I ask for appears once, in order, with its own text and its original number. Only markers are taken out.
@@ -14,7 +13,7 @@
 
 ## Other rules
 - The lines before an excerpt's first line and after its last are gaps too. So are several blank lines. Asking for no lines gives one gap.
-- A line that's only a marker doesn't count toward a gap's size.
+- A line that's dropped for being only a marker doesn't count toward a gap's size.
 - A hidden line is still shown if it's requested, or encloses a line that is.
 - A long string or comment is like a pair of brackets: its first and last lines are kept, and a gap may fall between them.
 - A requested header brings its closing line, but not its body.

@@ -52,7 +52,7 @@ demo/main.stet does the same for a file. Build it with `stet build demo/main.ste
 | `excerpt.rows` | Each has a `text`, a `first_line`, a `last_line` and a `role`: `:requested`, `:enclosing`, `:between` for a gap of one line, or `:omitted` for an ellipsis. |
 
 ## Markers
-A marker is a comment that's all on one line and ends it, or is followed only by other markers. It's removed, and so is its line if that has nothing else.
+A marker is a comment that's all on one line and ends it, or is followed only by other markers. It's removed, and so is its line if that has nothing else. But a line that an escape joins to the one before is left empty, so that the next row isn't joined instead.
 
 | Marker | What it means |
 |-|-|
@@ -104,7 +104,8 @@ These hold for every text and syntax, however the text is read:
 - `text()` is the rows' texts, each with a line feed.
 
 These hold in terms of the comments, strings, brackets, statements and regions that the package found in the text:
-- **Markers.** A line loses just the markers among the comments at its end, with the spaces around them, and no such marker is left. A line that has only markers is never shown.
+- **Markers.** A line loses just the markers among the comments at its end, with the spaces around them, and no such marker is left. A line that has only markers is never shown, unless it's joined to the one before.
+- **Joined lines.** A requested or enclosing line whose break is escaped comes with the text's next line.
 - **Requests.** Every requested line that's more than markers has exactly one row. A cut from a `Source` fails exactly when a range isn't in the text, or a region is missing or has an unmatched marker.
 - **Balance.** If `unbalanced_line` is none, each row starts inside the very brackets, strings and comments that the row before it ended in, and none is open before the first row or after the last. The lines that an ellipsis stands for leave the same ones open as they found. So the excerpt is balanced, and never starts or ends inside a string or a comment.
 - **Headers.** A statement that's requested or enclosing comes with every statement that it's indented under in the same brackets. Any other header or closing line that was found for a line is kept too, and so on for those lines in turn.
@@ -115,7 +116,7 @@ Checked at run time: that a line of only markers has no code and opens and close
 
 Only tested:
 - **Finding comments, strings, brackets and indentation,** and so whether the text is balanced. The proof of balance says nothing of a bracket that was missed, or of reading the excerpt afresh: that a line reads the same without its markers and the lines before it. Excerpts of jumbled texts, in the seven languages and in generated syntaxes, are judged by a second reader that shares no code with the package.
-- **Which clause, wrapped header or closing line belongs to a statement,** that joined lines stay together, and that a blank line or a comment brings its headers. Generated headers are compared with shapes that were marked by hand, with and without markers.
+- **Which clause, wrapped header or closing line belongs to a statement,** that a joined line brings the one before it, and that a blank line or a comment brings its headers. Generated headers are compared with shapes that were marked by hand, with and without markers.
 - **What a marker means:** its name, which lines a region has, and which line it hides. These, the whole choice of rows and an ellipsis's indentation are compared with a model, in all seven languages.
 - Telling a marker from a setting that's commented out, which syntaxes are refused, what an error says, and what `numbered()` prints.
 

@@ -128,7 +128,7 @@ pub fn Source.new(text: Str, syntax: Syntax) -> Source fails SyntaxError {
   // Each has lost just the markers among the comments that were found at its end.
   claim if succeeds {
     scan.scan(text, syntax) returns scanned
-      and every at, line in result.lines { is_unmarked(line, scanned.lines[at], syntax) }
+      and every at, line in result.lines { is_unmarked(line, scanned.lines, at, syntax) }
   }
 
   // The spans and statements that a cut's claims speak of are those that were found in the text.
@@ -161,21 +161,23 @@ pub fn Source.new(text: Str, syntax: Syntax) -> Source fails SyntaxError {
       }
     }
 
-    is_marker = unmarked.is_empty() and not found.is_empty()
-    if is_marker and (line.has_code() or not scanned.is_neutral(index)) {
+    has_only_markers = unmarked.is_empty() and not found.is_empty()
+    if has_only_markers and (line.has_code() or not scanned.is_neutral(index)) {
       panic("a line of comments has no code, and opens and closes nothing")
     }
 
     lines.push(layout.Line {
       text: unmarked,
-      is_marker,
+
+      // A line that's joined to the one before is left empty, or the next row would be joined.
+      is_marker: has_only_markers and not scan.is_joined(scanned.lines, index),
       is_hidden,
       has_code: line.has_code(),
       starts_in_text: line.starts_in_text,
     })
 
     // A marker that's alone on its line hides the next one.
-    if not is_marker { is_hidden = false }
+    if not has_only_markers { is_hidden = false }
   }
 
   needs = outline.needs_of(scanned.lines, syntax)
@@ -351,10 +353,11 @@ spec fn is_own_line(line: layout.Line, original: [u8], syntax: Syntax) -> Bool {
     and (not line.is_marker or markers.has_marker_word(original, syntax.markers))
 }
 
-spec fn is_unmarked(line: layout.Line, scanned: scan.Line, syntax: Syntax) -> Bool {
-  any count in 0..=scanned.comments.size {
-    markers.is_unmarked(line.text, count, scanned, syntax.markers)
-      and line.is_marker == (count > 0 and line.text.is_empty())
+spec fn is_unmarked(line: layout.Line, scanned: [scan.Line], at: Int, syntax: Syntax) -> Bool {
+  0 <= at < scanned.size and any count in 0..=scanned[at].comments.size {
+    markers.is_unmarked(line.text, count, scanned[at], syntax.markers)
+      and line.is_marker
+        == (count > 0 and line.text.is_empty() and not (at > 0 and scanned[at - 1].runs_on))
   }
 }
 

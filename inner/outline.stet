@@ -47,7 +47,7 @@ pub fn needs_of(lines: [Line], syntax: Syntax) -> Needs {
     invariant every at in 1..index { not lines[at - 1].runs_on or outline.needs.has(at - 1, at) }
     invariant identical(outline.lines, lines) and outline.has_reached(index, syntax)
 
-    is_joined = lines.get(index - 1) is some(previous) and previous.runs_on
+    is_joined = scan.is_joined(lines, index)
     if is_joined { outline.needs.add_both(index, index - 1) }
     if opening_of_block(line, lines, syntax) is some(opening) {
       outline.end_block(index, line, opening)

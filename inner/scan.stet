@@ -37,6 +37,11 @@ pub fn Line.starts_with(self, word: Str?) -> Bool {
   word is some(text) and is_at(@text, @start, text)
 }
 
+// Says whether an escape joins this line to the one before.
+pub fn is_joined(lines: [Line], index: Size) -> Bool {
+  lines.get(index - 1) is some(previous) and previous.runs_on
+}
+
 // The offsets of a comment that's all on one line, and isn't inside another.
 pub data Comment { start: Size, body_start: Size, body_end: Size, end: Size }
 

@@ -9,7 +9,7 @@ pub type Kind = bracket(Text) | comment(BlockComment) | string(Quote)
 // A bracket, a comment or a string that's open. A bracket is known by its closer.
 pub data Open { kind: Kind, line: Int }
 
-// `open` is what's open where the line starts, and `unmarked` is none if it has only markers.
+// `open` is what's open where the line starts, and `unmarked` is none if the line is dropped.
 pub data Line { open: List<Open>, unmarked: Text?, marker_count: Size }
 
 // flaws has each line with a delimiter that has no partner.
@@ -65,6 +65,7 @@ fn tokens_of(syntax: Syntax) -> List<(Text, Token)> {
 fn Reader.read_line(edit self, number: Int, whole: Str) -> Line {
   text = whole.trim_end_chars("\r")
   open = copy @open
+  is_joined = @runs_on
   self = Reader { syntax: @syntax, tokens: @tokens, open, flaws: @flaws, number }
   var at = 0
   while at < text.size {
@@ -80,7 +81,7 @@ fn Reader.read_line(edit self, number: Int, whole: Str) -> Line {
   }
 
   (unmarked, marker_count) = @without_markers(whole)
-  Line { open, unmarked, marker_count }
+  Line { open, unmarked: if is_joined { unmarked else "" } else { unmarked }, marker_count }
 }
 
 fn Reader.innermost(self) -> Kind? { @open.last()?.kind }
@@ -110,7 +111,10 @@ fn Reader.read_code(edit self, text: Str, at: Int) -> Int {
       @comments.push(Comment { start: at, opener: word, body: text[after..], end: text.size })
       return text.size
     }
-    :escape => return after + 1
+    :escape => {
+      @runs_on = after == text.size
+      return after + 1
+    }
     :slash => if expects_value(text, at) and not @has_endless_regex {
       if end_of_regex(text, after) is some(end) { return end }
       @has_endless_regex = true
