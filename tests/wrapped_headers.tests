@@ -1,5 +1,5 @@
 import excerpts { Source, Syntax }
-import ../languages { c, javascript, rust }
+import ../languages { c, go, javascript, rust }
 import ./helpers { around_here, rows_for }
 
 test "a header brings the block on the line after it" {
@@ -252,4 +252,19 @@ test "words after any kind of tag aren't a header for a block" {
 
 test "a block stands alone after the block of a wrapped header" {
   expect rows_for(1, "if (a)\n  try \{\n\}\n\{\n\}", c) == "1, 2, 3, (4-5)"
+}
+
+test "a line of a wrapped Go header brings the header's closing line" {
+  text = `
+    if a &&
+        b &&
+        c &&
+        d {
+        one()
+        two()
+    }
+    `
+
+  expect rows_for(1, text, go) == "1, (2-3), 4, (5-6), 7"
+  expect rows_for(2, text, go) == "1, 2, 3, 4, (5-6), 7"
 }
