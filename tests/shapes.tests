@@ -148,6 +148,49 @@ const rust = common + shapes(:code, `
   * }
   `)
 
+// No statement here ends in a semicolon, so nothing tells where a block stands alone.
+const go = shapes(:code, `
+  * one()
+  ---
+  * total = a +
+      b
+  ---
+  * {
+      $code
+  * }
+  ---
+  * if a &&
+      b &&
+  *   c {
+      $code
+  * }
+  ---
+  * if a {
+      $code
+  * } else if b ||
+      c ||
+  *   d {
+      $code
+  * }
+  ---
+  * for a := first();
+      a < b;
+  *   a++ {
+      $code
+  * }
+  ---
+  * func sell(a int,
+      b int,
+  *   c int) {
+      $code
+  * }
+  ---
+  * rows = []Row{
+      $items
+  * }
+  `)
+  + common.filter(shape => shape.place is :items)
+
 const javascript = common + typescript + values + tags + attributes + children + elements
 
 const typescript = shapes(:code, `
@@ -392,6 +435,10 @@ fn check_each_line(choices: [Shape], syntax: Syntax, seed: u32) {
 
 test "a line of C brings the ends of each header around it, and nothing else" (seed: u32) {
   check_each_line(c, languages.c, seed)
+}
+
+test "a line of Go brings the ends of each header around it, and nothing else" (seed: u32) {
+  check_each_line(go, languages.go, seed)
 }
 
 test "a line of Rust brings the ends of each header around it, and nothing else" (seed: u32) {
