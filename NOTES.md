@@ -1,7 +1,6 @@
 # Notes
 
 ## Open questions
-- **Should a wrapped Go header, such as `if a &&` with `b {` under it, bring its closing line when only its first line is asked for?** C, Rust and JavaScript do, since they have a `block_opener`. Go has none, and no change was asked for, so it doesn't.
 
 ## Rules that must always hold
 1. Every line that I ask for appears once, in order, with its own text and its original number. Only markers are taken out.

@@ -27,7 +27,12 @@ pub const c: Syntax = Syntax {
   directive: "#",
 }
 
-pub const go: Syntax = Syntax { ..like_c, quotes: [double_quote, character, raw("`", "`")] }
+pub const go: Syntax = Syntax {
+  ..like_c,
+  quotes: [double_quote, character, raw("`", "`")],
+  block_opener: `{`,
+  ends_at_line_breaks: true,
+}
 
 // JavaScript and TypeScript.
 pub const javascript: Syntax = Syntax {

@@ -153,7 +153,7 @@ fn Outline.link(self, line: Line, sibling: Header, syntax: Syntax) -> Link? {
 // After a finished statement or an item of a list, a block stands alone. But a header's later lines
 // may end in the same way, as Rust's bounds and C++'s initializers do.
 fn Outline.awaits_block(self, sibling: Header, syntax: Syntax) -> Bool {
-  if sibling.is_markup { return false }
+  if sibling.is_markup or syntax.ends_at_line_breaks { return false }
   has_indented_lines = @headers.last()?.line != sibling.line
   match @last_code {
     some(';') => false

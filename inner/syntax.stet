@@ -20,17 +20,19 @@ pub data Syntax {
   // In code, this makes the next character an ordinary one, or joins the next line to its own.
   escape: Text? = none,
 
-  // The next six are looked for at the start of a line. A clause, such as "else", carries on the
-  // last statement at its indentation, and an ending, such as "fi", is that statement's closing
-  // line.
+  // These words and openers are looked for at the start of a line. A clause, such as "else",
+  // carries on the last statement at its indentation, and an ending, such as "fi", is that
+  // statement's closing line.
   clauses: List<Text> = [],
   endings: List<Text> = [],
 
   // A word that carries on the header itself, as Rust's "where" does, and has no body of its own.
   continuations: List<Text> = [],
 
-  // A bracket that may be on the line after its header, as "{" is in some styles of C.
+  // The bracket that opens a header's body. It may be on the line after its header, as "{" is in
+  // some styles of C, unless a line break would end the statement there, as it does in Go.
   block_opener: Text? = none,
+  ends_at_line_breaks: Bool = false,
 
   // A line that starts with this, like C's "#if", is indented as freely as a comment.
   directive: Text? = none,
