@@ -268,3 +268,16 @@ test "a line of a wrapped Go header brings the header's closing line" {
   expect rows_for(1, text, go) == "1, (2-3), 4, (5-6), 7"
   expect rows_for(2, text, go) == "1, 2, 3, 4, (5-6), 7"
 }
+
+test "a header keeps its name when its next line is level with it" {
+  (syntax, first, next) = each(
+    (c, "class Shop", ": public Till"),
+    (c, "Shop::Shop()", `: till{1}`),
+    (javascript, "class Shop", "extends Till"),
+    (rust, "fn sell()", "-> Sale"),
+  )
+
+  text = "a;\nb;\n{first}\n{next}\n\{\n  c;\n  d;\n  e;\n\}"
+  expect rows_for(6, text, syntax) == "(1-2), 3, 4, 5, 6, (7-8), 9"
+  expect rows_for(3, text, syntax) == "(1-2), 3, 4, 5, (6-8), 9"
+}
