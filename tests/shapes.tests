@@ -9,7 +9,7 @@ import ../languages
 // In a shape, a line that starts with "*" is kept whenever any of the shape's lines is, and no
 // other is kept unless it's asked for. A line such as "$items" stands for a few shapes of that
 // place.
-type Place = code | values | items | attributes | children | elements
+type Place = code | keys | values | items | attributes | children | elements
 data Shape { place: Place, lines: Text }
 
 // Each text has its shapes one after another, with a line of dashes between them.
@@ -68,6 +68,28 @@ const c = common + shapes(:code, `
       $code
   * }
   ---
+  * class Shop
+  * : public Till,
+      public Door
+  * {
+      $code
+  * };
+  ---
+  * Shop::Shop(Till till)
+  * noexcept(true)
+  * : till{till}
+  * {
+      $code
+  * }
+  ---
+  * auto sell(A a)
+  * -> Sale
+  * requires Item<A> {
+      $code
+  * }
+  ---
+  * ::shop::open();
+  ---
   * class Shop :
       public Till,
   *   public Door {
@@ -97,6 +119,13 @@ const rust = common + shapes(:code, `
   ---
   * impl<A> Shop<A>
   * where A: Copy,
+  * {
+      $code
+  * }
+  ---
+  * fn sell<A>(a: A)
+  * -> Sale
+  * where A: Copy
   * {
       $code
   * }
@@ -191,7 +220,7 @@ const go = shapes(:code, `
   `)
   + common.filter(shape => shape.place is :items)
 
-const javascript = common + typescript + values + tags + attributes + children + elements
+const javascript = common + typescript + keys + values + tags + attributes + children + elements
 
 const typescript = shapes(:code, `
   * class Shop
@@ -200,6 +229,16 @@ const typescript = shapes(:code, `
   * {
       $code
   * }
+  ---
+  * class Shop
+  * extends Till<A>
+  * implements Door<A> {
+      $code
+  * }
+  ---
+  * options = {
+      $keys
+  * };
   ---
   * sell = function <A>(a: A): Sale<A>
   * { // Why.
@@ -240,6 +279,14 @@ const typescript = shapes(:code, `
   * ) => {
       $code
   * };
+  `)
+
+const keys = shapes(:keys, `
+  * root: true,
+  ---
+  * extends: [
+      $items
+  * ],
   `)
 
 const values = shapes(:values, `
