@@ -73,7 +73,7 @@ A header's first and last lines are kept, with its closing line, whenever one of
 | In angle brackets, as in `Result<` … `> {` | `has_type_parameters` | `c`, `javascript`, `rust` |
 | As a tag, from `<Dialog` to `>` or `/>` | `has_tags`, and `endings: ["</"]` for its closing line | `javascript` |
 | With its `{` on a later line | `block_opener` | `c`, `go`, `javascript`, `rust` |
-| With a word such as `where` level with it | `continuations` | `rust` |
+| With a word such as `where`, `extends` or `:` level with it | `continuations` | `c`, `javascript`, `rust` |
 
 The text can't always settle whether a line goes on with a header, so these rules do:
 - **A `{` that starts a line belongs to the statement that's level with it, unless that one has ended.** A statement ends at `;`, and at `,` or `}` too unless it's a header with more lines, such as bounds or initializers. So without semicolons, a block that stands alone brings the statement before it, as does a `{…}` after a `:` that ends a line. And a one-line header that ends in `}` isn't found. A `{` always stands alone if the syntax `ends_at_line_breaks`, as Go's does, among a tag's attributes or children, and after one of the syntax's `operators`, such as the `|` of JavaScript's `||`.

@@ -23,6 +23,7 @@ pub const c: Syntax = Syntax {
   has_type_parameters: true,
   escape: `\`,
   clauses: ["else", "catch"],
+  continuations: [":", "->", "noexcept", "requires"],
   block_opener: `{`,
   directive: "#",
 }
@@ -47,6 +48,7 @@ pub const javascript: Syntax = Syntax {
   has_tags: true,
   clauses: ["else", "catch", "finally"],
   endings: ["</"],
+  continuations: ["extends", "implements"],
   block_opener: `{`,
   operators: "|&?",
 }
@@ -74,7 +76,7 @@ pub const rust: Syntax = Syntax {
   quotes: rust_quotes(),
   has_type_parameters: true,
   clauses: ["else"],
-  continuations: ["where"],
+  continuations: ["->", "where"],
   block_opener: `{`,
 }
 

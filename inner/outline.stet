@@ -13,10 +13,11 @@ type Header {
   line: Size,
   depth: Size,
   indent: Int,
-  first_clause: Size,       // The line of the "if" for an "else", and otherwise its own.
-  first_line: Size,         // The line of the "fn" for a "where", and otherwise its own.
-  is_item: Bool,            // It's in a list, so a comma ends it.
-  is_markup: Bool,          // It's a tag, an attribute or a tag's child, so no block is its body.
+  first_clause: Size,  // The line of the "if" for an "else", and otherwise its own.
+  first_line: Size,    // The line of the "fn" for a "where", and otherwise its own.
+  is_item: Bool,       // It's in a list, so a comma ends it.
+  is_markup: Bool,     // It's a tag, an attribute or a tag's child, so no block is its body.
+  has_continuation_word: Bool,
   has_ended: Bool = false,  // A block that opened on one of its later lines has closed.
 }
 
@@ -110,6 +111,7 @@ fn Outline.add_statement(edit self, index: Size, line: Line, syntax: Syntax) {
     first_line: index,
     is_item: @last_code is some('(' | '[' | '<' | ','),
     is_markup: @is_markup(line),
+    has_continuation_word: starts_with_any(line, syntax.continuations),
   }
 
   if @sibling_of(line) is some(sibling) and @link(line, sibling, syntax) is some(link) {
@@ -144,10 +146,16 @@ fn Outline.is_markup(self, line: Line) -> Bool {
 fn Outline.link(self, line: Line, sibling: Header, syntax: Syntax) -> Link? {
   if starts_with_any(line, syntax.endings) { return :ending }
   if starts_with_any(line, syntax.clauses) { return :clause }
-  if starts_with_any(line, syntax.continuations) { return :continuation }
+  if starts_with_any(line, syntax.continuations) and @may_go_on(sibling) { return :continuation }
   if line.finishes is some(opening) and sibling.line <= opening { return :angle }
   if line.starts_with(syntax.block_opener) and @awaits_block(sibling, syntax) { return :block }
   none
+}
+
+// If "extends" is indented under a header, the "implements" below it is part of that header too.
+fn Outline.may_go_on(self, sibling: Header) -> Bool {
+  is_indented_part = sibling.has_continuation_word and not sibling.is_continuation()
+  not (sibling.is_markup or is_indented_part or @last_code is some(';' | ',' | '}'))
 }
 
 // After a finished statement or an item of a list, a block stands alone. But a header's later lines
@@ -158,7 +166,7 @@ fn Outline.awaits_block(self, sibling: Header, syntax: Syntax) -> Bool {
   match @last_code {
     some(';') => false
     some(',') => sibling.is_continuation() or (has_indented_lines and not sibling.is_item)
-    some('}') => has_indented_lines and not sibling.has_ended
+    some('}') => (sibling.is_continuation() or has_indented_lines) and not sibling.has_ended
     some(byte) => not syntax.operators.bytes.has(byte)
     none => true
   }

@@ -27,6 +27,7 @@ pub data Syntax {
   endings: List<Text> = [],
 
   // A word that carries on the header itself, as Rust's "where" does, and has no body of its own.
+  // It doesn't count after a line that ends in ";", "," or "}".
   continuations: List<Text> = [],
 
   // The bracket that opens a header's body. It may be on the line after its header, as "{" is in
