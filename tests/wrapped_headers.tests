@@ -281,3 +281,8 @@ test "a header keeps its name when its next line is level with it" {
   expect rows_for(6, text, syntax) == "(1-2), 3, 4, 5, 6, (7-8), 9"
   expect rows_for(3, text, syntax) == "(1-2), 3, 4, 5, (6-8), 9"
 }
+
+test "a comment at the start of a line doesn't part it from its header" {
+  expect rows_for(5, "a;\nb;\nvoid sell()\n/* const */ \{\n  c;\n\}", c) == "(1-2), 3, 4, 5, 6"
+  expect rows_for(5, "if (a) \{\n  b;\n  c;\n\}\n/* Why. */ else d;", c) == "1, (2-3), 4, 5"
+}
