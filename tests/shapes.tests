@@ -1,6 +1,6 @@
 // Nests headers as formatters write them, among lines that only look like part of one, and asks for
-// each line in turn. What has to be kept is marked by hand in each shape, and markers mustn't
-// change it.
+// each line in turn. What has to be kept is marked by hand in each shape, and markers and other
+// comments mustn't change it.
 
 import excerpts { Source, Syntax }
 import random
@@ -414,7 +414,7 @@ data Line { text: Text, around: List<Size>, marker: Text = "" }
 // `frames` has the starred lines of each shape that's been written.
 type Writer {
   rng: random.Rng,
-  has_markers: Bool,
+  has_comments: Bool,
   lines: List<Line> = [],
   frames: List<List<Size>> = [],
 }
@@ -437,17 +437,27 @@ fn Writer.fill(edit self, choices: [Shape], place: Place, margin: Str, outer: [S
         continue
       }
 
-      if @has_markers and @rng.below(4) == 0 {
+      if @has_comments and @rng.below(4) == 0 {
         @lines.push(Line { text: "", around, marker: @any_marker() })
       }
 
       if line.starts_with("*") { @frames[number].push(@lines.size) }
       has_marker =
-        @has_markers and not line.is_empty() and not line.contains("//") and @rng.below(2) == 0
+        @has_comments and not line.is_empty() and not line.contains("//") and @rng.below(2) == 0
       marker = if has_marker { @any_marker() } else { "" }
-      @lines.push(Line { text: margin + line[min(2, line.size)..], around, marker })
+      @lines.push(Line { text: margin + @commented(line[min(2, line.size)..]), around, marker })
     }
   }
+}
+
+// May put a comment between a line's margin and its code.
+fn Writer.commented(edit self, line: Str) -> Text {
+  code = line.trim_start()
+  if not @has_comments or code.is_empty() or code.starts_with("#") or @rng.below(3) > 0 {
+    return line
+  }
+
+  line.trim_suffix(code) + ["/* a; */ ", "/* a */ /* b */\t"][@rng.below(2)] + code
 }
 
 // Their names would change the shapes if they were taken for code.
@@ -463,7 +473,7 @@ fn Writer.any_marker(edit self) -> Text {
 }
 
 fn check_each_line(choices: [Shape], syntax: Syntax, seed: u32) {
-  var writer = Writer { rng: random.new(seed), has_markers: each(false, true) }
+  var writer = Writer { rng: random.new(seed), has_comments: each(false, true) }
   writer.fill(choices, :code, "", [])
   text = writer.lines.map(line => "{line.text}{line.marker}\n").join("")
   source = Source.new(text, syntax)
