@@ -15,7 +15,7 @@ const tab_width = 8
 
 pub data Line {
   text: Str,
-  start: Size,  // The offset after its margin.
+  start: Size,  // The offset after its margin, and any comments before its code.
   indent: Int,
   depth: Size,              // How many spans are open where the line starts.
   lowest_depth: Size,       // How many of those are still open where it ends.
@@ -138,7 +138,7 @@ fn Scanner.read_line(edit self, text: Str, syntax: Syntax, delimiters: Delimiter
 
   var line = Line {
     text,
-    start: text.size - text.trim_start().size,
+    start: after_spaces(text, 0),
     indent: indent_of(text, syntax),
     depth: @spans.size,
     lowest_depth: @spans.size,
@@ -172,6 +172,8 @@ fn Scanner.read_line(edit self, text: Str, syntax: Syntax, delimiters: Delimiter
   if not line.runs_on { @is_in_directive = false }
   line
 }
+
+fn after_spaces(text: Str, at: Size) -> Size { text.size - text.bytes[at..].trim_start().size }
 
 fn indent_of(text: Str, syntax: Syntax) -> Int {
   var column = 0
@@ -278,6 +280,7 @@ fn Scanner.read_comment(
     if span.line == @index and @innermost() is not some(:comment(_)) {
       body_start = span.offset + comment.open.size
       line.comments.push(Comment { start: span.offset, body_start, body_end: at, end })
+      if span.offset == line.start { line.start = after_spaces(line.text, end) }
     }
 
     end
