@@ -233,3 +233,11 @@ test "a setting named region that's commented out isn't a marker" {
   expect cut(text, syntax, [:lines(2, 4)]).text() == "a\n{line}\nb\n"
   expect cut(text, syntax, [:region("setup")]).text() == "a\n{line}\nb\n"
 }
+
+test "a pattern may follow a plus or a comment, and a tag may end after an attribute named in" {
+  line = each(`a = "^" + /\)/.source;`, `g(/* Why. */ /\)/);`, "a = [<Fade in />, <b></b>];")
+  expect around_here("f(() => \{\n  {line}\n  b;\n  HERE\n  c;\n  d;\n\});", javascript)
+    == "f(() => \{\n  // ...\n  HERE\n  // ...\n\});"
+
+  expect around_here("HERE = <Fade in /> // #hide", javascript) == "HERE = <Fade in />"
+}
