@@ -1,0 +1,65 @@
+// JavaScript can't be read by its delimiters alone. These lines are balanced by the language's
+// grammar, and not by any rule of the package's.
+
+import excerpts { Source }
+import ../languages { javascript }
+import ./helpers { around_here }
+
+// Neither the line's brackets nor the marker after it may be misread.
+fn check(line: Str) {
+  text = "f(() => \{\n  {line.trim_start()} // #hide\n  HERE\n\});"
+  expect Source.new(text, javascript).unbalanced_line is none
+  expect around_here(text, javascript) == "f(() => \{\n  // ...\n  HERE\n\});"
+}
+
+// A value goes in place of the "@".
+const places: List<Text> = [
+  "@",
+  "a = @",
+  "a += @",
+  "f(@)",
+  "f(a, @)",
+  "[@]",
+  "[...@]",
+  `a = { b: @ }`,
+  `{ @ }`,
+  "a; @",
+  "a ? @ : b",
+  "a && @",
+  "a || @",
+  "a ?? @",
+  "!@",
+  "a + @",
+  "a+@",
+  "a === @",
+  "a => @",
+  "return @",
+  "typeof @",
+  "case @:",
+  "else @",
+  "yield @",
+  "await @",
+  "for (a of @) b",
+  "export default @",
+  `<a b={@} />`,
+  "`$\{@\}`",
+]
+
+test "a pattern or a string is known wherever a value can go" {
+  value = each(`/\(/`, `/[)}']/g`, `/"\//`, "'('", `'\')'`)
+  check(each(places).replace("@", each("", " ", "/* a */ ", "/* a */ /* b */") + value))
+}
+
+test "a slash after a value is a division" {
+  value = each("a", "1", "a.in", "a.default", "f()", "a[0]", "a++", "a--", "a!", "'a'", "a /* b */")
+  check("({value}{each(" / ", " /")}b) / c")
+}
+
+test "a tag ends whatever its last attribute is" {
+  attribute = each("a", "in", "of", "default", `a="b"`, `a={b}`, `{...a}`)
+  check(each("<A @ />", "[<A @ />, <b></b>]", "(<A @/>) / 2").replace("@", attribute))
+}
+
+test "a slash in a tag's text isn't a pattern" {
+  check("<b>({each("a/b", "+/- 5", "default/other", `{a}/{b}`)})</b>")
+}
