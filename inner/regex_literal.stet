@@ -1,5 +1,5 @@
 // Tells a regex literal from a division. Only a parser can be sure, so this goes by what's just
-// before the slash on its line.
+// before the slash on its line, apart from comments.
 
 import ./delimiters { is_word_byte }
 
@@ -7,10 +7,9 @@ import ./delimiters { is_word_byte }
 const before_a_value = ascii_set("([,;:=!&|?*%^~>\{")
 const keywords: List<Text> = ["return", "typeof", "case", "in", "of", "else", "yield", "await"]
 
-pub fn may_start(text: Str, slash: Size) -> Bool {
+// `before` is the line up to the end of the code before the slash.
+pub fn may_start(text: Str, slash: Size, before: [u8]) -> Bool {
   require slash < text.size
-
-  before = text.bytes[..slash].trim_end()
 
   // At the start of a line, "/ 2" carries on a division.
   last = before.last() else return text.get(slash + 1) != ' ' and not ends_tag(text, slash)
@@ -20,10 +19,17 @@ pub fn may_start(text: Str, slash: Size) -> Bool {
     return not (before.get(before.size - 2) is some(b) and ends_a_value(b))
   }
 
-  if before_a_value.has(last) { return true }
+  // So is "x++ / 2", and "+/-" is more likely to be a tag's text.
+  if last == '+' {
+    return not before.ends_with("++") and text.get(slash + 1) != '-'
+  }
+
+  if before_a_value.has(last) or before.ends_with("...") or before.ends_with("export default") {
+    return true
+  }
 
   word_start = (before.find_last_where(b => not is_word_byte(b) and b != '.') else -1) + 1
-  keywords.any(keyword => keyword.bytes == before[word_start..])
+  keywords.any(keyword => keyword.bytes == before[word_start..]) and not ends_tag(text, slash)
 }
 
 // Taken for a pattern, "/>" would hide what's between it and a comment or a closing tag.

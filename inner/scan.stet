@@ -37,6 +37,17 @@ pub fn Line.starts_with(self, word: Str?) -> Bool {
   word is some(text) and is_at(@text, @start, text)
 }
 
+// Returns the line up to this offset, less the spaces and comments that come just before it.
+fn Line.code_before(self, at: Size) -> [u8] {
+  var before = @text.bytes[..at].trim_end()
+  for comment in reverse @comments {
+    if comment.end < before.size { break }
+    before = @text.bytes[..comment.start].trim_end()
+  }
+
+  before
+}
+
 // Says whether an escape joins this line to the one before.
 pub fn is_joined(lines: [Line], index: Size) -> Bool {
   lines.get(index - 1) is some(previous) and previous.runs_on
@@ -222,7 +233,8 @@ fn Scanner.read_code(
       line.runs_on = after == line.text.size
       return min(after + 1, line.text.size)
     }
-    :slash => if not @has_endless_regex and regex_literal.may_start(line.text, at) {
+    :slash => if not @has_endless_regex
+        and regex_literal.may_start(line.text, at, line.code_before(at)) {
       if regex_literal.end(line.text, after) is some(end) {
         line.last_code = '/'
         return end

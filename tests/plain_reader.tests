@@ -115,7 +115,7 @@ fn Reader.read_code(edit self, text: Str, at: Int) -> Int {
       @runs_on = after == text.size
       return after + 1
     }
-    :slash => if expects_value(text, at) and not @has_endless_regex {
+    :slash => if @expects_value(text, at) and not @has_endless_regex {
       if end_of_regex(text, after) is some(end) { return end }
       @has_endless_regex = true
     }
@@ -193,17 +193,28 @@ fn Reader.starts_string(edit self, text: Str, start: Int, quote: Quote) -> Bool 
 // A line that starts with one of these carries on a division or ends a tag.
 const no_patterns: List<Text> = ["/ ", "/> ", "/>\t", "/>)", `/>}`, "/>,", "/>;", "/>//", "/>/*"]
 
-fn expects_value(text: Str, slash: Int) -> Bool {
-  before = text[..slash].trim_end()
-  last =
-    before.bytes.last() else return not no_patterns.any(start => text[slash..].starts_with(start))
+fn Reader.expects_value(self, text: Str, slash: Int) -> Bool {
+  var before = text[..slash].trim_end()
+  while @comments.first_where(comment => comment.end == before.size) is some(comment) {
+    before = text[..comment.start].trim_end()
+  }
+
+  rest = text[slash..]
+  last = before.bytes.last() else return not no_patterns.any(start => rest.starts_with(start))
+  if last == '+' {
+    return not (before.ends_with("++") or rest.starts_with("/-"))
+  }
+
   if last == '!' {
     return not (before.get(before.size - 2) is some(byte) and (is_word(byte) or ")]".has(byte)))
   }
 
   last_word = before.bytes.split_where(byte => not is_word(byte) and byte != '.').last() else []
+  ends_tag = no_patterns[1..].any(start => rest.starts_with(start))
   `([{,;:=&|?*%^~>`.has(last)
-    or "return typeof case in of else yield await".words().any(word => word.bytes == last_word)
+    or ["...", "export default"].any(words => before.ends_with(words))
+    or (not ends_tag
+      and "return typeof case in of else yield await".words().any(word => word.bytes == last_word))
 }
 
 fn end_of_regex(text: Str, start: Int) -> Int? {

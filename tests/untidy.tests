@@ -79,6 +79,7 @@ const scraps: List<Text> = [
   "#endregion\n",
   "=",
   "!",
+  "+",
   ".",
   " in ",
 ]
