@@ -241,3 +241,20 @@ test "a pattern may follow a plus or a comment, and a tag may end after an attri
 
   expect around_here("HERE = <Fade in /> // #hide", javascript) == "HERE = <Fade in />"
 }
+
+test "an apostrophe in a tag's text doesn't pair with a quote in the code after it" {
+  text = `
+    function Help() {
+      return (
+        <p>
+          Don't click {t('here')}
+          <b>a</b>
+          <b>HERE</b>
+        </p>
+      );
+    }
+    `
+
+  expect around_here(text, javascript)
+    == "function Help() \{\n  return (\n    <p>\n      // ...\n      <b>HERE</b>\n    </p>\n  );\n\}"
+}
