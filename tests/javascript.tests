@@ -63,3 +63,23 @@ test "a tag ends whatever its last attribute is" {
 test "a slash in a tag's text isn't a pattern" {
   check("<b>({each("a/b", "+/- 5", "default/other", `{a}/{b}`)})</b>")
 }
+
+const phrases: List<Text> = [
+  "Don't",
+  "users'",
+  "café's",
+  `{name}'s`,
+  "(or won't)",
+  "'quoted'",
+  `{t('(')}`,
+  `<a b='}' />`,
+]
+
+test "apostrophes in a tag's text hide none of the code among it" {
+  check("<p>{each(phrases)} {each(phrases)} {each(phrases)}</p>")
+}
+
+test "a string needs no space after a keyword" {
+  word = each("return", "case", "typeof", "throw", "import", "import a from", "export default")
+  check("{word}'(';")
+}
