@@ -40,7 +40,7 @@ pub const javascript: Syntax = Syntax {
   ..like_c,
   quotes: [
     double_quote,
-    single_quote,
+    Quote { ..single_quote, may_be_apostrophe: true },
     Quote { open: "`", close: "`", reach: :many_lines, interpolation: Pair(`${`, `}`) },
   ],
   has_regex_literals: true,

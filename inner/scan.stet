@@ -7,6 +7,7 @@
 // the pairing of angle brackets depends on more, and it has no say in what's balanced.
 
 import ./angles { Angle, Angles }
+import ./apostrophes
 import ./delimiters { Delimiters, is_at }
 import ./regex_literal
 import ./syntax { BlockComment, Quote, Syntax, SyntaxError }
@@ -225,7 +226,7 @@ fn Scanner.read_code(
       @open(:comment(number), at)
       return after
     }
-    :quote(number) => if @starts_string(line.text, after, number, syntax.quotes[number]) {
+    :quote(number) => if @starts_string(line.text, at, number, syntax.quotes[number]) {
       @open(:string(number), at)
     }
     :escape => {
@@ -334,9 +335,10 @@ fn escaped_offset(text: Str, at: Size, quote: Quote) -> Size? {
   if text.bytes[at..].starts_with(escape) { at + escape.size } else { none }
 }
 
-// A quote that doesn't end within its reach is ordinary code, like the apostrophe in "don't". The
-// string's contents would begin at `start`.
-fn Scanner.starts_string(edit self, text: Str, start: Size, number: Size, quote: Quote) -> Bool {
+// A quote that doesn't end within its reach is ordinary code, like the apostrophe in "don't".
+fn Scanner.starts_string(edit self, text: Str, at: Size, number: Size, quote: Quote) -> Bool {
+  if quote.may_be_apostrophe and apostrophes.is_at(text, at) { return false }
+  start = at + quote.open.size
   if quote.reach is :many_lines { return true }
   if quote.reach is :one_character and escaped_offset(text, start, quote) is none {
     (_, size) = text.bytes.decode_char(start) else return false

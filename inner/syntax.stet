@@ -62,6 +62,10 @@ pub data Quote {
   escape: Text? = `\`,
   reach: Reach = :one_line,
 
+  // Whether it's an apostrophe straight after a "}", or after a word that isn't one of JavaScript's
+  // keywords. That's for the text among tags.
+  may_be_apostrophe: Bool = false,
+
   // What goes around code inside the string. Its closer has to be one of the brackets' closers.
   interpolation: Pair? = none,
 }

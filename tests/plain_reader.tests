@@ -94,7 +94,8 @@ fn Reader.read_code(edit self, text: Str, at: Int) -> Int {
   (word, token) = copy @tokens.first_where(((each, _)) => has(text, at, each)) else return at + 1
   after = at + word.size
   match token {
-    :opener(:string(quote)) => if @starts_string(text, after, quote) {
+    :opener(:string(quote)) => if not is_apostrophe(text[..at], quote)
+        and @starts_string(text, after, quote) {
       @open.push(Open { kind: :string(quote), line: @number })
     }
     :opener(kind) => {
@@ -155,6 +156,21 @@ fn Reader.read_string(edit self, text: Str, at: Int, quote: Quote) -> Int {
   next = step_in_string(text, at, quote)
   if next > text.size { @runs_on = true }
   next
+}
+
+const before_a_string = `
+  return typeof case in of else yield await throw void new delete do instanceof
+  import from default as extends
+  `
+
+fn is_apostrophe(before: Str, quote: Quote) -> Bool {
+  follows_keyword = before_a_string.words().any(word => ends_in(before, word))
+  quote.may_be_apostrophe
+    and (before.ends_with(`}`) or (is_letter_at(before, before.size - 1) and not follows_keyword))
+}
+
+fn ends_in(text: Str, word: Str) -> Bool {
+  text.size >= word.size and has(text, text.size - word.size, word)
 }
 
 // An escape takes the next byte with it, which may be the line break.

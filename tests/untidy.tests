@@ -82,6 +82,7 @@ const scraps: List<Text> = [
   "+",
   ".",
   " in ",
+  " in",
 ]
 
 // Each of these goes in a comment. Some are markers, and some only look like one.
