@@ -258,3 +258,9 @@ test "an apostrophe in a tag's text doesn't pair with a quote in the code after 
   expect around_here(text, javascript)
     == "function Help() \{\n  return (\n    <p>\n      // ...\n      <b>HERE</b>\n    </p>\n  );\n\}"
 }
+
+test "an escape carries C's line comment on, so an excerpt can't start in the rest of it" {
+  text = "a;\nb;\n// #define OLD \\\nHERE(\nc;\nd;"
+  expect around_here(text, c) == "// ...\n// #define OLD \\\nHERE(\n// ..."
+  expect Source.new(text, c).unbalanced_line is none
+}
