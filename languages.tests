@@ -264,3 +264,26 @@ test "an escape carries C's line comment on, so an excerpt can't start in the re
   expect around_here(text, c) == "// ...\n// #define OLD \\\nHERE(\n// ..."
   expect Source.new(text, c).unbalanced_line is none
 }
+
+// C joins lines before it looks for anything else.
+test "an escape joins lines of C in code, a directive, a string or a line comment" {
+  (first, last) = each(
+    ("a = b +", "c;"),
+    ("#define A", "b"),
+    (`a = "(`, `[";`),
+    ("// (", "["),
+    ("a; // (", "// ["),
+    ("#define A // (", "[ /*"),
+    (`// a\`, `"`),
+  )
+
+  joined = "{first}\\\n{"more \\\n".repeat(each(0..3))}{last}"
+  source = Source.new("a;\nb;\n{joined}\nf(\n);", c)
+  line = each(0..joined.lines().size) + 3
+  expect source.unbalanced_line is none
+  expect source.cut([:lines(line, line)]).text() == "// ...\n{joined}\n// ...\n"
+}
+
+test "an escape doesn't carry Python's comment on" {
+  expect around_here("a\n# b \\\nHERE(\n)", python) == "...\nHERE(\n)"
+}
