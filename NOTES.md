@@ -19,7 +19,7 @@
 - A wrapped type or tag that has no body keeps its first and last lines too.
 - Decorators, attributes, comments and C++'s `template` line above a header aren't part of it.
 - A clause such as `else` brings the clauses before it. If the statement has a closing line, all of its clauses are kept.
-- Lines that are joined by an escape, such as a C macro's, are kept together.
+- Lines that are joined by an escape, such as a C macro's, are kept together. In C that goes for a `//` comment too, and one that's carried on isn't a marker.
 - Indentation makes headers inside brackets too, so a `case` is kept. A tab goes to the next multiple of 8 columns.
 - A blank line, a comment or a directive never ends a block. It belongs to the block of the statement after it.
 - An ellipsis is indented like the first code that it stands for. Inside a string or a comment it's `...`, whatever the syntax says.

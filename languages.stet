@@ -22,6 +22,7 @@ pub const c: Syntax = Syntax {
   quotes: c_quotes(),
   has_type_parameters: true,
   escape: `\`,
+  joins_comments: true,
   clauses: ["else", "catch"],
   continuations: [":", "->", "noexcept", "requires"],
   block_opener: `{`,

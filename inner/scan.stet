@@ -82,7 +82,8 @@ type Scanner {
   awaited: List<Size>,     // For each closer, how many of the open spans it would close.
   index: Size = 0,         // The line that's being read.
   unbalanced: Size? = none,
-  is_in_directive: Bool = false,  // It stays set for the next line if this one runs on.
+  is_in_directive: Bool = false,     // It stays set for the next line if this one runs on.
+  has_joined_comment: Bool = false,  // The last line ended in a line comment that runs on.
   angles: Angles = Angles.new(),
 
   // The quotes that were found to have no end on this line. Looking again for each would take
@@ -161,7 +162,7 @@ fn Scanner.read_line(edit self, text: Str, syntax: Syntax, delimiters: Delimiter
   @endless_quotes.clear()
   @has_endless_regex = false
   if not line.starts_in_text and line.starts_with(syntax.directive) { @is_in_directive = true }
-  var at: Size = 0
+  var at = @read_joined_comment(edit line, syntax)
   while at < text.size {
     invariant @index == old @index and line.starts_in(old @spans)
     invariant line.leads(@index, old @spans, @spans)
@@ -219,7 +220,11 @@ fn Scanner.read_code(
   match delimiter.meaning {
     :line_comment => {
       end = line.text.size
-      line.comments.push(Comment { start: at, body_start: after, body_end: end, end })
+      @end_in_comment(edit line, syntax)
+      if not line.runs_on {
+        line.comments.push(Comment { start: at, body_start: after, body_end: end, end })
+      }
+
       return end
     }
     :block_comment(number) => {
@@ -252,6 +257,21 @@ fn Scanner.read_code(
 
   line.last_code = line.text[after - 1]
   after
+}
+
+// Skips the rest of the last line's comment, if there is any, and returns the offset after it. If
+// that starts like a comment of its own, it's left to be read as one, since it may be a marker.
+fn Scanner.read_joined_comment(edit self, edit line: Line, syntax: Syntax) -> Size {
+  if not replace(edit @has_joined_comment, false) { return 0 }
+  if syntax.line_comments.any(open => line.starts_with(open)) { return 0 }
+  @end_in_comment(edit line, syntax)
+  line.text.size
+}
+
+fn Scanner.end_in_comment(edit self, edit line: Line, syntax: Syntax) {
+  line.runs_on =
+    syntax.joins_comments and syntax.escape is some(escape) and line.text.ends_with(escape)
+  @has_joined_comment = line.runs_on
 }
 
 fn Scanner.note_angle(

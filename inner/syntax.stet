@@ -20,6 +20,9 @@ pub data Syntax {
   // In code, this makes the next character an ordinary one, or joins the next line to its own.
   escape: Text? = none,
 
+  // Whether that escape carries a line comment on to the next line too, as it does in C.
+  joins_comments: Bool = false,
+
   // These words and openers are looked for at the start of a line. A clause, such as "else",
   // carries on the last statement at its indentation, and an ending, such as "fi", is that
   // statement's closing line.

@@ -30,6 +30,7 @@ type Reader {
   comments: List<Comment> = [],
   comment_start: Int? = none,
   runs_on: Bool = false,
+  ends_in_comment: Bool = false,
   has_endless_regex: Bool = false,
   endless_quotes: List<Quote> = [],
 }
@@ -66,8 +67,11 @@ fn Reader.read_line(edit self, number: Int, whole: Str) -> Line {
   text = whole.trim_end_chars("\r")
   open = copy @open
   is_joined = @runs_on
+  is_comment = is_joined
+    and @ends_in_comment
+    and not @syntax.line_comments.any(opener => has(text.trim_start(), 0, opener))
   self = Reader { syntax: @syntax, tokens: @tokens, open, flaws: @flaws, number }
-  var at = 0
+  var at = if is_comment { @skip_comment(text) } else { 0 }
   while at < text.size {
     at = match @innermost() {
       some(:comment(comment)) => @read_comment(text, at, comment)
@@ -109,8 +113,12 @@ fn Reader.read_code(edit self, text: Str, at: Int) -> Int {
       @flaws.push(@number)
     }
     :line_comment => {
-      @comments.push(Comment { start: at, opener: word, body: text[after..], end: text.size })
-      return text.size
+      end = @skip_comment(text)
+      if not @runs_on {
+        @comments.push(Comment { start: at, opener: word, body: text[after..], end })
+      }
+
+      return end
     }
     :escape => {
       @runs_on = after == text.size
@@ -123,6 +131,12 @@ fn Reader.read_code(edit self, text: Str, at: Int) -> Int {
   }
 
   after
+}
+
+fn Reader.skip_comment(edit self, text: Str) -> Int {
+  @ends_in_comment = true
+  if @syntax.joins_comments and @syntax.escape is some(escape) { @runs_on = text.ends_with(escape) }
+  text.size
 }
 
 fn Reader.read_comment(edit self, text: Str, at: Int, comment: BlockComment) -> Int {

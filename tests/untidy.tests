@@ -227,6 +227,7 @@ test "the same holds for any syntax that's accepted" (seed: u32) {
     block_comments: [block],
     quotes: [quote],
     escape: all[5],
+    joins_comments: rng.below(2) == 0,
     markers: Markers { hide: "H" },
   }
 
