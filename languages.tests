@@ -287,3 +287,14 @@ test "an escape joins lines of C in code, a directive, a string or a line commen
 test "an escape doesn't carry Python's comment on" {
   expect around_here("a\n# b \\\nHERE(\n)", python) == "...\nHERE(\n)"
 }
+
+test "YAML's brackets and strings are closed in an excerpt" {
+  expect around_here("a: [HERE,\n  b,\n  c,\n  d]", yaml) == "a: [HERE,\n  # ...\n  d]"
+  expect around_here("- a: [\n    HERE,\n    b,\n    c\n  ]", yaml)
+    == "- a: [\n    HERE,\n    # ...\n  ]"
+  expect around_here("a: \"HERE\n  b\n  c\n  d\"", yaml) == "a: \"HERE\n  ...\n  d\""
+}
+
+test "a hash in the middle of a YAML value doesn't hide the marker after it" {
+  expect around_here("HERE: docs#intro  # #region a", yaml) == "HERE: docs#intro"
+}
