@@ -1,0 +1,64 @@
+// Puts each kind of YAML value in each place that takes one. Which lines a value needs is known
+// from YAML's grammar, and not from any rule of the package's.
+
+import excerpts { Source }
+import ../languages { yaml }
+
+// These end with a closer, so their first and last lines have to be kept together.
+const delimited: List<List<Text>> = [
+  ["[a,", "b,", "c]"],
+  ["[", "it's,", `"]", !tag '[', a#b,`, "]"],
+  [`{a: [b], "c":"}",`, `d: 5" wide, # }`, `e: it's}`],
+  [`"a ]`, "# #region b", `\" '`, `c"`],
+  ["'it''s [", `b \`, `c\'`],
+]
+
+// Brackets and quotes mean nothing in these.
+const undelimited: List<List<Text>> = [
+  ["it's [a", `"b`, "[c", "'d"],
+  ["docs#intro"],
+  [`a:b, "c`],
+  [`${{ a`, `{b`],
+  ["-[a"],
+  ["|", "[ -f a", `b: "c`, `echo "d # e"`],
+  [">- # Why.", "'tis", `{`],
+]
+
+// What comes before a value on its first line, and the margin of its other lines.
+const places: List<(Text, Text)> = [
+  ("a: ", " "),
+  ("it's a#b [c: ", "  "),
+  (`"a": !tag &name `, "  "),
+  ("- ", "  "),
+  ("- a: ", "    "),
+  ("- - a: ", "      "),
+  ("? ", "  "),
+]
+
+fn kept_for(number: Int, source: Source) -> List<Int> {
+  rows = source.cut([:lines(number, number)]).rows
+  rows.filter(row => row.role is :requested | :enclosing).map(row => row.first_line)
+}
+
+test "a line of a value brings its key and its closer, and the next entry is read afresh" {
+  value = each(delimited + undelimited)
+  (before, margin) = each(places)
+  entry = "  {before}{value.join("\n  {margin}")}"
+  source = Source.new("top:\n{entry} # #hide\n  {before}[a,\n  {margin}b]", yaml)
+  last = value.size + 1
+  expect source.unbalanced_line is none
+  expect source.cut([:lines(1, last)]).text() == "top:\n{entry}\n  # ...\n"
+  expect kept_for(last + 1, source) == [1, last + 1, last + 2]
+
+  for number in 2..=last {
+    var expected: List<Int> = [1, 2, number, if delimited.has(value) { last } else { number }]
+    expected.dedup()
+    expect kept_for(number, source) == expected
+  }
+}
+
+test "a key that's level with another in a list's item isn't part of that one's value" {
+  source = Source.new("- a: {each(undelimited).join("\n    ")}\n  b: [c,\n    d]", yaml)
+  last = source.line_count()
+  expect kept_for(last - 1, source) == [1, last - 1, last]
+}
