@@ -24,6 +24,7 @@
 - A blank line, a comment or a directive never ends a block. It belongs to the block of the statement after it.
 - An ellipsis is indented like the first code that it stands for. Inside a string or a comment it's `...`, whatever the syntax says.
 - A quote that isn't closed within its reach, like the one in "don't", is ordinary code. So is the same quote for the rest of that line, and likewise a slash once a regex has had no end.
+- In YAML, a bracket or a quote only counts where a value starts. The lines that are indented under a value with no quotes, or under a `|` or `>`, are text. They can have markers, and a gap among them gets `# ...`.
 - In JavaScript, a `'` straight after a `}`, or after a word that isn't a keyword, is an apostrophe.
 - A `/>` at the start of a line, or after a word such as `in`, ends a tag and isn't a regex, if a space, a comment or one of `)`, `}`, `,` and `;` follows.
 - In unbalanced text, a stray closer is passed over, and a bracket that's never closed lasts until an outer one closes, or the text ends.

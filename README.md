@@ -69,7 +69,7 @@ A header's first and last lines are kept, with its closing line, whenever one of
 
 | How it's wrapped | Field | Set in |
 |-|-|-|
-| In brackets | `brackets` | all but `yaml` |
+| In brackets | `brackets` | all |
 | In angle brackets, as in `Result<` … `> {` | `has_type_parameters` | `c`, `javascript`, `rust` |
 | As a tag, from `<Dialog` to `>` or `/>` | `has_tags`, and `endings: ["</"]` for its closing line | `javascript` |
 | With its `{` on a later line | `block_opener` | `c`, `go`, `javascript`, `rust` |

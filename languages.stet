@@ -81,10 +81,12 @@ pub const rust: Syntax = Syntax {
   block_opener: `{`,
 }
 
-// It has no brackets, since plain text may hold any, and YAML's own are indented too.
+// Its endings are for the scripts in its blocks of text, where brackets don't count.
 pub const yaml: Syntax = Syntax {
+  brackets: [Pair("[", "]"), Pair(`{`, `}`)],
   line_comments: ["#"],
-  quotes: [double_quote, Quote { ..single_quote, escape: none }],
+  quotes: [Quote { ..double_quote, reach: :many_lines }, raw("'", "'")],
+  has_plain_scalars: true,
   endings: ["]", `}`],
   bullet: "-",
   ellipsis: "# ...",

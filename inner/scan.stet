@@ -2,14 +2,16 @@
 //
 // A *span* is a pair of brackets, a string or a block comment. Lines are counted from 0 here.
 //
-// How a line is read may only depend on the spans that are open where it starts. That's what makes
-// a line mean the same in an excerpt, where the lines before it are gone. Only
-// the pairing of angle brackets depends on more, and it has no say in what's balanced.
+// How a line is read may only depend on lines that are kept with it: those that opened its spans,
+// one that it's joined to, or in YAML one that it's indented under. That's what makes a line mean
+// the same in an excerpt, where the others are gone. Only the pairing of angle brackets depends on
+// more, and it has no say in what's balanced.
 
 import ./angles { Angle, Angles }
 import ./apostrophes
 import ./delimiters { Delimiters, is_at }
 import ./regex_literal
+import ./scalars { Scalars }
 import ./syntax { BlockComment, Quote, Syntax, SyntaxError }
 
 const tab_width = 8
@@ -85,6 +87,7 @@ type Scanner {
   is_in_directive: Bool = false,     // It stays set for the next line if this one runs on.
   has_joined_comment: Bool = false,  // The last line ended in a line comment that runs on.
   angles: Angles = Angles.new(),
+  scalars: Scalars = Scalars.new(),
 
   // The quotes that were found to have no end on this line. Looking again for each would take
   // quadratic time.
@@ -161,6 +164,7 @@ fn Scanner.read_line(edit self, text: Str, syntax: Syntax, delimiters: Delimiter
 
   @endless_quotes.clear()
   @has_endless_regex = false
+  @scalars.start_line(line.indent, starts_in_span: line.depth > 0)
   if not line.starts_in_text and line.starts_with(syntax.directive) { @is_in_directive = true }
   var at = @read_joined_comment(edit line, syntax)
   while at < text.size {
@@ -202,7 +206,8 @@ fn indent_of(text: Str, syntax: Syntax) -> Int {
   if has_bullet { column + 1 } else { column }
 }
 
-// This and the next two read a delimiter or a single byte, and return the offset after it.
+// This and the next two read a delimiter, a scalar or a single byte, and return the offset after
+// it.
 fn Scanner.read_code(
   edit self,
   edit line: Line,
@@ -210,6 +215,12 @@ fn Scanner.read_code(
   syntax: Syntax,
   delimiters: Delimiters,
 ) -> Size {
+  if syntax.has_plain_scalars
+      and @scalars.skip(line.text, at, not @spans.is_empty(), delimiters) is some(end) {
+    line.last_code = line.text[end - 1]
+    return end
+  }
+
   if line.text[at] is '<' | '>' | '/' | ';' { @note_angle(edit line, at, syntax, delimiters) }
   delimiter = delimiters.find(line.text, at) else {
     if not line.text[at].is_space() { line.last_code = line.text[at] }

@@ -12,6 +12,10 @@ pub data Syntax {
   // Whether a slash can start a pattern such as /[(]/, where a value is expected.
   has_regex_literals: Bool = false,
 
+  // Whether text may go without quotes, as in YAML. Then a bracket or a quote only counts where a
+  // value starts, and a comment in such text needs a space before it.
+  has_plain_scalars: Bool = false,
+
   // Whether a header may be wrapped in "<" and ">", as type parameters or as a tag's attributes.
   // Unlike brackets, these needn't balance, so they can be operators too.
   has_type_parameters: Bool = false,

@@ -27,4 +27,5 @@ fn check_all(syntax: Syntax, pieces: [Text]) {
 
 fn main() {
   check_all(languages.javascript, [" ", "a", `{`, "\n\}", "\n", "/", "'", "<"])
+  check_all(languages.yaml, [" ", "a", "- ", ": ", "[", "'", "\n "])
 }

@@ -24,6 +24,7 @@ type Reader {
   tokens: List<(Text, Token)>,
   open: List<Open> = [],
   flaws: List<Int> = [],
+  scalar_column: Int? = none,  // In YAML, lines that start past it are more of the last scalar.
 
   // The rest are about the line that's being read.
   number: Int = 0,
@@ -33,6 +34,8 @@ type Reader {
   ends_in_comment: Bool = false,
   has_endless_regex: Bool = false,
   endless_quotes: List<Quote> = [],
+  starts_outside: Bool = false,
+  has_key: Bool = false,
 }
 
 // Each line comes with its number, so that an excerpt can be read under its original ones.
@@ -70,12 +73,23 @@ fn Reader.read_line(edit self, number: Int, whole: Str) -> Line {
   is_comment = is_joined
     and @ends_in_comment
     and not @syntax.line_comments.any(opener => has(text.trim_start(), 0, opener))
-  self = Reader { syntax: @syntax, tokens: @tokens, open, flaws: @flaws, number }
+  self = Reader {
+    syntax: @syntax,
+    tokens: @tokens,
+    open,
+    flaws: @flaws,
+    scalar_column: @scalar_column,
+    number,
+    starts_outside: open.is_empty(),
+  }
+
   var at = if is_comment { @skip_comment(text) } else { 0 }
+  if @scalar_column is some(column) and column_of(text) > column { at = start_of_remark(text) }
   while at < text.size {
     at = match @innermost() {
       some(:comment(comment)) => @read_comment(text, at, comment)
       some(:string(quote)) => @read_string(text, at, quote)
+      _ if @syntax.has_plain_scalars => @read_yaml(text, at)
       else => @read_code(text, at)
     }
   }
@@ -131,6 +145,69 @@ fn Reader.read_code(edit self, text: Str, at: Int) -> Int {
   }
 
   after
+}
+
+fn column_of(text: Str) -> Int {
+  var column = 0
+  for byte in text.bytes[..text.size - text.trim_start_chars(ascii_set(" \t")).size] {
+    column = if byte == ' ' { column + 1 } else { (column / 8 + 1) * 8 }
+  }
+
+  if text.words().first() == "-" { column + 1 } else { column }
+}
+
+// Finds the comment, if any, on a later line of a scalar.
+fn start_of_remark(text: Str) -> Int {
+  var quote: u8? = none
+  for at, byte in text.bytes {
+    if quote is some(open) {
+      if byte == open { quote = none }
+    } else if byte == '#' and is_gap(text, at - 1) {
+      return at
+    } else if `"'`.has(byte) and text.bytes[at + 1..].has(byte) {
+      quote = byte
+    }
+  }
+
+  text.size
+}
+
+fn is_gap(text: Str, at: Int) -> Bool { text.get(at) is none or text[at].is_space() }
+
+fn is_sign(text: Str, at: Int, signs: Str) -> Bool { signs.has(text[at]) and is_gap(text, at + 1) }
+
+fn Reader.read_yaml(edit self, text: Str, at: Int) -> Int {
+  if is_gap(text, at) or text[at] == '#' { return @read_code(text, at) }
+  @scalar_column = none
+  is_nested = not @open.is_empty()
+  if `[]{}"'`.has(text[at]) { return @read_code(text, at) }
+  if is_nested and (",:".has(text[at]) or is_sign(text, at, "?")) { return at + 1 }
+  if not is_nested and is_sign(text, at, "-?:") {
+    if at > after_signs(text) { @has_key = true }
+    return at + 1
+  }
+
+  is_word = "!&".has(text[at]) or (not is_nested and at == 0 and text.words().first() == "---")
+  if not (is_word or is_nested) and @starts_outside {
+    signs = text.bytes[..after_signs(text)]
+    @scalar_column = max(column_of(text), if @has_key { signs.size } else { signs.trim_end().size })
+  }
+
+  for end in at + 1..text.size {
+    if is_nested and `,[]{}`.has(text[end]) { return end }
+    if is_word and is_gap(text, end) { return end }
+    if not is_word and (is_sign(text, end, ":") or (text[end] == '#' and is_gap(text, end - 1))) {
+      return end
+    }
+  }
+
+  text.size
+}
+
+fn after_signs(text: Str) -> Int {
+  var at = 0
+  while at < text.size and (is_gap(text, at) or is_sign(text, at, "-?:")) { at += 1 }
+  at
 }
 
 fn Reader.skip_comment(edit self, text: Str) -> Int {

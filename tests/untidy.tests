@@ -72,6 +72,8 @@ const scraps: List<Text> = [
   "\nelse",
   "\n</",
   "\n- ",
+  ": ",
+  "\na: ",
   "#",
   "//",
   "// #hide\n",
