@@ -65,6 +65,14 @@ test "taking a marker off doesn't make a delimiter of a word, or unmake a string
   expect excerpts.cut("<(( #hide )", odd, [:lines(1, 1)]).text() == "<(( #hide )\n"
 }
 
+test "taking a marker off doesn't unmake a string whose escape starts with its closer" {
+  quote = Quote { open: "<<", close: "<", escape: "<<", reach: :one_character }
+  odd = Syntax { block_comments: [BlockComment { open: "<", close: "(" }], quotes: [quote] }
+  source = Source.new("<<<< #hide (", odd)
+  expect source.unbalanced_line is none
+  expect Source.new(source.cut([:lines(1, 1)]).text(), odd).unbalanced_line is none
+}
+
 test "what only looks like a marker is left alone" {
   line = each(
     `"// #region a"`,
