@@ -73,6 +73,14 @@ test "taking a marker off doesn't unmake a string whose escape starts with its c
   expect Source.new(source.cut([:lines(1, 1)]).text(), odd).unbalanced_line is none
 }
 
+test "taking a marker off doesn't unmake a string whose one character starts an interpolation" {
+  quote = Quote { open: "<", close: "!", reach: :one_character, interpolation: Pair("[", ")") }
+  odd = Syntax { brackets: [Pair("(", ")")], line_comments: ["!"], quotes: [quote] }
+  source = Source.new("<[! #hide\n)!", odd)
+  expect source.unbalanced_line is none
+  expect Source.new(source.cut([:lines(1, 2)]).text(), odd).unbalanced_line is none
+}
+
 test "what only looks like a marker is left alone" {
   line = each(
     `"// #region a"`,
