@@ -371,10 +371,15 @@ fn Scanner.starts_string(edit self, text: Str, at: Size, number: Size, quote: Qu
   if quote.may_be_apostrophe and apostrophes.is_at(text, at) { return false }
   start = at + quote.open.size
   if quote.reach is :many_lines { return true }
-  if quote.reach is :one_character and is_at(text, start, quote.close) { return false }
-  if quote.reach is :one_character and escaped_offset(text, start, quote) is none {
-    (_, size) = text.bytes.decode_char(start) else return false
-    return is_at(text, start + size, quote.close)
+
+  // This has to try each delimiter that read_string does, and in the same order.
+  if quote.reach is :one_character {
+    if is_at(text, start, quote.close) { return false }
+    if quote.interpolation is some(pair) and is_at(text, start, pair.open) { return true }
+    if escaped_offset(text, start, quote) is none {
+      (_, size) = text.bytes.decode_char(start) else return false
+      return is_at(text, start + size, quote.close)
+    }
   }
 
   if @endless_quotes.has(number) { return false }

@@ -275,7 +275,11 @@ fn step_in_string(text: Str, at: Int, quote: Quote) -> Int {
 
 fn Reader.starts_string(edit self, text: Str, start: Int, quote: Quote) -> Bool {
   if quote.reach == :many_lines { return true }
-  if quote.reach == :one_character and has(text, start, quote.close) { return false }
+  if quote.reach == :one_character {
+    if has(text, start, quote.close) { return false }
+    if quote.interpolation is some(pair) and has(text, start, pair.open) { return true }
+  }
+
   if quote.reach == :one_character and step_in_string(text, start, quote) == start + 1 {
     return text[start..].char_list().first() is some(first)
       and has(text, start + first.utf8_size(), quote.close)
