@@ -90,6 +90,13 @@ pub fn cut(text: Str, syntax: Syntax, parts: [Part], hidden: [Part] = []) -> Exc
     }
   }
 
+  // All that's claimed of a Source's cut holds here too, including that it's not refused.
+  claim if Source.new(text, syntax) returns source and source.cut(parts, hidden) returns excerpt {
+    succeeds and result == excerpt
+  } else {
+    fails
+  }
+
   Source.new(text, syntax).cut(parts, hidden)
 }
 
