@@ -284,6 +284,11 @@ test "an escape joins lines of C in code, a directive, a string or a line commen
   expect source.cut([:lines(line, line)]).text() == "// ...\n{joined}\n// ...\n"
 }
 
+test "a comment of C that's carried on isn't a marker, but one that it's carried on to is" {
+  expect around_here("// #region HERE \\\nb", c) == "// #region HERE \\\nb"
+  expect around_here("// HERE \\\n// #hide\nb", c) == "// HERE \\\n\n// ..."
+}
+
 test "an escape doesn't carry Python's comment on" {
   expect around_here("a\n# b \\\nHERE(\n)", python) == "...\nHERE(\n)"
 }

@@ -150,6 +150,11 @@ test "markers can be written in other styles" {
     == "x\n"
 }
 
+test "a marker that starts with the comment's opener needs no space if it ends in a symbol" {
+  syntax = Syntax { ..language, markers: Markers { start: "#<", end: "#>" } }
+  expect excerpts.cut("#<a\nx\n#>a", syntax, [:region("a")]).text() == "x\n"
+}
+
 test "markers that can't be told apart are refused" {
   expect Source.new("", Syntax { markers: Markers { end: "#region" } }) fails :ambiguous("#region")
   expect Source.new("", Syntax { markers: Markers { start: "" } }) fails :malformed("")

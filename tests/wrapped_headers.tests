@@ -286,3 +286,7 @@ test "a comment at the start of a line doesn't part it from its header" {
   expect rows_for(5, "a;\nb;\nvoid sell()\n/* const */ \{\n  c;\n\}", c) == "(1-2), 3, 4, 5, 6"
   expect rows_for(5, "if (a) \{\n  b;\n  c;\n\}\n/* Why. */ else d;", c) == "1, (2-3), 4, 5"
 }
+
+test "a word that could carry on a header doesn't in a tag's text" {
+  expect rows_for(4, "<p>\n  The\n  offer\n  extends\n</p>", javascript) == "1, (2-3), 4, 5"
+}

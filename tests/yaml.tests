@@ -7,8 +7,8 @@ import ../languages { yaml }
 // These end with a closer, so their first and last lines have to be kept together.
 const delimited: List<List<Text>> = [
   ["[a,", "b,", "c]"],
-  ["[", "it's,", `"]", !tag '[', a#b,`, "]"],
-  [`{a: [b], "c":"}",`, `d: 5" wide, # }`, `e: it's}`],
+  ["[", "it's,", `"]", !tag '[', &name '[', a#b,`, "]"],
+  [`{a: [b], "c":"}",`, `? "}": 5" wide, # }`, `e: it's}`],
   [`"a ]`, "# #region b", `\" '`, `c"`],
   ["'it''s [", `b \`, `c\'`],
 ]
@@ -57,8 +57,14 @@ test "a line of a value brings its key and its closer, and the next entry is rea
   }
 }
 
-test "a key that's level with another in a list's item isn't part of that one's value" {
-  source = Source.new("- a: {each(undelimited).join("\n    ")}\n  b: [c,\n    d]", yaml)
+test "a later entry of a list's item isn't part of the first one's value" {
+  (first, second) = each(("- a: ", "  b: "), ("- - ", "  - "))
+  value = each(undelimited).join("\n    ")
+  source = Source.new("top:\n{first}{value}\n{second}[c,\n    d]", yaml)
   last = source.line_count()
-  expect kept_for(last - 1, source) == [1, last - 1, last]
+  expect kept_for(last - 1, source) == [1, 2, last - 1, last]
+}
+
+test "a value may follow the start of a document" {
+  expect kept_for(1, Source.new("--- [a,\nb,\nc]", yaml)) == [1, 3]
 }
