@@ -1,6 +1,14 @@
 # Notes
 
 ## Open questions
+- **How much valid code may be misread?** The spec wants a balanced excerpt from any balanced text, but the package reads delimiters and doesn't parse. Each text below is valid, and its excerpt can lose a closing line. `unbalanced_line` is then usually set, but `cut` doesn't show it. Each would need its own rule, or else `cut` could refuse a text that it finds unbalanced.
+  - C that opens or closes the same bracket in both branches of an `#if`. About 1 in 500 system headers does.
+  - A C++ raw string with its own delimiter, as in `R"x(` … `)x"`, whose contents don't balance.
+  - JSX text with an address or a lone bracket, as in `{a && <b>https://x.org</b>}`, and a regex after `if (a)`.
+  - Unquoted YAML that's wrapped so that a line starts with a lone quote, inside brackets or level with the text's first line.
+- **Should JSX's `{/* #region a */}` be a marker?** It's the only way to write a comment among a tag's children. Today it's shown and names no region, since the comment doesn't end its line.
+- **Should these headers be followed too?** A GNU-style header doesn't bring its indented `{` and `}`, though its body brings it. A tag doesn't bring a closing tag that comes after text on its line. And a body doesn't bring a C++ constructor whose initializers start with `,` level with it. Following them would take more guesses, which could keep lines that enclose nothing.
+- **Should a byte order mark in the middle of a text be dropped?** It stays in its row, as part of the line's own text. If that row is an excerpt's first, a program that rereads `text()` drops it.
 
 ## Rules that must always hold
 1. Every line that I ask for appears once, in order, with its own text and its original number. Only markers are taken out.

@@ -94,13 +94,14 @@ const lua = Syntax {
   ellipsis: "-- ...",
 }
 ```
-The package reads delimiters, and doesn't parse. So it doesn't know here-documents, tells a regex from a division by what's before the slash, and counts the brackets in every branch of C's `#if`. Text that doesn't balance is still cut, with every requested line, and `unbalanced_line` says where it first goes wrong.
+The package reads delimiters, and doesn't parse. So it doesn't know here-documents, reads the text among JSX's tags as code, tells a regex from a division by what's before the slash, and counts the brackets in every branch of C's `#if`. Text that doesn't balance is still cut, with every requested line, and `unbalanced_line` says where it first goes wrong. NOTES.md lists the valid code that's known to be misread.
 
 ## What's proved
 These hold for every text and syntax, however the text is read:
 - A row that isn't an ellipsis has the text of the line with its number. That line can only have lost its end, and only if it has one of the markers' words, such as `#region`. A space may be left there.
 - Every line in a requested range that has none of those words is shown.
 - Rows are in order, and two gaps are never next to each other.
+- `cut` gives the same excerpt as a cut from a new `Source`, and only fails if that does.
 - `text()` is the rows' texts, each with a line feed.
 
 These hold in terms of the comments, strings, brackets, statements and regions that the package found in the text:
@@ -115,9 +116,9 @@ These hold in terms of the comments, strings, brackets, statements and regions t
 Checked at run time: that a line of only markers has no code and opens and closes nothing, which the proofs of balance and headers rely on, and some indexes.
 
 Only tested:
-- **Finding comments, strings, brackets and indentation,** and so whether the text is balanced. The proof of balance says nothing of a bracket that was missed, or of reading the excerpt afresh: that a line reads the same without its markers and the lines before it. Excerpts of jumbled texts, in the seven languages and in generated syntaxes, are judged by a second reader that shares no code with the package.
-- **Which clause, wrapped header or closing line belongs to a statement,** that a joined line brings the one before it, and that a blank line or a comment brings its headers. Generated headers are compared with shapes that were marked by hand, with and without markers.
+- **Finding comments, strings, brackets and indentation,** and so whether the text is balanced. The proof of balance says nothing of a bracket that was missed, or of reading the excerpt afresh: that a line reads the same without its markers and the lines before it. Excerpts of jumbled texts, in the seven languages and in generated syntaxes, are judged by a second reader that shares no code with the package. That reader has the same rules of thumb, so YAML's values and JavaScript's slashes and quotes are also tested against cases from those languages' grammars.
+- **Which clause, wrapped header or closing line belongs to a statement,** that a joined line brings the one before it, and that a blank line or a comment brings its headers. Generated headers are compared with shapes that were marked by hand, with and without markers and other comments.
 - **What a marker means:** its name, which lines a region has, and which line it hides. These, the whole choice of rows and an ellipsis's indentation are compared with a model, in all seven languages.
 - Telling a marker from a setting that's commented out, which syntaxes are refused, what an error says, and what `numbered()` prints.
 
-Reading a text takes time in proportion to its size, and each cut in proportion to its lines and those of the parts. A million lines (13 MB) take about 0.2 s and 260 MB.
+Reading a text takes time in proportion to its size, and each cut in proportion to its lines and those of the parts. A million lines (13 MB) take about 0.2 s and 270 MB.

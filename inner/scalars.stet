@@ -9,9 +9,8 @@ pub type Scalars {
 
   // The rest are about the line that's being read.
   is_carried_on: Bool = false,
-  // Of its latest key or bullet. It's none if the line starts in a span.
-  entry_indent: Int? = none,
-  key_offset: Size? = none,  // Of what follows its bullets.
+  entry_indent: Int? = none,  // That of its latest key or bullet, unless it starts in a span.
+  key_offset: Size? = none,   // Where its bullets end.
 }
 
 pub fn Scalars.new() -> Scalars { Scalars {} }

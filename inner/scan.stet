@@ -206,8 +206,8 @@ fn indent_of(text: Str, syntax: Syntax) -> Int {
   if has_bullet { column + 1 } else { column }
 }
 
-// This and the next two read a delimiter, a scalar or a single byte, and return the offset after
-// it.
+// Reads a delimiter, a scalar or a single byte, and returns the offset after it. So do read_comment
+// and read_string.
 fn Scanner.read_code(
   edit self,
   edit line: Line,
