@@ -155,6 +155,7 @@ pub proof fn rows_are_balanced(rows: [Row], needs: Needs, nesting: [List<Span>],
   require nesting[kept.size].is_empty()
   claim is_balanced(rows, nesting)
 
+  // Nothing is open before the first row or after the last, as at the ends of the text.
   rows_meet(rows, nesting, kept, 0)
   rows_meet(rows, nesting, kept, rows.size)
   prove every i in 1..rows.size {
