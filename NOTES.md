@@ -1,14 +1,7 @@
 # Notes
 
 ## Open questions
-- **How much valid code may be misread?** The spec wants a balanced excerpt from any balanced text, but the package reads delimiters and doesn't parse. Each text below is valid, and its excerpt can lose a closing line. `unbalanced_line` is then usually set, but `cut` doesn't show it. Each would need its own rule, or else `cut` could refuse a text that it finds unbalanced.
-  - C that opens or closes the same bracket in both branches of an `#if`. About 1 in 500 system headers does.
-  - A C++ raw string with its own delimiter, as in `R"x(` … `)x"`, whose contents don't balance.
-  - JSX text with an address or a lone bracket, as in `{a && <b>https://x.org</b>}`, and a regex after `if (a)`.
-  - Unquoted YAML that's wrapped so that a line starts with a lone quote, inside brackets or level with the text's first line.
-- **Should JSX's `{/* #region a */}` be a marker?** It's the only way to write a comment among a tag's children. Today it's shown and names no region, since the comment doesn't end its line.
-- **Should these headers be followed too?** A GNU-style header doesn't bring its indented `{` and `}`, though its body brings it. A tag doesn't bring a closing tag that comes after text on its line. And a body doesn't bring a C++ constructor whose initializers start with `,` level with it. Following them would take more guesses, which could keep lines that enclose nothing.
-- **Should a byte order mark in the middle of a text be dropped?** It stays in its row, as part of the line's own text. If that row is an excerpt's first, a program that rereads `text()` drops it.
+None.
 
 ## Rules that must always hold
 1. Every line that I ask for appears once, in order, with its own text and its original number. Only markers are taken out.
@@ -17,6 +10,7 @@
 4. Nothing is left out silently. Each gap has one ellipsis, but a gap of a single line is shown in full, unless it's marked hidden.
 5. Region markers never appear.
 6. If I ask for lines or a region that the text doesn't have, I'm told so, and don't get some other excerpt.
+7. If the package found my text unbalanced, it's still cut, and every excerpt from it says so.
 
 ## Other rules
 - The lines before an excerpt's first line and after its last are gaps too. So are several blank lines. Asking for no lines gives one gap.
@@ -39,4 +33,4 @@
 - A line with code and a region's marker is in that region. If taking the marker off would leave an escape at the end of the line, a space is left after it.
 - A comment whose opener is outside ASCII isn't a marker if it follows a word with no space.
 - A region with an unmatched marker is only an error if it's asked for.
-- Lines end with LF or CR LF, and an excerpt's always end with LF. Any other CR stays in its line's text, but one at the end is read as part of the line break. A byte order mark is dropped.
+- Lines end with LF or CR LF, and an excerpt's always end with LF. Any other CR stays in its line's text, but one at the end is read as part of the line break. A byte order mark at the start of the text is dropped.

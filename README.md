@@ -94,7 +94,17 @@ const lua = Syntax {
   ellipsis: "-- ...",
 }
 ```
-The package reads delimiters, and doesn't parse. So it doesn't know here-documents, reads the text among JSX's tags as code, tells a regex from a division by what's before the slash, and counts the brackets in every branch of C's `#if`. Text that doesn't balance is still cut, with every requested line, and `unbalanced_line` says where it first goes wrong. NOTES.md lists the valid code that's known to be misread.
+
+## Limits
+The package reads delimiters, and doesn't parse. So it doesn't know here-documents, reads the text among JSX's tags as code, and tells a regex from a division by what's before the slash. Text that doesn't balance is still cut, with every requested line, and `unbalanced_line` says where it first goes wrong. It's usually set when valid code is misread, too.
+
+- A bracket in both branches of C's `#if` is counted twice.
+- A lone bracket in JSX text is counted.
+- A regex after `if (a)` is read as code.
+- In unquoted YAML that's wrapped, a lone quote at the start of a line can start a string.
+- A GNU-style header doesn't bring its indented braces.
+- A tag doesn't bring a closing tag that comes after text on its line.
+- A byte order mark in mid-text stays in its row. If that row is the first, a program that rereads `text()` drops it.
 
 ## What's proved
 These hold for every text and syntax, however the text is read:
