@@ -50,6 +50,7 @@ demo/main.stet does the same for a file. Build it with `stet build demo/main.ste
 | `Source.new(text, syntax)` | Reads a text once. It has `cut(parts, hidden = [])`, `region_names()`, `line_count()` and `unbalanced_line`. |
 | `excerpt.text()`, `excerpt.numbered()` | Return the excerpt as text, without or with the original line numbers. |
 | `excerpt.rows` | Each has a `text`, a `first_line`, a `last_line` and a `role`: `:requested`, `:enclosing`, `:between` for a gap of one line, or `:omitted` for an ellipsis. |
+| `excerpt.unbalanced_line` | The text's first line with a delimiter that has no partner, whichever lines were asked for. If it isn't none, the enclosing lines are a guess. |
 
 ## Markers
 A marker is a comment that's all on one line and ends it, or is followed only by other markers. It's removed, and so is its line if that has nothing else. But a line that an escape joins to the one before is left empty, so that the next row isn't joined instead.
@@ -118,7 +119,7 @@ These hold in terms of the comments, strings, brackets, statements and regions t
 - **Markers.** A line loses just the markers among the comments at its end, with the spaces around them, and no such marker is left. A line that has only markers is never shown, unless it's joined to the one before.
 - **Joined lines.** A requested or enclosing line whose break is escaped comes with the text's next line.
 - **Requests.** Every requested line that's more than markers has exactly one row. A cut from a `Source` fails exactly when a range isn't in the text, or a region is missing or has an unmatched marker.
-- **Balance.** If `unbalanced_line` is none, each row starts inside the very brackets, strings and comments that the row before it ended in, and none is open before the first row or after the last. The lines that an ellipsis stands for leave the same ones open as they found. So the excerpt is balanced, and never starts or ends inside a string or a comment.
+- **Balance.** An excerpt's `unbalanced_line` is always its `Source`'s. If it's none, each row starts inside the very brackets, strings and comments that the row before it ended in, and none is open before the first row or after the last. The lines that an ellipsis stands for leave the same ones open as they found. So the excerpt is balanced, and never starts or ends inside a string or a comment.
 - **Headers.** A statement that's requested or enclosing comes with every statement that it's indented under in the same brackets. Any other header or closing line that was found for a line is kept too, and so on for those lines in turn.
 - **No more than that.** A line is only kept as enclosing if a requested line needs it, directly or through others. One line only needs another that opens a bracket, string or comment around it, has the other end of one, is joined to it, is a header above it, or is level with it as a clause, block or closing line is. A blank line or a comment can also need the header of the code after it.
 - **Gaps.** Every line that's more than markers is shown or lies in an ellipsis's range. A gap of one line is an ellipsis exactly when that line is hidden. An ellipsis is a margin and then `...` inside a string or a comment, or else the syntax's own, which balances by itself.

@@ -42,7 +42,13 @@ PartError is Shown {
   }
 }
 
-pub data Excerpt { rows: List<Row> }
+pub data Excerpt {
+  rows: List<Row>,
+
+  // The same as its text's Source has, whichever lines were asked for. If it's set, the enclosing
+  // lines are a guess.
+  unbalanced_line: Int? = none,
+}
 
 // Returns the excerpt as plain text, with a line feed after each row.
 pub fn Excerpt.text(self) -> Text {
@@ -261,6 +267,9 @@ pub fn Source.cut(self, parts: [Part], hidden: [Part] = []) -> Excerpt fails Par
     }
   }
 
+  // Every excerpt of an unbalanced text says so, and no other does.
+  claim if succeeds { result.unbalanced_line == @unbalanced_line }
+
   // A balanced text gives a balanced excerpt, which starts and ends outside any string or comment.
   claim if succeeds and @unbalanced_line is none { balance.is_balanced(result.rows, @nesting) }
 
@@ -293,7 +302,7 @@ pub fn Source.cut(self, parts: [Part], hidden: [Part] = []) -> Excerpt fails Par
     balance.rows_are_balanced(rows, @needs, @nesting, is_kept)
   }
 
-  Excerpt { rows }
+  Excerpt { rows, unbalanced_line: @unbalanced_line }
 }
 
 table choice(is_requested: Bool, is_kept: Bool, is_hidden: Bool) -> layout.Choice {

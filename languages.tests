@@ -1,5 +1,5 @@
-import ./excerpts { Source, cut }
-import ./tests/helpers { around_here }
+import ./excerpts { Part, Source, cut }
+import ./tests/helpers { around_here, rows_for }
 
 test "C" {
   text = `
@@ -302,4 +302,22 @@ test "YAML's brackets and strings are closed in an excerpt" {
 
 test "a hash in the middle of a YAML value doesn't hide the marker after it" {
   expect around_here("HERE: docs#intro  # #region a", yaml) == "HERE: docs#intro"
+}
+
+test "every excerpt of an unbalanced text says so, whichever lines are asked for" {
+  text = `
+    #ifdef WIDE
+    void add(long n) {
+    #else
+    void add(int n) {
+    #endif
+        total += n;
+    }
+    `
+
+  expect rows_for(6, text, c) == "1, 2, 3, 4, 5, 6, 7"
+  parts: List<Part> = each([], [:lines(1, 1)], [:lines(6, 6)])
+  expect cut(text, c, parts).unbalanced_line == 2
+  expect Source.new(text, c).cut(parts).unbalanced_line == 2
+  expect cut(text + `}`, c, parts).unbalanced_line is none
 }

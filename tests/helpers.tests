@@ -12,9 +12,10 @@ pub fn around_here(text: Str, syntax: excerpts.Syntax = excerpts.Syntax {}) -> T
 
 // Cuts out one line, and lists the rows by their numbers, as in "1, (2-3), 4".
 pub fn rows_for(line: Int, text: Str, syntax: excerpts.Syntax) -> Text {
-  rows = excerpts.cut(text, syntax, [:lines(line, line)]).rows
-  rows.map(row => label(row)).join(", ")
+  labels(excerpts.cut(text, syntax, [:lines(line, line)]))
 }
+
+pub fn labels(excerpt: excerpts.Excerpt) -> Text { excerpt.rows.map(row => label(row)).join(", ") }
 
 fn label(row: excerpts.Row) -> Text {
   if row.role is :omitted { "({row.first_line}-{row.last_line})" } else { "{row.first_line}" }

@@ -155,6 +155,7 @@ fn check_each_line(text: Str, syntax: Syntax, edit rng: random.Rng) {
   for index, line in original.lines {
     other = rng.below(source.line_count()) + 1
     excerpt = source.cut([:lines(index + 1, index + 1), :lines(other, other)])
+    expect excerpt.unbalanced_line == original.flaws.min()
     expect excerpt.rows.count(row => row.first_line == index + 1 and row.role is :requested)
       == if line.unmarked is none { 0 } else { 1 }
 
