@@ -1,8 +1,9 @@
 // C++'s raw strings, with what has to be shown taken from the language's grammar.
 
 import excerpts { Source }
+import random
 import ../languages { c }
-import ./helpers { rows_for }
+import ./helpers { labels, rows_for }
 
 test "a line of a raw string with its own delimiter brings the string's ends" {
   text = `
@@ -43,4 +44,87 @@ test "a marker in a raw string is left alone, and another delimiter doesn't end 
   source = Source.new(text, c)
   expect source.region_names().is_empty() and source.unbalanced_line is none
   expect source.cut([:lines(3, 3)]).text() == "{text}\n"
+}
+
+// These are all that C++ allows in a delimiter, apart from the other letters and digits.
+const label_characters = `xyR8_{}[]#<>%:;.?*+-/^&|~!=,"'$@` + "`"
+
+// The "@" stands for the string's own delimiter.
+const scraps: List<Text> = [
+  "(",
+  ")",
+  `{`,
+  `}`,
+  `"`,
+  "'",
+  `\`,
+  "/*",
+  "*/",
+  "// #region a",
+  "/* #hide */",
+  "#if",
+  " ",
+  "é",
+  `R"y(`,
+  `R"@(`,
+  `)"`,
+  ")@",
+  `@"`,
+  `)@x"`,
+  `)x@"`,
+]
+
+fn any_label(edit rng: random.Rng) -> Text {
+  size = [0, 1, 2, 16, rng.below(17)][rng.below(5)]
+  List.filled_by(size, _ => "{Char(label_characters[rng.below(label_characters.size)])}").join("")
+}
+
+// Returns any line that doesn't end a string with this delimiter.
+fn any_contents(edit rng: random.Rng, label: Str) -> Text {
+  loop {
+    line = List.filled_by(rng.below(5), _ => scraps[rng.below(scraps.size)]).join("")
+    contents = line.replace("@", label)
+    if not contents.contains("){label}\"") { return contents }
+  }
+}
+
+// Returns a raw string of this many lines.
+fn any_raw_string(edit rng: random.Rng, line_count: Size) -> Text {
+  prefix = ["", "L", "u", "U", "u8"][rng.below(5)]
+  label = any_label(edit rng)
+  contents = List.filled_by(line_count, _ => any_contents(edit rng, label)).join("\n")
+  "{prefix}R\"{label}({contents}){label}\""
+}
+
+test "a raw string ends just at its own closer, and nothing in it counts" (seed: u32) {
+  var rng = random.new(seed)
+  strings = [1, 7, 1].map(line_count => any_raw_string(edit rng, line_count)).join(", ")
+  source = Source.new("f(\na,\nb,\n{strings}, // #hide\nc,\nd\n);", c)
+  expect source.unbalanced_line is none and source.region_names().is_empty()
+  expect source.cut([:lines(1, 13)]).text() == "f(\na,\nb,\n{strings},\nc,\nd\n);\n"
+  expect labels(source.cut([:lines(7, 7)])) == "1, (2-3), 4, (5-6), 7, (8-9), 10, (11-12), 13"
+  expect labels(source.cut([:lines(12, 12)])) == "1, (2-11), 12, 13"
+}
+
+test "a string that C++ wouldn't take for a raw one ends at its next quote" {
+  start = each(
+    `R"0123456789abcdefg`,
+    `R"a b`,
+    "R\"a\tb",
+    `R"a)`,
+    `R"a\n`,
+    `R"é`,
+    `R "x`,
+    `r"x`,
+    `FOR"x`,
+    `u16R"x`,
+  )
+
+  text = "f({start}(\");\ng(R\"x\"\n);"
+  expect Source.new(text, c).unbalanced_line is none
+  expect rows_for(3, text, c) == "1, 2, 3"
+}
+
+test "a raw string that's never closed makes its text unbalanced" {
+  expect Source.new("a;\nR\"x()\"\n)y\";", c).unbalanced_line == 2
 }
