@@ -6,7 +6,7 @@ None.
 ## Rules that must always hold
 1. Every line that I ask for appears once, in order, with its own text and its original number. Only markers are taken out.
 2. I can see where a line lives: the first line of each header that encloses it is shown, wrapped or not, and so is that header's closing line.
-3. If my text has balanced brackets, so does the excerpt, and it never starts or ends inside a string or a comment.
+3. If my text has balanced brackets, so does the excerpt, and it never starts or ends inside a string or a comment. That goes for a raw string too, and nothing in one is taken for a marker, a comment or a bracket.
 4. Nothing is left out silently. Each gap has one ellipsis, but a gap of a single line is shown in full, unless it's marked hidden.
 5. Region markers never appear.
 6. If I ask for lines or a region that the text doesn't have, I'm told so, and don't get some other excerpt.
@@ -26,6 +26,7 @@ None.
 - A blank line, a comment or a directive never ends a block. It belongs to the block of the statement after it.
 - An ellipsis is indented like the first code that it stands for. Inside a string or a comment it's `...`, whatever the syntax says.
 - A quote that isn't closed within its reach, like the one in "don't", is ordinary code. So is the same quote for the rest of that line, and likewise a slash once a regex has had no end.
+- A raw string's delimiter has only what C++ allows: printable ASCII, with no space, parenthesis or backslash. With anything else, or more than 16 characters, the `R` is code and the string is an ordinary one.
 - In YAML, a bracket or a quote only counts where a value starts. The lines that are indented under a value with no quotes, or under a `|` or `>`, are text. They can have markers, and a gap among them gets `# ...`.
 - In JavaScript, a `'` straight after a `}`, or after a word that isn't a keyword, is an apostrophe.
 - A `/>` at the start of a line, or after a word such as `in`, ends a tag and isn't a regex, if a space, a comment or one of `)`, `}`, `,` and `;` follows.

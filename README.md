@@ -96,6 +96,12 @@ const lua = Syntax {
 }
 ```
 
+A syntax of your own only has these if it asks for them:
+
+| What | Field | Set in |
+|-|-|-|
+| Raw strings with their own delimiter, as in `R"x(` … `)x"` | `raw_prefixes: ["R"]` | `c`, with `L`, `u`, `U` and `u8` too |
+
 ## Limits
 The package reads delimiters, and doesn't parse. So it doesn't know here-documents, reads the text among JSX's tags as code, and tells a regex from a division by what's before the slash. Text that doesn't balance is still cut, with every requested line, and `unbalanced_line` says where it first goes wrong. It's usually set when valid code is misread, too.
 
@@ -127,7 +133,7 @@ These hold in terms of the comments, strings, brackets, statements and regions t
 Checked at run time: that a line of only markers has no code and opens and closes nothing, which the proofs of balance and headers rely on, and some indexes.
 
 Only tested:
-- **Finding comments, strings, brackets and indentation,** and so whether the text is balanced. The proof of balance says nothing of a bracket that was missed, or of reading the excerpt afresh: that a line reads the same without its markers and the lines before it. Excerpts of jumbled texts, in the seven languages and in generated syntaxes, are judged by a second reader that shares no code with the package. That reader has the same rules of thumb, so YAML's values and JavaScript's slashes and quotes are also tested against cases from those languages' grammars.
+- **Finding comments, strings, brackets and indentation,** and so whether the text is balanced. The proof of balance says nothing of a bracket that was missed, or of reading the excerpt afresh: that a line reads the same without its markers and the lines before it. Excerpts of jumbled texts, in the seven languages and in generated syntaxes, are judged by a second reader that shares no code with the package. That reader has the same rules of thumb, so C++'s raw strings, YAML's values and JavaScript's slashes and quotes are also tested against cases from those languages' grammars.
 - **Which clause, wrapped header or closing line belongs to a statement,** that a joined line brings the one before it, and that a blank line or a comment brings its headers. Generated headers are compared with shapes that were marked by hand, with and without markers and other comments.
 - **What a marker means:** its name, which lines a region has, and which line it hides. These, the whole choice of rows and an ellipsis's indentation are compared with a model, in all seven languages.
 - Telling a marker from a setting that's commented out, which syntaxes are refused, what an error says, and what `numbered()` prints.

@@ -16,10 +16,13 @@ const like_c = Syntax {
   ellipsis: "// ...",
 }
 
-// C and C++. A raw string is only known if it has no delimiter of its own, as in R"(text)".
+const c_raw_prefixes: List<Text> = ["R", "LR", "uR", "UR", "u8R"]
+
+// C and C++.
 pub const c: Syntax = Syntax {
   ..like_c,
   quotes: c_quotes(),
+  raw_prefixes: c_raw_prefixes,
   has_type_parameters: true,
   escape: `\`,
   joins_comments: true,
@@ -94,9 +97,10 @@ pub const yaml: Syntax = Syntax {
 
 fn raw(open: Str, close: Str) -> Quote { Quote { open, close, escape: none, reach: :many_lines } }
 
+// They have R"(text)" too, for a caller's syntax that takes these and not the raw prefixes.
 fn c_quotes() -> List<Quote> {
   var quotes: List<Quote> = [double_quote, character]
-  for prefix in ["", "L", "u", "U", "u8"] { quotes.push(raw("{prefix}R\"(", `)"`)) }
+  for prefix in c_raw_prefixes { quotes.push(raw("{prefix}\"(", `)"`)) }
   quotes
 }
 

@@ -2,6 +2,10 @@
 
 import ./syntax { Markers, Syntax, SyntaxError }
 
+// These are C++'s rules for the label of a raw string.
+const max_label_size = 16
+const in_a_label = ascii_set_where(c => c is '!'..='~' and c is not '(' | ')' | '\\')
+
 // A bracket is known by the number of its closer, and the others by their positions in the syntax.
 pub type Meaning =
   | opens_bracket(Size)
@@ -9,6 +13,7 @@ pub type Meaning =
   | line_comment
   | block_comment(Size)
   | quote(Size)
+  | raw_string  // It only counts if a label and a "(" follow.
   | escape
   | slash  // It may start a regex literal.
 
@@ -43,6 +48,7 @@ pub fn Delimiters.new(syntax: Syntax) -> Delimiters fails SyntaxError {
     }
   }
 
+  for prefix in syntax.raw_prefixes { delimiters.add("{prefix}\"", :raw_string) }
   if syntax.escape is some(escape) { delimiters.add(escape, :escape) }
   if syntax.has_regex_literals { delimiters.add("/", :slash) }
   for word in syntax.clauses + syntax.endings + syntax.continuations { check_form(word) }
@@ -92,7 +98,15 @@ pub inline fn Delimiters.find(self, line: Str, at: Size) -> read Delimiter? {
   from self
   require at < line.size
 
-  @by_first_byte[line[at]].first_where(delimiter => is_at(line, at, delimiter.text))
+  @by_first_byte[line[at]].first_where(
+    delimiter => is_at(line, at, delimiter.text)
+      and (delimiter.meaning is not :raw_string or has_label(line, at + delimiter.text.size))
+  )
+}
+
+fn has_label(line: Str, start: Size) -> Bool {
+  size = line.bytes[start..].first_items(max_label_size).skip(0, in_a_label)
+  line.get(start + size) == '('
 }
 
 // Says whether a delimiter starts at this offset, and isn't just part of a longer word.

@@ -74,8 +74,8 @@ pub fn Scan.is_neutral(self, index: Size) -> Bool {
   line.lowest_depth == line.depth == (@lines.get(index + 1)?.depth else @end_depth)
 }
 
-// Each holds a position in a list: of closers, of block comments or of quotes.
-pub type Kind = bracket(Size) | comment(Size) | string(Size)
+// Each number is a position in a list: of closers, of block comments or of quotes.
+pub type Kind = bracket(Size) | comment(Size) | string(Size) | raw_string
 
 pub data Span { kind: Kind, line: Size, offset: Size }
 
@@ -86,6 +86,7 @@ type Scanner {
   unbalanced: Size? = none,
   is_in_directive: Bool = false,     // It stays set for the next line if this one runs on.
   has_joined_comment: Bool = false,  // The last line ended in a line comment that runs on.
+  raw_closer: Text = "",             // What ends the latest raw string. They can't nest.
   angles: Angles = Angles.new(),
   scalars: Scalars = Scalars.new(),
 
@@ -159,7 +160,7 @@ fn Scanner.read_line(edit self, text: Str, syntax: Syntax, delimiters: Delimiter
     depth: @spans.size,
     lowest_depth: @spans.size,
     inside: @spans.last()?.line,
-    starts_in_text: @innermost() is some(:comment(_) | :string(_)),
+    starts_in_text: @innermost() is some(:comment(_) | :string(_) | :raw_string),
   }
 
   @endless_quotes.clear()
@@ -174,6 +175,7 @@ fn Scanner.read_line(edit self, text: Str, syntax: Syntax, delimiters: Delimiter
     at = match @innermost() {
       some(:comment(number)) => @read_comment(edit line, at, number, syntax.block_comments[number])
       some(:string(number)) => @read_string(edit line, at, syntax.quotes[number], delimiters)
+      some(:raw_string) => @read_raw_string(edit line, at)
       some(:bracket(_)) | none => @read_code(edit line, at, syntax, delimiters)
     }
   }
@@ -244,6 +246,13 @@ fn Scanner.read_code(
     }
     :quote(number) => if @starts_string(line.text, at, number, syntax.quotes[number]) {
       @open(:string(number), at)
+    }
+    :raw_string => {
+      label = line.text[after..].cut('(').0
+      @raw_closer = "){label}\""
+      @open(:raw_string, at)
+      line.last_code = '('
+      return after + label.size + 1
     }
     :escape => {
       line.last_code = line.text[at]
@@ -360,6 +369,13 @@ fn Scanner.read_string(
   escaped
 }
 
+// Returns the offset after the string, or else that of the line's end.
+fn Scanner.read_raw_string(edit self, edit line: Line, at: Size) -> Size {
+  distance = line.text.bytes[at..].find_bytes(@raw_closer) else return line.text.size
+  _ = @close_innermost(edit line)
+  at + distance + @raw_closer.size
+}
+
 // If an escape starts at this offset, returns the offset of what it escapes.
 fn escaped_offset(text: Str, at: Size, quote: Quote) -> Size? {
   escape = try quote.escape
@@ -459,7 +475,9 @@ pub spec fn Line.starts_in(self, open: [Span]) -> Bool {
   @depth == open.size and @inside == open.last()?.line and @starts_in_text == is_text(open)
 }
 
-pub spec fn is_text(open: [Span]) -> Bool { open.last()?.kind is some(:comment(_) | :string(_)) }
+pub spec fn is_text(open: [Span]) -> Bool {
+  open.last()?.kind is some(:comment(_) | :string(_) | :raw_string)
+}
 
 // The line at `at` leaves the outer spans alone, lists each other one as closed, and opens any new.
 pub spec fn Line.leads(self, at: Int, before: [Span], after: [Span]) -> Bool {

@@ -9,6 +9,10 @@ pub data Syntax {
   block_comments: List<BlockComment> = [],
   quotes: List<Quote> = [],
 
+  // What comes before the quote of a raw string as C++ writes it, such as the R of R"x(text)x". The
+  // x is a label of up to 16 characters, and only the same label ends the string.
+  raw_prefixes: List<Text> = [],
+
   // Whether a slash can start a pattern such as /[(]/, where a value is expected.
   has_regex_literals: Bool = false,
 

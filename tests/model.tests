@@ -41,7 +41,7 @@ const javascript = Language {
 const others: List<Language> = [
   Language {
     syntax: languages.c,
-    blocks: like_c + [string(`s = R"(]`, `\)";`)],
+    blocks: like_c + [string(`s = R"(]`, `\)";`), string(`s = LR"a()"`, `)b")a";`)],
     plain: `g("\")", '{', '\'', 1'000);`,
   },
   Language {

@@ -109,6 +109,11 @@ fn Reader.abandon_innermost(edit self) {
 }
 
 fn Reader.read_code(edit self, text: Str, at: Int) -> Int {
+  if @syntax.raw_prefixes.filter_map(prefix => raw_quote(text, at, prefix)).first() is some(quote) {
+    @open.push(Open { kind: :string(quote), line: @number })
+    return at + quote.open.size
+  }
+
   (word, token) = copy @tokens.first_where(((each, _)) => has(text, at, each)) else return at + 1
   after = at + word.size
   match token {
@@ -145,6 +150,15 @@ fn Reader.read_code(edit self, text: Str, at: Int) -> Int {
   }
 
   after
+}
+
+// If a raw string starts here, returns a quote for just that string.
+fn raw_quote(text: Str, at: Int, prefix: Str) -> Quote? {
+  if not has(text, at, "{prefix}\"") { return none }
+  (label, rest) = text[at + prefix.size + 1..].cut('(')
+  has_bad_byte = label.bytes.any(byte => byte <= ' ' or byte > '~' or `)\`.has(byte))
+  if rest is none or label.size > 16 or has_bad_byte { return none }
+  Quote { open: "{prefix}\"{label}(", close: "){label}\"", escape: none, reach: :many_lines }
 }
 
 fn column_of(text: Str) -> Int {

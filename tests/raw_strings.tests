@@ -1,6 +1,6 @@
 // C++'s raw strings, with what has to be shown taken from the language's grammar.
 
-import excerpts { Source }
+import excerpts { Source, Syntax }
 import random
 import ../languages { c }
 import ./helpers { labels, rows_for }
@@ -127,4 +127,12 @@ test "a string that C++ wouldn't take for a raw one ends at its next quote" {
 
 test "a raw string that's never closed makes its text unbalanced" {
   expect Source.new("a;\nR\"x()\"\n)y\";", c).unbalanced_line == 2
+}
+
+test "a syntax of the caller's can ask for raw strings, and is read as before unless it does" {
+  (labeled, bare) = ("R\"x(\na\n)\nb\nc\n)x\"", "R\"(\na\n)\nb\nc\n)\"")
+  expect rows_for(4, labeled, Syntax { raw_prefixes: ["R"] }) == "1, (2-3), 4, 5, 6"
+  expect rows_for(4, bare, Syntax { raw_prefixes: ["R"] }) == "1, (2-3), 4, 5, 6"
+  expect rows_for(4, labeled, Syntax { quotes: c.quotes }) == "(1-3), 4, (5-6)"
+  expect rows_for(4, bare, Syntax { quotes: c.quotes }) == "1, (2-3), 4, 5, 6"
 }

@@ -113,6 +113,7 @@ fn pairs_for(syntax: Syntax) -> List<(Text, Text)> {
     + syntax.brackets.map(pair => ("{pair.open} ", " {pair.close}"))
     + syntax.block_comments.map(comment => (comment.open, comment.close))
     + syntax.quotes.first_items(6).map(quote => (quote.open, quote.close))
+    + syntax.raw_prefixes.map(prefix => (" {prefix}\"{prefix}(", "){prefix}\""))
     + syntax.quotes.filter_map(quote => quote.interpolation).map(pair => (pair.open, pair.close))
 }
 
