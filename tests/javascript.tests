@@ -3,7 +3,7 @@
 
 import excerpts { Source }
 import ../languages { javascript }
-import ./helpers { around_here }
+import ./helpers { around_here, labels }
 
 // Neither the line's brackets nor the marker after it may be misread.
 fn check(line: Str) {
@@ -82,4 +82,36 @@ test "apostrophes in a tag's text hide none of the code among it" {
 test "a string needs no space after a keyword" {
   word = each("return", "case", "typeof", "throw", "import", "import a from", "export default")
   check("{word}'(';")
+}
+
+test "a region can be marked among a tag's children" {
+  text = `
+    const page = (
+      <main>
+        <Head />
+        <Nav />
+        {/* #region cart */}
+        <Cart />
+        { /* #endregion */ }
+        {/* #hide */}
+        <Debug />
+      </main>
+    );
+    `
+
+  source = Source.new(text, javascript)
+  expect source.unbalanced_line is none
+  expect labels(source.cut([:region("cart")])) == "1, 2, (3-4), 6, (9-9), 10, 11"
+  expect labels(source.cut([:lines(1, 11)])) == "1, 2, 3, 4, 6, 9, 10, 11"
+}
+
+test "braces with other code or another comment stay as they are" {
+  text = `
+    try { a(); } catch (e) {/* #region a */}
+    {/* a note */}
+    `
+
+  source = Source.new(text, javascript)
+  expect source.region_names().is_empty() and source.unbalanced_line is none
+  expect source.cut([:lines(1, 2)]).text() == "{text}\n"
 }
