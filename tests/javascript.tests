@@ -115,3 +115,32 @@ test "braces with other code or another comment stay as they are" {
   expect source.region_names().is_empty() and source.unbalanced_line is none
   expect source.cut([:lines(1, 2)]).text() == "{text}\n"
 }
+
+test "a marker in braces is left alone with anything else on its line, or inside text" {
+  place = each(
+    "a @",
+    "@ a",
+    "@,",
+    `{@}`,
+    "@@",
+    "$@",
+    "@ // a",
+    "/* a */ @",
+    "// @",
+    "`\n@\n`",
+    "/*\n@",
+    "'\\\n@'",
+  )
+
+  text = place.replace("@", "\{/* {each("#region a", "#endregion a", "#hide")} */\}")
+  source = Source.new(text, javascript)
+  expect source.region_names().is_empty()
+  expect source.cut([:lines(1, source.line_count())]).text() == "{text}\n"
+}
+
+test "braces with anything but one marker between them are code" {
+  inside = each("/* #hide */ a", "a /* #hide */", "/* #hide */ /* #region a */", "/* #hide it */")
+  text = "a;\n\{{inside}\}\n  HERE"
+  expect around_here(text, javascript) == text
+  expect excerpts.cut(text, javascript, [:lines(3, 3)]).rows[1].role is :enclosing
+}

@@ -22,6 +22,7 @@ data Language {
   plain: Text,
   line_comment: Text = "//",
   ellipsis: Text = "// ...",
+  has_braced_markers: Bool = false,
 }
 
 const braces = Block { open: `if (a[0]) {`, close: `}`, otherwise: `} else {` }
@@ -36,6 +37,7 @@ const javascript = Language {
   syntax: languages.javascript,
   blocks: like_c + [string("s = `)", "`")],
   plain: `g("\")", /[{]/)`,
+  has_braced_markers: true,
 }
 
 const others: List<Language> = [
@@ -184,6 +186,13 @@ fn Builder.mark(edit self, marker: Marker, trailing: Bool, style: u8) {
   }
 
   if not (trailing and @lines.last()?.has_room == true) {
+    if @language.has_braced_markers and is_block and style % 2 == 0 {
+      (outer, inner) = (["", " ", "\t  "][style / 6 % 3], ["", " "][style / 18 % 2])
+      braced = "{outer}\{{inner}{written}{inner}\}{outer}"
+      @lines.push(Line { written: braced, shown: none, around: [], markers: [marker] })
+      return
+    }
+
     @lines.push(Line { written: "", shown: none, around: [] })
   }
 

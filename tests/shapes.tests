@@ -415,6 +415,7 @@ data Line { text: Text, around: List<Size>, marker: Text = "" }
 type Writer {
   rng: random.Rng,
   has_comments: Bool,
+  lone_markers: List<Text>,  // Those that may have a line to themselves.
   lines: List<Line> = [],
   frames: List<List<Size>> = [],
 }
@@ -438,13 +439,13 @@ fn Writer.fill(edit self, choices: [Shape], place: Place, margin: Str, outer: [S
       }
 
       if @has_comments and @rng.below(4) == 0 {
-        @lines.push(Line { text: "", around, marker: @any_marker() })
+        @lines.push(Line { text: "", around, marker: @any_marker(@lone_markers) })
       }
 
       if line.starts_with("*") { @frames[number].push(@lines.size) }
       has_marker =
         @has_comments and not line.is_empty() and not line.contains("//") and @rng.below(2) == 0
-      marker = if has_marker { @any_marker() } else { "" }
+      marker = if has_marker { @any_marker(markers) } else { "" }
       @lines.push(Line { text: margin + @commented(line[min(2, line.size)..]), around, marker })
     }
   }
@@ -468,12 +469,14 @@ const markers: List<Text> = [
   "/*#hide*/ // #region",
 ]
 
-fn Writer.any_marker(edit self) -> Text {
-  " ".repeat(@rng.below(6)) + markers[@rng.below(markers.size)]
+const braced_markers: List<Text> = [`{/* #region <a { */}`, `{ /* #endregion */ }`, `{/*#hide*/} `]
+
+fn Writer.any_marker(edit self, choices: [Text]) -> Text {
+  " ".repeat(@rng.below(6)) + choices[@rng.below(choices.size)]
 }
 
-fn check_each_line(choices: [Shape], syntax: Syntax, seed: u32) {
-  var writer = Writer { rng: random.new(seed), has_comments: each(false, true) }
+fn check_each_line(choices: [Shape], syntax: Syntax, seed: u32, lone_markers: [Text] = markers) {
+  var writer = Writer { rng: random.new(seed), has_comments: each(false, true), lone_markers }
   writer.fill(choices, :code, "", [])
   text = writer.lines.map(line => "{line.text}{line.marker}\n").join("")
   source = Source.new(text, syntax)
@@ -503,5 +506,5 @@ test "a line of Rust brings the ends of each header around it, and nothing else"
 }
 
 test "a line of JavaScript brings the ends of each header around it, and nothing else" (seed: u32) {
-  check_each_line(javascript, languages.javascript, seed)
+  check_each_line(javascript, languages.javascript, seed, markers + braced_markers)
 }
