@@ -1,14 +1,14 @@
 # Notes
 
 ## Open questions
-None.
+- **Should `{/* #region a */} // #hide` be a line of only markers?** With anything else on their line, the braces are ordinary code, and I took that to include another marker. So only `// #hide` is taken off, there's no region `a`, and the row that's left looks like a marker.
 
 ## Rules that must always hold
 1. Every line that I ask for appears once, in order, with its own text and its original number. Only markers are taken out.
 2. I can see where a line lives: the first line of each header that encloses it is shown, wrapped or not, and so is that header's closing line.
 3. If my text has balanced brackets, so does the excerpt, and it never starts or ends inside a string or a comment. That goes for a raw string too, and nothing in one is taken for a marker, a comment or a bracket.
 4. Nothing is left out silently. Each gap has one ellipsis, but a gap of a single line is shown in full, unless it's marked hidden.
-5. Region markers never appear.
+5. Region markers never appear, in JSX's braces either, and taking one out never unbalances an excerpt.
 6. If I ask for lines or a region that the text doesn't have, I'm told so, and don't get some other excerpt.
 7. If the package found my text unbalanced, it's still cut, and every excerpt from it says so.
 

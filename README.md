@@ -55,6 +55,8 @@ demo/main.stet does the same for a file. Build it with `stet build demo/main.ste
 ## Markers
 A marker is a comment that's all on one line and ends it, or is followed only by other markers. It's removed, and so is its line if that has nothing else. But a line that an escape joins to the one before is left empty, so that the next row isn't joined instead.
 
+In JavaScript, a line that has only `{`, a block comment that's a marker, and `}` is a line of only markers too, as in `{/* #region cart */}`. The braces go with it. With anything else on its line, it's ordinary code.
+
 | Marker | What it means |
 |-|-|
 | `#region NAME` | Starts a region. Regions can nest and overlap, and a name can be used again. |
@@ -101,6 +103,7 @@ A syntax of your own only has these if it asks for them:
 | What | Field | Set in |
 |-|-|-|
 | Raw strings with their own delimiter, as in `R"x(` … `)x"` | `raw_prefixes: ["R"]` | `c`, with `L`, `u`, `U` and `u8` too |
+| Markers in braces | `has_braced_markers` | `javascript` |
 
 ## Limits
 The package reads delimiters, and doesn't parse. So it doesn't know here-documents, reads the text among JSX's tags as code, and tells a regex from a division by what's before the slash. Text that doesn't balance is still cut, with every requested line, and `unbalanced_line` says where it first goes wrong. It's usually set when valid code is misread, too.
@@ -122,7 +125,7 @@ These hold for every text and syntax, however the text is read:
 - `text()` is the rows' texts, each with a line feed.
 
 These hold in terms of the comments, strings, brackets, statements and regions that the package found in the text:
-- **Markers.** A line loses just the markers among the comments at its end, with the spaces around them, and no such marker is left. A line that has only markers is never shown, unless it's joined to the one before.
+- **Markers.** A line loses just the markers among the comments at its end, with the spaces around them, and no such marker is left. A marker's braces count as part of its comment. A line that has only markers is never shown, unless it's joined to the one before.
 - **Joined lines.** A requested or enclosing line whose break is escaped comes with the text's next line.
 - **Requests.** Every requested line that's more than markers has exactly one row. A cut from a `Source` fails exactly when a range isn't in the text, or a region is missing or has an unmatched marker.
 - **Balance.** An excerpt's `unbalanced_line` is always its `Source`'s. If it's none, each row starts inside the very brackets, strings and comments that the row before it ended in, and none is open before the first row or after the last. The lines that an ellipsis stands for leave the same ones open as they found. So the excerpt is balanced, and never starts or ends inside a string or a comment.
@@ -136,6 +139,6 @@ Only tested:
 - **Finding comments, strings, brackets and indentation,** and so whether the text is balanced. The proof of balance says nothing of a bracket that was missed, or of reading the excerpt afresh: that a line reads the same without its markers and the lines before it. Excerpts of jumbled texts, in the seven languages and in generated syntaxes, are judged by a second reader that shares no code with the package. That reader has the same rules of thumb, so C++'s raw strings, YAML's values and JavaScript's slashes and quotes are also tested against cases from those languages' grammars.
 - **Which clause, wrapped header or closing line belongs to a statement,** that a joined line brings the one before it, and that a blank line or a comment brings its headers. Generated headers are compared with shapes that were marked by hand, with and without markers and other comments.
 - **What a marker means:** its name, which lines a region has, and which line it hides. These, the whole choice of rows and an ellipsis's indentation are compared with a model, in all seven languages.
-- Telling a marker from a setting that's commented out, which syntaxes are refused, what an error says, and what `numbered()` prints.
+- Which braces go with a marker, telling a marker from a setting that's commented out, which syntaxes are refused, what an error says, and what `numbered()` prints.
 
 Reading a text takes time in proportion to its size, and each cut in proportion to its lines and those of the parts. A million lines (13 MB) take about 0.2 s and 270 MB.

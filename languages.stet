@@ -55,6 +55,7 @@ pub const javascript: Syntax = Syntax {
   continuations: ["extends", "implements"],
   block_opener: `{`,
   operators: "|&?",
+  has_braced_markers: true,
 }
 
 // JSON, with or without comments.

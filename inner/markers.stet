@@ -36,6 +36,17 @@ pub fn split(line: Line, syntax: Syntax) -> (Text, List<Marker>) {
   (text + padding, found)
 }
 
+// If a line is only a marker between braces, returns its comment, widened to take them in.
+pub fn in_braces(line: Line, markers: Markers) -> Comment? {
+  [comment] = line.comments else return none
+  is_braced = not line.starts_in_text
+    and line.text[..comment.start].trim() == `{`
+    and line.text[comment.end..].trim() == `}`
+  body = line.text[comment.body_start..comment.body_end].trim()
+  if not is_braced or parse(body, markers, may_be_code: false) is none { return none }
+  Comment { ..comment, start: line.start, end: line.text.trim_end().size }
+}
+
 fn ends_with_escape(text: Str, syntax: Syntax) -> Bool {
   (syntax.escape is some(escape) and text.ends_with(escape))
     or syntax.quotes.any(quote => quote.escape is some(escape) and text.ends_with(escape))

@@ -10,6 +10,7 @@
 import ./angles { Angle, Angles }
 import ./apostrophes
 import ./delimiters { Delimiters, is_at }
+import ./markers
 import ./regex_literal
 import ./scalars { Scalars }
 import ./syntax { BlockComment, Quote, Syntax, SyntaxError }
@@ -56,7 +57,8 @@ pub fn is_joined(lines: [Line], index: Size) -> Bool {
   lines.get(index - 1) is some(previous) and previous.runs_on
 }
 
-// The offsets of a comment that's all on one line, and isn't inside another.
+// The offsets of a comment that's all on one line, and isn't inside another. If it's a marker in
+// braces, `start` and `end` take those in.
 pub data Comment { start: Size, body_start: Size, body_end: Size, end: Size }
 
 pub data Scan {
@@ -184,6 +186,14 @@ fn Scanner.read_line(edit self, text: Str, syntax: Syntax, delimiters: Delimiter
       and syntax.quotes[number].reach is not :many_lines
       and not line.runs_on {
     @note_unbalanced(@close_innermost(edit line).line)
+  }
+
+  // A marker's braces aren't code, unless this syntax has them open or close something else.
+  if syntax.has_braced_markers
+      and line.lowest_depth == line.depth == @spans.size
+      and markers.in_braces(line, syntax.markers) is some(comment) {
+    line.comments = [comment]
+    line.last_code = none
   }
 
   line.ends_in_markup = @angles.end_line(@spans.size)

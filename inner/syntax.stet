@@ -58,6 +58,10 @@ pub data Syntax {
   // What stands in a gap, such as "// ...". Inside a string or a comment, it's always "...".
   ellipsis: Text = "...",
   markers: Markers = Markers {},
+
+  // Whether a marker's block comment may be between "{" and "}", as in JSX, if its line has nothing
+  // else. The braces are then part of the marker.
+  has_braced_markers: Bool = false,
 }
 
 pub data Pair { open: Text, close: Text }

@@ -1,7 +1,7 @@
 // JavaScript can't be read by its delimiters alone. These lines are balanced by the language's
 // grammar, and not by any rule of the package's.
 
-import excerpts { Source }
+import excerpts { Markers, Pair, Source, Syntax }
 import ../languages { javascript }
 import ./helpers { around_here, labels }
 
@@ -143,4 +143,30 @@ test "braces with anything but one marker between them are code" {
   text = "a;\n\{{inside}\}\n  HERE"
   expect around_here(text, javascript) == text
   expect excerpts.cut(text, javascript, [:lines(3, 3)]).rows[1].role is :enclosing
+}
+
+test "a marker after braces is taken off, and leaves them as ordinary code" {
+  source = Source.new(`{/* #region a */} // #region b`, javascript)
+  expect source.region_names() == ["b"]
+  expect source.cut([:lines(1, 1)]).text() == "\{/* #region a */\}\n"
+}
+
+test "a syntax of the caller's can ask for markers in braces, and has none unless it does" {
+  plain = Syntax {
+    brackets: each([], javascript.brackets),
+    block_comments: javascript.block_comments,
+    markers: Markers { start: "[START", end: "[END", after_name: "]" },
+  }
+
+  text = "\{/* [START a] */\}\nb\n\{/* [END] */\}\n"
+  expect excerpts.cut(text, plain, [:lines(1, 3)]).text() == text
+  expect excerpts.cut(text, Syntax { ..plain, has_braced_markers: true }, [:region("a")]).text()
+    == "b\n"
+}
+
+test "braces that aren't a pair in their syntax aren't taken out with a marker" {
+  text = "(\n\{/* #hide */\}\n)\n"
+  brackets: List<Pair> = each([Pair(`{`, ")")], [Pair("(", `}`)])
+  expect excerpts.cut(text, Syntax { ..javascript, brackets, quotes: [] }, [:lines(1, 3)]).text()
+    == text
 }

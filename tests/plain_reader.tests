@@ -98,7 +98,12 @@ fn Reader.read_line(edit self, number: Int, whole: Str) -> Line {
     @abandon_innermost()
   }
 
-  (unmarked, marker_count) = @without_markers(whole)
+  (unmarked, marker_count) = if @is_braced_marker(text, open) {
+    (none, 1)
+  } else {
+    @without_markers(whole)
+  }
+
   Line { open, unmarked: if is_joined { unmarked else "" } else { unmarked }, marker_count }
 }
 
@@ -363,6 +368,17 @@ fn is_word(byte: u8) -> Bool { byte is 'a'..='z' | 'A'..='Z' | '0'..='9' | '_' }
 
 fn is_letter_at(text: Str, at: Int) -> Bool {
   text.get(at) is some(byte) and (is_word(byte) or byte > 127)
+}
+
+// `open` is what was open where the line started.
+fn Reader.is_braced_marker(self, text: Str, open: [Open]) -> Bool {
+  comment = @comments.first() else return false
+  @syntax.has_braced_markers
+    and open == @open
+    and open.last()?.kind is none | some(:bracket(_))
+    and text[..comment.start].words().list() == [`{`]
+    and text[comment.end..].words().list() == [`}`]
+    and @says_marker(comment.body.trim())
 }
 
 fn Reader.without_markers(self, text: Str) -> (Text?, Size) {

@@ -120,7 +120,8 @@ fn pairs_for(syntax: Syntax) -> List<(Text, Text)> {
 fn comment(edit rng: random.Rng, syntax: Syntax) -> Text {
   remark = remarks[rng.below(remarks.size)]
   if rng.below(2) == 0 and syntax.block_comments.first() is some(block) {
-    return "{block.open}{remark}{block.close}"
+    whole = "{block.open}{remark}{block.close}"
+    return if rng.below(3) == 0 { "\n\{{whole}\}{any_of(edit rng, ["\n", ""])}" } else { whole }
   }
 
   "{syntax.line_comments[0]}{remark}\n"
@@ -180,7 +181,14 @@ fn check_balanced(excerpt: excerpts.Excerpt, original: plain_reader.Reading, syn
   expect reread.lines.map(line => line.open)
     == excerpt.rows.map(row => original.lines[row.first_line - 1].open)
 
-  expect reread.lines.all(line => line.marker_count == 0)
+  // Braces are ordinary code if another marker followed them. Without it, they look like a marker.
+  for index, row in excerpt.rows {
+    had_marker_after_braces = syntax.has_braced_markers
+      and original.lines[row.first_line - 1].marker_count > 0
+      and row.text.trim_start().starts_with(`{`)
+      and row.text.ends_with(`}`)
+    expect reread.lines[index].marker_count == 0 or had_marker_after_braces
+  }
 }
 
 test "a balanced text gives balanced excerpts, and any text gives the requested lines" (seed: u32) {
