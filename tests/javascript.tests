@@ -3,7 +3,7 @@
 
 import excerpts { Markers, Pair, Source, Syntax }
 import ../languages { javascript }
-import ./helpers { around_here, labels }
+import ./helpers { around_here, labels, rows_for }
 
 // Neither the line's brackets nor the marker after it may be misread.
 fn check(line: Str) {
@@ -169,4 +169,26 @@ test "braces that aren't a pair in their syntax aren't taken out with a marker" 
   brackets: List<Pair> = each([Pair(`{`, ")")], [Pair("(", `}`)])
   expect excerpts.cut(text, Syntax { ..javascript, brackets, quotes: [] }, [:lines(1, 3)]).text()
     == text
+}
+
+test "a web address in a tag's text isn't a comment" {
+  text = `
+    function Links() {
+      return (
+        <div>
+          <h1>Links</h1>
+          <hr />
+          {home && <b>https://x.org</b>}
+          <p>one</p>
+          <p>two</p>
+          <p>three</p>
+          <p>four</p>
+          <p>five</p>
+        </div>
+      );
+    }
+    `
+
+  expect rows_for(9, text, javascript) == "1, 2, 3, (4-8), 9, (10-11), 12, 13, 14"
+  expect Source.new(text, javascript).unbalanced_line is none
 }
