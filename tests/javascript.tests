@@ -192,3 +192,18 @@ test "a web address in a tag's text isn't a comment" {
   expect rows_for(9, text, javascript) == "1, 2, 3, (4-8), 9, (10-11), 12, 13, 14"
   expect Source.new(text, javascript).unbalanced_line is none
 }
+
+test "an address hides none of the code around it, and no marker after it" {
+  before = each("", "See ", "(", "=", "见", "git+", "to", `{a}`, "Don't ")
+  address = each("http://", "https://") + each("", "x.org", "x.org/a/", "*.x.org", `{host}/a`, "/a")
+  text = before + address + if before == "(" { ")" } else { "" }
+  check(each(`{a && <b>@</b>}`, "[<b>@</b>, <i>@</i>]", "`$\{f(<b>@</b>)\}`").replace("@", text))
+}
+
+test "any other two slashes still start a comment, and a string or a comment can hold an address" {
+  check(each(`a = "https://(";`, "a = `http://(`;", "/* https://( */ a;", `a = /[http://(]/;`))
+
+  before = each("ftp:", "HTTP:", "http: ", "https", "httpss:", "a ? b :", "http://a", "http://")
+  expect Source.new("{before}// (", javascript).unbalanced_line is none
+  expect around_here("HERE {before}// #hide", javascript) == "HERE {before}".trim_end()
+}
