@@ -29,6 +29,7 @@
 - A raw string's delimiter has only what C++ allows: printable ASCII, with no space, parenthesis or backslash. With anything else, or more than 16 characters, the `R` is code and the string is an ordinary one.
 - In YAML, a bracket or a quote only counts where a value starts. The lines that are indented under a value with no quotes, or under a `|` or `>`, are text. They can have markers, and a gap among them gets `# ...`.
 - In JavaScript, a `'` straight after a `}`, or after a word that isn't a keyword, is an apostrophe.
+- In JavaScript, `http://` and `https://` are ordinary text even at the end of a longer word, but only in lower case.
 - A `/>` at the start of a line, or after a word such as `in`, ends a tag and isn't a regex, if a space, a comment or one of `)`, `}`, `,` and `;` follows.
 - In unbalanced text, a stray closer is passed over, and a bracket that's never closed lasts until an outer one closes, or the text ends.
 - A line with code and a region's marker is in that region. If taking the marker off would leave an escape at the end of the line, a space is left after it.

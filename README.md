@@ -104,12 +104,14 @@ A syntax of your own only has these if it asks for them:
 |-|-|-|
 | Raw strings with their own delimiter, as in `R"x(` … `)x"` | `raw_prefixes: ["R"]` | `c`, with `L`, `u`, `U` and `u8` too |
 | Markers in braces | `has_braced_markers` | `javascript` |
+| `http://` and `https://` as ordinary text, outside strings and comments | `has_web_addresses` | `javascript` |
 
 ## Limits
 The package reads delimiters, and doesn't parse. So it doesn't know here-documents, reads the text among JSX's tags as code, and tells a regex from a division by what's before the slash. Text that doesn't balance is still cut, with every requested line, and `unbalanced_line` says where it first goes wrong. It's usually set when valid code is misread, too.
 
 - A bracket in both branches of C's `#if` is counted twice.
 - A lone bracket in JSX text is counted.
+- In JSX text, any `//` but that of `http://` or `https://` starts a comment, as in `ftp://`. So does a `/*`, even later in an address.
 - A regex after `if (a)` is read as code.
 - In unquoted YAML that's wrapped, a lone quote at the start of a line can start a string.
 - A GNU-style header doesn't bring its indented braces.

@@ -48,6 +48,7 @@ pub const javascript: Syntax = Syntax {
     Quote { open: "`", close: "`", reach: :many_lines, interpolation: Pair(`${`, `}`) },
   ],
   has_regex_literals: true,
+  has_web_addresses: true,
   has_type_parameters: true,
   has_tags: true,
   clauses: ["else", "catch", "finally"],

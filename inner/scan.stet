@@ -233,6 +233,11 @@ fn Scanner.read_code(
     return end
   }
 
+  if line.text[at] == '/' and syntax.has_web_addresses and follows_scheme(line.text, at) {
+    line.last_code = '/'
+    return at + 2
+  }
+
   if line.text[at] is '<' | '>' | '/' | ';' { @note_angle(edit line, at, syntax, delimiters) }
   delimiter = delimiters.find(line.text, at) else {
     if not line.text[at].is_space() { line.last_code = line.text[at] }
@@ -287,6 +292,11 @@ fn Scanner.read_code(
 
   line.last_code = line.text[after - 1]
   after
+}
+
+// Says whether the "//" of "http://" or "https://" starts at this offset.
+fn follows_scheme(text: [u8], at: Size) -> Bool {
+  text[at..].starts_with("//") and (text[..at].ends_with("http:") or text[..at].ends_with("https:"))
 }
 
 // Skips the rest of the last line's comment, if there is any, and returns the offset after it. If

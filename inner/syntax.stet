@@ -16,6 +16,10 @@ pub data Syntax {
   // Whether a slash can start a pattern such as /[(]/, where a value is expected.
   has_regex_literals: Bool = false,
 
+  // Whether "http://" and "https://" are ordinary text in code, as they are among JSX's tags. Their
+  // slashes then start neither a comment nor a pattern.
+  has_web_addresses: Bool = false,
+
   // Whether text may go without quotes, as in YAML. Then a bracket or a quote only counts where a
   // value starts, and a comment in such text needs a space before it.
   has_plain_scalars: Bool = false,

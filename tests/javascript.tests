@@ -207,3 +207,10 @@ test "any other two slashes still start a comment, and a string or a comment can
   expect Source.new("{before}// (", javascript).unbalanced_line is none
   expect around_here("HERE {before}// #hide", javascript) == "HERE {before}".trim_end()
 }
+
+test "a syntax of the caller's can ask for web addresses, and has none unless it does" {
+  plain = Syntax { brackets: [Pair("(", ")")], line_comments: ["//"] }
+  expect Source.new("(http://a)", plain).unbalanced_line == 1
+  expect Source.new("(http://a)", Syntax { ..plain, has_web_addresses: true }).unbalanced_line
+    is none
+}

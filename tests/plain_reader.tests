@@ -119,6 +119,12 @@ fn Reader.read_code(edit self, text: Str, at: Int) -> Int {
     return at + quote.open.size
   }
 
+  for scheme in ["http://", "https://"] {
+    if @syntax.has_web_addresses and text.bytes[at..].starts_with(scheme) {
+      return at + scheme.size
+    }
+  }
+
   (word, token) = copy @tokens.first_where(((each, _)) => has(text, at, each)) else return at + 1
   after = at + word.size
   match token {

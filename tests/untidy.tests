@@ -85,6 +85,8 @@ const scraps: List<Text> = [
   ".",
   " in ",
   " in",
+  "http:",
+  "https://",
 ]
 
 // Each of these goes in a comment. Some are markers, and some only look like one.
