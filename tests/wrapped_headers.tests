@@ -290,3 +290,37 @@ test "a comment at the start of a line doesn't part it from its header" {
 test "a word that could carry on a header doesn't in a tag's text" {
   expect rows_for(4, "<p>\n  The\n  offer\n  extends\n</p>", javascript) == "1, (2-3), 4, 5"
 }
+
+test "a constructor keeps its name when its initializers start with commas that are level with it" {
+  text = `
+    int x;
+    int y;
+    Shop::Shop(int a)
+    : a_(a)
+    , b_(2)
+    , c_(3)
+    {
+        open();
+        count();
+        close();
+    }
+    `
+
+  expect rows_for(10, text, c) == "(1-2), 3, 4, 5, 6, 7, (8-9), 10, 11"
+  expect Source.new(text, c).unbalanced_line is none
+}
+
+test "the items of a list with leading commas don't bring each other" {
+  text = `
+    int a[] = {
+      1
+      , 2
+      , 3
+      , 4
+      , 5
+      , 6
+    };
+    `
+
+  expect rows_for(5, text, c) == "1, (2-4), 5, (6-7), 8"
+}
