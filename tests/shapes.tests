@@ -9,7 +9,7 @@ import ../languages
 // In a shape, a line that starts with "*" is kept whenever any of the shape's lines is, and no
 // other is kept unless it's asked for. A line such as "$items" stands for a few shapes of that
 // place.
-type Place = code | keys | values | items | attributes | children | elements
+type Place = code | keys | values | items | rest | attributes | children | elements
 data Shape { place: Place, lines: Text }
 
 // Each text has its shapes one after another, with a line of dashes between them.
@@ -53,7 +53,7 @@ const common = shapes(:code, `
     * },
     `)
 
-const c = common + shapes(:code, `
+const c = common + initializers + lists + shapes(:code, `
   * void sell(int item)
   * {
       $code
@@ -106,6 +106,115 @@ const c = common + shapes(:code, `
       $code
   * };
   `)
+
+// These headers have leading commas, with their colon in each place that it can go.
+const initializers = shapes(:code, `
+  * Shop::Shop(int a)
+  * : a_(a ? 1 : 2)
+  * , b_{2}
+  * , ::shop::Till('?')
+  * {
+      $code
+  * }
+  ---
+  * Shop::Shop(int a = b ? 1 : 2) noexcept: a_{a}
+    #if SIZE ? 1 : 0
+  * , b_(2)
+    #endif
+  * , c_(3) {
+      $code
+  * }
+  ---
+  * Shop::Shop(int a) :
+      a_(a)
+  * , b_(2) {};
+  ---
+  * Shop::Shop(
+      int a,
+  *   int b)
+      : a_(a)
+  * , b_(
+      $items
+  * )
+  * , c_{
+      $items
+  * }
+  * {
+      $code
+  * }
+  ---
+  * Shop::Shop(
+      int a
+  * ) : a_(a)
+  * , b_(2)
+  * {}
+  ---
+  * class Shop : public Till<A>
+  * , public Door
+  * {
+      $code
+  * };
+  ---
+  * Shop::Shop(int a)
+      : a_(a)
+      , b_(2)
+      , c_(3)
+  * {
+      $code
+  * }
+  ---
+  * Shop::Shop(int a) :
+      a_(a)
+      , b_(2)
+  *   , c_(3) {
+      $code
+  * }
+  `)
+
+// These have leading commas and colons too, but no item is part of the one before.
+const lists = shapes(:code, `
+  * int a[] = {
+      first
+      $rest
+  * };
+  ---
+  * enum A : int {
+      first
+      , second
+  * };
+  ---
+  * asm(
+      "a" : "=r"(a)
+      , "=r"(b)
+  * );
+  ---
+  * call(first
+      $rest
+  * );
+  `)
+  + shapes(:rest, `
+    * , second(2)
+    ---
+    * , a::b(':')
+    ---
+    * , a ? b : c
+    ---
+    * , a ? b ? c : d :
+        e
+    ---
+    * , a
+        ? b
+        : c
+    ---
+    * , {
+        $code
+    * }
+    ---
+    * , []()
+    * {
+        $code
+    * }
+    `)
 
 const rust = common + shapes(:code, `
   * fn sell<A>(

@@ -324,3 +324,15 @@ test "the items of a list with leading commas don't bring each other" {
 
   expect rows_for(5, text, c) == "1, (2-4), 5, (6-7), 8"
 }
+
+test "nor do items that have colons, or that follow a constructor" {
+  (first, last) = each(
+    ("a ? b\n: c\n, d", ", e"),
+    ("a: 1\n, b: 2\n, c: 3", ", d: 4"),
+    ("int a : 1\n, b : 2\n, c : 3", ", d : 4;"),
+    ("A() : a(1) \{\}\nint b\n, c", ", d;"),
+  )
+
+  expect rows_for(5, "\{\n{first}\n{last}\n\}", c) == "1, (2-4), 5, 6"
+  expect rows_for(5, "\{\na: 1\n, b\n, c\n, d\n\}", javascript) == "1, (2-4), 5, 6"
+}
