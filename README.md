@@ -77,10 +77,12 @@ A header's first and last lines are kept, with its closing line, whenever one of
 | As a tag, from `<Dialog` to `>` or `/>` | `has_tags`, and `endings: ["</"]` for its closing line | `javascript` |
 | With its `{` on a later line | `block_opener` | `c`, `go`, `javascript`, `rust` |
 | With a word such as `where`, `extends` or `:` level with it | `continuations` | `c`, `javascript`, `rust` |
+| With initializers or base classes that start with a `,` level with it | `has_initializers` | `c` |
 
 The text can't always settle whether a line goes on with a header, so these rules do:
 - **A `{` that starts a line belongs to the statement that's level with it, unless that one has ended.** A statement ends at `;`, and at `,` or `}` too unless it's a header with more lines, such as bounds or initializers. So without semicolons, a block that stands alone brings the statement before it, as does a `{…}` after a `:` that ends a line. And a one-line header that ends in `}` isn't found. A `{` always stands alone if the syntax `ends_at_line_breaks`, as Go's does, among a tag's attributes or children, and after one of the syntax's `operators`, such as the `|` of JavaScript's `||`.
 - **A `{` at the end of an indented line belongs to the statement that's level with its `}`.** If the `{` is alone and indented, as in the GNU style, its body brings the header, but the header doesn't bring it.
+- **A `,` that starts a line carries on the header that's level with it, if that has had a `:`.** All such lines are kept together. The `:` of `::` or `a ? b : c` doesn't count, and a line with a `:` of its own, such as a bit field, is an item of a list.
 - **A `>` that starts a line or ends a tag closes the last open `<` in the same brackets.** A `<` with a space on each side is a comparison unless a comment follows it, and one that's still open at a `;` is forgotten. So `a<b` is taken for a bracket if a later line of its statement starts with `>`. Angle brackets never make a text unbalanced.
 
 ## Syntaxes

@@ -28,6 +28,7 @@ pub const c: Syntax = Syntax {
   joins_comments: true,
   clauses: ["else", "catch"],
   continuations: [":", "->", "noexcept", "requires"],
+  has_initializers: true,
   block_opener: `{`,
   directive: "#",
 }

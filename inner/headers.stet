@@ -85,6 +85,7 @@ spec fn carries_on(lines: [Line], first: Int, later: Int, syntax: Syntax) -> Boo
   if not are_level(lines, first, later) { return false }
   line = lines[later]
   line.finishes is not none
+    or line.may_be_initializer()
     or line.starts_with(syntax.block_opener)
     or syntax.clauses.any(word => line.starts_with(word))
     or syntax.endings.any(word => line.starts_with(word))

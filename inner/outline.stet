@@ -23,8 +23,11 @@ type Header {
 
 fn Header.is_continuation(self) -> Bool { @first_line != @line }
 
+// If "extends" is indented under a header, the "implements" below it is part of that header too.
+fn Header.is_indented_part(self) -> Bool { @has_continuation_word and not @is_continuation() }
+
 // How a line carries on the statement before it.
-type Link = clause | ending | continuation | angle | block
+type Link = clause | ending | continuation | initializer | angle | block
 
 type Outline {
   needs: Needs,
@@ -122,6 +125,10 @@ fn Outline.add_statement(edit self, index: Size, line: Line, syntax: Syntax) {
       :clause => {}
       :ending => @needs.add(sibling.first_clause, index)
       :continuation => statement.first_line = sibling.first_line
+      :initializer => {
+        statement.first_line = sibling.first_line
+        @needs.add(sibling.first_line, index)
+      }
       :angle | :block => @needs.add(sibling.first_line, index)
     }
   }
@@ -147,15 +154,22 @@ fn Outline.link(self, line: Line, sibling: Header, syntax: Syntax) -> Link? {
   if starts_with_any(line, syntax.endings) { return :ending }
   if starts_with_any(line, syntax.clauses) { return :clause }
   if starts_with_any(line, syntax.continuations) and @may_go_on(sibling) { return :continuation }
+  if is_initializer_of(line, sibling) { return :initializer }
   if line.finishes is some(opening) and sibling.line <= opening { return :angle }
   if line.starts_with(syntax.block_opener) and @awaits_block(sibling, syntax) { return :block }
   none
 }
 
-// If "extends" is indented under a header, the "implements" below it is part of that header too.
 fn Outline.may_go_on(self, sibling: Header) -> Bool {
-  is_indented_part = sibling.has_continuation_word and not sibling.is_continuation()
-  not (sibling.is_markup or is_indented_part or @last_code is some(';' | ',' | '}'))
+  not (sibling.is_markup or sibling.is_indented_part() or @last_code is some(';' | ',' | '}'))
+}
+
+// A line that starts with a comma is an item of a list, unless its header has had a colon.
+fn is_initializer_of(line: Line, sibling: Header) -> Bool {
+  line.may_be_initializer()
+    and line.colon is some(colon)
+    and sibling.first_line <= colon
+    and not (sibling.is_item or sibling.is_indented_part())
 }
 
 // After a finished statement or an item of a list, a block stands alone. But a header's later lines
@@ -194,8 +208,14 @@ fn Outline.end_block(edit self, index: Size, line: Line, opening: Line) {
   header = @sibling_of(outside) else return
   if opening.indent > line.indent or header.is_continuation() {
     @needs.add(header.first_line, index)
-    @headers[@count_above(outside)].has_ended = true
+    if not is_braced_initializer(opening) { @headers[@count_above(outside)].has_ended = true }
   }
+}
+
+// The brace of ", b{" opens a value, and the body is still to come. That of ", b(2) {" opens it.
+fn is_braced_initializer(line: Line) -> Bool {
+  line.may_be_initializer()
+    and line.text.bytes[line.start..].first_where(byte => byte is '(' | '{') == '{'
 }
 
 fn starts_with_any(line: Line, words: [Text]) -> Bool { words.any(word => line.starts_with(word)) }

@@ -4,11 +4,12 @@
 //
 // How a line is read may only depend on lines that are kept with it: those that opened its spans,
 // one that it's joined to, or in YAML one that it's indented under. That's what makes a line mean
-// the same in an excerpt, where the others are gone. Only the pairing of angle brackets depends on
-// more, and it has no say in what's balanced.
+// the same in an excerpt, where the others are gone. Only angle brackets and colons depend on more,
+// and they have no say in what's balanced.
 
 import ./angles { Angle, Angles }
 import ./apostrophes
+import ./colons { Colons }
 import ./delimiters { Delimiters, is_at }
 import ./markers
 import ./regex_literal
@@ -27,6 +28,8 @@ pub data Line {
   starts_in_text: Bool,     // The innermost is a string or a comment.
   closes: List<Size> = [],  // The earlier lines whose spans end on this one.
   finishes: Size? = none,   // The earlier line with the "<" of a header that this one carries on.
+  // The earlier line with a ":" that initializers may follow, unless this one has its own.
+  colon: Size?,
   comments: List<Comment> = [],
   starts_with_closer: Bool = false,
   ends_in_markup: Bool = false,  // It ends in a tag or after one, with no bracket opened since.
@@ -40,6 +43,8 @@ pub fn Line.has_code(self) -> Bool { @last_code is not none }
 pub fn Line.starts_with(self, word: Str?) -> Bool {
   word is some(text) and is_at(@text, @start, text)
 }
+
+pub fn Line.may_be_initializer(self) -> Bool { @colon is not none and @starts_with(",") }
 
 // Returns the line up to this offset, less the spaces and comments that come just before it.
 fn Line.code_before(self, at: Size) -> [u8] {
@@ -90,6 +95,7 @@ type Scanner {
   has_joined_comment: Bool = false,  // The last line ended in a line comment that runs on.
   raw_closer: Text = "",             // What ends the latest raw string. They can't nest.
   angles: Angles = Angles.new(),
+  colons: Colons = Colons.new(),
   scalars: Scalars = Scalars.new(),
 
   // The quotes that were found to have no end on this line. Looking again for each would take
@@ -163,6 +169,7 @@ fn Scanner.read_line(edit self, text: Str, syntax: Syntax, delimiters: Delimiter
     lowest_depth: @spans.size,
     inside: @spans.last()?.line,
     starts_in_text: @innermost() is some(:comment(_) | :string(_) | :raw_string),
+    colon: @colons.last(@spans.size),
   }
 
   @endless_quotes.clear()
@@ -239,6 +246,7 @@ fn Scanner.read_code(
   }
 
   if line.text[at] is '<' | '>' | '/' | ';' { @note_angle(edit line, at, syntax, delimiters) }
+  if line.text[at] is '?' | ':' | ';' and syntax.has_initializers { @note_colon(edit line, at) }
   delimiter = delimiters.find(line.text, at) else {
     if not line.text[at].is_space() { line.last_code = line.text[at] }
     return at + 1
@@ -337,6 +345,17 @@ fn Scanner.note_angle(
       is_sure = angle.is_tag or not line.has_code() or line.finishes is not none
       if is_sure and angle.line < @index { line.finishes = angle.line }
     }
+  }
+}
+
+// A line with a colon of its own, as in ", b : 2", is a bit field or a key and no initializer.
+fn Scanner.note_colon(edit self, edit line: Line, at: Size) {
+  if @is_in_directive { return }
+  depth = @spans.size
+  if line.text[at] == ';' {
+    @colons.end_statement(depth)
+  } else if @colons.note(line.text, at, @index, depth) and depth == line.depth {
+    line.colon = none
   }
 }
 
@@ -466,6 +485,7 @@ fn Scanner.close_innermost(edit self, edit line: Line) -> Span {
   span = @spans.pop() else panic("only a span that's open is closed")
   if span.kind is :bracket(closer) { @awaited[closer] -= 1 }
   @angles.end_span(@spans.size + 1)
+  @colons.end_statement(@spans.size + 1)
   if span.line < @index {
     line.closes.push(span.line)
     line.lowest_depth = @spans.size

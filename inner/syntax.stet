@@ -45,6 +45,9 @@ pub data Syntax {
   // It doesn't count after a line that ends in ";", "," or "}".
   continuations: List<Text> = [],
 
+  // Whether a "," carries on a header too, once that has had a ":", as a C++ constructor's does.
+  has_initializers: Bool = false,
+
   // The bracket that opens a header's body. It may be on the line after its header, as "{" is in
   // some styles of C, unless a line break would end the statement there, as it does in Go.
   block_opener: Text? = none,

@@ -137,6 +137,7 @@ const initializers = shapes(:code, `
       $items
   * )
   * , c_{
+      first,
       $items
   * }
   * {
@@ -203,8 +204,7 @@ const lists = shapes(:code, `
         e
     ---
     * , a
-        ? b
-        : c
+        ? b : c
     ---
     * , {
         $code

@@ -70,6 +70,8 @@ const scraps: List<Text> = [
   ",",
   "'",
   "\nelse",
+  "\n, ",
+  "?",
   "\n</",
   "\n- ",
   ": ",

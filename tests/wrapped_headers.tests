@@ -336,3 +336,9 @@ test "nor do items that have colons, or that follow a constructor" {
   expect rows_for(5, "\{\n{first}\n{last}\n\}", c) == "1, (2-4), 5, 6"
   expect rows_for(5, "\{\na: 1\n, b\n, c\n, d\n\}", javascript) == "1, (2-4), 5, 6"
 }
+
+test "a syntax of the caller's only has initializers if it says so" {
+  text = "a\nb\nShop() : c\n, d\n, e"
+  expect rows_for(5, text, Syntax { has_initializers: true }) == "(1-2), 3, 4, 5"
+  expect rows_for(5, text, Syntax { continuations: [":"] }) == "(1-4), 5"
+}
