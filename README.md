@@ -82,7 +82,7 @@ A header's first and last lines are kept, with its closing line, whenever one of
 The text can't always settle whether a line goes on with a header, so these rules do:
 - **A `{` that starts a line belongs to the statement that's level with it, unless that one has ended.** A statement ends at `;`, and at `,` or `}` too unless it's a header with more lines, such as bounds or initializers. So without semicolons, a block that stands alone brings the statement before it, as does a `{…}` after a `:` that ends a line. And a one-line header that ends in `}` isn't found. A `{` always stands alone if the syntax `ends_at_line_breaks`, as Go's does, among a tag's attributes or children, and after one of the syntax's `operators`, such as the `|` of JavaScript's `||`.
 - **A `{` at the end of an indented line belongs to the statement that's level with its `}`.** If the `{` is alone and indented, as in the GNU style, its body brings the header, but the header doesn't bring it.
-- **A `,` that starts a line carries on the header that's level with it, if that has had a `:`.** All such lines are kept together. The `:` of `::` or `a ? b : c` doesn't count, and a line with a `:` of its own, such as a bit field, is an item of a list.
+- **A `,` that starts a line carries on the header that's level with it, if that has had a `:`.** All such lines are kept together. The `:` of `::` or `a ? b : c` doesn't count. The line is still an item of a list if it has a `:` of its own, as a bit field does, or if that header comes straight after a `(`, `[`, `<` or `,`.
 - **A `>` that starts a line or ends a tag closes the last open `<` in the same brackets.** A `<` with a space on each side is a comparison unless a comment follows it, and one that's still open at a `;` is forgotten. So `a<b` is taken for a bracket if a later line of its statement starts with `>`. Angle brackets never make a text unbalanced.
 
 ## Syntaxes
@@ -100,7 +100,7 @@ const lua = Syntax {
 }
 ```
 
-A syntax of your own only has these if it asks for them:
+A syntax of your own only has these if it asks for them, or is a copy of one that does:
 
 | What | Field | Set in |
 |-|-|-|
@@ -117,6 +117,7 @@ The package reads delimiters, and doesn't parse. So it doesn't know here-documen
 - A regex after `if (a)` is read as code.
 - In unquoted YAML that's wrapped, a lone quote at the start of a line can start a string.
 - A GNU-style header doesn't bring its indented braces.
+- A constructor's body doesn't bring its name if an initializer is level with it and starts with neither `:` nor `,`.
 - A tag doesn't bring a closing tag that comes after text on its line.
 - A byte order mark in mid-text stays in its row. If that row is the first, a program that rereads `text()` drops it.
 
@@ -134,7 +135,7 @@ These hold in terms of the comments, strings, brackets, statements and regions t
 - **Requests.** Every requested line that's more than markers has exactly one row. A cut from a `Source` fails exactly when a range isn't in the text, or a region is missing or has an unmatched marker.
 - **Balance.** An excerpt's `unbalanced_line` is always its `Source`'s. If it's none, each row starts inside the very brackets, strings and comments that the row before it ended in, and none is open before the first row or after the last. The lines that an ellipsis stands for leave the same ones open as they found. So the excerpt is balanced, and never starts or ends inside a string or a comment.
 - **Headers.** A statement that's requested or enclosing comes with every statement that it's indented under in the same brackets. Any other header or closing line that was found for a line is kept too, and so on for those lines in turn.
-- **No more than that.** A line is only kept as enclosing if a requested line needs it, directly or through others. One line only needs another that opens a bracket, string or comment around it, has the other end of one, is joined to it, is a header above it, or is level with it as a clause, block or closing line is. A blank line or a comment can also need the header of the code after it.
+- **No more than that.** A line is only kept as enclosing if a requested line needs it, directly or through others. One line only needs another that opens a bracket, string or comment around it, has the other end of one, is joined to it, is a header above it, or is level with it as a clause, initializer, block or closing line is. A blank line or a comment can also need the header of the code after it.
 - **Gaps.** Every line that's more than markers is shown or lies in an ellipsis's range. A gap of one line is an ellipsis exactly when that line is hidden. An ellipsis is a margin and then `...` inside a string or a comment, or else the syntax's own, which balances by itself.
 
 Checked at run time: that a line of only markers has no code and opens and closes nothing, which the proofs of balance and headers rely on, and some indexes.
