@@ -2,7 +2,7 @@
 
 ## Open questions
 - **Should `{/* #region a */} // #hide` be a line of only markers?** With anything else on their line, the braces are ordinary code, and I took that to include another marker. So only `// #hide` is taken off, there's no region `a`, and the row that's left looks like a marker.
-- **Should a level initializer with no leading `:` or `,` be followed too?** With `Shop() :` on one line and `a_(a)` level under it, the body brings `a_(a)` and not the name, wherever the commas are. It looks just like a statement under a label, so following it would take another guess.
+- **Should a level initializer with no leading `:` or `,` be followed too?** With `Shop() :` on one line and `a_(a)` level under it, the body doesn't bring the name, wherever the commas are. It looks just like a statement under a label, so following it would take another guess.
 
 ## Rules that must always hold
 1. Every line that I ask for appears once, in order, with its own text and its original number. Only markers are taken out.
