@@ -1,8 +1,7 @@
 # Notes
 
 ## Open questions
-- **Should `{/* #region a */} // #hide` be a line of only markers?** With anything else on their line, the braces are ordinary code, and I took that to include another marker. So only `// #hide` is taken off, there's no region `a`, and the row that's left looks like a marker.
-- **Should a level initializer with no leading `:` or `,` be followed too?** With `Shop() :` on one line and `a_(a)` level under it, the body doesn't bring the name, wherever the commas are. It looks just like a statement under a label, so following it would take another guess.
+None.
 
 ## Rules that must always hold
 1. Every line that I ask for appears once, in order, with its own text and its original number. Only markers are taken out.
@@ -12,9 +11,12 @@
 5. Region markers never appear, in JSX's braces either, and taking one out never unbalances an excerpt.
 6. If I ask for lines or a region that the text doesn't have, I'm told so, and don't get some other excerpt.
 7. If the package found my text unbalanced, it's still cut, and every excerpt from it says so.
+8. No change is lost or misplaced: every removed and added line of my diff appears once, in order, with its own text and number, apart from markers. A diff that doesn't fit is refused.
+9. Without its added rows, a change's excerpt is true to the old text, and without its removed rows, to the new: lines come with their headers, nothing is left out silently, and it's balanced if that text is.
 
 ## Other rules
 - The lines before an excerpt's first line and after its last are gaps too. So are several blank lines. Asking for no lines gives one gap.
+- Where the syntax has braced markers, a line with nothing but markers, each in its own braces or in none, is a line of only markers.
 - A line that's dropped for being only a marker doesn't count toward a gap's size.
 - A hidden line is still shown if it's requested, or encloses a line that is.
 - A long string or comment is like a pair of brackets: its first and last lines are kept, and a gap may fall between them.
@@ -37,3 +39,13 @@
 - A comment whose opener is outside ASCII isn't a marker if it follows a word with no space.
 - A region with an unmatched marker is only an error if it's asked for.
 - Lines end with LF or CR LF, and an excerpt's always end with LF. Any other CR stays in its line's text, but one at the end is read as part of the line break. A byte order mark at the start of the text is dropped.
+
+## Other rules for a change
+- A diff is what git or `diff -u` writes for one file. Lines before the first `@@`, words after a hunk's second `@@` and `\ No newline at end of file` are passed over. An empty line in a hunk is context. Line endings and a leading byte order mark don't matter.
+- A diff is refused for a removed or context line that isn't the old text's at that number, wrong numbers or counts, hunks that overlap or are out of order, or anything else after a hunk. The error has its first line that doesn't fit, or the `@@` of a hunk that's cut short.
+- An empty diff asks for no lines. Any other with no hunk is refused.
+- Removed and added lines are shown even if they're hidden. Context lines are asked for unless they're hidden, and an unchanged line is hidden if either text marks it so.
+- A removed line brings what it needs in the old text, an added line in the new, and an unchanged line that's shown, for any reason, in both.
+- Markers are taken out as each text reads them. An unchanged line that would come out differently in the two counts as removed and then added.
+- A gap is a run of the remaining lines with no row between them. Its ellipsis is indented as in the new text, and is `...` if it starts inside a string or a comment in either.
+- Each row has its kind, and its number or range in each text that has it. The excerpt has each text's unbalanced line.
