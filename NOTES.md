@@ -16,7 +16,6 @@ None.
 
 ## Other rules
 - The lines before an excerpt's first line and after its last are gaps too. So are several blank lines. Asking for no lines gives one gap.
-- Where the syntax has braced markers, a line with nothing but markers, each in its own braces or in none, is a line of only markers.
 - A line that's dropped for being only a marker doesn't count toward a gap's size.
 - A hidden line is still shown if it's requested, or encloses a line that is.
 - A long string or comment is like a pair of brackets: its first and last lines are kept, and a gap may fall between them.

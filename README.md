@@ -55,7 +55,7 @@ demo/main.stet does the same for a file. Build it with `stet build demo/main.ste
 ## Markers
 A marker is a comment that's all on one line and ends it, or is followed only by other markers. It's removed, and so is its line if that has nothing else. But a line that an escape joins to the one before is left empty, so that the next row isn't joined instead.
 
-In JavaScript, a line that has only `{`, a block comment that's a marker, and `}` is a line of only markers too, as in `{/* #region cart */}`. The braces go with it. With anything else on its line, it's ordinary code.
+In JavaScript, a marker may have braces of its own, as in `{/* #region cart */}`, if its line has nothing but markers, in braces or not. The braces go with it. With anything else on its line, it's ordinary code.
 
 | Marker | What it means |
 |-|-|

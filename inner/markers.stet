@@ -36,15 +36,27 @@ pub fn split(line: Line, syntax: Syntax) -> (Text, List<Marker>) {
   (text + padding, found)
 }
 
-// If a line is only a marker between braces, returns its comment, widened to take them in.
-pub fn in_braces(line: Line, markers: Markers) -> Comment? {
-  [comment] = line.comments else return none
-  is_braced = not line.starts_in_text
-    and line.text[..comment.start].trim() == `{`
-    and line.text[comment.end..].trim() == `}`
-  body = line.text[comment.body_start..comment.body_end].trim()
-  if not is_braced or parse(body, markers, may_be_code: false) is none { return none }
-  Comment { ..comment, start: line.start, end: line.text.trim_end().size }
+// If a line has nothing but markers, each in its own braces or in none, returns its comments,
+// widened to take in their braces.
+pub fn with_braces(line: Line, markers: Markers) -> List<Comment>? {
+  if line.starts_in_text or line.comments.is_empty() { return none }
+  var widened = List<Comment>(), at: Size = 0
+  for comment in line.comments {
+    before = (try line.text.bytes.slice(at, comment.start)).trim_start()
+    whole = if before.is_empty() { comment } else { try in_braces(line.text, before, comment) }
+    if marker_in(line.text, whole, markers) is none { return none }
+    widened.push(whole)
+    at = whole.end
+  }
+
+  if line.text[at..].is_blank() { widened } else { none }
+}
+
+// Widens a comment if what's `before` it is a "{", and a "}" comes next.
+fn in_braces(text: [u8], before: [u8], comment: Comment) -> Comment? {
+  if before.trim_end() != `{` { return none }
+  after = try text[comment.end..].trim_start().strip_prefix(`}`)
+  Comment { ..comment, start: comment.start - before.size, end: text.size - after.size }
 }
 
 fn ends_with_escape(text: Str, syntax: Syntax) -> Bool {

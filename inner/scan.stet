@@ -198,8 +198,8 @@ fn Scanner.read_line(edit self, text: Str, syntax: Syntax, delimiters: Delimiter
   // A marker's braces aren't code, unless this syntax has them open or close something else.
   if syntax.has_braced_markers
       and line.lowest_depth == line.depth == @spans.size
-      and markers.in_braces(line, syntax.markers) is some(comment) {
-    line.comments = [comment]
+      and markers.with_braces(line, syntax.markers) is some(comments) {
+    line.comments = comments
     line.last_code = none
   }
 

@@ -67,7 +67,7 @@ pub data Syntax {
   markers: Markers = Markers {},
 
   // Whether a marker's block comment may be between "{" and "}", as in JSX, if its line has nothing
-  // else. The braces are then part of the marker.
+  // but markers. The braces are then part of the marker.
   has_braced_markers: Bool = false,
 }
 

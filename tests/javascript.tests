@@ -122,7 +122,10 @@ test "a marker in braces is left alone with anything else on its line, or inside
     "@ a",
     "@,",
     `{@}`,
-    "@@",
+    "@@ a",
+    `@ {/* a */}`,
+    `{@ @}`,
+    `@ {}`,
     "$@",
     "@ // a",
     "/* a */ @",
@@ -145,10 +148,44 @@ test "braces with anything but one marker between them are code" {
   expect excerpts.cut(text, javascript, [:lines(3, 3)]).rows[1].role is :enclosing
 }
 
-test "a marker after braces is taken off, and leaves them as ordinary code" {
-  source = Source.new(`{/* #region a */} // #region b`, javascript)
+test "a line may have several markers, each in its own braces or in none" {
+  text = `
+    a = (
+      <b>
+        {/* #region a */} // #hide
+        <i />
+        {/* #endregion */} {/* #region c */}
+        <u />
+        {/* #endregion */}
+      </b>
+    );
+    `
+
+  source = Source.new(text, javascript)
+  expect labels(source.cut([:lines(1, 9)])) == "1, 2, 4, 6, 8, 9"
+  expect source.region_names() == ["a", "c"]
+  expect labels(source.cut([:region("c")])) == "1, 2, (4-4), 6, 8, 9"
+}
+
+test "markers with and without braces count from left to right, however they're spaced" {
+  forms = ["/* @ */", `{/* @ */}`, "\{ /*@*/\t\}"]
+  markers = [
+    each(forms).replace("@", "#region a"),
+    each(forms).replace("@", "#region b"),
+    each(forms[0], forms[1], "// @").replace("@", "#endregion"),
+  ]
+
+  source = Source.new("{markers.join(each("", " "))}\nx\n// #endregion\n", javascript)
+  expect source.region_names() == ["a", "b"]
+  expect source.cut([:region("a")]).text() == "x\n"
+  expect source.cut([:region("b")]).rows.map(row => row.role) == [:between]
+}
+
+test "a marker after code in braces is taken off, and leaves them" {
+  code = each(`a {/* #region a */}`, `{/* #region a */ /* #hide */}`, `{/* #region a */} /* a */`)
+  source = Source.new("{code} // #region b", javascript)
   expect source.region_names() == ["b"]
-  expect source.cut([:lines(1, 1)]).text() == "\{/* #region a */\}\n"
+  expect source.cut([:lines(1, 1)]).text() == "{code}\n"
 }
 
 test "a syntax of the caller's can ask for markers in braces, and has none unless it does" {

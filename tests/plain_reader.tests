@@ -98,8 +98,8 @@ fn Reader.read_line(edit self, number: Int, whole: Str) -> Line {
     @abandon_innermost()
   }
 
-  (unmarked, marker_count) = if @is_braced_marker(text, open) {
-    (none, 1)
+  (unmarked, marker_count) = if @has_only_braced_markers(text, open) {
+    (none, @comments.size)
   } else {
     @without_markers(whole)
   }
@@ -376,15 +376,28 @@ fn is_letter_at(text: Str, at: Int) -> Bool {
   text.get(at) is some(byte) and (is_word(byte) or byte > 127)
 }
 
-// `open` is what was open where the line started.
-fn Reader.is_braced_marker(self, text: Str, open: [Open]) -> Bool {
-  comment = @comments.first() else return false
+// Some of them may have no braces. `open` is what was open where the line started.
+fn Reader.has_only_braced_markers(self, text: Str, open: [Open]) -> Bool {
+  if @comments.is_empty() or text.has(0) { return false }
+
+  // Each marker is replaced with a zero byte.
+  var shape = "{text}"
+  for comment in reverse @comments {
+    is_braced = text[..comment.start].trim_end().ends_with(`{`)
+    is_marker = if is_braced {
+      @says_marker(comment.body.trim())
+    } else {
+      @is_marker(text, comment)
+    }
+
+    if not is_marker { return false }
+    shape = "{shape[..comment.start]}\0{shape[comment.end..]}"
+  }
+
   @syntax.has_braced_markers
     and open == @open
     and open.last()?.kind is none | some(:bracket(_))
-    and text[..comment.start].words().list() == [`{`]
-    and text[comment.end..].words().list() == [`}`]
-    and @says_marker(comment.body.trim())
+    and shape.words().list().join("").replace("\{\0\}", "").bytes.all(byte => byte == 0)
 }
 
 fn Reader.without_markers(self, text: Str) -> (Text?, Size) {

@@ -578,7 +578,12 @@ const markers: List<Text> = [
   "/*#hide*/ // #region",
 ]
 
-const braced_markers: List<Text> = [`{/* #region <a { */}`, `{ /* #endregion */ }`, `{/*#hide*/} `]
+const braced_markers: List<Text> = [
+  `{/* #region <a { */}`,
+  `{ /* #endregion */ }`,
+  `{/*#hide*/} `,
+  `/* #hide */ {/* #endregion */}{/* #region */} // #hide`,
+]
 
 fn Writer.any_marker(edit self, choices: [Text]) -> Text {
   " ".repeat(@rng.below(6)) + choices[@rng.below(choices.size)]

@@ -125,7 +125,9 @@ fn comment(edit rng: random.Rng, syntax: Syntax) -> Text {
   remark = remarks[rng.below(remarks.size)]
   if rng.below(2) == 0 and syntax.block_comments.first() is some(block) {
     whole = "{block.open}{remark}{block.close}"
-    return if rng.below(3) == 0 { "\n\{{whole}\}{any_of(edit rng, ["\n", ""])}" } else { whole }
+    if rng.below(3) > 0 { return whole }
+    before = any_of(edit rng, ["\n", "\n", "\n{whole}", "\n\{{whole}\} ", ""])
+    return "{before}\{{whole}\}{any_of(edit rng, ["\n", ""])}"
   }
 
   "{syntax.line_comments[0]}{remark}\n"
@@ -184,15 +186,7 @@ fn check_balanced(excerpt: excerpts.Excerpt, original: plain_reader.Reading, syn
   expect reread.flaws == []
   expect reread.lines.map(line => line.open)
     == excerpt.rows.map(row => original.lines[row.first_line - 1].open)
-
-  // Braces are ordinary code if another marker followed them. Without it, they look like a marker.
-  for index, row in excerpt.rows {
-    had_marker_after_braces = syntax.has_braced_markers
-      and original.lines[row.first_line - 1].marker_count > 0
-      and row.text.trim_start().starts_with(`{`)
-      and row.text.ends_with(`}`)
-    expect reread.lines[index].marker_count == 0 or had_marker_after_braces
-  }
+  expect reread.lines.all(line => line.marker_count == 0)
 }
 
 test "a balanced text gives balanced excerpts, and any text gives the requested lines" (seed: u32) {
