@@ -132,21 +132,31 @@ pub type Source {
   }
 
 pub fn Source.new(text: Str, syntax: Syntax) -> Source fails SyntaxError {
+  claim if Source.of_lines(text.lines(), syntax) returns source {
+    succeeds and identical(result, source)
+  } else {
+    fails
+  }
+
+  Source.of_lines(text.lines(), syntax)
+}
+
+fn Source.of_lines(texts: [Str], syntax: Syntax) -> Source fails SyntaxError {
   // The lines are the text's own, in order, and one with no marker's word in it is left alone.
   claim if succeeds {
-    result.lines.size == text.lines().size
-      and every at, line in result.lines { is_own_line(line, text.lines()[at], syntax) }
+    result.lines.size == texts.size
+      and every at, line in result.lines { is_own_line(line, texts[at], syntax) }
   }
 
   // Each has lost just the markers among the comments that were found at its end.
   claim if succeeds {
-    scan.scan(text, syntax) returns scanned
+    scan.scan(texts, syntax) returns scanned
       and every at, line in result.lines { is_unmarked(line, scanned.lines, at, syntax) }
   }
 
   // The spans and statements that a cut's claims speak of are those that were found in the text.
   claim if succeeds {
-    scan.scan(text, syntax) returns scanned
+    scan.scan(texts, syntax) returns scanned
       and result.nesting == scanned.nesting
       and identical(result.scanned, scanned.lines)
       and (result.unbalanced_line is none) == (scanned.unbalanced is none)
@@ -160,7 +170,7 @@ pub fn Source.new(text: Str, syntax: Syntax) -> Source fails SyntaxError {
   }
 
   scan.check_ellipsis(syntax)
-  scanned = scan.scan(text, syntax)
+  scanned = scan.scan(texts, syntax)
   var lines = List<layout.Line>(), pairing = Pairing.new(), is_hidden = false
   for index, line in scanned.lines {
     invariant lines.size == index

@@ -104,11 +104,10 @@ type Scanner {
   has_endless_regex: Bool = false,
 }
 
-pub fn scan(text: Str, syntax: Syntax) -> Scan fails SyntaxError {
-  from text
+pub fn scan(texts: [Str], syntax: Syntax) -> Scan fails SyntaxError {
+  from texts
   claim if succeeds {
-    result.lines.size == text.lines().size
-      and every at, line in result.lines { line.text == text.lines()[at] }
+    result.lines.size == texts.size and every at, line in result.lines { line.text == texts[at] }
   }
 
   // What each line reports is what happened to the open spans, and a balanced text leaves none.
@@ -122,7 +121,7 @@ pub fn scan(text: Str, syntax: Syntax) -> Scan fails SyntaxError {
   delimiters = Delimiters.new(syntax)
   var scanner = Scanner { awaited: List.filled(delimiters.closers.size, 0) }, lines = List<Line>()
   spec var nesting: List<List<Span>> = [[]]
-  for index, line in text.lines() {
+  for index, line in texts {
     invariant lines.size == index and tells_of(lines, nesting) and nesting[index] == scanner.spans
 
     scanner.index = index
@@ -147,7 +146,7 @@ pub fn scan(text: Str, syntax: Syntax) -> Scan fails SyntaxError {
 pub fn check_ellipsis(syntax: Syntax) fails SyntaxError {
   claim if succeeds { has_neutral_ellipsis(syntax) }
 
-  scanned = scan(syntax.ellipsis, syntax)
+  scanned = scan(syntax.ellipsis.lines(), syntax)
   is_one_line = scanned.lines.size == 1 and not syntax.ellipsis.has('\n')
   if not is_one_line or scanned.unbalanced is not none or scanned.lines.any(line => line.runs_on) {
     fail SyntaxError.bad_ellipsis(syntax.ellipsis)
@@ -499,7 +498,7 @@ fn Scanner.note_unbalanced(edit self, line: Size) { @unbalanced = min(@unbalance
 // The claims are written in terms of these definitions.
 
 pub spec fn has_neutral_ellipsis(syntax: Syntax) -> Bool {
-  scan(syntax.ellipsis, syntax) returns scanned
+  scan(syntax.ellipsis.lines(), syntax) returns scanned
     and scanned.unbalanced is none
     and scanned.lines.size == 1
     and scanned.nesting[1].is_empty()
