@@ -3,12 +3,16 @@
 
 pub module
 
+part changes
+
 import ./inner/balance
 import ./inner/headers
 import ./inner/layout
 import ./inner/markers
+import ./inner/merge
 import ./inner/needs { Needs }
 import ./inner/outline
+import ./inner/patch
 import ./inner/regions { Pairing, Region, Stretch }
 import ./inner/scan
 import ./inner/syntax as notation

@@ -70,10 +70,19 @@ fn gap_row(lines: [Line], choices: [Choice], gap: [Size], ellipsis: Str) -> Row 
   last = gap[gap.size - 1]
   if gap.size == 1 and choices[first] is :spare { return line_row(:between, first, lines[first]) }
 
-  // The language's own ellipsis could end a string or a comment.
-  mark = if lines[first].starts_in_text { "..." } else { ellipsis }
-  text = "{gap_margin(lines, first, last)}{mark}"
+  text = gap_text(lines, first, last, ellipsis)
   Row { role: :omitted, first_line: first + 1, last_line: last + 1, text }
+}
+
+pub fn gap_text(lines: [Line], first: Size, last: Size, ellipsis: Str) -> Text {
+  "{gap_margin(lines, first, last)}{mark_for(lines[first], ellipsis)}"
+}
+
+// The language's own ellipsis could end a string or a comment.
+pub fn mark_for(first: Line, ellipsis: Str) -> Str {
+  from ellipsis
+
+  if first.starts_in_text { "..." } else { ellipsis }
 }
 
 // An ellipsis is indented like the first code that it stands for, or else the first comment. If the

@@ -21,6 +21,16 @@ pub fn Needs.add_both(edit self, a: Size, b: Size) {
   @add(b, a)
 }
 
+// Adds another text's needs, among those of its lines that have a place here.
+pub fn Needs.add_all(edit self, other: Needs, places: [Size?]) {
+  for line, all_needed in other.by_line {
+    place = places[line] else continue
+    for needed in all_needed {
+      if places[needed] is some(needed_place) { @add(place, needed_place) }
+    }
+  }
+}
+
 // Says, for each line, whether it's requested or is needed by a line that's kept.
 pub fn Needs.kept(self, requested: [Bool]) -> List<Bool> {
   require requested.size == @by_line.size
@@ -70,6 +80,30 @@ pub fn Needs.kept(self, requested: [Bool]) -> List<Bool> {
   }
 
   kept
+}
+
+// Does the same as `kept`, but also keeps a spare line that would be a gap by itself, and all that
+// it needs. That may leave other lines by themselves.
+pub fn Needs.kept_with_lone_lines(self, requested: [Bool], spare: [Bool]) -> List<Bool> {
+  var kept = List.filled(requested.size, false), waiting = List<Size>()
+  for line, is_requested in requested {
+    if is_requested or is_lone(line, spare, kept) { waiting.push(line) }
+  }
+
+  while waiting.pop() is some(line) {
+    if kept[line] { continue }
+    kept[line] = true
+    waiting.extend(@by_line[line])
+    if is_lone(line - 1, spare, kept) { waiting.push(line - 1) }
+    if is_lone(line + 1, spare, kept) { waiting.push(line + 1) }
+  }
+
+  kept
+}
+
+// Says whether this is a spare line with a kept one, or the text's end, on each side.
+pub fn is_lone(line: Int, spare: [Bool], kept: [Bool]) -> Bool {
+  spare.get(line) == true and kept.get(line - 1) != false and kept.get(line + 1) != false
 }
 
 pub spec fn Needs.of(self, line: Int) -> [Size] {

@@ -34,6 +34,15 @@ DiffError is Shown {
 // Where a line is in the old text, in the new and in the diff, if each has it.
 pub data Step { old_at: Size?, new_at: Size?, diff_at: Size? }
 
+pub type Side = before | after
+
+pub fn Step.at(self, side: Side) -> Size? {
+  match side {
+    :before => @old_at
+    :after => @new_at
+  }
+}
+
 pub type Patch {
   pub readonly steps: List<Step> = [],  // Each line of either text, in the diff's order.
   pub readonly new_lines: List<Str> = [],
