@@ -4,7 +4,13 @@ import ./layout { Line }
 import ./needs { Needs }
 import ./patch { Side, Step }
 
-pub type Kind = removed | added | unchanged | gap
+// The sign is what a row starts with as plain text.
+pub table Kind | sign: Str {
+  removed      | "-"
+  added        | "+"
+  unchanged    | " "
+  gap          | " "
+}
 
 // Lines are numbered from 1, and both ends are included.
 pub data LineRange { first: Int, last: Int }

@@ -59,6 +59,47 @@ test "a change is shown with its header and closing line, whatever the line endi
   }
 }
 
+test "a change is printed with both numbers, or with just its signs" {
+  excerpt = cut_change(shop, c, sale)
+  expect excerpt.numbered().lines() == [
+    `        | // ...`,
+    ` 3  3   | void sell(int n) {`,
+    `        |     // ...`,
+    ` 6    - |     count += n;`,
+    `    6 + |     count -= n;`,
+    `    7 + |     sold++;`,
+    `        |     // ...`,
+    `10 11   | }`,
+  ]
+
+  expect excerpt.text().lines() == [
+    ` // ...`,
+    ` void sell(int n) {`,
+    `     // ...`,
+    `-    count += n;`,
+    `+    count -= n;`,
+    `+    sold++;`,
+    `     // ...`,
+    ` }`,
+  ]
+}
+
+test "both columns are as wide as the widest number that's shown" {
+  expect cut_change("a\n".repeat(9), c, "@@ -9,0 +10 @@\n+b").numbered()
+    == "        | // ...\n   10 + | b\n"
+  expect cut_change("a\n".repeat(10), c, "@@ -10 +9,0 @@\n-a").numbered()
+    == "        | // ...\n10    - | a\n"
+  expect cut_change("a\n".repeat(10), c, "@@ -1 +0,0 @@\n-a").numbered()
+    == "1   - | a\n      | // ...\n"
+  expect cut_change(shop, c, "").numbered() == "    | // ...\n"
+}
+
+test "an empty line is printed with its sign, and nothing after its margin" {
+  excerpt = cut_change("\n", c, "@@ -1 +1,2 @@\n\n+\n")
+  expect excerpt.text() == " \n+\n"
+  expect excerpt.numbered() == "1 1   |\n  2 + |\n"
+}
+
 const two_functions = `
   def f():
       a()
