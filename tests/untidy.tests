@@ -1,8 +1,9 @@
 // Cuts texts that nobody would write, with delimiters, markers and indentation thrown together.
 
-import excerpts { BlockComment, Markers, Pair, Quote, Reach, Source, Syntax }
+import excerpts { BlockComment, ChangeRow, LineRange, Markers, Pair, Quote, Reach, Source, Syntax }
 import random
 import ../languages
+import ./diffs
 import ./plain_reader
 
 // It has what the others lack: words for brackets, a shared closer, an interpolation in a string of
@@ -205,6 +206,91 @@ test "many jumbled texts are balanced and nested, and many have markers" {
   balanced = readings.filter(reading => reading.flaws.is_empty())
   expect balanced.count(reading => reading.lines.any(line => not line.open.is_empty())) >= 50
   expect readings.count(reading => reading.lines.any(line => line.marker_count > 0)) >= 50
+}
+
+// Puts a pair around some lines, so that they're read in another way, or replaces some.
+fn revise(edit lines: List<Text>, syntax: Syntax, edit rng: random.Rng) {
+  first = rng.below(lines.size + 1)
+  end = first + rng.below(lines.size + 1 - first)
+  if rng.below(4) == 0 {
+    lines.remove_range(first, min(end, first + 2))
+    for line in reverse jumble(edit rng, syntax).lines().first_items(2) {
+      lines.insert(first, line)
+    }
+  } else if rng.below(2) == 0 {
+    lines.insert(first, "a")
+  } else {
+    choices = pairs_for(syntax)
+    (open, close) = choices[rng.below(choices.size)]
+    lines.insert(end, close)
+    lines.insert(first, open)
+  }
+}
+
+// Ends each line with CR LF, so that one which ends in a CR keeps it.
+fn with_crlf(text: Str) -> Text { text.replace("\n", "\r\n") }
+
+fn joined(lines: [Text]) -> Text { with_crlf(lines.map(line => "{line}\n").join("")) }
+
+fn check_change(before: [Text], after: [Text], syntax: Syntax, context: Int) {
+  edits = diffs.edits_between(before, after, at => at == context)
+  diff = with_crlf(diffs.unified(edits, before, after))
+  excerpt = excerpts.cut_change(joined(before), syntax, diff)
+  removed = edits.filter(each => each.new_at is none).filter_map(each => each.old_at)
+  added = edits.filter(each => each.old_at is none).filter_map(each => each.new_at)
+  old_rows = excerpt.rows.filter_map(row => (row, try row.old_lines))
+  new_rows = excerpt.rows.filter_map(row => (row, try row.new_lines))
+  check_side(old_rows, removed, excerpt.old_unbalanced_line, joined(before), syntax)
+  check_side(new_rows, added, excerpt.new_unbalanced_line, joined(after), syntax)
+}
+
+// Judges the rows that one text has, each with its lines in that text.
+fn check_side(
+  rows: [(ChangeRow, LineRange)],
+  changed: [Size],
+  unbalanced_line: Int?,
+  text: Str,
+  syntax: Syntax,
+) {
+  original = plain_reader.read_text(text, syntax)
+  expect unbalanced_line == original.flaws.min()
+  for index in 1..rows.size { expect rows[index - 1].1.last < rows[index].1.first }
+  for index, line in original.lines {
+    unmarked = line.unmarked else continue
+    (row, _) = rows.first_where(((_, lines)) => lines.first <= index + 1 <= lines.last)
+      else panic("a line is left out silently")
+    expect row.kind is :gap or row.text == unmarked
+    expect row.kind is :removed | :added or not changed.has(index)
+  }
+
+  // An ordinary cut of the lines that are shown has nothing to add.
+  shown = rows.filter(((row, _)) => row.kind is not :gap).map(((_, lines)) => lines.first)
+  ordinary = excerpts.cut(text, syntax, shown.map(line => excerpts.Part.lines(line, line)))
+  expect ordinary.rows.count(row => row.role is :requested) == shown.size
+  expect ordinary.rows.all(row => row.role is not :enclosing)
+  if not original.flaws.is_empty() { return }
+
+  // A gap may start inside what the gap before it opened, so only lines are held to their places.
+  reread = plain_reader.read(rows.map(((row, lines)) => (lines.first, row.text)), syntax)
+  expect reread.flaws == []
+  expect reread.lines.all(line => line.marker_count == 0)
+  for index, (row, lines) in rows {
+    expect row.kind is :gap or reread.lines[index].open == original.lines[lines.first - 1].open
+  }
+}
+
+test "a change is true to each text, and is balanced in each that is" (seed: u32) {
+  var rng = random.new(seed)
+  for syntax in syntaxes {
+    before = jumble(edit rng, syntax).lines().map(line => "{line}")
+    var after = copy before
+    for _ in 0..4 {
+      revise(edit after, syntax, edit rng)
+      context = rng.below(2 * before.size + 1)
+      check_change(before, after, syntax, context)
+      check_change(after, before, syntax, context)
+    }
+  }
 }
 
 // With so few characters, one delimiter is often part of another.
