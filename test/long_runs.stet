@@ -27,7 +27,7 @@ fn check_all(syntax: Syntax, pieces: [Text]) {
 
 fn main() {
   check_all(languages.javascript, [" ", "a", `{`, "\n\}", "\n", "/", "'", "<"])
-  check_all(languages.javascript, [" ", "http://", "/", "\n\{/* #hide */\}"])
+  check_all(languages.javascript, [" ", "http://", "/", "\n\{/* #hide */\}", `{/* #hide */}`])
   check_all(languages.c, ["a", ` R"a`, "(", `)a"`, ":a", "\n,", `{`, "\n\}"])
   check_all(languages.yaml, [" ", "a", "- ", ": ", "[", "'", "\n "])
 }
