@@ -48,6 +48,7 @@ pub type Patch {
   pub readonly new_lines: List<Str> = [],
   old_count: Size = 0,  // How many of the old text's lines have a step.
 }
+  claim lists(@steps, :before, @old_count) and lists(@steps, :after, @new_lines.size)
 
 // What a header says of one text: how many lines come before the hunk, and how many are in it.
 data Extent { start: Int, count: Int }
@@ -65,9 +66,21 @@ pub fn old_lines_of(text: Str, diff: [Str]) -> List<Str> {
 
 pub fn apply(diff: [Str], old_lines: [Str]) -> Patch fails DiffError {
   from diff, old_lines
+  claim succeeds == fits(diff, old_lines)
+
+  // Each line of either text has one step, in order, and so has each line of a hunk.
+  claim if succeeds {
+    lists(result.steps, :before, old_lines.size)
+      and lists(result.steps, :after, result.new_lines.size)
+      and result.tells_of(diff, diff.size, old_lines)
+  }
 
   var patch = Patch {}, hunk: Hunk? = none
   for at, line in diff {
+    invariant every done in 0..at { line_fits(diff, done, old_lines) }
+    invariant patch.tells_of(diff, at, old_lines) and patch.has_reached(diff, at, hunk)
+    invariant patch.old_count <= old_lines.size
+
     if line.starts_with("@@") {
       check_whole(hunk)
       hunk = patch.start_hunk(at, line, old_lines)
@@ -129,7 +142,7 @@ fn Patch.add_line(edit self, at: Size, line: Str, edit hunk: Hunk, old_lines: [S
     fail error_at(at, :stray_line)
   }
 
-  text = if line.is_empty() { line } else { line[1..] }
+  text = after_sign(line)
   if is_old and not is_line_of(old_lines, @old_count, text) { fail error_at(at, :wrong_text) }
   if is_old { hunk.old_left -= 1 }
   if is_new { hunk.new_left -= 1 }
@@ -139,6 +152,10 @@ fn Patch.add_line(edit self, at: Size, line: Str, edit hunk: Hunk, old_lines: [S
     '+' => @add(at, text)
     else => @keep(at, old_lines[@old_count])
   }
+}
+
+fn after_sign(line: Str) -> Str {
+  if line.get(0) is some(' ' | '-' | '+') { line[1..] } else { line }
 }
 
 // A diff has a file's byte order mark in its first line, and can't tell a last line that ends in a
@@ -173,4 +190,147 @@ fn Patch.add(edit self, diff_at: Size, text: Str) {
 
   @steps.push(Step { old_at: none, new_at: @new_lines.size, diff_at })
   @new_lines.push(if @new_lines.is_empty() { text.trim_prefix(byte_order_mark) } else { text })
+}
+
+// The claims are written in terms of these definitions.
+
+// Whether the steps have each of a text's lines once, in order.
+pub spec fn lists(steps: [Step], side: Side, count: Int) -> Bool {
+  are_in_order(steps, side, count) and every at in 0..count {
+    any step in steps { step.at(side) == at }
+  }
+}
+
+pub spec fn are_in_order(steps: [Step], side: Side, count: Int) -> Bool {
+  every j, later in steps {
+    if later.at(side) is some(b) {
+      b < count and every i in 0..j {
+        if steps[i].at(side) is some(a) { a < b }
+      }
+    }
+  }
+}
+
+pub spec fn fits(diff: [Str], old_lines: [Str]) -> Bool {
+  (diff.is_empty() or has_begun(diff, diff.size))
+    and (every at in 0..diff.size { line_fits(diff, at, old_lines) })
+    and is_whole(diff, diff.size)
+}
+
+spec fn line_fits(diff: [Str], at: Int, old_lines: [Str]) -> Bool {
+  if not 0 <= at < diff.size { return false }
+  if diff[at].starts_with("@@") {
+    (in_old, in_new) = parse_header(diff[at]) else return false
+    skipped = in_old.start - reached(diff, at, :before)
+    return is_whole(diff, at)
+      and skipped >= 0
+      and in_old.start <= old_lines.size
+      and in_new.start == reached(diff, at, :after) + skipped
+  }
+
+  if not is_in_hunk(diff, at) { return true }
+  (is_old, is_new) = (is_in(diff[at], :before), is_in(diff[at], :after))
+  (is_old or is_new)
+    and (not is_new or left(diff, at, :after) > 0)
+    and (not is_old
+      or left(diff, at, :before) > 0
+        and is_old_line(old_lines, reached(diff, at, :before), diff[at]))
+}
+
+spec fn is_old_line(old_lines: [Str], at: Int, line: Str) -> Bool {
+  0 <= at < old_lines.size and is_line_of(old_lines, at, after_sign(line))
+}
+
+spec fn has_begun(diff: [Str], end: Int) -> Bool {
+  any at, line in diff { at < end and line.starts_with("@@") }
+}
+
+pub spec fn is_in_hunk(diff: [Str], at: Int) -> Bool {
+  0 <= at < diff.size
+    and has_begun(diff, at)
+    and not (diff[at].starts_with("@@") or diff[at].starts_with(`\ `))
+}
+
+// Whether a line of a hunk is in the text on this side.
+spec fn is_in(line: [u8], side: Side) -> Bool {
+  line.is_empty() or line[0] == ' ' or line[0] == if side is :before { '-' } else { '+' }
+}
+
+spec fn is_whole(diff: [Str], end: Int) -> Bool {
+  left(diff, end, :before) == 0 and left(diff, end, :after) == 0
+}
+
+// By the diff's own numbers, how many of a text's lines come before this line of the diff.
+spec fn reached(diff: [Str], at: Int, side: Side) -> Int {
+  if not 0 < at <= diff.size { return 0 }
+  if extent_in(diff[at - 1], side) is some(extent) { return extent.start }
+  reached(diff, at - 1, side) + counted(diff, at - 1, side)
+}
+
+// How many more of them the hunk's header has promised.
+spec fn left(diff: [Str], at: Int, side: Side) -> Int {
+  if not 0 < at <= diff.size { return 0 }
+  if extent_in(diff[at - 1], side) is some(extent) { return extent.count }
+  left(diff, at - 1, side) - counted(diff, at - 1, side)
+}
+
+spec fn extent_in(line: Str, side: Side) -> Extent? {
+  if not line.starts_with("@@") { return none }
+  (in_old, in_new) = try parse_header(line)
+  if side is :before { in_old } else { in_new }
+}
+
+spec fn counted(diff: [Str], at: Int, side: Side) -> Int {
+  if is_in_hunk(diff, at) and is_in(diff[at], side) { 1 } else { 0 }
+}
+
+spec fn Patch.has_reached(self, diff: [Str], at: Int, hunk: Hunk?) -> Bool {
+  (hunk is not none) == has_begun(diff, at)
+    and @old_count == reached(diff, at, :before)
+    and @new_lines.size == reached(diff, at, :after)
+    and 0 <= (hunk?.old_left else 0) == left(diff, at, :before)
+    and 0 <= (hunk?.new_left else 0) == left(diff, at, :after)
+}
+
+// Whether the steps have the hunks' lines up to `end`, in order, and say nothing else has changed.
+pub spec fn Patch.tells_of(self, diff: [Str], end: Int, old_lines: [Str]) -> Bool {
+  (every step in @steps { is_true(step, diff, old_lines, @new_lines) })
+    and (every at in 0..end {
+      not is_in_hunk(diff, at) or any step in @steps { step.diff_at == at }
+    })
+    and every j, later in @steps {
+      if later.diff_at is some(b) {
+        b < end and every i in 0..j {
+          if @steps[i].diff_at is some(a) { a < b }
+        }
+      }
+    }
+}
+
+spec fn is_true(step: Step, diff: [Str], old_lines: [Str], new_lines: [Str]) -> Bool {
+  (if step.diff_at is some(at) {
+    is_in_hunk(diff, at)
+      and is_placed(step, diff, at, :before)
+      and is_placed(step, diff, at, :after)
+  } else {
+    step.old_at is not none and step.new_at is not none
+  })
+    and match (step.old_at, step.new_at, step.diff_at) {
+      (some(i), some(j), _) => i < old_lines.size and new_lines.get(j) == old_lines[i]
+      (none, some(j), some(at)) => at < diff.size and new_lines.get(j) == added_text(diff[at], j)
+      (some(_), none, _) => true
+      else => false
+    }
+}
+
+// The step is in this text if the diff's line is, and has the number that the diff gives it.
+spec fn is_placed(step: Step, diff: [Str], at: Int, side: Side) -> Bool {
+  match step.at(side) {
+    some(line) => counted(diff, at, side) == 1 and line == reached(diff, at, side)
+    none => counted(diff, at, side) == 0
+  }
+}
+
+spec fn added_text(line: Str, new_at: Int) -> Str {
+  if new_at == 0 { after_sign(line).trim_prefix(byte_order_mark) } else { after_sign(line) }
 }
