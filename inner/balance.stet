@@ -54,33 +54,59 @@ pub proof fn needs_are_tied(needs: Needs, lines: [Line], nesting: [List<Span>]) 
   }
 }
 
+// A kept line has all that it needs, apart from lines that open and close nothing, as markers do.
+pub spec fn meets_ties(needs: Needs, nesting: [List<Span>], kept: [Bool]) -> Bool {
+  nesting.size == kept.size + 1 and every at in 0..kept.size {
+    every needed in 0..kept.size {
+      if kept[at] and needs.has(at, needed) {
+        kept[needed] or nesting[needed] == nesting[needed + 1]
+      }
+    }
+  }
+}
+
+// A span's first line opens something.
+proof fn spans_are_opened(needs: Needs, nesting: [List<Span>], at: Int) {
+  require is_tied(needs, nesting), 0 <= at < nesting.size
+  decreases at
+  claim every span in nesting[at] {
+    span.line < at and nesting[span.line] != nesting[span.line + 1]
+  }
+
+  if at > 0 { spans_are_opened(needs, nesting, at - 1) }
+}
+
 spec fn are_kept(spans: [Span], kept: [Bool]) -> Bool {
   every span in spans { span.line < kept.size and kept[span.line] }
 }
 
 // If a span's first line is kept, so are those of all the spans around it.
 proof fn outer_spans_are_kept(needs: Needs, nesting: [List<Span>], kept: [Bool], at: Int) {
-  require is_tied(needs, nesting), needs.are_all_met(kept), nesting.size == kept.size + 1
+  require is_tied(needs, nesting), meets_ties(needs, nesting, kept)
   require 0 <= at <= kept.size
   decreases at
   claim every depth, span in nesting[at] {
     span.line < at and if kept[span.line] { are_kept(nesting[at][..depth], kept) }
   }
 
-  if at > 0 { outer_spans_are_kept(needs, nesting, kept, at - 1) }
+  if at > 0 {
+    outer_spans_are_kept(needs, nesting, kept, at - 1)
+    spans_are_opened(needs, nesting, at - 1)
+  }
 }
 
 proof fn spans_of_kept_line(needs: Needs, nesting: [List<Span>], kept: [Bool], at: Int) {
-  require is_tied(needs, nesting), needs.are_all_met(kept), nesting.size == kept.size + 1
+  require is_tied(needs, nesting), meets_ties(needs, nesting, kept)
   require 0 <= at < kept.size, kept[at]
   claim are_kept(nesting[at], kept) and are_kept(nesting[at + 1], kept)
 
   outer_spans_are_kept(needs, nesting, kept, at)
+  spans_are_opened(needs, nesting, at)
 }
 
 // Lines that aren't kept close no span that a kept line opened.
 proof fn gap_only_opens(needs: Needs, nesting: [List<Span>], kept: [Bool], start: Int, end: Int) {
-  require is_tied(needs, nesting), needs.are_all_met(kept), nesting.size == kept.size + 1
+  require is_tied(needs, nesting), meets_ties(needs, nesting, kept)
   require 0 <= start <= end <= kept.size, are_kept(nesting[start], kept)
   require every at in start..end { not kept[at] or nesting[at] == nesting[at + 1] }
   decreases end
@@ -98,7 +124,7 @@ proof fn gap_only_opens(needs: Needs, nesting: [List<Span>], kept: [Bool], start
 
 // The lines between two that are kept, or before the first or after the last, end as they started.
 proof fn gap_is_balanced(needs: Needs, nesting: [List<Span>], kept: [Bool], start: Int, end: Int) {
-  require is_tied(needs, nesting), needs.are_all_met(kept), nesting.size == kept.size + 1
+  require is_tied(needs, nesting), meets_ties(needs, nesting, kept)
   require 0 <= start <= end <= kept.size, start == 0 or kept[start - 1]
   require if end == kept.size { nesting[end].is_empty() } else { kept[end] }
   require every at in start..end { not kept[at] or nesting[at] == nesting[at + 1] }
@@ -110,6 +136,38 @@ proof fn gap_is_balanced(needs: Needs, nesting: [List<Span>], kept: [Bool], star
   // They also opened all that's open at its end, so the gap left nothing open.
   if end < kept.size { spans_of_kept_line(needs, nesting, kept, end) }
   gap_only_opens(needs, nesting, kept, start, end)
+}
+
+// Each kept line starts with just the spans open that the one before it ended with, and none is
+// open before the first or after the last.
+pub spec fn skips_only_balanced(kept: [Bool], nesting: [List<Span>]) -> Bool {
+  nesting.size == kept.size + 1
+    and nesting[0].is_empty()
+    and nesting[kept.size].is_empty()
+    and every end in 0..=kept.size {
+      every start in 0..=end {
+        if is_skipped(kept, start, end) { nesting[start] == nesting[end] }
+      }
+    }
+}
+
+// Whether these are all the lines between two that are kept, or the text's ends.
+spec fn is_skipped(kept: [Bool], start: Int, end: Int) -> Bool {
+  0 <= start <= end <= kept.size
+    and (start == 0 or kept[start - 1])
+    and (end == kept.size or kept[end])
+    and every at in start..end { not kept[at] }
+}
+
+pub proof fn skipped_lines_are_balanced(needs: Needs, nesting: [List<Span>], kept: [Bool]) {
+  require is_tied(needs, nesting), meets_ties(needs, nesting, kept), nesting[kept.size].is_empty()
+  claim skips_only_balanced(kept, nesting)
+
+  prove every start: Int, end: Int {
+    if is_skipped(kept, start, end) { nesting[start] == nesting[end] }
+  } by {
+    gap_is_balanced(needs, nesting, kept, start, end)
+  }
 }
 
 // The rows are in order, and every line that they pass over leaves the nesting as it is.

@@ -122,7 +122,13 @@ pub spec fn is_step(needs: Needs, lines: [Line], at: Int, next: Int) -> Bool {
 
 pub proof fn headers_are_kept(needs: Needs, lines: [Line], kept: [Bool]) {
   require every at in 0..lines.size { leads_to_headers(needs, lines, at) }
-  require needs.are_all_met(kept), kept.size == lines.size
+  require kept.size == lines.size,
+    every at in 0..lines.size {
+      every needed, line in lines {
+        if kept[at] and needs.has(at, needed) and line.has_code() { kept[needed] }
+      }
+    }
+
   claim every at in 0..lines.size {
     every header in 0..at {
       if kept[at] and is_under(lines, at, header) { kept[header] }

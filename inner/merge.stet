@@ -22,22 +22,53 @@ pub data Row { kind: Kind, old_lines: LineRange?, new_lines: LineRange?, text: T
 // The old text or the new, as it was read.
 pub data Version { lines: [Line], needs: read Needs }
 
-pub fn rows(steps: [Step], before: Version, after: Version, ellipsis: Str) -> List<Row> {
-  merged = without_markers(steps, before.lines, after.lines)
-  var needs = Needs.new(merged.size)
-  needs.add_all(before.needs, places(merged, :before, before.lines.size))
-  needs.add_all(after.needs, places(merged, :after, after.lines.size))
+// Some of the merged lines that have one row: a line that's shown, or all those of a gap.
+data Run { first: Size, last: Size }
 
-  spare = merged.map(step => not is_hidden(step, before.lines, after.lines))
-  requested = List.filled_by(merged.size, index => is_requested(merged[index], spare[index]))
-  lay_out(merged, needs.kept_with_lone_lines(requested, spare), before.lines, after.lines, ellipsis)
+pub fn rows(steps: [Step], before: Version, after: Version, ellipsis: Str) -> List<Row> {
+  proved require patch.lists(steps, :before, before.lines.size)
+  proved require patch.lists(steps, :after, after.lines.size)
+  claim are_lines_of(result, :before, before.lines) and are_lines_of(result, :after, after.lines)
+  claim meet_needs(result, :before, before) and meet_needs(result, :after, after)
+  claim every step in steps { shows_as_asked(result, step, before.lines, after.lines) }
+  claim follow(result, steps, before.lines, after.lines)
+  claim every row in result {
+    has_its_kind(row) and is_fair_gap(row, before.lines, after.lines, ellipsis)
+  }
+
+  merged = without_markers(steps, before.lines, after.lines)
+  shown = choose(merged, before, after)
+  runs = runs_of(shown)
+  rows = runs.map(
+    run => row_of(
+      merged[run.first],
+      merged[run.last],
+      shown[run.first],
+      before.lines,
+      after.lines,
+      ellipsis,
+    )
+  )
+  proof rows_are_true(rows, runs, merged, shown, :before, before)
+  proof rows_are_true(rows, runs, merged, shown, :after, after)
+  rows
 }
 
 // Leaves out each line of only markers. An unchanged line that comes out differently in the two
 // texts is removed and then added.
 fn without_markers(steps: [Step], before: [Line], after: [Line]) -> List<Step> {
+  proved require patch.lists(steps, :before, before.size) and patch.lists(steps, :after, after.size)
+  claim lists_visible(result, :before, before) and lists_visible(result, :after, after)
+  claim come_from(result, steps, steps.size, before, after)
+  claim every step in steps { has_step(result, step, before, after) }
+
   var merged = List<Step>()
-  for step in steps {
+  for done, step in steps {
+    invariant are_visible(merged, :before, before) and are_visible(merged, :after, after)
+    invariant precede(merged, steps, done, :before) and precede(merged, steps, done, :after)
+    invariant come_from(merged, steps, done, before, after)
+    invariant every earlier in 0..done { has_step(merged, steps[earlier], before, after) }
+
     if step.old_at is some(old_at)
         and step.new_at is some(new_at)
         and are_alike(before[old_at], after[new_at]) {
@@ -59,8 +90,37 @@ fn without_markers(steps: [Step], before: [Line], after: [Line]) -> List<Step> {
 
 fn are_alike(a: Line, b: Line) -> Bool { a.text == b.text and a.is_marker == b.is_marker }
 
+// Says whether each of the merged lines is shown.
+fn choose(merged: [Step], before: Version, after: Version) -> List<Bool> {
+  proved require are_visible(merged, :before, before.lines)
+    and are_visible(merged, :after, after.lines)
+  claim result.size == merged.size
+  claim is_closed(result, merged, :before, before.needs)
+    and is_closed(result, merged, :after, after.needs)
+  claim every index, step in merged {
+    spec is_spare = not is_hidden(step, before.lines, after.lines)
+    result[index]
+      or not (is_requested(step, is_spare)
+        or (is_spare and result.get(index - 1) != false and result.get(index + 1) != false))
+  }
+
+  var needs = Needs.new(merged.size)
+  needs.add_all(before.needs, places(merged, :before, before.lines.size))
+  needs.add_all(after.needs, places(merged, :after, after.lines.size))
+
+  spare = merged.map(step => not is_hidden(step, before.lines, after.lines))
+  requested = List.filled_by(merged.size, index => is_requested(merged[index], spare[index]))
+  needs.kept_with_lone_lines(requested, spare)
+}
+
 // Says where each of a text's lines is among the merged ones.
 fn places(merged: [Step], side: Side, line_count: Size) -> List<Size?> {
+  proved require patch.are_in_order(merged, side, line_count)
+  claim result.size == line_count
+  claim every index, step in merged {
+    if step.at(side) is some(at) { result[at] == index }
+  }
+
   var found = List<Size?>.filled(line_count, none)
   for index, step in merged {
     if step.at(side) is some(at) { found[at] = index }
@@ -78,27 +138,37 @@ fn is_requested(step: Step, is_spare: Bool) -> Bool {
   step.old_at is none or step.new_at is none or (is_spare and step.diff_at is not none)
 }
 
-fn lay_out(
-  merged: [Step],
-  shown: [Bool],
+fn runs_of(shown: [Bool]) -> List<Run> {
+  claim are_runs(result, shown, shown.size)
+
+  var runs = List<Run>(), first: Size = 0
+  for last, is_shown in shown {
+    invariant first <= last and are_runs(runs, shown, first)
+    invariant every at in first..last { not shown[at] and shown.get(at + 1) == false }
+    invariant first == 0 or shown[first - 1] or shown.get(first) != false
+
+    if is_shown or shown.get(last + 1) != false {
+      runs.push(Run { first, last })
+      first = last + 1
+    }
+  }
+
+  runs
+}
+
+fn row_of(
+  first: Step,
+  last: Step,
+  is_shown: Bool,
   before: [Line],
   after: [Line],
   ellipsis: Str,
-) -> List<Row> {
-  var rows = List<Row>(), first: Size = 0
-  for index, step in merged {
-    if shown[index] {
-      rows.push(line_row(step, before, after))
-    } else if shown.get(index + 1) == false {
-      continue
-    } else {
-      rows.push(gap_row(merged[first], step, before, after, ellipsis))
-    }
-
-    first = index + 1
+) -> Row {
+  if is_shown {
+    line_row(first, before, after)
+  } else {
+    gap_row(first, last, before, after, ellipsis)
   }
-
-  rows
 }
 
 fn line_row(step: Step, before: [Line], after: [Line]) -> Row {
@@ -130,3 +200,258 @@ fn gap_row(first: Step, last: Step, before: [Line], after: [Line], ellipsis: Str
 }
 
 fn range(first: Size, last: Size) -> LineRange { LineRange { first: first + 1, last: last + 1 } }
+
+// The claims are written in terms of these definitions, in which `at` counts lines from 0.
+
+pub spec fn lines_in(row: Row, side: Side) -> LineRange? {
+  if side is :before { row.old_lines } else { row.new_lines }
+}
+
+// The rows that this text has are in order, have their lines' own text, and leave out no line.
+pub spec fn are_lines_of(rows: [Row], side: Side, lines: [Line]) -> Bool {
+  (every row in rows { is_faithful(row, side, lines) })
+    and are_in_order(rows, side)
+    and every at, line in lines {
+      line.is_marker or any row in rows { covers(row, side, at) }
+    }
+}
+
+spec fn is_faithful(row: Row, side: Side, lines: [Line]) -> Bool {
+  own = lines_in(row, side) else return true
+  1 <= own.first <= own.last <= lines.size
+    and not (lines[own.first - 1].is_marker or lines[own.last - 1].is_marker)
+    and (row.kind is :gap or (own.first == own.last and row.text == lines[own.first - 1].text))
+}
+
+spec fn are_in_order(rows: [Row], side: Side) -> Bool {
+  every j in 0..rows.size {
+    every i in 0..j {
+      if lines_in(rows[i], side) is some(a) and lines_in(rows[j], side) is some(b) {
+        a.last < b.first
+      }
+    }
+  }
+}
+
+spec fn covers(row: Row, side: Side, at: Int) -> Bool {
+  lines_in(row, side) is some(own) and own.first <= at + 1 <= own.last
+}
+
+pub spec fn shows(rows: [Row], side: Side, at: Int) -> Bool {
+  any row in rows { row.kind is not :gap and covers(row, side, at) }
+}
+
+pub spec fn meet_needs(rows: [Row], side: Side, version: Version) -> Bool {
+  every at in 0..version.lines.size {
+    every needed, line in version.lines {
+      if shows(rows, side, at) and version.needs.has(at, needed) {
+        line.is_marker or shows(rows, side, needed)
+      }
+    }
+  }
+}
+
+pub spec fn has_its_kind(row: Row) -> Bool {
+  (row.old_lines is none) == (row.kind is :added)
+    and (row.new_lines is none) == (row.kind is :removed)
+}
+
+// An ellipsis stands for several lines or a hidden one, and is plain if it starts in text in
+// either.
+pub spec fn is_fair_gap(row: Row, before: [Line], after: [Line], ellipsis: [u8]) -> Bool {
+  if row.kind is not :gap { return true }
+  row.old_lines is some(a)
+    and row.new_lines is some(b)
+    and 1 <= a.first <= before.size
+    and 1 <= b.first <= after.size
+    and (a.first < a.last or before[a.first - 1].is_hidden or after[b.first - 1].is_hidden)
+    and layout.is_ellipsis(
+      row.text,
+      after[b.first - 1],
+      if before[a.first - 1].starts_in_text { "..." } else { ellipsis },
+    )
+}
+
+// A line that's changed has a row that says so, and a line of context has one unless it's hidden.
+pub spec fn shows_as_asked(rows: [Row], step: Step, before: [Line], after: [Line]) -> Bool {
+  if is_unchanged(step, before, after) {
+    step.diff_at is none
+      or is_hidden(step, before, after)
+      or (has_row(rows, :unchanged, step, :before, before)
+        and has_row(rows, :unchanged, step, :after, after))
+  } else {
+    has_row(rows, :removed, step, :before, before) and has_row(rows, :added, step, :after, after)
+  }
+}
+
+pub spec fn has_row(rows: [Row], kind: Kind, step: Step, side: Side, lines: [Line]) -> Bool {
+  at = step.at(side) else return true
+  lines.get(at)?.is_marker == true or any row in rows { row.kind == kind and covers(row, side, at) }
+}
+
+// Each row starts at a step, in their order, and is only called a change if that step is one.
+pub spec fn follow(rows: [Row], steps: [Step], before: [Line], after: [Line]) -> Bool {
+  (every row in rows {
+    any step in steps {
+      starts_at(row, step) and (row.kind is :unchanged | :gap) == is_unchanged(step, before, after)
+    }
+  })
+    and every j, later in rows {
+      every b, step in steps {
+        if starts_at(later, step) {
+          every i in 0..j {
+            every a in b + 1..steps.size { not starts_at(rows[i], steps[a]) }
+          }
+        }
+      }
+    }
+}
+
+spec fn starts_at(row: Row, step: Step) -> Bool {
+  (if row.old_lines is some(own) { step.old_at is some(at) and own.first == at + 1 } else { true })
+    and (if row.new_lines is some(own) {
+      step.new_at is some(at) and own.first == at + 1
+    } else {
+      true
+    })
+}
+
+spec fn is_unchanged(step: Step, before: [Line], after: [Line]) -> Bool {
+  step.old_at is some(i)
+    and step.new_at is some(j)
+    and i < before.size
+    and j < after.size
+    and before[i].text == after[j].text
+    and before[i].is_marker == after[j].is_marker
+}
+
+// These are about the merged lines.
+
+// Whether each is from one of the steps before `end`, in their order.
+spec fn come_from(merged: [Step], steps: [Step], end: Int, before: [Line], after: [Line]) -> Bool {
+  (every line in merged {
+    any index, step in steps {
+      index < end
+        and is_part_of(line, step)
+        and (line.old_at is not none and line.new_at is not none)
+          == is_unchanged(step, before, after)
+    }
+  })
+    and every j, later in merged {
+      every b, step in steps {
+        if is_part_of(later, step) {
+          b < end and every i in 0..j {
+            every a in b + 1..steps.size { not is_part_of(merged[i], steps[a]) }
+          }
+        }
+      }
+    }
+}
+
+spec fn is_part_of(line: Step, step: Step) -> Bool {
+  (line.old_at is not none or line.new_at is not none)
+    and (line.old_at is none or line.old_at == step.old_at)
+    and (line.new_at is none or line.new_at == step.new_at)
+}
+
+spec fn is_visible(step: Step, side: Side, lines: [Line]) -> Bool {
+  step.at(side) is some(at) and at < lines.size and not lines[at].is_marker
+}
+
+spec fn are_visible(merged: [Step], side: Side, lines: [Line]) -> Bool {
+  patch.are_in_order(merged, side, lines.size)
+    and every step in merged { step.at(side) is none or is_visible(step, side, lines) }
+}
+
+spec fn lists_visible(merged: [Step], side: Side, lines: [Line]) -> Bool {
+  are_visible(merged, side, lines) and every at, line in lines {
+    line.is_marker or any step in merged { step.at(side) == at }
+  }
+}
+
+// Whether the merged lines all come before those of the steps from `start` on.
+spec fn precede(merged: [Step], steps: [Step], start: Int, side: Side) -> Bool {
+  every line in merged {
+    every index, step in steps {
+      if start <= index and line.at(side) is some(a) and step.at(side) is some(b) { a < b }
+    }
+  }
+}
+
+spec fn has_step(merged: [Step], step: Step, before: [Line], after: [Line]) -> Bool {
+  if is_unchanged(step, before, after) {
+    not is_visible(step, :before, before) or merged.has(step)
+  } else {
+    (not is_visible(step, :before, before) or merged.has(Step { ..step, new_at: none }))
+      and (not is_visible(step, :after, after) or merged.has(Step { ..step, old_at: none }))
+  }
+}
+
+spec fn is_closed(shown: [Bool], merged: [Step], side: Side, needs: Needs) -> Bool {
+  shown.size == merged.size and every i, step in merged {
+    every j, other in merged {
+      if shown[i] and step.at(side) is some(a) and other.at(side) is some(b) and needs.has(a, b) {
+        shown[j]
+      }
+    }
+  }
+}
+
+// Whether the runs have each line before `end` once, in order.
+spec fn are_runs(runs: [Run], shown: [Bool], end: Int) -> Bool {
+  (every run in runs { run.last < end and is_run(run, shown) })
+    and (every j in 0..runs.size {
+      every i in 0..j { runs[i].last < runs[j].first }
+    })
+    and every at in 0..end {
+      any run in runs { run.first <= at <= run.last }
+    }
+}
+
+spec fn is_run(run: Run, shown: [Bool]) -> Bool {
+  run.first <= run.last < shown.size
+    and if shown[run.first] {
+      run.first == run.last
+    } else {
+      (every at in run.first..run.last + 1 { not shown[at] })
+        and shown.get(run.first - 1) != false
+        and shown.get(run.last + 1) != false
+    }
+}
+
+// Whether, as far as one text goes, the row is that of this run.
+spec fn is_row_of(
+  row: Row,
+  run: Run,
+  merged: [Step],
+  shown: [Bool],
+  side: Side,
+  lines: [Line],
+) -> Bool {
+  if not run.first <= run.last < merged.size == shown.size { return false }
+  (row.kind is :gap) != shown[run.first] and match lines_in(row, side) {
+    none => row.kind is not :gap and merged[run.first].at(side) is none
+    some(own) => merged[run.first].at(side) is some(first)
+      and merged[run.last].at(side) is some(last)
+      and own.first == first + 1
+      and own.last == last + 1
+      and (row.kind is :gap or (first < lines.size and row.text == lines[first].text))
+  }
+}
+
+proof fn rows_are_true(
+  rows: [Row],
+  runs: [Run],
+  merged: [Step],
+  shown: [Bool],
+  side: Side,
+  version: Version,
+) {
+  require lists_visible(merged, side, version.lines), is_closed(shown, merged, side, version.needs)
+  require are_runs(runs, shown, shown.size), rows.size == runs.size
+  require every index, row in rows {
+    is_row_of(row, runs[index], merged, shown, side, version.lines)
+  }
+
+  claim are_lines_of(rows, side, version.lines) and meet_needs(rows, side, version)
+}

@@ -23,7 +23,12 @@ pub fn Needs.add_both(edit self, a: Size, b: Size) {
 
 // Adds another text's needs, among those of its lines that have a place here.
 pub fn Needs.add_all(edit self, other: Needs, places: [Size?]) {
+  claim @has_all(old self)
+  claim every line in 0..places.size { @has_needs_of(other, line, places) }
+
   for line, all_needed in other.by_line {
+    invariant @has_all(old self) and every done in 0..line { @has_needs_of(other, done, places) }
+
     place = places[line] else continue
     for needed in all_needed {
       if places[needed] is some(needed_place) { @add(place, needed_place) }
@@ -85,12 +90,44 @@ pub fn Needs.kept(self, requested: [Bool]) -> List<Bool> {
 // Does the same as `kept`, but also keeps a spare line that would be a gap by itself, and all that
 // it needs. That may leave other lines by themselves.
 pub fn Needs.kept_with_lone_lines(self, requested: [Bool], spare: [Bool]) -> List<Bool> {
+  require requested.size == spare.size == @by_line.size
+  claim includes(result, requested) and @are_all_met(result) and leaves_none_alone(result, spare)
+
+  // No line is kept that any other such choice of lines could do without.
+  claim every other: List<Bool> {
+    if includes(other, requested) and @are_all_met(other) and leaves_none_alone(other, spare) {
+      includes(other, result)
+    }
+  }
+
   var kept = List.filled(requested.size, false), waiting = List<Size>()
   for line, is_requested in requested {
+    invariant every at in 0..line {
+      if requested[at] or is_lone(at, spare, kept) { waiting.has(at) }
+    }
+
     if is_requested or is_lone(line, spare, kept) { waiting.push(line) }
   }
 
   while waiting.pop() is some(line) {
+    // Each line that has to be kept is either kept or waiting its turn.
+    invariant kept.size == spare.size
+    invariant every at in 0..kept.size {
+      if requested[at] or is_lone(at, spare, kept) { kept[at] or waiting.has(at) }
+    }
+
+    invariant every at in 0..kept.size {
+      every needed in @of(at) {
+        if kept[at] { kept.get(needed) == true or waiting.has(needed) }
+      }
+    }
+
+    invariant every other: List<Bool> {
+      if includes(other, requested) and @are_all_met(other) and leaves_none_alone(other, spare) {
+        includes(other, kept) and every at in waiting { other.get(at) == true }
+      }
+    }
+
     if kept[line] { continue }
     kept[line] = true
     waiting.extend(@by_line[line])
@@ -120,6 +157,12 @@ pub spec fn Needs.has_all(self, fewer: Needs) -> Bool {
   }
 }
 
+pub spec fn Needs.has_needs_of(self, other: Needs, line: Int, places: [Size?]) -> Bool {
+  every needed in other.of(line) {
+    if places.get(line) is some(some(a)) and places.get(needed) is some(some(b)) { @has(a, b) }
+  }
+}
+
 pub spec fn Needs.are_met(self, line: Int, kept: [Bool]) -> Bool {
   every needed in @of(line) { needed < kept.size and kept[needed] }
 }
@@ -133,5 +176,11 @@ pub spec fn Needs.are_all_met(self, kept: [Bool]) -> Bool {
 pub spec fn includes(more: [Bool], fewer: [Bool]) -> Bool {
   more.size == fewer.size and every line in 0..fewer.size {
     if fewer[line] { more[line] }
+  }
+}
+
+pub spec fn leaves_none_alone(kept: [Bool], spare: [Bool]) -> Bool {
+  every line in 0..kept.size {
+    if is_lone(line, spare, kept) { kept[line] }
   }
 }

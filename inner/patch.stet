@@ -261,7 +261,7 @@ spec fn is_whole(diff: [Str], end: Int) -> Bool {
 }
 
 // By the diff's own numbers, how many of a text's lines come before this line of the diff.
-spec fn reached(diff: [Str], at: Int, side: Side) -> Int {
+pub spec fn reached(diff: [Str], at: Int, side: Side) -> Int {
   if not 0 < at <= diff.size { return 0 }
   if extent_in(diff[at - 1], side) is some(extent) { return extent.start }
   reached(diff, at - 1, side) + counted(diff, at - 1, side)
@@ -331,6 +331,6 @@ spec fn is_placed(step: Step, diff: [Str], at: Int, side: Side) -> Bool {
   }
 }
 
-spec fn added_text(line: Str, new_at: Int) -> Str {
+pub spec fn added_text(line: Str, new_at: Int) -> Str {
   if new_at == 0 { after_sign(line).trim_prefix(byte_order_mark) } else { after_sign(line) }
 }
