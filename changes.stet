@@ -110,7 +110,11 @@ fn change_between(before: Source, after: Source, steps: [patch.Step]) -> ChangeE
     and result.new_unbalanced_line == after.unbalanced_line
 
   rows = merge.rows(steps, before.version(), after.version(), after.ellipsis)
+
+  // In the old text, headers and balance follow from each line having what it needs.
   proof rows_show_source(before, rows, :before)
+
+  // The same goes for the new.
   proof rows_show_source(after, rows, :after)
   ChangeExcerpt {
     rows,

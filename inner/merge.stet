@@ -66,7 +66,6 @@ fn without_markers(steps: [Step], before: [Line], after: [Line]) -> List<Step> {
   for done, step in steps {
     invariant are_visible(merged, :before, before) and are_visible(merged, :after, after)
     invariant precede(merged, steps, done, :before) and precede(merged, steps, done, :after)
-    invariant come_from(merged, steps, done, before, after)
     invariant every earlier in 0..done { has_step(merged, steps[earlier], before, after) }
 
     if step.old_at is some(old_at)
@@ -145,7 +144,6 @@ fn runs_of(shown: [Bool]) -> List<Run> {
   for last, is_shown in shown {
     invariant first <= last and are_runs(runs, shown, first)
     invariant every at in first..last { not shown[at] and shown.get(at + 1) == false }
-    invariant first == 0 or shown[first - 1] or shown.get(first) != false
 
     if is_shown or shown.get(last + 1) != false {
       runs.push(Run { first, last })

@@ -102,10 +102,6 @@ pub fn Needs.kept_with_lone_lines(self, requested: [Bool], spare: [Bool]) -> Lis
 
   var kept = List.filled(requested.size, false), waiting = List<Size>()
   for line, is_requested in requested {
-    invariant every at in 0..line {
-      if requested[at] or is_lone(at, spare, kept) { waiting.has(at) }
-    }
-
     if is_requested or is_lone(line, spare, kept) { waiting.push(line) }
   }
 

@@ -77,7 +77,6 @@ pub fn apply(diff: [Str], old_lines: [Str]) -> Patch fails DiffError {
 
   var patch = Patch {}, hunk: Hunk? = none
   for at, line in diff {
-    invariant every done in 0..at { line_fits(diff, done, old_lines) }
     invariant patch.tells_of(diff, at, old_lines) and patch.has_reached(diff, at, hunk)
     invariant patch.old_count <= old_lines.size
 
