@@ -1,7 +1,7 @@
 # Notes
 
 ## Open questions
-None.
+- **Should a change's ellipsis in YAML always be `# ...`?** If a gap starts inside quotes in only one text, it's `...`, as the ticket says. In the other text that reads as an unquoted value, which swallows any lines that are indented under it. So that side has all of its brackets, but if it's read afresh, a `[` on such a line is missed. That sits badly with rule 9, and `# ...` would be harmless in both texts.
 
 ## Rules that must always hold
 1. Every line that I ask for appears once, in order, with its own text and its original number. Only markers are taken out.
@@ -40,11 +40,11 @@ None.
 - Lines end with LF or CR LF, and an excerpt's always end with LF. Any other CR stays in its line's text, but one at the end is read as part of the line break. A byte order mark at the start of the text is dropped.
 
 ## Other rules for a change
-- A diff is what git or `diff -u` writes for one file. Lines before the first `@@`, words after a hunk's second `@@` and `\ No newline at end of file` are passed over. An empty line in a hunk is context. Line endings and a leading byte order mark don't matter.
-- A diff is refused for a removed or context line that isn't the old text's at that number, wrong numbers or counts, hunks that overlap or are out of order, or anything else after a hunk. The error has its first line that doesn't fit, or the `@@` of a hunk that's cut short.
-- An empty diff asks for no lines. Any other with no hunk is refused.
-- Removed and added lines are shown even if they're hidden. Context lines are asked for unless they're hidden, and an unchanged line is hidden if either text marks it so.
-- A removed line brings what it needs in the old text, an added line in the new, and an unchanged line that's shown, for any reason, in both.
-- Markers are taken out as each text reads them. An unchanged line that would come out differently in the two counts as removed and then added.
-- A gap is a run of the remaining lines with no row between them. Its ellipsis is indented as in the new text, and is `...` if it starts inside a string or a comment in either.
-- Each row has its kind, and its number or range in each text that has it. The excerpt has each text's unbalanced line.
+- Once a hunk has begun, any line that starts with a backslash and a space is passed over, since `diff` translates `\ No newline at end of file`.
+- An empty line after a hunk's last is refused like anything else there, and so is the signature that `git format-patch` ends with.
+- A diff with no hunk is refused at its line 1, even if it's only a line break.
+- A hunk is cut short if the diff ends or another `@@` comes before it's whole. Any other line that doesn't belong in it is refused at its own line.
+- A hunk is refused at its `@@` if the old text lacks the lines before it. If it only runs past the end, it's refused at the first line that the text lacks.
+- A hunk may have only context, or no lines.
+- A text that's only a byte order mark has no lines, unless the diff removes that as its line 1, as git's does.
+- Several unchanged lines that come out differently are each removed and then added, one line at a time.

@@ -1,5 +1,5 @@
 # excerpts
-A Stet package that cuts chosen lines out of indented or bracketed text. It keeps each header that encloses them and its closing line, takes out the region markers, and puts an indented ellipsis in each gap.
+A Stet package that cuts chosen lines out of indented or bracketed text. It keeps each header that encloses them and its closing line, takes out the region markers, and puts an indented ellipsis in each gap. It can show a diff's change in the same way.
 
 Add it to a program with `stet add DIR local/excerpts`, where DIR is this folder. It uses no ports.
 
@@ -51,6 +51,68 @@ demo/main.stet does the same for a file. Build it with `stet build demo/main.ste
 | `excerpt.text()`, `excerpt.numbered()` | Return the excerpt as text, without or with the original line numbers. |
 | `excerpt.rows` | Each has a `text`, a `first_line`, a `last_line` and a `role`: `:requested`, `:enclosing`, `:between` for a gap of one line, or `:omitted` for an ellipsis. |
 | `excerpt.unbalanced_line` | The text's first line with a delimiter that has no partner, whichever lines were asked for. If it isn't none, the enclosing lines are a guess. |
+
+## Showing a change
+`cut_change` takes an old text, its syntax and one file's unified diff, and returns one excerpt of the change.
+
+```stet
+import local/excerpts
+import local/excerpts/languages
+
+const shop = `
+  int a;
+  int b;
+  void sell(int n) {
+      check(n);
+      log(n);
+      count += n;
+      till += n;
+      save();
+      flush();
+  }
+  `
+
+const diff = `
+  --- a/shop.c
+  +++ b/shop.c
+  @@ -6 +6,2 @@ void sell(int n) {
+  -    count += n;
+  +    count -= n;
+  +    sold++;
+  `
+
+fn main() {
+  change = excerpts.cut_change(shop, languages.c, diff)
+  Console.print(change.numbered())
+}
+```
+```
+        | // ...
+ 3  3   | void sell(int n) {
+        |     // ...
+ 6    - |     count += n;
+    6 + |     count -= n;
+    7 + |     sold++;
+        |     // ...
+10 11   | }
+```
+
+| Call | What it does |
+|-|-|
+| `cut_change(old_text, syntax, diff)` | Returns a `ChangeExcerpt`. It fails with a `DiffError`, which has a `line` of the diff and a `problem`, or if the syntax can't work. |
+| `change.text()`, `change.numbered()` | Return it as text, with `-`, `+` or a space before each row, and without or with the old and new line numbers. |
+| `change.rows` | Each has a `text` and a `kind`: `:removed`, `:added`, `:unchanged` or `:gap`. Its `old_lines` and `new_lines` each have a `first` and a `last`, or are none if that text doesn't have the row. |
+| `change.old_unbalanced_line`, `change.new_unbalanced_line` | Each text's `unbalanced_line`. |
+
+**The diff** is what git or `diff -u` writes, with any amount of context or none, and for a new or emptied file too. Lines before the first `@@`, words after a hunk's second `@@` and `\ No newline at end of file` are passed over, and an empty line in a hunk is context. Line endings and a leading byte order mark don't matter. An empty diff asks for no lines.
+
+It's refused if it has no hunk, a removed or context line that isn't the old text's at that number, wrong numbers or counts, hunks that overlap or are out of order, or anything else after a hunk. The error has the diff's first line that doesn't fit, or the `@@` of a hunk that's cut short.
+
+**What's shown:**
+- Every removed and added line is shown, in the diff's order, even if it's hidden. Context lines are asked for too, unless either text marks them hidden.
+- A removed line brings its headers and closing lines from the old text, and an added line from the new. An unchanged line that's shown, even as a gap of one line, brings them from both.
+- Markers are taken out as each text reads them, so a changed line of only markers has no row. An unchanged line that would come out differently in the two texts is removed and then added.
+- A gap is a run of the remaining lines with no row between them. Its ellipsis is indented as in the new text, and is `...` if it starts inside a string or a comment in either.
 
 ## Markers
 A marker is a comment that's all on one line and ends it, or is followed only by other markers. It's removed, and so is its line if that has nothing else. But a line that an escape joins to the one before is left empty, so that the next row isn't joined instead.
@@ -119,6 +181,7 @@ The package reads delimiters, and doesn't parse. So it doesn't know here-documen
 - A GNU-style header doesn't bring its indented braces.
 - A constructor's body doesn't bring its name if an initializer is level with it and starts with neither `:` nor `,`.
 - A tag doesn't bring a closing tag that comes after text on its line.
+- If a change puts YAML's lines into quotes or takes them out, their ellipsis is `...` for both texts. A program that rereads the side without the quotes takes it for unquoted text, along with any lines that are indented under it.
 - A byte order mark in mid-text stays in its row. If that row is the first, a program that rereads `text()` drops it.
 
 ## What's proved
@@ -138,12 +201,21 @@ These hold in terms of the comments, strings, brackets, statements and regions t
 - **No more than that.** A line is only kept as enclosing if a requested line needs it, directly or through others. One line only needs another that opens a bracket, string or comment around it, has the other end of one, is joined to it, is a header above it, or is level with it as a clause, initializer, block or closing line is. A blank line or a comment can also need the header of the code after it.
 - **Gaps.** Every line that's more than markers is shown or lies in an ellipsis's range. A gap of one line is an ellipsis exactly when that line is hidden. An ellipsis is a margin and then `...` inside a string or a comment, or else the syntax's own, which balances by itself.
 
-Checked at run time: that a line of only markers has no code and opens and closes nothing, which the proofs of balance and headers rely on, and some indexes.
+These hold for a change. All but the first two are in terms of what the package found in each text:
+- **Diffs.** With a syntax that works, a diff is taken exactly when its hunks are in order, their numbers and counts add up, their removed and context lines match the old text, and nothing else follows a hunk. The new text is the old with just those lines removed and added.
+- **No change is lost.** Every removed and added line that has no marker's word has a row of its kind, with its own text and the number that the diff gives it.
+- **Rows.** Every changed line that's more than markers has one row, and so has every such context line that isn't hidden. Rows are in the diff's order. A line is only called removed or added if the diff says so, or it comes out differently in the two texts.
+- **Each text.** The rows that it has are in order, and have its lines' own text, less their markers. Every line that's more than markers is shown or lies in a gap's range. A line that's shown comes with its headers, closing lines and joined lines, as above. If the text is balanced, the lines between two that are shown, or before the first or after the last, leave the same brackets, strings and comments open as they found. The excerpt has the text's `unbalanced_line`.
+- **Gaps.** An ellipsis stands for several lines or a hidden one. It's a margin and then `...` if it starts inside a string or a comment in either text, or else the syntax's own.
+- `text()` is the rows' texts, each with its sign and a line feed.
+
+Checked at run time: that a line of only markers has no code and opens and closes nothing, which the proofs of balance and headers rely on, that each of a change's lines is in one of its texts and a gap's ends are in both, and some indexes.
 
 Only tested:
 - **Finding comments, strings, brackets and indentation,** and so whether the text is balanced. The proof of balance says nothing of a bracket that was missed, or of reading the excerpt afresh: that a line reads the same without its markers and the lines before it. Excerpts of jumbled texts, in the seven languages and in generated syntaxes, are judged by a second reader that shares no code with the package. That reader has the same rules of thumb, so C++'s raw strings, YAML's values and JavaScript's slashes and quotes are also tested against cases from those languages' grammars.
 - **Which clause, wrapped header or closing line belongs to a statement,** that a joined line brings the one before it, and that a blank line or a comment brings its headers. Generated headers are compared with shapes that were marked by hand, with and without markers and other comments.
 - **What a marker means:** its name, which lines a region has, and which line it hides. These, the whole choice of rows and an ellipsis's indentation are compared with a model, in all seven languages.
+- **For a change,** reading a hunk's header, which line endings and byte order marks are ignored, and which line an error gives. So are that no more is shown than is needed, that a gap is one row, and an ellipsis's indentation, which are compared with the model. Changes to jumbled texts are judged by the second reader, one text at a time.
 - Which braces go with a marker, telling a marker from a setting that's commented out, which syntaxes are refused, what an error says, and what `numbered()` prints.
 
-Reading a text takes time in proportion to its size, and each cut in proportion to its lines and those of the parts. A million lines (13 MB) take about 0.2 s and 290 MB.
+Reading a text takes time in proportion to its size, and each cut in proportion to its lines and those of the parts. A million lines (13 MB) take about 0.2 s and 290 MB. A change takes time in proportion to the size of its texts and its diff, and one in those million lines takes about 0.5 s and 450 MB.
