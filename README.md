@@ -218,4 +218,4 @@ Only tested:
 - **For a change,** reading a hunk's header, which line endings and byte order marks are ignored, and which line an error gives. So are that no more is shown than is needed, that a gap is one row, and an ellipsis's indentation, which are compared with the model. Changes to jumbled texts are judged by the second reader, one text at a time.
 - Which braces go with a marker, telling a marker from a setting that's commented out, which syntaxes are refused, what an error says, and what `numbered()` prints.
 
-Reading a text takes time in proportion to its size, and each cut in proportion to its lines and those of the parts. A million lines (13 MB) take about 0.2 s and 290 MB. A change takes time in proportion to the size of its texts and its diff, and one in those million lines takes about 0.5 s and 450 MB.
+Reading a text takes time in proportion to its size, and each cut in proportion to its lines and those of the parts. A million lines (13 MB) take about 0.2 s and 290 MB. A change takes time in proportion to the size of its texts and its diff, and one in those million lines takes about 0.5 s and 430 MB.

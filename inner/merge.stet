@@ -274,7 +274,8 @@ pub spec fn is_fair_gap(row: Row, before: [Line], after: [Line], ellipsis: [u8])
 pub spec fn shows_as_asked(rows: [Row], step: Step, before: [Line], after: [Line]) -> Bool {
   if is_unchanged(step, before, after) {
     step.diff_at is none
-      or is_hidden(step, before, after)
+      or (step.old_at is some(i) and before[i].is_hidden)
+      or (step.new_at is some(j) and after[j].is_hidden)
       or (has_row(rows, :unchanged, step, :before, before)
         and has_row(rows, :unchanged, step, :after, after))
   } else {

@@ -59,6 +59,7 @@ data Hunk { at: Size, old_left: Int, new_left: Int }
 // A text that's only a byte order mark has no lines. But git counts one, and a diff may remove it.
 pub fn old_lines_of(text: Str, diff: [Str]) -> List<Str> {
   from text
+  claim result == text.lines() or text.lines().is_empty()
 
   lines = text.lines()
   if lines.is_empty() and diff.has("-{byte_order_mark}") { [""] } else { lines }
@@ -154,12 +155,22 @@ fn Patch.add_line(edit self, at: Size, line: Str, edit hunk: Hunk, old_lines: [S
 }
 
 fn after_sign(line: Str) -> Str {
+  claim if line.starts_with("-") or line.starts_with("+") or line.starts_with(" ") {
+    result.bytes == line.bytes[1..]
+  }
+
   if line.get(0) is some(' ' | '-' | '+') { line[1..] } else { line }
 }
 
 // A diff has a file's byte order mark in its first line, and can't tell a last line that ends in a
 // CR from one that ends in CR LF.
 fn is_line_of(lines: [Str], at: Size, text: Str) -> Bool {
+  claim if lines.get(at) is some(line)
+      and not (line.ends_with("\r") or text.ends_with("\r"))
+      and not (at == 0 and text.starts_with(byte_order_mark)) {
+    result == (text == line)
+  }
+
   own = (lines.get(at) else return false).trim_end_chars("\r")
   given = text.trim_end_chars("\r")
   given == own or (at == 0 and given.strip_prefix(byte_order_mark) == own)
