@@ -1,18 +1,20 @@
 # Notes
 
 ## Open questions
-- **Should a change's ellipsis in YAML always be `# ...`?** If a gap starts inside quotes in only one text, it's `...`, as the ticket says. In the other text that reads as an unquoted value, which swallows any lines that are indented under it. So that side has all of its brackets, but if it's read afresh, a `[` on such a line is missed. That sits badly with rule 9, and `# ...` would be harmless in both texts.
+- **Is `fn sell(&mut se...) {` how a line with brackets should be shortened?** The ticket's cases have none, and simply ending such a line with `...` would break rule 3. So the `...` is followed by just the delimiters that keep the excerpt balanced, and they count toward the width. The other way would be to leave such lines whole, but that's nearly every header in a language with braces.
 
 ## Rules that must always hold
 1. Every line that I ask for appears once, in order, with its own text and its original number. Only markers are taken out.
 2. I can see where a line lives: the first line of each header that encloses it is shown, wrapped or not, and so is that header's closing line.
-3. If my text has balanced brackets, so does the excerpt, and it never starts or ends inside a string or a comment. That goes for a raw string too, and nothing in one is taken for a marker, a comment or a bracket.
-4. Nothing is left out silently. Each gap has one ellipsis, but a gap of a single line is shown in full, unless it's marked hidden.
+3. If my text has balanced brackets, so does the excerpt, and it never starts or ends inside a string or a comment. That goes for any width. It goes for a raw string too, and nothing in one is taken for a marker, a comment or a bracket.
+4. Nothing is left out silently. Each gap has one ellipsis, but a gap of a single line is shown, unless it's marked hidden. It's shown in full unless a width shortens it, and then its row says so.
 5. Region markers never appear, in JSX's braces either, and taking one out never unbalances an excerpt.
 6. If I ask for lines or a region that the text doesn't have, I'm told so, and don't get some other excerpt.
 7. If the package found my text unbalanced, it's still cut, and every excerpt from it says so.
 8. No change is lost or misplaced: every removed and added line of my diff appears once, in order, with its own text and number, apart from markers. A diff that doesn't fit is refused.
 9. Without its added rows, a change's excerpt is true to the old text, and without its removed rows, to the new: lines come with their headers, nothing is left out silently, and it's balanced if that text is.
+10. A line that I ask for is never shortened.
+11. A width changes nothing but the text of surrounding lines: the rows, their numbers and their roles are the same as with none.
 
 ## Other rules
 - The lines before an excerpt's first line and after its last are gaps too. So are several blank lines. Asking for no lines gives one gap.
@@ -39,7 +41,15 @@
 - A region with an unmatched marker is only an error if it's asked for.
 - Lines end with LF or CR LF, and an excerpt's always end with LF. Any other CR stays in its line's text, but one at the end is read as part of the line break. A byte order mark at the start of the text is dropped.
 
+## Other rules for a width
+- A character is a Unicode code point, so a combining accent takes a column of its own.
+- Spaces count like any other character, at the end of a line or of the start that's kept. A line of only spaces stays whole.
+- A line isn't cut in the middle of a delimiter such as `"""`, or where what's left would read as something else, as `#regional` would as `#region...`. It's cut at the nearest place before that.
+- An escape at the end of a line is taken out with the rest, unless it carries on a string or a comment.
+- Lines are shortened in the same way if the text is unbalanced.
+
 ## Other rules for a change
+- In YAML, a gap that starts inside quotes in only one of the texts gets `# ...`. A syntax of my own gets its ellipsis there too if it `has_plain_scalars`, unless it has block comments or that ellipsis means something inside its quotes.
 - Once a hunk has begun, any line that starts with a backslash and a space is passed over, since `diff` translates `\ No newline at end of file`.
 - An empty line after a hunk's last is refused like anything else there, and so is the signature that `git format-patch` ends with.
 - A diff with no hunk is refused at its line 1, even if it's only a line break.
