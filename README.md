@@ -112,7 +112,7 @@ It's refused if it has no hunk, a removed or context line that isn't the old tex
 - Every removed and added line is shown, in the diff's order, even if it's hidden. Context lines are asked for too, unless either text marks them hidden.
 - A removed line brings its headers and closing lines from the old text, and an added line from the new. An unchanged line that's shown, even as a gap of one line, brings them from both.
 - Markers are taken out as each text reads them, so a changed line of only markers has no row. An unchanged line that would come out differently in the two texts is removed and then added.
-- A gap is a run of the remaining lines with no row between them. Its ellipsis is indented as in the new text, and is `...` if it starts inside a string or a comment in either.
+- A gap is a run of the remaining lines with no row between them. Its ellipsis is indented as in the new text, and is `...` if it starts inside a string or a comment in either. But in YAML, one that starts inside quotes in only one text gets `# ...`.
 
 ## Markers
 A marker is a comment that's all on one line and ends it, or is followed only by other markers. It's removed, and so is its line if that has nothing else. But a line that an escape joins to the one before is left empty, so that the next row isn't joined instead.
@@ -181,7 +181,6 @@ The package reads delimiters, and doesn't parse. So it doesn't know here-documen
 - A GNU-style header doesn't bring its indented braces.
 - A constructor's body doesn't bring its name if an initializer is level with it and starts with neither `:` nor `,`.
 - A tag doesn't bring a closing tag that comes after text on its line.
-- If a change puts YAML's lines into quotes or takes them out, their ellipsis is `...` for both texts. A program that rereads the side without the quotes takes it for unquoted text, along with any lines that are indented under it.
 - A byte order mark in mid-text stays in its row. If that row is the first, a program that rereads `text()` drops it.
 
 ## What's proved
@@ -206,7 +205,7 @@ These hold for a change. All but the first two are in terms of what the package 
 - **No change is lost.** Every removed and added line that has no marker's word has a row of its kind, with its own text and the number that the diff gives it.
 - **Rows.** Every changed line that's more than markers has one row, and so has every such context line that isn't hidden. Rows are in the diff's order. A line is only called removed or added if the diff says so, or it comes out differently in the two texts.
 - **Each text.** The rows that it has are in order, and have its lines' own text, less their markers. Every line that's more than markers is shown or lies in a gap's range. A line that's shown comes with its headers, closing lines and joined lines, as above. If the text is balanced, the lines between two that are shown, or before the first or after the last, leave the same brackets, strings and comments open as they found. The excerpt has the text's `unbalanced_line`.
-- **Gaps.** An ellipsis stands for several lines or a hidden one. It's a margin and then `...` if it starts inside a string or a comment in either text, or else the syntax's own.
+- **Gaps.** An ellipsis stands for several lines or a hidden one. It's a margin and then `...` if it starts inside a string or a comment in either text, or else the syntax's own. In a syntax like YAML's, it's only `...` if that's so in both.
 - `text()` is the rows' texts, each with its sign and a line feed.
 
 Checked at run time: that a line of only markers has no code and opens and closes nothing, which the proofs of balance and headers rely on, that each of a change's lines is in one of its texts and a gap's ends are in both, and some indexes.

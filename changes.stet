@@ -103,13 +103,13 @@ fn change_between(before: Source, after: Source, steps: [patch.Step]) -> ChangeE
 
   claim merge.follow(result.rows, steps, before.lines, after.lines)
   claim every row in result.rows {
-    merge.has_its_kind(row) and merge.is_fair_gap(row, before.lines, after.lines, after.ellipsis)
+    merge.has_its_kind(row) and merge.is_fair_gap(row, before.lines, after.lines, after.syntax)
   }
 
   claim result.old_unbalanced_line == before.unbalanced_line
     and result.new_unbalanced_line == after.unbalanced_line
 
-  rows = merge.rows(steps, before.version(), after.version(), after.ellipsis)
+  rows = merge.rows(steps, before.version(), after.version(), after.syntax)
 
   // In the old text, headers and balance follow from each line having what it needs.
   proof rows_show_source(before, rows, :before)

@@ -115,7 +115,7 @@ pub type Source {
   lines: List<layout.Line>,
   needs: Needs,
   regions: Map<Text, Region>,
-  ellipsis: Text,
+  syntax: Syntax,
 
   // The brackets, strings and comments that are open where each line starts, and at the text's end.
   nesting: ProofOnly<List<List<scan.Span>>>,
@@ -170,7 +170,7 @@ fn Source.of_lines(texts: [Str], syntax: Syntax) -> Source fails SyntaxError {
   claim if succeeds { headers.have_reasons(result.needs, result.scanned, syntax) }
 
   claim if succeeds {
-    result.ellipsis == syntax.ellipsis and scan.has_neutral_ellipsis(syntax)
+    identical(result.syntax, syntax) and scan.has_neutral_ellipsis(syntax)
   }
 
   scan.check_ellipsis(syntax)
@@ -213,7 +213,7 @@ fn Source.of_lines(texts: [Str], syntax: Syntax) -> Source fails SyntaxError {
     lines,
     needs,
     regions: pairing.finish(),
-    ellipsis: syntax.ellipsis,
+    syntax,
     nesting: scanned.nesting,
     scanned: proof_only(scanned.lines),
     unbalanced_line: scanned.unbalanced.map(index => index + 1),
@@ -311,7 +311,7 @@ pub fn Source.cut(self, parts: [Part], hidden: [Part] = []) -> Excerpt fails Par
   )
 
   proof headers.headers_are_kept(@needs, @scanned, is_kept)
-  rows = layout.rows(@lines, choices, @ellipsis)
+  rows = layout.rows(@lines, choices, @syntax.ellipsis)
   prove if @unbalanced_line is none { balance.is_balanced(rows, @nesting) } by {
     balance.rows_are_balanced(rows, @needs, @nesting, is_kept)
   }
@@ -434,7 +434,8 @@ spec fn Source.is_faithful(self, row: Row, hidden: [Part]) -> Bool {
   match row.role {
     :requested | :enclosing => is_one_line and row.text == line.text
     :between => is_one_line and row.text == line.text and not is_hidden
-    :omitted => (is_hidden or not is_one_line) and layout.is_ellipsis(row.text, line, @ellipsis)
+    :omitted =>
+      (is_hidden or not is_one_line) and layout.is_ellipsis(row.text, line, @syntax.ellipsis)
   }
 }
 

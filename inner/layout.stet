@@ -70,19 +70,13 @@ fn gap_row(lines: [Line], choices: [Choice], gap: [Size], ellipsis: Str) -> Row 
   last = gap[gap.size - 1]
   if gap.size == 1 and choices[first] is :spare { return line_row(:between, first, lines[first]) }
 
-  text = gap_text(lines, first, last, ellipsis)
+  // The language's own ellipsis could end a string or a comment.
+  text = gap_text(lines, first, last, if lines[first].starts_in_text { "..." } else { ellipsis })
   Row { role: :omitted, first_line: first + 1, last_line: last + 1, text }
 }
 
-pub fn gap_text(lines: [Line], first: Size, last: Size, ellipsis: Str) -> Text {
-  "{gap_margin(lines, first, last)}{mark_for(lines[first], ellipsis)}"
-}
-
-// The language's own ellipsis could end a string or a comment.
-pub fn mark_for(first: Line, ellipsis: Str) -> Str {
-  from ellipsis
-
-  if first.starts_in_text { "..." } else { ellipsis }
+pub fn gap_text(lines: [Line], first: Size, last: Size, mark: Str) -> Text {
+  "{gap_margin(lines, first, last)}{mark}"
 }
 
 // An ellipsis is indented like the first code that it stands for, or else the first comment. If the
@@ -127,7 +121,10 @@ pub spec fn is_faithful(row: Row, lines: [Line], choices: [Choice]) -> Bool {
 
 // Whether the text is a margin and the mark that suits a gap which starts with this line.
 pub spec fn is_ellipsis(text: [u8], first: Line, ellipsis: [u8]) -> Bool {
-  mark: [u8] = if first.starts_in_text { "..." } else { ellipsis }
+  is_indented(text, if first.starts_in_text { "..." } else { ellipsis })
+}
+
+pub spec fn is_indented(text: [u8], mark: [u8]) -> Bool {
   text.ends_with(mark) and every at in 0..text.size - mark.size { text[at].is_space() }
 }
 

@@ -3,6 +3,7 @@
 import ./layout { Line }
 import ./needs { Needs }
 import ./patch { Side, Step }
+import ./syntax { Syntax }
 
 // The sign is what a row starts with as plain text.
 pub table Kind | sign: Str {
@@ -25,7 +26,7 @@ pub data Version { lines: [Line], needs: read Needs }
 // Some of the merged lines that have one row: a line that's shown, or all those of a gap.
 data Run { first: Size, last: Size }
 
-pub fn rows(steps: [Step], before: Version, after: Version, ellipsis: Str) -> List<Row> {
+pub fn rows(steps: [Step], before: Version, after: Version, syntax: Syntax) -> List<Row> {
   proved require patch.lists(steps, :before, before.lines.size)
   proved require patch.lists(steps, :after, after.lines.size)
   claim are_lines_of(result, :before, before.lines) and are_lines_of(result, :after, after.lines)
@@ -33,7 +34,7 @@ pub fn rows(steps: [Step], before: Version, after: Version, ellipsis: Str) -> Li
   claim every step in steps { shows_as_asked(result, step, before.lines, after.lines) }
   claim follow(result, steps, before.lines, after.lines)
   claim every row in result {
-    has_its_kind(row) and is_fair_gap(row, before.lines, after.lines, ellipsis)
+    has_its_kind(row) and is_fair_gap(row, before.lines, after.lines, syntax)
   }
 
   merged = without_markers(steps, before.lines, after.lines)
@@ -46,7 +47,7 @@ pub fn rows(steps: [Step], before: Version, after: Version, ellipsis: Str) -> Li
       shown[run.first],
       before.lines,
       after.lines,
-      ellipsis,
+      syntax,
     )
   )
   proof rows_are_true(rows, runs, merged, shown, :before, before)
@@ -160,12 +161,12 @@ fn row_of(
   is_shown: Bool,
   before: [Line],
   after: [Line],
-  ellipsis: Str,
+  syntax: Syntax,
 ) -> Row {
   if is_shown {
     line_row(first, before, after)
   } else {
-    gap_row(first, last, before, after, ellipsis)
+    gap_row(first, last, before, after, syntax)
   }
 }
 
@@ -185,16 +186,40 @@ fn line_row(step: Step, before: [Line], after: [Line]) -> Row {
   }
 }
 
-fn gap_row(first: Step, last: Step, before: [Line], after: [Line], ellipsis: Str) -> Row {
+fn gap_row(first: Step, last: Step, before: [Line], after: [Line], syntax: Syntax) -> Row {
   (some(old_first), some(old_last), some(new_first), some(new_last)) =
     (first.old_at, last.old_at, first.new_at, last.new_at) else panic("changed lines are shown")
 
+  mark = mark_for(before[old_first], after[new_first], syntax)
   Row {
     kind: :gap,
     old_lines: range(old_first, old_last),
     new_lines: range(new_first, new_last),
-    text: layout.gap_text(after, new_first, new_last, layout.mark_for(before[old_first], ellipsis)),
+    text: layout.gap_text(after, new_first, new_last, mark),
   }
+}
+
+// Returns the mark for a gap that starts with these lines. The language's own could end a string or
+// a comment. But outside YAML's quotes, "..." is a value that swallows the lines indented under it.
+fn mark_for(in_old: Line, in_new: Line, syntax: Syntax) -> Str {
+  from syntax
+
+  is_own = match (in_old.starts_in_text, in_new.starts_in_text) {
+    (false, false) => true
+    (true, true) => false
+    else => syntax.has_plain_scalars and is_harmless_in_text(syntax.ellipsis, syntax)
+  }
+
+  if is_own { syntax.ellipsis } else { "..." }
+}
+
+fn is_harmless_in_text(mark: Str, syntax: Syntax) -> Bool {
+  syntax.block_comments.is_empty()
+    and not syntax.quotes.any(
+      quote => mark.contains(quote.close)
+        or (quote.escape is some(escape) and mark.contains(escape))
+        or (quote.interpolation is some(pair) and mark.contains(pair.open))
+    )
 }
 
 fn range(first: Size, last: Size) -> LineRange { LineRange { first: first + 1, last: last + 1 } }
@@ -254,20 +279,43 @@ pub spec fn has_its_kind(row: Row) -> Bool {
     and (row.new_lines is none) == (row.kind is :removed)
 }
 
-// An ellipsis stands for several lines or a hidden one, and is plain if it starts in text in
-// either.
-pub spec fn is_fair_gap(row: Row, before: [Line], after: [Line], ellipsis: [u8]) -> Bool {
+// An ellipsis stands for several lines or a hidden one, and has the mark that suits both texts.
+pub spec fn is_fair_gap(row: Row, before: [Line], after: [Line], syntax: Syntax) -> Bool {
   if row.kind is not :gap { return true }
   row.old_lines is some(a)
     and row.new_lines is some(b)
     and 1 <= a.first <= before.size
     and 1 <= b.first <= after.size
     and (a.first < a.last or before[a.first - 1].is_hidden or after[b.first - 1].is_hidden)
-    and layout.is_ellipsis(
+    and layout.is_indented(
       row.text,
-      after[b.first - 1],
-      if before[a.first - 1].starts_in_text { "..." } else { ellipsis },
+      if is_plain(before[a.first - 1], after[b.first - 1], syntax) {
+        "..."
+      } else {
+        syntax.ellipsis
+      },
     )
+}
+
+// A gap's mark is plain if it starts in text in either, or in a syntax like YAML's, in both.
+spec fn is_plain(in_old: Line, in_new: Line, syntax: Syntax) -> Bool {
+  if is_like_yaml(syntax) {
+    in_old.starts_in_text and in_new.starts_in_text
+  } else {
+    in_old.starts_in_text or in_new.starts_in_text
+  }
+}
+
+spec fn is_like_yaml(syntax: Syntax) -> Bool {
+  syntax.has_plain_scalars and syntax.block_comments.size == 0 and every quote in syntax.quotes {
+    not syntax.ellipsis.contains(quote.close)
+      and (if quote.escape is some(escape) { not syntax.ellipsis.contains(escape) } else { true })
+      and if quote.interpolation is some(pair) {
+        not syntax.ellipsis.contains(pair.open)
+      } else {
+        true
+      }
+  }
 }
 
 // A line that's changed has a row that says so, and a line of context has one unless it's hidden.

@@ -62,7 +62,7 @@ pub data Syntax {
   // After a line that ends in one of these characters, a block opener starts a value, not a body.
   operators: Text = "",
 
-  // What stands in a gap, such as "// ...". Inside a string or a comment, it's always "...".
+  // What stands in a gap, such as "// ...". Inside a string or a comment, it's "...".
   ellipsis: Text = "...",
   markers: Markers = Markers {},
 

@@ -2,7 +2,7 @@
 // "(7-9/8-10)" is an ellipsis.
 
 import excerpts { ChangeRow, DiffError, LineRange, Syntax, cut_change }
-import ../languages { c, javascript, python }
+import ../languages { c, javascript, python, yaml }
 
 fn rows_of(text: Str, syntax: Syntax, diff: Str) -> Text {
   cut_change(text, syntax, diff).rows.map(row => label(row)).join(", ")
@@ -172,6 +172,31 @@ test "what a gap of one line brings can leave another gap of one line" {
 test "an ellipsis is plain if its gap starts inside a comment in the old text" {
   expect texts_of("/*\n  a;\n  b;\n*/\n", c, "@@ -1 +0,0 @@\n-/*\n@@ -4 +2,0 @@\n-*/\n")
     == ["/*", "  ...", "*/"]
+}
+
+const settings = "a: 1\nb:\n  c: 2\n  d: 3\ne: 4\nf: 5\n"
+const quoting = "@@ -1,0 +2 @@\n+q: \"\n@@ -4,0 +6 @@\n+  \"\n"
+
+test "in YAML, a gap that starts inside quotes in only one text gets a comment" {
+  expect cut_change(settings, yaml, quoting).numbered().lines()
+    == [`1 1   | a: 1`, `  2 + | q: "`, `      | # ...`, `  6 + |   "`, `      | # ...`]
+
+  expect texts_of("q: '\nb: 1\nc: 2\n  '\n", yaml, "@@ -1 +0,0 @@\n-q: '\n@@ -4 +2,0 @@\n-  '\n")
+    == ["q: '", "# ...", "  '"]
+}
+
+test "in YAML, a gap that starts inside quotes in both texts is still plain" {
+  expect texts_of("q: '\n  b\n  c\n  '\n", yaml, "@@ -1 +1 @@\n-q: '\n+r: '\n")
+    == ["q: '", "r: '", "  ...", "  '"]
+}
+
+test "the gap is plain in a copy of YAML whose ellipsis could end a string or a comment" {
+  syntax = each(
+    Syntax { ..yaml, ellipsis: `# "more"` },
+    Syntax { ..yaml, ellipsis: `# \more` },
+    Syntax { ..yaml, block_comments: c.block_comments, ellipsis: "/* ... */" },
+  )
+  expect texts_of(settings, syntax, quoting) == ["a: 1", `q: "`, "...", `  "`, syntax.ellipsis]
 }
 
 test "an ellipsis for blank lines lines up with its neighbors in the new text" {

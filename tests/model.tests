@@ -86,6 +86,7 @@ const others: List<Language> = [
       Block { open: "it's (a:" },
       Block { open: "list: [", close: "]" },
       Block { open: `map: {`, close: `}` },
+      string("s: ']", "'"),
     ],
     plain: `a: ['\', "\" # #hide"]`,
     line_comment: "#",
@@ -482,8 +483,12 @@ fn Change.row(self, kind: ChangeKind, first: Edit, last: Edit) -> ChangeRow {
   text = match (kind, old_lines, new_lines) {
     (:gap, some(a), some(b)) => {
       ellipsis = @after.ellipsis_for(b.first - 1, b.last - 1)
-      is_plain = @before.lines[a.first - 1].starts_in_text
-      if is_plain { ellipsis.replace(@after.language.ellipsis, "...") } else { ellipsis }
+      in_old = @before.lines[a.first - 1].starts_in_text
+      in_new = @after.lines[b.first - 1].starts_in_text
+      is_yaml = @after.language.syntax == languages.yaml
+      is_plain = if is_yaml { in_old and in_new } else { in_old or in_new }
+      indent = ellipsis[..ellipsis.size - ellipsis.trim_start().size]
+      indent + if is_plain { "..." } else { @after.language.ellipsis }
     }
     (_, some(a), _) => @before.lines[a.first - 1].shown
     (_, _, b) => @after.lines[(b?.first else panic("it's in neither text")) - 1].shown
