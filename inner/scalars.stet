@@ -5,7 +5,7 @@ import ./delimiters { Delimiters }
 
 pub type Scalars {
   // If the last code was such a scalar, the lines that are indented more than this carry it on.
-  owner_indent: Int? = none,
+  pub readonly owner_indent: Int?,
 
   // The rest are about the line that's being read.
   is_carried_on: Bool = false,
@@ -13,7 +13,7 @@ pub type Scalars {
   key_offset: Size? = none,   // Where its bullets end.
 }
 
-pub fn Scalars.new() -> Scalars { Scalars {} }
+pub fn Scalars.new(owner_indent: Int? = none) -> Scalars { Scalars { owner_indent } }
 
 pub fn Scalars.start_line(edit self, indent: Int, starts_in_span: Bool) {
   @is_carried_on = @owner_indent is some(owner) and indent > owner

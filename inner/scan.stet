@@ -7,6 +7,8 @@
 // the same in an excerpt, where the others are gone. Only angle brackets and colons depend on more,
 // and they have no say in what's balanced.
 
+part reread
+
 import ./angles { Angle, Angles }
 import ./apostrophes
 import ./colons { Colons }
@@ -16,7 +18,7 @@ import ./regex_literal
 import ./scalars { Scalars }
 import ./syntax { BlockComment, Quote, Syntax, SyntaxError }
 
-const tab_width = 8
+pub const tab_width = 8
 
 pub data Line {
   text: Str,
@@ -102,6 +104,7 @@ type Scanner {
   // quadratic time.
   endless_quotes: List<Size> = [],
   has_endless_regex: Bool = false,
+  edges: List<Edge>? = none,  // They're only listed for a line that's read alone.
 }
 
 pub fn scan(texts: [Str], syntax: Syntax) -> Scan fails SyntaxError {
@@ -263,18 +266,19 @@ fn Scanner.read_code(
       return end
     }
     :block_comment(number) => {
-      @open(:comment(number), at)
+      @open(:comment(number), at, after)
       return after
     }
     :quote(number) => if @starts_string(line.text, at, number, syntax.quotes[number]) {
-      @open(:string(number), at)
+      @open(:string(number), at, after)
     }
     :raw_string => {
       label = line.text[after..].cut('(').0
       @raw_closer = "){label}\""
-      @open(:raw_string, at)
+      end = after + label.size + 1
+      @open(:raw_string, at, end)
       line.last_code = '('
-      return after + label.size + 1
+      return end
     }
     :escape => {
       line.last_code = line.text[at]
@@ -284,16 +288,18 @@ fn Scanner.read_code(
     :slash => if not @has_endless_regex
         and regex_literal.may_start(line.text, at, line.code_before(at)) {
       if regex_literal.end(line.text, after) is some(end) {
+        @note_edge(:opener, at, after)
+        @note_edge(:closer, end - 1, end)
         line.last_code = '/'
         return end
       }
 
       @has_endless_regex = true
     }
-    :opens_bracket(closer) => @open(:bracket(closer), at)
+    :opens_bracket(closer) => @open(:bracket(closer), at, after)
     :closes_bracket(closer) => {
       if not line.has_code() { line.starts_with_closer = @awaited[closer] > 0 }
-      @close_bracket(edit line, closer)
+      @close_bracket(edit line, closer, at, after)
     }
   }
 
@@ -319,6 +325,9 @@ fn Scanner.end_in_comment(edit self, edit line: Line, syntax: Syntax) {
   line.runs_on =
     syntax.joins_comments and syntax.escape is some(escape) and line.text.ends_with(escape)
   @has_joined_comment = line.runs_on
+  if line.runs_on and syntax.escape is some(escape) {
+    @note_edge(:opener, line.text.size - escape.size, line.text.size)
+  }
 }
 
 fn Scanner.note_angle(
@@ -368,6 +377,7 @@ fn Scanner.read_comment(
   if is_at(line.text, at, comment.close) {
     span = @close_innermost(edit line)
     end = at + comment.close.size
+    @note_edge(:closer, at, end)
     if span.line == @index and @innermost() is not some(:comment(_)) {
       body_start = span.offset + comment.open.size
       line.comments.push(Comment { start: span.offset, body_start, body_end: at, end })
@@ -376,7 +386,7 @@ fn Scanner.read_comment(
 
     end
   } else if comment.nests and is_at(line.text, at, comment.open) {
-    @open(:comment(number), at)
+    @open(:comment(number), at, at + comment.open.size)
     at + comment.open.size
   } else {
     at + 1
@@ -392,18 +402,20 @@ fn Scanner.read_string(
 ) -> Size {
   if is_at(line.text, at, quote.close) {
     _ = @close_innermost(edit line)
+    @note_edge(:closer, at, at + quote.close.size)
     return at + quote.close.size
   }
 
   if quote.interpolation is some(pair) and is_at(line.text, at, pair.open) {
     closer = delimiters.closers.find(pair.close) else panic("the syntax has been checked")
-    @open(:bracket(closer), at)
+    @open(:bracket(closer), at, at + pair.open.size)
     return at + pair.open.size
   }
 
   escaped = escaped_offset(line.text, at, quote) else return at + 1
   if escaped < line.text.size { return escaped + 1 }
   line.runs_on = quote.reach is not :many_lines
+  if line.runs_on { @note_edge(:opener, at, escaped) }
   escaped
 }
 
@@ -411,7 +423,9 @@ fn Scanner.read_string(
 fn Scanner.read_raw_string(edit self, edit line: Line, at: Size) -> Size {
   distance = line.text.bytes[at..].find_bytes(@raw_closer) else return line.text.size
   _ = @close_innermost(edit line)
-  at + distance + @raw_closer.size
+  end = at + distance + @raw_closer.size
+  @note_edge(:closer, at + distance, end)
+  end
 }
 
 // If an escape starts at this offset, returns the offset of what it escapes.
@@ -460,14 +474,19 @@ fn ends_or_runs_on(text: Str, start: Size, quote: Quote) -> Bool {
 
 fn Scanner.innermost(self) -> Kind? { @spans.last()?.kind }
 
-fn Scanner.open(edit self, kind: Kind, offset: Size) {
+fn Scanner.open(edit self, kind: Kind, offset: Size, end: Size) {
   if kind is :bracket(closer) { @awaited[closer] += 1 }
   @spans.push(Span { kind, line: @index, offset })
+  @note_edge(:opener, offset, end)
+}
+
+fn Scanner.note_edge(edit self, kind: EdgeKind, start: Size, end: Size) {
+  if edit @edges is some(edges) { edges.push(Edge { kind, start, end }) }
 }
 
 // Code that's being reviewed may be broken. So a closer that nothing awaits is passed over, and any
 // other also ends the spans that were left open inside its own.
-fn Scanner.close_bracket(edit self, edit line: Line, closer: Size) {
+fn Scanner.close_bracket(edit self, edit line: Line, closer: Size, at: Size, end: Size) {
   if @awaited[closer] == 0 {
     @note_unbalanced(@index)
     return
@@ -475,9 +494,12 @@ fn Scanner.close_bracket(edit self, edit line: Line, closer: Size) {
 
   loop {
     span = @close_innermost(edit line)
-    if span.kind == :bracket(closer) { return }
+    if span.kind == :bracket(closer) { break }
     @note_unbalanced(span.line)
+    @note_edge(:closer, at, at)
   }
+
+  @note_edge(:closer, at, end)
 }
 
 fn Scanner.close_innermost(edit self, edit line: Line) -> Span {
