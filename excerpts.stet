@@ -15,6 +15,7 @@ import ./inner/outline
 import ./inner/patch
 import ./inner/regions { Pairing, Region, Stretch }
 import ./inner/scan
+import ./inner/shorten
 import ./inner/syntax as notation
 
 pub type Syntax = notation.Syntax
@@ -27,6 +28,8 @@ pub type SyntaxError = notation.SyntaxError
 pub type Row = layout.Row
 pub type Role = layout.Role
 
+const min_width = 10
+
 // Some lines of a text. Lines are numbered from 1, and a range includes both of its ends.
 pub type Part = lines(Int, Int) | region(Text)
 
@@ -34,6 +37,7 @@ pub type PartError =
   | no_such_lines(first: Int, last: Int, line_count: Int)
   | no_such_region(Text)
   | unmatched_marker(region: Text, line: Int)
+  | too_narrow(width: Int)
 
 PartError is Shown {
   fn text(self) -> Text {
@@ -42,6 +46,7 @@ PartError is Shown {
         "can't take lines {first} to {last} from a text of {line_count.with_noun("line", "lines")}"
       :no_such_region(name) => "there's no region named \"{name}\""
       :unmatched_marker(region, line) => "the marker of \"{region}\" on line {line} has no partner"
+      :too_narrow(width) => "can't shorten lines to a width of {width}, which is below {min_width}"
     }
   }
 }
@@ -80,8 +85,16 @@ pub fn Excerpt.numbered(self) -> Text {
 //
 // A gap of one line is shown in full, unless that line is in `hidden` or has a marker that hides
 // it. Hiding a line has no other effect.
-pub fn cut(text: Str, syntax: Syntax, parts: [Part], hidden: [Part] = []) -> Excerpt
-    fails SyntaxError | PartError {
+//
+// With a `width`, which has to be at least 10, each enclosing line or gap of one line that's wider
+// is shortened to fit, if it can be.
+pub fn cut(
+  text: Str,
+  syntax: Syntax,
+  parts: [Part],
+  hidden: [Part] = [],
+  width: Int? = none,
+) -> Excerpt fails SyntaxError | PartError {
   // A row that isn't an ellipsis has the text of the line with its number.
   claim if succeeds {
     every row in result.rows {
@@ -101,13 +114,14 @@ pub fn cut(text: Str, syntax: Syntax, parts: [Part], hidden: [Part] = []) -> Exc
   }
 
   // All that's claimed of a Source's cut holds here too, including that it's not refused.
-  claim if Source.new(text, syntax) returns source and source.cut(parts, hidden) returns excerpt {
+  claim if Source.new(text, syntax) returns source
+      and source.cut(parts, hidden, width) returns excerpt {
     succeeds and result == excerpt
   } else {
     fails
   }
 
-  Source.new(text, syntax).cut(parts, hidden)
+  Source.new(text, syntax).cut(parts, hidden, width)
 }
 
 // A text that's been read once, so that any number of excerpts can be cut from it.
@@ -228,7 +242,15 @@ pub fn Source.region_names(self) -> List<Text> {
 }
 
 // Does the same as `cut`, without reading the text again.
-pub fn Source.cut(self, parts: [Part], hidden: [Part] = []) -> Excerpt fails PartError {
+pub fn Source.cut(self, parts: [Part], hidden: [Part] = [], width: Int? = none) -> Excerpt
+    fails PartError {
+  columns = width else return @cut_whole_lines(parts, hidden)
+  if columns < min_width { fail PartError.too_narrow(columns) }
+  Excerpt { rows, unbalanced_line } = @cut_whole_lines(parts, hidden)
+  Excerpt { rows: shorten.rows(rows, columns, @syntax), unbalanced_line }
+}
+
+fn Source.cut_whole_lines(self, parts: [Part], hidden: [Part]) -> Excerpt fails PartError {
   claim fails == not (parts.all(part => @has(part)) and hidden.all(part => @has(part)))
 
   // Every requested line appears with its own text, no other is called requested, and no two rows

@@ -17,7 +17,13 @@ pub type Role =
 
 // One line of an excerpt. It stands for first_line to last_line of the original, which are the same
 // line unless the row is an ellipsis.
-pub data Row { role: Role, first_line: Int, last_line: Int, text: Text }
+pub data Row {
+  role: Role,
+  first_line: Int,
+  last_line: Int,
+  text: Text,
+  is_shortened: Bool = false,  // Part of its line was taken out to fit a width.
+}
 
 // What's been decided about a line.
 pub type Choice =

@@ -1,0 +1,98 @@
+// Shortens an excerpt's surrounding lines to a width, and leaves it as balanced as it was.
+//
+// What a line opens and closes can turn on any of its characters. So each shorter line is only a
+// proposal, which is taken if it reads like the whole one.
+
+import ./delimiters { Delimiters }
+import ./layout { Row }
+import ./markers
+import ./scan { Context, Reading, tab_width }
+import ./syntax { Syntax }
+
+const dots = "..."
+
+type Shortener { width: Int, syntax: read Syntax, delimiters: Delimiters }
+
+// The syntax has to be one that a text has been read with.
+pub fn rows(take whole: List<Row>, width: Int, syntax: Syntax) -> List<Row> {
+  if not whole.any(row => is_too_wide(row, width)) { return whole }
+
+  delimiters = Delimiters.new(syntax) catch _ { panic("the syntax has been checked") }
+  scanned = scan.scan(whole.map(row => row.text[..]), syntax) catch _ {
+    panic("the syntax has been checked")
+  }
+
+  Shortener { width, syntax, delimiters }.rows(whole, scanned.lines)
+}
+
+fn is_too_wide(row: Row, width: Int) -> Bool {
+  row.role is :enclosing | :between and width_of(row.text) > width
+}
+
+// The lines are the rows as they were scanned.
+fn Shortener.rows(self, whole: [Row], lines: [scan.Line]) -> List<Row> {
+  var rows = List<Row>(), spans = List<scan.Kind>(), context = Context {}
+  for index, row in whole {
+    // A row is given just the spans that it closes and one more, or deep ones would take quadratic
+    // time.
+    context.spans = spans.split_off(max(lines[index].lowest_depth - 1, 0))
+    reading = scan.read_alone(row.text, context, @syntax, @delimiters)
+    if is_too_wide(row, @width) and @shorten(row.text, context, reading) is some(text) {
+      rows.push(Row { ..row, text, is_shortened: true })
+    } else {
+      rows.push(row)
+    }
+
+    context = reading.after
+    spans.extend(context.spans)
+  }
+
+  rows
+}
+
+// Keeps as much of a line's start as it can. Returns none if the line can't be made to fit.
+fn Shortener.shorten(self, text: Str, context: Context, whole: Reading) -> Text? {
+  columns = columns_in(text)
+  margin = text.size - text.trim_start().size
+  for end in reverse margin + 1..text.size {
+    if not text.is_boundary(end) or columns[end] + dots.size > @width { continue }
+
+    short = "{text[..end]}{dots}"
+    if @reads_like(short, context, whole) { return short }
+  }
+
+  none
+}
+
+fn Shortener.reads_like(self, text: Str, context: Context, whole: Reading) -> Bool {
+  short = scan.read_alone(text, context, @syntax, @delimiters)
+  short.after == whole.after
+    and short.line.lowest_depth == whole.line.lowest_depth
+    and (whole.is_unbalanced or not short.is_unbalanced)
+    and markers.split(short.line, @syntax).1.is_empty()
+}
+
+fn width_of(text: [u8]) -> Int {
+  var column = 0
+  for byte in text { column = column_after(byte, column) }
+  column
+}
+
+// Returns the width of the text before each of its bytes.
+fn columns_in(text: [u8]) -> List<Int> {
+  var columns = List<Int>(), column = 0
+  for byte in text {
+    columns.push(column)
+    column = column_after(byte, column)
+  }
+
+  columns
+}
+
+fn column_after(byte: u8, column: Int) -> Int {
+  match byte {
+    '\t' => column + tab_width - column % tab_width
+    0x80..=0xbf => column  // It's a later byte of a character.
+    else => column + 1
+  }
+}

@@ -1,0 +1,95 @@
+import excerpts { Excerpt, PartError, Source, Syntax, cut }
+import ../languages { c, javascript, python }
+
+const basket = `
+  for item in basket:
+      if is_open and has_stock and not is_late:
+          total = price + tax + shipping - discount
+          count = count + sold - returned - lost
+          a = 1
+          b = 2
+  `
+
+fn line_four(width: Int?) -> Excerpt { cut(basket, python, [:lines(4, 4)], width: width) }
+
+fn shortened(excerpt: Excerpt) -> List<Int> {
+  excerpt.rows.filter(row => row.is_shortened).map(row => row.first_line)
+}
+
+// Returns a text's first row, in an excerpt of its second line.
+fn first_row(text: Str, syntax: Syntax, width: Int) -> Text {
+  cut(text, syntax, [:lines(2, 2)], width: width).rows[0].text
+}
+
+test "headers and gaps of one line are shortened, and requested lines aren't" {
+  excerpt = line_four(30)
+  expect shortened(excerpt) == [2, 3]
+  expect excerpt.numbered().lines() == [
+    "1 | for item in basket:",
+    "2 |     if is_open and has_stoc...",
+    "3 |         total = price + tax...",
+    "4 |         count = count + sold - returned - lost",
+    "  |         ...",
+  ]
+
+  expect excerpt.text().lines()[1] == "    if is_open and has_stoc..."
+  expect Source.new(basket, python).cut([:lines(4, 4)], width: 30) == excerpt
+}
+
+test "a line that's just as wide as the width is left alone" {
+  expect shortened(line_four(none)) == []
+  expect line_four(each(49, Int.max_value())) == line_four(none)
+  expect shortened(line_four(48)) == [3]
+  expect line_four(48).rows[2].text == "        total = price + tax + shipping - disc..."
+}
+
+test "a line keeps at least one character, or else stays whole" {
+  expect line_four(11).text().lines()[..3]
+    == ["for item...", "    if i...", "        total = price + tax + shipping - discount"]
+  expect shortened(line_four(11)) == [1, 2]
+  expect line_four(12).rows[2].text == "        t..."
+  expect first_row(" ".repeat(20) + "\na", python, 10) == " ".repeat(20)
+}
+
+test "a width below 10 is refused" {
+  expect shortened(line_four(10)) == [1, 2]
+  width = each(9, 0, -1, Int.min_value())
+  expect line_four(width) fails PartError.too_narrow(width)
+  expect Source.new("", python).cut([], width: width) fails PartError.too_narrow(width)
+  expect "{PartError.too_narrow(9)}" == "can't shorten lines to a width of 9, which is below 10"
+}
+
+test "an ellipsis stays as it is, and so does a header that's requested" {
+  excerpt = cut(basket, python, [:lines(2, 2), :lines(4, 4)], [:lines(3, 3)], 30)
+  expect excerpt == cut(basket, python, [:lines(2, 2), :lines(4, 4)], [:lines(3, 3)])
+  expect excerpt.rows[2].role is :omitted
+  expect first_row("a\nb\nc\nd", Syntax {}, 10) == "a"
+  expect cut("a\nb\n", Syntax { ellipsis: "and so on, and on" }, [], width: 10).text()
+    == "and so on, and on\n"
+}
+
+test "a character is one column, and a tab goes to the next multiple of 8" {
+  text = "if café and thé and crème:\n\twhile not paid and not gone:\n\t\twait = wait + 1\n"
+  expect cut(text, python, [:lines(3, 3)], width: 20).text().lines()
+    == ["if café and thé a...", "\twhile not...", "\t\twait = wait + 1"]
+  expect first_row("ééééé😀😀😀😀😀\na", python, 10) == "ééééé😀😀😀😀😀"
+  expect first_row("ééééé😀😀😀😀😀😀\na", python, 10) == "ééééé😀😀..."
+  expect first_row("ab\tcdefgh\na", python, 10) == "ab..."
+  expect first_row("ab\tcdefgh\na", python, 11) == "ab\t..."
+}
+
+test "a line's markers don't count toward its width" {
+  text = "while not paid:  # #region till\n    a = 1\n    b = 2\n    c = 3\n# #endregion\n"
+  expect first_row(text, python, 15) == "while not paid:"
+  expect first_row(text, python, 14) == "while not p..."
+}
+
+test "a shortened line doesn't turn into a marker" {
+  expect first_row("a = 1  # #regional\nb", python, 17) == "a = 1  # #regi..."
+  expect first_row("a = 1  # #regional office\nb", python, 19) == "a = 1  # #regio..."
+}
+
+test "brackets that balance are taken out like anything else" {
+  expect first_row("total = price(item) + tax(item);\nb;", c, 24) == "total = price(item) +..."
+  expect first_row("total = 1 // (a comment)\nb", javascript, 18) == "total = 1 // (a..."
+}
