@@ -6,7 +6,7 @@
 import ./delimiters { Delimiters }
 import ./layout { Row }
 import ./markers
-import ./scan { Context, Reading, tab_width }
+import ./scan { Context, Edge, EdgeKind, Reading, tab_width }
 import ./syntax { Syntax }
 
 const dots = "..."
@@ -54,14 +54,45 @@ fn Shortener.rows(self, whole: [Row], lines: [scan.Line]) -> List<Row> {
 fn Shortener.shorten(self, text: Str, context: Context, whole: Reading) -> Text? {
   columns = columns_in(text)
   margin = text.size - text.trim_start().size
+  var edges = copy whole.edges, tail = Tail {}
   for end in reverse margin + 1..text.size {
-    if not text.is_boundary(end) or columns[end] + dots.size > @width { continue }
+    while edges.last() is some(edge) and edge.start >= end {
+      tail.add(edge.kind, piece_of(text, edge))
+      _ = edges.pop()
+    }
 
-    short = "{text[..end]}{dots}"
-    if @reads_like(short, context, whole) { return short }
+    splits_edge = edges.last() is some(edge) and edge.end > end
+    if splits_edge or not text.is_boundary(end) { continue }
+    if columns[end] + dots.size + tail.char_count > @width { continue }
+
+    short = "{text[..end]}{dots}{tail.text()}"
+    if width_of(short) <= @width and @reads_like(short, context, whole) { return short }
   }
 
   none
+}
+
+// The delimiters that follow the dots, from right to left. Those that pair off aren't among them.
+type Tail { pieces: List<(EdgeKind, Text)> = [], char_count: Int = 0 }
+
+// Takes in a delimiter that comes before all the others.
+fn Tail.add(edit self, kind: EdgeKind, take piece: Text) {
+  if kind is :opener and @pieces.last() is some((:closer, partner)) {
+    @char_count -= partner.char_count()
+    _ = @pieces.pop()
+  } else {
+    @char_count += piece.char_count()
+    @pieces.push((kind, piece))
+  }
+}
+
+fn Tail.text(self) -> Text { @pieces.reversed().map(((_, piece)) => piece).join("") }
+
+// A delimiter keeps a space before it, which a word such as "end" needs.
+fn piece_of(text: Str, edge: Edge) -> Text {
+  delimiter = text[edge.start..edge.end]
+  is_apart = not delimiter.is_empty() and text[edge.start - 1].is_space()
+  if is_apart { " {delimiter}" } else { delimiter }
 }
 
 fn Shortener.reads_like(self, text: Str, context: Context, whole: Reading) -> Bool {

@@ -1,5 +1,5 @@
-import excerpts { Excerpt, PartError, Source, Syntax, cut }
-import ../languages { c, javascript, python }
+import excerpts { Excerpt, Pair, PartError, Source, Syntax, cut }
+import ../languages { c, javascript, python, rust }
 
 const basket = `
   for item in basket:
@@ -92,4 +92,84 @@ test "a shortened line doesn't turn into a marker" {
 test "brackets that balance are taken out like anything else" {
   expect first_row("total = price(item) + tax(item);\nb;", c, 24) == "total = price(item) +..."
   expect first_row("total = 1 // (a comment)\nb", javascript, 18) == "total = 1 // (a..."
+}
+
+const shop = `
+  impl Shop {
+      fn sell(&mut self, item: Item) -> Result<Receipt, Error> {
+          self.count += 1;
+      } // That's the end of the sale.
+  }
+  `
+
+test "a header keeps the brackets that the excerpt needs to balance" {
+  expect cut(shop, rust, [:lines(3, 3)], width: 27).text().lines() == [
+    `impl Shop {`,
+    `    fn sell(&mut self...) {`,
+    `        self.count += 1;`,
+    `    } // That's the end ...`,
+    `}`,
+  ]
+}
+
+test "the start is as long as those brackets leave room for" {
+  text = "if (is_open(shop, day)) \{ // Sundays too\n  a;\n\}"
+  expect first_row(text, c, 31) == `if (is_open(shop, day)) { //...`
+  expect first_row(text, c, 28) == `if (is_open(shop, day)) {...`
+  expect first_row(text, c, 27) == `if (is_open(shop, da...)) {`
+  expect first_row(text, c, 19) == `if (is_open(...)) {`
+  expect first_row(text, c, 18) == `if (is_open...) {`
+  expect first_row(text, c, 10) == `if (...) {`
+}
+
+test "a line keeps what it closes, as well as what it opens" {
+  text = "f(\n  a,\n  [b], first, second, third) + g([c], [\n  d,\n])"
+  expect cut(text, c, [:lines(2, 2)], width: 16).rows[2].text == "  [b], fi...)( ["
+}
+
+test "a line stays whole if there's no room for its brackets" {
+  text = "open((((((((\na\n))))))))"
+  expect shortened(cut(text, c, [:lines(2, 2)], width: 11)) == []
+  expect first_row("re{text}", c, 12) == "r...(((((((("
+}
+
+test "a string, a comment or a regex that's cut into is closed" {
+  expect first_row("say(\"hello (there) all\")\nb", python, 18) == `say("hello (t...")`
+  expect first_row("a /* one [ two */ + b\nb", c, 17) == "a /* one [ ... */"
+  expect first_row("s = R\"x(one ) two three)x\";\nb", c, 19) == `s = R"x(one )...)x"`
+  expect first_row("a = /one (two|three)/\nb", javascript, 16) == "a = /one (tw.../"
+  expect first_row("a = `one $\{b + c + d\} two`\nb", javascript, 17) == "a = `one $\{b...\}`"
+}
+
+test "a string or a comment that goes on to other lines keeps its delimiter" {
+  text = "a_long_name = \"\"\"one two three\nb\nfour five six seven\"\"\" + c"
+  expect cut(text, python, [:lines(2, 2)], width: 14).text().lines()
+    == [`a_long_... """`, "b", `four fiv..."""`]
+  expect first_row(text, python, 19) == `a_long_name ... """`
+  expect first_row(text, python, 20) == `a_long_name = """...`
+  expect first_row("first = second; /* one\nb */", c, 12) == "first ... /*"
+}
+
+test "a line isn't cut where the rest of a literal would be read as code" {
+  expect first_row("a = b + '(' + c + d + e;\nb", c, 13) == "a = b + '...'"
+  expect first_row("a = /one [a-z] two/\nb", javascript, 15) == "a = /one .../"
+}
+
+test "an escape is only kept if it carries on a string or a comment" {
+  expect first_row("a = first + second + \\\n  b", python, 14) == "a = first +..."
+  expect first_row("a = \"one two three\\\n(\"", python, 14) == `a = "one t...\`
+  expect first_row("a; // one two three\\\n(", c, 14) == `a; // one ...\`
+  expect first_row("first = second; // a\\\n(", c, 14) == `first = second; // a\`
+}
+
+test "words that are brackets are kept apart, and none is made by a cut" {
+  lua = Syntax { brackets: [Pair("if", "end"), Pair("do", "end")] }
+  expect first_row("while is_open and has_stock\tdo\n  a\nend", lua, 15) == "while is_... do"
+  expect first_row("total = done + 1\nb", lua, 13) == "total = d..."
+}
+
+test "an unbalanced text is shortened in the same way, and still says so" {
+  excerpt = cut("] first(a[one, two) + second \{\n  b", c, [:lines(2, 2)], width: 15)
+  expect excerpt.rows[0].text == `] first(a...) {`
+  expect excerpt.unbalanced_line == 1
 }
