@@ -6,23 +6,61 @@
 import ./delimiters { Delimiters }
 import ./layout { Row }
 import ./markers
-import ./scan { Context, Edge, EdgeKind, Reading, tab_width }
+import ./scan { Context, Edge, EdgeKind, Reading, Scan, tab_width }
 import ./syntax { Syntax }
 
 const dots = "..."
 
-type Shortener { width: Int, syntax: read Syntax, delimiters: Delimiters }
+type Shortener {
+  width: Int,
+  syntax: read Syntax,
+  delimiters: read Delimiters,
+  is_strict: Bool,  // In YAML, a line can't change whether those under it are text.
+}
 
 // The syntax has to be one that a text has been read with.
 pub fn rows(take whole: List<Row>, width: Int, syntax: Syntax) -> List<Row> {
   if not whole.any(row => is_too_wide(row, width)) { return whole }
 
   delimiters = Delimiters.new(syntax) catch _ { panic("the syntax has been checked") }
-  scanned = scan.scan(whole.map(row => row.text[..]), syntax) catch _ {
-    panic("the syntax has been checked")
+  texts = texts_of(whole)
+  scanned = read_afresh(texts, syntax)
+
+  // In YAML, a key that loses its ":" is a value, and the lines under it are more of that value.
+  // That only does harm if one of them has a delimiter that matters, so it's tried first.
+  for is_strict in [false, true] {
+    short = Shortener { width, syntax, delimiters, is_strict }.rows(whole, scanned.lines)
+    if are_alike(read_afresh(texts_of(short), syntax), scanned, syntax) { return short }
   }
 
-  Shortener { width, syntax, delimiters }.rows(whole, scanned.lines)
+  whole
+}
+
+fn texts_of(rows: [Row]) -> List<Str> { rows.map(row => row.text[..]) }
+
+fn read_afresh(texts: [Str], syntax: Syntax) -> Scan {
+  from texts
+
+  scan.scan(texts, syntax) catch _ { panic("the syntax has been checked") }
+}
+
+// Says whether each row starts in the same spans as it did, and nothing new is wrong.
+fn are_alike(short: Scan, whole: Scan, syntax: Syntax) -> Bool {
+  for index, line in short.lines {
+    was = whole.lines[index]
+    if (line.depth, line.inside, line.starts_in_text)
+        != (was.depth, was.inside, was.starts_in_text) {
+      return false
+    }
+
+    if has_marker(line, syntax) and not has_marker(was, syntax) { return false }
+  }
+
+  short.unbalanced is none or whole.unbalanced is not none
+}
+
+fn has_marker(line: scan.Line, syntax: Syntax) -> Bool {
+  not line.comments.is_empty() and not markers.split(line, syntax).1.is_empty()
 }
 
 fn is_too_wide(row: Row, width: Int) -> Bool {
@@ -55,9 +93,10 @@ fn Shortener.shorten(self, text: Str, context: Context, whole: Reading) -> Text?
   columns = columns_in(text)
   margin = text.size - text.trim_start().size
   var edges = copy whole.edges, tail = Tail {}
+  if @is_strict and final_colon(whole.line) is some(edge) { edges.push(edge) }
   for end in reverse margin + 1..text.size {
     while edges.last() is some(edge) and edge.start >= end {
-      tail.add(edge.kind, piece_of(text, edge))
+      tail.add(edge.kind, @piece_of(text, edge))
       _ = edges.pop()
     }
 
@@ -88,19 +127,37 @@ fn Tail.add(edit self, kind: EdgeKind, take piece: Text) {
 
 fn Tail.text(self) -> Text { @pieces.reversed().map(((_, piece)) => piece).join("") }
 
-// A delimiter keeps a space before it, which a word such as "end" needs.
-fn piece_of(text: Str, edge: Edge) -> Text {
+// A delimiter keeps a space before it, which a word such as "end" needs. In YAML an opener also
+// keeps its ":" or ",", since it only counts where a value starts.
+fn Shortener.piece_of(self, text: Str, edge: Edge) -> Text {
   delimiter = text[edge.start..edge.end]
-  is_apart = not delimiter.is_empty() and text[edge.start - 1].is_space()
-  if is_apart { " {delimiter}" } else { delimiter }
+  if delimiter.is_empty() { return "" }
+
+  before = text[..edge.start].trim_end()
+  has_sign =
+    @syntax.has_plain_scalars and edge.kind is :opener and before.bytes.last() is some(':' | ',')
+  sign = if has_sign { before.last_bytes(1) } else { "" }
+  space = if before.size < edge.start { " " } else { "" }
+  "{sign}{space}{delimiter}"
+}
+
+// Returns the ":" that a line's code ends with, as if it were an opener.
+fn final_colon(line: scan.Line) -> Edge? {
+  code = line.text[..line.comments.last()?.start else line.text.size].trim_end()
+  if code.ends_with(":") {
+    Edge { kind: :opener, start: code.size - 1, end: code.size }
+  } else {
+    none
+  }
 }
 
 fn Shortener.reads_like(self, text: Str, context: Context, whole: Reading) -> Bool {
   short = scan.read_alone(text, context, @syntax, @delimiters)
-  short.after == whole.after
+  owner = if @is_strict { short.after.scalar_owner } else { whole.after.scalar_owner }
+  Context { ..short.after, scalar_owner: owner } == whole.after
     and short.line.lowest_depth == whole.line.lowest_depth
     and (whole.is_unbalanced or not short.is_unbalanced)
-    and markers.split(short.line, @syntax).1.is_empty()
+    and not has_marker(short.line, @syntax)
 }
 
 fn width_of(text: [u8]) -> Int {

@@ -1,5 +1,5 @@
 import excerpts { Excerpt, Pair, PartError, Source, Syntax, cut }
-import ../languages { c, javascript, python, rust }
+import ../languages { c, javascript, python, rust, yaml }
 
 const basket = `
   for item in basket:
@@ -172,4 +172,24 @@ test "an unbalanced text is shortened in the same way, and still says so" {
   excerpt = cut("] first(a[one, two) + second \{\n  b", c, [:lines(2, 2)], width: 15)
   expect excerpt.rows[0].text == `] first(a...) {`
   expect excerpt.unbalanced_line == 1
+}
+
+test "in YAML, a long key is shortened like any other line" {
+  expect first_row("a_very_long_key:\n  b: [1, 2]", yaml, 12) == "a_very_lo..."
+  expect first_row("- a_long_key: 1\n  b: 2", yaml, 12) == "- a_long_..."
+  expect first_row("a: it's [not a list\nb: 2", yaml, 15) == "a: it's [not..."
+}
+
+test "in YAML, an opener keeps the sign that makes it a value" {
+  expect first_row("a_very_long_key: [\n  b,\n]", yaml, 12) == "a_very...: ["
+  expect first_row("a: [first, second, '\n  b']", yaml, 14) == "a: [firs..., '"
+}
+
+test "in YAML, a key keeps its colon if a bracket under it would be taken for text" {
+  expect first_row("a_very_long_key: # c\n  b: [\n    1,\n]", yaml, 12) == "a_very_l...:"
+}
+
+test "in YAML, a line stays whole if the text under it would be taken for code" {
+  expect first_row("'a_very_long_key': |\n  echo", yaml, 12) == "'a_very_...'"
+  expect first_row("'a_very_long_key': |\n  [ -f a", yaml, 12) == "'a_very_long_key': |"
 }
