@@ -20,3 +20,12 @@ pub fn labels(excerpt: excerpts.Excerpt) -> Text { excerpt.rows.map(row => label
 fn label(row: excerpts.Row) -> Text {
   if row.role is :omitted { "({row.first_line}-{row.last_line})" } else { "{row.first_line}" }
 }
+
+pub fn width_of(text: Str) -> Int {
+  var column = 0
+  for char in text.chars {
+    column = if char == '\t' { (column / 8 + 1) * 8 } else { column + 1 }
+  }
+
+  column
+}

@@ -1,9 +1,12 @@
 // Cuts texts that nobody would write, with delimiters, markers and indentation thrown together.
 
-import excerpts { BlockComment, ChangeRow, LineRange, Markers, Pair, Quote, Reach, Source, Syntax }
+import excerpts {
+  BlockComment, ChangeRow, LineRange, Markers, Pair, Part, Quote, Reach, Source, Syntax,
+}
 import random
 import ../languages
 import ./diffs
+import ./helpers { width_of }
 import ./plain_reader
 
 // It has what the others lack: words for brackets, a shared closer, an interpolation in a string of
@@ -163,7 +166,8 @@ fn check_each_line(text: Str, syntax: Syntax, edit rng: random.Rng) {
 
   for index, line in original.lines {
     other = rng.below(source.line_count()) + 1
-    excerpt = source.cut([:lines(index + 1, index + 1), :lines(other, other)])
+    parts: List<Part> = [:lines(index + 1, index + 1), :lines(other, other)]
+    excerpt = source.cut(parts)
     expect excerpt.unbalanced_line == original.flaws.min()
     expect excerpt.rows.count(row => row.first_line == index + 1 and row.role is :requested)
       == if line.unmarked is none { 0 } else { 1 }
@@ -178,6 +182,28 @@ fn check_each_line(text: Str, syntax: Syntax, edit rng: random.Rng) {
       expect Source.new(excerpt.text(), syntax).unbalanced_line is none
       check_balanced(excerpt, original, syntax)
     }
+
+    width = 10 + (index + other) % 12
+    narrow = source.cut(parts, width: width)
+    check_shortened(narrow, excerpt, width)
+    if original.flaws.is_empty() and narrow != excerpt { check_balanced(narrow, original, syntax) }
+  }
+}
+
+fn check_shortened(narrow: excerpts.Excerpt, whole: excerpts.Excerpt, width: Int) {
+  expect narrow.rows.size == whole.rows.size and narrow.unbalanced_line == whole.unbalanced_line
+  for index, row in narrow.rows {
+    was = whole.rows[index]
+    if not row.is_shortened {
+      expect row == was
+      continue
+    }
+
+    expect excerpts.Row { ..row, text: was.text, is_shortened: false } == was
+    expect row.role is :enclosing | :between
+    expect width_of(row.text) <= width < width_of(was.text)
+    start = row.text.common_prefix(was.text)
+    expect not start.is_blank() and row.text[start.trim_end_chars(".").size..].starts_with("...")
   }
 }
 
@@ -206,6 +232,22 @@ test "many jumbled texts are balanced and nested, and many have markers" {
   balanced = readings.filter(reading => reading.flaws.is_empty())
   expect balanced.count(reading => reading.lines.any(line => not line.open.is_empty())) >= 50
   expect readings.count(reading => reading.lines.any(line => line.marker_count > 0)) >= 50
+}
+
+test "many balanced jumbles have lines that are shortened, with delimiters after the dots" {
+  var rng = random.new(1), texts = List<Text>()
+  for index in 0..400 {
+    syntax = syntaxes[index % syntaxes.size]
+    source = Source.new(jumble(edit rng, syntax), syntax)
+    if source.unbalanced_line is not none { continue }
+    for line in 1..=source.line_count() {
+      rows = source.cut([:lines(line, line)], width: 15).rows
+      texts.extend(rows.filter(row => row.is_shortened).map(row => row.text))
+    }
+  }
+
+  expect texts.count(text => text.ends_with("...")) >= 50
+  expect texts.count(text => not text.ends_with("...")) >= 50
 }
 
 // Puts a pair around some lines, so that they're read in another way, or replaces some.

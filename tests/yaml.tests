@@ -3,6 +3,7 @@
 
 import excerpts { Source }
 import ../languages { yaml }
+import ./plain_reader
 
 // These end with a closer, so their first and last lines have to be kept together.
 const delimited: List<List<Text>> = [
@@ -67,4 +68,22 @@ test "a later entry of a list's item isn't part of the first one's value" {
 
 test "a value may follow the start of a document" {
   expect kept_for(1, Source.new("--- [a,\nb,\nc]", yaml)) == [1, 3]
+}
+
+test "at any width, each row is still read in the brackets and quotes that it was" {
+  value = each(delimited + undelimited)
+  (before, margin) = each(places)
+  text = "a_long_top_key:\n  {before}{value.join("\n  {margin}")}\n  {before}[a,\n  {margin}b]"
+  source = Source.new(text, yaml)
+  original = plain_reader.read_text(text, yaml)
+  for number in 2..=source.line_count() {
+    for width in 10..24 {
+      rows = source.cut([:lines(number, number)], width: width).rows
+      expect rows[0].is_shortened == (width < 15)
+      reread = plain_reader.read(rows.map(row => (row.first_line, row.text)), yaml)
+      expect reread.flaws == []
+      expect reread.lines.map(line => line.open)
+        == rows.map(row => original.lines[row.first_line - 1].open)
+    }
+  }
 }
