@@ -203,7 +203,8 @@ fn check_shortened(narrow: excerpts.Excerpt, whole: excerpts.Excerpt, width: Int
     expect row.role is :enclosing | :between
     expect width_of(row.text) <= width < width_of(was.text)
     start = row.text.common_prefix(was.text)
-    expect not start.is_blank() and row.text[start.trim_end_chars(".").size..].starts_with("...")
+    expect not start.trim_start().is_empty()
+    expect row.text[start.trim_end_chars(".").size..].starts_with("...")
   }
 }
 

@@ -48,6 +48,7 @@ test "a line keeps at least one character, or else stays whole" {
     == ["for item...", "    if i...", "        total = price + tax + shipping - discount"]
   expect shortened(line_four(11)) == [1, 2]
   expect line_four(12).rows[2].text == "        t..."
+  expect first_row("\u{b}a(((((((( bb\nc\n))))))))", c, 12) == "\u{b}...(((((((("
   expect first_row(" ".repeat(20) + "\na", python, 10) == " ".repeat(20)
 }
 
