@@ -14,6 +14,14 @@ fn check(shape: Str, text: Str, parts: [Part], expected: Int) {
   judge(shape, text.size, Clock.monotonic() - started, printed.count("\n"), expected)
 }
 
+// Cuts out one line with a width, and counts the rows that are shortened.
+fn check_width(shape: Str, text: Str, line: Int, width: Int, expected: Int) {
+  started = Clock.monotonic()
+  rows = excerpts.cut(text, languages.javascript, [:lines(line, line)], width: width).rows
+  took = Clock.monotonic() - started
+  judge(shape, text.size, took, rows.count(row => row.is_shortened), expected)
+}
+
 fn check_change(shape: Str, text: Str, diff: Str, expected: Int) {
   started = Clock.monotonic()
   printed = excerpts.cut_change(text, languages.javascript, diff).numbered()
@@ -55,6 +63,17 @@ fn check_changes(functions: Str, n: Size) {
   check_change("gaps that bring gaps", "(\na\na\n)\n".repeat(n), additions(added), 4 * n + 2)
 }
 
+fn check_widths(n: Size) {
+  headers = "if (is_open(shop, day)) \{\n".repeat(n) + "a\n" + "\}\n".repeat(n)
+  check_width("deep wide headers", headers, n + 1, 20, n)
+
+  long = "f(" + "g(a), ".repeat(5 * n) + ") \{\na\n\}"
+  check_width("a long header", long, 2, 80, 1)
+  check_width("a long header and a large width", long, 2, 3_000_000, 1)
+  check_width("too many brackets to fit", "(".repeat(n) + "\na\n" + ")".repeat(n), 2, n / 2, 0)
+  check_width("brackets that fill the width", "(".repeat(n) + ")".repeat(n) + "\na", 2, n, 1)
+}
+
 fn main() {
   functions = "function f(a) \{\n  g(a, '\}') // why\n  return `$\{a\}`\n\}\n".repeat(250_000)
   check("three of a million lines", functions, [:lines(500_001, 500_003)], 6)
@@ -75,4 +94,5 @@ fn main() {
   regions = "// #region a\nx\n".repeat(n) + "// #endregion\n".repeat(n)
   check("deep regions", regions, [:region("a")], n)
   check_changes(functions, n)
+  check_widths(n)
 }
