@@ -95,11 +95,13 @@ pub fn cut(
   hidden: [Part] = [],
   width: Int? = none,
 ) -> Excerpt fails SyntaxError | PartError {
-  // A row that isn't an ellipsis has the text of the line with its number.
+  // A row that isn't an ellipsis has the text of the line with its number, unless it says that it's
+  // shortened. That takes a width, and never happens to a requested line.
   claim if succeeds {
     every row in result.rows {
       1 <= row.first_line <= text.lines().size
         and (row.role is :omitted
+          or (row.is_shortened and width is not none and row.role is not :requested)
           or is_own_text(row.text, text.lines()[row.first_line - 1], syntax))
     }
   }
@@ -244,6 +246,22 @@ pub fn Source.region_names(self) -> List<Text> {
 // Does the same as `cut`, without reading the text again.
 pub fn Source.cut(self, parts: [Part], hidden: [Part] = [], width: Int? = none) -> Excerpt
     fails PartError {
+  claim fails
+    == not (parts.all(part => @has(part))
+      and hidden.all(part => @has(part))
+      and (width else 10) >= 10)
+
+  // With no width, all that's claimed of `cut_whole_lines` holds here too. A width changes nothing
+  // but the text of surrounding lines that are wider, and unbalances nothing.
+  claim if succeeds {
+    @cut_whole_lines(parts, hidden) returns whole and match width {
+      none => result == whole
+      some(limit) => result.unbalanced_line == whole.unbalanced_line
+        and shorten.are_fitted(result.rows, whole.rows, limit)
+        and (result.rows == whole.rows or shorten.read_alike(result.rows, whole.rows, @syntax))
+    }
+  }
+
   columns = width else return @cut_whole_lines(parts, hidden)
   if columns < min_width { fail PartError.too_narrow(columns) }
   Excerpt { rows, unbalanced_line } = @cut_whole_lines(parts, hidden)
@@ -267,7 +285,7 @@ fn Source.cut_whole_lines(self, parts: [Part], hidden: [Part]) -> Excerpt fails 
   }
 
   claim if succeeds {
-    every row in result.rows { @is_faithful(row, hidden) }
+    every row in result.rows { @is_faithful(row, hidden) and not row.is_shortened }
   }
 
   // Nothing is left out silently, and nothing that a kept line needs is left out at all.

@@ -34,7 +34,7 @@ pub type Choice =
 
 pub fn rows(lines: [Line], choices: [Choice], ellipsis: Str) -> List<Row> {
   require choices.size == lines.size
-  claim every row in result { is_faithful(row, lines, choices) }
+  claim every row in result { is_faithful(row, lines, choices) and not row.is_shortened }
   claim every row in result {
     if row.role is :omitted { is_ellipsis(row.text, lines[row.first_line - 1], ellipsis) }
   }

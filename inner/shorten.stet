@@ -20,6 +20,11 @@ type Shortener {
 
 // The syntax has to be one that a text has been read with.
 pub fn rows(take whole: List<Row>, width: Int, syntax: Syntax) -> List<Row> {
+  claim are_fitted(result, old whole, width)
+
+  // Shortening unbalances nothing, and makes no marker.
+  claim result == old whole or read_alike(result, old whole, syntax)
+
   if not whole.any(row => is_too_wide(row, width)) { return whole }
 
   delimiters = Delimiters.new(syntax) catch _ { panic("the syntax has been checked") }
@@ -33,6 +38,7 @@ pub fn rows(take whole: List<Row>, width: Int, syntax: Syntax) -> List<Row> {
     if are_alike(read_afresh(texts_of(short), syntax), scanned, syntax) { return short }
   }
 
+  // This could happen if a cut bared a closer on a line that was unbalanced already.
   whole
 }
 
@@ -69,6 +75,8 @@ fn is_too_wide(row: Row, width: Int) -> Bool {
 
 // The lines are the rows as they were scanned.
 fn Shortener.rows(self, whole: [Row], lines: [scan.Line]) -> List<Row> {
+  claim are_fitted(result, whole, @width)
+
   var rows = List<Row>(), spans = List<scan.Kind>(), context = Context {}
   for index, row in whole {
     // A row is given just the spans that it closes and one more, or deep ones would take quadratic
@@ -90,6 +98,8 @@ fn Shortener.rows(self, whole: [Row], lines: [scan.Line]) -> List<Row> {
 
 // Keeps as much of a line's start as it can. Returns none if the line can't be made to fit.
 fn Shortener.shorten(self, text: Str, context: Context, whole: Reading) -> Text? {
+  claim if result is some(short) { columns_of(short) <= @width and keeps_start(short, text) }
+
   columns = columns_in(text)
   margin = text.size - text.trim_start().size
   var edges = copy whole.edges, tail = Tail {}
@@ -105,6 +115,7 @@ fn Shortener.shorten(self, text: Str, context: Context, whole: Reading) -> Text?
     if columns[end] + dots.size + tail.char_count > @width { continue }
 
     short = "{text[..end]}{dots}{tail.text()}"
+    prove is_cut_at(end, short, text)
     if width_of(short) <= @width and @reads_like(short, context, whole) { return short }
   }
 
@@ -161,8 +172,15 @@ fn Shortener.reads_like(self, text: Str, context: Context, whole: Reading) -> Bo
 }
 
 fn width_of(text: [u8]) -> Int {
+  claim result == columns_of(text)
+
   var column = 0
-  for byte in text { column = column_after(byte, column) }
+  for at, byte in text {
+    invariant column == columns_of(text[..at])
+
+    column = column_after(byte, column)
+  }
+
   column
 }
 
@@ -183,4 +201,53 @@ fn column_after(byte: u8, column: Int) -> Int {
     0x80..=0xbf => column  // It's a later byte of a character.
     else => column + 1
   }
+}
+
+// The claims are written in terms of these definitions.
+
+pub spec fn are_fitted(rows: [Row], whole: [Row], width: Int) -> Bool {
+  rows.size == whole.size
+    and every at, row in rows { row == whole[at] or is_shortened_from(row, whole[at], width) }
+}
+
+// Only the text of a surrounding line that's too wide is changed. Then it fits, and says so.
+spec fn is_shortened_from(row: Row, whole: Row, width: Int) -> Bool {
+  row.is_shortened
+    and (row.role, row.first_line, row.last_line) == (whole.role, whole.first_line, whole.last_line)
+    and row.role is :enclosing | :between
+    and columns_of(row.text) <= width < columns_of(whole.text)
+    and keeps_start(row.text, whole.text)
+}
+
+// Whether the text has the whole line's margin and more of its start, and then "...".
+pub spec fn keeps_start(text: [u8], whole: [u8]) -> Bool {
+  any end in whole.size - whole.trim_start().size + 1..whole.size { is_cut_at(end, text, whole) }
+}
+
+spec fn is_cut_at(end: Int, text: [u8], whole: [u8]) -> Bool {
+  0 <= end <= whole.size and text.starts_with(whole[..end] + "...")
+}
+
+// Each character is one column, and a tab goes to the next multiple of 8.
+spec fn columns_of(text: [u8]) -> Int {
+  claim result >= 0
+
+  last = text.last() else return 0
+  before = columns_of(text[..text.size - 1])
+  if last == '\t' { (before / 8 + 1) * 8 } else if last / 64 == 2 { before } else { before + 1 }
+}
+
+// Read afresh, each row starts in spans that the same rows opened, and has no marker that it didn't
+// have. If the whole rows balance, so do these.
+pub spec fn read_alike(rows: [Row], whole: [Row], syntax: Syntax) -> Bool {
+  scan.scan(texts_of(rows), syntax) returns now
+    and scan.scan(texts_of(whole), syntax) returns was
+    and rows.size == whole.size
+    and (now.unbalanced is none or was.unbalanced is not none)
+    and every at in 0..rows.size {
+      now.nesting[at].size == was.nesting[at].size
+        and now.nesting[at].last()?.line == was.nesting[at].last()?.line
+        and scan.is_text(now.nesting[at]) == scan.is_text(was.nesting[at])
+        and (has_marker(was.lines[at], syntax) or not has_marker(now.lines[at], syntax))
+    }
 }
