@@ -175,12 +175,7 @@ fn width_of(text: [u8]) -> Int {
   claim result == columns_of(text)
 
   var column = 0
-  for at, byte in text {
-    invariant column == columns_of(text[..at])
-
-    column = column_after(byte, column)
-  }
-
+  for byte in text { column = column_after(byte, column) }
   column
 }
 
