@@ -46,6 +46,9 @@
 - Spaces count like any other character, at the end of a line or of the start that's kept. A line of only spaces stays whole.
 - A line isn't cut in the middle of a delimiter such as `"""`, or where what's left would read as something else, as `#regional` would as `#region...`. It's cut at the nearest place before that.
 - An escape at the end of a line is taken out with the rest, unless it carries on a string or a comment.
+- A delimiter after the `...` keeps one space before it, if it had any. A regex that's cut into keeps its closing slash. Angle brackets aren't kept, since they needn't balance.
+- A line that ends in a `//` comment which an escape carries on stays whole, unless it can be cut inside that comment.
+- In YAML, an opener after the `...` keeps the `:` or `,` before it. A long key loses its `:`, unless some row of the excerpt would then be misread. In that excerpt, a line is only cut in a way that leaves the lines under it as text or as code: a key that ends its line keeps its `:`, and another line may stay whole.
 - Lines are shortened in the same way if the text is unbalanced.
 
 ## Other rules for a change

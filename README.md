@@ -46,11 +46,34 @@ demo/main.stet does the same for a file. Build it with `stet build demo/main.ste
 ## The calls
 | Call | What it does |
 |-|-|
-| `cut(text, syntax, parts, hidden = [])` | Returns an `Excerpt`. A part is `:lines(first, last)`, counted from 1 with both ends included, or `:region(name)`. It fails if the text lacks a part, or if the syntax can't work. |
-| `Source.new(text, syntax)` | Reads a text once. It has `cut(parts, hidden = [])`, `region_names()`, `line_count()` and `unbalanced_line`. |
+| `cut(text, syntax, parts, hidden = [], width = none)` | Returns an `Excerpt`. A part is `:lines(first, last)`, counted from 1 with both ends included, or `:region(name)`. It fails if the text lacks a part, if the width is below 10, or if the syntax can't work. |
+| `Source.new(text, syntax)` | Reads a text once. It has `cut(parts, hidden = [], width = none)`, `region_names()`, `line_count()` and `unbalanced_line`. |
 | `excerpt.text()`, `excerpt.numbered()` | Return the excerpt as text, without or with the original line numbers. |
-| `excerpt.rows` | Each has a `text`, a `first_line`, a `last_line` and a `role`: `:requested`, `:enclosing`, `:between` for a gap of one line, or `:omitted` for an ellipsis. |
+| `excerpt.rows` | Each has a `text`, a `first_line`, a `last_line` and a `role`: `:requested`, `:enclosing`, `:between` for a gap of one line, or `:omitted` for an ellipsis. Its `is_shortened` says whether a width shortened it. |
 | `excerpt.unbalanced_line` | The text's first line with a delimiter that has no partner, whichever lines were asked for. If it isn't none, the enclosing lines are a guess. |
+
+## Fitting a width
+Give a cut a `width` to shorten the surrounding lines that are wider: those that enclose, and gaps of one line. With the text above:
+
+```stet
+excerpt = excerpts.cut(shop, languages.rust, [:region("charge")], width: 27)
+```
+```
+ 1 | impl Shop {
+   |     // ...
+ 6 |     fn sell(&mut self...) {
+   |         // ...
+10 |         self.till += item.price;
+12 |         self.sold.push(...)
+13 |     }
+14 | }
+```
+- Requested lines and ellipses are never shortened, and the rows, their numbers and their roles are the same as with no width.
+- A line's width is that of its text, with its indentation, and without its markers or its number. Each character is one column, and a tab goes to the next multiple of 8.
+- A shortened line keeps its indentation and as much of its start as fits, which is at least one character. `...` stands for what's taken out.
+- **The excerpt stays balanced.** So the `...` is followed by any brackets, quotes and comment delimiters that are needed for that, like line 6's `) {`. They count toward the width.
+- A line that can't be made to fit stays whole, as when it's indented too deeply.
+- A width below 10 is refused, with `PartError.too_narrow`. A change's excerpt takes no width.
 
 ## Showing a change
 `cut_change` takes an old text, its syntax and one file's unified diff, and returns one excerpt of the change.
@@ -185,13 +208,13 @@ The package reads delimiters, and doesn't parse. So it doesn't know here-documen
 
 ## What's proved
 These hold for every text and syntax, however the text is read:
-- A row that isn't an ellipsis has the text of the line with its number. That line can only have lost its end, and only if it has one of the markers' words, such as `#region`. A space may be left there.
+- A row that isn't an ellipsis has the text of the line with its number, unless a width shortened it. That line can only have lost its end, and only if it has one of the markers' words, such as `#region`. A space may be left there.
 - Every line in a requested range that has none of those words is shown.
 - Rows are in order, and two gaps are never next to each other.
 - `cut` gives the same excerpt as a cut from a new `Source`, and only fails if that does.
 - `text()` is the rows' texts, each with a line feed.
 
-These hold in terms of the comments, strings, brackets, statements and regions that the package found in the text:
+These hold for a cut with no width, in terms of the comments, strings, brackets, statements and regions that the package found in the text:
 - **Markers.** A line loses just the markers among the comments at its end, with the spaces around them, and no such marker is left. A marker's braces count as part of its comment. A line that has only markers is never shown, unless it's joined to the one before.
 - **Joined lines.** A requested or enclosing line whose break is escaped comes with the text's next line.
 - **Requests.** Every requested line that's more than markers has exactly one row. A cut from a `Source` fails exactly when a range isn't in the text, or a region is missing or has an unmatched marker.
@@ -199,6 +222,11 @@ These hold in terms of the comments, strings, brackets, statements and regions t
 - **Headers.** A statement that's requested or enclosing comes with every statement that it's indented under in the same brackets. Any other header or closing line that was found for a line is kept too, and so on for those lines in turn.
 - **No more than that.** A line is only kept as enclosing if a requested line needs it, directly or through others. One line only needs another that opens a bracket, string or comment around it, has the other end of one, is joined to it, is a header above it, or is level with it as a clause, initializer, block or closing line is. A blank line or a comment can also need the header of the code after it.
 - **Gaps.** Every line that's more than markers is shown or lies in an ellipsis's range. A gap of one line is an ellipsis exactly when that line is hidden. An ellipsis is a margin and then `...` inside a string or a comment, or else the syntax's own, which balances by itself.
+
+These hold for a cut with a width:
+- It fails exactly when the same cut with no width does, or the width is below 10.
+- It has the same rows, numbers, roles and `unbalanced_line` as that cut. A row only differs if it says that it's shortened, which no requested line or ellipsis does.
+- A shortened row was wider than the width, and now isn't. It starts with its line's indentation, at least one more character and `...`.
 
 These hold for a change. All but the first two are in terms of what the package found in each text:
 - **Diffs.** With a syntax that works, a diff is taken exactly when its hunks are in order, their numbers and counts add up, their removed and context lines match the old text, and nothing else follows a hunk. The new text is the old with just those lines removed and added.
@@ -210,11 +238,14 @@ These hold for a change. All but the first two are in terms of what the package 
 
 Checked at run time: that a line of only markers has no code and opens and closes nothing, which the proofs of balance and headers rely on, that each of a change's lines is in one of its texts and a gap's ends are in both, and some indexes.
 
+Checked on every cut that shortens a line: the package rereads the shortened rows. Each has to start as deeply nested as it did, in a bracket, string or comment that the same row opened, and have no new marker. If the whole rows balanced, these have to as well. It's proved that rows which fail this check aren't returned. The lines are then left whole.
+
 Only tested:
 - **Finding comments, strings, brackets and indentation,** and so whether the text is balanced. The proof of balance says nothing of a bracket that was missed, or of reading the excerpt afresh: that a line reads the same without its markers and the lines before it. Excerpts of jumbled texts, in the seven languages and in generated syntaxes, are judged by a second reader that shares no code with the package. That reader has the same rules of thumb, so C++'s raw strings, YAML's values and JavaScript's slashes and quotes are also tested against cases from those languages' grammars.
 - **Which clause, wrapped header or closing line belongs to a statement,** that a joined line brings the one before it, and that a blank line or a comment brings its headers. Generated headers are compared with shapes that were marked by hand, with and without markers and other comments.
 - **What a marker means:** its name, which lines a region has, and which line it hides. These, the whole choice of rows and an ellipsis's indentation are compared with a model, in all seven languages.
+- **For a width,** that a line is shortened whenever it can be, that it keeps as much of its start as it can, and which delimiters follow the `...`. Generated lines are compared with a model at every width, and shortened excerpts of jumbled texts are judged by the second reader.
 - **For a change,** reading a hunk's header, which line endings and byte order marks are ignored, and which line an error gives. So are that no more is shown than is needed, that a gap is one row, and an ellipsis's indentation, which are compared with the model. Changes to jumbled texts are judged by the second reader, one text at a time.
 - Which braces go with a marker, telling a marker from a setting that's commented out, which syntaxes are refused, what an error says, and what `numbered()` prints.
 
-Reading a text takes time in proportion to its size, and each cut in proportion to its lines and those of the parts. A million lines (13 MB) take about 0.2 s and 290 MB. A change takes time in proportion to the size of its texts and its diff, and one in those million lines takes about 0.5 s and 430 MB.
+Reading a text takes time in proportion to its size, and each cut in proportion to its lines and those of the parts. A million lines (13 MB) take about 0.2 s and 290 MB. A width adds time in proportion to the excerpt's size, though at worst a line is reread once for each column of the width. A change takes time in proportion to the size of its texts and its diff, and one in those million lines takes about 0.5 s and 430 MB.
