@@ -207,45 +207,59 @@ The package reads delimiters, and doesn't parse. So it doesn't know here-documen
 - A byte order mark in mid-text stays in its row. If that row is the first, a program that rereads `text()` drops it.
 
 ## What's proved
-These hold for every text and syntax, however the text is read:
-- A row that isn't an ellipsis has the text of the line with its number, unless a width shortened it. That line can only have lost its end, and only if it has one of the markers' words, such as `#region`. A space may be left there.
-- Every line in a requested range that has none of those words is shown.
+**It isn't proved that a text is read correctly.** Most of the rules below are about the brackets, strings, comments, statements and regions that the package *found*, and finding them is only tested. If it misses a string or a header, an excerpt can break that string or lack that header, and `unbalanced_line` may still be none.
+
+### Any cut, however the text is read
+- A row that isn't an ellipsis or shortened has the text of the line with its number. The exception is a line with a marker's word in it, such as `#region`, which may have lost its end. A space may be left there.
+- Every line in a requested range is shown, unless it has such a word.
 - Rows are in order, and two gaps are never next to each other.
 - `cut` gives the same excerpt as a cut from a new `Source`, and only fails if that does.
 - `text()` is the rows' texts, each with a line feed.
 
-These hold for a cut with no width, in terms of the comments, strings, brackets, statements and regions that the package found in the text:
-- **Markers.** A line loses just the markers among the comments at its end, with the spaces around them, and no such marker is left. A marker's braces count as part of its comment. A line that has only markers is never shown, unless it's joined to the one before.
-- **Joined lines.** A requested or enclosing line whose break is escaped comes with the text's next line.
+### A cut with no width, going by what was found
 - **Requests.** Every requested line that's more than markers has exactly one row. A cut from a `Source` fails exactly when a range isn't in the text, or a region is missing or has an unmatched marker.
-- **Balance.** An excerpt's `unbalanced_line` is always its `Source`'s. If it's none, each row starts inside the very brackets, strings and comments that the row before it ended in, and none is open before the first row or after the last. The lines that an ellipsis stands for leave the same ones open as they found. So the excerpt is balanced, and never starts or ends inside a string or a comment.
-- **Headers.** A statement that's requested or enclosing comes with every statement that it's indented under in the same brackets. Any other header or closing line that was found for a line is kept too, and so on for those lines in turn.
-- **No more than that.** A line is only kept as enclosing if a requested line needs it, directly or through others. One line only needs another that opens a bracket, string or comment around it, has the other end of one, is joined to it, is a header above it, or is level with it as a clause, initializer, block or closing line is. A blank line or a comment can also need the header of the code after it.
-- **Gaps.** Every line that's more than markers is shown or lies in an ellipsis's range. A gap of one line is an ellipsis exactly when that line is hidden. An ellipsis is a margin and then `...` inside a string or a comment, or else the syntax's own, which balances by itself.
+- **Markers.** A line loses the markers at its end, with their braces and the spaces around them, and nothing else. A line of only markers is never shown, unless an escape joins it to the one before.
+- **Balance.** An excerpt has its `Source`'s `unbalanced_line`. If that's none, each row starts inside the same brackets, strings and comments that the row before it ended in, and none is open before the first row or after the last. The lines that an ellipsis stands for leave the same ones open as they found.
+- **Headers.** A statement that's requested or enclosing comes with every statement that it's indented under in the same brackets. Any other header or closing line that was found for it is kept too, and so on for those lines in turn. This goes by indentation and not by meaning: a header lasts until the next statement that's indented no further, even if that's only a label.
+- **Joined lines.** A requested or enclosing line whose break is escaped comes with the text's next line.
+- **No more than that.** A line is only kept as enclosing if a requested line needs it, directly or through others. A line can only need:
+  - the start of a bracket, string or comment around it, or the other end of one that it starts or ends;
+  - a line that it's joined to;
+  - a header above it, or for a blank line or a comment, the header of the code after it;
+  - a line that's level with it, where one of the two looks like a clause, an initializer, a block or a closing line.
+- **Gaps.** Every line that's more than markers is shown or lies in an ellipsis's range. A gap of one line is an ellipsis exactly when that line is hidden. After its margin, an ellipsis is `...` inside a string or a comment. Elsewhere it's the syntax's own, which balances by itself.
 
-These hold for a cut with a width:
+### A cut with a width
 - It fails exactly when the same cut with no width does, or the width is below 10.
 - It has the same rows, numbers, roles and `unbalanced_line` as that cut. A row only differs if it says that it's shortened, which no requested line or ellipsis does.
-- A shortened row was wider than the width, and now isn't. It starts with its line's indentation, at least one more character and `...`.
+- A shortened row was wider than the width, and now isn't. It starts with its line's indentation, at least one more of its characters and `...`.
 
-These hold for a change. All but the first two are in terms of what the package found in each text:
-- **Diffs.** With a syntax that works, a diff is taken exactly when its hunks are in order, their numbers and counts add up, their removed and context lines match the old text, and nothing else follows a hunk. The new text is the old with just those lines removed and added.
-- **No change is lost.** Every removed and added line that has no marker's word has a row of its kind, with its own text and the number that the diff gives it.
-- **Rows.** Every changed line that's more than markers has one row, and so has every such context line that isn't hidden. Rows are in the diff's order. A line is only called removed or added if the diff says so, or it comes out differently in the two texts.
-- **Each text.** The rows that it has are in order, and have its lines' own text, less their markers. Every line that's more than markers is shown or lies in a gap's range. A line that's shown comes with its headers, closing lines and joined lines, as above. If the text is balanced, the lines between two that are shown, or before the first or after the last, leave the same brackets, strings and comments open as they found. The excerpt has the text's `unbalanced_line`.
-- **Gaps.** An ellipsis stands for several lines or a hidden one. It's a margin and then `...` if it starts inside a string or a comment in either text, or else the syntax's own. In a syntax like YAML's, it's only `...` if that's so in both.
+That the shortened rows still balance is **checked on every cut** that has any. The package rereads them, and they have to balance if the whole rows did. Each also has to start as deeply nested as before, inside what the same row opened, and have no new marker. It's proved that rows which fail this check aren't returned. If no shorter rows pass, all the lines stay whole.
+
+### A change
+- **Diffs.** A diff is taken exactly when it's empty, or has hunks that fit: they're in order, their numbers and counts add up, their removed and context lines match the old text, and nothing else follows one. That's provided both texts can be read with the syntax. The new text is the old with just those lines removed and added.
+- **No change is lost.** Every removed or added line has a row of its kind, with its own text and the number that the diff gives it, unless it has a marker's word.
 - `text()` is the rows' texts, each with its sign and a line feed.
 
-Checked at run time: that a line of only markers has no code and opens and closes nothing, which the proofs of balance and headers rely on, that each of a change's lines is in one of its texts and a gap's ends are in both, and some indexes.
+The rest go by what was found in each text:
+- **Rows.** Every changed line that's more than markers has one row, and so has every such context line that isn't hidden. Rows are in the diff's order. A line is only called removed or added if the diff says so, or it comes out differently in the two texts.
+- **Each text.** Its rows are in order, and have its lines' own text, less their markers. Every line that's more than markers is shown or lies in a gap's range. A line that's shown comes with its headers, closing lines and joined lines, as in a cut.
+- **Balance.** The excerpt has each text's `unbalanced_line`. If that's none, each run of that text's lines that's left out leaves the same brackets, strings and comments open as it found.
+- **Gaps.** An ellipsis stands for several lines or a hidden one. After its margin, it's `...` if it starts inside a string or a comment in either text, and otherwise the syntax's own. In a syntax like YAML's, it's only `...` if that's so in both texts.
 
-Checked on every cut that shortens a line: the package rereads the shortened rows. Each has to start as deeply nested as it did, in a bracket, string or comment that the same row opened, and have no new marker. If the whole rows balanced, these have to as well. It's proved that rows which fail this check aren't returned. The lines are then left whole.
+### Checked at run time
+It isn't proved that the package never panics. It would if one of these checks failed:
+- A line of only markers has no code, and opens and closes nothing. The proofs of balance and headers rely on that.
+- Each of a change's lines is in one of its texts, and a gap's ends are in both.
+- Some indexes are in range, and a syntax that was taken once is taken again.
 
-Only tested:
-- **Finding comments, strings, brackets and indentation,** and so whether the text is balanced. The proof of balance says nothing of a bracket that was missed, or of reading the excerpt afresh: that a line reads the same without its markers and the lines before it. Excerpts of jumbled texts, in the seven languages and in generated syntaxes, are judged by a second reader that shares no code with the package. That reader has the same rules of thumb, so C++'s raw strings, YAML's values and JavaScript's slashes and quotes are also tested against cases from those languages' grammars.
+### Only tested
+- **Finding comments, strings, brackets and indentation,** and so whether and where a text is unbalanced. So is that an excerpt still balances when it's read by itself, without its markers and the lines that were left out. Excerpts of jumbled texts, in the seven languages and in generated syntaxes, are judged by a second reader that shares no code with the package. That reader has the same rules of thumb, so C++'s raw strings, YAML's values and JavaScript's slashes and quotes are also tested against cases from those languages' grammars.
 - **Which clause, wrapped header or closing line belongs to a statement,** that a joined line brings the one before it, and that a blank line or a comment brings its headers. Generated headers are compared with shapes that were marked by hand, with and without markers and other comments.
 - **What a marker means:** its name, which lines a region has, and which line it hides. These, the whole choice of rows and an ellipsis's indentation are compared with a model, in all seven languages.
 - **For a width,** that a line is shortened whenever it can be, that it keeps as much of its start as it can, and which delimiters follow the `...`. Generated lines are compared with a model at every width, and shortened excerpts of jumbled texts are judged by the second reader.
 - **For a change,** reading a hunk's header, which line endings and byte order marks are ignored, and which line an error gives. So are that no more is shown than is needed, that a gap is one row, and an ellipsis's indentation, which are compared with the model. Changes to jumbled texts are judged by the second reader, one text at a time.
-- Which braces go with a marker, telling a marker from a setting that's commented out, which syntaxes are refused, what an error says, and what `numbered()` prints.
+- Which braces go with a marker, telling a marker from a setting that's commented out, which syntaxes are refused, that any text can be read with the others, what an error says, and what `numbered()` prints.
 
-Reading a text takes time in proportion to its size, and each cut in proportion to its lines and those of the parts. A million lines (13 MB) take about 0.2 s and 290 MB. A width adds time in proportion to the excerpt's size, though at worst a line is reread once for each column of the width. A change takes time in proportion to the size of its texts and its diff, and one in those million lines takes about 0.5 s and 430 MB.
+## Speed
+This is measured, and not proved. Reading a text takes time in proportion to its size, and each cut in proportion to its lines and those of the parts. A million lines (13 MB) take about 0.2 s and 290 MB. A width adds time in proportion to the excerpt's size, though at worst a line is reread once for each column of the width. A change takes time in proportion to the size of its texts and its diff, and one in those million lines takes about 0.5 s and 430 MB.
