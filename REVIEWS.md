@@ -99,3 +99,134 @@ README.md or NOTES.md allows each of these, but each could hurt a user. `unbalan
 - **A body can come without its header's name.** That's so for a constructor with level initializers, and for an old-style C function with `int n;` before its `{`.
 - **A lone quote in wrapped YAML can hide later keys.** After `note:`, `  rock` and `  'n roll`, a line under the next key was shown as part of `note`, when a later line had a `'`.
 - **JSX text is read as code.** Two lone backticks in separate paragraphs made a string of the code between them, and a line there lost its brackets. A lone `)`, `ftp://` or `src/*.js` also spoiled the excerpt, but did set `unbalanced_line`.
+
+## 2027-01-09, a second review, of b8cc2d3
+The code hasn't changed since the review above. Five more bugs, numbered on from its three. In each the text is valid and `unbalanced_line` is none.
+
+### What was tried
+All through a caller that isn't committed.
+- **JavaScript.** 213,542 cuts of 1,350 files from Node and npm were compared with the acorn parser. No string, comment or bracket lost an end. JSX was again only tried by hand.
+- **Rust.** 176,197 cuts of 722 files from its standard library were compared with rustc's parser. In both languages some statements lost their first line. In a sample of those, a later line was level with it, as in bug 3.
+- **Widths.** 147,921 cuts of real files in all seven languages. No surrounding line stayed too wide if the width left 15 columns after its indentation.
+- **Reading.** Of about 23,000 real files, 14 read as unbalanced. All are C or C++.
+- **Time.** 46 awkward fragments were each repeated 200,000 times on one line, and on 100,000 lines, in six languages. None took over a second.
+- By hand: closing lines, clauses, hidden lines, README.md's Lua, the largest and smallest numbers in ranges, widths and hunks, and the demo with a pipe, a folder, an empty file and one that isn't UTF-8.
+
+### Bug 4. A hidden line is shown if the next member is named `catch` or `finally`
+With `javascript`, ask for line 6:
+```
+class Job {
+  retries = 3;
+  delay = 5;
+  key = "s3cret"; // #hide
+  catch(handler) {
+    this.handler = handler;
+  }
+}
+```
+**Right:** lines 2 to 4 are one gap, as they are if the method is named `onError`. README.md and NOTES.md only let a hidden line be shown if it's requested or encloses one that is, and line 4 does neither.
+
+**Seen:** the hidden line is printed, with its marker taken off.
+```
+1 | class Job {
+  |   // ...
+4 |   key = "s3cret";
+5 |   catch(handler) {
+6 |     this.handler = handler;
+7 |   }
+8 | }
+```
+It also happens with a line that the caller hides, in a change to line 6 whose diff has no context, and above an object's key, as in `catch: true,`. Any class that acts like a promise has such methods.
+
+### Bug 5. A tag loses its closing tag if that lines up with the tag, and not with its line
+With `javascript`, ask for line 3:
+```
+const view = open
+  ? <ul>
+      <li>a</li>
+      <li>b</li>
+      <li>c</li>
+    </ul>
+  : null;
+```
+**Right:** line 6 is shown, since SPEC.md keeps "each enclosing header and its closing line". README.md's limits only excuse a closing tag that comes after text on its line.
+
+**Seen:** the list is never closed. Asking for line 2 doesn't bring line 6 either.
+```
+1 | const view = open
+2 |   ? <ul>
+3 |       <li>a</li>
+  |       // ...
+```
+The same goes for `const view = <ul>` with `</ul>;` under the `<`.
+
+### Bug 6. A `do` loses its `while`, unless a `}` is on that line
+With `c`, or as a function in `javascript`:
+```
+void f() {
+  do
+    n = next();
+  while (n < 0);
+  use(n);
+  done();
+}
+```
+**Right:** line 3 brings line 4, the loop's closing line, by SPEC.md and rule 2. Line 4 brings line 2.
+
+**Seen:** line 3 gives a loop with no end or condition. Line 4 gives what reads as another loop, with an empty body.
+```
+1 | void f() {               1 | void f() {
+2 |   do                       |   // ...
+3 |     n = next();          4 |   while (n < 0);
+  |   // ...                   |   // ...
+7 | }                        7 | }
+```
+It happens with braces too, if `while` is on the line after the `}`. 52 loops in 18 real files showed it, such as that at line 791 of libstdc++ 12's bits/random.tcc.
+
+### Bug 7. An excerpt can end inside an f-string that's nested in another
+Python 3.12 and 3.13 accept this. With `python`, ask for line 3:
+```
+page = f"""<ul>{"".join(f"""
+    <li>
+    {x}
+    </li>
+    <br>
+""" for x in items)}</ul>"""
+```
+**Right:** line 6 is shown, since it closes both strings and the brackets between them. Rule 3 says that an excerpt never ends inside a string, and README.md's limits don't mention f-strings.
+
+**Seen:** lines 1 to 3 and then `...`, with both strings left open. If the string's lines are level with its statement, a line from the middle comes with neither end.
+
+### Bug 8. In YAML, a line that's indented one space under a `-` isn't in that item
+PyYAML reads this as two steps. With `yaml`, ask for lines 3 and 8:
+```
+steps:
+-
+ name: a
+ run: x
+ env: y
+-
+ name: b
+ run: z
+```
+**Right:** line 6 is shown, since line 8 is indented under it.
+
+**Seen:** step `a` seems to run `z`.
+```
+1 | steps:
+2 | -
+3 |  name: a
+  |  # ...
+8 |  run: z
+```
+Text that's indented one space under `- |` is read as code too. A line there that began `'tis` started a string, which ran on into the next item.
+
+### More forms of bug 3
+- A call that's chained level with its statement. Under `fetch(url, {` … `})` and a level `.then(r => {`, the body brings the `.then`, but not the `fetch`. rustfmt lays chains out like this too.
+- `} else` with its `if (b) {` on the next line. The body brings neither the `else` nor the first `if`, so it seems to run whenever `b` holds.
+
+### For the owner to decide
+- **C's `#if`, `#else` and `#endif` aren't headers, so a line can seem to be in the wrong branch.** With three lines in each branch, asking for the first under `#ifdef WIN` and the last under `#else` shows both between `#ifdef WIN` and `#endif`, with no `#else`. NOTES.md only says that a directive never ends a block. Should a line bring the directives around it?
+- **Of several `case` lines in a row, only the last is shown,** so their body seems to be for that one alone.
+- **A line inside a C macro can't be hidden.** `key("s3cret"); /* #hide */ \` is shown with any other line of the macro, marker and all, since joined lines are kept together.
+- **A regex that starts with a space is read as code, if it starts its line,** as a wrapped argument does. `/ \(/,` there set `unbalanced_line`. Two of ``/ `/g,`` didn't, and made a string of the function between them, so a line there lost its header.
