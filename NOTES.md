@@ -1,7 +1,7 @@
 # Notes
 
 ## Open questions
-- **Is `fn sell(&mut se...) {` how a line with brackets should be shortened?** The ticket's cases have none, and simply ending such a line with `...` would break rule 3. So the `...` is followed by just the delimiters that keep the excerpt balanced, and they count toward the width. The other way would be to leave such lines whole, but that's nearly every header in a language with braces.
+None.
 
 ## Rules that must always hold
 1. Every line that I ask for appears once, in order, with its own text and its original number. Only markers are taken out.
