@@ -29,3 +29,24 @@ pub fn width_of(text: Str) -> Int {
 
   column
 }
+
+// Expects these rows for one line of a balanced text: in a plain cut, with any width, and in a
+// change to that line.
+pub fn expect_rows(line: Int, text: Str, syntax: excerpts.Syntax, expected: Str) {
+  source = excerpts.Source.new(text, syntax)
+  expect source.unbalanced_line is none
+  for width in [none, some(10), some(14), some(20)] {
+    excerpt = source.cut([:lines(line, line)], width: width)
+    expect labels(excerpt) == expected
+    expect excerpts.Source.new(excerpt.text(), syntax).unbalanced_line is none
+  }
+
+  was = text.lines()[line - 1]
+  change = excerpts.cut_change(text, syntax, "@@ -{line} +{line} @@\n-{was}\n+{was} \n")
+  expect change.rows.filter_map(row => old_label(row)).join(", ") == expected
+}
+
+fn old_label(row: excerpts.ChangeRow) -> Text? {
+  lines = try row.old_lines
+  if row.kind is :gap { "({lines.first}-{lines.last})" } else { "{lines.first}" }
+}
