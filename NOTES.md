@@ -15,6 +15,7 @@ None.
 9. Without its added rows, a change's excerpt is true to the old text, and without its removed rows, to the new: lines come with their headers, nothing is left out silently, and it's balanced if that text is.
 10. A line that I ask for is never shortened.
 11. A width changes nothing but the text of surrounding lines: the rows, their numbers and their roles are the same as with none.
+12. A member's name never causes a line that I hid to be shown.
 
 ## Other rules
 - The lines before an excerpt's first line and after its last are gaps too. So are several blank lines. Asking for no lines gives one gap.

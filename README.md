@@ -170,6 +170,9 @@ The text can't always settle whether a line goes on with a header, so these rule
 - **A `,` that starts a line carries on the header that's level with it, if that has had a `:`.** All such lines are kept together. The `:` of `::` or `a ? b : c` doesn't count. The line is still an item of a list if it has a `:` of its own, as a bit field does, or if that header comes straight after a `(`, `[`, `<` or `,`.
 - **A `>` that starts a line or ends a tag closes the last open `<` in the same brackets.** A `<` with a space on each side is a comparison unless a comment follows it, and one that's still open at a `;` is forgotten. So `a<b` is taken for a bracket if a later line of its statement starts with `>`. Angle brackets never make a text unbalanced.
 
+## Lines that only look like a header's
+- **A member of a class, an object or a type is cut the same whatever its name,** even `catch`, `else` or `extends`. Braces hold members after `class`, `interface` or `enum`, and where a value or a type starts, as after `=`, `(` or `return`. Those after `=>` are taken for a block, so in a type there, a method with such a name needs its result's type on its first line.
+
 ## Syntaxes
 `languages` has `c` (and C++), `go`, `javascript` (and TypeScript), `json`, `python`, `rust` and `yaml`. `Syntax {}` goes by indentation alone. Or write your own, with the fields in inner/syntax.stet:
 
@@ -190,6 +193,7 @@ A syntax of your own only has these if it asks for them, or is a copy of one tha
 | What | Field | Set in |
 |-|-|-|
 | Raw strings with their own delimiter, as in `R"x(` … `)x"` | `raw_prefixes: ["R"]` | `c`, with `L`, `u`, `U` and `u8` too |
+| Members that are named like a clause | `has_keyword_members` | `javascript` |
 | Markers in braces | `has_braced_markers` | `javascript` |
 | `http://` and `https://` as ordinary text, outside strings and comments | `has_web_addresses` | `javascript` |
 

@@ -55,6 +55,7 @@ pub const javascript: Syntax = Syntax {
   clauses: ["else", "catch", "finally"],
   endings: ["</"],
   continuations: ["extends", "implements"],
+  has_keyword_members: true,
   block_opener: `{`,
   operators: "|&?",
   has_braced_markers: true,

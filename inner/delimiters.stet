@@ -127,6 +127,14 @@ fn joins(edge: u8, neighbor: u8?) -> Bool {
 
 pub fn is_word_byte(byte: u8) -> Bool { byte.is_letter() or byte.is_digit() or byte == '_' }
 
+// A name may have more than a word does: a "$", or a letter outside ASCII.
+pub fn is_name_byte(byte: u8) -> Bool { is_word_byte(byte) or byte == '$' or byte >= 128 }
+
+// Returns the name that the code ends with, which is empty if it ends with anything else.
+pub fn last_name(code: [u8]) -> [u8] {
+  code[(code.find_last_where(byte => not is_name_byte(byte)) else -1) + 1..]
+}
+
 // The delimiter is at this offset, and neither of its ends is in the middle of a word.
 pub spec fn stands_at(line: [u8], at: Int, delimiter: [u8]) -> Bool {
   end = at + delimiter.size

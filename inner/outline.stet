@@ -3,6 +3,7 @@
 import ./headers {
   are_level, belongs_to, has_no_code, have_reasons, is_statement, lasts_until, leads_to_headers,
 }
+import ./members
 import ./needs { Needs }
 import ./scan { Line }
 import ./syntax { Syntax }
@@ -114,7 +115,7 @@ fn Outline.add_statement(edit self, index: Size, line: Line, syntax: Syntax) {
     first_line: index,
     is_item: @last_code is some('(' | '[' | '<' | ','),
     is_markup: @is_markup(line),
-    has_continuation_word: starts_with_any(line, syntax.continuations),
+    has_continuation_word: starts_with_keyword(line, syntax.continuations, syntax),
   }
 
   if @sibling_of(line) is some(sibling) and @link(line, sibling, syntax) is some(link) {
@@ -152,8 +153,11 @@ fn Outline.is_markup(self, line: Line) -> Bool {
 
 fn Outline.link(self, line: Line, sibling: Header, syntax: Syntax) -> Link? {
   if starts_with_any(line, syntax.endings) { return :ending }
-  if starts_with_any(line, syntax.clauses) { return :clause }
-  if starts_with_any(line, syntax.continuations) and @may_go_on(sibling) { return :continuation }
+  if starts_with_keyword(line, syntax.clauses, syntax) { return :clause }
+  if starts_with_keyword(line, syntax.continuations, syntax) and @may_go_on(sibling) {
+    return :continuation
+  }
+
   if is_initializer_of(line, sibling) { return :initializer }
   if line.finishes is some(opening) and sibling.line <= opening { return :angle }
   if line.starts_with(syntax.block_opener) and @awaits_block(sibling, syntax) { return :block }
@@ -219,6 +223,13 @@ fn is_braced_initializer(line: Line) -> Bool {
 }
 
 fn starts_with_any(line: Line, words: [Text]) -> Bool { words.any(word => line.starts_with(word)) }
+
+// Says whether a line starts with one of these words, and that isn't just a member's name.
+fn starts_with_keyword(line: Line, words: [Text], syntax: Syntax) -> Bool {
+  word = words.first_where(each => line.starts_with(each)) else return false
+  not (syntax.has_keyword_members
+    and members.is_name(line.text.bytes[line.start + word.size..], line.may_be_member))
+}
 
 // A blank line or a comment doesn't end a block, however it's indented. It's in the same block as
 // the statement after it, and a comment is also in any that its own indentation puts it in.

@@ -4,21 +4,23 @@
 //
 // How a line is read may only depend on lines that are kept with it: those that opened its spans,
 // one that it's joined to, or in YAML one that it's indented under. That's what makes a line mean
-// the same in an excerpt, where the others are gone. Only angle brackets and colons depend on more,
-// and they have no say in what's balanced.
+// the same in an excerpt, where the others are gone. Only angle brackets and what's noted of
+// statements depend on more, and they have no say in what's balanced.
 
 part reread
 
 import ./angles { Angle, Angles }
 import ./apostrophes
 import ./colons { Colons }
-import ./delimiters { Delimiters, is_at }
+import ./delimiters { Delimiters, is_at, is_name_byte, is_word_byte }
 import ./markers
+import ./members { Members }
 import ./regex_literal
 import ./scalars { Scalars }
 import ./syntax { BlockComment, Quote, Syntax, SyntaxError }
 
 pub const tab_width = 8
+const in_a_word = ascii_set_where(byte => is_word_byte(byte))
 
 pub data Line {
   text: Str,
@@ -33,6 +35,7 @@ pub data Line {
   // The earlier line with a ":" that initializers may follow, unless this one has its own.
   colon: Size?,
   comments: List<Comment> = [],
+  may_be_member: Bool,  // It starts in a class, an object or a list, and not among statements.
   starts_with_closer: Bool = false,
   ends_in_markup: Bool = false,  // It ends in a tag or after one, with no bracket opened since.
   // The last byte of code, not counting spaces, comments, directives or strings' contents.
@@ -98,6 +101,7 @@ type Scanner {
   raw_closer: Text = "",             // What ends the latest raw string. They can't nest.
   angles: Angles = Angles.new(),
   colons: Colons = Colons.new(),
+  members: Members = Members.new(),
   scalars: Scalars = Scalars.new(),
 
   // The quotes that were found to have no end on this line. Looking again for each would take
@@ -123,6 +127,7 @@ pub fn scan(texts: [Str], syntax: Syntax) -> Scan fails SyntaxError {
 
   delimiters = Delimiters.new(syntax)
   var scanner = Scanner { awaited: List.filled(delimiters.closers.size, 0) }, lines = List<Line>()
+  var above: [u8] = []
   spec var nesting: List<List<Span>> = [[]]
   for index, line in texts {
     invariant lines.size == index and tells_of(lines, nesting) and nesting[index] == scanner.spans
@@ -131,7 +136,12 @@ pub fn scan(texts: [Str], syntax: Syntax) -> Scan fails SyntaxError {
 
     // In an excerpt, a CR that ends a line becomes part of its line break, so it's read as one.
     content = if line.ends_with("\r") { line.trim_end_chars("\r") } else { line }
-    lines.push(scanner.read_line(content, syntax, delimiters))
+    found = scanner.read_line(content, above, syntax, delimiters)
+    if found.has_code() {
+      above = content.bytes[found.start..scanner.end_of_code(found)]
+    }
+
+    lines.push(found)
     lines[index].text = line
     spec nesting = nesting + [scanner.spans]
   }
@@ -156,7 +166,14 @@ pub fn check_ellipsis(syntax: Syntax) fails SyntaxError {
   }
 }
 
-fn Scanner.read_line(edit self, text: Str, syntax: Syntax, delimiters: Delimiters) -> Line {
+// `above` is the code of the last line that had any.
+fn Scanner.read_line(
+  edit self,
+  text: Str,
+  above: [u8],
+  syntax: Syntax,
+  delimiters: Delimiters,
+) -> Line {
   from text
   proved require every span in @spans { span.line < @index }
   claim @index == old @index
@@ -172,6 +189,7 @@ fn Scanner.read_line(edit self, text: Str, syntax: Syntax, delimiters: Delimiter
     inside: @spans.last()?.line,
     starts_in_text: @innermost() is some(:comment(_) | :string(_) | :raw_string),
     colon: @colons.last(@spans.size),
+    may_be_member: syntax.has_keyword_members and @members.may_start(@spans.size),
   }
 
   @endless_quotes.clear()
@@ -187,7 +205,7 @@ fn Scanner.read_line(edit self, text: Str, syntax: Syntax, delimiters: Delimiter
       some(:comment(number)) => @read_comment(edit line, at, number, syntax.block_comments[number])
       some(:string(number)) => @read_string(edit line, at, syntax.quotes[number], delimiters)
       some(:raw_string) => @read_raw_string(edit line, at)
-      some(:bracket(_)) | none => @read_code(edit line, at, syntax, delimiters)
+      some(:bracket(_)) | none => @read_code(edit line, at, above, syntax, delimiters)
     }
   }
 
@@ -211,6 +229,22 @@ fn Scanner.read_line(edit self, text: Str, syntax: Syntax, delimiters: Delimiter
   line
 }
 
+// The line is the one that's just been read. A long string's first byte stands for all of it.
+fn Scanner.end_of_code(self, line: Line) -> Size {
+  end = match @spans.last() {
+    some(span) if span.line == @index and span.kind is :comment(_) => span.offset
+    some(span) if span.line == @index and span.kind is not :bracket(_) => span.offset + 1
+    else => line.text.size
+  }
+
+  line.code_before(end).size
+}
+
+// Returns the line's code before this offset, or if there's none, that of the last line with any.
+fn code_before(line: Line, at: Size, above: [u8]) -> [u8] {
+  if line.has_code() { line.code_before(at)[line.start..] } else { above }
+}
+
 fn after_spaces(text: Str, at: Size) -> Size { text.size - text.bytes[at..].trim_start().size }
 
 fn indent_of(text: Str, syntax: Syntax) -> Int {
@@ -227,12 +261,13 @@ fn indent_of(text: Str, syntax: Syntax) -> Int {
   if has_bullet { column + 1 } else { column }
 }
 
-// Reads a delimiter, a scalar or a single byte, and returns the offset after it. So do read_comment
-// and read_string.
+// Reads a delimiter, a scalar, a word or a single byte, and returns the offset after it. So do
+// read_comment and read_string.
 fn Scanner.read_code(
   edit self,
   edit line: Line,
   at: Size,
+  above: [u8],
   syntax: Syntax,
   delimiters: Delimiters,
 ) -> Size {
@@ -249,7 +284,12 @@ fn Scanner.read_code(
 
   if line.text[at] is '<' | '>' | '/' | ';' { @note_angle(edit line, at, syntax, delimiters) }
   if line.text[at] is '?' | ':' | ';' and syntax.has_initializers { @note_colon(edit line, at) }
+  if line.text[at] is '{' | ';' | '<' and syntax.has_keyword_members {
+    @note_members(line, at, above)
+  }
+
   delimiter = delimiters.find(line.text, at) else {
+    if is_word_byte(line.text[at]) { return @read_word(edit line, at, above, syntax) }
     if not line.text[at].is_space() { line.last_code = line.text[at] }
     return at + 1
   }
@@ -305,6 +345,34 @@ fn Scanner.read_code(
 
   line.last_code = line.text[after - 1]
   after
+}
+
+// No delimiter starts in the middle of a word, so it's read at once.
+fn Scanner.read_word(edit self, edit line: Line, at: Size, above: [u8], syntax: Syntax) -> Size {
+  end = line.text.bytes.skip(at, in_a_word)
+  word = line.text.bytes[at..end]
+  if syntax.has_keyword_members
+      and (word == "class" or word == "interface" or word == "enum")
+      and is_keyword(line.text, at, end) {
+    @members.note_header(code_before(line, at, above), line.text.bytes[end..], @spans.size)
+  }
+
+  line.last_code = line.text[end - 1]
+  end
+}
+
+// A word is no keyword if it's a field, as in "a.class", or part of a name, as in "$class".
+fn is_keyword(text: Str, start: Size, end: Size) -> Bool {
+  before = text.get(start - 1) else ' '
+  not (before is '.' | '#' or is_name_byte(before) or is_name_byte(text.get(end) else ' '))
+}
+
+fn Scanner.note_members(edit self, line: Line, at: Size, above: [u8]) {
+  if line.text[at] == '{' {
+    @members.note_brace(code_before(line, at, above), @spans.size)
+  } else if line.text[at] == ';' or line.text.get(at + 1) == '/' {
+    @members.end_statement(@spans.size)
+  }
 }
 
 // Says whether the "//" of "http://" or "https://" starts at this offset.
@@ -507,6 +575,7 @@ fn Scanner.close_innermost(edit self, edit line: Line) -> Span {
   if span.kind is :bracket(closer) { @awaited[closer] -= 1 }
   @angles.end_span(@spans.size + 1)
   @colons.end_statement(@spans.size + 1)
+  @members.end_span(@spans.size + 1)
   if span.line < @index {
     line.closes.push(span.line)
     line.lowest_depth = @spans.size

@@ -45,6 +45,10 @@ pub data Syntax {
   // It doesn't count after a line that ends in ";", "," or "}".
   continuations: List<Text> = [],
 
+  // Whether a clause's or a continuation's word may also name a member of a class, an object or a
+  // type, as they're written in JavaScript and TypeScript. Such a member carries nothing on.
+  has_keyword_members: Bool = false,
+
   // Whether a "," carries on a header too, once that has had a ":", as a C++ constructor's does.
   has_initializers: Bool = false,
 

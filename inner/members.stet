@@ -1,0 +1,108 @@
+// Tells JavaScript's blocks from the braces of its classes, objects and types, where a keyword such
+// as "catch" is only a member's name. It has no say in what's balanced.
+//
+// `before` is always the code before a token, on its own line or else on the last that had any.
+
+import ./delimiters { is_name_byte, last_name }
+
+// A "{" after one of these starts a value or a type.
+const signs = ascii_set("=([,?|&<.")
+const keywords = `
+  as await const default export extends import in is keyof let of return satisfies throw type var
+  yield
+  `
+
+// Each number is how many spans are open, and the innermost is last.
+pub type Members {
+  blocks: List<Size> = [],   // Straight inside each block.
+  headers: List<Size> = [],  // Around each class, interface or enum whose body is still to come.
+}
+
+pub fn Members.new() -> Members { Members {} }
+
+// Says whether a statement could start inside this many spans.
+fn Members.is_block(self, depth: Size) -> Bool { depth == 0 or @blocks.last() == depth }
+
+pub fn Members.may_start(self, depth: Size) -> Bool {
+  not @is_block(depth) and @headers.last() != depth
+}
+
+// Notes "class", "interface" or "enum", with the rest of its line.
+pub fn Members.note_header(edit self, before: [u8], rest: [u8], depth: Size) {
+  is_header = match rest.trim_start().first() {
+    some('{' | '<') => true
+    none | some('/') => @is_block(depth) or before.last() is some('=' | ':' | '(' | '[' | ',')
+    some(byte) => is_name_byte(byte)
+  }
+
+  if is_header and @headers.last() != depth { @headers.push(depth) }
+}
+
+// Notes a "{" that opens inside this many spans.
+pub fn Members.note_brace(edit self, before: [u8], depth: Size) {
+  if @starts_value(before, depth) { return }
+  if @headers.last() == depth and not before.ends_with("=>") {
+    _ = @headers.pop()
+  } else {
+    @blocks.push(depth + 1)
+  }
+}
+
+fn Members.starts_value(self, before: [u8], depth: Size) -> Bool {
+  match before.last() {
+    some(':') => not (@is_block(depth) and is_label(before[..before.size - 1]))
+    some('{') => not @is_block(depth)
+    some(byte) if is_name_byte(byte) => {
+      name = last_name(before)
+      keywords.words().any(keyword => keyword.bytes == name)
+    }
+    some(byte) => signs.has(byte)
+    none => false
+  }
+}
+
+// Says whether the code before a colon ends in a case or a label, and not in "a ? b " or "let a".
+fn is_label(code: [u8]) -> Bool {
+  statement = code[(code.find_last_where(b => b is ';' | '{' | '}') else -1) + 1..].trim_start()
+  if statement.has('?') and statement.ends_with(" ") { return false }
+  starts_case(code) or starts_case(statement) or statement.all(is_name_byte)
+}
+
+fn starts_case(code: [u8]) -> Bool {
+  code.starts_with("case") and not is_name_byte(code.get(4) else ' ')
+}
+
+// A header that has no body by a ";" or a closing tag was only a word in a tag's text.
+pub fn Members.end_statement(edit self, depth: Size) {
+  if @headers.last() == depth { _ = @headers.pop() }
+}
+
+pub fn Members.end_span(edit self, depth: Size) {
+  @end_statement(depth)
+  if @blocks.last() == depth { _ = @blocks.pop() }
+}
+
+// Says whether a keyword is a member's name, given the rest of its line. Some of what follows a
+// name could follow a clause too, so that only counts where a member may start.
+pub fn is_name(rest: [u8], may_start: Bool) -> Bool {
+  if rest.first() is some('$' | '<') or rest.starts_with("!:") { return true }
+  next = rest.trim_start()
+  match next.first() {
+    some(':' | '?' | '=' | ',') => true
+    some('(') => may_start or has_result_type(next)
+    none | some(';' | '}' | '<' | '/') => may_start
+    else => false
+  }
+}
+
+// Says whether a colon follows the parentheses that the code starts with.
+fn has_result_type(code: [u8]) -> Bool {
+  var depth = 0
+  for at, byte in code {
+    if byte == '(' { depth += 1 }
+    if byte == ')' { depth -= 1 }
+    if depth == 0 { return code.get(at + 1) == ':' }
+  }
+
+  false
+}
