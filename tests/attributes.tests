@@ -1,8 +1,9 @@
 // The value of a tag's attribute may go over several lines.
 
 import excerpts { Source, cut }
+import random
 import ../languages { javascript }
-import ./helpers { expect_rows }
+import ./helpers { expect_rows, width_of }
 
 test "an excerpt has both ends of an attribute's string, and plain dots for a gap in it" {
   text = `
@@ -60,4 +61,127 @@ test "quotes in the text among tags start no long string" {
     `
 
   expect_rows(6, text, javascript, "1, 2, (3-5), 6, (7-9), 10, 11")
+}
+
+// The rest builds elements by JSX's grammar, so that their strings are known without reading them.
+// A "¶" is a line break, and the tag's attributes and end go in place of the "%".
+const places = `
+  <path%
+  return isOpen && <a.B%
+  render(<my-tag%)
+  <ul>¶Say "one¶two" or 'three¶<b%¶"four¶n="five¶</ul>
+  <p className="a long list of names">¶"Quoted¶text" <b%</p>
+  <p>See<a b="c"%</p>
+  <Select<A, B[]>%
+  <A icon={<b%} />
+  f(a <b, c<d);¶<_a%
+  `
+
+const attributes: List<Text> = [
+  "open",
+  `xlink:href="a > b"`,
+  `path="C:\"`,
+  `{...props}`,
+  `on={() => <b c='"' />}`,
+  "/* it's */",
+]
+
+const in_a_value: List<Text> = [
+  "",
+  "M 1 2 3 4 5 6 7 8",
+  "(",
+  `}`,
+  "/*",
+  "// #region a",
+  `{/* #hide */}`,
+  "/>",
+  "<a b=",
+  "`",
+  `\`,
+]
+
+// `strings` has the first and last lines of each long value, counted from 1.
+data Element { text: Text, strings: List<(Int, Int)> = [] }
+
+fn any_of(edit rng: random.Rng, choices: [Text]) -> Text { choices[rng.below(choices.size)] }
+
+fn element_in(place: Str, edit rng: random.Rng) -> Element {
+  (before, after) = place.cut('%')
+  margin = any_of(edit rng, ["\n", "\n  ", "\n  "])
+  var element = Element { text: before }
+  for _ in 0..=rng.below(5) {
+    element.text.add(any_of(edit rng, [" ", margin, margin]))
+    if rng.below(2) == 0 {
+      element.text.add(any_of(edit rng, attributes))
+      continue
+    }
+
+    (quote, other) = if rng.below(2) == 0 { (`"`, "'") } else { ("'", `"`) }
+    element.text.add("className{any_of(edit rng, ["=", "=", " = ", "={margin}"])}{quote}a")
+    first = element.text.count("\n") + 1
+    for _ in 0..=rng.below(4) {
+      element.text.add(margin + any_of(edit rng, in_a_value + [other]))
+    }
+
+    element.text.add(quote)
+    element.strings.push((first, element.text.count("\n") + 1))
+  }
+
+  element.text.add(any_of(edit rng, [" />", "\n/>", "></b>"]) + (after else ""))
+  element
+}
+
+fn Element.is_in_string(self, line: Int) -> Bool {
+  @strings.any(((first, last)) => first < line <= last)
+}
+
+fn Element.check(self, excerpt: excerpts.Excerpt, width: Int) {
+  shown = excerpt.rows.filter(row => row.role is not :omitted).map(row => row.first_line)
+  for (first, last) in @strings {
+    if shown.any(line => first <= line <= last) { expect shown.has(first) and shown.has(last) }
+  }
+
+  for row in excerpt.rows {
+    if row.role is :omitted {
+      expect row.text.trim() == if @is_in_string(row.first_line) { "..." } else { "// ..." }
+    } else if row.role is :requested {
+      expect row.text == @text.lines()[row.first_line - 1]
+    } else {
+      expect width_of(row.text) <= width
+    }
+  }
+
+  reread = Source.new(excerpt.text(), javascript)
+  expect reread.unbalanced_line is none and reread.region_names().is_empty()
+}
+
+test "no excerpt has part of a value without both of its ends, at any width" (seed: u32) {
+  var rng = random.new(seed)
+  for place in places.lines() {
+    element = element_in(place.replace("¶", "\n"), edit rng)
+    source = Source.new(element.text, javascript)
+    expect source.unbalanced_line is none and source.region_names().is_empty()
+    for line in 1..=source.line_count() {
+      width = 24 + rng.below(20)
+      element.check(source.cut([:lines(line, line)]), Int.max_value())
+      element.check(source.cut([:lines(line, line)], width: width), width)
+    }
+  }
+}
+
+test "a quote outside a tag is read as it always was" {
+  (before, after) = each(
+    ("", ""),
+    ("a<b\n", ""),
+    ("a[0]<b\n", ""),
+    ("a <b;\n", ""),
+    ("a <b && ", ""),
+    ("let a: A<B> = c\n", ""),
+    ("<p>", "</p>"),
+    ("<p\n  a\n>\n", "\n</p>"),
+    (`<p a={`, `} />`),
+  )
+
+  code = each(`c="d`, "c='d", `"d`, `c="d\"("`)
+  expect Source.new("{before}{code}{after}\ne()", javascript).unbalanced_line is none
 }
