@@ -6,7 +6,7 @@ None.
 ## Rules that must always hold
 1. Every line that I ask for appears once, in order, with its own text and its original number. Only markers are taken out.
 2. I can see where a line lives: the first line of each header that encloses it is shown, wrapped or not, and so is that header's closing line.
-3. If my text has balanced brackets, so does the excerpt, and it never starts or ends inside a string or a comment. That goes for any width. It goes for a raw string too, and nothing in one is taken for a marker, a comment or a bracket.
+3. If my text has balanced brackets, so does the excerpt, and it never starts or ends inside a string or a comment. That goes for any width. It goes for a raw string and a JSX attribute's string too, and nothing in one is taken for a marker, a comment or a bracket.
 4. Nothing is left out silently. Each gap has one ellipsis, but a gap of a single line is shown, unless it's marked hidden. It's shown in full unless a width shortens it, and then its row says so.
 5. Region markers never appear, in JSX's braces either, and taking one out never unbalances an excerpt.
 6. If I ask for lines or a region that the text doesn't have, I'm told so, and don't get some other excerpt.
@@ -34,6 +34,8 @@ None.
 - A raw string's delimiter has only what C++ allows: printable ASCII, with no space, parenthesis or backslash. With anything else, or more than 16 characters, the `R` is code and the string is an ordinary one.
 - In YAML, a bracket or a quote only counts where a value starts. The lines that are indented under a value with no quotes, or under a `|` or `>`, are text. They can have markers, and a gap among them gets `# ...`.
 - In JavaScript, a `'` straight after a `}`, or after a word that isn't a keyword, is an apostrophe.
+- A backslash in a JSX attribute's string escapes nothing. But if the quote doesn't come straight after `name=`, and JavaScript's own rules end the string on its line, it's read by those.
+- A line among a JSX tag's attributes brings the tag's first and last lines, however it's indented.
 - In JavaScript, `http://` and `https://` are ordinary text even at the end of a longer word, but only in lower case.
 - A `/>` at the start of a line, or after a word such as `in`, ends a tag and isn't a regex, if a space, a comment or one of `)`, `}`, `,` and `;` follows.
 - In unbalanced text, a stray closer is passed over, and a bracket that's never closed lasts until an outer one closes, or the text ends.
@@ -50,6 +52,7 @@ None.
 - A delimiter after the `...` keeps one space before it, if it had any. A regex that's cut into keeps its closing slash. Angle brackets aren't kept, since they needn't balance.
 - A line that ends in a `//` comment which an escape carries on stays whole, unless it can be cut inside that comment.
 - In YAML, an opener after the `...` keeps the `:` or `,` before it. A long key loses its `:`, unless some row of the excerpt would then be misread. In that excerpt, a line is only cut in a way that leaves the lines under it as text or as code: a key that ends its line keeps its `:`, and another line may stay whole.
+- If a quote in a JSX excerpt would otherwise be misread, its shortened lines keep each tag's `<name` and `>` after the `...`, and the `=` before a value's quote.
 - Lines are shortened in the same way if the text is unbalanced.
 
 ## Other rules for a change

@@ -193,6 +193,7 @@ A syntax of your own only has these if it asks for them, or is a copy of one tha
 | What | Field | Set in |
 |-|-|-|
 | Raw strings with their own delimiter, as in `R"x(` … `)x"` | `raw_prefixes: ["R"]` | `c`, with `L`, `u`, `U` and `u8` too |
+| Attributes whose values go over several lines | `has_long_attributes` | `javascript` |
 | Members that are named like a clause | `has_keyword_members` | `javascript` |
 | Markers in braces | `has_braced_markers` | `javascript` |
 | `http://` and `https://` as ordinary text, outside strings and comments | `has_web_addresses` | `javascript` |
@@ -203,6 +204,8 @@ The package reads delimiters, and doesn't parse. So it doesn't know here-documen
 - A bracket in both branches of C's `#if` is counted twice.
 - A lone bracket in JSX text is counted.
 - In JSX text, any `//` but that of `http://` or `https://` starts a comment, as in `ftp://`. So does a `/*`, even later in an address.
+- A lone quote in JSX text pairs with the next on its line, even one that starts an attribute's value.
+- An attribute's value is a long string wherever its tag is found. A tag lasts from `<name` for as long as what follows could be attributes, and any type arguments have to be on that line. Straight after a word, `)` or `]`, as in `a<b`, it only goes on to the next line if it's had a value on its first. So `a <b` at the end of a line is taken for a tag.
 - A regex after `if (a)` is read as code.
 - In unquoted YAML that's wrapped, a lone quote at the start of a line can start a string.
 - A GNU-style header doesn't bring its indented braces.
@@ -227,7 +230,7 @@ The package reads delimiters, and doesn't parse. So it doesn't know here-documen
 - **Headers.** A statement that's requested or enclosing comes with every statement that it's indented under in the same brackets. Any other header or closing line that was found for it is kept too, and so on for those lines in turn. This goes by indentation and not by meaning: a header lasts until the next statement that's indented no further, even if that's only a label.
 - **Joined lines.** A requested or enclosing line whose break is escaped comes with the text's next line.
 - **No more than that.** A line is only kept as enclosing if a requested line needs it, directly or through others. A line can only need:
-  - the start of a bracket, string or comment around it, or the other end of one that it starts or ends;
+  - the start of a bracket, string, comment or tag around it, or the other end of one that it starts or ends;
   - a line that it's joined to;
   - a header above it, or for a blank line or a comment, the header of the code after it;
   - a line that's level with it, where one of the two looks like a clause, an initializer, a block or a closing line.

@@ -52,6 +52,7 @@ pub const javascript: Syntax = Syntax {
   has_web_addresses: true,
   has_type_parameters: true,
   has_tags: true,
+  has_long_attributes: true,
   clauses: ["else", "catch", "finally"],
   endings: ["</"],
   continuations: ["extends", "implements"],

@@ -47,7 +47,7 @@ pub spec fn have_reasons(needs: Needs, lines: [Line], syntax: Syntax) -> Bool {
 }
 
 pub spec fn has_reason(lines: [Line], at: Int, needed: Int, syntax: Syntax) -> Bool {
-  (0 <= at < lines.size and lines[at].inside == needed)
+  (0 <= at < lines.size and (lines[at].inside == needed or lines[at].tag == needed))
     or are_partners(lines, at, needed)
     or are_partners(lines, needed, at)
     or is_later_part(lines, at, needed, syntax)

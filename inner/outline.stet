@@ -81,6 +81,7 @@ fn Outline.add_line(edit self, index: Size, line: Line, is_joined: Bool, syntax:
   }
 
   if line.finishes is some(opening) { @needs.add_both(index, opening) }
+  if line.tag is some(opening) { @needs.add(index, opening) }
 
   prove have_reasons(@needs, @lines, syntax) and has_no_code(@lines, index, index)
   if not (is_joined or line.starts_in_text or line.starts_with_closer) {

@@ -6,14 +6,15 @@ part of scan
 pub data Context {
   spans: List<Kind> = [],  // Those that are open, with the innermost last.
   raw_closer: Text = "",   // It's empty unless the innermost is a raw string.
+  tags: List<Size> = [],   // How many of the spans are around each tag that's open.
   has_joined_comment: Bool = false,
   scalar_owner: Int? = none,  // In YAML, a line that's indented more than this is text.
 }
 
-// A delimiter of a span or a regex, from one offset to another. An escape that carries a string or
-// a comment on to the next line counts as an opener. A span that's ended by an outer one's closer
-// has an empty one of its own.
-pub data Edge { kind: EdgeKind, start: Size, end: Size }
+// A delimiter of a span, a regex or a tag, from one offset to another. An escape that carries a
+// string or a comment on to the next line counts as an opener. What ends without a closer of its
+// own has an empty one.
+pub data Edge { kind: EdgeKind, start: Size, end: Size, is_of_tag: Bool = false }
 pub type EdgeKind = opener | closer
 
 pub data Reading { line: Line, edges: List<Edge>, after: Context, is_unbalanced: Bool }
@@ -28,6 +29,7 @@ pub fn read_alone(text: Str, before: Context, syntax: Syntax, delimiters: Delimi
     has_joined_comment: before.has_joined_comment,
     raw_closer: before.raw_closer,
     scalars: Scalars.new(before.scalar_owner),
+    tags: Tags.new(before.tags.map(depth => Tag { line: 0, depth })),
     edges: List<Edge>(),
   }
 
@@ -39,10 +41,16 @@ pub fn read_alone(text: Str, before: Context, syntax: Syntax, delimiters: Delimi
   after = Context {
     spans: scanner.spans.map(span => span.kind),
     raw_closer: if scanner.innermost() is some(:raw_string) { scanner.raw_closer } else { "" },
+    tags: scanner.tags.open.map(tag => tag.depth),
     has_joined_comment: scanner.has_joined_comment,
     scalar_owner: scanner.scalars.owner_indent,
   }
 
-  edges = scanner.edges.take() else panic("the scanner was given a list")
+  for tag in scanner.tags.open.filter(each => each.line == scanner.index) {
+    scanner.note_tag_start(tag)
+  }
+
+  var edges = scanner.edges.take() else panic("the scanner was given a list")
+  if edges.any(edge => edge.is_of_tag) { edges.sort_by(edge => edge.start) }
   Reading { line, edges, after, is_unbalanced: scanner.unbalanced is not none }
 }

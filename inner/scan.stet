@@ -2,10 +2,10 @@
 //
 // A *span* is a pair of brackets, a string or a block comment. Lines are counted from 0 here.
 //
-// How a line is read may only depend on lines that are kept with it: those that opened its spans,
-// one that it's joined to, or in YAML one that it's indented under. That's what makes a line mean
-// the same in an excerpt, where the others are gone. Only angle brackets and what's noted of
-// statements depend on more, and they have no say in what's balanced.
+// How a line is read may only depend on lines that are kept with it: those that opened its spans
+// or its tag, one that it's joined to, or in YAML one that it's indented under. That's what makes a
+// line mean the same in an excerpt, where the others are gone. Only angle brackets and what's noted
+// of statements depend on more, and they have no say in what's balanced.
 
 part reread
 
@@ -18,6 +18,7 @@ import ./members { Members }
 import ./regex_literal
 import ./scalars { Scalars }
 import ./syntax { BlockComment, Quote, Syntax, SyntaxError }
+import ./tags { Tag, Tags }
 
 pub const tab_width = 8
 const in_a_word = ascii_set_where(byte => is_word_byte(byte))
@@ -30,7 +31,8 @@ pub data Line {
   lowest_depth: Size,       // How many of those are still open where it ends.
   inside: Size?,            // The line that opened the innermost of them.
   starts_in_text: Bool,     // The innermost is a string or a comment.
-  closes: List<Size> = [],  // The earlier lines whose spans end on this one.
+  closes: List<Size> = [],  // The earlier lines whose spans or tags end on this one.
+  tag: Size?,               // The line that opened the tag whose attributes it starts among.
   finishes: Size? = none,   // The earlier line with the "<" of a header that this one carries on.
   // The earlier line with a ":" that initializers may follow, unless this one has its own.
   colon: Size?,
@@ -103,6 +105,7 @@ type Scanner {
   colons: Colons = Colons.new(),
   members: Members = Members.new(),
   scalars: Scalars = Scalars.new(),
+  tags: Tags = Tags.new(),
 
   // The quotes that were found to have no end on this line. Looking again for each would take
   // quadratic time.
@@ -188,6 +191,7 @@ fn Scanner.read_line(
     lowest_depth: @spans.size,
     inside: @spans.last()?.line,
     starts_in_text: @innermost() is some(:comment(_) | :string(_) | :raw_string),
+    tag: @tags.at(@spans.size)?.line,
     colon: @colons.last(@spans.size),
     may_be_member: syntax.has_keyword_members and @members.may_start(@spans.size),
   }
@@ -223,7 +227,11 @@ fn Scanner.read_line(
     line.last_code = none
   }
 
-  line.ends_in_markup = @angles.end_line(@spans.size)
+  @tags.end_line(@index)
+
+  // A line that ends in an attribute's string is still in that tag.
+  line.ends_in_markup =
+    @angles.end_line(if @innermost() is some(:raw_string) { @spans.size - 1 } else { @spans.size })
   if @is_in_directive { line.last_code = none }
   if not line.runs_on { @is_in_directive = false }
   line
@@ -273,6 +281,13 @@ fn Scanner.read_code(
 ) -> Size {
   if syntax.has_plain_scalars
       and @scalars.skip(line.text, at, not @spans.is_empty(), delimiters) is some(end) {
+    line.last_code = line.text[end - 1]
+    return end
+  }
+
+  if syntax.has_long_attributes
+      and (line.text[at] == '<' or @tags.at(@spans.size) is not none)
+      and @read_in_tag(edit line, at, syntax, delimiters) is some(end) {
     line.last_code = line.text[end - 1]
     return end
   }
@@ -345,6 +360,58 @@ fn Scanner.read_code(
 
   line.last_code = line.text[after - 1]
   after
+}
+
+// Notes whether a tag starts or ends at this offset. If an attribute's string starts there instead,
+// opens it, and returns the offset after its quote.
+fn Scanner.read_in_tag(
+  edit self,
+  edit line: Line,
+  at: Size,
+  syntax: Syntax,
+  delimiters: Delimiters,
+) -> Size? {
+  if at < @tags.resumes_at { return none }
+  if tags.may_have(line.text[at]) {
+    if line.text[at] == '{' and line.last_code == '=' { @tags.note_value() }
+    return none
+  }
+
+  if @tags.at(@spans.size) is not none {
+    match delimiters.find(line.text, at)?.meaning {
+      some(:line_comment | :block_comment(_)) => return none
+      // The dots are those of a line that's been shortened.
+      some(:quote(number))
+        if syntax.quotes[number].reach is :one_line and line.last_code is none | some('=' | '.') =>
+          return @start_value(line.text, at, number, syntax.quotes[number])
+      else => @end_tag(edit line, at)
+    }
+  }
+
+  if line.text[at] == '<' { @tags.start(line.text, at, @index, @spans.size) }
+  none
+}
+
+// An attribute's string is a raw one. But unless it comes straight after "name=", it may be in code
+// that only looks like a tag, so it's left to be an ordinary string if it can be.
+fn Scanner.start_value(edit self, text: Str, at: Size, number: Size, quote: Quote) -> Size? {
+  @tags.note_value()
+  follows_name = text.get(at - 1) == '=' and text.get(at - 2) is some(byte) and is_name_byte(byte)
+  if not follows_name and @starts_string(text, at, number, quote) { return none }
+  @raw_closer = quote.close
+  @open(:raw_string, at, at + quote.open.size)
+  at + quote.open.size
+}
+
+fn Scanner.end_tag(edit self, edit line: Line, at: Size) {
+  tag = @tags.end(@spans.size) else panic("only a tag that's open is ended")
+  if tag.line < @index { line.closes.push(tag.line) } else { @note_tag_start(tag) }
+  closer = if is_at(line.text, at, "/>") { "/>" } else if line.text[at] == '>' { ">" } else { "" }
+  @note_edge(:closer, at, at + closer.size, is_of_tag: true)
+}
+
+fn Scanner.note_tag_start(edit self, tag: Tag) {
+  @note_edge(:opener, tag.start, tag.end, is_of_tag: true)
 }
 
 // No delimiter starts in the middle of a word, so it's read at once.
@@ -548,8 +615,8 @@ fn Scanner.open(edit self, kind: Kind, offset: Size, end: Size) {
   @note_edge(:opener, offset, end)
 }
 
-fn Scanner.note_edge(edit self, kind: EdgeKind, start: Size, end: Size) {
-  if edit @edges is some(edges) { edges.push(Edge { kind, start, end }) }
+fn Scanner.note_edge(edit self, kind: EdgeKind, start: Size, end: Size, is_of_tag: Bool = false) {
+  if edit @edges is some(edges) { edges.push(Edge { kind, start, end, is_of_tag }) }
 }
 
 // Code that's being reviewed may be broken. So a closer that nothing awaits is passed over, and any
@@ -576,6 +643,7 @@ fn Scanner.close_innermost(edit self, edit line: Line) -> Span {
   @angles.end_span(@spans.size + 1)
   @colons.end_statement(@spans.size + 1)
   @members.end_span(@spans.size + 1)
+  _ = @tags.end(@spans.size + 1)
   if span.line < @index {
     line.closes.push(span.line)
     line.lowest_depth = @spans.size

@@ -15,7 +15,7 @@ type Shortener {
   width: Int,
   syntax: read Syntax,
   delimiters: read Delimiters,
-  is_strict: Bool,  // In YAML, a line can't change whether those under it are text.
+  is_strict: Bool,  // A line can't change whether those after it are YAML's text, or in a tag.
 }
 
 // The syntax has to be one that a text has been read with.
@@ -32,9 +32,11 @@ pub fn rows(take whole: List<Row>, width: Int, syntax: Syntax) -> List<Row> {
   scanned = read_afresh(texts, syntax)
 
   // In YAML, a key that loses its ":" is a value, and the lines under it are more of that value.
-  // That only does harm if one of them has a delimiter that matters, so it's tried first.
+  // Likewise a tag may lose an end. That only does harm if a later line has a delimiter that
+  // matters, so it's tried first.
   for is_strict in [false, true] {
-    short = Shortener { width, syntax, delimiters, is_strict }.rows(whole, scanned.lines)
+    short =
+      Shortener { width, syntax, delimiters, is_strict }.rows(whole, scanned.lines) else continue
     if are_alike(read_afresh(texts_of(short), syntax), scanned, syntax) { return short }
   }
 
@@ -73,15 +75,18 @@ fn is_too_wide(row: Row, width: Int) -> Bool {
   row.role is :enclosing | :between and width_of(row.text) > width
 }
 
-// The lines are the rows as they were scanned.
-fn Shortener.rows(self, whole: [Row], lines: [scan.Line]) -> List<Row> {
-  claim are_fitted(result, whole, @width)
+// The lines are the rows as they were scanned. Returns none if a row would be misread, now that a
+// tag has lost an end.
+fn Shortener.rows(self, whole: [Row], lines: [scan.Line]) -> List<Row>? {
+  claim if result is some(short) { are_fitted(short, whole, @width) }
 
   var rows = List<Row>(), spans = List<scan.Kind>(), context = Context {}
+  var whole_tags = OpenTags {}, short_tags = OpenTags {}
   for index, row in whole {
     // A row is given just the spans that it closes and one more, or deep ones would take quadratic
     // time.
     context.spans = spans.split_off(max(lines[index].lowest_depth - 1, 0))
+    context.tags = whole_tags.split_off(spans.size)
     reading = scan.read_alone(row.text, context, @syntax, @delimiters)
     if is_too_wide(row, @width) and @shorten(row.text, context, reading) is some(text) {
       rows.push(Row { ..row, text, is_shortened: true })
@@ -89,6 +94,18 @@ fn Shortener.rows(self, whole: [Row], lines: [scan.Line]) -> List<Row> {
       rows.push(row)
     }
 
+    var tags = short_tags.split_off(spans.size)
+    has_tags = @syntax.has_long_attributes and (not tags.is_empty() or row.text.has('<'))
+    if tags == context.tags and not (has_tags and rows[index].is_shortened) {
+      tags = reading.after.tags
+    } else {
+      now = scan.read_alone(rows[index].text, Context { ..context, tags }, @syntax, @delimiters)
+      if not @is_like(now, reading) { return none }
+      tags = now.after.tags
+    }
+
+    short_tags.extend(tags, spans.size)
+    whole_tags.extend(reading.after.tags, spans.size)
     context = reading.after
     spans.extend(context.spans)
   }
@@ -96,17 +113,45 @@ fn Shortener.rows(self, whole: [Row], lines: [scan.Line]) -> List<Row> {
   rows
 }
 
+// How many spans are around each tag that's open. A row only gets those inside its own spans, and
+// counts from there.
+type OpenTags { depths: List<Size> = [] }
+
+fn OpenTags.split_off(edit self, outer: Size) -> List<Size> {
+  @depths.split_off(@depths.partition_point(depth => depth < outer))
+    .map(depth => Size(depth - outer))
+}
+
+fn OpenTags.extend(edit self, depths: [Size], outer: Size) {
+  for depth in depths { @depths.push(depth + outer) }
+}
+
 // Keeps as much of a line's start as it can. Returns none if the line can't be made to fit.
 fn Shortener.shorten(self, text: Str, context: Context, whole: Reading) -> Text? {
   claim if result is some(short) { columns_of(short) <= @width and keeps_start(short, text) }
 
+  if not @is_strict and @cut(text, context, whole, keeps_tags: false) is some(short) {
+    return short
+  }
+
+  // A line that ends in an attribute's string may only be read that way if it keeps its tag.
+  ends_in_value = @syntax.has_long_attributes and whole.after.spans.last() is some(:raw_string)
+  if @is_strict or ends_in_value { @cut(text, context, whole, keeps_tags: true) } else { none }
+}
+
+fn Shortener.cut(self, text: Str, context: Context, whole: Reading, keeps_tags: Bool) -> Text? {
+  claim if result is some(short) { columns_of(short) <= @width and keeps_start(short, text) }
+
   columns = columns_in(text)
   margin = text.size - text.trim_start().size
-  var edges = copy whole.edges, tail = Tail {}
-  if @is_strict and final_colon(whole.line) is some(edge) { edges.push(edge) }
+  var edges = whole.edges.filter(edge => keeps_tags or not edge.is_of_tag), tail = Tail {}
+  if @is_strict and @syntax.has_plain_scalars and final_colon(whole.line) is some(edge) {
+    edges.push(edge)
+  }
+
   for end in reverse margin + 1..text.size {
     while edges.last() is some(edge) and edge.start >= end {
-      tail.add(edge.kind, @piece_of(text, edge))
+      tail.add(edge.kind, @piece_of(text, edge, keeps_tags))
       _ = edges.pop()
     }
 
@@ -139,14 +184,19 @@ fn Tail.add(edit self, kind: EdgeKind, take piece: Text) {
 fn Tail.text(self) -> Text { @pieces.reversed().map(((_, piece)) => piece).join("") }
 
 // A delimiter keeps a space before it, which a word such as "end" needs. In YAML an opener also
-// keeps its ":" or ",", since it only counts where a value starts.
-fn Shortener.piece_of(self, text: Str, edge: Edge) -> Text {
+// keeps its ":" or ",", since it only counts where a value starts. So does a quote its "=", in a
+// tag.
+fn Shortener.piece_of(self, text: Str, edge: Edge, keeps_tags: Bool) -> Text {
   delimiter = text[edge.start..edge.end]
   if delimiter.is_empty() { return "" }
 
   before = text[..edge.start].trim_end()
-  has_sign =
-    @syntax.has_plain_scalars and edge.kind is :opener and before.bytes.last() is some(':' | ',')
+  has_sign = edge.kind is :opener and match before.bytes.last() {
+    some(':' | ',') => @syntax.has_plain_scalars
+    some('=') => keeps_tags and @syntax.has_long_attributes and delimiter is "\"" | "'"
+    else => false
+  }
+
   sign = if has_sign { before.last_bytes(1) } else { "" }
   space = if before.size < edge.start { " " } else { "" }
   "{sign}{space}{delimiter}"
@@ -164,11 +214,14 @@ fn final_colon(line: scan.Line) -> Edge? {
 
 fn Shortener.reads_like(self, text: Str, context: Context, whole: Reading) -> Bool {
   short = scan.read_alone(text, context, @syntax, @delimiters)
-  owner = if @is_strict { short.after.scalar_owner } else { whole.after.scalar_owner }
-  Context { ..short.after, scalar_owner: owner } == whole.after
+  @is_like(short, whole) and not has_marker(short.line, @syntax)
+}
+
+fn Shortener.is_like(self, short: Reading, whole: Reading) -> Bool {
+  lax = Context { ..short.after, scalar_owner: whole.after.scalar_owner, tags: whole.after.tags }
+  (if @is_strict { short.after } else { lax }) == whole.after
     and short.line.lowest_depth == whole.line.lowest_depth
     and (whole.is_unbalanced or not short.is_unbalanced)
-    and not has_marker(short.line, @syntax)
 }
 
 fn width_of(text: [u8]) -> Int {

@@ -29,6 +29,10 @@ pub data Syntax {
   has_type_parameters: Bool = false,
   has_tags: Bool = false,
 
+  // Whether the value of a tag's attribute may go over several lines and has no escapes, as in JSX.
+  // That's for the quotes that otherwise reach for one line.
+  has_long_attributes: Bool = false,
+
   // In code, this makes the next character an ordinary one, or joins the next line to its own.
   escape: Text? = none,
 

@@ -3,7 +3,7 @@
 import excerpts { Source, cut }
 import random
 import ../languages { javascript }
-import ./helpers { expect_rows, width_of }
+import ./helpers { expect_rows, rows_for, width_of }
 
 test "an excerpt has both ends of an attribute's string, and plain dots for a gap in it" {
   text = `
@@ -70,7 +70,7 @@ const places = `
   return isOpen && <a.B%
   render(<my-tag%)
   <ul>¶Say "one¶two" or 'three¶<b%¶"four¶n="five¶</ul>
-  <p className="a long list of names">¶"Quoted¶text" <b%</p>
+  <p className="a long list of names">¶"Quoted¶text"¶<b%</p>
   <p>See<a b="c"%</p>
   <Select<A, B[]>%
   <A icon={<b%} />
@@ -184,4 +184,29 @@ test "a quote outside a tag is read as it always was" {
 
   code = each(`c="d`, "c='d", `"d`, `c="d\"("`)
   expect Source.new("{before}{code}{after}\ne()", javascript).unbalanced_line is none
+}
+
+test "a shortened line keeps a tag's ends only if a quote would be misread without them" {
+  text = "const icon = isOpen && <path\n  className=\"a\n  b\"\n  fill=\"red\" />"
+  expect cut(text, javascript, [:lines(3, 3)], width: 18).text()
+    == "const ico... <path\n  className=\"a\n  b\"\n  fill=\"red\" />\n"
+  expect cut(text, javascript, [:lines(3, 3)], width: 12).rows[1].text == `  class...="`
+  expect cut(text.replace("a\n", "a"), javascript, [:lines(2, 2)], width: 18).rows[0].text
+    == "const icon = is..."
+}
+
+test "an attribute after a long one is no header for the braces after it" {
+  expect_rows(5, "<a b=\"c\n  d\"\n  e\n  f\n  \{...g\}\n/>", javascript, "1, 2, (3-4), 5, 6")
+}
+
+test "a syntax of the caller's only has long attributes if it says so" {
+  plain = excerpts.Syntax { quotes: javascript.quotes[..2], has_tags: true }
+  text = "<a b=\"c\nd\ne\nf\">"
+  expect_rows(1, text, excerpts.Syntax { ..plain, has_long_attributes: true }, "1, (2-3), 4")
+  expect rows_for(2, text, plain) == "1, 2, (3-4)"
+}
+
+test "a tag isn't cut off if its value would then read as a comment that's just as long" {
+  text = "const icon = isOpen && <a\n  b='/*\n  c\n  */' />"
+  expect cut(text, javascript, [:lines(3, 3)], width: 18).rows[0].text == "const icon =... <a"
 }

@@ -26,7 +26,11 @@ type Reader {
   flaws: List<Int> = [],
   scalar_column: Int? = none,  // In YAML, lines that start past it are more of the last scalar.
 
+  tags: Map<Size, Bool> = Map(),  // By how much is open around each, whether it outlasts its line.
+
   // The rest are about the line that's being read.
+  last_code: u8? = none,
+  after_arguments: Int = 0,
   number: Int = 0,
   comments: List<Comment> = [],
   comment_start: Int? = none,
@@ -79,6 +83,7 @@ fn Reader.read_line(edit self, number: Int, whole: Str) -> Line {
     open,
     flaws: @flaws,
     scalar_column: @scalar_column,
+    tags: @tags,
     number,
     starts_outside: open.is_empty(),
   }
@@ -90,9 +95,14 @@ fn Reader.read_line(edit self, number: Int, whole: Str) -> Line {
       some(:comment(comment)) => @read_comment(text, at, comment)
       some(:string(quote)) => @read_string(text, at, quote)
       _ if @syntax.has_plain_scalars => @read_yaml(text, at)
+      _ if @syntax.has_long_attributes => @read_jsx(text, at)
       else => @read_code(text, at)
     }
+
+    @tags.retain((depth, _) => depth <= @open.size)
   }
+
+  @tags.retain((_, lasts) => lasts)
 
   if @innermost() is some(:string(quote)) and quote.reach != :many_lines and not @runs_on {
     @abandon_innermost()
@@ -162,6 +172,62 @@ fn Reader.read_code(edit self, text: Str, at: Int) -> Int {
 
   after
 }
+
+fn Reader.read_jsx(edit self, text: Str, at: Int) -> Int {
+  (byte, depth) = (text[at], @open.size)
+  if byte.is_space() or has(text, at, "//") or has(text, at, "/*") { return @read_code(text, at) }
+
+  last_code = @last_code
+  if at >= @after_arguments and @tags.has(depth) {
+    is_value = `"'`.has(byte) and last_code is none | some('=' | '.')
+    if is_value or (byte == '{' and last_code == '=') { @tags[depth] = true }
+    if is_value and @is_raw_value(text, at) {
+      quote = text[at..at + 1]
+      raw = Quote { open: quote, close: quote, escape: none, reach: :many_lines }
+      @open.push(Open { kind: :string(raw), line: @number })
+      @last_code = byte
+      return at + 1
+    }
+
+    if not (is_value or is_in_name(byte) or "=\{".has(byte)) { _ = @tags.swap_remove(depth) }
+  }
+
+  if at >= @after_arguments and byte == '<' { @start_tag(text, at) }
+  end = @read_code(text, at)
+  @last_code = text[min(end, text.size) - 1]
+  end
+}
+
+fn is_in_name(byte: u8) -> Bool { is_word(byte) or byte > 127 or "$-:.".has(byte) }
+
+fn Reader.is_raw_value(edit self, text: Str, at: Int) -> Bool {
+  name = text[..at].strip_suffix("=") else ""
+  is_letter_at(name, name.size - 1)
+    or name.ends_with("$")
+    or not @starts_string(text, at + 1, Quote { open: text[at..at + 1], close: text[at..at + 1] })
+}
+
+fn Reader.start_tag(edit self, text: Str, at: Int) {
+  name = text.bytes[at + 1..].split_where(byte => not is_in_name(byte)).first() else []
+  if name.first() is none | some('0'..='9' | '-' | ':' | '.') { return }
+
+  start = at + 1 + name.size
+  if text.get(start) == '<' {
+    @after_arguments = start + 1
+    while not is_paired(text.bytes[start..@after_arguments].utf8_lossy()) {
+      if text.get(@after_arguments) is none | some('/') {
+        @after_arguments = text.size
+        return
+      }
+
+      @after_arguments += 1
+    }
+  }
+
+  @tags[@open.size] = at == 0 or not (is_word(text[at - 1]) or ")]<".has(text[at - 1]))
+}
+
+fn is_paired(text: Str) -> Bool { text.count("<") == text.count(">") - text.count("=>") }
 
 // If a raw string starts here, returns a quote for just that string.
 fn raw_quote(text: Str, at: Int, prefix: Str) -> Quote? {

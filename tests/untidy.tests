@@ -53,6 +53,16 @@ const pairs: List<(Text, Text)> = [
   ("[", "]"),
 ]
 
+const in_tags: List<(Text, Text)> = [
+  (" <a\n", "\n>"),
+  (" <a<a> ", "/>"),
+  (` <a a="`, `"`),
+  ("a<a\na='", "'"),
+  ("\n a=\"", "\"\n"),
+  ("\na = '", "'\n"),
+  (`a={`, `}`),
+]
+
 const scraps: List<Text> = [
   "\n",
   "\n",
@@ -123,6 +133,7 @@ fn pairs_for(syntax: Syntax) -> List<(Text, Text)> {
     + syntax.quotes.first_items(6).map(quote => (quote.open, quote.close))
     + syntax.raw_prefixes.map(prefix => (" {prefix}\"{prefix}(", "){prefix}\""))
     + syntax.quotes.filter_map(quote => quote.interpolation).map(pair => (pair.open, pair.close))
+    + if syntax.has_long_attributes { in_tags } else { [] }
 }
 
 fn comment(edit rng: random.Rng, syntax: Syntax) -> Text {
@@ -265,8 +276,8 @@ fn revise(edit lines: List<Text>, syntax: Syntax, edit rng: random.Rng) {
   } else {
     choices = pairs_for(syntax)
     (open, close) = choices[rng.below(choices.size)]
-    lines.insert(end, close)
-    lines.insert(first, open)
+    lines.insert(end, close.replace("\n", " "))
+    lines.insert(first, open.replace("\n", " "))
   }
 }
 
