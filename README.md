@@ -162,12 +162,16 @@ A header's first and last lines are kept, with its closing line, whenever one of
 | As a tag, from `<Dialog` to `>` or `/>` | `has_tags`, and `endings: ["</"]` for its closing line | `javascript` |
 | With its `{` on a later line | `block_opener` | `c`, `go`, `javascript`, `rust` |
 | With a word such as `where`, `extends` or `:` level with it | `continuations` | `c`, `javascript`, `rust` |
+| With a chained call that starts with `.` or `?.` level with it | `has_chained_calls` | `javascript`, `rust` |
+| With an arm's pattern that goes on with a `\|` level with it | `has_match_arms` | `rust` |
+| With qualifiers that start with a `const` level with it | `has_qualifiers` | `c` |
 | With initializers or base classes that start with a `,` level with it | `has_initializers` | `c` |
 
 The text can't always settle whether a line goes on with a header, so these rules do:
 - **A `{` that starts a line belongs to the statement that's level with it, unless that one has ended.** A statement ends at `;`, and at `,` or `}` too unless it's a header with more lines, such as bounds or initializers. So without semicolons, a block that stands alone brings the statement before it, as does a `{…}` after a `:` that ends a line. And a one-line header that ends in `}` isn't found. A `{` always stands alone if the syntax `ends_at_line_breaks`, as Go's does, among a tag's attributes or children, and after one of the syntax's `operators`, such as the `|` of JavaScript's `||`.
 - **A `{` at the end of an indented line belongs to the statement that's level with its `}`.** If the `{` is alone and indented, as in the GNU style, its body brings the header, but the header doesn't bring it.
 - **A `,` that starts a line carries on the header that's level with it, if that has had a `:`.** All such lines are kept together. The `:` of `::` or `a ? b : c` doesn't count. The line is still an item of a list if it has a `:` of its own, as a bit field does, or if that header comes straight after a `(`, `[`, `<` or `,`.
+- **A level call, `|` or `const` counts as indented under the statement before it.** That's not so for `..`, or for a `.` in JSX text. A `|` has to be in the braces of a `match`, after the start of an arm and before its `=>`. A `const` has to follow a `)`, and have only qualifiers or macros in capitals after it, up to a `{` or the end of its line. The next line of code then has to start with `{` or a word such as `noexcept`.
 - **A `>` that starts a line or ends a tag closes the last open `<` in the same brackets.** A `<` with a space on each side is a comparison unless a comment follows it, and one that's still open at a `;` is forgotten. So `a<b` is taken for a bracket if a later line of its statement starts with `>`. Angle brackets never make a text unbalanced.
 
 ## Lines that only look like a header's
@@ -233,7 +237,7 @@ The package reads delimiters, and doesn't parse. So it doesn't know here-documen
   - the start of a bracket, string, comment or tag around it, or the other end of one that it starts or ends;
   - a line that it's joined to;
   - a header above it, or for a blank line or a comment, the header of the code after it;
-  - a line that's level with it, where one of the two looks like a clause, an initializer, a block or a closing line.
+  - a line that's level with it, where one of the two looks like a clause, an initializer, a block or a closing line, or starts with `.`, `?.`, `|` or `const`.
 - **Gaps.** Every line that's more than markers is shown or lies in an ellipsis's range. A gap of one line is an ellipsis exactly when that line is hidden. After its margin, an ellipsis is `...` inside a string or a comment. Elsewhere it's the syntax's own, which balances by itself.
 
 ### A cut with a width

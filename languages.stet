@@ -29,6 +29,7 @@ pub const c: Syntax = Syntax {
   clauses: ["else", "catch"],
   continuations: [":", "->", "noexcept", "requires"],
   has_initializers: true,
+  has_qualifiers: true,
   block_opener: `{`,
   directive: "#",
 }
@@ -57,6 +58,7 @@ pub const javascript: Syntax = Syntax {
   endings: ["</"],
   continuations: ["extends", "implements"],
   has_keyword_members: true,
+  has_chained_calls: true,
   block_opener: `{`,
   operators: "|&?",
   has_braced_markers: true,
@@ -86,6 +88,8 @@ pub const rust: Syntax = Syntax {
   has_type_parameters: true,
   clauses: ["else"],
   continuations: ["->", "where"],
+  has_chained_calls: true,
+  has_match_arms: true,
   block_opener: `{`,
 }
 

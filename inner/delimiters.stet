@@ -135,6 +135,18 @@ pub fn last_name(code: [u8]) -> [u8] {
   code[(code.find_last_where(byte => not is_name_byte(byte)) else -1) + 1..]
 }
 
+// Returns what follows the parentheses that the code starts with, if they close.
+pub fn after_parentheses(code: [u8]) -> [u8]? {
+  var depth = 0
+  for at, byte in code {
+    if byte == '(' { depth += 1 }
+    if byte == ')' { depth -= 1 }
+    if depth == 0 { return code[at + 1..] }
+  }
+
+  none
+}
+
 // The delimiter is at this offset, and neither of its ends is in the middle of a word.
 pub spec fn stands_at(line: [u8], at: Int, delimiter: [u8]) -> Bool {
   end = at + delimiter.size

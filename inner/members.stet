@@ -3,7 +3,7 @@
 //
 // `before` is always the code before a token, on its own line or else on the last that had any.
 
-import ./delimiters { is_name_byte, last_name }
+import ./delimiters { after_parentheses, is_name_byte, last_name }
 
 // A "{" after one of these starts a value or a type.
 const signs = ascii_set("=([,?|&<.")
@@ -89,20 +89,8 @@ pub fn is_name(rest: [u8], may_start: Bool) -> Bool {
   next = rest.trim_start()
   match next.first() {
     some(':' | '?' | '=' | ',') => true
-    some('(') => may_start or has_result_type(next)
+    some('(') => may_start or after_parentheses(next)?.first() == ':'
     none | some(';' | '}' | '<' | '/') => may_start
     else => false
   }
-}
-
-// Says whether a colon follows the parentheses that the code starts with.
-fn has_result_type(code: [u8]) -> Bool {
-  var depth = 0
-  for at, byte in code {
-    if byte == '(' { depth += 1 }
-    if byte == ')' { depth -= 1 }
-    if depth == 0 { return code.get(at + 1) == ':' }
-  }
-
-  false
 }

@@ -1,10 +1,12 @@
 // Works out which lines enclose each line, by brackets and by indentation.
 
+import ./delimiters { is_name_byte }
 import ./headers {
   are_level, belongs_to, has_no_code, have_reasons, is_statement, lasts_until, leads_to_headers,
 }
 import ./members
 import ./needs { Needs }
+import ./qualifiers
 import ./scan { Line }
 import ./syntax { Syntax }
 
@@ -16,6 +18,8 @@ type Header {
   indent: Int,
   first_clause: Size,  // The line of the "if" for an "else", and otherwise its own.
   first_line: Size,    // The line of the "fn" for a "where", and otherwise its own.
+  head: Size,          // The line of the "fetch" for a level ".then", and otherwise its own.
+  is_call: Bool,       // It's in a chain that started at a lesser indentation.
   is_item: Bool,       // It's in a list, so a comma ends it.
   is_markup: Bool,     // It's a tag, an attribute or a tag's child, so no block is its body.
   has_continuation_word: Bool,
@@ -23,6 +27,9 @@ type Header {
 }
 
 fn Header.is_continuation(self) -> Bool { @first_line != @line }
+
+// A part stands in for its head, and is treated as a line that's indented under it.
+fn Header.is_part(self) -> Bool { @head != @line }
 
 // If "extends" is indented under a header, the "implements" below it is part of that header too.
 fn Header.is_indented_part(self) -> Bool { @has_continuation_word and not @is_continuation() }
@@ -58,13 +65,21 @@ pub fn needs_of(lines: [Line], syntax: Syntax) -> Needs {
       outline.end_block(index, line, opening)
     }
 
-    outline.add_line(index, line, is_joined, syntax)
+    is_qualifier = syntax.has_qualifiers and qualifiers.precede_body(lines, index, syntax)
+    outline.add_line(index, line, is_joined, is_qualifier, syntax)
   }
 
   outline.needs
 }
 
-fn Outline.add_line(edit self, index: Size, line: Line, is_joined: Bool, syntax: Syntax) {
+fn Outline.add_line(
+  edit self,
+  index: Size,
+  line: Line,
+  is_joined: Bool,
+  is_qualifier: Bool,
+  syntax: Syntax,
+) {
   proved require index < @lines.size and identical(line, @lines[index])
   proved require is_joined == (index > 0 and @lines[index - 1].runs_on)
   proved require @has_reached(index, syntax)
@@ -85,7 +100,11 @@ fn Outline.add_line(edit self, index: Size, line: Line, is_joined: Bool, syntax:
 
   prove have_reasons(@needs, @lines, syntax) and has_no_code(@lines, index, index)
   if not (is_joined or line.starts_in_text or line.starts_with_closer) {
-    if line.has_code() { @add_statement(index, line, syntax) } else { @add_aside(index, line) }
+    if line.has_code() {
+      @add_statement(index, line, is_qualifier, syntax)
+    } else {
+      @add_aside(index, line)
+    }
   }
 
   if line.has_code() {
@@ -98,7 +117,7 @@ fn Outline.add_line(edit self, index: Size, line: Line, is_joined: Bool, syntax:
   prove are_headers_at(@headers, @lines, index + 1)
 }
 
-fn Outline.add_statement(edit self, index: Size, line: Line, syntax: Syntax) {
+fn Outline.add_statement(edit self, index: Size, line: Line, is_qualifier: Bool, syntax: Syntax) {
   proved require is_statement(@lines, index) and identical(line, @lines[index])
   proved require @has_reached(index, syntax)
   claim have_reasons(@needs, @lines, syntax) and @needs.has_all(old @needs)
@@ -114,13 +133,19 @@ fn Outline.add_statement(edit self, index: Size, line: Line, syntax: Syntax) {
     indent: line.indent,
     first_clause: index,
     first_line: index,
+    head: index,
+    is_call: @is_call(line),
     is_item: @last_code is some('(' | '[' | '<' | ','),
     is_markup: @is_markup(line),
     has_continuation_word: starts_with_keyword(line, syntax.continuations, syntax),
   }
 
-  if @sibling_of(line) is some(sibling) and @link(line, sibling, syntax) is some(link) {
-    header = sibling.line
+  if @sibling_of(line) is some(sibling) and @is_part_of(line, sibling, is_qualifier, syntax) {
+    header = sibling.head
+    statement = Header { ..sibling, line: index }
+  } else if @sibling_of(line) is some(sibling) and @link(line, sibling, syntax) is some(link) {
+    header = sibling.head
+    statement.is_call = sibling.is_call
     statement.first_clause = sibling.first_clause
     statement.is_item = sibling.is_item
     match link {
@@ -152,6 +177,33 @@ fn Outline.is_markup(self, line: Line) -> Bool {
   is_tag or (@sibling_of(line)?.is_markup else @is_after_markup)
 }
 
+fn Outline.is_part_of(
+  self,
+  line: Line,
+  sibling: Header,
+  is_qualifier: Bool,
+  syntax: Syntax,
+) -> Bool {
+  if is_qualifier { return @last_code == ')' }
+  if line.starts_with("|") {
+    // If the pattern started at a lesser indentation, the line is under that already.
+    return line.pattern_after is some(end) and (@header_of(line) else end) <= end < sibling.head
+  }
+
+  syntax.has_chained_calls and @is_call(line) and not (sibling.is_call or sibling.is_markup)
+}
+
+// Two dots start a spread or a range. A digit is a tuple's field if a value comes before it.
+fn Outline.is_call(self, line: Line) -> Bool {
+  code = line.text.bytes[line.start..]
+  rest = code.strip_prefix(".") else code.strip_prefix("?.") else return false
+  match rest.first() {
+    some('.') => false
+    some('0'..='9') => @last_code is some(byte) and (is_name_byte(byte) or byte is ')' | ']' | '?')
+    else => true
+  }
+}
+
 fn Outline.link(self, line: Line, sibling: Header, syntax: Syntax) -> Link? {
   if starts_with_any(line, syntax.endings) { return :ending }
   if starts_with_keyword(line, syntax.clauses, syntax) { return :clause }
@@ -160,7 +212,7 @@ fn Outline.link(self, line: Line, sibling: Header, syntax: Syntax) -> Link? {
   }
 
   if is_initializer_of(line, sibling) { return :initializer }
-  if line.finishes is some(opening) and sibling.line <= opening { return :angle }
+  if line.finishes is some(opening) and sibling.head <= opening { return :angle }
   if line.starts_with(syntax.block_opener) and @awaits_block(sibling, syntax) { return :block }
   none
 }
@@ -181,7 +233,7 @@ fn is_initializer_of(line: Line, sibling: Header) -> Bool {
 // may end in the same way, as Rust's bounds and C++'s initializers do.
 fn Outline.awaits_block(self, sibling: Header, syntax: Syntax) -> Bool {
   if sibling.is_markup or syntax.ends_at_line_breaks { return false }
-  has_indented_lines = @headers.last()?.line != sibling.line
+  has_indented_lines = @headers.last()?.line != sibling.head
   match @last_code {
     some(';') => false
     some(',') => sibling.is_continuation() or (has_indented_lines and not sibling.is_item)
@@ -211,7 +263,8 @@ fn Outline.end_block(edit self, index: Size, line: Line, opening: Line) {
 
   outside = Line { ..line, depth: line.depth - 1 }
   header = @sibling_of(outside) else return
-  if opening.indent > line.indent or header.is_continuation() {
+  is_in_part = header.is_part() and line.inside == header.line
+  if opening.indent > line.indent or header.is_continuation() or is_in_part {
     @needs.add(header.first_line, index)
     if not is_braced_initializer(opening) { @headers[@count_above(outside)].has_ended = true }
   }

@@ -11,6 +11,7 @@ part reread
 
 import ./angles { Angle, Angles }
 import ./apostrophes
+import ./arms { Arms }
 import ./colons { Colons }
 import ./delimiters { Delimiters, is_at, is_name_byte, is_word_byte }
 import ./markers
@@ -36,6 +37,7 @@ pub data Line {
   finishes: Size? = none,   // The earlier line with the "<" of a header that this one carries on.
   // The earlier line with a ":" that initializers may follow, unless this one has its own.
   colon: Size?,
+  pattern_after: Size?,  // If it starts in an arm's pattern, a line that the pattern starts after.
   comments: List<Comment> = [],
   may_be_member: Bool,  // It starts in a class, an object or a list, and not among statements.
   starts_with_closer: Bool = false,
@@ -102,6 +104,7 @@ type Scanner {
   has_joined_comment: Bool = false,  // The last line ended in a line comment that runs on.
   raw_closer: Text = "",             // What ends the latest raw string. They can't nest.
   angles: Angles = Angles.new(),
+  arms: Arms = Arms.new(),
   colons: Colons = Colons.new(),
   members: Members = Members.new(),
   scalars: Scalars = Scalars.new(),
@@ -193,6 +196,7 @@ fn Scanner.read_line(
     starts_in_text: @innermost() is some(:comment(_) | :string(_) | :raw_string),
     tag: @tags.at(@spans.size)?.line,
     colon: @colons.last(@spans.size),
+    pattern_after: @arms.pattern_after(@spans.size),
     may_be_member: syntax.has_keyword_members and @members.may_start(@spans.size),
   }
 
@@ -303,6 +307,7 @@ fn Scanner.read_code(
     @note_members(line, at, above)
   }
 
+  if syntax.has_match_arms { @arms.note(line.text, at, @index, @spans.size) }
   delimiter = delimiters.find(line.text, at) else {
     if is_word_byte(line.text[at]) { return @read_word(edit line, at, above, syntax) }
     if not line.text[at].is_space() { line.last_code = line.text[at] }
@@ -355,6 +360,7 @@ fn Scanner.read_code(
     :closes_bracket(closer) => {
       if not line.has_code() { line.starts_with_closer = @awaited[closer] > 0 }
       @close_bracket(edit line, closer, at, after)
+      if line.text[at] == '}' { @arms.note_closed_brace(@index, @spans.size) }
     }
   }
 
@@ -422,6 +428,10 @@ fn Scanner.read_word(edit self, edit line: Line, at: Size, above: [u8], syntax: 
       and (word == "class" or word == "interface" or word == "enum")
       and is_keyword(line.text, at, end) {
     @members.note_header(code_before(line, at, above), line.text.bytes[end..], @spans.size)
+  }
+
+  if syntax.has_match_arms and word == "match" and is_keyword(line.text, at, end) {
+    @arms.note_match(@spans.size)
   }
 
   line.last_code = line.text[end - 1]
@@ -641,6 +651,7 @@ fn Scanner.close_innermost(edit self, edit line: Line) -> Span {
   span = @spans.pop() else panic("only a span that's open is closed")
   if span.kind is :bracket(closer) { @awaited[closer] -= 1 }
   @angles.end_span(@spans.size + 1)
+  @arms.end_span(@spans.size + 1)
   @colons.end_statement(@spans.size + 1)
   @members.end_span(@spans.size + 1)
   _ = @tags.end(@spans.size + 1)

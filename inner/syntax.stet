@@ -56,6 +56,13 @@ pub data Syntax {
   // Whether a "," carries on a header too, once that has had a ":", as a C++ constructor's does.
   has_initializers: Bool = false,
 
+  // Whether these lines count as indented under a statement that they're level with: a call that
+  // starts with "." or "?.", a line of a Rust arm's pattern that starts with "|", and a line of a
+  // C++ function's qualifiers that starts with "const".
+  has_chained_calls: Bool = false,
+  has_match_arms: Bool = false,
+  has_qualifiers: Bool = false,
+
   // The bracket that opens a header's body. It may be on the line after its header, as "{" is in
   // some styles of C, unless a line break would end the statement there, as it does in Go.
   block_opener: Text? = none,

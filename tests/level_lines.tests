@@ -161,7 +161,8 @@ test "a line that only looks like one doesn't bring the line before it" {
   expect rows_for(4, "{first}\n\n  {before}\n  {line}", syntax).starts_with("1, (2-3), 4")
 }
 
-test "the calls of a chain that's indented don't bring each other" {
+test "the lines of a chain or a pattern that's indented don't bring each other" {
+  expect rows_for(5, "match a \{\nA\n  | B\n  | C\n  | D => b\n\}", rust) == "1, 2, (3-4), 5, 6"
   expect rows_for(4, "a\n  .b()\n  .c()\n  .d()", each(javascript, rust)) == "1, (2-3), 4"
   expect rows_for(3, "a\nb\n.c()", Syntax {}) == "(1-2), 3"
 }
