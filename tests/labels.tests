@@ -1,7 +1,9 @@
 // A label of Go or C encloses nothing and ends no block.
 
-import ../languages { c, go }
-import ./helpers { expect_rows }
+import excerpts { Source, Syntax }
+import random
+import ../languages { c, go, javascript }
+import ./helpers { expect_rows, rows_for }
 
 test "a line after a label is still in its case" {
   text = "switch n \{\ncase 1:\n\ta()\n\tb()\nretry:\n\tc()\n\td()\n\te()\ncase 2:\n\tf()\n\}"
@@ -25,4 +27,94 @@ test "a label at the margin doesn't enclose a later case" {
     `
 
   expect_rows(9, text, c, "1, 2, (3-7), 8, 9, 10, 11")
+}
+
+// Each line that starts with a "»" is a statement that a label could go before.
+const in_c = `
+  void f()
+  {
+  »  switch (a) {
+  »  case 1:
+  »    b();
+  »    if (c)
+  »      for (;;)
+  »        d(e,
+            f);
+      else
+  »      g();
+  »    BEGIN
+  »    {
+  »      h();
+      }
+  »  default:
+  »    i++;
+  »    break;
+    }
+  }
+  `
+
+const in_go = `
+  func f() {
+  »  switch a {
+    case 1,
+      b:
+  »    c++
+  »    d = E{
+        f,
+      }
+  »    for g() {
+  »      h("i")
+  »      j = k[0]
+      }
+  »    l--
+    default:
+  »    var m N
+  »    o()
+    }
+  }
+  `
+
+fn kept_for(line: Int, source: Source) -> List<Int> {
+  rows = source.cut([:lines(line, line)]).rows
+  rows.filter(row => row.role is :requested | :enclosing).map(row => row.first_line)
+}
+
+// With blank lines in their place, the labels' lines belong to the block after them too.
+test "labels change what no line brings, wherever they are and however they're indented" (
+  seed: u32,
+) {
+  var rng = random.new(seed), labeled = "", blank = ""
+  (syntax, code) = each((c, in_c), (go, in_go))
+  for line in code.lines() {
+    while line.starts_with("»") and rng.below(3) == 0 {
+      name = ["again:", "é1 :", "cases: // Why.", "/* Why. */ default_: /* Why. */", "end: ;"]
+      labeled.add(" ".repeat(rng.below(12)) + name[rng.below(name.size)] + "\n")
+      blank.add("\n")
+    }
+
+    labeled.add(line.trim_prefix("»") + "\n")
+    blank.add(line.trim_prefix("»") + "\n")
+  }
+
+  (source, expected) = (Source.new(labeled, syntax), Source.new(blank, syntax))
+  for line in 1..=source.line_count() { expect kept_for(line, source) == kept_for(line, expected) }
+}
+
+test "a word and a colon that aren't a label are still a header" {
+  (syntax, before, line) = each(
+    (c, "a();", each("default:", "public:", "protected :", "private: // Why.", "signals:")),
+    (c, each("a = b ?", "a = b ? c +", "a = b ? c::", "case", "class", "for (auto"), "d :"),
+    (c, "A::A()", "noexcept :"),
+    (c, "a();", each("b: c();", "b: case 1:", "b::")),
+    (go, "a()", "default:"),
+    (go, each("case a,", "case", "case a ==", `a = B{`, `a = []B{c: 1,`, "a = b["), "d:"),
+    (javascript, "a();", "b:"),
+    (Syntax {}, "a", "b:"),
+  )
+
+  expect kept_for(5, Source.new("{before}\n{line}\n\n\n  e", syntax)).has(2)
+}
+
+test "a label with no statement after it is only in its brackets" {
+  expect rows_for(4, "switch a \{\ncase 1:\n\tb()\ndone:\n\}", go) == "1, (2-3), 4, 5"
 }
