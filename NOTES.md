@@ -5,7 +5,7 @@ None.
 
 ## Rules that must always hold
 1. Every line that I ask for appears once, in order, with its own text and its original number. Only markers are taken out.
-2. I can see where a line lives: the first line of each header that encloses it is shown, wrapped or not, and so is that header's closing line.
+2. I can see where a line lives: the first line of each header that encloses it is shown, wrapped or not, and so is that header's closing line. A label is never such a header.
 3. If my text has balanced brackets, so does the excerpt, and it never starts or ends inside a string or a comment. That goes for any width. It goes for a raw string and a JSX attribute's string too, and nothing in one is taken for a marker, a comment or a bracket.
 4. Nothing is left out silently. Each gap has one ellipsis, but a gap of a single line is shown, unless it's marked hidden. It's shown in full unless a width shortens it, and then its row says so.
 5. Region markers never appear, in JSX's braces either, and taking one out never unbalances an excerpt.
@@ -29,6 +29,7 @@ None.
 - Lines that are joined by an escape, such as a C macro's, are kept together. In C that goes for a `//` comment too, and one that's carried on isn't a marker.
 - Indentation makes headers inside brackets too, so a `case` is kept. A tab goes to the next multiple of 8 columns.
 - A blank line, a comment or a directive never ends a block. It belongs to the block of the statement after it.
+- A label with no statement after it in its brackets is in no `case`. For an ellipsis's indentation, a label counts as code.
 - An ellipsis is indented like the first code that it stands for. Inside a string or a comment it's `...`, whatever the syntax says.
 - A quote that isn't closed within its reach, like the one in "don't", is ordinary code. So is the same quote for the rest of that line, and likewise a slash once a regex has had no end.
 - A raw string's delimiter has only what C++ allows: printable ASCII, with no space, parenthesis or backslash. With anything else, or more than 16 characters, the `R` is code and the string is an ordinary one.

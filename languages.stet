@@ -32,6 +32,8 @@ pub const c: Syntax = Syntax {
   has_qualifiers: true,
   block_opener: `{`,
   directive: "#",
+  has_labels: true,
+  sections: ["default", "public", "protected", "private", "signals", "Q_SIGNALS"],
 }
 
 pub const go: Syntax = Syntax {
@@ -39,6 +41,8 @@ pub const go: Syntax = Syntax {
   quotes: [double_quote, character, raw("`", "`")],
   block_opener: `{`,
   ends_at_line_breaks: true,
+  has_labels: true,
+  sections: ["default"],
 }
 
 // JavaScript and TypeScript.

@@ -5,10 +5,11 @@ import ./needs { Needs }
 import ./scan { Line }
 import ./syntax { Syntax }
 
-// A statement has code, and isn't the rest of a joined line, a string, a comment or a bracket.
+// A statement has code, and isn't a label or the rest of a joined line, a string, a comment or a
+// bracket.
 pub spec fn is_statement(lines: [Line], at: Int) -> Bool {
   0 <= at < lines.size
-    and lines[at].has_code()
+    and lines[at].is_in_statement()
     and not (lines[at].starts_in_text or lines[at].starts_with_closer)
     and not (at > 0 and lines[at - 1].runs_on)
 }
@@ -51,9 +52,9 @@ pub spec fn has_reason(lines: [Line], at: Int, needed: Int, syntax: Syntax) -> B
     or are_partners(lines, at, needed)
     or are_partners(lines, needed, at)
     or is_later_part(lines, at, needed, syntax)
-    // A blank line or a comment also goes with the code after it.
+    // A blank line, a comment or a label also goes with the code after it.
     or any next in at..lines.size {
-      has_no_code(lines, at, next) and belongs_to(lines, next, needed, syntax)
+      are_asides(lines, at, next) and belongs_to(lines, next, needed, syntax)
     }
 }
 
@@ -100,8 +101,8 @@ pub spec fn are_level(lines: [Line], first: Int, later: Int) -> Bool {
     and lines[first].indent == lines[later].indent
 }
 
-pub spec fn has_no_code(lines: [Line], start: Int, end: Int) -> Bool {
-  0 <= start <= end <= lines.size and every at in start..end { not lines[at].has_code() }
+pub spec fn are_asides(lines: [Line], start: Int, end: Int) -> Bool {
+  0 <= start <= end <= lines.size and every at in start..end { not lines[at].is_in_statement() }
 }
 
 // The statement needs each header that it's indented under, or else a statement in between.

@@ -2,7 +2,7 @@
 
 import ./delimiters { is_name_byte }
 import ./headers {
-  are_level, belongs_to, has_no_code, have_reasons, is_statement, lasts_until, leads_to_headers,
+  are_level, belongs_to, are_asides, have_reasons, is_statement, lasts_until, leads_to_headers,
 }
 import ./members
 import ./needs { Needs }
@@ -40,7 +40,7 @@ type Link = clause | ending | continuation | initializer | angle | block
 type Outline {
   needs: Needs,
   headers: List<Header> = [],  // Each is in more brackets than the last, or is indented further.
-  asides: List<Size> = [],     // The blank lines and comments since the last line with code.
+  asides: List<Size> = [],     // The blank lines, comments and labels since the last statement.
   last_code: u8? = none,       // How that line ended.
   is_after_markup: Bool = false,
   lines: ProofOnly<List<Line>>,
@@ -98,16 +98,16 @@ fn Outline.add_line(
   if line.finishes is some(opening) { @needs.add_both(index, opening) }
   if line.tag is some(opening) { @needs.add(index, opening) }
 
-  prove have_reasons(@needs, @lines, syntax) and has_no_code(@lines, index, index)
+  prove have_reasons(@needs, @lines, syntax) and are_asides(@lines, index, index)
   if not (is_joined or line.starts_in_text or line.starts_with_closer) {
-    if line.has_code() {
+    if line.is_in_statement() {
       @add_statement(index, line, is_qualifier, syntax)
     } else {
       @add_aside(index, line)
     }
   }
 
-  if line.has_code() {
+  if line.is_in_statement() {
     @asides.clear()
     @last_code = line.last_code
     @is_after_markup = line.ends_in_markup
@@ -161,7 +161,7 @@ fn Outline.add_statement(edit self, index: Size, line: Line, is_qualifier: Bool,
   }
 
   if header is some(needed) {
-    prove belongs_to(@lines, index, needed, syntax) and has_no_code(@lines, index, index)
+    prove belongs_to(@lines, index, needed, syntax) and are_asides(@lines, index, index)
     @needs.add(index, needed)
     for aside in @asides { @needs.add(aside, needed) }
   }
@@ -285,10 +285,12 @@ fn starts_with_keyword(line: Line, words: [Text], syntax: Syntax) -> Bool {
     and members.is_name(line.text.bytes[line.start + word.size..], line.may_be_member))
 }
 
-// A blank line or a comment doesn't end a block, however it's indented. It's in the same block as
-// the statement after it, and a comment is also in any that its own indentation puts it in.
+// A blank line, a comment or a label doesn't end a block, however it's indented. It's in the same
+// block as the statement after it, and a comment is also in any that its own indentation puts it
+// in.
 fn Outline.add_aside(edit self, index: Size, line: Line) {
-  if not line.text.is_blank() and @header_of(line) is some(header) { @needs.add(index, header) }
+  is_comment = not (line.text.is_blank() or line.is_label)
+  if is_comment and @header_of(line) is some(header) { @needs.add(index, header) }
   @asides.push(index)
 }
 
@@ -326,7 +328,7 @@ pub spec fn ties(needs: Needs, at: Int, line: Line) -> Bool {
 spec fn Outline.has_reached(self, index: Int, syntax: Syntax) -> Bool {
   are_headers_at(@headers, @lines, index)
     and have_reasons(@needs, @lines, syntax)
-    and every aside in @asides { has_no_code(@lines, aside, index) }
+    and every aside in @asides { are_asides(@lines, aside, index) }
 }
 
 // The headers are just the statements that are still going on where this line starts.

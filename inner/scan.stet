@@ -14,6 +14,7 @@ import ./apostrophes
 import ./arms { Arms }
 import ./colons { Colons }
 import ./delimiters { Delimiters, is_at, is_name_byte, is_word_byte }
+import ./labels
 import ./markers
 import ./members { Members }
 import ./regex_literal
@@ -44,10 +45,14 @@ pub data Line {
   ends_in_markup: Bool = false,  // It ends in a tag or after one, with no bracket opened since.
   // The last byte of code, not counting spaces, comments, directives or strings' contents.
   last_code: u8? = none,
+  is_label: Bool = false,
   runs_on: Bool = false,  // Its line break is escaped, so no gap can follow it.
 }
 
 pub fn Line.has_code(self) -> Bool { @last_code is not none }
+
+// A label has code, but like a comment it's no part of any statement.
+pub fn Line.is_in_statement(self) -> Bool { @has_code() and not @is_label }
 
 pub fn Line.starts_with(self, word: Str?) -> Bool {
   word is some(text) and is_at(@text, @start, text)
@@ -238,6 +243,7 @@ fn Scanner.read_line(
     @angles.end_line(if @innermost() is some(:raw_string) { @spans.size - 1 } else { @spans.size })
   if @is_in_directive { line.last_code = none }
   if not line.runs_on { @is_in_directive = false }
+  line.is_label = syntax.has_labels and labels.is_label(line, above, syntax)
   line
 }
 

@@ -71,6 +71,11 @@ pub data Syntax {
   // A line that starts with this, like C's "#if", is indented as freely as a comment.
   directive: Text? = none,
 
+  // Whether a line with only a name and a ":" is a label, as in C and Go, which is indented as
+  // freely as a comment. It's still a header if its name is one of the sections, such as "default".
+  has_labels: Bool = false,
+  sections: List<Text> = [],
+
   // An item that starts with this and a space may be level with its header, as in YAML.
   bullet: Text? = none,
 
