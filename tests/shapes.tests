@@ -9,7 +9,7 @@ import ../languages
 // In a shape, a line that starts with "*" is kept whenever any of the shape's lines is, and no
 // other is kept unless it's asked for. A line such as "$items" stands for a few shapes of that
 // place.
-type Place = code | keys | values | items | rest | attributes | children | elements
+type Place = code | body | keys | values | items | rest | attributes | children | elements
 data Shape { place: Place, lines: Text }
 
 // Each text has its shapes one after another, with a line of dashes between them.
@@ -53,7 +53,63 @@ const common = shapes(:code, `
     * },
     `)
 
-const c = common + initializers + lists + shapes(:code, `
+// A "while" that's no loop's end can come straight after one that is, or be its body.
+const loops = shapes(:code, `
+  * while (a);
+  ---
+  * while (a) {
+      $code
+  * }
+  ---
+  * do a(); while (b);
+  ---
+  * do {
+      $code
+  * } while (a);
+  ---
+  * do {
+      $code
+  * }
+    // Why.
+  * while (a);
+  ---
+  * do
+  * {
+      $code
+  * }
+
+  * while (a &&
+      b &&
+  *   c);
+  ---
+  * do
+      $body
+  * while (a);
+  ---
+  * if (a) do { b(); }
+  *   while (c);
+  `)
+  + shapes(:body, `
+    * a();
+    ---
+    * while (a);
+    ---
+    * for (;;)
+        $body
+    ---
+    * if (a)
+        $body
+    ---
+    * do
+        $body
+    * while (a);
+    ---
+    * while (a) {
+        $code
+    * }
+    `)
+
+const c = common + loops + initializers + lists + shapes(:code, `
   * void sell(int item)
   * {
       $code
@@ -534,7 +590,8 @@ fn Writer.fill(edit self, choices: [Shape], place: Place, margin: Str, outer: [S
 
   // An arrow with no value after it would take the next statement for its body.
   least = if place is :values { 1 } else { 0 }
-  for _ in 0..max(@rng.below(max(4 - outer.size, 1)), least) {
+  count = if place is :body { 1 } else { max(@rng.below(max(4 - outer.size, 1)), least) }
+  for _ in 0..count {
     shape = fitting[@rng.below(fitting.size)]
     number = @frames.size
     around = outer + [number]
@@ -621,4 +678,10 @@ test "a line of Rust brings the ends of each header around it, and nothing else"
 
 test "a line of JavaScript brings the ends of each header around it, and nothing else" (seed: u32) {
   check_each_line(javascript, languages.javascript, seed, markers + braced_markers)
+}
+
+// The shapes of classes are left out, since a "do" or a "while" in one would be a member.
+test "a loop of JavaScript keeps its ends too" (seed: u32) {
+  choices = common + loops + tags + attributes + children + elements
+  check_each_line(choices, languages.javascript, seed, markers + braced_markers)
 }
