@@ -176,6 +176,7 @@ The text can't always settle whether a line goes on with a header, so these rule
 
 ## Lines that only look like a header's
 - **A member of a class, an object or a type is cut the same whatever its name,** even `catch`, `else` or `extends`. Braces hold members after `class`, `interface` or `enum`, and where a value or a type starts, as after `=`, `(` or `return`. Those after `=>` are taken for a block, so in a type there, a method with such a name needs its result's type on its first line.
+- **A `while` is the closing line of the last open `do` in the same brackets,** if it follows a `;` or a `}`. With no semicolon before it, it has to start a line that's indented no further than that of the `do`. A `while` that's in a directive or starts a block never is.
 - **A label of C or Go encloses nothing and ends no block.** It belongs to the block of the statement after it. It's a name and a `:`, with at most a `;` or comments after them, where a statement could start. So it isn't one after a `,`, an operator, `case`, a `{` that touches a name in Go, or a word in lower case other than `else` or `do` in C. `default:` stays a header, and in C so do `public:`, `protected:`, `private:` and Qt's `signals:` and `Q_SIGNALS:`. A label with a statement on its line is a header too.
 
 ## Syntaxes
@@ -199,6 +200,7 @@ A syntax of your own only has these if it asks for them, or is a copy of one tha
 |-|-|-|
 | Raw strings with their own delimiter, as in `R"x(` … `)x"` | `raw_prefixes: ["R"]` | `c`, with `L`, `u`, `U` and `u8` too |
 | Attributes whose values go over several lines | `has_long_attributes` | `javascript` |
+| A `while` that ends a `do` | `has_do_loops` | `c`, `javascript` |
 | Labels | `has_labels`, and `sections` for the names that stay headers | `c`, `go` |
 | Members that are named like a clause | `has_keyword_members` | `javascript` |
 | Markers in braces | `has_braced_markers` | `javascript` |
@@ -236,7 +238,7 @@ The package reads delimiters, and doesn't parse. So it doesn't know here-documen
 - **Headers.** A statement that's requested or enclosing comes with every statement that it's indented under in the same brackets. Any other header or closing line that was found for it is kept too, and so on for those lines in turn. This goes by indentation and not by meaning: a header lasts until the next statement that's indented no further. A line that was found to be a label isn't a statement.
 - **Joined lines.** A requested or enclosing line whose break is escaped comes with the text's next line.
 - **No more than that.** A line is only kept as enclosing if a requested line needs it, directly or through others. A line can only need:
-  - the start of a bracket, string, comment or tag around it, or the other end of one that it starts or ends;
+  - the start of a bracket, string, comment or tag around it, or the other end of one that it starts or ends, or of a `do` loop;
   - a line that it's joined to;
   - a header above it, or for a blank line, a comment or a label, the header of the code after it;
   - a line that's level with it, where one of the two looks like a clause, an initializer, a block or a closing line, or starts with `.`, `?.`, `|` or `const`.

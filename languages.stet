@@ -27,6 +27,7 @@ pub const c: Syntax = Syntax {
   escape: `\`,
   joins_comments: true,
   clauses: ["else", "catch"],
+  has_do_loops: true,
   continuations: [":", "->", "noexcept", "requires"],
   has_initializers: true,
   has_qualifiers: true,
@@ -60,6 +61,7 @@ pub const javascript: Syntax = Syntax {
   has_long_attributes: true,
   clauses: ["else", "catch", "finally"],
   endings: ["</"],
+  has_do_loops: true,
   continuations: ["extends", "implements"],
   has_keyword_members: true,
   has_chained_calls: true,

@@ -35,7 +35,7 @@ fn Header.is_part(self) -> Bool { @head != @line }
 fn Header.is_indented_part(self) -> Bool { @has_continuation_word and not @is_continuation() }
 
 // How a line carries on the statement before it.
-type Link = clause | ending | continuation | initializer | angle | block
+type Link = clause | ending | continuation | initializer | finish | block
 
 type Outline {
   needs: Needs,
@@ -156,7 +156,7 @@ fn Outline.add_statement(edit self, index: Size, line: Line, is_qualifier: Bool,
         statement.first_line = sibling.first_line
         @needs.add(sibling.first_line, index)
       }
-      :angle | :block => @needs.add(sibling.first_line, index)
+      :finish | :block => @needs.add(sibling.first_line, index)
     }
   }
 
@@ -212,7 +212,11 @@ fn Outline.link(self, line: Line, sibling: Header, syntax: Syntax) -> Link? {
   }
 
   if is_initializer_of(line, sibling) { return :initializer }
-  if line.finishes is some(opening) and sibling.head <= opening { return :angle }
+  if line.finishes is some(opening) {
+    if line.starts_with("while") and sibling.first_clause <= opening { return :finish }
+    if sibling.head <= opening { return :finish }
+  }
+
   if line.starts_with(syntax.block_opener) and @awaits_block(sibling, syntax) { return :block }
   none
 }

@@ -15,6 +15,7 @@ import ./arms { Arms }
 import ./colons { Colons }
 import ./delimiters { Delimiters, is_at, is_name_byte, is_word_byte }
 import ./labels
+import ./loops { Loops }
 import ./markers
 import ./members { Members }
 import ./regex_literal
@@ -35,7 +36,7 @@ pub data Line {
   starts_in_text: Bool,     // The innermost is a string or a comment.
   closes: List<Size> = [],  // The earlier lines whose spans or tags end on this one.
   tag: Size?,               // The line that opened the tag whose attributes it starts among.
-  finishes: Size? = none,   // The earlier line with the "<" of a header that this one carries on.
+  finishes: Size? = none,   // The earlier line with a header's "<" or a "do" that this one ends.
   // The earlier line with a ":" that initializers may follow, unless this one has its own.
   colon: Size?,
   pattern_after: Size?,  // If it starts in an arm's pattern, a line that the pattern starts after.
@@ -111,6 +112,7 @@ type Scanner {
   angles: Angles = Angles.new(),
   arms: Arms = Arms.new(),
   colons: Colons = Colons.new(),
+  loops: Loops = Loops.new(),
   members: Members = Members.new(),
   scalars: Scalars = Scalars.new(),
   tags: Tags = Tags.new(),
@@ -430,14 +432,29 @@ fn Scanner.note_tag_start(edit self, tag: Tag) {
 fn Scanner.read_word(edit self, edit line: Line, at: Size, above: [u8], syntax: Syntax) -> Size {
   end = line.text.bytes.skip(at, in_a_word)
   word = line.text.bytes[at..end]
-  if syntax.has_keyword_members
-      and (word == "class" or word == "interface" or word == "enum")
-      and is_keyword(line.text, at, end) {
-    @members.note_header(code_before(line, at, above), line.text.bytes[end..], @spans.size)
+  depth = @spans.size
+  if @loops.is_open(depth)
+      and not @is_in_directive
+      and @loops.note_word(line, code_before(line, at, above), at, end) is some(first)
+      and first < @index {
+    line.finishes = first
   }
 
-  if syntax.has_match_arms and word == "match" and is_keyword(line.text, at, end) {
-    @arms.note_match(@spans.size)
+  if word == "do" {
+    is_member = syntax.has_keyword_members
+      and (@members.may_start(depth)
+        or (at == line.start and members.is_name(line.text.bytes[end..], may_start: false)))
+    if syntax.has_do_loops
+        and not (is_member or @is_in_directive)
+        and is_keyword(line.text, at, end) {
+      @loops.note_do(line, code_before(line, at, above), @index, depth)
+    }
+  } else if word == "match" {
+    if syntax.has_match_arms and is_keyword(line.text, at, end) { @arms.note_match(depth) }
+  } else if word == "class" or word == "interface" or word == "enum" {
+    if syntax.has_keyword_members and is_keyword(line.text, at, end) {
+      @members.note_header(code_before(line, at, above), line.text.bytes[end..], depth)
+    }
   }
 
   line.last_code = line.text[end - 1]
@@ -659,6 +676,7 @@ fn Scanner.close_innermost(edit self, edit line: Line) -> Span {
   @angles.end_span(@spans.size + 1)
   @arms.end_span(@spans.size + 1)
   @colons.end_statement(@spans.size + 1)
+  @loops.end_span(@spans.size + 1)
   @members.end_span(@spans.size + 1)
   _ = @tags.end(@spans.size + 1)
   if span.line < @index {

@@ -45,6 +45,9 @@ pub data Syntax {
   clauses: List<Text> = [],
   endings: List<Text> = [],
 
+  // Whether the "while" after the body of a "do" is that loop's closing line, as it is in C.
+  has_do_loops: Bool = false,
+
   // A word that carries on the header itself, as Rust's "where" does, and has no body of its own.
   // It doesn't count after a line that ends in ";", "," or "}".
   continuations: List<Text> = [],
