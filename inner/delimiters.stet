@@ -114,7 +114,7 @@ pub fn is_at(line: Str, at: Size, delimiter: Str) -> Bool {
   claim if result { delimiter.size > 0 and at + delimiter.size <= line.size }
   claim result == stands_at(line, at, delimiter)
 
-  if delimiter.is_empty() or at > line.size { return false }
+  if delimiter.is_empty() or line.get(at) != delimiter[0] { return false }
   if not line.bytes[at..].starts_with(delimiter) { return false }
   not joins(delimiter[0], line.get(at - 1))
     and not joins(delimiter[delimiter.size - 1], line.get(at + delimiter.size))

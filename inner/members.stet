@@ -48,6 +48,13 @@ pub fn Members.note_brace(edit self, before: [u8], depth: Size) {
   }
 }
 
+// Says whether braces hold only a comment, given what follows the first.
+pub fn are_empty(rest: [u8]) -> Bool {
+  rest.trim_start().strip_prefix("/*") is some(comment)
+    and comment.cut_bytes("*/").1 is some(after)
+    and after.trim_start().starts_with(`}`)
+}
+
 fn Members.starts_value(self, before: [u8], depth: Size) -> Bool {
   match before.last() {
     some(':') => not (@is_block(depth) and is_label(before[..before.size - 1]))

@@ -14,7 +14,7 @@ pub data Context {
 // A delimiter of a span, a regex or a tag, from one offset to another. An escape that carries a
 // string or a comment on to the next line counts as an opener. What ends without a closer of its
 // own has an empty one.
-pub data Edge { kind: EdgeKind, start: Size, end: Size, is_of_tag: Bool = false }
+pub data Edge { kind: EdgeKind, is_of_tag: Bool = false, start: Size, end: Size }
 pub type EdgeKind = opener | closer
 
 pub data Reading { line: Line, edges: List<Edge>, after: Context, is_unbalanced: Bool }

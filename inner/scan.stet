@@ -24,6 +24,7 @@ import ./syntax { BlockComment, Quote, Syntax, SyntaxError }
 import ./tags { Tag, Tags }
 
 pub const tab_width = 8
+const noted_signs = ascii_set("<>/;?:\{=,#")
 const in_a_word = ascii_set_where(byte => is_word_byte(byte))
 
 pub data Line {
@@ -140,6 +141,7 @@ pub fn scan(texts: [Str], syntax: Syntax) -> Scan fails SyntaxError {
 
   delimiters = Delimiters.new(syntax)
   var scanner = Scanner { awaited: List.filled(delimiters.closers.size, 0) }, lines = List<Line>()
+  lines.reserve(texts.size)
   var above: [u8] = []
   spec var nesting: List<List<Span>> = [[]]
   for index, line in texts {
@@ -291,6 +293,7 @@ fn Scanner.read_code(
   syntax: Syntax,
   delimiters: Delimiters,
 ) -> Size {
+  if line.text[at].is_space() { return after_spaces(line.text, at) }
   if syntax.has_plain_scalars
       and @scalars.skip(line.text, at, not @spans.is_empty(), delimiters) is some(end) {
     line.last_code = line.text[end - 1]
@@ -304,21 +307,18 @@ fn Scanner.read_code(
     return end
   }
 
-  if line.text[at] == '/' and syntax.has_web_addresses and follows_scheme(line.text, at) {
-    line.last_code = '/'
-    return at + 2
+  if noted_signs.has(line.text[at]) {
+    if line.text[at] == '/' and syntax.has_web_addresses and follows_scheme(line.text, at) {
+      line.last_code = '/'
+      return at + 2
+    }
+
+    @note_sign(edit line, at, above, syntax, delimiters)
   }
 
-  if line.text[at] is '<' | '>' | '/' | ';' { @note_angle(edit line, at, syntax, delimiters) }
-  if line.text[at] is '?' | ':' | ';' and syntax.has_initializers { @note_colon(edit line, at) }
-  if line.text[at] is '{' | ';' | '<' and syntax.has_keyword_members {
-    @note_members(line, at, above)
-  }
-
-  if syntax.has_match_arms { @arms.note(line.text, at, @index, @spans.size) }
   delimiter = delimiters.find(line.text, at) else {
     if is_word_byte(line.text[at]) { return @read_word(edit line, at, above, syntax) }
-    if not line.text[at].is_space() { line.last_code = line.text[at] }
+    line.last_code = line.text[at]
     return at + 1
   }
 
@@ -467,12 +467,26 @@ fn is_keyword(text: Str, start: Size, end: Size) -> Bool {
   not (before is '.' | '#' or is_name_byte(before) or is_name_byte(text.get(end) else ' '))
 }
 
-fn Scanner.note_members(edit self, line: Line, at: Size, above: [u8]) {
-  if line.text[at] == '{' {
-    @members.note_brace(code_before(line, at, above), @spans.size)
-  } else if line.text[at] == ';' or line.text.get(at + 1) == '/' {
-    @members.end_statement(@spans.size)
+fn Scanner.note_sign(
+  edit self,
+  edit line: Line,
+  at: Size,
+  above: [u8],
+  syntax: Syntax,
+  delimiters: Delimiters,
+) {
+  sign = line.text[at]
+  if sign is '<' | '>' | '/' | ';' { @note_angle(edit line, at, syntax, delimiters) }
+  if sign is '?' | ':' | ';' and syntax.has_initializers { @note_colon(edit line, at) }
+  if syntax.has_match_arms { @arms.note(line.text, at, @index, @spans.size) }
+  if not syntax.has_keyword_members { return }
+  if sign == '{' {
+    // A marker in braces has no code, so a run of them would all search the same line above.
+    is_empty = not line.has_code() and members.are_empty(line.text.bytes[at + 1..])
+    @members.note_brace(if is_empty { [] } else { code_before(line, at, above) }, @spans.size)
   }
+
+  if sign == ';' or is_at(line.text, at, "</") { @members.end_statement(@spans.size) }
 }
 
 // Says whether the "//" of "http://" or "https://" starts at this offset.

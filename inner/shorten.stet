@@ -144,7 +144,8 @@ fn Shortener.cut(self, text: Str, context: Context, whole: Reading, keeps_tags: 
 
   columns = columns_in(text)
   margin = text.size - text.trim_start().size
-  var edges = whole.edges.filter(edge => keeps_tags or not edge.is_of_tag), tail = Tail {}
+  var edges = copy whole.edges, tail = Tail {}
+  if not keeps_tags { edges.retain(edge => not edge.is_of_tag) }
   if @is_strict and @syntax.has_plain_scalars and final_colon(whole.line) is some(edge) {
     edges.push(edge)
   }

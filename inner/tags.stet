@@ -68,7 +68,7 @@ fn after_arguments(text: Str, start: Size) -> Size? {
 }
 
 // Says whether this byte of code can be among attributes. So can their strings, and comments.
-pub fn may_have(byte: u8) -> Bool { is_in_name(byte) or byte.is_space() or byte is '=' | '{' }
+pub fn may_have(byte: u8) -> Bool { is_in_name(byte) or byte is '=' | '{' }
 
 // No comparison has an attribute with a value.
 pub fn Tags.note_value(edit self) { @open[@open.size - 1].is_sure = true }

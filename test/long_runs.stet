@@ -29,5 +29,9 @@ fn main() {
   check_all(languages.javascript, [" ", "a", `{`, "\n\}", "\n", "/", "'", "<"])
   check_all(languages.javascript, [" ", "http://", "/", "\n\{/* #hide */\}", `{/* #hide */}`])
   check_all(languages.c, ["a", ` R"a`, "(", `)a"`, ":a", "\n,", `{`, "\n\}"])
+  check_all(languages.javascript, ["a", ":", `{`, "\n\{/* #hide */\}"])
+  check_all(languages.javascript, ["<a", " a=\"", "\n", ";do;while("])
+  check_all(languages.c, ["\na:", "\nconst", "\ndo\nwhile(", "\n"])
+  check_all(languages.rust, [`match a {`, "\n|a", "=>", `}`])
   check_all(languages.yaml, [" ", "a", "- ", ": ", "[", "'", "\n "])
 }
