@@ -68,8 +68,23 @@ spec fn are_partners(lines: [Line], first: Int, later: Int) -> Bool {
 }
 
 pub spec fn belongs_to(lines: [Line], at: Int, header: Int, syntax: Syntax) -> Bool {
-  is_indented_under(lines, at, header)
-    or (lasts_until(lines, header, at) and carries_on(lines, header, at, syntax))
+  is_indented_under(lines, at, header) or any last in header..at {
+    stands_for(lines, last, header)
+      and lasts_until(lines, last, at)
+      and carries_on(lines, last, at, syntax)
+  }
+}
+
+// The line is the statement itself, or is level with it and may be a part of it.
+pub spec fn stands_for(lines: [Line], at: Int, head: Int) -> Bool {
+  are_level(lines, head, at) and (at == head or may_be_part(lines[at]))
+}
+
+spec fn may_be_part(line: Line) -> Bool {
+  line.starts_with(".")
+    or line.starts_with("?.")
+    or line.starts_with("|")
+    or line.starts_with("const")
 }
 
 // The later line may be the first one's clause or block, or the end of its block.
@@ -87,6 +102,7 @@ spec fn carries_on(lines: [Line], first: Int, later: Int, syntax: Syntax) -> Boo
   line = lines[later]
   line.finishes is not none
     or line.may_be_initializer()
+    or may_be_part(line)
     or line.starts_with(syntax.block_opener)
     or syntax.clauses.any(word => line.starts_with(word))
     or syntax.endings.any(word => line.starts_with(word))

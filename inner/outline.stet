@@ -2,7 +2,8 @@
 
 import ./delimiters { is_name_byte }
 import ./headers {
-  are_level, belongs_to, are_asides, have_reasons, is_statement, lasts_until, leads_to_headers,
+  are_level, belongs_to, are_asides, have_reasons, is_statement, is_step, is_under, lasts_until,
+  leads_to_headers, stands_for,
 }
 import ./members
 import ./needs { Needs }
@@ -162,8 +163,14 @@ fn Outline.add_statement(edit self, index: Size, line: Line, is_qualifier: Bool,
 
   if header is some(needed) {
     prove belongs_to(@lines, index, needed, syntax) and are_asides(@lines, index, index)
+    prove is_statement(@lines, needed) and @lines[needed].depth == line.depth and needed < index
+    prove every outer in 0..index {
+      if is_under(@lines, index, outer) { outer <= needed }
+    }
+
     @needs.add(index, needed)
     for aside in @asides { @needs.add(aside, needed) }
+    prove is_step(@needs, @lines, index, needed)
   }
 
   @headers.truncate(@count_above(line))
@@ -184,7 +191,7 @@ fn Outline.is_part_of(
   is_qualifier: Bool,
   syntax: Syntax,
 ) -> Bool {
-  if is_qualifier { return @last_code == ')' }
+  if line.starts_with("const") { return is_qualifier and @last_code == ')' }
   if line.starts_with("|") {
     // If the pattern started at a lesser indentation, the line is under that already.
     return line.pattern_after is some(end) and (@header_of(line) else end) <= end < sibling.head
@@ -195,9 +202,8 @@ fn Outline.is_part_of(
 
 // Two dots start a spread or a range. A digit is a tuple's field if a value comes before it.
 fn Outline.is_call(self, line: Line) -> Bool {
-  code = line.text.bytes[line.start..]
-  rest = code.strip_prefix(".") else code.strip_prefix("?.") else return false
-  match rest.first() {
+  if not (line.starts_with(".") or line.starts_with("?.")) { return false }
+  match line.text.get(line.start + if line.starts_with(".") { 1 } else { 2 }) {
     some('.') => false
     some('0'..='9') => @last_code is some(byte) and (is_name_byte(byte) or byte is ')' | ']' | '?')
     else => true
@@ -347,7 +353,8 @@ spec fn are_headers_at(headers: [Header], lines: [Line], index: Int) -> Bool {
 }
 
 spec fn describes(header: Header, lines: [Line]) -> Bool {
-  are_level(lines, header.first_clause, header.line)
+  stands_for(lines, header.line, header.head)
+    and are_level(lines, header.first_clause, header.line)
     and are_level(lines, header.first_line, header.line)
     and header.depth == lines[header.line].depth
     and header.indent == lines[header.line].indent
@@ -356,7 +363,7 @@ spec fn describes(header: Header, lines: [Line]) -> Bool {
 spec fn are_sorted(headers: [Header]) -> Bool {
   every j, inner in headers {
     every i in 0..j {
-      headers[i].line < inner.line and is_above(headers[i], inner.depth, inner.indent)
+      headers[i].line < inner.head <= inner.line and is_above(headers[i], inner.depth, inner.indent)
     }
   }
 }
