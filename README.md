@@ -174,9 +174,9 @@ The text can't always settle whether a line goes on with a header, so these rule
 - **A level call, `|` or `const` counts as indented under the statement before it.** That's not so for `..`, or for a `.` in JSX text. A `|` has to be in the braces of a `match`, after the start of an arm and before its `=>`. A `const` has to follow a `)`, and have only qualifiers or macros in capitals after it, up to a `{` or the end of its line. The next line of code then has to start with `{` or a word such as `noexcept`.
 - **A `>` that starts a line or ends a tag closes the last open `<` in the same brackets.** A `<` with a space on each side is a comparison unless a comment follows it, and one that's still open at a `;` is forgotten. So `a<b` is taken for a bracket if a later line of its statement starts with `>`. Angle brackets never make a text unbalanced.
 
-## Lines that only look like a header's
+## Members, loops and labels
 - **A member of a class, an object or a type is cut the same whatever its name,** even `catch`, `else` or `extends`. Braces hold members after `class`, `interface` or `enum`, and where a value or a type starts, as after `=`, `(` or `return`. Those after `=>` are taken for a block, so in a type there, a method with such a name needs its result's type on its first line.
-- **A `while` is the closing line of the last open `do` in the same brackets,** if it follows a `;` or a `}`. With no semicolon before it, it has to start a line that's indented no further than that of the `do`. A `while` that's in a directive or starts a block never is.
+- **A `while` is the closing line of the last open `do` in the same brackets,** if it follows a `;` or a `}`. With no semicolon before it, it has to start a line that's indented no further than that of the `do`. One that's in a directive never is, nor one that starts its line and has a block of its own.
 - **A label of C or Go encloses nothing and ends no block.** It belongs to the block of the statement after it. It's a name and a `:`, with at most a `;` or comments after them, where a statement could start. So it isn't one after a `,`, an operator, `case`, a `{` that touches a name in Go, or a word in lower case other than `else` or `do` in C. `default:` stays a header, and in C so do `public:`, `protected:`, `private:` and Qt's `signals:` and `Q_SIGNALS:`. A label with a statement on its line is a header too.
 
 ## Syntaxes
@@ -210,15 +210,24 @@ A syntax of your own only has these if it asks for them, or is a copy of one tha
 The package reads delimiters, and doesn't parse. So it doesn't know here-documents, reads the text among JSX's tags as code, and tells a regex from a division by what's before the slash. Text that doesn't balance is still cut, with every requested line, and `unbalanced_line` says where it first goes wrong. It's usually set when valid code is misread, too.
 
 - A bracket in both branches of C's `#if` is counted twice.
-- A lone bracket in JSX text is counted.
+- `#if`, `#else` and `#endif` aren't headers, so a line can seem to be in the wrong branch.
+- A lone bracket in JSX text is counted, and two lone backticks there make a string of the code between them.
 - In JSX text, any `//` but that of `http://` or `https://` starts a comment, as in `ftp://`. So does a `/*`, even later in an address.
 - A lone quote in JSX text pairs with the next on its line, even one that starts an attribute's value.
 - An attribute's value is a long string wherever its tag is found. A tag lasts from `<name` for as long as what follows could be attributes, and any type arguments have to be on that line. Straight after a word, `)` or `]`, as in `a<b`, it only goes on to the next line if it's had a value on its first. So `a <b` at the end of a line is taken for a tag.
-- A regex after `if (a)` is read as code.
-- In unquoted YAML that's wrapped, a lone quote at the start of a line can start a string.
+- A regex after `if (a)` is read as code. So is one that starts its line, if its pattern starts with a space.
+- Python 3.12's nested f-strings aren't known. An inner quote ends the outer string, so an excerpt or a shortened line can end inside one.
+- In unquoted YAML that's wrapped, a lone quote at the start of a line can start a string, which hides later keys.
+- In YAML, a line that's indented just one space more than a `-` isn't in that item.
 - A GNU-style header doesn't bring its indented braces.
 - A constructor's body doesn't bring its name if an initializer is level with it and starts with neither `:` nor `,`.
-- A tag doesn't bring a closing tag that comes after text on its line.
+- A function's body doesn't bring a type such as `static int` that's above its name. Nor does it bring the name if any other level line comes between them, such as a macro or old-style C's `int n;`.
+- An `if` on the line after `} else` brings neither the `else` nor the first `if`.
+- Of several `case` lines in a row, only the last is a header.
+- A tag doesn't bring a closing tag that comes after text on its line, or that lines up with the `<` and not with the start of its line, as after `? <ul>`.
+- A comment that resembles a marker, such as `// #region-picker is here`, is dropped even if it's requested.
+- `#hide` does nothing after another line comment, as in `# noqa  #hide`, or on a line of a C macro.
+- A width can change what a line seems to say: a macro's line may lose its `\`, and a tag its `>`.
 - A byte order mark in mid-text stays in its row. If that row is the first, a program that rereads `text()` drops it.
 
 ## What's proved
@@ -240,7 +249,7 @@ The package reads delimiters, and doesn't parse. So it doesn't know here-documen
 - **No more than that.** A line is only kept as enclosing if a requested line needs it, directly or through others. A line can only need:
   - the start of a bracket, string, comment or tag around it, or the other end of one that it starts or ends, or of a `do` loop;
   - a line that it's joined to;
-  - a header above it, or for a blank line, a comment or a label, the header of the code after it;
+  - a header above it, or for a blank line, a comment or a label, whatever the code after it can need as its header;
   - a line that's level with it, where one of the two looks like a clause, an initializer, a block or a closing line, or starts with `.`, `?.`, `|` or `const`.
 - **Gaps.** Every line that's more than markers is shown or lies in an ellipsis's range. A gap of one line is an ellipsis exactly when that line is hidden. After its margin, an ellipsis is `...` inside a string or a comment. Elsewhere it's the syntax's own, which balances by itself.
 
@@ -266,15 +275,16 @@ The rest go by what was found in each text:
 It isn't proved that the package never panics. It would if one of these checks failed:
 - A line of only markers has no code, and opens and closes nothing. The proofs of balance and headers rely on that.
 - Each of a change's lines is in one of its texts, and a gap's ends are in both.
-- Some indexes are in range, and a syntax that was taken once is taken again.
+- Some indexes are in range, a span or a tag that's ended was open, and a syntax that was taken once is taken again.
 
 ### Only tested
-- **Finding comments, strings, brackets and indentation,** and so whether and where a text is unbalanced. So is that an excerpt still balances when it's read by itself, without its markers and the lines that were left out. Excerpts of jumbled texts, in the seven languages and in generated syntaxes, are judged by a second reader that shares no code with the package. That reader has the same rules of thumb, so C++'s raw strings, YAML's values and JavaScript's slashes and quotes are also tested against cases from those languages' grammars.
-- **Which clause, wrapped header or closing line belongs to a statement,** that a joined line brings the one before it, and that a blank line or a comment brings its headers. Generated headers are compared with shapes that were marked by hand, with and without markers and other comments.
+- **Finding comments, strings, brackets and indentation,** and so whether and where a text is unbalanced. So is that an excerpt still balances when it's read by itself, without its markers and the lines that were left out. Excerpts of jumbled texts, in the seven languages and in generated syntaxes, are judged by a second reader that shares no code with the package. That reader has the same rules of thumb, so C++'s raw strings, JSX's attributes, YAML's values and JavaScript's slashes and quotes are also tested against cases from those languages' grammars.
+- **Which clause, wrapped header or closing line belongs to a statement,** that a joined line brings the one before it, and that a blank line, a comment or a label brings its headers. Generated headers and `do` loops are compared with shapes that were marked by hand, with and without markers and other comments.
+- **That a member's name shows no hidden line, and which lines are labels or go on with a header.** Generated texts are compared with the same texts with plain names, with blank lines for labels, and with their level lines indented.
 - **What a marker means:** its name, which lines a region has, and which line it hides. These, the whole choice of rows and an ellipsis's indentation are compared with a model, in all seven languages.
 - **For a width,** that a line is shortened whenever it can be, that it keeps as much of its start as it can, and which delimiters follow the `...`. Generated lines are compared with a model at every width, and shortened excerpts of jumbled texts are judged by the second reader.
 - **For a change,** reading a hunk's header, which line endings and byte order marks are ignored, and which line an error gives. So are that no more is shown than is needed, that a gap is one row, and an ellipsis's indentation, which are compared with the model. Changes to jumbled texts are judged by the second reader, one text at a time.
 - Which braces go with a marker, telling a marker from a setting that's commented out, which syntaxes are refused, that any text can be read with the others, what an error says, and what `numbered()` prints.
 
 ## Speed
-This is measured, and not proved. Reading a text takes time in proportion to its size, and each cut in proportion to its lines and those of the parts. A million lines (13 MB) take about 0.2 s and 290 MB. A width adds time in proportion to the excerpt's size, though at worst a line is reread once for each column of the width. A change takes time in proportion to the size of its texts and its diff, and one in those million lines takes about 0.5 s and 430 MB.
+This is measured, and not proved. Reading a text takes time in proportion to its size, and each cut in proportion to its lines and those of the parts. A million lines (13 MB) take about 0.3 s and 310 MB. A width adds time in proportion to the excerpt's size, though at worst a line is reread once for each column of the width. A change takes time in proportion to the size of its texts and its diff, and one in those million lines takes about 0.6 s and 450 MB.

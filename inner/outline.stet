@@ -2,7 +2,7 @@
 
 import ./delimiters { is_name_byte }
 import ./headers {
-  are_level, belongs_to, are_asides, have_reasons, is_statement, is_step, is_under, lasts_until,
+  are_asides, are_level, belongs_to, have_reasons, is_statement, is_step, is_under, lasts_until,
   leads_to_headers, stands_for,
 }
 import ./members
