@@ -680,8 +680,9 @@ test "a line of JavaScript brings the ends of each header around it, and nothing
   check_each_line(javascript, languages.javascript, seed, markers + braced_markers)
 }
 
-// The shapes of classes are left out, since a "do" or a "while" in one would be a member.
+// The shapes of classes and objects are left out, since a "do" or a "while" in one is a member.
 test "a loop of JavaScript keeps its ends too" (seed: u32) {
-  choices = common + loops + tags + attributes + children + elements
+  statements = common.filter(shape => shape.place is :code or not shape.lines.contains("$code"))
+  choices = statements + loops + tags + attributes + children + elements
   check_each_line(choices, languages.javascript, seed, markers + braced_markers)
 }
