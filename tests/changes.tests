@@ -222,6 +222,12 @@ test "an unchanged line that loses a marker in one text is removed and then adde
   expect texts_of(text, javascript, diff) == ["`", "a;", "a; // #hide", "`"]
 }
 
+test "several such lines are each removed and then added, one at a time" {
+  (text, diff) = ("a; // #hide\nb; // #hide\n", "@@ -0,0 +1 @@\n+`\n@@ -2,0 +4 @@\n+`\n")
+  expect cut_change(text, javascript, diff).text()
+    == "+`\n-a;\n+a; // #hide\n-b;\n+b; // #hide\n+`\n"
+}
+
 test "a changed marker that's joined to the line before is left empty" {
   expect texts_of("#define A \\\nb\n", c, "@@ -2 +2 @@\n-b\n+// #hide\n")
     == [`#define A \`, "b", ""]
@@ -231,6 +237,10 @@ test "an empty diff asks for no lines" {
   expect rows_of(shop, c, "") == "(1-10/1-10)"
   expect rows_of("a\n", c, "") == "1/1"
   expect rows_of("", c, "") == ""
+}
+
+test "a hunk may have no lines" {
+  expect rows_of("a;\nb;\nc;\n", c, "@@ -1,0 +1,0 @@\n") == "(1-3/1-3)"
 }
 
 test "an unbalanced text is still cut, and the excerpt says which it is" {
@@ -252,6 +262,11 @@ test "a diff that doesn't fit is refused at its first wrong line" {
     problem: :no_hunk,
     ..,
   }
+}
+
+test "the signature that git format-patch ends with is refused" {
+  diff = "@@ -1 +1 @@\n-a;\n+x;\n-- \n2.43.0\n"
+  expect cut_change("a;\nb;\nc;\n", c, diff) fails DiffError { line: 4, .. }
 }
 
 test "a syntax that can't work is refused" {

@@ -29,6 +29,17 @@ test "a label at the margin doesn't enclose a later case" {
   expect_rows(9, text, c, "1, 2, (3-7), 8, 9, 10, 11")
 }
 
+test "a section of Qt's is a header" {
+  text = "class A \{\nQ_SIGNALS:\n  void a();\n  void b();\n  void c();\n\};"
+  expect_rows(5, text, c, "1, 2, (3-4), 5, 6")
+}
+
+test "in Go, public is only a label, and an ellipsis is indented like it" {
+  text = "func f() \{\npublic:\n\ta()\n\tb()\n\tc()\n\}"
+  expect_rows(5, text, go, "1, (2-4), 5, 6")
+  expect excerpts.cut(text, go, [:lines(5, 5)]).rows[1].text == "// ..."
+}
+
 // Each line that starts with a "»" is a statement that a label could go before.
 const in_c = `
   void f()

@@ -41,6 +41,21 @@ test "a chained call keeps the first line of its chain" {
   expect_rows(8, text, each(javascript, rust), "(1-2), 3, (4-5), 6, 7, 8, 9")
 }
 
+test "a chain of optional calls keeps its first line, and not the calls between" {
+  text = `
+    a();
+    b();
+    shop
+    ?.open()
+    ?.check()
+    ?.then(r => {
+      use(r);
+    });
+    `
+
+  expect_rows(7, text, javascript, "(1-2), 3, (4-5), 6, 7, 8")
+}
+
 test "a function keeps its name above its qualifiers" {
   text = `
     int a;

@@ -36,6 +36,31 @@ test "a do needs no semicolons in JavaScript" {
   expect_rows(7, text, javascript, "(1-6), 7, 8")
 }
 
+test "a line after a label is still in its case and its loop" {
+  text = `
+    void f() {
+      do
+        switch (n) {
+        case 1:
+          a();
+    again:
+          b();
+          c();
+        }
+      while (n);
+      d();
+      e();
+    }
+    `
+
+  expect_rows(8, text, c, "1, 2, 3, 4, (5-7), 8, 9, 10, (11-12), 13")
+}
+
+test "a while only brings the clause before it if it starts its line" {
+  expect rows_for(3, "do if (a) b();\nelse c(); // #hide\nwhile (d);", c) == "1, 2, 3"
+  expect rows_for(3, "do if (a) b();\nelse // #hide\nc(); while (d);", c) == "1, (2-2), 3"
+}
+
 test "a body that isn't indented isn't part of the while" {
   expect rows_for(3, "do\na(); // #hide\nwhile (b);", c) == "1, (2-2), 3"
 }

@@ -79,6 +79,12 @@ test "a character is one column, and a tab goes to the next multiple of 8" {
   expect first_row("ab\tcdefgh\na", python, 11) == "ab\t..."
 }
 
+test "a combining accent takes a column of its own" {
+  text = "if cafe\u{301} and tea:\n    pay()"
+  expect first_row(text, python, 17) == "if cafe\u{301} and tea:"
+  expect first_row(text, python, 16) == "if cafe\u{301} and ..."
+}
+
 test "a line's markers don't count toward its width" {
   text = "while not paid:  # #region till\n    a = 1\n    b = 2\n    c = 3\n# #endregion\n"
   expect first_row(text, python, 15) == "while not paid:"
