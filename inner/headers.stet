@@ -1,6 +1,7 @@
 // Says what encloses a line, by looking at the lines alone, for the outline's claims to use.
 // Nothing here is built. Lines are counted from 0.
 
+import ./clues { is_in_statement, may_be_initializer }
 import ./needs { Needs }
 import ./scan { Line }
 import ./syntax { Syntax }
@@ -9,7 +10,7 @@ import ./syntax { Syntax }
 // bracket.
 pub spec fn is_statement(lines: [Line], at: Int) -> Bool {
   0 <= at < lines.size
-    and lines[at].is_in_statement()
+    and is_in_statement(lines[at])
     and not (lines[at].starts_in_text or lines[at].starts_with_closer)
     and not (at > 0 and lines[at - 1].runs_on)
 }
@@ -63,7 +64,7 @@ spec fn are_partners(lines: [Line], first: Int, later: Int) -> Bool {
   0 <= first
     and 0 <= later < lines.size
     and (lines[later].closes.any(opening => opening == first)
-      or lines[later].finishes == first
+      or lines[later].clues.finishes == first
       or (later == first + 1 and lines[first].runs_on))
 }
 
@@ -100,8 +101,8 @@ spec fn is_later_part(lines: [Line], first: Int, later: Int, syntax: Syntax) -> 
 spec fn carries_on(lines: [Line], first: Int, later: Int, syntax: Syntax) -> Bool {
   if not are_level(lines, first, later) { return false }
   line = lines[later]
-  line.finishes is not none
-    or line.may_be_initializer()
+  line.clues.finishes is not none
+    or may_be_initializer(line)
     or may_be_part(line)
     or line.starts_with(syntax.block_opener)
     or syntax.clauses.any(word => line.starts_with(word))
@@ -118,7 +119,7 @@ pub spec fn are_level(lines: [Line], first: Int, later: Int) -> Bool {
 }
 
 pub spec fn are_asides(lines: [Line], start: Int, end: Int) -> Bool {
-  0 <= start <= end <= lines.size and every at in start..end { not lines[at].is_in_statement() }
+  0 <= start <= end <= lines.size and every at in start..end { not is_in_statement(lines[at]) }
 }
 
 // The statement needs each header that it's indented under, or else a statement in between.

@@ -1,5 +1,6 @@
 // Works out which lines enclose each line, by brackets and by indentation.
 
+import ./clues { is_in_statement, may_be_initializer }
 import ./delimiters { is_name_byte }
 import ./headers {
   are_asides, are_level, belongs_to, have_reasons, is_statement, is_step, is_under, lasts_until,
@@ -96,22 +97,22 @@ fn Outline.add_line(
     @needs.add_both(index, opening)
   }
 
-  if line.finishes is some(opening) { @needs.add_both(index, opening) }
+  if line.clues.finishes is some(opening) { @needs.add_both(index, opening) }
   if line.tag is some(opening) { @needs.add(index, opening) }
 
   prove have_reasons(@needs, @lines, syntax) and are_asides(@lines, index, index)
   if not (is_joined or line.starts_in_text or line.starts_with_closer) {
-    if line.is_in_statement() {
+    if is_in_statement(line) {
       @add_statement(index, line, is_qualifier, syntax)
     } else {
       @add_aside(index, line)
     }
   }
 
-  if line.is_in_statement() {
+  if is_in_statement(line) {
     @asides.clear()
     @last_code = line.last_code
-    @is_after_markup = line.ends_in_markup
+    @is_after_markup = line.clues.ends_in_markup
   }
 
   @headers.truncate(@headers.partition_point(header => header.depth <= line.lowest_depth))
@@ -180,7 +181,8 @@ fn Outline.add_statement(edit self, index: Size, line: Line, is_qualifier: Bool,
 // Text among a tag's children can look like any code. So a line is markup if it's a tag, is level
 // with markup before it, or is the first that's indented after a tag.
 fn Outline.is_markup(self, line: Line) -> Bool {
-  is_tag = line.ends_in_markup and line.starts_with("<") and line.last_code is not some(';' | ',')
+  is_tag =
+    line.clues.ends_in_markup and line.starts_with("<") and line.last_code is not some(';' | ',')
   is_tag or (@sibling_of(line)?.is_markup else @is_after_markup)
 }
 
@@ -194,7 +196,8 @@ fn Outline.is_part_of(
   if line.starts_with("const") { return is_qualifier and @last_code == ')' }
   if line.starts_with("|") {
     // If the pattern started at a lesser indentation, the line is under that already.
-    return line.pattern_after is some(end) and (@header_of(line) else end) <= end < sibling.head
+    return line.clues.pattern_after is some(end)
+      and (@header_of(line) else end) <= end < sibling.head
   }
 
   syntax.has_chained_calls and @is_call(line) and not (sibling.is_call or sibling.is_markup)
@@ -218,7 +221,7 @@ fn Outline.link(self, line: Line, sibling: Header, syntax: Syntax) -> Link? {
   }
 
   if is_initializer_of(line, sibling) { return :initializer }
-  if line.finishes is some(opening) {
+  if line.clues.finishes is some(opening) {
     if line.starts_with("while") and sibling.first_clause <= opening { return :finish }
     if sibling.head <= opening { return :finish }
   }
@@ -233,8 +236,8 @@ fn Outline.may_go_on(self, sibling: Header) -> Bool {
 
 // A line that starts with a comma is an item of a list, unless its header has had a colon.
 fn is_initializer_of(line: Line, sibling: Header) -> Bool {
-  line.may_be_initializer()
-    and line.colon is some(colon)
+  may_be_initializer(line)
+    and line.clues.colon is some(colon)
     and sibling.first_line <= colon
     and not (sibling.is_item or sibling.is_indented_part())
 }
@@ -282,7 +285,7 @@ fn Outline.end_block(edit self, index: Size, line: Line, opening: Line) {
 
 // The brace of ", b{" opens a value, and the body is still to come. That of ", b(2) {" opens it.
 fn is_braced_initializer(line: Line) -> Bool {
-  line.may_be_initializer()
+  may_be_initializer(line)
     and line.text.bytes[line.start..].first_where(byte => byte is '(' | '{') == '{'
 }
 
@@ -292,14 +295,14 @@ fn starts_with_any(line: Line, words: [Text]) -> Bool { words.any(word => line.s
 fn starts_with_keyword(line: Line, words: [Text], syntax: Syntax) -> Bool {
   word = words.first_where(each => line.starts_with(each)) else return false
   not (syntax.has_keyword_members
-    and members.is_name(line.text.bytes[line.start + word.size..], line.may_be_member))
+    and members.is_name(line.text.bytes[line.start + word.size..], line.clues.may_be_member))
 }
 
 // A blank line, a comment or a label doesn't end a block, however it's indented. It's in the same
 // block as the statement after it, and a comment is also in any that its own indentation puts it
 // in.
 fn Outline.add_aside(edit self, index: Size, line: Line) {
-  is_comment = not (line.text.is_blank() or line.is_label)
+  is_comment = not (line.text.is_blank() or line.clues.is_label)
   if is_comment and @header_of(line) is some(header) { @needs.add(index, header) }
   @asides.push(index)
 }

@@ -37,7 +37,7 @@ pub fn read_alone(text: Str, before: Context, syntax: Syntax, delimiters: Delimi
     if kind is :bracket(closer) { scanner.awaited[closer] += 1 }
   }
 
-  line = scanner.read_line(text.trim_end_chars("\r"), [], syntax, delimiters)
+  line = scanner.read_line(text.trim_end_chars("\r"), syntax, delimiters)
   after = Context {
     spans: scanner.spans.map(span => span.kind),
     raw_closer: if scanner.innermost() is some(:raw_string) { scanner.raw_closer } else { "" },

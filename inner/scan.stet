@@ -4,27 +4,21 @@
 //
 // How a line is read may only depend on lines that are kept with it: those that opened its spans
 // or its tag, one that it's joined to, or in YAML one that it's indented under. That's what makes a
-// line mean the same in an excerpt, where the others are gone. Only angle brackets and what's noted
-// of statements depend on more, and they have no say in what's balanced.
+// line mean the same in an excerpt, where the others are gone. A line's clues depend on more, so
+// they're left to the `finder`, and nothing here may look at them.
 
 part reread
 
-import ./angles { Angle, Angles }
 import ./apostrophes
-import ./arms { Arms }
-import ./colons { Colons }
+import ./clues { Clues, Finder }
 import ./delimiters { Delimiters, is_at, is_name_byte, is_word_byte }
-import ./labels
-import ./loops { Loops }
 import ./markers
-import ./members { Members }
 import ./regex_literal
 import ./scalars { Scalars }
 import ./syntax { BlockComment, Quote, Syntax, SyntaxError }
 import ./tags { Tag, Tags }
 
 pub const tab_width = 8
-const noted_signs = ascii_set("<>/;?:\{=,#")
 const in_a_word = ascii_set_where(byte => is_word_byte(byte))
 
 pub data Line {
@@ -37,33 +31,23 @@ pub data Line {
   starts_in_text: Bool,     // The innermost is a string or a comment.
   closes: List<Size> = [],  // The earlier lines whose spans or tags end on this one.
   tag: Size?,               // The line that opened the tag whose attributes it starts among.
-  finishes: Size? = none,   // The earlier line with a header's "<" or a "do" that this one ends.
-  // The earlier line with a ":" that initializers may follow, unless this one has its own.
-  colon: Size?,
-  pattern_after: Size?,  // If it starts in an arm's pattern, a line that the pattern starts after.
   comments: List<Comment> = [],
-  may_be_member: Bool,  // It starts in a class, an object or a list, and not among statements.
   starts_with_closer: Bool = false,
-  ends_in_markup: Bool = false,  // It ends in a tag or after one, with no bracket opened since.
+  is_in_directive: Bool = false,
   // The last byte of code, not counting spaces, comments, directives or strings' contents.
   last_code: u8? = none,
-  is_label: Bool = false,
-  runs_on: Bool = false,  // Its line break is escaped, so no gap can follow it.
+  runs_on: Bool = false,    // Its line break is escaped, so no gap can follow it.
+  clues: Clues = Clues {},  // How it may fit with the statements around it.
 }
 
 pub fn Line.has_code(self) -> Bool { @last_code is not none }
-
-// A label has code, but like a comment it's no part of any statement.
-pub fn Line.is_in_statement(self) -> Bool { @has_code() and not @is_label }
 
 pub fn Line.starts_with(self, word: Str?) -> Bool {
   word is some(text) and is_at(@text, @start, text)
 }
 
-pub fn Line.may_be_initializer(self) -> Bool { @colon is not none and @starts_with(",") }
-
 // Returns the line up to this offset, less the spaces and comments that come just before it.
-fn Line.code_before(self, at: Size) -> [u8] {
+pub fn Line.code_before(self, at: Size) -> [u8] {
   var before = @text.bytes[..at].trim_end()
   for comment in reverse @comments {
     if comment.end < before.size { break }
@@ -107,16 +91,12 @@ type Scanner {
   awaited: List<Size>,     // For each closer, how many of the open spans it would close.
   index: Size = 0,         // The line that's being read.
   unbalanced: Size? = none,
-  is_in_directive: Bool = false,     // It stays set for the next line if this one runs on.
-  has_joined_comment: Bool = false,  // The last line ended in a line comment that runs on.
-  raw_closer: Text = "",             // What ends the latest raw string. They can't nest.
-  angles: Angles = Angles.new(),
-  arms: Arms = Arms.new(),
-  colons: Colons = Colons.new(),
-  loops: Loops = Loops.new(),
-  members: Members = Members.new(),
+  has_joined_directive: Bool = false,  // The last line was in a directive that runs on.
+  has_joined_comment: Bool = false,    // The last line ended in a line comment that runs on.
+  raw_closer: Text = "",               // What ends the latest raw string. They can't nest.
   scalars: Scalars = Scalars.new(),
   tags: Tags = Tags.new(),
+  finder: Finder = Finder.new(),
 
   // The quotes that were found to have no end on this line. Looking again for each would take
   // quadratic time.
@@ -142,7 +122,6 @@ pub fn scan(texts: [Str], syntax: Syntax) -> Scan fails SyntaxError {
   delimiters = Delimiters.new(syntax)
   var scanner = Scanner { awaited: List.filled(delimiters.closers.size, 0) }, lines = List<Line>()
   lines.reserve(texts.size)
-  var above: [u8] = []
   spec var nesting: List<List<Span>> = [[]]
   for index, line in texts {
     invariant lines.size == index and tells_of(lines, nesting) and nesting[index] == scanner.spans
@@ -151,9 +130,9 @@ pub fn scan(texts: [Str], syntax: Syntax) -> Scan fails SyntaxError {
 
     // In an excerpt, a CR that ends a line becomes part of its line break, so it's read as one.
     content = if line.ends_with("\r") { line.trim_end_chars("\r") } else { line }
-    found = scanner.read_line(content, above, syntax, delimiters)
+    found = scanner.read_line(content, syntax, delimiters)
     if found.has_code() {
-      above = content.bytes[found.start..scanner.end_of_code(found)]
+      scanner.finder.note_code(content.bytes[found.start..scanner.end_of_code(found)])
     }
 
     lines.push(found)
@@ -181,14 +160,7 @@ pub fn check_ellipsis(syntax: Syntax) fails SyntaxError {
   }
 }
 
-// `above` is the code of the last line that had any.
-fn Scanner.read_line(
-  edit self,
-  text: Str,
-  above: [u8],
-  syntax: Syntax,
-  delimiters: Delimiters,
-) -> Line {
+fn Scanner.read_line(edit self, text: Str, syntax: Syntax, delimiters: Delimiters) -> Line {
   from text
   proved require every span in @spans { span.line < @index }
   claim @index == old @index
@@ -204,15 +176,14 @@ fn Scanner.read_line(
     inside: @spans.last()?.line,
     starts_in_text: @innermost() is some(:comment(_) | :string(_) | :raw_string),
     tag: @tags.at(@spans.size)?.line,
-    colon: @colons.last(@spans.size),
-    pattern_after: @arms.pattern_after(@spans.size),
-    may_be_member: syntax.has_keyword_members and @members.may_start(@spans.size),
   }
 
   @endless_quotes.clear()
   @has_endless_regex = false
   @scalars.start_line(line.indent, starts_in_span: line.depth > 0)
-  if not line.starts_in_text and line.starts_with(syntax.directive) { @is_in_directive = true }
+  @finder.start_line(@index, line.depth, syntax)
+  line.is_in_directive =
+    @has_joined_directive or (not line.starts_in_text and line.starts_with(syntax.directive))
   var at = @read_joined_comment(edit line, syntax)
   while at < text.size {
     invariant @index == old @index and line.starts_in(old @spans)
@@ -222,7 +193,7 @@ fn Scanner.read_line(
       some(:comment(number)) => @read_comment(edit line, at, number, syntax.block_comments[number])
       some(:string(number)) => @read_string(edit line, at, syntax.quotes[number], delimiters)
       some(:raw_string) => @read_raw_string(edit line, at)
-      some(:bracket(_)) | none => @read_code(edit line, at, above, syntax, delimiters)
+      some(:bracket(_)) | none => @read_code(edit line, at, syntax, delimiters)
     }
   }
 
@@ -240,14 +211,13 @@ fn Scanner.read_line(
     line.last_code = none
   }
 
+  if line.is_in_directive { line.last_code = none }
+  @has_joined_directive = line.is_in_directive and line.runs_on
   @tags.end_line(@index)
 
   // A line that ends in an attribute's string is still in that tag.
-  line.ends_in_markup =
-    @angles.end_line(if @innermost() is some(:raw_string) { @spans.size - 1 } else { @spans.size })
-  if @is_in_directive { line.last_code = none }
-  if not line.runs_on { @is_in_directive = false }
-  line.is_label = syntax.has_labels and labels.is_label(line, above, syntax)
+  depth = if @innermost() is some(:raw_string) { @spans.size - 1 } else { @spans.size }
+  line.clues = @finder.end_line(line, depth, syntax)
   line
 }
 
@@ -260,11 +230,6 @@ fn Scanner.end_of_code(self, line: Line) -> Size {
   }
 
   line.code_before(end).size
-}
-
-// Returns the line's code before this offset, or if there's none, that of the last line with any.
-fn code_before(line: Line, at: Size, above: [u8]) -> [u8] {
-  if line.has_code() { line.code_before(at)[line.start..] } else { above }
 }
 
 fn after_spaces(text: Str, at: Size) -> Size { text.size - text.bytes[at..].trim_start().size }
@@ -289,7 +254,6 @@ fn Scanner.read_code(
   edit self,
   edit line: Line,
   at: Size,
-  above: [u8],
   syntax: Syntax,
   delimiters: Delimiters,
 ) -> Size {
@@ -307,17 +271,14 @@ fn Scanner.read_code(
     return end
   }
 
-  if noted_signs.has(line.text[at]) {
-    if line.text[at] == '/' and syntax.has_web_addresses and follows_scheme(line.text, at) {
-      line.last_code = '/'
-      return at + 2
-    }
-
-    @note_sign(edit line, at, above, syntax, delimiters)
+  if line.text[at] == '/' and syntax.has_web_addresses and follows_scheme(line.text, at) {
+    line.last_code = '/'
+    return at + 2
   }
 
+  if clues.signs.has(line.text[at]) { @finder.note_sign(line, at, @spans.size, syntax, delimiters) }
   delimiter = delimiters.find(line.text, at) else {
-    if is_word_byte(line.text[at]) { return @read_word(edit line, at, above, syntax) }
+    if is_word_byte(line.text[at]) { return @read_word(edit line, at, syntax) }
     line.last_code = line.text[at]
     return at + 1
   }
@@ -368,7 +329,7 @@ fn Scanner.read_code(
     :closes_bracket(closer) => {
       if not line.has_code() { line.starts_with_closer = @awaited[closer] > 0 }
       @close_bracket(edit line, closer, at, after)
-      if line.text[at] == '}' { @arms.note_closed_brace(@index, @spans.size) }
+      @finder.note_closer(line.text[at], @spans.size)
     }
   }
 
@@ -429,64 +390,11 @@ fn Scanner.note_tag_start(edit self, tag: Tag) {
 }
 
 // No delimiter starts in the middle of a word, so it's read at once.
-fn Scanner.read_word(edit self, edit line: Line, at: Size, above: [u8], syntax: Syntax) -> Size {
+fn Scanner.read_word(edit self, edit line: Line, at: Size, syntax: Syntax) -> Size {
   end = line.text.bytes.skip(at, in_a_word)
-  word = line.text.bytes[at..end]
-  depth = @spans.size
-  if @loops.is_open(depth)
-      and not @is_in_directive
-      and @loops.note_word(line, code_before(line, at, above), at, end) is some(first)
-      and first < @index {
-    line.finishes = first
-  }
-
-  if word == "do" {
-    is_member = syntax.has_keyword_members
-      and (@members.may_start(depth)
-        or (at == line.start and members.is_name(line.text.bytes[end..], may_start: false)))
-    if syntax.has_do_loops
-        and not (is_member or @is_in_directive)
-        and is_keyword(line.text, at, end) {
-      @loops.note_do(line, code_before(line, at, above), @index, depth)
-    }
-  } else if word == "match" {
-    if syntax.has_match_arms and is_keyword(line.text, at, end) { @arms.note_match(depth) }
-  } else if word == "class" or word == "interface" or word == "enum" {
-    if syntax.has_keyword_members and is_keyword(line.text, at, end) {
-      @members.note_header(code_before(line, at, above), line.text.bytes[end..], depth)
-    }
-  }
-
+  @finder.note_word(line, at, end, @spans.size, syntax)
   line.last_code = line.text[end - 1]
   end
-}
-
-// A word is no keyword if it's a field, as in "a.class", or part of a name, as in "$class".
-fn is_keyword(text: Str, start: Size, end: Size) -> Bool {
-  before = text.get(start - 1) else ' '
-  not (before is '.' | '#' or is_name_byte(before) or is_name_byte(text.get(end) else ' '))
-}
-
-fn Scanner.note_sign(
-  edit self,
-  edit line: Line,
-  at: Size,
-  above: [u8],
-  syntax: Syntax,
-  delimiters: Delimiters,
-) {
-  sign = line.text[at]
-  if sign is '<' | '>' | '/' | ';' { @note_angle(edit line, at, syntax, delimiters) }
-  if sign is '?' | ':' | ';' and syntax.has_initializers { @note_colon(edit line, at) }
-  if syntax.has_match_arms { @arms.note(line.text, at, @index, @spans.size) }
-  if not syntax.has_keyword_members { return }
-  if sign == '{' {
-    // A marker in braces has no code, so a run of them would all search the same line above.
-    is_empty = not line.has_code() and members.are_empty(line.text.bytes[at + 1..])
-    @members.note_brace(if is_empty { [] } else { code_before(line, at, above) }, @spans.size)
-  }
-
-  if sign == ';' or is_at(line.text, at, "</") { @members.end_statement(@spans.size) }
 }
 
 // Says whether the "//" of "http://" or "https://" starts at this offset.
@@ -509,43 +417,6 @@ fn Scanner.end_in_comment(edit self, edit line: Line, syntax: Syntax) {
   @has_joined_comment = line.runs_on
   if line.runs_on and syntax.escape is some(escape) {
     @note_edge(:opener, line.text.size - escape.size, line.text.size)
-  }
-}
-
-fn Scanner.note_angle(
-  edit self,
-  edit line: Line,
-  at: Size,
-  syntax: Syntax,
-  delimiters: Delimiters,
-) {
-  if @is_in_directive { return }
-  depth = @spans.size
-  match line.text[at] {
-    ';' => @angles.end_statement(depth)
-    '<' => if angles.opens(line.text, at, delimiters) {
-      is_tag = syntax.has_tags and angles.opens_tag(line.text, at, delimiters)
-      if is_tag or syntax.has_type_parameters {
-        @angles.push(Angle { line: @index, depth, is_tag })
-      }
-    }
-    else => if angles.closes(line.text, at)
-        and @angles.pop(depth, line.text.get(at + 1)) is some(angle) {
-      // In the middle of a line, the ">" of "a<b &&\n c>d" is as likely as that of a type.
-      is_sure = angle.is_tag or not line.has_code() or line.finishes is not none
-      if is_sure and angle.line < @index { line.finishes = angle.line }
-    }
-  }
-}
-
-// A line with a colon of its own, as in ", b : 2", is a bit field or a key and no initializer.
-fn Scanner.note_colon(edit self, edit line: Line, at: Size) {
-  if @is_in_directive { return }
-  depth = @spans.size
-  if line.text[at] == ';' {
-    @colons.end_statement(depth)
-  } else if @colons.note(line.text, at, @index, depth) and depth == line.depth {
-    line.colon = none
   }
 }
 
@@ -687,11 +558,7 @@ fn Scanner.close_bracket(edit self, edit line: Line, closer: Size, at: Size, end
 fn Scanner.close_innermost(edit self, edit line: Line) -> Span {
   span = @spans.pop() else panic("only a span that's open is closed")
   if span.kind is :bracket(closer) { @awaited[closer] -= 1 }
-  @angles.end_span(@spans.size + 1)
-  @arms.end_span(@spans.size + 1)
-  @colons.end_statement(@spans.size + 1)
-  @loops.end_span(@spans.size + 1)
-  @members.end_span(@spans.size + 1)
+  @finder.end_span(@spans.size + 1)
   _ = @tags.end(@spans.size + 1)
   if span.line < @index {
     line.closes.push(span.line)
