@@ -4,6 +4,10 @@
 // meant. So a wrong guess here may keep too much or too little, but can't unbalance anything.
 
 import ./delimiters { Delimiters, is_word_byte }
+import ./syntax { Syntax }
+import ./token { Token }
+
+pub const signs = ascii_set("<>/;")
 
 // depth is how many spans are open around it.
 pub data Angle { line: Size, depth: Size, is_tag: Bool }
@@ -15,10 +19,25 @@ pub type Angles {
 
 pub fn Angles.new() -> Angles { Angles {} }
 
-pub fn Angles.push(edit self, angle: Angle) { @open.push(angle) }
+// Returns the angle bracket that this sign closes, if it does.
+pub fn Angles.note_sign(edit self, sign: Token, syntax: Syntax, delimiters: Delimiters) -> Angle? {
+  (text, at) = (sign.line.text, sign.start)
+  match sign.first_byte() {
+    ';' => @end_statement(sign.depth)
+    '<' => if opens(text, at, delimiters) {
+      is_tag = syntax.has_tags and opens_tag(text, at, delimiters)
+      if is_tag or syntax.has_type_parameters {
+        @open.push(Angle { line: sign.index, depth: sign.depth, is_tag })
+      }
+    }
+    else => if closes(text, at) { return @pop(sign.depth, text.get(at + 1)) }
+  }
+
+  none
+}
 
 // Closes the innermost, if it's in the same spans. `next` is the byte after the closer's first.
-pub fn Angles.pop(edit self, depth: Size, next: u8?) -> Angle? {
+fn Angles.pop(edit self, depth: Size, next: u8?) -> Angle? {
   if @open.last()?.depth != depth { return none }
   angle = try @open.pop()
 
@@ -28,7 +47,7 @@ pub fn Angles.pop(edit self, depth: Size, next: u8?) -> Angle? {
 }
 
 // A "<" that's still open when its statement or its brackets end was a comparison after all.
-pub fn Angles.end_statement(edit self, depth: Size) {
+fn Angles.end_statement(edit self, depth: Size) {
   while @open.last() is some(angle) and angle.depth == depth { _ = @open.pop() }
 }
 
@@ -45,7 +64,7 @@ pub fn Angles.end_line(edit self, depth: Size) -> Bool {
 }
 
 // Says whether the "<" at this offset may be a bracket. It isn't in "a <= b", "a < b" or "a << b".
-pub fn opens(text: Str, at: Size, delimiters: Delimiters) -> Bool {
+fn opens(text: Str, at: Size, delimiters: Delimiters) -> Bool {
   before = text.get(if text.get(at - 1) == '<' { at - 2 } else { at - 1 }) else ' '
   after = if text.get(at + 1) == '<' { at + 2 } else { at + 1 }
   match text.get(after) {
@@ -63,7 +82,7 @@ fn ends_code(text: Str, at: Size, delimiters: Delimiters) -> Bool {
 }
 
 // Type parameters follow a name, and a tag only does if it's a closing one.
-pub fn opens_tag(text: Str, at: Size, delimiters: Delimiters) -> Bool {
+fn opens_tag(text: Str, at: Size, delimiters: Delimiters) -> Bool {
   next = text.get(at + 1) else return false
   follows_name = text.get(at - 1) is some(byte) and is_word_byte(byte)
   if next == '/' { return not ends_code(text, at + 1, delimiters) }
@@ -71,7 +90,7 @@ pub fn opens_tag(text: Str, at: Size, delimiters: Delimiters) -> Bool {
 }
 
 // Says whether a ">" or a "/>" starts at this offset, and isn't part of "->", "=>" or ">=".
-pub fn closes(text: Str, at: Size) -> Bool {
+fn closes(text: Str, at: Size) -> Bool {
   if text[at] == '/' { return text.get(at + 1) == '>' }
   text.get(at - 1) is not some('-' | '=' | '/') and text.get(at + 1) != '='
 }

@@ -1,5 +1,8 @@
-// Finds the patterns of Rust's match arms, where a "|" starts neither a closure nor an operand. It
-// has no say in what's balanced.
+// Finds the patterns of Rust's match arms, where a "|" starts neither a closure nor an operand.
+
+import ./token { Token }
+
+pub const signs = ascii_set("\{=,#;")
 
 // The braces of a match, inside this many spans.
 type Body {
@@ -20,21 +23,21 @@ pub fn Arms.pattern_after(self, depth: Size) -> Size? {
   if body.depth == depth { body.last_end } else { none }
 }
 
-pub fn Arms.note_match(edit self, depth: Size) {
-  if @matches.last() != depth { @matches.push(depth) }
+pub inline fn Arms.note_word(edit self, word: Token) {
+  if word.is_keyword("match") and @matches.last() != word.depth { @matches.push(word.depth) }
 }
 
-// Notes the byte of code at this offset.
-pub fn Arms.note(edit self, text: Str, at: Size, line: Size, depth: Size) {
-  match text[at] {
+pub fn Arms.note_sign(edit self, sign: Token) {
+  (line, depth) = (sign.index, sign.depth)
+  match sign.first_byte() {
     // Only a "=>" shows which braces are the arms', as in "match unsafe { a } {".
     '{' => if @matches.last() == depth { @bodies.push(Body { depth: depth + 1, last_end: line }) }
-    '=' => if text.get(at + 1) == '>' and @bodies.last()?.depth == depth {
+    '=' => if sign.rest().first() == '>' and @bodies.last()?.depth == depth {
       @set_last_end(depth, none)
       @end_statement(depth - 1)
     }
     ',' => @set_last_end(depth, line)
-    '#' => if text.get(at + 1) == '[' { @set_last_end(depth, line) }
+    '#' => if sign.rest().first() == '[' { @set_last_end(depth, line) }
     ';' => @end_statement(depth)
     else => {}
   }

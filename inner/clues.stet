@@ -3,17 +3,21 @@
 // The scanner tells a Finder of the code that it passes, and asks it nothing but each line's clues.
 // So a clue may depend on any earlier line, and a wrong one can't unbalance anything.
 
-import ./angles { Angle, Angles }
+import ./angles { Angles }
 import ./arms { Arms }
 import ./colons { Colons }
-import ./delimiters { Delimiters, is_at, is_name_byte }
+import ./delimiters { Delimiters }
 import ./labels
 import ./loops { Loops }
 import ./members { Members }
 import ./scan { Line }
 import ./syntax { Syntax }
+import ./token { Token }
 
-pub const signs = ascii_set("<>/;?:\{=,#")
+// Each finder is only shown the signs that it lists, and most bytes are in none of the lists.
+const signs = ascii_set_where(
+  byte => [angles.signs, arms.signs, colons.signs, members.signs].any(set => set.has(byte))
+)
 
 // What's been found out about one line.
 pub data Clues {
@@ -60,7 +64,7 @@ pub fn Finder.start_line(edit self, index: Size, depth: Size, syntax: Syntax) {
   }
 }
 
-pub fn Finder.end_line(edit self, line: Line, depth: Size, syntax: Syntax) -> Clues {
+pub inline fn Finder.end_line(edit self, line: Line, depth: Size, syntax: Syntax) -> Clues {
   @clues.ends_in_markup = @angles.end_line(depth)
   @clues.is_label = syntax.has_labels and labels.is_label(line, @above, syntax)
   @clues
@@ -72,45 +76,28 @@ pub fn Finder.note_code(edit self, code: [u8]) {
   @above.extend(code)
 }
 
-// Returns the line's code before this offset, or if there's none, that of the last line with any.
-fn code_before(line: Line, at: Size, above: [u8]) -> [u8] {
-  if line.has_code() { line.code_before(at)[line.start..] } else { above }
-}
-
-pub fn Finder.note_word(edit self, line: Line, at: Size, end: Size, depth: Size, syntax: Syntax) {
-  word = line.text.bytes[at..end]
-  if @loops.is_open(depth)
-      and not line.is_in_directive
-      and @loops.note_word(line, code_before(line, at, @above), at, end) is some(first)
-      and first < @index {
-    @clues.finishes = first
-  }
-
-  if word == "do" {
-    is_member = syntax.has_keyword_members
-      and (@members.may_start(depth)
-        or (at == line.start and members.is_name(line.text.bytes[end..], may_start: false)))
-    if syntax.has_do_loops
-        and not (is_member or line.is_in_directive)
-        and is_keyword(line.text, at, end) {
-      @loops.note_do(line, code_before(line, at, @above), @index, depth)
-    }
-  } else if word == "match" {
-    if syntax.has_match_arms and is_keyword(line.text, at, end) { @arms.note_match(depth) }
-  } else if word == "class" or word == "interface" or word == "enum" {
-    if syntax.has_keyword_members and is_keyword(line.text, at, end) {
-      @members.note_header(code_before(line, at, @above), line.text.bytes[end..], depth)
+pub inline fn Finder.note_word(
+  edit self,
+  line: Line,
+  start: Size,
+  end: Size,
+  depth: Size,
+  syntax: Syntax,
+) {
+  word = Token { line, index: @index, start, end, depth, above: @above }
+  if syntax.has_do_loops and not line.is_in_directive {
+    if @loops.note_word(word) is some(opening) and opening < @index { @clues.finishes = opening }
+    if loops.may_start(word) and not (syntax.has_keyword_members and @members.may_be_named(word)) {
+      @loops.start(word)
     }
   }
+
+  if syntax.has_match_arms { @arms.note_word(word) }
+  if syntax.has_keyword_members { @members.note_word(word) }
 }
 
-// A word is no keyword if it's a field, as in "a.class", or part of a name, as in "$class".
-fn is_keyword(text: Str, start: Size, end: Size) -> Bool {
-  before = text.get(start - 1) else ' '
-  not (before is '.' | '#' or is_name_byte(before) or is_name_byte(text.get(end) else ' '))
-}
-
-pub fn Finder.note_sign(
+// Notes a byte of code, before it's known whether a delimiter starts there.
+pub inline fn Finder.note_byte(
   edit self,
   line: Line,
   at: Size,
@@ -118,21 +105,10 @@ pub fn Finder.note_sign(
   syntax: Syntax,
   delimiters: Delimiters,
 ) {
-  sign = line.text[at]
-  if sign is '<' | '>' | '/' | ';' { @note_angle(line, at, depth, syntax, delimiters) }
-  if sign is '?' | ':' | ';' and syntax.has_initializers { @note_colon(line, at, depth) }
-  if syntax.has_match_arms { @arms.note(line.text, at, @index, depth) }
-  if not syntax.has_keyword_members { return }
-  if sign == '{' {
-    // A marker in braces has no code, so a run of them would all search the same line above.
-    is_empty = not line.has_code() and members.are_empty(line.text.bytes[at + 1..])
-    @members.note_brace(if is_empty { [] } else { code_before(line, at, @above) }, depth)
-  }
-
-  if sign == ';' or is_at(line.text, at, "</") { @members.end_statement(depth) }
+  if signs.has(line.text[at]) { @note_sign(line, at, depth, syntax, delimiters) }
 }
 
-fn Finder.note_angle(
+fn Finder.note_sign(
   edit self,
   line: Line,
   at: Size,
@@ -140,31 +116,22 @@ fn Finder.note_angle(
   syntax: Syntax,
   delimiters: Delimiters,
 ) {
+  byte = line.text[at]
+  sign = Token { line, index: @index, start: at, end: at + 1, depth, above: @above }
+  if syntax.has_match_arms and arms.signs.has(byte) { @arms.note_sign(sign) }
+  if syntax.has_keyword_members and members.signs.has(byte) { @members.note_sign(sign) }
   if line.is_in_directive { return }
-  match line.text[at] {
-    ';' => @angles.end_statement(depth)
-    '<' => if angles.opens(line.text, at, delimiters) {
-      is_tag = syntax.has_tags and angles.opens_tag(line.text, at, delimiters)
-      if is_tag or syntax.has_type_parameters {
-        @angles.push(Angle { line: @index, depth, is_tag })
-      }
-    }
-    else => if angles.closes(line.text, at)
-        and @angles.pop(depth, line.text.get(at + 1)) is some(angle) {
-      // In the middle of a line, the ">" of "a<b &&\n c>d" is as likely as that of a type.
-      is_sure = angle.is_tag or not line.has_code() or @clues.finishes is not none
-      if is_sure and angle.line < @index { @clues.finishes = angle.line }
-    }
-  }
-}
 
-// A line with a colon of its own, as in ", b : 2", is a bit field or a key and no initializer.
-fn Finder.note_colon(edit self, line: Line, at: Size, depth: Size) {
-  if line.is_in_directive { return }
-  if line.text[at] == ';' {
-    @colons.end_statement(depth)
-  } else if @colons.note(line.text, at, @index, depth) and depth == line.depth {
-    @clues.colon = none
+  if angles.signs.has(byte) and @angles.note_sign(sign, syntax, delimiters) is some(closed) {
+    // In the middle of a line, the ">" of "a<b &&\n c>d" is as likely as that of a type.
+    is_sure = closed.is_tag or sign.is_first() or @clues.finishes is not none
+    if is_sure and closed.line < @index { @clues.finishes = closed.line }
+  }
+
+  // A line with a colon of its own, as in ", b : 2", is a bit field or a key and no initializer.
+  if syntax.has_initializers and colons.signs.has(byte) {
+    is_lone_colon = @colons.note_sign(sign)
+    if is_lone_colon and depth == line.depth { @clues.colon = none }
   }
 }
 
@@ -177,7 +144,7 @@ pub fn Finder.note_closer(edit self, byte: u8, depth: Size) {
 pub fn Finder.end_span(edit self, depth: Size) {
   @angles.end_span(depth)
   @arms.end_span(depth)
-  @colons.end_statement(depth)
+  @colons.end_span(depth)
   @loops.end_span(depth)
   @members.end_span(depth)
 }

@@ -1,5 +1,9 @@
 // Finds the ":" that a C++ constructor's initializers follow. That's all that tells them from the
-// items of a list. Like angle brackets, it has no say in what's balanced.
+// items of a list.
+
+import ./token { Token }
+
+pub const signs = ascii_set("?:;")
 
 // What's been seen of the statement that's inside this many spans.
 type Statement {
@@ -12,9 +16,14 @@ pub type Colons { statements: List<Statement> = [] }  // The innermost is last.
 
 pub fn Colons.new() -> Colons { Colons {} }
 
-// Notes the "?" or ":" at this offset, and says whether it's a colon that's alone: one that isn't
-// part of "::" or of "a ? b : c".
-pub fn Colons.note(edit self, text: Str, at: Size, line: Size, depth: Size) -> Bool {
+// Says whether this sign is a colon that's alone: one that isn't part of "::" or of "a ? b : c".
+pub fn Colons.note_sign(edit self, sign: Token) -> Bool {
+  (text, at, depth) = (sign.line.text, sign.start, sign.depth)
+  if text[at] == ';' {
+    @end_statement(depth)
+    return false
+  }
+
   if text[at] == ':' and (text.get(at - 1) == ':' or text.get(at + 1) == ':') { return false }
   if @statements.last()?.depth != depth { @statements.push(Statement { depth }) }
 
@@ -24,7 +33,7 @@ pub fn Colons.note(edit self, text: Str, at: Size, line: Size, depth: Size) -> B
   } else if statement.questions > 0 {
     statement.questions -= 1
   } else {
-    statement.colon = line
+    statement.colon = sign.index
     return true
   }
 
@@ -37,7 +46,8 @@ pub fn Colons.last(self, depth: Size) -> Size? {
   if statement.depth == depth { statement.colon } else { none }
 }
 
-// A statement ends at a ";", or with the span that it's in.
-pub fn Colons.end_statement(edit self, depth: Size) {
+fn Colons.end_statement(edit self, depth: Size) {
   if @statements.last()?.depth == depth { _ = @statements.pop() }
 }
+
+pub fn Colons.end_span(edit self, depth: Size) { @end_statement(depth) }

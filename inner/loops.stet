@@ -1,9 +1,7 @@
-// Pairs each "do" with the "while" that ends it. It has no say in what's balanced.
-//
-// `before` is always the code before a word, on its own line or else on the last that had any.
+// Pairs each "do" with the "while" that ends it.
 
 import ./delimiters { after_parentheses, last_name }
-import ./scan { Line }
+import ./token { Token }
 
 // A "do" whose "while" is still to come. depth is how many spans are open around it.
 type Loop { line: Size, indent: Int, depth: Size }
@@ -12,26 +10,32 @@ pub type Loops { open: List<Loop> = [] }  // The innermost is last.
 
 pub fn Loops.new() -> Loops { Loops {} }
 
-pub fn Loops.is_open(self, depth: Size) -> Bool { @open.last()?.depth == depth }
+fn Loops.is_open(self, depth: Size) -> Bool { @open.last()?.depth == depth }
 
-// Notes a "do", unless it's in the middle of a statement, as it may be in a tag's text.
-pub fn Loops.note_do(edit self, line: Line, before: [u8], index: Size, depth: Size) {
-  if not line.has_code()
-      or before.last() is some(';' | '{' | '}' | ')' | ':')
-      or last_name(before) == "else"
-      or last_name(before) == "do" {
-    @open.push(Loop { line: index, indent: line.indent, depth })
-  }
+// Says whether a word is a "do", and isn't in the middle of a statement, as it may be in a tag's
+// text.
+pub inline fn may_start(word: Token) -> Bool {
+  word.is_keyword("do") and (word.is_first() or may_precede_statement(word.code_before()))
 }
 
-// Notes a word that's in the same spans as the innermost loop. If it's that loop's "while", returns
-// the line of the "do".
-pub fn Loops.note_word(edit self, line: Line, before: [u8], at: Size, end: Size) -> Size? {
-  word = line.text.bytes[at..end]
+fn may_precede_statement(code: [u8]) -> Bool {
+  code.last() is some(';' | '{' | '}' | ')' | ':')
+    or last_name(code) == "else"
+    or last_name(code) == "do"
+}
+
+pub fn Loops.start(edit self, word: Token) {
+  @open.push(Loop { line: word.index, indent: word.line.indent, depth: word.depth })
+}
+
+// If a word is the "while" of the innermost loop, returns the line of the "do".
+pub inline fn Loops.note_word(edit self, word: Token) -> Size? {
+  if not @is_open(word.depth) { return none }
+  (text, before) = (word.text(), word.code_before())
   follows_statement = before.last() is some(';' | '}')
-  if word != "while" {
+  if text != "while" {
     // Only a clause can go on with the body. Anything else is a macro that hides the "while".
-    if follows_statement and not (word == "else" or word == "catch" or word == "finally") {
+    if follows_statement and not (text == "else" or text == "catch" or text == "finally") {
       _ = @open.pop()
     }
 
@@ -39,10 +43,10 @@ pub fn Loops.note_word(edit self, line: Line, before: [u8], at: Size, end: Size)
   }
 
   // With no semicolons, only its indentation tells it from a loop in the body.
-  is_level = not line.has_code() and line.indent <= @open[@open.size - 1].indent
+  is_level = word.is_first() and word.line.indent <= @open[@open.size - 1].indent
   if not (follows_statement or (is_level and last_name(before) != "do")) { return none }
-  first = (try @open.pop()).line
-  if not line.has_code() and has_body(line.text.bytes[end..].trim_start()) { none } else { first }
+  opening = (try @open.pop()).line
+  if word.is_first() and has_body(word.rest().trim_start()) { none } else { opening }
 }
 
 // Such a "while" is another loop or a method, so the "do" was no loop.

@@ -1,12 +1,13 @@
 // Tells JavaScript's blocks from the braces of its classes, objects and types, where a keyword such
-// as "catch" is only a member's name. It has no say in what's balanced.
-//
-// `before` is always the code before a token, on its own line or else on the last that had any.
+// as "catch" is only a member's name.
 
 import ./delimiters { after_parentheses, is_name_byte, last_name }
+import ./token { Token }
+
+pub const signs = ascii_set("\{;<")
 
 // A "{" after one of these starts a value or a type.
-const signs = ascii_set("=([,?|&<.")
+const before_a_value = ascii_set("=([,?|&<.")
 const keywords = `
   as await const default export extends import in is keyof let of return satisfies throw type var
   yield
@@ -27,8 +28,20 @@ pub fn Members.may_start(self, depth: Size) -> Bool {
   not @is_block(depth) and @headers.last() != depth
 }
 
-// Notes "class", "interface" or "enum", with the rest of its line.
-pub fn Members.note_header(edit self, before: [u8], rest: [u8], depth: Size) {
+// Says whether a word may be a member's name, even though it's spelled like a keyword.
+pub fn Members.may_be_named(self, word: Token) -> Bool {
+  @may_start(word.depth)
+    or (word.start == word.line.start and is_name(word.rest(), may_start: false))
+}
+
+pub inline fn Members.note_word(edit self, word: Token) {
+  if word.is_keyword("class") or word.is_keyword("interface") or word.is_keyword("enum") {
+    @note_header(word.code_before(), word.rest(), word.depth)
+  }
+}
+
+// `before` is the code before the header's keyword, and `rest` is the rest of its line.
+fn Members.note_header(edit self, before: [u8], rest: [u8], depth: Size) {
   is_header = match rest.trim_start().first() {
     some('{' | '<') => true
     none | some('/') => @is_block(depth) or before.last() is some('=' | ':' | '(' | '[' | ',')
@@ -38,8 +51,21 @@ pub fn Members.note_header(edit self, before: [u8], rest: [u8], depth: Size) {
   if is_header and @headers.last() != depth { @headers.push(depth) }
 }
 
-// Notes a "{" that opens inside this many spans.
-pub fn Members.note_brace(edit self, before: [u8], depth: Size) {
+pub fn Members.note_sign(edit self, sign: Token) {
+  match sign.first_byte() {
+    '{' => {
+      // A marker in braces has no code, so a run of them would all search the same line above.
+      is_empty = sign.is_first() and are_empty(sign.rest())
+      @note_brace(if is_empty { [] } else { sign.code_before() }, sign.depth)
+    }
+    '<' => if sign.rest().starts_with("/") { @end_statement(sign.depth) }
+    ';' => @end_statement(sign.depth)
+    else => {}
+  }
+}
+
+// Notes a "{" that follows this code, and opens inside this many spans.
+fn Members.note_brace(edit self, before: [u8], depth: Size) {
   if @starts_value(before, depth) { return }
   if @headers.last() == depth and not before.ends_with("=>") {
     _ = @headers.pop()
@@ -49,7 +75,7 @@ pub fn Members.note_brace(edit self, before: [u8], depth: Size) {
 }
 
 // Says whether braces hold only a comment, given what follows the first.
-pub fn are_empty(rest: [u8]) -> Bool {
+fn are_empty(rest: [u8]) -> Bool {
   rest.trim_start().strip_prefix("/*") is some(comment)
     and comment.cut_bytes("*/").1 is some(after)
     and after.trim_start().starts_with(`}`)
@@ -63,7 +89,7 @@ fn Members.starts_value(self, before: [u8], depth: Size) -> Bool {
       name = last_name(before)
       keywords.words().any(keyword => keyword.bytes == name)
     }
-    some(byte) => signs.has(byte)
+    some(byte) => before_a_value.has(byte)
     none => false
   }
 }
@@ -80,7 +106,7 @@ fn starts_case(code: [u8]) -> Bool {
 }
 
 // A header that has no body by a ";" or a closing tag was only a word in a tag's text.
-pub fn Members.end_statement(edit self, depth: Size) {
+fn Members.end_statement(edit self, depth: Size) {
   if @headers.last() == depth { _ = @headers.pop() }
 }
 

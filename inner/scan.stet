@@ -47,7 +47,7 @@ pub fn Line.starts_with(self, word: Str?) -> Bool {
 }
 
 // Returns the line up to this offset, less the spaces and comments that come just before it.
-pub fn Line.code_before(self, at: Size) -> [u8] {
+pub fn Line.trimmed_to(self, at: Size) -> [u8] {
   var before = @text.bytes[..at].trim_end()
   for comment in reverse @comments {
     if comment.end < before.size { break }
@@ -229,7 +229,7 @@ fn Scanner.end_of_code(self, line: Line) -> Size {
     else => line.text.size
   }
 
-  line.code_before(end).size
+  line.trimmed_to(end).size
 }
 
 fn after_spaces(text: Str, at: Size) -> Size { text.size - text.bytes[at..].trim_start().size }
@@ -276,7 +276,7 @@ fn Scanner.read_code(
     return at + 2
   }
 
-  if clues.signs.has(line.text[at]) { @finder.note_sign(line, at, @spans.size, syntax, delimiters) }
+  @finder.note_byte(line, at, @spans.size, syntax, delimiters)
   delimiter = delimiters.find(line.text, at) else {
     if is_word_byte(line.text[at]) { return @read_word(edit line, at, syntax) }
     line.last_code = line.text[at]
@@ -315,7 +315,7 @@ fn Scanner.read_code(
       return min(after + 1, line.text.size)
     }
     :slash => if not @has_endless_regex
-        and regex_literal.may_start(line.text, at, line.code_before(at)) {
+        and regex_literal.may_start(line.text, at, line.trimmed_to(at)) {
       if regex_literal.end(line.text, after) is some(end) {
         @note_edge(:opener, at, after)
         @note_edge(:closer, end - 1, end)
@@ -379,7 +379,7 @@ fn Scanner.start_value(edit self, text: Str, at: Size, number: Size, quote: Quot
 }
 
 fn Scanner.end_tag(edit self, edit line: Line, at: Size) {
-  tag = @tags.end(@spans.size) else panic("only a tag that's open is ended")
+  tag = @tags.close(@spans.size) else panic("only a tag that's open is ended")
   if tag.line < @index { line.closes.push(tag.line) } else { @note_tag_start(tag) }
   closer = if is_at(line.text, at, "/>") { "/>" } else if line.text[at] == '>' { ">" } else { "" }
   @note_edge(:closer, at, at + closer.size, is_of_tag: true)
@@ -559,7 +559,7 @@ fn Scanner.close_innermost(edit self, edit line: Line) -> Span {
   span = @spans.pop() else panic("only a span that's open is closed")
   if span.kind is :bracket(closer) { @awaited[closer] -= 1 }
   @finder.end_span(@spans.size + 1)
-  _ = @tags.end(@spans.size + 1)
+  @tags.end_span(@spans.size + 1)
   if span.line < @index {
     line.closes.push(span.line)
     line.lowest_depth = @spans.size

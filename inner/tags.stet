@@ -74,9 +74,12 @@ pub fn may_have(byte: u8) -> Bool { is_in_name(byte) or byte is '=' | '{' }
 pub fn Tags.note_value(edit self) { @open[@open.size - 1].is_sure = true }
 
 // Ends the tag that's open straight inside this many spans, and returns it.
-pub fn Tags.end(edit self, depth: Size) -> Tag? {
+pub fn Tags.close(edit self, depth: Size) -> Tag? {
   if @at(depth) is none { none } else { @open.pop() }
 }
+
+// A tag can't outlast the innermost of the spans around it.
+pub fn Tags.end_span(edit self, depth: Size) { _ = @close(depth) }
 
 pub fn Tags.end_line(edit self, line: Size) {
   @resumes_at = 0
