@@ -182,7 +182,7 @@ fn Source.of_lines(texts: [Str], syntax: Syntax) -> Source fails SyntaxError {
       and (result.unbalanced_line is none) == (scanned.unbalanced is none)
   }
 
-  // A line only needs another that encloses it, is its partner or is part of the same statement.
+  // A line only needs another that encloses it, is its partner or is in the same statement.
   claim if succeeds { headers.have_reasons(result.needs, result.scanned, syntax) }
 
   claim if succeeds {

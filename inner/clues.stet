@@ -19,9 +19,20 @@ const signs = ascii_set_where(
   byte => [angles.signs, arms.signs, colons.signs, members.signs].any(set => set.has(byte))
 )
 
+// How a line ends a "do" or a "<", which are no spans. Each case has the earlier line with that.
+pub type Closing =
+  | of_loop(Size)    // The line starts with a "while", so it goes with the loop's whole statement.
+  | of_header(Size)  // Its ">", or a "while" after other code, only goes with the latest header.
+
+pub fn Closing.opening(self) -> Size {
+  match self {
+    :of_loop(line) | :of_header(line) => line
+  }
+}
+
 // What's been found out about one line.
 pub data Clues {
-  finishes: Size? = none,  // The earlier line with a header's "<" or a "do" that this one ends.
+  closing: Closing? = none,
 
   // The earlier line with a ":" that initializers may follow, unless this one has its own.
   colon: Size? = none,
@@ -45,6 +56,7 @@ pub fn may_be_initializer(line: Line) -> Bool {
 pub type Finder {
   index: Size = 0,          // The line that's being read.
   clues: Clues = Clues {},  // That line's, so far.
+  opening: Size? = none,    // The earlier line with the last "do" or "<" that it has ended.
   above: List<u8> = [],     // The code of the last line that had any.
   angles: Angles = Angles.new(),
   arms: Arms = Arms.new(),
@@ -57,6 +69,7 @@ pub fn Finder.new() -> Finder { Finder {} }
 
 pub fn Finder.start_line(edit self, index: Size, depth: Size, syntax: Syntax) {
   @index = index
+  @opening = none
   @clues = Clues {
     colon: @colons.last(depth),
     pattern_after: @arms.pattern_after(depth),
@@ -65,6 +78,10 @@ pub fn Finder.start_line(edit self, index: Size, depth: Size, syntax: Syntax) {
 }
 
 pub inline fn Finder.end_line(edit self, line: Line, depth: Size, syntax: Syntax) -> Clues {
+  if @opening is some(opening) {
+    @clues.closing = if line.starts_with("while") { :of_loop(opening) } else { :of_header(opening) }
+  }
+
   @clues.ends_in_markup = @angles.end_line(depth)
   @clues.is_label = syntax.has_labels and labels.is_label(line, @above, syntax)
   @clues
@@ -86,7 +103,7 @@ pub inline fn Finder.note_word(
 ) {
   word = Token { line, index: @index, start, end, depth, above: @above }
   if syntax.has_do_loops and not line.is_in_directive {
-    if @loops.note_word(word) is some(opening) and opening < @index { @clues.finishes = opening }
+    if @loops.note_word(word) is some(opening) and opening < @index { @opening = opening }
     if loops.may_start(word) and not (syntax.has_keyword_members and @members.may_be_named(word)) {
       @loops.start(word)
     }
@@ -124,8 +141,8 @@ fn Finder.note_sign(
 
   if angles.signs.has(byte) and @angles.note_sign(sign, syntax, delimiters) is some(closed) {
     // In the middle of a line, the ">" of "a<b &&\n c>d" is as likely as that of a type.
-    is_sure = closed.is_tag or sign.is_first() or @clues.finishes is not none
-    if is_sure and closed.line < @index { @clues.finishes = closed.line }
+    is_sure = closed.is_tag or sign.is_first() or @opening is not none
+    if is_sure and closed.line < @index { @opening = closed.line }
   }
 
   // A line with a colon of its own, as in ", b : 2", is a bit field or a key and no initializer.

@@ -52,7 +52,7 @@ pub spec fn has_reason(lines: [Line], at: Int, needed: Int, syntax: Syntax) -> B
   (0 <= at < lines.size and (lines[at].inside == needed or lines[at].tag == needed))
     or are_partners(lines, at, needed)
     or are_partners(lines, needed, at)
-    or is_later_part(lines, at, needed, syntax)
+    or is_later_line_of(lines, at, needed, syntax)
     // A blank line, a comment or a label also goes with the code after it.
     or any next in at..lines.size {
       are_asides(lines, at, next) and belongs_to(lines, next, needed, syntax)
@@ -64,7 +64,7 @@ spec fn are_partners(lines: [Line], first: Int, later: Int) -> Bool {
   0 <= first
     and 0 <= later < lines.size
     and (lines[later].closes.any(opening => opening == first)
-      or lines[later].clues.finishes == first
+      or lines[later].clues.closing?.opening() == first
       or (later == first + 1 and lines[first].runs_on))
 }
 
@@ -76,12 +76,12 @@ pub spec fn belongs_to(lines: [Line], at: Int, header: Int, syntax: Syntax) -> B
   }
 }
 
-// The line is the statement itself, or is level with it and may be a part of it.
+// The line is the statement itself, or is level with it and may be its tail.
 pub spec fn stands_for(lines: [Line], at: Int, head: Int) -> Bool {
-  are_level(lines, head, at) and (at == head or may_be_part(lines[at]))
+  are_level(lines, head, at) and (at == head or may_be_tail(lines[at]))
 }
 
-spec fn may_be_part(line: Line) -> Bool {
+spec fn may_be_tail(line: Line) -> Bool {
   line.starts_with(".")
     or line.starts_with("?.")
     or line.starts_with("|")
@@ -89,7 +89,7 @@ spec fn may_be_part(line: Line) -> Bool {
 }
 
 // The later line may be the first one's clause or block, or the end of its block.
-spec fn is_later_part(lines: [Line], first: Int, later: Int, syntax: Syntax) -> Bool {
+spec fn is_later_line_of(lines: [Line], first: Int, later: Int, syntax: Syntax) -> Bool {
   is_statement(lines, first)
     and first < later < lines.size
     and (carries_on(lines, first, later, syntax)
@@ -101,9 +101,9 @@ spec fn is_later_part(lines: [Line], first: Int, later: Int, syntax: Syntax) -> 
 spec fn carries_on(lines: [Line], first: Int, later: Int, syntax: Syntax) -> Bool {
   if not are_level(lines, first, later) { return false }
   line = lines[later]
-  line.clues.finishes is not none
+  line.clues.closing is not none
     or may_be_initializer(line)
-    or may_be_part(line)
+    or may_be_tail(line)
     or line.starts_with(syntax.block_opener)
     or syntax.clauses.any(word => line.starts_with(word))
     or syntax.endings.any(word => line.starts_with(word))

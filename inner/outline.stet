@@ -12,40 +12,81 @@ import ./qualifiers
 import ./scan { Line }
 import ./syntax { Syntax }
 
+// How a line carries on the statement that it's level with.
+type Link =
+  | tail          // A chained call, more of a pattern, or qualifiers. It counts as indented.
+  | continuation  // A word such as "where", which carries on the header itself.
+  | initializer
+  | clause
+  | ending
+  | closing  // The "while" of a "do", or the ">" of a "<".
+  | block
+
+// Level lines make up units of three sizes, and these are the first lines of those that one is in.
+type Starts {
+  statement: Size,  // The "if" for an "else".
+  clause: Size,     // The "fn" for a "where".
+  head: Size,       // The "fetch" for a tail such as ".then".
+}
+
+// Returns the starts of the next line, which has this link.
+fn Starts.after(self, link: Link, line: Size) -> Starts {
+  match link {
+    :tail => self
+    :continuation | :initializer => Starts { ..self, head: line }
+    :clause | :ending | :closing | :block => Starts { ..self, clause: line, head: line }
+  }
+}
+
+// A linked line always needs the head. Returns the line that needs it in turn, if one does.
+fn Starts.needing(self, link: Link) -> Size? {
+  match link {
+    :ending => @statement
+    :initializer | :closing | :block => @clause
+    :tail | :continuation | :clause => none
+  }
+}
+
 // A statement that's a header for the lines after it, as long as they're in the same brackets and
 // are indented further.
 type Header {
   line: Size,
+  starts: Starts,
   depth: Size,
   indent: Int,
-  first_clause: Size,  // The line of the "if" for an "else", and otherwise its own.
-  first_line: Size,    // The line of the "fn" for a "where", and otherwise its own.
-  head: Size,          // The line of the "fetch" for a level ".then", and otherwise its own.
-  is_call: Bool,       // It's in a chain that started at a lesser indentation.
-  is_item: Bool,       // It's in a list, so a comma ends it.
-  is_markup: Bool,     // It's a tag, an attribute or a tag's child, so no block is its body.
+  is_call: Bool,    // It's in a chain that started at a lesser indentation.
+  is_item: Bool,    // It's in a list, so a comma ends it.
+  is_markup: Bool,  // It's a tag, an attribute or a tag's child, so no block is its body.
   has_continuation_word: Bool,
   has_ended: Bool = false,  // A block that opened on one of its later lines has closed.
 }
 
-fn Header.is_continuation(self) -> Bool { @first_line != @line }
+fn Header.is_tail(self) -> Bool { @starts.head != @line }
 
-// A part stands in for its head, and is treated as a line that's indented under it.
-fn Header.is_part(self) -> Bool { @head != @line }
+fn Header.is_later_in_clause(self) -> Bool { @starts.clause != @line }
 
-// If "extends" is indented under a header, the "implements" below it is part of that header too.
-fn Header.is_indented_part(self) -> Bool { @has_continuation_word and not @is_continuation() }
+// If "extends" is indented under a header, it carries that one on, and so does the "implements"
+// below it.
+fn Header.continues_outer(self) -> Bool { @has_continuation_word and not @is_later_in_clause() }
 
-// How a line carries on the statement before it.
-type Link = clause | ending | continuation | initializer | finish | block
+// Returns the header that takes this one's place. `next` is what it would be with no link.
+fn Header.followed_by(self, next: Header, link: Link) -> Header {
+  starts = @starts.after(link, next.line)
+  if link is :tail {
+    Header { ..self, line: next.line, starts }
+  } else {
+    Header { ..next, starts, is_call: @is_call, is_item: @is_item }
+  }
+}
 
 type Outline {
+  lines: [Line],
+  syntax: read Syntax,
   needs: Needs,
   headers: List<Header> = [],  // Each is in more brackets than the last, or is indented further.
   asides: List<Size> = [],     // The blank lines, comments and labels since the last statement.
   last_code: u8? = none,       // How that line ended.
   is_after_markup: Bool = false,
-  lines: ProofOnly<List<Line>>,
 }
 
 pub fn needs_of(lines: [Line], syntax: Syntax) -> Needs {
@@ -54,12 +95,13 @@ pub fn needs_of(lines: [Line], syntax: Syntax) -> Needs {
   claim every at in 1..lines.size { not lines[at - 1].runs_on or result.has(at - 1, at) }
   claim have_reasons(result, lines, syntax)
 
-  var outline = Outline { needs: Needs.new(lines.size), lines: proof_only(lines) }
+  var outline = Outline { lines, syntax, needs: Needs.new(lines.size) }
   for index, line in lines {
     invariant every at in 0..index { ties(outline.needs, at, lines[at]) }
     invariant every at in 0..index { leads_to_headers(outline.needs, lines, at) }
     invariant every at in 1..index { not lines[at - 1].runs_on or outline.needs.has(at - 1, at) }
-    invariant identical(outline.lines, lines) and outline.has_reached(index, syntax)
+    invariant identical(outline.lines, lines) and identical(outline.syntax, syntax)
+    invariant outline.has_reached(index)
 
     is_joined = scan.is_joined(lines, index)
     if is_joined { outline.needs.add_both(index, index - 1) }
@@ -67,46 +109,34 @@ pub fn needs_of(lines: [Line], syntax: Syntax) -> Needs {
       outline.end_block(index, line, opening)
     }
 
-    is_qualifier = syntax.has_qualifiers and qualifiers.precede_body(lines, index, syntax)
-    outline.add_line(index, line, is_joined, is_qualifier, syntax)
+    outline.add_line(index, line, is_joined)
   }
 
   outline.needs
 }
 
-fn Outline.add_line(
-  edit self,
-  index: Size,
-  line: Line,
-  is_joined: Bool,
-  is_qualifier: Bool,
-  syntax: Syntax,
-) {
+fn Outline.add_line(edit self, index: Size, line: Line, is_joined: Bool) {
   proved require index < @lines.size and identical(line, @lines[index])
   proved require is_joined == (index > 0 and @lines[index - 1].runs_on)
-  proved require @has_reached(index, syntax)
-  claim @has_reached(index + 1, syntax) and @needs.has_all(old @needs)
+  proved require @has_reached(index)
+  claim @has_reached(index + 1) and @needs.has_all(old @needs)
   claim ties(@needs, index, line) and leads_to_headers(@needs, @lines, index)
 
   if line.inside is some(opening) { @needs.add(index, opening) }
   for done, opening in line.closes {
-    invariant @needs.has_all(old @needs) and have_reasons(@needs, @lines, syntax)
+    invariant @needs.has_all(old @needs) and have_reasons(@needs, @lines, @syntax)
     invariant if line.inside is some(first) { @needs.has(index, first) }
     invariant every first in line.closes[..done] { @needs.has(first, index) }
 
     @needs.add_both(index, opening)
   }
 
-  if line.clues.finishes is some(opening) { @needs.add_both(index, opening) }
+  if line.clues.closing is some(closing) { @needs.add_both(index, closing.opening()) }
   if line.tag is some(opening) { @needs.add(index, opening) }
 
-  prove have_reasons(@needs, @lines, syntax) and are_asides(@lines, index, index)
+  prove have_reasons(@needs, @lines, @syntax) and are_asides(@lines, index, index)
   if not (is_joined or line.starts_in_text or line.starts_with_closer) {
-    if is_in_statement(line) {
-      @add_statement(index, line, is_qualifier, syntax)
-    } else {
-      @add_aside(index, line)
-    }
+    if is_in_statement(line) { @add_statement(index, line) } else { @add_aside(index, line) }
   }
 
   if is_in_statement(line) {
@@ -119,51 +149,36 @@ fn Outline.add_line(
   prove are_headers_at(@headers, @lines, index + 1)
 }
 
-fn Outline.add_statement(edit self, index: Size, line: Line, is_qualifier: Bool, syntax: Syntax) {
+fn Outline.add_statement(edit self, index: Size, line: Line) {
   proved require is_statement(@lines, index) and identical(line, @lines[index])
-  proved require @has_reached(index, syntax)
-  claim have_reasons(@needs, @lines, syntax) and @needs.has_all(old @needs)
+  proved require @has_reached(index)
+  claim have_reasons(@needs, @lines, @syntax) and @needs.has_all(old @needs)
   claim leads_to_headers(@needs, @lines, index)
   spec above = (old self).count_above(line)
   claim @headers.size == above + 1 and @headers[..above] == (old @headers)[..above]
   claim @headers[above].line == index and describes(@headers[above], @lines)
 
+  level = @sibling_of(line)
   var header = @header_of(line)
   var statement = Header {
     line: index,
+    starts: Starts { statement: index, clause: index, head: index },
     depth: line.depth,
     indent: line.indent,
-    first_clause: index,
-    first_line: index,
-    head: index,
     is_call: @is_call(line),
     is_item: @last_code is some('(' | '[' | '<' | ','),
-    is_markup: @is_markup(line),
-    has_continuation_word: starts_with_keyword(line, syntax.continuations, syntax),
+    is_markup: @is_markup(line, level),
+    has_continuation_word: starts_with_keyword(line, @syntax.continuations, @syntax),
   }
 
-  if @sibling_of(line) is some(sibling) and @is_part_of(line, sibling, is_qualifier, syntax) {
-    header = sibling.head
-    statement = Header { ..sibling, line: index }
-  } else if @sibling_of(line) is some(sibling) and @link(line, sibling, syntax) is some(link) {
-    header = sibling.head
-    statement.is_call = sibling.is_call
-    statement.first_clause = sibling.first_clause
-    statement.is_item = sibling.is_item
-    match link {
-      :clause => {}
-      :ending => @needs.add(sibling.first_clause, index)
-      :continuation => statement.first_line = sibling.first_line
-      :initializer => {
-        statement.first_line = sibling.first_line
-        @needs.add(sibling.first_line, index)
-      }
-      :finish | :block => @needs.add(sibling.first_line, index)
-    }
+  if level is some(sibling) and @link(index, line, sibling) is some(link) {
+    header = sibling.starts.head
+    statement = sibling.followed_by(statement, link)
+    if sibling.starts.needing(link) is some(first) { @needs.add(first, index) }
   }
 
   if header is some(needed) {
-    prove belongs_to(@lines, index, needed, syntax) and are_asides(@lines, index, index)
+    prove belongs_to(@lines, index, needed, @syntax) and are_asides(@lines, index, index)
     prove is_statement(@lines, needed) and @lines[needed].depth == line.depth and needed < index
     prove every outer in 0..index {
       if is_under(@lines, index, outer) { outer <= needed }
@@ -180,27 +195,38 @@ fn Outline.add_statement(edit self, index: Size, line: Line, is_qualifier: Bool,
 
 // Text among a tag's children can look like any code. So a line is markup if it's a tag, is level
 // with markup before it, or is the first that's indented after a tag.
-fn Outline.is_markup(self, line: Line) -> Bool {
+fn Outline.is_markup(self, line: Line, sibling: Header?) -> Bool {
   is_tag =
     line.clues.ends_in_markup and line.starts_with("<") and line.last_code is not some(';' | ',')
-  is_tag or (@sibling_of(line)?.is_markup else @is_after_markup)
+  is_tag or (sibling?.is_markup else @is_after_markup)
 }
 
-fn Outline.is_part_of(
-  self,
-  line: Line,
-  sibling: Header,
-  is_qualifier: Bool,
-  syntax: Syntax,
-) -> Bool {
-  if line.starts_with("const") { return is_qualifier and @last_code == ')' }
-  if line.starts_with("|") {
-    // If the pattern started at a lesser indentation, the line is under that already.
-    return line.clues.pattern_after is some(end)
-      and (@header_of(line) else end) <= end < sibling.head
+fn Outline.link(self, index: Size, line: Line, sibling: Header) -> Link? {
+  if @is_tail_of(index, line, sibling) { return :tail }
+  if starts_with_any(line, @syntax.endings) { return :ending }
+  if starts_with_keyword(line, @syntax.clauses, @syntax) { return :clause }
+  if starts_with_keyword(line, @syntax.continuations, @syntax) and @may_go_on(sibling) {
+    return :continuation
   }
 
-  syntax.has_chained_calls and @is_call(line) and not (sibling.is_call or sibling.is_markup)
+  if is_initializer_of(line, sibling) { return :initializer }
+  if is_closing_of(line, sibling) { return :closing }
+  if line.starts_with(@syntax.block_opener) and @awaits_block(sibling) { return :block }
+  none
+}
+
+fn Outline.is_tail_of(self, index: Size, line: Line, sibling: Header) -> Bool {
+  if @syntax.has_qualifiers and line.starts_with("const") {
+    return @last_code == ')' and qualifiers.precede_body(@lines, index, @syntax)
+  }
+
+  if @syntax.has_match_arms and line.starts_with("|") {
+    // If the pattern started at a lesser indentation, the line is under that already.
+    return line.clues.pattern_after is some(end)
+      and (@header_of(line) else end) <= end < sibling.starts.head
+  }
+
+  @syntax.has_chained_calls and @is_call(line) and not (sibling.is_call or sibling.is_markup)
 }
 
 // Two dots start a spread or a range. A digit is a tuple's field if a value comes before it.
@@ -213,45 +239,37 @@ fn Outline.is_call(self, line: Line) -> Bool {
   }
 }
 
-fn Outline.link(self, line: Line, sibling: Header, syntax: Syntax) -> Link? {
-  if starts_with_any(line, syntax.endings) { return :ending }
-  if starts_with_keyword(line, syntax.clauses, syntax) { return :clause }
-  if starts_with_keyword(line, syntax.continuations, syntax) and @may_go_on(sibling) {
-    return :continuation
-  }
-
-  if is_initializer_of(line, sibling) { return :initializer }
-  if line.clues.finishes is some(opening) {
-    if line.starts_with("while") and sibling.first_clause <= opening { return :finish }
-    if sibling.head <= opening { return :finish }
-  }
-
-  if line.starts_with(syntax.block_opener) and @awaits_block(sibling, syntax) { return :block }
-  none
-}
-
 fn Outline.may_go_on(self, sibling: Header) -> Bool {
-  not (sibling.is_markup or sibling.is_indented_part() or @last_code is some(';' | ',' | '}'))
+  not (sibling.is_markup or sibling.continues_outer() or @last_code is some(';' | ',' | '}'))
 }
 
 // A line that starts with a comma is an item of a list, unless its header has had a colon.
 fn is_initializer_of(line: Line, sibling: Header) -> Bool {
   may_be_initializer(line)
     and line.clues.colon is some(colon)
-    and sibling.first_line <= colon
-    and not (sibling.is_item or sibling.is_indented_part())
+    and sibling.starts.clause <= colon
+    and not (sibling.is_item or sibling.continues_outer())
+}
+
+// A loop's body may have clauses that are level with its "do".
+fn is_closing_of(line: Line, sibling: Header) -> Bool {
+  match line.clues.closing {
+    some(:of_loop(opening)) => sibling.starts.statement <= opening
+    some(:of_header(opening)) => sibling.starts.head <= opening
+    none => false
+  }
 }
 
 // After a finished statement or an item of a list, a block stands alone. But a header's later lines
 // may end in the same way, as Rust's bounds and C++'s initializers do.
-fn Outline.awaits_block(self, sibling: Header, syntax: Syntax) -> Bool {
-  if sibling.is_markup or syntax.ends_at_line_breaks { return false }
-  has_indented_lines = @headers.last()?.line != sibling.head
+fn Outline.awaits_block(self, sibling: Header) -> Bool {
+  if sibling.is_markup or @syntax.ends_at_line_breaks { return false }
+  has_indented_lines = @headers.last()?.line != sibling.starts.head
   match @last_code {
     some(';') => false
-    some(',') => sibling.is_continuation() or (has_indented_lines and not sibling.is_item)
-    some('}') => (sibling.is_continuation() or has_indented_lines) and not sibling.has_ended
-    some(byte) => not syntax.operators.bytes.has(byte)
+    some(',') => sibling.is_later_in_clause() or (has_indented_lines and not sibling.is_item)
+    some('}') => (sibling.is_later_in_clause() or has_indented_lines) and not sibling.has_ended
+    some(byte) => not @syntax.operators.bytes.has(byte)
     none => true
   }
 }
@@ -276,9 +294,9 @@ fn Outline.end_block(edit self, index: Size, line: Line, opening: Line) {
 
   outside = Line { ..line, depth: line.depth - 1 }
   header = @sibling_of(outside) else return
-  is_in_part = header.is_part() and line.inside == header.line
-  if opening.indent > line.indent or header.is_continuation() or is_in_part {
-    @needs.add(header.first_line, index)
+  is_in_tail = header.is_tail() and line.inside == header.line
+  if opening.indent > line.indent or header.is_later_in_clause() or is_in_tail {
+    @needs.add(header.starts.clause, index)
     if not is_braced_initializer(opening) { @headers[@count_above(outside)].has_ended = true }
   }
 }
@@ -338,9 +356,9 @@ pub spec fn ties(needs: Needs, at: Int, line: Line) -> Bool {
 }
 
 // What holds once the lines before this one have been added.
-spec fn Outline.has_reached(self, index: Int, syntax: Syntax) -> Bool {
+spec fn Outline.has_reached(self, index: Int) -> Bool {
   are_headers_at(@headers, @lines, index)
-    and have_reasons(@needs, @lines, syntax)
+    and have_reasons(@needs, @lines, @syntax)
     and every aside in @asides { are_asides(@lines, aside, index) }
 }
 
@@ -356,9 +374,9 @@ spec fn are_headers_at(headers: [Header], lines: [Line], index: Int) -> Bool {
 }
 
 spec fn describes(header: Header, lines: [Line]) -> Bool {
-  stands_for(lines, header.line, header.head)
-    and are_level(lines, header.first_clause, header.line)
-    and are_level(lines, header.first_line, header.line)
+  stands_for(lines, header.line, header.starts.head)
+    and are_level(lines, header.starts.statement, header.line)
+    and are_level(lines, header.starts.clause, header.line)
     and header.depth == lines[header.line].depth
     and header.indent == lines[header.line].indent
 }
@@ -366,7 +384,8 @@ spec fn describes(header: Header, lines: [Line]) -> Bool {
 spec fn are_sorted(headers: [Header]) -> Bool {
   every j, inner in headers {
     every i in 0..j {
-      headers[i].line < inner.head <= inner.line and is_above(headers[i], inner.depth, inner.indent)
+      headers[i].line < inner.starts.head <= inner.line
+        and is_above(headers[i], inner.depth, inner.indent)
     }
   }
 }
