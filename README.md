@@ -250,7 +250,7 @@ The package reads delimiters, and doesn't parse. So it doesn't know here-documen
   - the start of a bracket, string, comment or tag around it, or the other end of one that it starts or ends, or of a `do` loop;
   - a line that it's joined to;
   - a header above it, or for a blank line, a comment or a label, whatever the code after it can need as its header;
-  - a line that's level with it, where one of the two looks like a clause, an initializer, a block or a closing line, or starts with `.`, `?.`, `|` or `const`.
+  - a line that's level with it, where one of the two looks like a clause, an initializer, a block or a closing line, or starts with a `.`, `?.`, `|` or `const` that the syntax lets go on with a header.
 - **Gaps.** Every line that's more than markers is shown or lies in an ellipsis's range. A gap of one line is an ellipsis exactly when that line is hidden. After its margin, an ellipsis is `...` inside a string or a comment. Elsewhere it's the syntax's own, which balances by itself.
 
 ### A cut with a width

@@ -70,22 +70,21 @@ spec fn are_partners(lines: [Line], first: Int, later: Int) -> Bool {
 
 pub spec fn belongs_to(lines: [Line], at: Int, header: Int, syntax: Syntax) -> Bool {
   is_indented_under(lines, at, header) or any last in header..at {
-    stands_for(lines, last, header)
+    stands_for(lines, last, header, syntax)
       and lasts_until(lines, last, at)
       and carries_on(lines, last, at, syntax)
   }
 }
 
 // The line is the statement itself, or is level with it and may be its tail.
-pub spec fn stands_for(lines: [Line], at: Int, head: Int) -> Bool {
-  are_level(lines, head, at) and (at == head or may_be_tail(lines[at]))
+pub spec fn stands_for(lines: [Line], at: Int, head: Int, syntax: Syntax) -> Bool {
+  are_level(lines, head, at) and (at == head or may_be_tail(lines[at], syntax))
 }
 
-spec fn may_be_tail(line: Line) -> Bool {
-  line.starts_with(".")
-    or line.starts_with("?.")
-    or line.starts_with("|")
-    or line.starts_with("const")
+spec fn may_be_tail(line: Line, syntax: Syntax) -> Bool {
+  (syntax.has_chained_calls and (line.starts_with(".") or line.starts_with("?.")))
+    or (syntax.has_match_arms and line.starts_with("|"))
+    or (syntax.has_qualifiers and line.starts_with("const"))
 }
 
 // The later line may be the first one's clause or block, or the end of its block.
@@ -103,7 +102,7 @@ spec fn carries_on(lines: [Line], first: Int, later: Int, syntax: Syntax) -> Boo
   line = lines[later]
   line.clues.closing is not none
     or may_be_initializer(line)
-    or may_be_tail(line)
+    or may_be_tail(line, syntax)
     or line.starts_with(syntax.block_opener)
     or syntax.clauses.any(word => line.starts_with(word))
     or syntax.endings.any(word => line.starts_with(word))

@@ -146,7 +146,7 @@ fn Outline.add_line(edit self, index: Size, line: Line, is_joined: Bool) {
   }
 
   @headers.truncate(@headers.partition_point(header => header.depth <= line.lowest_depth))
-  prove are_headers_at(@headers, @lines, index + 1)
+  prove are_headers_at(@headers, @lines, index + 1, @syntax)
 }
 
 fn Outline.add_statement(edit self, index: Size, line: Line) {
@@ -156,7 +156,7 @@ fn Outline.add_statement(edit self, index: Size, line: Line) {
   claim leads_to_headers(@needs, @lines, index)
   spec above = (old self).count_above(line)
   claim @headers.size == above + 1 and @headers[..above] == (old @headers)[..above]
-  claim @headers[above].line == index and describes(@headers[above], @lines)
+  claim @headers[above].line == index and describes(@headers[above], @lines, @syntax)
 
   level = @sibling_of(line)
   var header = @header_of(line)
@@ -289,8 +289,8 @@ fn opening_of_block(line: Line, lines: [Line], syntax: Syntax) -> read Line? {
 // A block that opens at the end of a wrapped header is closed level with the header's first line.
 // That tells it from a block in the header's body, which is indented in the same way.
 fn Outline.end_block(edit self, index: Size, line: Line, opening: Line) {
-  proved require are_headers_at(@headers, @lines, index)
-  claim are_headers_at(@headers, @lines, index) and @needs.has_all(old @needs)
+  proved require are_headers_at(@headers, @lines, index, @syntax)
+  claim are_headers_at(@headers, @lines, index, @syntax) and @needs.has_all(old @needs)
 
   outside = Line { ..line, depth: line.depth - 1 }
   header = @sibling_of(outside) else return
@@ -357,24 +357,24 @@ pub spec fn ties(needs: Needs, at: Int, line: Line) -> Bool {
 
 // What holds once the lines before this one have been added.
 spec fn Outline.has_reached(self, index: Int) -> Bool {
-  are_headers_at(@headers, @lines, index)
+  are_headers_at(@headers, @lines, index, @syntax)
     and have_reasons(@needs, @lines, @syntax)
     and every aside in @asides { are_asides(@lines, aside, index) }
 }
 
 // The headers are just the statements that are still going on where this line starts.
-spec fn are_headers_at(headers: [Header], lines: [Line], index: Int) -> Bool {
+spec fn are_headers_at(headers: [Header], lines: [Line], index: Int, syntax: Syntax) -> Bool {
   are_sorted(headers)
     and (every header in headers {
-      describes(header, lines) and lasts_until(lines, header.line, index)
+      describes(header, lines, syntax) and lasts_until(lines, header.line, index)
     })
     and every at in 0..index {
       not lasts_until(lines, at, index) or any header in headers { header.line == at }
     }
 }
 
-spec fn describes(header: Header, lines: [Line]) -> Bool {
-  stands_for(lines, header.line, header.starts.head)
+spec fn describes(header: Header, lines: [Line], syntax: Syntax) -> Bool {
+  stands_for(lines, header.line, header.starts.head, syntax)
     and are_level(lines, header.starts.statement, header.line)
     and are_level(lines, header.starts.clause, header.line)
     and header.depth == lines[header.line].depth
