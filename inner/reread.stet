@@ -11,6 +11,13 @@ pub data Context {
   scalar_owner: Int? = none,  // In YAML, a line that's indented more than this is text.
 }
 
+// Says whether the same brackets, strings and comments are open, whatever the tags and scalars.
+pub fn Context.has_spans_of(self, other: Context) -> Bool {
+  @spans == other.spans
+    and @raw_closer == other.raw_closer
+    and @has_joined_comment == other.has_joined_comment
+}
+
 // A delimiter of a span, a regex or a tag, from one offset to another. An escape that carries a
 // string or a comment on to the next line counts as an opener. What ends without a closer of its
 // own has an empty one.

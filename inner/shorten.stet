@@ -6,17 +6,24 @@
 import ./delimiters { Delimiters }
 import ./layout { Row }
 import ./markers
+import ./nesting { Nesting, OpenTags }
 import ./scan { Context, Edge, EdgeKind, Reading, Scan, tab_width }
 import ./syntax { Syntax }
 
 const dots = "..."
 
-type Shortener {
-  width: Int,
-  syntax: read Syntax,
-  delimiters: read Delimiters,
-  is_strict: Bool,  // A line can't change whether those after it are YAML's text, or in a tag.
+// How much of what a line does to the lines after it a shorter one has to do too.
+type Care =
+  | spans       // It leaves the same brackets, strings and comments open.
+  | everything  // It also leaves them in the same tags, and as YAML's text or its code.
+
+// What may follow the dots, apart from the delimiters of spans.
+data Extras {
+  tag_ends: Bool = false,     // A tag's "<name" and ">", and the "=" before a value's quote.
+  final_colon: Bool = false,  // The ":" of a YAML key that ends its line.
 }
+
+type Shortener { width: Int, syntax: read Syntax, delimiters: read Delimiters, care: Care }
 
 // The syntax has to be one that a text has been read with.
 pub fn rows(take whole: List<Row>, width: Int, syntax: Syntax) -> List<Row> {
@@ -33,11 +40,10 @@ pub fn rows(take whole: List<Row>, width: Int, syntax: Syntax) -> List<Row> {
 
   // In YAML, a key that loses its ":" is a value, and the lines under it are more of that value.
   // Likewise a tag may lose an end. That only does harm if a later line has a delimiter that
-  // matters, so it's tried first.
-  for is_strict in [false, true] {
-    short =
-      Shortener { width, syntax, delimiters, is_strict }.rows(whole, scanned.lines) else continue
-    if are_alike(read_afresh(texts_of(short), syntax), scanned, syntax) { return short }
+  // matters, so the least care, which keeps the most of each line, is tried first.
+  for care in [Care.spans, Care.everything] {
+    short = Shortener { width, syntax, delimiters, care }.rows(whole, scanned.lines) else continue
+    if keeps_nesting(read_afresh(texts_of(short), syntax), scanned, syntax) { return short }
   }
 
   // This could happen if a cut bared a closer on a line that was unbalanced already.
@@ -53,7 +59,7 @@ fn read_afresh(texts: [Str], syntax: Syntax) -> Scan {
 }
 
 // Says whether each row starts in the same spans as it did, and nothing new is wrong.
-fn are_alike(short: Scan, whole: Scan, syntax: Syntax) -> Bool {
+fn keeps_nesting(short: Scan, whole: Scan, syntax: Syntax) -> Bool {
   for index, line in short.lines {
     was = whole.lines[index]
     if (line.depth, line.inside, line.starts_in_text)
@@ -75,84 +81,78 @@ fn is_too_wide(row: Row, width: Int) -> Bool {
   row.role is :enclosing | :between and width_of(row.text) > width
 }
 
-// The lines are the rows as they were scanned. Returns none if a row would be misread, now that a
-// tag has lost an end.
+// Each row is shortened as if those before it were whole. That's sound for spans, which a shorter
+// row leaves as they were, but it may have lost an end of a tag. So the tags that the shorter rows
+// leave open are followed too, and this returns none if they make a row read differently.
+//
+// The lines are the whole rows as they were scanned.
 fn Shortener.rows(self, whole: [Row], lines: [scan.Line]) -> List<Row>? {
   claim if result is some(short) { are_fitted(short, whole, @width) }
 
-  var rows = List<Row>(), spans = List<scan.Kind>(), context = Context {}
-  var whole_tags = OpenTags {}, short_tags = OpenTags {}
+  var rows = List<Row>(), nesting = Nesting.new(), short_tags = OpenTags.new()
   for index, row in whole {
-    // A row is given just the spans that it closes and one more, or deep ones would take quadratic
-    // time.
-    context.spans = spans.split_off(max(lines[index].lowest_depth - 1, 0))
-    context.tags = whole_tags.split_off(spans.size)
-    reading = scan.read_alone(row.text, context, @syntax, @delimiters)
-    if is_too_wide(row, @width) and @shorten(row.text, context, reading) is some(text) {
+    outer = nesting.enter(lines[index])
+    reading = scan.read_alone(row.text, nesting.context, @syntax, @delimiters)
+    if is_too_wide(row, @width) and @shorten(row.text, nesting.context, reading) is some(text) {
       rows.push(Row { ..row, text, is_shortened: true })
     } else {
       rows.push(row)
     }
 
-    var tags = short_tags.split_off(spans.size)
-    has_tags = @syntax.has_long_attributes and (not tags.is_empty() or row.text.has('<'))
-    if tags == context.tags and not (has_tags and rows[index].is_shortened) {
-      tags = reading.after.tags
-    } else {
-      now = scan.read_alone(rows[index].text, Context { ..context, tags }, @syntax, @delimiters)
-      if not @is_like(now, reading) { return none }
-      tags = now.after.tags
-    }
-
-    short_tags.extend(tags, spans.size)
-    whole_tags.extend(reading.after.tags, spans.size)
-    context = reading.after
-    spans.extend(context.spans)
+    tags = try @tags_after(rows[index], short_tags.split_off(outer), nesting.context, reading)
+    short_tags.extend(tags, outer)
+    nesting.leave(reading.after)
   }
 
   rows
 }
 
-// How many spans are around each tag that's open. A row only gets those inside its own spans, and
-// counts from there.
-type OpenTags { depths: List<Size> = [] }
+// Returns the tags that a row leaves open if it starts in these, or none if it's then misread. The
+// context and the reading are those of the whole row.
+fn Shortener.tags_after(
+  self,
+  row: Row,
+  take tags: List<Size>,
+  context: Context,
+  whole: Reading,
+) -> List<Size>? {
+  // It's only read again if it starts in other tags than it did, or may have lost an end of one.
+  may_have_tag = @syntax.has_long_attributes and (not tags.is_empty() or whole.line.text.has('<'))
+  if tags == context.tags and not (may_have_tag and row.is_shortened) { return whole.after.tags }
 
-fn OpenTags.split_off(edit self, outer: Size) -> List<Size> {
-  @depths.split_off(@depths.partition_point(depth => depth < outer))
-    .map(depth => Size(depth - outer))
+  short = scan.read_alone(row.text, Context { ..context, tags }, @syntax, @delimiters)
+  if @has_same_effect(short, whole) { short.after.tags } else { none }
 }
 
-fn OpenTags.extend(edit self, depths: [Size], outer: Size) {
-  for depth in depths { @depths.push(depth + outer) }
-}
-
-// Keeps as much of a line's start as it can. Returns none if the line can't be made to fit.
+// Returns none if the line can't be made to fit.
 fn Shortener.shorten(self, text: Str, context: Context, whole: Reading) -> Text? {
   claim if result is some(short) { columns_of(short) <= @width and keeps_start(short, text) }
 
-  if not @is_strict and @cut(text, context, whole, keeps_tags: false) is some(short) {
-    return short
+  if @care is :everything {
+    extras = Extras { tag_ends: true, final_colon: @syntax.has_plain_scalars }
+    return @cut(text, context, whole, extras)
   }
+
+  if @cut(text, context, whole, Extras {}) is some(short) { return short }
 
   // A line that ends in an attribute's string may only be read that way if it keeps its tag.
   ends_in_value = @syntax.has_long_attributes and whole.after.spans.last() is some(:raw_string)
-  if @is_strict or ends_in_value { @cut(text, context, whole, keeps_tags: true) } else { none }
+  if ends_in_value { @cut(text, context, whole, Extras { tag_ends: true }) } else { none }
 }
 
-fn Shortener.cut(self, text: Str, context: Context, whole: Reading, keeps_tags: Bool) -> Text? {
+// Keeps as much of a line's start as it can, with these extras.
+fn Shortener.cut(self, text: Str, context: Context, whole: Reading, extras: Extras) -> Text? {
   claim if result is some(short) { columns_of(short) <= @width and keeps_start(short, text) }
 
   columns = columns_in(text)
   margin = text.size - text.trim_start().size
   var edges = copy whole.edges, tail = Tail {}
-  if not keeps_tags { edges.retain(edge => not edge.is_of_tag) }
-  if @is_strict and @syntax.has_plain_scalars and final_colon(whole.line) is some(edge) {
-    edges.push(edge)
-  }
+  if not extras.tag_ends { edges.retain(edge => not edge.is_of_tag) }
+  if extras.final_colon and final_colon(whole.line) is some(edge) { edges.push(edge) }
 
   for end in reverse margin + 1..text.size {
     while edges.last() is some(edge) and edge.start >= end {
-      tail.add(edge.kind, @piece_of(text, edge, keeps_tags))
+      tail.add(edge.kind, @piece_of(text, edge, extras))
       _ = edges.pop()
     }
 
@@ -162,7 +162,7 @@ fn Shortener.cut(self, text: Str, context: Context, whole: Reading, keeps_tags: 
 
     short = "{text[..end]}{dots}{tail.text()}"
     prove is_cut_at(end, short, text)
-    if width_of(short) <= @width and @reads_like(short, context, whole) { return short }
+    if width_of(short) <= @width and @can_replace(short, context, whole) { return short }
   }
 
   none
@@ -187,14 +187,14 @@ fn Tail.text(self) -> Text { @pieces.reversed().map(((_, piece)) => piece).join(
 // A delimiter keeps a space before it, which a word such as "end" needs. In YAML an opener also
 // keeps its ":" or ",", since it only counts where a value starts. So does a quote its "=", in a
 // tag.
-fn Shortener.piece_of(self, text: Str, edge: Edge, keeps_tags: Bool) -> Text {
+fn Shortener.piece_of(self, text: Str, edge: Edge, extras: Extras) -> Text {
   delimiter = text[edge.start..edge.end]
   if delimiter.is_empty() { return "" }
 
   before = text[..edge.start].trim_end()
   has_sign = edge.kind is :opener and match before.bytes.last() {
     some(':' | ',') => @syntax.has_plain_scalars
-    some('=') => keeps_tags and @syntax.has_long_attributes and delimiter is "\"" | "'"
+    some('=') => extras.tag_ends and @syntax.has_long_attributes and delimiter is "\"" | "'"
     else => false
   }
 
@@ -213,14 +213,20 @@ fn final_colon(line: scan.Line) -> Edge? {
   }
 }
 
-fn Shortener.reads_like(self, text: Str, context: Context, whole: Reading) -> Bool {
+// Says whether this text can stand where the whole line was.
+fn Shortener.can_replace(self, text: Str, context: Context, whole: Reading) -> Bool {
   short = scan.read_alone(text, context, @syntax, @delimiters)
-  @is_like(short, whole) and not has_marker(short.line, @syntax)
+  @has_same_effect(short, whole) and not has_marker(short.line, @syntax)
 }
 
-fn Shortener.is_like(self, short: Reading, whole: Reading) -> Bool {
-  lax = Context { ..short.after, scalar_owner: whole.after.scalar_owner, tags: whole.after.tags }
-  (if @is_strict { short.after } else { lax }) == whole.after
+// Says whether two readings do the same to the lines after them, as far as the care goes.
+fn Shortener.has_same_effect(self, short: Reading, whole: Reading) -> Bool {
+  has_same_context = match @care {
+    :spans => short.after.has_spans_of(whole.after)
+    :everything => short.after == whole.after
+  }
+
+  has_same_context
     and short.line.lowest_depth == whole.line.lowest_depth
     and (whole.is_unbalanced or not short.is_unbalanced)
 }
