@@ -3,7 +3,8 @@
 // They aren't spans, since "<" and ">" are operators too and only a parser can be sure which is
 // meant. So a wrong guess here may keep too much or too little, but can't unbalance anything.
 
-import ./delimiters { Delimiters, is_word_byte }
+import ./code { after_spaces, is_word_byte }
+import ./delimiters { Delimiters }
 import ./syntax { Syntax }
 import ./token { Token }
 
@@ -76,7 +77,7 @@ fn opens(text: Str, at: Size, delimiters: Delimiters) -> Bool {
 
 // Says whether the line ends at this offset, apart from spaces, or goes on with a comment.
 fn ends_code(text: Str, at: Size, delimiters: Delimiters) -> Bool {
-  next = text.size - text.bytes[at..].trim_start().size
+  next = after_spaces(text, at)
   next == text.size
     or delimiters.find(text, next)?.meaning is some(:line_comment | :block_comment(_))
 }

@@ -1,5 +1,6 @@
 // Checks a syntax's delimiters, and finds them in a line.
 
+import ./code { is_word_byte }
 import ./syntax { Markers, Syntax, SyntaxError }
 
 // These are C++'s rules for the label of a raw string.
@@ -123,28 +124,6 @@ pub fn is_at(line: Str, at: Size, delimiter: Str) -> Bool {
 // A neighbor outside ASCII is taken for a letter.
 fn joins(edge: u8, neighbor: u8?) -> Bool {
   is_word_byte(edge) and neighbor is some(byte) and (is_word_byte(byte) or byte >= 128)
-}
-
-pub fn is_word_byte(byte: u8) -> Bool { byte.is_letter() or byte.is_digit() or byte == '_' }
-
-// A name may have more than a word does: a "$", or a letter outside ASCII.
-pub fn is_name_byte(byte: u8) -> Bool { is_word_byte(byte) or byte == '$' or byte >= 128 }
-
-// Returns the name that the code ends with, which is empty if it ends with anything else.
-pub fn last_name(code: [u8]) -> [u8] {
-  code[(code.find_last_where(byte => not is_name_byte(byte)) else -1) + 1..]
-}
-
-// Returns what follows the parentheses that the code starts with, if they close.
-pub fn after_parentheses(code: [u8]) -> [u8]? {
-  var depth = 0
-  for at, byte in code {
-    if byte == '(' { depth += 1 }
-    if byte == ')' { depth -= 1 }
-    if depth == 0 { return code[at + 1..] }
-  }
-
-  none
 }
 
 // The delimiter is at this offset, and neither of its ends is in the middle of a word.

@@ -1,6 +1,6 @@
 // Tells a label of C or Go from the other words that a colon can follow.
 
-import ./delimiters { is_name_byte, last_name }
+import ./code { is_among, is_name_byte, last_name }
 import ./scan { Line }
 import ./syntax { Syntax }
 
@@ -13,8 +13,8 @@ pub fn is_label(line: Line, above: [u8], syntax: Syntax) -> Bool {
   rest = code[name.size..].trim_start().strip_prefix(":") else return false
   not name.is_empty()
     and is_all_of_label(rest.trim_start(), line.last_code)
-    and not syntax.sections.any(word => word.bytes == name)
-    and not syntax.continuations.any(word => word.bytes == name)
+    and not is_among(name, syntax.sections)
+    and not is_among(name, syntax.continuations)
     and may_start_statement(above, syntax)
 }
 

@@ -1,6 +1,6 @@
 // Pairs each "do" with the "while" that ends it.
 
-import ./delimiters { after_parentheses, last_name }
+import ./code { after_parentheses, last_name }
 import ./token { Token }
 
 // A "do" whose "while" is still to come. depth is how many spans are open around it.

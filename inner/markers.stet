@@ -1,6 +1,7 @@
 // Finds the markers in a line's comments.
 
-import ./delimiters { is_at, is_word_byte, stands_at }
+import ./code { is_word_byte }
+import ./delimiters { is_at, stands_at }
 import ./scan { Comment, Line }
 import ./syntax { Markers, Syntax }
 

@@ -1,17 +1,18 @@
 // Tells JavaScript's blocks from the braces of its classes, objects and types, where a keyword such
 // as "catch" is only a member's name.
 
-import ./delimiters { after_parentheses, is_name_byte, last_name }
+import ./code { after_parentheses, is_among, is_name_byte, last_name }
 import ./token { Token }
 
 pub const signs = ascii_set("\{;<")
 
 // A "{" after one of these starts a value or a type.
 const before_a_value = ascii_set("=([,?|&<.")
-const keywords = `
-  as await const default export extends import in is keyof let of return satisfies throw type var
-  yield
-  `
+
+const keywords: List<Text> = [
+  "as", "await", "const", "default", "export", "extends", "import", "in", "is", "keyof", "let",
+  "of", "return", "satisfies", "throw", "type", "var", "yield",
+]
 
 // Each number is how many spans are open, and the innermost is last.
 pub type Members {
@@ -85,10 +86,7 @@ fn Members.starts_value(self, before: [u8], depth: Size) -> Bool {
   match before.last() {
     some(':') => not (@is_block(depth) and is_label(before[..before.size - 1]))
     some('{') => not @is_block(depth)
-    some(byte) if is_name_byte(byte) => {
-      name = last_name(before)
-      keywords.words().any(keyword => keyword.bytes == name)
-    }
+    some(byte) if is_name_byte(byte) => is_among(last_name(before), keywords)
     some(byte) => before_a_value.has(byte)
     none => false
   }

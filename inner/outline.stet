@@ -1,7 +1,7 @@
 // Works out which lines enclose each line, by brackets and by indentation.
 
 import ./clues { is_in_statement, may_be_initializer }
-import ./delimiters { is_name_byte }
+import ./code { is_name_byte }
 import ./headers {
   are_asides, are_level, belongs_to, have_reasons, is_statement, is_step, is_under, lasts_until,
   leads_to_headers, stands_for,

@@ -1,10 +1,10 @@
 // Tells the "const" after a C++ function's parameters from one that starts a declaration.
 
-import ./delimiters { after_parentheses, is_word_byte }
+import ./code { after_parentheses, is_among, is_word_byte }
 import ./scan { Line }
 import ./syntax { Syntax }
 
-const words = "const volatile noexcept throw override final"
+const keywords: List<Text> = ["const", "volatile", "noexcept", "throw", "override", "final"]
 
 // Says whether a line has only qualifiers, from "const" on, and a function's body comes after them.
 pub fn precede_body(lines: [Line], index: Size, syntax: Syntax) -> Bool {
@@ -41,6 +41,5 @@ fn after_qualifiers(code: [u8]) -> [u8] {
 
 // A word in capitals is taken for a macro that stands for one.
 fn is_qualifier(word: [u8]) -> Bool {
-  words.words().any(each => each.bytes == word)
-    or (not word.is_empty() and not word.any(byte => byte is 'a'..='z'))
+  is_among(word, keywords) or (not word.is_empty() and not word.any(byte => byte is 'a'..='z'))
 }

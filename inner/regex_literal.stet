@@ -1,7 +1,7 @@
 // Tells a regex literal from a division. Only a parser can be sure, so this goes by what's just
 // before the slash on its line, apart from comments.
 
-import ./delimiters { is_word_byte }
+import ./code { is_among, is_word_byte }
 
 // "<" is left out for the sake of "</a>".
 const before_a_value = ascii_set("([,;:=!&|?*%^~>\{")
@@ -29,7 +29,7 @@ pub fn may_start(text: Str, slash: Size, before: [u8]) -> Bool {
   }
 
   word_start = (before.find_last_where(b => not is_word_byte(b) and b != '.') else -1) + 1
-  keywords.any(keyword => keyword.bytes == before[word_start..]) and not ends_tag(text, slash)
+  is_among(before[word_start..], keywords) and not ends_tag(text, slash)
 }
 
 // Taken for a pattern, "/>" would hide what's between it and a comment or a closing tag.

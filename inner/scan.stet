@@ -11,7 +11,8 @@ part reread
 
 import ./apostrophes
 import ./clues { Clues, Finder }
-import ./delimiters { Delimiters, is_at, is_name_byte, is_word_byte }
+import ./code { after_spaces, is_name_byte, is_word_byte }
+import ./delimiters { Delimiters, is_at }
 import ./markers
 import ./regex_literal
 import ./scalars { Scalars }
@@ -231,8 +232,6 @@ fn Scanner.end_of_code(self, line: Line) -> Size {
 
   line.trimmed_to(end).size
 }
-
-fn after_spaces(text: Str, at: Size) -> Size { text.size - text.bytes[at..].trim_start().size }
 
 fn indent_of(text: Str, syntax: Syntax) -> Int {
   var column = 0

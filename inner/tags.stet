@@ -3,7 +3,7 @@
 // Unlike a wrong guess about angle brackets, one here changes how lines are read. So a tag only
 // lasts while what follows its name could be attributes, and its ends are kept with its lines.
 
-import ./delimiters { is_name_byte, is_word_byte }
+import ./code { is_name_byte, is_word_byte }
 
 pub data Tag {
   line: Size,

@@ -1,6 +1,6 @@
 // A word or a sign of code, with all that the finders of clues may ask about its place.
 
-import ./delimiters { is_name_byte }
+import ./code { is_name_byte }
 import ./scan { Line }
 
 pub data Token {
