@@ -29,11 +29,11 @@ pub fn ChangeExcerpt.text(self) -> Text {
 
 // Returns the excerpt with each line's old and new numbers in the margin. A gap has neither.
 pub fn ChangeExcerpt.numbered(self) -> Text {
-  labels = @rows.map(row => (label_of(row, row.old_lines), label_of(row, row.new_lines)))
-  width = labels.map(((in_old, in_new)) => max(in_old.size, in_new.size)).max() else 0
+  numbers = @rows.map(row => (number_of(row, row.old_lines), number_of(row, row.new_lines)))
+  width = numbers.map(((in_old, in_new)) => max(in_old.size, in_new.size)).max() else 0
   var text = ""
   for index, row in @rows {
-    (in_old, in_new) = labels[index]
+    (in_old, in_new) = numbers[index]
     margin = "{in_old.pad_start(width)} {in_new.pad_start(width)} {row.kind.sign}"
     space = if row.text.is_empty() { "" } else { " " }
     text.add("{margin} |{space}{row.text}\n")
@@ -42,7 +42,7 @@ pub fn ChangeExcerpt.numbered(self) -> Text {
   text
 }
 
-fn label_of(row: ChangeRow, lines: LineRange?) -> Text {
+fn number_of(row: ChangeRow, lines: LineRange?) -> Text {
   if row.kind is not :gap and lines is some(range) { "{range.first}" } else { "" }
 }
 

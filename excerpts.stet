@@ -70,12 +70,12 @@ pub fn Excerpt.text(self) -> Text {
 
 // Returns the excerpt with each line's original number in the margin. A gap has no number.
 pub fn Excerpt.numbered(self) -> Text {
-  labels = @rows.map(row => if row.role is :omitted { "" } else { "{row.first_line}" })
-  width = labels.map(label => label.size).max() else 0
+  numbers = @rows.map(row => if row.role is :omitted { "" } else { "{row.first_line}" })
+  width = numbers.map(number => number.size).max() else 0
   var text = ""
   for index, row in @rows {
     space = if row.text.is_empty() { "" } else { " " }
-    text.add("{labels[index].pad_start(width)} |{space}{row.text}\n")
+    text.add("{numbers[index].pad_start(width)} |{space}{row.text}\n")
   }
 
   text

@@ -41,9 +41,9 @@ test "each row is printed on a line of its own, after its number" (size: u8, pic
   printed = excerpt.numbered().lines()
   expect printed.size == excerpt.rows.size
   for index, row in excerpt.rows {
-    (label, rest) = printed[index].cut('|')
-    expect label.size == printed[0].cut('|').0.size
-    expect label.trim_start() == if row.role is :omitted { "" } else { "{row.first_line} " }
+    (margin, rest) = printed[index].cut('|')
+    expect margin.size == printed[0].cut('|').0.size
+    expect margin.trim_start() == if row.role is :omitted { "" } else { "{row.first_line} " }
     expect rest == " {row.text}".trim_end()
   }
 }

@@ -1,7 +1,8 @@
-// Pairs the angle brackets of type parameters and tags.
+// Pairs the angle brackets of type parameters, and of *markup* such as "<a>", "</a>" and "<>".
 //
 // They aren't spans, since "<" and ">" are operators too and only a parser can be sure which is
-// meant. So a wrong guess here may keep too much or too little, but can't unbalance anything.
+// meant. A wrong guess here may keep too much or too little, but can't unbalance anything. So
+// markup is a looser idea than the tags of tags.stet, which change how quotes are read.
 
 import ./code { after_spaces, is_word_byte }
 import ./delimiters { Delimiters }
@@ -11,11 +12,13 @@ import ./token { Token }
 pub const signs = ascii_set("<>/;")
 
 // depth is how many spans are open around it.
-pub data Angle { line: Size, depth: Size, is_tag: Bool }
+pub data Angle { line: Size, depth: Size, is_markup: Bool }
 
 pub type Angles {
-  open: List<Angle> = [],       // The innermost is last.
-  tag_depths: List<Size> = [],  // Where tags have ended on this line, in spans that are still open.
+  open: List<Angle> = [],  // The innermost is last.
+
+  // Where markup has ended on this line, in spans that are still open.
+  markup_depths: List<Size> = [],
 }
 
 pub fn Angles.new() -> Angles { Angles {} }
@@ -26,9 +29,9 @@ pub fn Angles.note_sign(edit self, sign: Token, syntax: Syntax, delimiters: Deli
   match sign.first_byte() {
     ';' => @end_statement(sign.depth)
     '<' => if opens(text, at, delimiters) {
-      is_tag = syntax.has_tags and opens_tag(text, at, delimiters)
-      if is_tag or syntax.has_type_parameters {
-        @open.push(Angle { line: sign.index, depth: sign.depth, is_tag })
+      is_markup = syntax.has_tags and opens_markup(text, at, delimiters)
+      if is_markup or syntax.has_type_parameters {
+        @open.push(Angle { line: sign.index, depth: sign.depth, is_markup })
       }
     }
     else => if closes(text, at) { return @pop(sign.depth, text.get(at + 1)) }
@@ -42,8 +45,8 @@ fn Angles.pop(edit self, depth: Size, next: u8?) -> Angle? {
   if @open.last()?.depth != depth { return none }
   angle = try @open.pop()
 
-  // The "<T>" of "<T>(a: T) => a" only looked like a tag.
-  if angle.is_tag and next != '(' { @tag_depths.push(depth) }
+  // The "<T>" of "<T>(a: T) => a" only looked like markup.
+  if angle.is_markup and next != '(' { @markup_depths.push(depth) }
   angle
 }
 
@@ -54,14 +57,14 @@ fn Angles.end_statement(edit self, depth: Size) {
 
 pub fn Angles.end_span(edit self, depth: Size) {
   @end_statement(depth)
-  while @tag_depths.last() == depth { _ = @tag_depths.pop() }
+  while @markup_depths.last() == depth { _ = @markup_depths.pop() }
 }
 
-// Says whether the line ends in a tag or after one, with no bracket opened since.
+// Says whether the line ends in markup or after some, with no bracket opened since.
 pub fn Angles.end_line(edit self, depth: Size) -> Bool {
-  is_after_tag = @tag_depths.last() == depth
-  @tag_depths.clear()
-  is_after_tag or (@open.last() is some(angle) and angle.is_tag and angle.depth == depth)
+  is_after_markup = @markup_depths.last() == depth
+  @markup_depths.clear()
+  is_after_markup or (@open.last() is some(angle) and angle.is_markup and angle.depth == depth)
 }
 
 // Says whether the "<" at this offset may be a bracket. It isn't in "a <= b", "a < b" or "a << b".
@@ -82,8 +85,8 @@ fn ends_code(text: Str, at: Size, delimiters: Delimiters) -> Bool {
     or delimiters.find(text, next)?.meaning is some(:line_comment | :block_comment(_))
 }
 
-// Type parameters follow a name, and a tag only does if it's a closing one.
-fn opens_tag(text: Str, at: Size, delimiters: Delimiters) -> Bool {
+// Type parameters follow a name, and markup only does if it starts with "</".
+fn opens_markup(text: Str, at: Size, delimiters: Delimiters) -> Bool {
   next = text.get(at + 1) else return false
   follows_name = text.get(at - 1) is some(byte) and is_word_byte(byte)
   if next == '/' { return not ends_code(text, at + 1, delimiters) }

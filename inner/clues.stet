@@ -1,7 +1,8 @@
 // Gathers clues to how a text's statements fit together, for the outline to go by.
 //
 // The scanner tells a Finder of the code that it passes, and asks it nothing but each line's clues.
-// So a clue may depend on any earlier line, and a wrong one can't unbalance anything.
+// So a clue may depend on any earlier line, and a wrong one can't unbalance anything. The Finder
+// passes each word and sign on to its *trackers*, which know their own languages' keywords.
 
 import ./angles { Angles }
 import ./arms { Arms }
@@ -14,7 +15,7 @@ import ./scan { Line }
 import ./syntax { Syntax }
 import ./token { Token }
 
-// Each finder is only shown the signs that it lists, and most bytes are in none of the lists.
+// Each tracker is only shown the signs that it lists, and most bytes are in none of the lists.
 const signs = ascii_set_where(
   byte => [angles.signs, arms.signs, colons.signs, members.signs].any(set => set.has(byte))
 )
@@ -40,7 +41,7 @@ pub data Clues {
   // If it starts in an arm's pattern, a line that the pattern starts after.
   pattern_after: Size? = none,
   may_be_member: Bool = false,   // It starts in a class, an object or a list, not among statements.
-  ends_in_markup: Bool = false,  // It ends in a tag or after one, with no bracket opened since.
+  ends_in_markup: Bool = false,  // It ends in markup or after some, with no bracket opened since.
   is_label: Bool = false,
 }
 
@@ -141,7 +142,7 @@ fn Finder.note_sign(
 
   if angles.signs.has(byte) and @angles.note_sign(sign, syntax, delimiters) is some(closed) {
     // In the middle of a line, the ">" of "a<b &&\n c>d" is as likely as that of a type.
-    is_sure = closed.is_tag or sign.is_first() or @opening is not none
+    is_sure = closed.is_markup or sign.is_first() or @opening is not none
     if is_sure and closed.line < @index { @opening = closed.line }
   }
 

@@ -3,9 +3,9 @@
 import ./code { is_word_byte }
 import ./syntax { Markers, Syntax, SyntaxError }
 
-// These are C++'s rules for the label of a raw string.
-const max_label_size = 16
-const in_a_label = ascii_set_where(c => c is '!'..='~' and c is not '(' | ')' | '\\')
+// These are C++'s rules for the delimiter that a raw string chooses, such as the x of R"x(text)x".
+const max_raw_delimiter_size = 16
+const in_a_raw_delimiter = ascii_set_where(c => c is '!'..='~' and c is not '(' | ')' | '\\')
 
 // A bracket is known by the number of its closer, and the others by their positions in the syntax.
 pub type Meaning =
@@ -14,7 +14,7 @@ pub type Meaning =
   | line_comment
   | block_comment(Size)
   | quote(Size)
-  | raw_string  // It only counts if a label and a "(" follow.
+  | raw_prefix  // It only counts if the string's own delimiter and a "(" follow.
   | escape
   | slash  // It may start a regex literal.
 
@@ -49,7 +49,7 @@ pub fn Delimiters.new(syntax: Syntax) -> Delimiters fails SyntaxError {
     }
   }
 
-  for prefix in syntax.raw_prefixes { delimiters.add("{prefix}\"", :raw_string) }
+  for prefix in syntax.raw_prefixes { delimiters.add("{prefix}\"", :raw_prefix) }
   if syntax.escape is some(escape) { delimiters.add(escape, :escape) }
   if syntax.has_regex_literals { delimiters.add("/", :slash) }
   for word in syntax.clauses + syntax.endings + syntax.continuations { check_form(word) }
@@ -101,12 +101,13 @@ pub inline fn Delimiters.find(self, line: Str, at: Size) -> read Delimiter? {
 
   @by_first_byte[line[at]].first_where(
     delimiter => is_at(line, at, delimiter.text)
-      and (delimiter.meaning is not :raw_string or has_label(line, at + delimiter.text.size))
+      and (delimiter.meaning is not :raw_prefix
+        or has_raw_delimiter(line, at + delimiter.text.size))
   )
 }
 
-fn has_label(line: Str, start: Size) -> Bool {
-  size = line.bytes[start..].first_items(max_label_size).skip(0, in_a_label)
+fn has_raw_delimiter(line: Str, start: Size) -> Bool {
+  size = line.bytes[start..].first_items(max_raw_delimiter_size).skip(0, in_a_raw_delimiter)
   line.get(start + size) == '('
 }
 

@@ -84,7 +84,7 @@ fn are_empty(rest: [u8]) -> Bool {
 
 fn Members.starts_value(self, before: [u8], depth: Size) -> Bool {
   match before.last() {
-    some(':') => not (@is_block(depth) and is_label(before[..before.size - 1]))
+    some(':') => not (@is_block(depth) and ends_in_case_or_label(before[..before.size - 1]))
     some('{') => not @is_block(depth)
     some(byte) if is_name_byte(byte) => is_among(last_name(before), keywords)
     some(byte) => before_a_value.has(byte)
@@ -93,7 +93,7 @@ fn Members.starts_value(self, before: [u8], depth: Size) -> Bool {
 }
 
 // Says whether the code before a colon ends in a case or a label, and not in "a ? b " or "let a".
-fn is_label(code: [u8]) -> Bool {
+fn ends_in_case_or_label(code: [u8]) -> Bool {
   statement = code[(code.find_last_where(b => b is ';' | '{' | '}') else -1) + 1..].trim_start()
   if statement.has('?') and statement.ends_with(" ") { return false }
   starts_case(code) or starts_case(statement) or statement.all(is_name_byte)

@@ -196,9 +196,9 @@ fn Outline.add_statement(edit self, index: Size, line: Line) {
 // Text among a tag's children can look like any code. So a line is markup if it's a tag, is level
 // with markup before it, or is the first that's indented after a tag.
 fn Outline.is_markup(self, line: Line, sibling: Header?) -> Bool {
-  is_tag =
+  starts_markup =
     line.clues.ends_in_markup and line.starts_with("<") and line.last_code is not some(';' | ',')
-  is_tag or (sibling?.is_markup else @is_after_markup)
+  starts_markup or (sibling?.is_markup else @is_after_markup)
 }
 
 fn Outline.link(self, index: Size, line: Line, sibling: Header) -> Link? {

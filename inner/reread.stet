@@ -4,9 +4,9 @@ part of scan
 
 // All that the lines before a line have to do with how it's read.
 pub data Context {
-  spans: List<Kind> = [],  // Those that are open, with the innermost last.
-  raw_closer: Text = "",   // It's empty unless the innermost is a raw string.
-  tags: List<Size> = [],   // How many of the spans are around each tag that's open.
+  spans: List<Kind> = [],      // Those that are open, with the innermost last.
+  verbatim_closer: Text = "",  // It's empty unless the innermost is a verbatim string.
+  tags: List<Size> = [],       // How many of the spans are around each tag that's open.
   has_joined_comment: Bool = false,
   scalar_owner: Int? = none,  // In YAML, a line that's indented more than this is text.
 }
@@ -14,7 +14,7 @@ pub data Context {
 // Says whether the same brackets, strings and comments are open, whatever the tags and scalars.
 pub fn Context.has_spans_of(self, other: Context) -> Bool {
   @spans == other.spans
-    and @raw_closer == other.raw_closer
+    and @verbatim_closer == other.verbatim_closer
     and @has_joined_comment == other.has_joined_comment
 }
 
@@ -34,7 +34,7 @@ pub fn read_alone(text: Str, before: Context, syntax: Syntax, delimiters: Delimi
     awaited: List.filled(delimiters.closers.size, 0),
     index: 1,
     has_joined_comment: before.has_joined_comment,
-    raw_closer: before.raw_closer,
+    verbatim_closer: before.verbatim_closer,
     scalars: Scalars.new(before.scalar_owner),
     tags: Tags.new(before.tags.map(depth => Tag { line: 0, depth })),
     edges: List<Edge>(),
@@ -47,7 +47,11 @@ pub fn read_alone(text: Str, before: Context, syntax: Syntax, delimiters: Delimi
   line = scanner.read_line(text.trim_end_chars("\r"), syntax, delimiters)
   after = Context {
     spans: scanner.spans.map(span => span.kind),
-    raw_closer: if scanner.innermost() is some(:raw_string) { scanner.raw_closer } else { "" },
+    verbatim_closer: if scanner.innermost() is some(:verbatim) {
+      scanner.verbatim_closer
+    } else {
+      ""
+    },
     tags: scanner.tags.open.map(tag => tag.depth),
     has_joined_comment: scanner.has_joined_comment,
     scalar_owner: scanner.scalars.owner_indent,

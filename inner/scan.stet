@@ -82,8 +82,10 @@ pub fn Scan.is_neutral(self, index: Size) -> Bool {
   line.lowest_depth == line.depth == (@lines.get(index + 1)?.depth else @end_depth)
 }
 
-// Each number is a position in a list: of closers, of block comments or of quotes.
-pub type Kind = bracket(Size) | comment(Size) | string(Size) | raw_string
+// Each number is a position in a list: of closers, of block comments or of quotes. A
+// *verbatim* string has no escapes, and only ends at the closer that its opener chose. It's a raw
+// string of C++, or the value of a tag's attribute.
+pub type Kind = bracket(Size) | comment(Size) | string(Size) | verbatim
 
 pub data Span { kind: Kind, line: Size, offset: Size }
 
@@ -94,7 +96,7 @@ type Scanner {
   unbalanced: Size? = none,
   has_joined_directive: Bool = false,  // The last line was in a directive that runs on.
   has_joined_comment: Bool = false,    // The last line ended in a line comment that runs on.
-  raw_closer: Text = "",               // What ends the latest raw string. They can't nest.
+  verbatim_closer: Text = "",          // What ends the latest verbatim string. They can't nest.
   scalars: Scalars = Scalars.new(),
   tags: Tags = Tags.new(),
   finder: Finder = Finder.new(),
@@ -175,7 +177,7 @@ fn Scanner.read_line(edit self, text: Str, syntax: Syntax, delimiters: Delimiter
     depth: @spans.size,
     lowest_depth: @spans.size,
     inside: @spans.last()?.line,
-    starts_in_text: @innermost() is some(:comment(_) | :string(_) | :raw_string),
+    starts_in_text: @innermost() is some(:comment(_) | :string(_) | :verbatim),
     tag: @tags.at(@spans.size)?.line,
   }
 
@@ -193,7 +195,7 @@ fn Scanner.read_line(edit self, text: Str, syntax: Syntax, delimiters: Delimiter
     at = match @innermost() {
       some(:comment(number)) => @read_comment(edit line, at, number, syntax.block_comments[number])
       some(:string(number)) => @read_string(edit line, at, syntax.quotes[number], delimiters)
-      some(:raw_string) => @read_raw_string(edit line, at)
+      some(:verbatim) => @read_verbatim(edit line, at)
       some(:bracket(_)) | none => @read_code(edit line, at, syntax, delimiters)
     }
   }
@@ -217,7 +219,7 @@ fn Scanner.read_line(edit self, text: Str, syntax: Syntax, delimiters: Delimiter
   @tags.end_line(@index)
 
   // A line that ends in an attribute's string is still in that tag.
-  depth = if @innermost() is some(:raw_string) { @spans.size - 1 } else { @spans.size }
+  depth = if @innermost() is some(:verbatim) { @spans.size - 1 } else { @spans.size }
   line.clues = @finder.end_line(line, depth, syntax)
   line
 }
@@ -248,7 +250,7 @@ fn indent_of(text: Str, syntax: Syntax) -> Int {
 }
 
 // Reads a delimiter, a scalar, a word or a single byte, and returns the offset after it. So do
-// read_comment and read_string.
+// read_comment, read_string and read_verbatim.
 fn Scanner.read_code(
   edit self,
   edit line: Line,
@@ -300,11 +302,11 @@ fn Scanner.read_code(
     :quote(number) => if @starts_string(line.text, at, number, syntax.quotes[number]) {
       @open(:string(number), at, after)
     }
-    :raw_string => {
-      label = line.text[after..].cut('(').0
-      @raw_closer = "){label}\""
-      end = after + label.size + 1
-      @open(:raw_string, at, end)
+    :raw_prefix => {
+      raw_delimiter = line.text[after..].cut('(').0
+      @verbatim_closer = "){raw_delimiter}\""
+      end = after + raw_delimiter.size + 1
+      @open(:verbatim, at, end)
       line.last_code = '('
       return end
     }
@@ -366,14 +368,14 @@ fn Scanner.read_in_tag(
   none
 }
 
-// An attribute's string is a raw one. But unless it comes straight after "name=", it may be in code
+// An attribute's string is verbatim. But unless it comes straight after "name=", it may be in code
 // that only looks like a tag, so it's left to be an ordinary string if it can be.
 fn Scanner.start_value(edit self, text: Str, at: Size, number: Size, quote: Quote) -> Size? {
   @tags.note_value()
   follows_name = text.get(at - 1) == '=' and text.get(at - 2) is some(byte) and is_name_byte(byte)
   if not follows_name and @starts_string(text, at, number, quote) { return none }
-  @raw_closer = quote.close
-  @open(:raw_string, at, at + quote.open.size)
+  @verbatim_closer = quote.close
+  @open(:verbatim, at, at + quote.open.size)
   at + quote.open.size
 }
 
@@ -472,10 +474,10 @@ fn Scanner.read_string(
 }
 
 // Returns the offset after the string, or else that of the line's end.
-fn Scanner.read_raw_string(edit self, edit line: Line, at: Size) -> Size {
-  distance = line.text.bytes[at..].find_bytes(@raw_closer) else return line.text.size
+fn Scanner.read_verbatim(edit self, edit line: Line, at: Size) -> Size {
+  distance = line.text.bytes[at..].find_bytes(@verbatim_closer) else return line.text.size
   _ = @close_innermost(edit line)
-  end = at + distance + @raw_closer.size
+  end = at + distance + @verbatim_closer.size
   @note_edge(:closer, at + distance, end)
   end
 }
@@ -589,7 +591,7 @@ pub spec fn Line.starts_in(self, open: [Span]) -> Bool {
 }
 
 pub spec fn is_text(open: [Span]) -> Bool {
-  open.last()?.kind is some(:comment(_) | :string(_) | :raw_string)
+  open.last()?.kind is some(:comment(_) | :string(_) | :verbatim)
 }
 
 // The line at `at` leaves the outer spans alone, lists each other one as closed, and opens any new.

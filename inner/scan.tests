@@ -7,14 +7,14 @@ fn edges_of(lines: [Text], syntax: Syntax) -> List<Text> {
   var context = Context {}, listed = List<Text>()
   for text in lines {
     reading = read_alone(text, context, syntax, delimiters)
-    listed.push(reading.edges.map(edge => label(edge, text)).join(" "))
+    listed.push(reading.edges.map(edge => signed(edge, text)).join(" "))
     context = reading.after
   }
 
   listed
 }
 
-fn label(edge: Edge, text: Str) -> Text {
+fn signed(edge: Edge, text: Str) -> Text {
   "{if edge.kind is :opener { "+" } else { "-" }}{text[edge.start..edge.end]}"
 }
 

@@ -136,7 +136,7 @@ fn Shortener.shorten(self, text: Str, context: Context, whole: Reading) -> Text?
   if @cut(text, context, whole, Extras {}) is some(short) { return short }
 
   // A line that ends in an attribute's string may only be read that way if it keeps its tag.
-  ends_in_value = @syntax.has_long_attributes and whole.after.spans.last() is some(:raw_string)
+  ends_in_value = @syntax.has_long_attributes and whole.after.spans.last() is some(:verbatim)
   if ends_in_value { @cut(text, context, whole, Extras { tag_ends: true }) } else { none }
 }
 

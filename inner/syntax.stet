@@ -10,7 +10,7 @@ pub data Syntax {
   quotes: List<Quote> = [],
 
   // What comes before the quote of a raw string as C++ writes it, such as the R of R"x(text)x". The
-  // x is a label of up to 16 characters, and only the same label ends the string.
+  // x is the string's own delimiter, of up to 16 characters, and only the same one ends it.
   raw_prefixes: List<Text> = [],
 
   // Whether a slash can start a pattern such as /[(]/, where a value is expected.

@@ -1,7 +1,9 @@
-// Finds where a tag's attributes are, so that a quote among them can start a long string.
+// Finds where a tag's attributes are, so that a quote among them can start a long string. A *tag*
+// here runs from a "<name" to the end of its attributes, so "</a>" and "<>" aren't any.
 //
-// Unlike a wrong guess about angle brackets, one here changes how lines are read. So a tag only
-// lasts while what follows its name could be attributes, and its ends are kept with its lines.
+// Unlike a wrong guess about the markup of angles.stet, one here changes how lines are read. So a
+// tag only lasts while what follows its name could be attributes, and its ends are kept with its
+// lines.
 
 import ./code { is_name_byte, is_word_byte }
 

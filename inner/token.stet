@@ -1,4 +1,4 @@
-// A word or a sign of code, with all that the finders of clues may ask about its place.
+// A word or a sign of code, with all that a tracker of clues may ask about its place.
 
 import ./code { is_name_byte }
 import ./scan { Line }

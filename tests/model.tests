@@ -28,9 +28,9 @@ data Language {
 
 const braces = Block { open: `if (a[0]) {`, close: `}`, otherwise: `} else {` }
 const flat_call = Block { open: "f([", close: "])", margin: "" }
-const label = Block { open: "case '(':", margin: "\t" }
+const case_line = Block { open: "case '(':", margin: "\t" }
 const comment = Block { open: `/* {{`, close: "*/", margin: " ", content: :comment }
-const like_c: List<Block> = [braces, flat_call, label, comment]
+const like_c: List<Block> = [braces, flat_call, case_line, comment]
 
 fn string(open: Str, close: Str) -> Block { Block { open, close, margin: "", content: :string } }
 

@@ -232,10 +232,15 @@ fn is_paired(text: Str) -> Bool { text.count("<") == text.count(">") - text.coun
 // If a raw string starts here, returns a quote for just that string.
 fn raw_quote(text: Str, at: Int, prefix: Str) -> Quote? {
   if not has(text, at, "{prefix}\"") { return none }
-  (label, rest) = text[at + prefix.size + 1..].cut('(')
-  has_bad_byte = label.bytes.any(byte => byte <= ' ' or byte > '~' or `)\`.has(byte))
-  if rest is none or label.size > 16 or has_bad_byte { return none }
-  Quote { open: "{prefix}\"{label}(", close: "){label}\"", escape: none, reach: :many_lines }
+  (delimiter, rest) = text[at + prefix.size + 1..].cut('(')
+  has_bad_byte = delimiter.bytes.any(byte => byte <= ' ' or byte > '~' or `)\`.has(byte))
+  if rest is none or delimiter.size > 16 or has_bad_byte { return none }
+  Quote {
+    open: "{prefix}\"{delimiter}(",
+    close: "){delimiter}\"",
+    escape: none,
+    reach: :many_lines,
+  }
 }
 
 fn column_of(text: Str) -> Int {

@@ -47,7 +47,7 @@ test "a marker in a raw string is left alone, and another delimiter doesn't end 
 }
 
 // These are all that C++ allows in a delimiter, apart from the other letters and digits.
-const label_characters = `xyR8_{}[]#<>%:;.?*+-/^&|~!=,"'$@` + "`"
+const delimiter_characters = `xyR8_{}[]#<>%:;.?*+-/^&|~!=,"'$@` + "`"
 
 // The "@" stands for the string's own delimiter.
 const scraps: List<Text> = [
@@ -74,26 +74,28 @@ const scraps: List<Text> = [
   `)x@"`,
 ]
 
-fn any_label(edit rng: random.Rng) -> Text {
+fn any_delimiter(edit rng: random.Rng) -> Text {
   size = [0, 1, 2, 16, rng.below(17)][rng.below(5)]
-  List.filled_by(size, _ => "{Char(label_characters[rng.below(label_characters.size)])}").join("")
+  List
+    .filled_by(size, _ => "{Char(delimiter_characters[rng.below(delimiter_characters.size)])}")
+    .join("")
 }
 
 // Returns any line that doesn't end a string with this delimiter.
-fn any_contents(edit rng: random.Rng, label: Str) -> Text {
+fn any_contents(edit rng: random.Rng, delimiter: Str) -> Text {
   loop {
     line = List.filled_by(rng.below(5), _ => scraps[rng.below(scraps.size)]).join("")
-    contents = line.replace("@", label)
-    if not contents.contains("){label}\"") { return contents }
+    contents = line.replace("@", delimiter)
+    if not contents.contains("){delimiter}\"") { return contents }
   }
 }
 
 // Returns a raw string of this many lines.
 fn any_raw_string(edit rng: random.Rng, line_count: Size) -> Text {
   prefix = ["", "L", "u", "U", "u8"][rng.below(5)]
-  label = any_label(edit rng)
-  contents = List.filled_by(line_count, _ => any_contents(edit rng, label)).join("\n")
-  "{prefix}R\"{label}({contents}){label}\""
+  delimiter = any_delimiter(edit rng)
+  contents = List.filled_by(line_count, _ => any_contents(edit rng, delimiter)).join("\n")
+  "{prefix}R\"{delimiter}({contents}){delimiter}\""
 }
 
 test "a raw string ends just at its own closer, and nothing in it counts" (seed: u32) {
@@ -130,9 +132,9 @@ test "a raw string that's never closed makes its text unbalanced" {
 }
 
 test "a syntax of the caller's can ask for raw strings, and is read as before unless it does" {
-  (labeled, bare) = ("R\"x(\na\n)\nb\nc\n)x\"", "R\"(\na\n)\nb\nc\n)\"")
-  expect rows_for(4, labeled, Syntax { raw_prefixes: ["R"] }) == "1, (2-3), 4, 5, 6"
+  (delimited, bare) = ("R\"x(\na\n)\nb\nc\n)x\"", "R\"(\na\n)\nb\nc\n)\"")
+  expect rows_for(4, delimited, Syntax { raw_prefixes: ["R"] }) == "1, (2-3), 4, 5, 6"
   expect rows_for(4, bare, Syntax { raw_prefixes: ["R"] }) == "1, (2-3), 4, 5, 6"
-  expect rows_for(4, labeled, Syntax { quotes: c.quotes }) == "(1-3), 4, (5-6)"
+  expect rows_for(4, delimited, Syntax { quotes: c.quotes }) == "(1-3), 4, (5-6)"
   expect rows_for(4, bare, Syntax { quotes: c.quotes }) == "1, (2-3), 4, 5, 6"
 }
