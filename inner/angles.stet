@@ -26,7 +26,7 @@ pub fn Angles.new() -> Angles { Angles {} }
 // Returns the angle bracket that this sign closes, if it does.
 pub fn Angles.note_sign(edit self, sign: Token, syntax: Syntax, delimiters: Delimiters) -> Angle? {
   (text, at) = (sign.line.text, sign.start)
-  match sign.first_byte() {
+  match sign.text[0] {
     ';' => @end_statement(sign.depth)
     '<' => if opens(text, at, delimiters) {
       is_markup = syntax.has_tags and opens_markup(text, at, delimiters)

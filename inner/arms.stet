@@ -29,7 +29,7 @@ pub inline fn Arms.note_word(edit self, word: Token) {
 
 pub fn Arms.note_sign(edit self, sign: Token) {
   (line, depth) = (sign.index, sign.depth)
-  match sign.first_byte() {
+  match sign.text[0] {
     // Only a "=>" shows which braces are the arms', as in "match unsafe { a } {".
     '{' => if @matches.last() == depth { @bodies.push(Body { depth: depth + 1, last_end: line }) }
     '=' => if sign.rest().first() == '>' and @bodies.last()?.depth == depth {

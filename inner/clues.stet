@@ -102,7 +102,8 @@ pub inline fn Finder.note_word(
   depth: Size,
   syntax: Syntax,
 ) {
-  word = Token { line, index: @index, start, end, depth, above: @above }
+  text = line.text.bytes[start..end]
+  word = Token { text, line, index: @index, start, depth, above: @above }
   if syntax.has_do_loops and not line.is_in_directive {
     if @loops.note_word(word) is some(opening) and opening < @index { @opening = opening }
     if loops.may_start(word) and not (syntax.has_keyword_members and @members.may_be_named(word)) {
@@ -135,7 +136,8 @@ fn Finder.note_sign(
   delimiters: Delimiters,
 ) {
   byte = line.text[at]
-  sign = Token { line, index: @index, start: at, end: at + 1, depth, above: @above }
+  text = line.text.bytes[at..at + 1]
+  sign = Token { text, line, index: @index, start: at, depth, above: @above }
   if syntax.has_match_arms and arms.signs.has(byte) { @arms.note_sign(sign) }
   if syntax.has_keyword_members and members.signs.has(byte) { @members.note_sign(sign) }
   if line.is_in_directive { return }

@@ -31,7 +31,7 @@ pub fn Loops.start(edit self, word: Token) {
 // If a word is the "while" of the innermost loop, returns the line of the "do".
 pub inline fn Loops.note_word(edit self, word: Token) -> Size? {
   if not @is_open(word.depth) { return none }
-  (text, before) = (word.text(), word.code_before())
+  (text, before) = (word.text, word.code_before())
   follows_statement = before.last() is some(';' | '}')
   if text != "while" {
     // Only a clause can go on with the body. Anything else is a macro that hides the "while".

@@ -53,7 +53,7 @@ fn Members.note_header(edit self, before: [u8], rest: [u8], depth: Size) {
 }
 
 pub fn Members.note_sign(edit self, sign: Token) {
-  match sign.first_byte() {
+  match sign.text[0] {
     '{' => {
       // A marker in braces has no code, so a run of them would all search the same line above.
       is_empty = sign.is_first() and are_empty(sign.rest())

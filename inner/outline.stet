@@ -22,11 +22,12 @@ type Link =
   | closing  // The "while" of a "do", or the ">" of a "<".
   | block
 
-// Level lines make up units of three sizes, and these are the first lines of those that one is in.
+// A statement has one or more clauses, and a clause has one or more heads, each with its tails.
+// These are the first lines of those that a line is in.
 type Starts {
   statement: Size,  // The "if" for an "else".
   clause: Size,     // The "fn" for a "where".
-  head: Size,       // The "fetch" for a tail such as ".then".
+  head: Size,       // The "fetch" for a ".then".
 }
 
 // Returns the starts of the next line, which has this link.
@@ -171,7 +172,7 @@ fn Outline.add_statement(edit self, index: Size, line: Line) {
     has_continuation_word: starts_with_keyword(line, @syntax.continuations, @syntax),
   }
 
-  if level is some(sibling) and @link(index, line, sibling) is some(link) {
+  if level is some(sibling) and @link(sibling, statement, line) is some(link) {
     header = sibling.starts.head
     statement = sibling.followed_by(statement, link)
     if sibling.starts.needing(link) is some(first) { @needs.add(first, index) }
@@ -201,23 +202,21 @@ fn Outline.is_markup(self, line: Line, sibling: Header?) -> Bool {
   starts_markup or (sibling?.is_markup else @is_after_markup)
 }
 
-fn Outline.link(self, index: Size, line: Line, sibling: Header) -> Link? {
-  if @is_tail_of(index, line, sibling) { return :tail }
+// `next` is the line's header, as it would be with no link.
+fn Outline.link(self, sibling: Header, next: Header, line: Line) -> Link? {
+  if @is_tail_of(sibling, next, line) { return :tail }
   if starts_with_any(line, @syntax.endings) { return :ending }
   if starts_with_keyword(line, @syntax.clauses, @syntax) { return :clause }
-  if starts_with_keyword(line, @syntax.continuations, @syntax) and @may_go_on(sibling) {
-    return :continuation
-  }
-
-  if is_initializer_of(line, sibling) { return :initializer }
-  if is_closing_of(line, sibling) { return :closing }
+  if next.has_continuation_word and @may_go_on(sibling) { return :continuation }
+  if is_initializer_of(sibling, line) { return :initializer }
+  if is_closing_of(sibling, line) { return :closing }
   if line.starts_with(@syntax.block_opener) and @awaits_block(sibling) { return :block }
   none
 }
 
-fn Outline.is_tail_of(self, index: Size, line: Line, sibling: Header) -> Bool {
+fn Outline.is_tail_of(self, sibling: Header, next: Header, line: Line) -> Bool {
   if @syntax.has_qualifiers and line.starts_with("const") {
-    return @last_code == ')' and qualifiers.precede_body(@lines, index, @syntax)
+    return @last_code == ')' and qualifiers.precede_body(@lines, next.line, @syntax)
   }
 
   if @syntax.has_match_arms and line.starts_with("|") {
@@ -226,7 +225,7 @@ fn Outline.is_tail_of(self, index: Size, line: Line, sibling: Header) -> Bool {
       and (@header_of(line) else end) <= end < sibling.starts.head
   }
 
-  @syntax.has_chained_calls and @is_call(line) and not (sibling.is_call or sibling.is_markup)
+  @syntax.has_chained_calls and next.is_call and not (sibling.is_call or sibling.is_markup)
 }
 
 // Two dots start a spread or a range. A digit is a tuple's field if a value comes before it.
@@ -244,7 +243,7 @@ fn Outline.may_go_on(self, sibling: Header) -> Bool {
 }
 
 // A line that starts with a comma is an item of a list, unless its header has had a colon.
-fn is_initializer_of(line: Line, sibling: Header) -> Bool {
+fn is_initializer_of(sibling: Header, line: Line) -> Bool {
   may_be_initializer(line)
     and line.clues.colon is some(colon)
     and sibling.starts.clause <= colon
@@ -252,7 +251,7 @@ fn is_initializer_of(line: Line, sibling: Header) -> Bool {
 }
 
 // A loop's body may have clauses that are level with its "do".
-fn is_closing_of(line: Line, sibling: Header) -> Bool {
+fn is_closing_of(sibling: Header, line: Line) -> Bool {
   match line.clues.closing {
     some(:of_loop(opening)) => sibling.starts.statement <= opening
     some(:of_header(opening)) => sibling.starts.head <= opening
