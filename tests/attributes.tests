@@ -3,7 +3,7 @@
 import excerpts { Source, cut }
 import random
 import ../languages { javascript }
-import ./helpers { expect_rows, rows_for, width_of }
+import ./helpers { any_of, expect_rows, rows_for, templates, width_of }
 
 test "an excerpt has both ends of an attribute's string, and plain dots for a gap in it" {
   text = `
@@ -64,8 +64,8 @@ test "quotes in the text among tags start no long string" {
 }
 
 // The rest builds elements by JSX's grammar, so that their strings are known without reading them.
-// A "¶" is a line break, and the tag's attributes and end go in place of the "%".
-const places = `
+// The tag's attributes and end go in place of the "%".
+const places = templates(`
   <path%
   return isOpen && <a.B%
   render(<my-tag%)
@@ -75,7 +75,7 @@ const places = `
   <Select<A, B[]>%
   <A icon={<b%} />
   f(a <b, c<d);¶<_a%
-  `
+  `)
 
 const attributes: List<Text> = [
   "open",
@@ -102,8 +102,6 @@ const in_a_value: List<Text> = [
 
 // `strings` has the first and last lines of each long value, counted from 1.
 data Element { text: Text, strings: List<(Int, Int)> = [] }
-
-fn any_of(edit rng: random.Rng, choices: [Text]) -> Text { choices[rng.below(choices.size)] }
 
 fn element_in(place: Str, edit rng: random.Rng) -> Element {
   (before, after) = place.cut('%')
@@ -157,8 +155,8 @@ fn Element.check(self, excerpt: excerpts.Excerpt, width: Int) {
 
 test "no excerpt has part of a value without both of its ends, at any width" (seed: u32) {
   var rng = random.new(seed)
-  for place in places.lines() {
-    element = element_in(place.replace("¶", "\n"), edit rng)
+  for place in places {
+    element = element_in(place, edit rng)
     source = Source.new(element.text, javascript)
     expect source.unbalanced_line is none and source.region_names().is_empty()
     for line in 1..=source.line_count() {

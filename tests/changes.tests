@@ -1,21 +1,9 @@
-// Rows are listed by their numbers: "3/4" is unchanged, "-6" is removed, "+6" is added, and
-// "(7-9/8-10)" is an ellipsis.
-
 import excerpts { ChangeRow, DiffError, LineRange, Syntax, cut_change }
 import ../languages { c, javascript, python, yaml }
+import ./helpers { listed_change }
 
 fn rows_of(text: Str, syntax: Syntax, diff: Str) -> Text {
-  cut_change(text, syntax, diff).rows.map(row => label(row)).join(", ")
-}
-
-fn label(row: ChangeRow) -> Text {
-  match (row.kind, row.old_lines, row.new_lines) {
-    (:removed, some(a), none) => "-{a.first}"
-    (:added, none, some(b)) => "+{b.first}"
-    (:unchanged, some(a), some(b)) => "{a.first}/{b.first}"
-    (:gap, some(a), some(b)) => "({a.first}-{a.last}/{b.first}-{b.last})"
-    else => panic("a row has lines in just the texts that have it")
-  }
+  listed_change(cut_change(text, syntax, diff))
 }
 
 fn texts_of(text: Str, syntax: Syntax, diff: Str) -> List<Text> {

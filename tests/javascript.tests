@@ -3,7 +3,7 @@
 
 import excerpts { Markers, Pair, Source, Syntax }
 import ../languages { javascript }
-import ./helpers { around_here, labels, rows_for }
+import ./helpers { around_here, listed, rows_for }
 
 // Neither the line's brackets nor the marker after it may be misread.
 fn check(line: Str) {
@@ -101,8 +101,8 @@ test "a region can be marked among a tag's children" {
 
   source = Source.new(text, javascript)
   expect source.unbalanced_line is none
-  expect labels(source.cut([:region("cart")])) == "1, 2, (3-4), 6, (9-9), 10, 11"
-  expect labels(source.cut([:lines(1, 11)])) == "1, 2, 3, 4, 6, 9, 10, 11"
+  expect listed(source.cut([:region("cart")])) == "1, 2, (3-4), 6, (9-9), 10, 11"
+  expect listed(source.cut([:lines(1, 11)])) == "1, 2, 3, 4, 6, 9, 10, 11"
 }
 
 test "braces with other code or another comment stay as they are" {
@@ -162,9 +162,9 @@ test "a line may have several markers, each in its own braces or in none" {
     `
 
   source = Source.new(text, javascript)
-  expect labels(source.cut([:lines(1, 9)])) == "1, 2, 4, 6, 8, 9"
+  expect listed(source.cut([:lines(1, 9)])) == "1, 2, 4, 6, 8, 9"
   expect source.region_names() == ["a", "c"]
-  expect labels(source.cut([:region("c")])) == "1, 2, (4-4), 6, 8, 9"
+  expect listed(source.cut([:region("c")])) == "1, 2, (4-4), 6, 8, 9"
 }
 
 test "markers with and without braces count from left to right, however they're spaced" {

@@ -3,7 +3,7 @@
 import excerpts { Source, Syntax }
 import random
 import ../languages { c, go, javascript }
-import ./helpers { expect_rows, rows_for }
+import ./helpers { any_of, expect_rows, kept_for, rows_for }
 
 test "a line after a label is still in its case" {
   text = "switch n \{\ncase 1:\n\ta()\n\tb()\nretry:\n\tc()\n\td()\n\te()\ncase 2:\n\tf()\n\}"
@@ -85,11 +85,6 @@ const in_go = `
   }
   `
 
-fn kept_for(line: Int, source: Source) -> List<Int> {
-  rows = source.cut([:lines(line, line)]).rows
-  rows.filter(row => row.role is :requested | :enclosing).map(row => row.first_line)
-}
-
 // With blank lines in their place, the labels' lines belong to the block after them too.
 test "labels change what no line brings, wherever they are and however they're indented" (
   seed: u32,
@@ -98,8 +93,8 @@ test "labels change what no line brings, wherever they are and however they're i
   (syntax, code) = each((c, in_c), (go, in_go))
   for line in code.lines() {
     while line.starts_with("»") and rng.below(3) == 0 {
-      name = ["again:", "é1 :", "cases: // Why.", "/* Why. */ default_: /* Why. */", "end: ;"]
-      labeled.add(" ".repeat(rng.below(12)) + name[rng.below(name.size)] + "\n")
+      names = ["again:", "é1 :", "cases: // Why.", "/* Why. */ default_: /* Why. */", "end: ;"]
+      labeled.add(" ".repeat(rng.below(12)) + any_of(edit rng, names) + "\n")
       blank.add("\n")
     }
 

@@ -3,7 +3,7 @@
 import excerpts { Source, Syntax }
 import random
 import ../languages { c, javascript, rust }
-import ./helpers { expect_rows, labels, rows_for }
+import ./helpers { any_of, expect_rows, listed, rows_for, templates }
 
 test "an arm keeps the first line of its pattern" {
   text = `
@@ -74,8 +74,8 @@ test "a function keeps its name above its qualifiers" {
 }
 
 // The rest puts pieces together, and compares a text whose "»" lines are level with one where
-// they're indented further. A "¶" is a line break, and a "%" stands for more pieces.
-const arms = `
+// they're indented further. A "%" stands for more pieces.
+const arms = templates(`
   A => a(),
   A => {}
   | A => {¶    a();¶}
@@ -87,9 +87,9 @@ const arms = `
   A¶»| B =>¶            a(),
   #[cfg(a)]¶| A¶»| B => {}
   A =>¶|a| a,
-  `
+  `)
 
-const chains = `
+const chains = templates(`
   a();
   a(b, {¶    c,¶})¶».d(|| {¶    %¶});
   a()¶».b¶».0¶».c()¶// Why.¶».d(¶    e,¶)¶».f();
@@ -98,9 +98,9 @@ const chains = `
   a = b¶    + c(¶        d,¶    )¶    ».e()¶    ».f();
   a(¶    b¶    ».c(),¶    d,¶);
   {¶    %¶}
-  `
+  `)
 
-const functions = `
+const functions = templates(`
   const int a = 1;
   int a()¶»const¶{¶    %¶}
   int a(¶    int b¶)¶»const volatile && noexcept(b && c(d)) override // Why.¶{¶    %¶}
@@ -109,14 +109,13 @@ const functions = `
   int a()¶»const _NOEXCEPT¶¶{¶}
   auto a()¶»const¶noexcept¶-> int¶{¶    %¶}
   {¶    %¶}
-  `
+  `)
 
-fn pieces(choices: Str, margin: Str, edit rng: random.Rng) -> Text {
+fn pieces(choices: [Text], margin: Str, edit rng: random.Rng) -> Text {
   var lines = List<Text>()
   for _ in 0..=rng.below(if margin.is_empty() { 4 } else { 1 }) {
-    piece = choices.lines()[rng.below(choices.lines().size)]
-    for line in piece.split_text("¶") {
-      inner = if choices == arms { chains } else { choices }
+    for line in any_of(edit rng, choices).lines() {
+      inner = if choices == arms { chains[..] } else { choices }
       lines.push(
         if line.has('%') { pieces(inner, margin + "    ", edit rng) } else { margin + line }
       )
@@ -143,7 +142,7 @@ test "a line that goes on with a header is cut as if it were indented further" (
     // With every line hidden, a gap of one line shows too.
     parts: List<excerpts.Part> = [:lines(line, line)]
     hidden: List<excerpts.Part> = [:lines(1, level.line_count())]
-    expect labels(level.cut(parts, hidden)) == labels(indented.cut(parts, hidden))
+    expect listed(level.cut(parts, hidden)) == listed(indented.cut(parts, hidden))
   }
 }
 

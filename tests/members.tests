@@ -3,7 +3,7 @@
 import excerpts
 import random
 import ../languages { javascript }
-import ./helpers { around_here, expect_rows, labels }
+import ./helpers { any_of, around_here, expect_rows, listed, templates }
 
 const job = `
   class Job {
@@ -21,7 +21,7 @@ test "a method that's named like a clause doesn't bring the hidden line before i
   expect_rows(6, text, javascript, "1, (2-4), 5, 6, 7, 8")
 
   unmarked = text.replace(" // #hide", "")
-  expect labels(excerpts.cut(unmarked, javascript, [:lines(6, 6)], hidden: [:lines(4, 4)]))
+  expect listed(excerpts.cut(unmarked, javascript, [:lines(6, 6)], hidden: [:lines(4, 4)]))
     == "1, (2-4), 5, 6, 7, 8"
 }
 
@@ -46,14 +46,12 @@ test "nor does a key, but a real clause still brings its statement" {
   expect_rows(12, text, javascript, "(1-6), 7, (8-9), 10, 11, 12, 13")
 }
 
-// Each "@" stands for a name, and "%" for the members. A "¶" is a line break.
+// Each "@" stands for a name, and "%" for the members.
 data Family { places: List<Text>, members: List<Text> }
 
 fn family(places: Str, members: Str) -> Family {
-  Family { places: lines_of(places), members: lines_of(members) }
+  Family { places: templates(places), members: templates(members) }
 }
-
-fn lines_of(text: Str) -> List<Text> { text.lines().map(line => line.replace("¶", "\n")) }
 
 const methods = `
   @(a) {¶  b();¶}
@@ -120,8 +118,8 @@ test "a member is cut the same whatever its name, and whatever those before it a
   for kind in [classes, objects, types, enums] {
     var named = "\n", plain = "\n"
     for _ in 0..5 {
-      member = "  {kind.members[rng.below(kind.members.size)].replace("\n", "\n  ")} // #hide\n"
-      named.add(member.replace("@", names[rng.below(names.size)]))
+      member = "  {any_of(edit rng, kind.members).replace("\n", "\n  ")} // #hide\n"
+      named.add(member.replace("@", any_of(edit rng, names)))
       plain.add(member.replace("@", "name"))
     }
 
@@ -129,14 +127,14 @@ test "a member is cut the same whatever its name, and whatever those before it a
       source = excerpts.Source.new(place.replace("%", named), javascript)
       expected = excerpts.Source.new(place.replace("%", plain), javascript)
       for line in 1..=source.line_count() {
-        expect labels(source.cut([:lines(line, line)]))
-          == labels(expected.cut([:lines(line, line)]))
+        expect listed(source.cut([:lines(line, line)]))
+          == listed(expected.cut([:lines(line, line)]))
       }
     }
   }
 }
 
-const blocks = lines_of(`
+const blocks = templates(`
   %
   a();¶{%}
   if (a) {%}

@@ -3,7 +3,7 @@
 import excerpts { Source, Syntax }
 import random
 import ../languages { c }
-import ./helpers { labels, rows_for }
+import ./helpers { any_of, listed, rows_for }
 
 test "a line of a raw string with its own delimiter brings the string's ends" {
   text = `
@@ -75,16 +75,15 @@ const scraps: List<Text> = [
 ]
 
 fn any_delimiter(edit rng: random.Rng) -> Text {
-  size = [0, 1, 2, 16, rng.below(17)][rng.below(5)]
-  List
-    .filled_by(size, _ => "{Char(delimiter_characters[rng.below(delimiter_characters.size)])}")
-    .join("")
+  sizes = [0, 1, 2, 16, rng.below(17)]
+  size = any_of(edit rng, sizes)
+  List.filled_by(size, _ => "{Char(any_of(edit rng, delimiter_characters.bytes))}").join("")
 }
 
 // Returns any line that doesn't end a string with this delimiter.
 fn any_contents(edit rng: random.Rng, delimiter: Str) -> Text {
   loop {
-    line = List.filled_by(rng.below(5), _ => scraps[rng.below(scraps.size)]).join("")
+    line = List.filled_by(rng.below(5), _ => any_of(edit rng, scraps)).join("")
     contents = line.replace("@", delimiter)
     if not contents.contains("){delimiter}\"") { return contents }
   }
@@ -92,7 +91,7 @@ fn any_contents(edit rng: random.Rng, delimiter: Str) -> Text {
 
 // Returns a raw string of this many lines.
 fn any_raw_string(edit rng: random.Rng, line_count: Size) -> Text {
-  prefix = ["", "L", "u", "U", "u8"][rng.below(5)]
+  prefix = any_of(edit rng, ["", "L", "u", "U", "u8"])
   delimiter = any_delimiter(edit rng)
   contents = List.filled_by(line_count, _ => any_contents(edit rng, delimiter)).join("\n")
   "{prefix}R\"{delimiter}({contents}){delimiter}\""
@@ -104,8 +103,8 @@ test "a raw string ends just at its own closer, and nothing in it counts" (seed:
   source = Source.new("f(\na,\nb,\n{strings}, // #hide\nc,\nd\n);", c)
   expect source.unbalanced_line is none and source.region_names().is_empty()
   expect source.cut([:lines(1, 13)]).text() == "f(\na,\nb,\n{strings},\nc,\nd\n);\n"
-  expect labels(source.cut([:lines(7, 7)])) == "1, (2-3), 4, (5-6), 7, (8-9), 10, (11-12), 13"
-  expect labels(source.cut([:lines(12, 12)])) == "1, (2-11), 12, 13"
+  expect listed(source.cut([:lines(7, 7)])) == "1, (2-3), 4, (5-6), 7, (8-9), 10, (11-12), 13"
+  expect listed(source.cut([:lines(12, 12)])) == "1, (2-11), 12, 13"
 }
 
 test "a string that C++ wouldn't take for a raw one ends at its next quote" {

@@ -5,6 +5,7 @@
 import excerpts { Source, Syntax }
 import random
 import ../languages
+import ./helpers { any_of }
 
 // In a shape, a line that starts with "*" is kept whenever any of the shape's lines is, and no
 // other is kept unless it's asked for. A line such as "$items" stands for a few shapes of that
@@ -592,7 +593,7 @@ fn Writer.fill(edit self, choices: [Shape], place: Place, margin: Str, outer: [S
   least = if place is :values { 1 } else { 0 }
   count = if place is :body { 1 } else { max(@rng.below(max(4 - outer.size, 1)), least) }
   for _ in 0..count {
-    shape = fitting[@rng.below(fitting.size)]
+    shape = any_of(edit @rng, fitting)
     number = @frames.size
     around = outer + [number]
     @frames.push([])
@@ -624,7 +625,7 @@ fn Writer.commented(edit self, line: Str) -> Text {
     return line
   }
 
-  line.trim_suffix(code) + ["/* a; */ ", "/* a */ /* b */\t"][@rng.below(2)] + code
+  line.trim_suffix(code) + any_of(edit @rng, ["/* a; */ ", "/* a */ /* b */\t"]) + code
 }
 
 // Their names would change the shapes if they were taken for code.
@@ -643,7 +644,7 @@ const braced_markers: List<Text> = [
 ]
 
 fn Writer.any_marker(edit self, choices: [Text]) -> Text {
-  " ".repeat(@rng.below(6)) + choices[@rng.below(choices.size)]
+  " ".repeat(@rng.below(6)) + any_of(edit @rng, choices)
 }
 
 fn check_each_line(choices: [Shape], syntax: Syntax, seed: u32, lone_markers: [Text] = markers) {

@@ -6,7 +6,7 @@ import excerpts {
 import random
 import ../languages
 import ./diffs
-import ./helpers { width_of }
+import ./helpers { any_of, width_of }
 import ./plain_reader
 
 // It has what the others lack: words for brackets, a shared closer, an interpolation in a string of
@@ -137,7 +137,7 @@ fn pairs_for(syntax: Syntax) -> List<(Text, Text)> {
 }
 
 fn comment(edit rng: random.Rng, syntax: Syntax) -> Text {
-  remark = remarks[rng.below(remarks.size)]
+  remark = any_of(edit rng, remarks)
   if rng.below(2) == 0 and syntax.block_comments.first() is some(block) {
     whole = "{block.open}{remark}{block.close}"
     if rng.below(3) > 0 { return whole }
@@ -154,14 +154,14 @@ fn jumble(edit rng: random.Rng, syntax: Syntax) -> Text {
   for _ in 0..rng.below(60) {
     match rng.below(15) {
       0..=2 => {
-        (open, close) = choices[rng.below(choices.size)]
+        (open, close) = any_of(edit rng, choices)
         text.add(open)
         awaited.push(close)
       }
       3 | 4 => text.add(awaited.pop() else "")
       5 => text.add(comment(edit rng, syntax))
       6 => text.add(syntax.escape else `\`)
-      else => text.add(scraps[rng.below(scraps.size)])
+      else => text.add(any_of(edit rng, scraps))
     }
   }
 
@@ -275,7 +275,7 @@ fn revise(edit lines: List<Text>, syntax: Syntax, edit rng: random.Rng) {
     lines.insert(first, "a")
   } else {
     choices = pairs_for(syntax)
-    (open, close) = choices[rng.below(choices.size)]
+    (open, close) = any_of(edit rng, choices)
     lines.insert(end, close.replace("\n", " "))
     lines.insert(first, open.replace("\n", " "))
   }
@@ -350,8 +350,6 @@ test "a change is true to each text, and is balanced in each that is" (seed: u32
 // With so few characters, one delimiter is often part of another.
 const characters: List<Text> = ["(", ")", "a", "b", "é", "⍝", "/", "*", `\`, "'", "#", ".", "<"]
 
-fn any_of(edit rng: random.Rng, choices: [Text]) -> Text { choices[rng.below(choices.size)] }
-
 test "the same holds for any syntax that's accepted" (seed: u32) {
   var rng = random.new(seed), words = Set<Text>()
   while words.size < 10 {
@@ -367,7 +365,7 @@ test "the same holds for any syntax that's accepted" (seed: u32) {
     open: all[4],
     close: any_of(edit rng, all),
     escape: any_of(edit rng, all),
-    reach: Reach.all[rng.below(3)],
+    reach: any_of(edit rng, Reach.all),
     interpolation: Pair(any_of(edit rng, all), bracket.close),
   }
 

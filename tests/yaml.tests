@@ -3,6 +3,7 @@
 
 import excerpts { Source }
 import ../languages { yaml }
+import ./helpers { kept_for }
 import ./plain_reader
 
 // These end with a closer, so their first and last lines have to be kept together.
@@ -35,11 +36,6 @@ const places: List<(Text, Text)> = [
   ("- - a: ", "      "),
   ("? ", "  "),
 ]
-
-fn kept_for(number: Int, source: Source) -> List<Int> {
-  rows = source.cut([:lines(number, number)]).rows
-  rows.filter(row => row.role is :requested | :enclosing).map(row => row.first_line)
-}
 
 test "a line of a value brings its key and its closer, and the next entry is read afresh" {
   value = each(delimited + undelimited)
