@@ -167,7 +167,7 @@ test "no excerpt has part of a value without both of its ends, at any width" (se
   }
 }
 
-test "a quote outside a tag is read as it always was" {
+test "a quote outside a tag starts no long string" {
   (before, after) = each(
     ("", ""),
     ("a<b\n", ""),

@@ -1,5 +1,6 @@
-import excerpts { BlockComment, Pair, Quote, Source, Syntax }
-import ./helpers { around_here }
+import excerpts { BlockComment, Pair, Part, Quote, Source, Syntax, cut }
+import ../languages { c }
+import ./helpers { around_here, rows_for }
 
 const braces = Syntax { brackets: [Pair("(", ")"), Pair("[", "]"), Pair(`{`, `}`)] }
 
@@ -56,6 +57,24 @@ test "unbalanced text is still cut, and its first flaw is reported" {
   expect Source.new("(\n]\n)", braces).unbalanced_line == 2
   expect Source.new("(\n[\n)", braces).unbalanced_line == 2
   expect Source.new("(\n]", braces).unbalanced_line == 1
+}
+
+test "every excerpt of an unbalanced text says so, whichever lines are asked for" {
+  text = `
+    #ifdef WIDE
+    void add(long n) {
+    #else
+    void add(int n) {
+    #endif
+        total += n;
+    }
+    `
+
+  expect rows_for(6, text, c) == "1, 2, 3, 4, 5, 6, 7"
+  parts: List<Part> = each([], [:lines(1, 1)], [:lines(6, 6)])
+  expect cut(text, c, parts).unbalanced_line == 2
+  expect Source.new(text, c).cut(parts).unbalanced_line == 2
+  expect cut(text + `}`, c, parts).unbalanced_line is none
 }
 
 test "a delimiter that can't work is refused" {

@@ -210,7 +210,7 @@ test "an unchanged line that loses a marker in one text is removed and then adde
   expect texts_of(text, javascript, diff) == ["`", "a;", "a; // #hide", "`"]
 }
 
-test "several such lines are each removed and then added, one at a time" {
+test "several lines that lose their markers are each removed and then added, one at a time" {
   (text, diff) = ("a; // #hide\nb; // #hide\n", "@@ -0,0 +1 @@\n+`\n@@ -2,0 +4 @@\n+`\n")
   expect cut_change(text, javascript, diff).text()
     == "+`\n-a;\n+a; // #hide\n-b;\n+b; // #hide\n+`\n"

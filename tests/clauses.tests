@@ -1,4 +1,5 @@
 import excerpts { Pair, Syntax }
+import ../languages { c, javascript, python, rust }
 import ./helpers { around_here }
 
 const language = Syntax {
@@ -12,6 +13,21 @@ const language = Syntax {
 test "a clause brings the clauses before it, but not those after" {
   expect around_here("if\n  a\n  b\nelif\n  c\n  d\nelif\n  HERE\nelse\n  e", language)
     == "if\n  ...\nelif\n  ...\nelif\n  HERE\n..."
+}
+
+test "each language's clauses bring the statement that they carry on" {
+  (syntax, word) = each(
+    (c, "else"),
+    (c, "catch"),
+    (javascript, "else"),
+    (javascript, "catch"),
+    (javascript, "finally"),
+    (python, "else"),
+    (python, "finally"),
+    (rust, "else"),
+  )
+
+  expect around_here("try\n  a\n  b\n{word} HERE", syntax).starts_with("try\n")
 }
 
 test "a header brings its ending, with the clauses on the way" {

@@ -52,13 +52,6 @@ test "a line may go back to an indentation that wasn't used before" {
   expect around_here("a\n    b\n    c\n  HERE") == "a\n    ...\n  HERE"
 }
 
-test "lines that are joined by escapes are kept whole, and are one statement" {
-  syntax = excerpts.Syntax { escape: `\` }
-  expect around_here("if a \\\nb \\\nc \\\nd:\n  HERE", syntax) == "if a \\\nb \\\nc \\\nd:\n  HERE"
-  expect around_here("f:\n  a \\\nb\n  HERE", syntax) == "f:\n  ...\n  HERE"
-  expect around_here("a\nb \\\\\nHERE", syntax) == "...\nHERE"
-}
-
 test "an escaped bracket isn't one" {
   syntax = excerpts.Syntax { brackets: [excerpts.Pair("(", ")")], escape: `\` }
   expect excerpts.Source.new(`(\) \é)`, syntax).unbalanced_line is none

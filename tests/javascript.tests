@@ -50,6 +50,14 @@ test "a pattern or a string is known wherever a value can go" {
   check(each(places).replace("@", each("", " ", "/* a */ ", "/* a */ /* b */") + value))
 }
 
+test "a pattern may follow a plus or a comment, and a tag may end after an attribute named in" {
+  line = each(`a = "^" + /\)/.source;`, `g(/* Why. */ /\)/);`, "a = [<Fade in />, <b></b>];")
+  expect around_here("f(() => \{\n  {line}\n  b;\n  HERE\n  c;\n  d;\n\});", javascript)
+    == "f(() => \{\n  // ...\n  HERE\n  // ...\n\});"
+
+  expect around_here("HERE = <Fade in /> // #hide", javascript) == "HERE = <Fade in />"
+}
+
 test "a slash after a value is a division" {
   value = each("a", "1", "a.in", "a.default", "f()", "a[0]", "a++", "a--", "a!", "'a'", "a /* b */")
   check("({value}{each(" / ", " /")}b) / c")
@@ -58,6 +66,13 @@ test "a slash after a value is a division" {
 test "a tag ends whatever its last attribute is" {
   attribute = each("a", "in", "of", "default", `a="b"`, `a={b}`, `{...a}`)
   check(each("<A @ />", "[<A @ />, <b></b>]", "(<A @/>) / 2").replace("@", attribute))
+}
+
+test "a comment after the end of a wrapped tag is still a comment" {
+  (open, close) = each(("", ""), ("", ","), ("", ";"), ("(", ")"), (`{`, `}`))
+  text = "{open}<Input\n  HERE\n/>{close}"
+  expect around_here(text + each(" // #hide", "// #hide", "/* #hide */"), javascript) == text
+  expect Source.new("{text} // (", javascript).unbalanced_line is none
 }
 
 test "a slash in a tag's text isn't a pattern" {
@@ -77,6 +92,23 @@ const phrases: List<Text> = [
 
 test "apostrophes in a tag's text hide none of the code among it" {
   check("<p>{each(phrases)} {each(phrases)} {each(phrases)}</p>")
+}
+
+test "an apostrophe in a tag's text doesn't pair with a quote in the code after it" {
+  text = `
+    function Help() {
+      return (
+        <p>
+          Don't click {t('here')}
+          <b>a</b>
+          <b>HERE</b>
+        </p>
+      );
+    }
+    `
+
+  expect around_here(text, javascript)
+    == "function Help() \{\n  return (\n    <p>\n      // ...\n      <b>HERE</b>\n    </p>\n  );\n\}"
 }
 
 test "a string needs no space after a keyword" {

@@ -25,7 +25,7 @@ test "a method that's named like a clause doesn't bring the hidden line before i
     == "1, (2-4), 5, 6, 7, 8"
 }
 
-test "nor does a key, but a real clause still brings its statement" {
+test "a key that's named like a clause brings no hidden line, and a real clause brings its statement" {
   text = `
     const o = {
       a: 1,

@@ -3,7 +3,7 @@
 import excerpts { Source, Syntax }
 import random
 import ../languages { c }
-import ./helpers { any_of, listed, rows_for }
+import ./helpers { any_of, around_here, listed, rows_for }
 
 test "a line of a raw string with its own delimiter brings the string's ends" {
   text = `
@@ -44,6 +44,12 @@ test "a marker in a raw string is left alone, and another delimiter doesn't end 
   source = Source.new(text, c)
   expect source.region_names().is_empty() and source.unbalanced_line is none
   expect source.cut([:lines(3, 3)]).text() == "{text}\n"
+}
+
+test "a raw string of C++ may have an encoding's prefix" {
+  prefix = each("", "L", "u", "U", "u8")
+  expect around_here("s = {prefix}R\"(\na)\nb\nHERE\n)\";", c)
+    == "s = {prefix}R\"(\n...\nHERE\n)\";"
 }
 
 // These are all that C++ allows in a delimiter, apart from the other letters and digits.
@@ -130,7 +136,7 @@ test "a raw string that's never closed makes its text unbalanced" {
   expect Source.new("a;\nR\"x()\"\n)y\";", c).unbalanced_line == 2
 }
 
-test "a syntax of the caller's can ask for raw strings, and is read as before unless it does" {
+test "a syntax of the caller's can ask for raw strings, and has only its quotes unless it does" {
   (delimited, bare) = ("R\"x(\na\n)\nb\nc\n)x\"", "R\"(\na\n)\nb\nc\n)\"")
   expect rows_for(4, delimited, Syntax { raw_prefixes: ["R"] }) == "1, (2-3), 4, 5, 6"
   expect rows_for(4, bare, Syntax { raw_prefixes: ["R"] }) == "1, (2-3), 4, 5, 6"

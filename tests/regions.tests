@@ -1,4 +1,5 @@
 import excerpts { BlockComment, Markers, Pair, Quote, Source, Syntax }
+import ../languages { python, yaml }
 
 const language = Syntax {
   brackets: [Pair("(", ")")],
@@ -95,6 +96,13 @@ test "what only looks like a marker is left alone" {
   source = Source.new(line, language)
   expect source.region_names().is_empty()
   expect source.cut([:lines(1, source.line_count())]).text() == "{line}\n"
+}
+
+test "a setting named region that's commented out isn't a marker" {
+  (syntax, line) = each((yaml, "#region: us-east-1"), (python, `#region = "us-east-1"`))
+  text = "#region setup\na\n{line}\nb\n#endregion"
+  expect excerpts.cut(text, syntax, [:lines(2, 4)]).text() == "a\n{line}\nb\n"
+  expect excerpts.cut(text, syntax, [:region("setup")]).text() == "a\n{line}\nb\n"
 }
 
 type Symbol = u8 where '!' <= it <= '~'

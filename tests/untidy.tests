@@ -350,7 +350,7 @@ test "a change is true to each text, and is balanced in each that is" (seed: u32
 // With so few characters, one delimiter is often part of another.
 const characters: List<Text> = ["(", ")", "a", "b", "é", "⍝", "/", "*", `\`, "'", "#", ".", "<"]
 
-test "the same holds for any syntax that's accepted" (seed: u32) {
+test "any syntax that's accepted gives balanced excerpts and the requested lines" (seed: u32) {
   var rng = random.new(seed), words = Set<Text>()
   while words.size < 10 {
     first = any_of(edit rng, characters)

@@ -224,9 +224,9 @@ test "a statement doesn't bring a stray block whose closing line is level with i
   expect rows_for(1, "a();\n/*\n */ void f(\n) \{\n\}", c) == "1, (2-5)"
 }
 
-test "a header brings its block even if a label in it is indented less than the closing line" {
-  label = each("public:", " public:", "  public:", "    public:")
-  text = "  class Shop :\n    public Door \{\n{label}\n      int a;\n      int b;\n  \};"
+test "a header brings its block even if a section in it is indented less than the closing line" {
+  section = each("public:", " public:", "  public:", "    public:")
+  text = "  class Shop :\n    public Door \{\n{section}\n      int a;\n      int b;\n  \};"
   expect rows_for(1, text, c) == "1, 2, (3-5), 6"
 }
 
@@ -325,7 +325,7 @@ test "the items of a list with leading commas don't bring each other" {
   expect rows_for(5, text, c) == "1, (2-4), 5, (6-7), 8"
 }
 
-test "nor do items that have colons, or that follow a constructor" {
+test "items that have colons, or that follow a constructor, don't bring each other" {
   (first, last) = each(
     ("a ? b\n: c\n, d", ", e"),
     ("a: 1\n, b: 2\n, c: 3", ", d: 4"),

@@ -1,10 +1,32 @@
-// Puts each kind of YAML value in each place that takes one. Which lines a value needs is known
-// from YAML's grammar, and not from any rule of the package's.
+// In YAML, a bracket or a quote only counts where a value starts.
 
 import excerpts { Source }
 import ../languages { yaml }
-import ./helpers { kept_for }
+import ./helpers { around_here, kept_for }
 import ./plain_reader
+
+test "YAML's brackets and strings are closed in an excerpt" {
+  expect around_here("a: [HERE,\n  b,\n  c,\n  d]", yaml) == "a: [HERE,\n  # ...\n  d]"
+  expect around_here("- a: [\n    HERE,\n    b,\n    c\n  ]", yaml)
+    == "- a: [\n    HERE,\n    # ...\n  ]"
+  expect around_here("a: \"HERE\n  b\n  c\n  d\"", yaml) == "a: \"HERE\n  ...\n  d\""
+}
+
+test "a marker in one of YAML's strings is left alone" {
+  line = each(`HERE: "a # #region b"`, `HERE: ['\', ' # #region b']`)
+  expect around_here(line, yaml) == line
+}
+
+test "a hash in the middle of a YAML value doesn't hide the marker after it" {
+  expect around_here("HERE: docs#intro  # #region a", yaml) == "HERE: docs#intro"
+}
+
+test "a value may follow the start of a document" {
+  expect kept_for(1, Source.new("--- [a,\nb,\nc]", yaml)) == [1, 3]
+}
+
+// The rest puts each kind of value in each place that takes one. Which lines a value needs is known
+// from YAML's grammar, and not from any rule of the package's.
 
 // These end with a closer, so their first and last lines have to be kept together.
 const delimited: List<List<Text>> = [
@@ -60,10 +82,6 @@ test "a later entry of a list's item isn't part of the first one's value" {
   source = Source.new("top:\n{first}{value}\n{second}[c,\n    d]", yaml)
   last = source.line_count()
   expect kept_for(last - 1, source) == [1, 2, last - 1, last]
-}
-
-test "a value may follow the start of a document" {
-  expect kept_for(1, Source.new("--- [a,\nb,\nc]", yaml)) == [1, 3]
 }
 
 test "at any width, each row is still read in the brackets and quotes that it was" {
