@@ -1,3 +1,5 @@
+// Cases of a width that were worked out by hand. width_model.tests has generated ones.
+
 import excerpts { Excerpt, Pair, PartError, Source, Syntax, cut }
 import ../languages { c, javascript, python, rust, yaml }
 
