@@ -1,6 +1,6 @@
-// Prints an excerpt of a file. Each part is a line, a range or a region's name:
+// Prints an excerpt of a file. Each part is a line, a range such as 7-9, or a region's name:
 //
-//     demo shop.rs 12 40-42 setup
+//     stet run demo/main.stet -- demo/shop.py setup 15
 import io
 import ../excerpts { Part, Source, Syntax }
 import ../languages
