@@ -189,6 +189,7 @@ It's refused if it has no hunk, a removed or context line that isn't the old tex
 
 ### Every language
 - A header's first and last lines are kept, with its closing line, whenever one of its lines, a line of its body or its closing line is. The lines between are a gap like any other, apart from those that its last line depends on, such as a `) -> Result<` or a `where`. A header doesn't bring its body.
+- Lines that are joined by an escape, such as a C macro's, are kept together.
 - The package doesn't know here-documents.
 - A byte order mark in mid-text stays in its row. If that row is the first, a program that rereads `text()` drops it.
 
