@@ -115,7 +115,8 @@ pub inline fn Finder.note_word(
   if syntax.has_keyword_members { @members.note_word(word) }
 }
 
-// Notes a byte of code, before it's known whether a delimiter starts there.
+// Notes a byte of code, before it's known whether a delimiter starts there. This and note_word run
+// for nearly all of a text, so they're inline, as are the trackers' first tests.
 pub inline fn Finder.note_byte(
   edit self,
   line: Line,
@@ -124,18 +125,9 @@ pub inline fn Finder.note_byte(
   syntax: Syntax,
   delimiters: Delimiters,
 ) {
-  if signs.has(line.text[at]) { @note_sign(line, at, depth, syntax, delimiters) }
-}
-
-fn Finder.note_sign(
-  edit self,
-  line: Line,
-  at: Size,
-  depth: Size,
-  syntax: Syntax,
-  delimiters: Delimiters,
-) {
   byte = line.text[at]
+  if not signs.has(byte) { return }
+
   text = line.text.bytes[at..at + 1]
   sign = Token { text, line, index: @index, start: at, depth, above: @above }
   if syntax.has_match_arms and arms.signs.has(byte) { @arms.note_sign(sign) }

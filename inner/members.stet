@@ -52,7 +52,7 @@ fn Members.note_header(edit self, before: [u8], rest: [u8], depth: Size) {
   if is_header and @headers.last() != depth { @headers.push(depth) }
 }
 
-pub fn Members.note_sign(edit self, sign: Token) {
+pub inline fn Members.note_sign(edit self, sign: Token) {
   match sign.text[0] {
     '{' => {
       // A marker in braces has no code, so a run of them would all search the same line above.
